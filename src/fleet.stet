@@ -10,4 +10,18 @@ pub type Name = Text
 // An amount of memory, up to a pebibyte.
 pub type Mib = Int where 1 <= it <= 1 << 30
 
-pub data Host { memory_mib: Mib }
+// Machines that have a group in common must stay apart.
+pub type Groups = List<Name> where it.size <= 16, "can have at most 16 groups"
+
+pub data Host { memory_mib: Mib, used_mib: Int = 0 } where 0 <= used_mib <= memory_mib
+
+pub fn Host.free_mib(self) -> Int { @memory_mib - @used_mib }
+
+pub data Machine { memory_mib: Mib, groups: Groups, host: Text }
+
+// The hosts on which the machine takes up room.
+pub fn Machine.hosts(self) -> List<Text> { [@host] }
+
+pub fn Machine.must_avoid(self, other: Machine) -> Bool {
+  @groups.any(group => other.groups.has(group))
+}

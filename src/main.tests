@@ -1,5 +1,8 @@
+import tasks
 import server/scenarios { anonymous, kill, start }
-import ./scene { client, is_conflict, post_host }
+import ./scene {
+  add_host, add_machine, client, host_of, is_conflict, operator, post_host, post_machine,
+}
 
 with scenarios
 
@@ -27,5 +30,45 @@ test "only an operator adds a host" {
     expect anonymous().post("/hosts", body).status() == 401
     expect client("stranger").post("/hosts", body).status() == 401
     expect client("ann").post("/hosts", body).status() == 403
+  })
+}
+
+// ## Machines
+
+test "a host takes machines until it's exactly full, and a removal gives room back" {
+  with_server(() => {
+    add_host("a", 16)
+    add_machine("big", 12, "a")
+    expect is_conflict(post_machine("small", 5, "a"), "no_room")
+    expect is_conflict(post_machine("small", 4, "nowhere"), "no_such_host")
+    expect is_conflict(post_machine("big", 4, "a"), "name_taken")
+    add_machine("small", 4, "a")
+    expect host_of("small") == "a"
+
+    expect operator().delete("/machines/big").status() == 204
+    expect operator().delete("/machines/big").status() == 404
+    add_machine("other", 12, "a")
+  })
+}
+
+test "machines with a group in common can't be added to one host" {
+  with_server(() => {
+    add_host("a", 16)
+    add_host("b", 16)
+    add_machine("db-1", 1, "a", ["db", "shop"])
+    expect is_conflict(post_machine("db-2", 1, "a", ["blog", "db"]), "must_stay_apart")
+    add_machine("db-2", 1, "b", ["blog", "db"])
+    add_machine("web", 1, "a", ["blog"])
+  })
+}
+
+test "when two machines want the last room, only one gets it" {
+  with_server(() => {
+    add_host("a", 16)
+    statuses = simulate(only: [], () => {
+      tasks.map_index(2, i => post_machine("m{i}", 9, "a").status())
+    })
+
+    expect statuses.sorted() == [201, 409]
   })
 }

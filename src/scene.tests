@@ -20,3 +20,16 @@ pub fn post_host(name: Str, memory_mib: Int) -> Reply {
 pub fn is_conflict(reply: Reply, code: Str) -> Bool {
   reply.status() == 409 and reply.text_at("error") == code
 }
+
+pub fn post_machine(name: Str, memory_mib: Int, host: Str, groups: List<Text> = []) -> Reply {
+  body = json.object().put("name", name).put("memory_mib", memory_mib).put("host", host)
+  operator().post("/machines", body.put("groups", groups).finish())
+}
+
+pub fn add_host(name: Str, memory_mib: Int) { expect post_host(name, memory_mib).status() == 201 }
+
+pub fn add_machine(name: Str, memory_mib: Int, host: Str, groups: List<Text> = []) {
+  expect post_machine(name, memory_mib, host, groups).status() == 201
+}
+
+pub fn host_of(machine: Str) -> Text { operator().get("/machines/{machine}").text_at("host") }

@@ -1,0 +1,27 @@
+// Taking and giving back room on a host. A machine gets onto a host only through `reserve`.
+import ./fleet { Machine }
+import ./state { State }
+
+pub type Refusal = no_such_host | no_room | must_stay_apart
+
+// Says why the host can't take the machine as things stand, or returns none if it can.
+pub fn refusal(state: State, machine: Machine, host_name: Str) -> Refusal? {
+  host = state.hosts.get(host_name) else return :no_such_host
+  if machine.memory_mib > host.free_mib() { return :no_room }
+  if state.occupants(host_name).any(((_, other)) => machine.must_avoid(other)) {
+    return :must_stay_apart
+  }
+
+  none
+}
+
+pub fn reserve(edit state: State, machine: Machine, host_name: Str) {
+  require refusal(state, machine, host_name) is none
+
+  _ = state.hosts.update(host_name, host => { host.used_mib += machine.memory_mib })
+}
+
+pub fn release(edit state: State, machine: Machine, host_name: Str) {
+  is_there = state.hosts.update(host_name, host => { host.used_mib -= machine.memory_mib })
+  if not is_there { panic("a host isn't removed while a machine has room on it") }
+}

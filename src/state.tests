@@ -1,0 +1,49 @@
+// Each test breaks a rule in `State.rules` on purpose, so that it's noticed if the rule is weakened
+// or removed.
+
+// Hosts a and b have 16 MiB each, and a has the machine db-1.
+fn small_fleet() -> State {
+  var state = State {}
+  state.hosts.insert("a", Host { memory_mib: 16, used_mib: 4 })
+  state.hosts.insert("b", Host { memory_mib: 16 })
+  state.machines.insert("db-1", Machine { memory_mib: 4, groups: ["db"], host: "a" })
+  state
+}
+
+// Returns the name of the rule that the change breaks, or none if it's allowed.
+fn broken_rule(before: State, change: fn(edit State)) -> Text? {
+  var after = copy before, tx = saved_state.fake_tx("", Moment.epoch())
+  change(edit after)
+  saved_state.run_rules(before, after, edit tx)
+  tx.broken_rule.map(rule => "{rule.text()}")
+}
+
+fn set_used(edit state: State, host: Str, used_mib: Int) {
+  expect state.hosts.update(host, row => { row.used_mib = used_mib })
+}
+
+test "a host's used memory is that of its machines" {
+  rule = "a host's used memory is that of its machines"
+  web = Machine { memory_mib: 2, groups: [], host: "a" }
+  expect broken_rule(small_fleet(), state => state.machines.insert("web", web)) == rule
+  expect broken_rule(small_fleet(), state => state.machines.remove("db-1")) == rule
+  expect broken_rule(small_fleet(), state => state.hosts.remove("a")) == rule
+  expect broken_rule(small_fleet(), state => set_used(edit state, "a", 3)) == rule
+  expect broken_rule(small_fleet(), state => state.hosts.remove("b")) is none
+}
+
+fn rule_broken_by_adding(take machine: Machine) -> Text? {
+  broken_rule(small_fleet(), state => {
+    state.machines.insert("new", machine)
+    for host in machine.hosts() {
+      set_used(edit state, host, state.machines.sum_by(it => it.room, host))
+    }
+  })
+}
+
+test "machines that must stay apart never share a host" {
+  rule = "machines that must stay apart never share a host"
+  expect rule_broken_by_adding(Machine { memory_mib: 1, groups: ["x", "db"], host: "a" }) == rule
+  expect rule_broken_by_adding(Machine { memory_mib: 1, groups: ["x", "db"], host: "b" }) is none
+  expect rule_broken_by_adding(Machine { memory_mib: 1, groups: ["x"], host: "a" }) is none
+}
