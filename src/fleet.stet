@@ -13,7 +13,11 @@ pub type Mib = Int where 1 <= it <= 1 << 30
 // Machines that have a group in common must stay apart.
 pub type Groups = List<Name> where it.size <= 16, "can have at most 16 groups"
 
-pub data Host { memory_mib: Mib, used_mib: Int = 0 } where 0 <= used_mib <= memory_mib
+// `marked_at` is when an operator marked the host for emptying.
+pub data Host { memory_mib: Mib, used_mib: Int = 0, marked_at: Moment? = none }
+  where 0 <= used_mib <= memory_mib
+
+pub fn Host.is_marked(self) -> Bool { @marked_at is not none }
 
 pub fn Host.free_mib(self) -> Int { @memory_mib - @used_mib }
 

@@ -1,0 +1,106 @@
+// A scratch copy of the fleet, on which the planner tries moves and takes them back. It shows the
+// hosts as they'll be once the moves so far have completed.
+import json { Json }
+import ./fleet { Host, Machine }
+
+// One planned move.
+pub data Step is Json { machine: Text, to: Text }
+
+// A host on the board. `groups` has the guest here from each group, of which there's only one.
+pub data Bin {
+  name: Text,
+  memory_mib: Int,
+  free_mib: Int,
+  is_open: Bool,  // whether it may take machines
+  guests: List<Size> = [],
+  groups: Map<Text, Size> = Map(),
+}
+
+// A machine on the board. It moves at most once, so that no machine has two moves to wait for.
+pub data Guest { name: Text, machine: Machine, bin: Size, is_movable: Bool }
+
+data Hop { guest: Size, from: Size }
+
+// Bins and guests are known by their positions in these lists.
+pub type Board {
+  pub readonly bins: List<Bin> = [],
+  pub readonly guests: List<Guest> = [],
+  bin_ids: Map<Text, Size> = Map(),
+  guest_ids: Map<Text, Size> = Map(),
+  hops: List<Hop> = [],
+}
+
+pub fn Board.new() -> Board { Board {} }
+
+pub fn Board.add_host(edit self, name: Str, host: Host) {
+  @bin_ids[name] = @bins.size
+  @bins.push(Bin {
+    name,
+    memory_mib: host.memory_mib,
+    free_mib: host.memory_mib,
+    is_open: not host.is_marked(),
+  })
+}
+
+pub fn Board.add_machine(edit self, name: Str, take machine: Machine) {
+  bin = @bin_ids.get(machine.host) else panic("a machine's host is on the board")
+  guest = @guests.size
+  @guest_ids[name] = guest
+  @guests.push(Guest { name, machine, bin, is_movable: true })
+  @enter(guest, bin)
+}
+
+pub fn Board.guest_named(self, name: Str) -> Size? { @guest_ids.get(name) }
+
+pub fn Board.memory_of(self, guest: Size) -> Int { @guests[guest].machine.memory_mib }
+
+// The guests in a bin that this guest must stay apart from, once for each group in common.
+pub fn Board.rivals(self, guest: Size, bin: Size) -> List<Size> {
+  @guests[guest].machine.groups.filter_map(group => @bins[bin].groups.get(group))
+}
+
+pub fn Board.fits(self, guest: Size, bin: Size) -> Bool {
+  @memory_of(guest) <= @bins[bin].free_mib
+    and not @guests[guest].machine.groups.any(group => @bins[bin].groups.has(group))
+}
+
+// Whether the guest could go to the bin, if room were made for it.
+pub fn Board.may_go(self, guest: Size, bin: Size) -> Bool {
+  @bins[bin].is_open and bin != @guests[guest].bin and @memory_of(guest) <= @bins[bin].memory_mib
+}
+
+pub fn Board.move(edit self, guest: Size, to: Size) {
+  require @guests[guest].is_movable and @may_go(guest, to) and @fits(guest, to)
+
+  @hops.push(Hop { guest, from: @guests[guest].bin })
+  @guests[guest].is_movable = false
+  @leave(guest)
+  @enter(guest, to)
+}
+
+// The number of moves so far, to pass to `steps_since`.
+pub fn Board.checkpoint(self) -> Size { @hops.size }
+
+pub fn Board.steps_since(self, checkpoint: Size) -> List<Step> {
+  @hops[checkpoint..].map(hop => {
+    guest = @guests[hop.guest]
+    Step { machine: guest.name, to: @bins[guest.bin].name }
+  })
+}
+
+fn Board.enter(edit self, guest: Size, to: Size) {
+  @guests[guest].bin = to
+  machine = @guests[guest].machine
+  edit bin = @bins[to]
+  bin.free_mib -= machine.memory_mib
+  bin.guests.push(guest)
+  for group in machine.groups { bin.groups[group] = guest }
+}
+
+fn Board.leave(edit self, guest: Size) {
+  machine = @guests[guest].machine
+  edit bin = @bins[@guests[guest].bin]
+  bin.free_mib += machine.memory_mib
+  bin.guests.retain(other => other != guest)
+  for group in machine.groups { _ = bin.groups.swap_remove(group) }
+}

@@ -1,0 +1,68 @@
+import ./fleet { Host, Machine }
+
+// Reads hosts such as "a 16: web 4, db 8 red", which has a machine of 8 MiB in the group red. A
+// host whose name begins with "old" is marked for emptying.
+fn board_of(lines: [Str]) -> Board {
+  var board = Board()
+  for line in lines {
+    (host, machines) = line.cut(':')
+    [host_name, memory] = host.words().list() else panic("a host has a name and a size")
+    marked_at = if host_name.starts_with("old") { some(Moment.epoch()) } else { none }
+    board.add_host(host_name, Host { memory_mib: number(memory), marked_at })
+    for machine in (machines else continue).split(',') {
+      words = machine.words().list()
+      board.add_machine(words[0], Machine {
+        memory_mib: number(words[1]),
+        groups: words[2..].map(group => "{group}"),
+        host: host_name,
+      })
+    }
+  }
+
+  board
+}
+
+fn number(word: Str) -> Int { word.to_int() else panic("a size is a number") }
+
+fn answer_for(edit board: Board, machine: Str) -> Answer {
+  plan(edit board, board.guest_named(machine) else panic("the machine is on the board"))
+}
+
+fn Answer.summary(self) -> Text {
+  match self {
+    :planned(steps) => steps.map(step => "{step.machine} to {step.to}").join(", ")
+    :blocked(blocker) => "{blocker.reason}"
+  }
+}
+
+// The plan for the machine m.
+fn plan_for(lines: [Str]) -> Text {
+  var board = board_of(lines)
+  answer_for(edit board, "m").summary()
+}
+
+test "a machine goes where it fits most tightly" {
+  expect plan_for(["old 9: m 4", "a 16", "b 16: x 12", "c 16: y 13"]) == "m to b"
+}
+
+test "a machine doesn't go to a marked host, or to one that it must avoid" {
+  expect plan_for(["old 9: m 4 red", "old2 4", "a 5: x 1 blue red", "b 16: y 1 blue"]) == "m to b"
+}
+
+test "a later plan can't have the room or the company that an earlier one took" {
+  var board = board_of(["old 9: m 4 red, n 4", "old2 9: o 1 red", "a 6", "b 9"])
+  expect answer_for(edit board, "m").summary() == "m to a"
+  expect answer_for(edit board, "n").summary() == "n to b"
+  expect answer_for(edit board, "o").summary() == "o to b"
+}
+
+test "a machine with nowhere to go is given the reason" {
+  expect plan_for(["old 9: m 8"]) == "no_host_large_enough"
+  expect plan_for(["old 9: m 8", "a 7", "b 7"]) == "no_host_large_enough"
+  expect plan_for(["old 9: m 8", "a 9: x 5", "b 9: y 6"]) == "not_enough_memory"
+  expect plan_for(["old 9: m 8", "a 9: x 5", "b 9: y 5"]) == "no_way_to_make_room"
+
+  var board = board_of(["old 9: m 4 red", "a 9: x 1 red", "b 9: y 2 red"])
+  expect answer_for(edit board, "m")
+    == :blocked(Blocker { reason: :must_stay_apart, most_free_mib: 8, rivals: ["x", "y"] })
+}
