@@ -25,6 +25,7 @@ data Hop { guest: Size, from: Size }
 pub type Board {
   pub readonly bins: List<Bin> = [],
   pub readonly guests: List<Guest> = [],
+  pub readonly effort: Int = 0,  // roughly, how many bins and guests have been looked at
   bin_ids: Map<Text, Size> = Map(),
   guest_ids: Map<Text, Size> = Map(),
   hops: List<Hop> = [],
@@ -78,8 +79,18 @@ pub fn Board.move(edit self, guest: Size, to: Size) {
   @enter(guest, to)
 }
 
-// The number of moves so far, to pass to `steps_since`.
+// The number of moves so far, to pass to `undo` or `steps_since`.
 pub fn Board.checkpoint(self) -> Size { @hops.size }
+
+pub fn Board.undo(edit self, checkpoint: Size) {
+  for hop in reverse @hops.split_off(checkpoint) {
+    @leave(hop.guest)
+    @enter(hop.guest, hop.from)
+    @guests[hop.guest].is_movable = true
+  }
+}
+
+pub fn Board.spend(edit self, effort: Size) { @effort += effort }
 
 pub fn Board.steps_since(self, checkpoint: Size) -> List<Step> {
   @hops[checkpoint..].map(hop => {
@@ -101,6 +112,7 @@ fn Board.leave(edit self, guest: Size) {
   machine = @guests[guest].machine
   edit bin = @bins[@guests[guest].bin]
   bin.free_mib += machine.memory_mib
+  @effort += bin.guests.size
   bin.guests.retain(other => other != guest)
   for group in machine.groups { _ = bin.groups.swap_remove(group) }
 }

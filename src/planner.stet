@@ -1,4 +1,5 @@
-// Finds a machine somewhere to go, or says why there's nowhere.
+// Finds a machine somewhere to go, shifting others out of its way if need be, or says why there's
+// nowhere. It only proposes: each move is checked against the real hosts when it's claimed.
 import json { Json }
 import ./board { Board, Step }
 
@@ -6,7 +7,8 @@ pub type Reason =
   | no_host_large_enough
   | not_enough_memory    // The open hosts' free memory doesn't add up to the machine's.
   | must_stay_apart      // Machines that it must avoid are in the way.
-  | no_way_to_make_room  // The free memory is scattered.
+  | no_way_to_make_room  // The free memory is scattered, and no shifts were found to gather it.
+  | search_cut_short
 
 // `most_free_mib` is of any one open host, and `rivals` names a few of the machines in the way.
 pub data Blocker is Json { reason: Reason, most_free_mib: Int, rivals: List<Text> = [] }
@@ -15,19 +17,96 @@ pub type Answer = planned(List<Step>) | blocked(Blocker)
 
 const max_rivals_named = 10
 
-// Plans how to get a guest off its host, and makes those moves on the board.
-pub fn plan(edit board: Board, guest: Size) -> Answer {
+// A shift makes room for the machine, and a second level of shifts makes room for those.
+const max_depth = 2
+
+// Packing is NP-hard, and other writers wait for the planner, so each search has a limit.
+const max_search_effort = 2_000_000
+
+// Plans how to get a guest off its host, and makes those moves on the board. They're safe to carry
+// out one after another, and the guest's own is last.
+pub fn plan(edit board: Board, guest: Size, max_effort: Int = max_search_effort) -> Answer {
   start = board.checkpoint()
-  bin = best_fit(board, guest) else return :blocked(explain(board, guest))
-  board.move(guest, bin)
-  :planned(board.steps_since(start))
+  var search = Search { effort_limit: board.effort + max_effort }
+  if search.find_way(edit board, guest) { return :planned(board.steps_since(start)) }
+  :blocked(explain(edit board, guest, was_cut_short: search.is_spent(board)))
+}
+
+// Estimates of the memory that shifts can free up: in each bin, and in the best of them.
+data Reach { of_bin: List<Int>, most_mib: Int }
+
+// A greedy search, so it can miss a way that exists.
+type Search {
+  effort_limit: Int,
+  reach: List<Reach> = [],    // by the depth of the shifts
+  clearing: List<Size> = [],  // bins where room is being made, which nothing else may take
+}
+
+fn Search.is_spent(self, board: Board) -> Bool { board.effort > @effort_limit }
+
+// Tries the shallowest plans first, since each shift disturbs a machine that could have stayed.
+fn Search.find_way(edit self, edit board: Board, guest: Size) -> Bool {
+  for depth in 0..=max_depth {
+    @reach.push(estimate_reach(edit board, @reach.last()?.most_mib else 0))
+    if @relocate(edit board, guest, depth) { return true }
+  }
+
+  false
+}
+
+// How much memory would be free if every movable guest of up to this size were shifted away.
+fn estimate_reach(edit board: Board, max_shifted_mib: Int) -> Reach {
+  var of_bin = board.bins.map(bin => if bin.is_open { bin.free_mib } else { 0 })
+  board.spend(of_bin.size)
+  if max_shifted_mib > 0 {
+    board.spend(board.guests.size)
+    for guest in board.guests {
+      memory_mib = guest.machine.memory_mib
+      if guest.is_movable and memory_mib <= max_shifted_mib and board.bins[guest.bin].is_open {
+        of_bin[guest.bin] += memory_mib
+      }
+    }
+  }
+
+  Reach { most_mib: of_bin.max() else 0, of_bin }
+}
+
+// Moves the guest elsewhere, with up to `depth` levels of shifts before it. If it can't, it leaves
+// the board as it was.
+fn Search.relocate(edit self, edit board: Board, guest: Size, depth: Size) -> Bool {
+  board.spend(board.bins.size)
+  if @best_fit(board, guest) is some(bin) {
+    board.move(guest, bin)
+    return true
+  }
+
+  if depth == 0 { return false }
+  start = board.checkpoint()
+  for bin in @bins_to_clear(edit board, guest, depth) {
+    if @is_spent(board) { break }
+    @clearing.push(bin)
+    has_room = @make_room(edit board, guest, bin, depth - 1)
+    _ = @clearing.pop()
+    if has_room {
+      board.move(guest, bin)
+      return true
+    }
+
+    board.undo(start)
+  }
+
+  false
+}
+
+fn Search.may_use(self, board: Board, guest: Size, bin: Size) -> Bool {
+  board.may_go(guest, bin) and not @clearing.has(bin)
 }
 
 // The tightest fit, which keeps large gaps for large machines.
-fn best_fit(board: Board, guest: Size) -> Size? {
+fn Search.best_fit(self, board: Board, guest: Size) -> Size? {
   var best: Size? = none, least_free = Int.max_value()
   for id, bin in board.bins {
-    if bin.free_mib < least_free and board.may_go(guest, id) and board.fits(guest, id) {
+    if bin.free_mib < least_free and board.fits(guest, id) and @may_use(board, guest, id) {
       best = id
       least_free = bin.free_mib
     }
@@ -36,7 +115,46 @@ fn best_fit(board: Board, guest: Size) -> Size? {
   best
 }
 
-fn explain(board: Board, guest: Size) -> Blocker {
+// The bins where room might be made for the guest, starting with the one that has most free.
+fn Search.bins_to_clear(self, edit board: Board, guest: Size, depth: Size) -> List<Size> {
+  var bins = List<Size>()
+  for bin, reach_mib in @reach[depth].of_bin {
+    if reach_mib >= board.memory_of(guest) and @may_use(board, guest, bin) { bins.push(bin) }
+  }
+
+  board.spend(board.bins.size + 10 * bins.size)
+  bins.sort_by_int(bin => -board.bins[bin].free_mib)
+  bins
+}
+
+// Shifts guests out of a bin until this one fits. If it returns false, the caller has to undo that.
+fn Search.make_room(edit self, edit board: Board, guest: Size, bin: Size, depth: Size) -> Bool {
+  for rival in board.rivals(guest, bin) {
+    if board.guests[rival].bin != bin { continue }  // It had two groups in common, and has gone.
+    if not (board.guests[rival].is_movable and @relocate(edit board, rival, depth)) { return false }
+  }
+
+  var others = board.bins[bin].guests.filter(other => {
+    board.guests[other].is_movable and board.memory_of(other) <= @reach[depth].most_mib
+  })
+
+  board.spend(10 * board.bins[bin].guests.size)
+  others.sort_by_int(other => board.memory_of(other))
+  while not board.fits(guest, bin) {
+    if others.is_empty() or @is_spent(board) { return false }
+
+    // Shift the smallest guest that's enough by itself, or else the largest.
+    lacking_mib = board.memory_of(guest) - board.bins[bin].free_mib
+    at = others.partition_point(other => board.memory_of(other) < lacking_mib)
+    board.spend(others.size)
+    _ = @relocate(edit board, others.remove(min(at, others.size - 1)), depth)
+  }
+
+  true
+}
+
+fn explain(edit board: Board, guest: Size, was_cut_short: Bool) -> Blocker {
+  board.spend(board.bins.size)
   memory_mib = board.memory_of(guest)
   var total_free_mib = 0, most_free_mib = 0, rivals = List<Text>()
   var large_hosts = 0, hosts_with_rivals = 0
@@ -58,6 +176,8 @@ fn explain(board: Board, guest: Size) -> Blocker {
     :no_host_large_enough
   } else if total_free_mib < memory_mib {
     :not_enough_memory
+  } else if was_cut_short {
+    :search_cut_short
   } else if most_free_mib >= memory_mib or hosts_with_rivals == large_hosts {
     :must_stay_apart
   } else {

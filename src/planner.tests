@@ -66,3 +66,37 @@ test "a machine with nowhere to go is given the reason" {
   expect answer_for(edit board, "m")
     == :blocked(Blocker { reason: :must_stay_apart, most_free_mib: 8, rivals: ["x", "y"] })
 }
+
+// ## Making room
+
+test "the smallest machine that makes enough room is shifted first" {
+  expect plan_for(["old 9: m 8", "a 16: x 1, y 3, z 6", "b 7"]) == "y to b, m to a"
+}
+
+test "several machines are shifted if no one of them is enough" {
+  expect plan_for(["old 9: m 8", "a 9: x 3, y 3, z 1", "b 3", "c 4"]) == "y to b, x to c, m to a"
+}
+
+test "a machine that must be avoided is shifted, even if there's memory to spare" {
+  expect plan_for(["old 9: m 8 red blue", "a 16: x 1 red blue", "b 2"]) == "x to b, m to a"
+}
+
+test "room is made for a machine that's shifted" {
+  expect plan_for(["old 9: m 8", "a 9: x 5", "b 6: y 3", "c 3"]) == "y to c, x to b, m to a"
+}
+
+test "a host that turns out to be a dead end is left as it was" {
+  hosts = ["old 9: m 8", "a 9: x 2, y 2 red", "b 9: z 4, w 1 red", "c 5: v 1 red"]
+  expect plan_for(hosts) == "z to c, m to b"
+}
+
+test "two machines don't swap places when there's no room for both at once" {
+  expect plan_for(["old 8: m 8", "a 8: x 8"]) == "not_enough_memory"
+  expect plan_for(["old 9: m 1 red", "a 9: x 1 red"]) == "must_stay_apart"
+}
+
+test "a search that runs out of effort says so" {
+  var board = board_of(["old 9: m 8", "a 16: x 1, y 3, z 6", "b 7"])
+  expect plan(edit board, 0, max_effort: 5).summary() == "search_cut_short"
+  expect plan(edit board, 0).summary() == "y to b, m to a"
+}
