@@ -1,4 +1,5 @@
-import ./fleet { Host, Machine }
+import random
+import ./fleet { Host, Machine, Name }
 
 // Reads hosts such as "a 16: web 4, db 8 red", which has a machine of 8 MiB in the group red. A
 // host whose name begins with "old" is marked for emptying.
@@ -99,4 +100,91 @@ test "a search that runs out of effort says so" {
   var board = board_of(["old 9: m 8", "a 16: x 1, y 3, z 6", "b 7"])
   expect plan(edit board, 0, max_effort: 5).summary() == "search_cut_short"
   expect plan(edit board, 0).summary() == "y to b, m to a"
+}
+
+// ## A plain model
+// It shares nothing with the board or the search. Host 0 is marked, and machine 0 is on it.
+
+data Vm { size: Int, group: Int?, host: Int }
+data Model { capacities: List<Int>, vms: List<Vm> = [] }
+
+fn Model.admits(self, vm: Vm, host: Int) -> Bool {
+  others = @vms.filter(other => other.host == host)
+  others.sum(other => other.size) + vm.size <= @capacities[host]
+    and (vm.group is none or others.all(other => other.group != vm.group))
+}
+
+fn Model.can_move(self, vm: Int, host: Int) -> Bool {
+  host != 0 and host != @vms[vm].host and @admits(@vms[vm], host)
+}
+
+// Tries every sequence of up to this many moves.
+fn Model.can_get_off_in(self, moves: Int) -> Bool {
+  if moves == 0 { return false }
+  for vm in 0..@vms.size {
+    for host in 0..@capacities.size {
+      if not @can_move(vm, host) { continue }
+      var after = copy self
+      after.vms[vm].host = host
+      if vm == 0 or after.can_get_off_in(moves - 1) { return true }
+    }
+  }
+
+  false
+}
+
+// A few hosts that are nearly full.
+fn crowded_model(edit rng: random.Rng) -> Model {
+  var model = Model { capacities: List.filled_by(3 + rng.below(3), _ => 8 + rng.below(8)) }
+  model.vms.push(Vm { size: 3 + rng.below(6), group: some(rng.below(4)), host: 0 })
+  for _ in 0..8 + rng.below(10) {
+    group = if rng.below(2) == 0 { some(rng.below(3)) } else { none }
+    vm = Vm { size: 1 + rng.below(7), group, host: 1 + rng.below(model.capacities.size - 1) }
+    if model.admits(vm, vm.host) { model.vms.push(vm) }
+  }
+
+  model
+}
+
+fn Model.board(self) -> Board {
+  var board = Board()
+  for host, memory_mib in @capacities {
+    marked_at = if host == 0 { some(Moment.epoch()) } else { none }
+    board.add_host("{host}", Host { memory_mib, marked_at })
+  }
+
+  for id, vm in @vms {
+    groups: List<Name> = if vm.group is some(group) { ["g{group}"] } else { [] }
+    board.add_machine("{id}", Machine { memory_mib: vm.size, groups, host: "{vm.host}" })
+  }
+
+  board
+}
+
+test "every plan can be carried out, and no way with one shift or none is missed" {
+  var rng = random.new(1), plans_by_size = Map<Int, Int>()
+  for _ in 0..3_000 {
+    var model = crowded_model(edit rng), board = model.board()
+    match plan(edit board, 0) {
+      :planned(steps) => {
+        expect (steps.size == 1) == model.can_get_off_in(1)
+        for step in steps {
+          expect model.can_move(number(step.machine), number(step.to))
+          model.vms[number(step.machine)].host = number(step.to)
+        }
+
+        expect model.vms[0].host != 0
+        plans_by_size.increment(steps.size)
+      }
+      :blocked(_) => expect not model.can_get_off_in(2)
+    }
+
+    for host, bin in board.bins {
+      used = model.vms.sum(vm => if vm.host == host { vm.size } else { 0 })
+      expect bin.free_mib == model.capacities[host] - used
+    }
+  }
+
+  // The fleets are crowded enough to need shifts.
+  for size in 1..=4 { expect plans_by_size.has(size) }
 }
