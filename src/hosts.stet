@@ -5,11 +5,35 @@ import server/http { Created, Request, Response }
 import server/verbs { Verbs }
 import ./access { Operator }
 import ./fleet { Host, Mib, Name }
+import ./paging { Paging }
 import ./state { database }
+import ./status { HostSummary }
 
 const max_hosts = 5_000
 
-pub fn add_routes(edit router: http.Router<Text>) { router.write("POST /hosts", add) }
+pub fn add_routes(edit router: http.Router<Text>) {
+  router.read("GET /hosts", list)
+  router.read("GET /hosts/:name", show)
+  router.write("POST /hosts", add)
+  router.write("DELETE /hosts/:name", remove)
+  router.write("PUT /hosts/:name/emptying", mark)
+  router.write("DELETE /hosts/:name/emptying", unmark)
+}
+
+data HostPage is Json { hosts: List<HostSummary>, next: Text? }
+
+fn list(_: Operator, request: Request, wanted: Paging) -> HostPage {
+  database.read(request, state => {
+    page = state.hosts.all()
+      .page(wanted.from, wanted.limit, (name, host) => { some(status.summarize(name, host)) })
+
+    HostPage { hosts: page.items, next: page.next }
+  })
+}
+
+fn show(_: Operator, request: Request, name: Str) -> HostSummary {
+  database.read(request, state => status.summarize(name, error.found(state.hosts.get(name))))
+}
 
 data NewHost is Json { name: Name, memory_mib: Mib }
 
@@ -17,7 +41,35 @@ fn add(operator: Operator, request: Request, new: NewHost) -> Response {
   database.write(request, operator, (state, _) => {
     if state.hosts.has(new.name) { fail error.conflict(code: "name_taken") }
     if state.hosts.size() >= max_hosts { fail error.conflict(code: "too_many_hosts") }
-    state.hosts.insert(new.name, Host { memory_mib: new.memory_mib })
-    Created(new).respond()
+    host = Host { memory_mib: new.memory_mib }
+    state.hosts.insert(new.name, host)
+    Created(status.summarize(new.name, host)).respond()
+  })
+}
+
+fn remove(operator: Operator, request: Request, name: Str) -> Response {
+  database.write(request, operator, (state, _) => {
+    host = error.found(state.hosts.get(name))
+    if host.used_mib > 0 { fail error.conflict(code: "host_not_empty") }
+    state.hosts.remove(name)
+    http.empty(204)
+  })
+}
+
+fn mark(operator: Operator, request: Request, name: Str) -> Response {
+  database.write(request, operator, (state, tx) => {
+    var host = error.found(state.hosts.get(name))
+    if not host.is_marked() { host.marked_at = some(tx.now) }
+    state.hosts.put(name, host)
+    http.json_of(200, status.summarize(name, host))
+  })
+}
+
+fn unmark(operator: Operator, request: Request, name: Str) -> Response {
+  database.write(request, operator, (state, _) => {
+    var host = error.found(state.hosts.get(name))
+    host.marked_at = none
+    state.hosts.put(name, host)
+    http.json_of(200, status.summarize(name, host))
   })
 }

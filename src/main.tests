@@ -1,7 +1,8 @@
 import tasks
 import server/scenarios { anonymous, kill, start }
 import ./scene {
-  add_host, add_machine, client, host_of, is_conflict, operator, post_host, post_machine,
+  add_host, add_machine, client, host_of, is_conflict, mark, unmark, status_of, operator, post_host,
+  post_machine,
 }
 
 with scenarios
@@ -70,5 +71,37 @@ test "when two machines want the last room, only one gets it" {
     })
 
     expect statuses.sorted() == [201, 409]
+  })
+}
+
+// ## Marking hosts
+
+test "a marked host takes no machines until it's back in service" {
+  with_server(() => {
+    add_host("a", 16)
+    add_machine("m", 4, "a")
+    expect status_of("a") == "in_service"
+    mark("a")
+    expect status_of("a") == "emptying"
+    expect operator().delete("/machines/m").status() == 204
+    expect status_of("a") == "empty"
+    expect is_conflict(post_machine("m", 4, "a"), "host_marked")
+    unmark("a")
+    add_machine("m", 4, "a")
+    expect operator().put("/hosts/nowhere/emptying", "").status() == 404
+  })
+}
+
+test "only a host with no machines can be removed" {
+  with_server(() => {
+    for name in ["a", "b", "c"] { add_host(name, 16) }
+    add_machine("m", 1, "a")
+    expect is_conflict(operator().delete("/hosts/a"), "host_not_empty")
+    expect operator().delete("/hosts/b").status() == 204
+
+    first = operator().get("/hosts?limit=1")
+    expect first.text_at("hosts.0.name") == "a" and first.int_at("hosts.0.used_mib") == 1
+    rest = operator().get("/hosts?from={first.text_at("next")}")
+    expect rest.int_at("hosts.size") == 1 and rest.text_at("hosts.0.name") == "c"
   })
 }

@@ -2,11 +2,12 @@
 import ./fleet { Machine }
 import ./state { State }
 
-pub type Refusal = no_such_host | no_room | must_stay_apart
+pub type Refusal = no_such_host | host_marked | no_room | must_stay_apart
 
 // Says why the host can't take the machine as things stand, or returns none if it can.
 pub fn refusal(state: State, machine: Machine, host_name: Str) -> Refusal? {
   host = state.hosts.get(host_name) else return :no_such_host
+  if host.is_marked() { return :host_marked }
   if machine.memory_mib > host.free_mib() { return :no_room }
   if state.occupants(host_name).any(((_, other)) => machine.must_avoid(other)) {
     return :must_stay_apart

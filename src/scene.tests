@@ -33,3 +33,13 @@ pub fn add_machine(name: Str, memory_mib: Int, host: Str, groups: List<Text> = [
 }
 
 pub fn host_of(machine: Str) -> Text { operator().get("/machines/{machine}").text_at("host") }
+
+pub fn mark(host: Str) {
+  expect operator().put("/hosts/{host}/emptying", "").status() == 200
+}
+
+pub fn unmark(host: Str) {
+  expect operator().delete("/hosts/{host}/emptying").status() == 200
+}
+
+pub fn status_of(host: Str) -> Text { operator().get("/hosts/{host}").text_at("status") }

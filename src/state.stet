@@ -27,6 +27,10 @@ pub fn State.occupants(self, host: Str) -> List<(Text, Machine)> {
   @machines.all_with_key(it => it.room, host).to_list()
 }
 
+pub fn State.is_open(self, host: Str) -> Bool {
+  @hosts.get(host) is some(found) and not found.is_marked()
+}
+
 pub State is saved_state.Stored {
   // This runs after every change, whichever route or job made it. If a rule is broken, nothing is
   // saved.
@@ -47,6 +51,12 @@ pub State is saved_state.Stored {
     })
 
     tx.guard_rule("machines that must stay apart never share a host", are_apart)
+
+    avoids_marked = machines.all_changes(before.machines, (_, was, now) => {
+      hosts_of(now).all(host => hosts_of(was).has(host) or before.is_open(host))
+    })
+
+    tx.guard_rule("nothing new is sent to a marked host", avoids_marked)
   }
 }
 

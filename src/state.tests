@@ -1,11 +1,12 @@
 // Each test breaks a rule in `State.rules` on purpose, so that it's noticed if the rule is weakened
 // or removed.
 
-// Hosts a and b have 16 MiB each, and a has the machine db-1.
+// Each host has 16 MiB, a has the machine db-1, and old is marked for emptying.
 fn small_fleet() -> State {
   var state = State {}
   state.hosts.insert("a", Host { memory_mib: 16, used_mib: 4 })
   state.hosts.insert("b", Host { memory_mib: 16 })
+  state.hosts.insert("old", Host { memory_mib: 16, marked_at: Moment.epoch() })
   state.machines.insert("db-1", Machine { memory_mib: 4, groups: ["db"], host: "a" })
   state
 }
@@ -46,4 +47,9 @@ test "machines that must stay apart never share a host" {
   expect rule_broken_by_adding(Machine { memory_mib: 1, groups: ["x", "db"], host: "a" }) == rule
   expect rule_broken_by_adding(Machine { memory_mib: 1, groups: ["x", "db"], host: "b" }) is none
   expect rule_broken_by_adding(Machine { memory_mib: 1, groups: ["x"], host: "a" }) is none
+}
+
+test "nothing new is sent to a marked host" {
+  rule = "nothing new is sent to a marked host"
+  expect rule_broken_by_adding(Machine { memory_mib: 1, groups: [], host: "old" }) == rule
 }
