@@ -70,13 +70,34 @@ pub fn Board.may_go(self, guest: Size, bin: Size) -> Bool {
   @bins[bin].is_open and bin != @guests[guest].bin and @memory_of(guest) <= @bins[bin].memory_mib
 }
 
+fn Board.can_move(self, guest: Size, to: Size) -> Bool {
+  @guests[guest].is_movable and @may_go(guest, to) and @fits(guest, to)
+}
+
 pub fn Board.move(edit self, guest: Size, to: Size) {
-  require @guests[guest].is_movable and @may_go(guest, to) and @fits(guest, to)
+  require @can_move(guest, to)
 
   @hops.push(Hop { guest, from: @guests[guest].bin })
   @guests[guest].is_movable = false
   @leave(guest)
   @enter(guest, to)
+}
+
+// Makes all of these moves, or else none of them and returns false.
+pub fn Board.replay(edit self, steps: [Step]) -> Bool {
+  start = @checkpoint()
+  for step in steps {
+    if @guest_ids.get(step.machine) is some(guest)
+        and @bin_ids.get(step.to) is some(to)
+        and @can_move(guest, to) {
+      @move(guest, to)
+    } else {
+      @undo(start)
+      return false
+    }
+  }
+
+  true
 }
 
 // The number of moves so far, to pass to `undo` or `steps_since`.

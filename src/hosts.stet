@@ -6,8 +6,9 @@ import server/verbs { Verbs }
 import ./access { Operator }
 import ./fleet { Host, Mib, Name }
 import ./paging { Paging }
+import ./queue
 import ./state { database }
-import ./status { HostSummary }
+import ./status { HostSummary, HostView }
 
 const max_hosts = 5_000
 
@@ -31,27 +32,29 @@ fn list(_: Operator, request: Request, wanted: Paging) -> HostPage {
   })
 }
 
-fn show(_: Operator, request: Request, name: Str) -> HostSummary {
-  database.read(request, state => status.summarize(name, error.found(state.hosts.get(name))))
+fn show(_: Operator, request: Request, name: Str) -> HostView {
+  database.read(request, state => status.view_host(state, name, error.found(state.hosts.get(name))))
 }
 
 data NewHost is Json { name: Name, memory_mib: Mib }
 
 fn add(operator: Operator, request: Request, new: NewHost) -> Response {
-  database.write(request, operator, (state, _) => {
+  database.write(request, operator, (state, tx) => {
     if state.hosts.has(new.name) { fail error.conflict(code: "name_taken") }
     if state.hosts.size() >= max_hosts { fail error.conflict(code: "too_many_hosts") }
     host = Host { memory_mib: new.memory_mib }
     state.hosts.insert(new.name, host)
+    queue.replan_soon(edit state, tx.now)
     Created(status.summarize(new.name, host)).respond()
   })
 }
 
 fn remove(operator: Operator, request: Request, name: Str) -> Response {
-  database.write(request, operator, (state, _) => {
+  database.write(request, operator, (state, tx) => {
     host = error.found(state.hosts.get(name))
     if host.used_mib > 0 { fail error.conflict(code: "host_not_empty") }
     state.hosts.remove(name)
+    queue.replan_soon(edit state, tx.now)
     http.empty(204)
   })
 }
@@ -61,15 +64,17 @@ fn mark(operator: Operator, request: Request, name: Str) -> Response {
     var host = error.found(state.hosts.get(name))
     if not host.is_marked() { host.marked_at = some(tx.now) }
     state.hosts.put(name, host)
+    queue.replan_soon(edit state, tx.now)
     http.json_of(200, status.summarize(name, host))
   })
 }
 
 fn unmark(operator: Operator, request: Request, name: Str) -> Response {
-  database.write(request, operator, (state, _) => {
+  database.write(request, operator, (state, tx) => {
     var host = error.found(state.hosts.get(name))
     host.marked_at = none
     state.hosts.put(name, host)
+    queue.replan_soon(edit state, tx.now)
     http.json_of(200, status.summarize(name, host))
   })
 }

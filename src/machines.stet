@@ -5,8 +5,10 @@ import server/http { Created, Request, Response }
 import server/verbs { Verbs }
 import ./access { Operator }
 import ./fleet { Groups, Machine, Mib, Name }
+import ./queue
 import ./room
 import ./state { database }
+import ./status { MachineView, view_machine }
 
 const max_machines = 100_000
 
@@ -16,20 +18,14 @@ pub fn add_routes(edit router: http.Router<Text>) {
   router.write("DELETE /machines/:name", remove)
 }
 
-data MachineView is Json { name: Text, memory_mib: Int, groups: List<Name>, host: Text }
-
-fn view(name: Str, machine: Machine) -> MachineView {
-  MachineView { name, memory_mib: machine.memory_mib, groups: machine.groups, host: machine.host }
-}
-
 fn show(_: Operator, request: Request, name: Str) -> MachineView {
-  database.read(request, state => view(name, error.found(state.machines.get(name))))
+  database.read(request, state => view_machine(state, name, error.found(state.machines.get(name))))
 }
 
 data NewMachine is Json { name: Name, memory_mib: Mib, host: Name, groups: Groups = [] }
 
 fn add(operator: Operator, request: Request, new: NewMachine) -> Response {
-  database.write(request, operator, (state, _) => {
+  database.write(request, operator, (state, tx) => {
     if state.machines.has(new.name) { fail error.conflict(code: "name_taken") }
     if state.machines.size() >= max_machines { fail error.conflict(code: "too_many_machines") }
     machine = Machine { memory_mib: new.memory_mib, groups: new.groups, host: new.host }
@@ -39,15 +35,17 @@ fn add(operator: Operator, request: Request, new: NewMachine) -> Response {
 
     room.reserve(edit state, machine, machine.host)
     state.machines.insert(new.name, machine)
-    Created(view(new.name, machine)).respond()
+    queue.replan_soon(edit state, tx.now)
+    Created(view_machine(state, new.name, machine)).respond()
   })
 }
 
 fn remove(operator: Operator, request: Request, name: Str) -> Response {
-  database.write(request, operator, (state, _) => {
+  database.write(request, operator, (state, tx) => {
     machine = error.found(state.machines.get(name))
     room.release(edit state, machine, machine.host)
     state.machines.remove(name)
+    queue.replan_soon(edit state, tx.now)
     http.empty(204)
   })
 }

@@ -5,19 +5,24 @@ import settings
 import system
 import server/config
 import server/http
+import server/jobs
 import server/saved_state
 import ./access
 import ./hosts
 import ./machines
+import ./queue
 import ./state { database }
 
 fn add_routes(edit router: http.Router<Text>) {
   hosts.add_routes(edit router)
   machines.add_routes(edit router)
   router.health("/healthz", () => true)
+  router.background(() => {
+    jobs.when_due(database, state => state.next_round.times(it => it.due), queue.plan_round)
+  })
 }
 
-fn main() {
+pub fn main() {
   system.private_file_modes()  // so that this machine's other users can't read what it saves
   host = settings.host("HOST") else "127.0.0.1"
   port = settings.port("PORT") else 8080

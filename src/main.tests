@@ -2,12 +2,10 @@ import tasks
 import server/scenarios { anonymous, kill, start }
 import ./scene {
   add_host, add_machine, client, host_of, is_conflict, mark, unmark, status_of, operator, post_host,
-  post_machine,
+  post_machine, with_server,
 }
 
 with scenarios
-
-fn with_server(scenario: fn()) { scenarios.run(main, settings: scene.tokens, scenario) }
 
 test "a host survives a crash, and its name can't be used again" {
   with_server(() => {

@@ -1,11 +1,15 @@
 // Helpers for the tests that run the real server on a simulated network, disk and clock.
 import json
-import server/scenarios { Reply, TestClient, as_user }
+import server/scenarios { Reply, TestClient, as_user, wait }
+import ./board { Step }
+import ./main
 
-pub const tokens: List<Text> = [
+const tokens: List<Text> = [
   "OPERATOR_TOKENS=olga:[REDACTED]olga",
   "AGENT_TOKENS=ann:[REDACTED]ann,bo:[REDACTED]bo",
 ]
+
+pub fn with_server(scenario: fn()) { scenarios.run(main.main, settings: tokens, scenario) }
 
 pub fn client(name: Str) -> TestClient {
   as_user(name).with_header("authorization", "Bearer [REDACTED]{name}")
@@ -43,3 +47,17 @@ pub fn unmark(host: Str) {
 }
 
 pub fn status_of(host: Str) -> Text { operator().get("/hosts/{host}").text_at("status") }
+
+// Waits for the planner, and returns the machine's steps, or its blocker, or else its status.
+pub fn plan_of(machine: Str) -> Text {
+  wait(1s)
+  reply = operator().get("/machines/{machine}")
+  match reply.text_at("status") {
+    "queued" => {
+      steps = json.try_decode<List<Step>>(reply.json_at("steps")) else panic("steps are a list")
+      steps.map(step => "{step.machine} to {step.to}").join(", ")
+    }
+    "blocked" => reply.text_at("blocker.reason")
+    else => reply.text_at("status")
+  }
+}

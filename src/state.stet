@@ -1,17 +1,40 @@
 // The stored data, and the rules that every change to it has to follow.
 import server/saved_state { Tx }
 import server/store
+import ./board { Step }
 import ./fleet { Host, Machine }
+import ./planner { Blocker }
 
-// Hosts and machines are keyed by their names.
+// The moves that get one machine off a marked host, and that nobody has claimed yet. It reserves no
+// room, and may count on the plans ahead of it in the queue.
+pub data Plan { machine: Text, steps: List<Step> }
+
+// Why the search for a machine found no plan, at that revision of the State.
+pub data Blocked { blocker: Blocker, revision: Int }
+
+// Hosts and machines are keyed by their names, and plans by their places in the queue.
 pub type State {
-  pub hosts: store.Table<Text, Host> = store.Table(),
+  pub hosts: store.Table<Text, Host, store.InMemory, HostIndexes> = store.Table(),
   pub machines: store.Table<Text, Machine, store.InMemory, MachineIndexes> = store.Table(),
+  pub plans: store.Table<Int, Plan, store.InMemory, PlanIndexes> = store.Table(),
+  pub blocked: store.Table<Text, Blocked> = store.Table(),  // by machine
+
+  // It has one row while a round of planning is due.
+  pub next_round: store.Table<Text, Moment, store.InMemory, RoundIndexes> = store.Table(),
+  pub revision: Int = 0,  // counts the changes that called for planning
 }
 
 pub State is store.Tables
 
 pub const database = saved_state.Database<State>.new()
+
+pub data HostIndexes { marked: store.Index<Moment> }
+
+pub HostIndexes is store.Indexes<Text, Host> {
+  fn add_keys(edit self, _name: Text, host: Host) {
+    if host.marked_at is some(time) { @marked.add(time) }
+  }
+}
 
 // `room` finds a machine by each host on which it takes up room, and adds up that room.
 pub data MachineIndexes { room: store.Index<Text> }
@@ -20,6 +43,22 @@ pub MachineIndexes is store.Indexes<Text, Machine> {
   fn add_keys(edit self, _name: Text, machine: Machine) {
     @room.add_amount(machine.host, machine.memory_mib)
   }
+}
+
+pub data PlanIndexes { machine: store.Index<Text> }
+
+pub PlanIndexes is store.Indexes<Int, Plan> {
+  fn add_keys(edit self, _place: Int, plan: Plan) { @machine.add_unique(plan.machine) }
+}
+
+pub data RoundIndexes { due: store.Due }
+
+pub RoundIndexes is store.Indexes<Text, Moment> {
+  fn add_keys(edit self, _row: Text, time: Moment) { @due.add(time) }
+}
+
+pub fn State.plan_for(self, machine: Str) -> Plan? {
+  @plans.find(it => it.machine, machine).map(((_, plan)) => plan)
 }
 
 // The machines that take up room on a host, with their names.
@@ -35,7 +74,8 @@ pub State is saved_state.Stored {
   // This runs after every change, whichever route or job made it. If a rule is broken, nothing is
   // saved.
   fn rules(before: State, after: State, edit tx: Tx) {
-    State { hosts, machines } = after
+    // The rules never depend on the plans, which are only proposals.
+    State { hosts, machines, plans: _, blocked: _, next_round: _, revision: _ } = after
 
     // A Host's type keeps `used_mib` within its memory, so a true count rules out overfilling.
     room_is_counted = hosts.all_changes(before.hosts, (name, _, _) => after.counts_room_on(name))

@@ -1,0 +1,98 @@
+// The queue of planned moves. Routes only record what has happened and call `replan_soon`, so a
+// slow search never keeps a route's own change from being saved.
+import server/saved_state { Tx }
+import ./board { Board }
+import ./planner
+import ./state { Blocked, Plan, State }
+
+// Changes that come close together share one round of planning.
+const replan_delay = 250ms
+
+// A round stops at either limit, so that other writers get a turn, and the next carries on.
+const max_round_machines = 2_000
+const max_round_effort = 10_000_000
+
+// Call this in any change that may spoil a plan, or open a way for a blocked machine.
+pub fn replan_soon(edit state: State, now: Moment) {
+  state.revision += 1
+  if not state.next_round.has(only_row) { state.next_round.put(only_row, now + replan_delay) }
+}
+
+const only_row = "round"
+
+// Drops the plans that no longer work, and looks for a way out for each machine that has none.
+pub fn plan_round(edit state: State, edit tx: Tx, _row: Str) {
+  state.next_round.remove(only_row)
+  for name in state.blocked.all().keys() {
+    if not needs_to_leave(state, name) { state.blocked.remove(name) }
+  }
+
+  names = machines_that_need_to_leave(state)
+  if names.is_empty() { return state.plans.clear() }
+
+  var board = board_of(state)
+  drop_spoiled_plans(edit state, edit board)
+  for done, name in in_search_order(state, names) {
+    if done == max_round_machines or board.effort > max_round_effort {
+      return state.next_round.put(only_row, tx.now + replan_delay)
+    }
+
+    search_for(edit state, edit board, name)
+  }
+}
+
+fn needs_to_leave(state: State, name: Str) -> Bool {
+  state.machines.get(name) is some(machine) and not state.is_open(machine.host)
+}
+
+fn machines_that_need_to_leave(state: State) -> List<Text> {
+  state.hosts
+    .all_by(it => it.marked)
+    .keys()
+    .flat_map(host => state.machines.all_with_key(it => it.room, host).keys())
+    .filter(name => needs_to_leave(state, name))
+}
+
+fn board_of(state: State) -> Board {
+  var board = Board()
+  for row in state.hosts.all() { board.add_host(row.key(), row.value()) }
+  for row in state.machines.all() { board.add_machine(row.key(), row.value()) }
+  board
+}
+
+// Plays the queue out on the board. A plan that counted on a dropped one fails in its turn.
+fn drop_spoiled_plans(edit state: State, edit board: Board) {
+  for (place, plan) in state.plans.all().to_list() {
+    if not (needs_to_leave(state, plan.machine) and board.replay(plan.steps)) {
+      state.plans.remove(place)
+    }
+  }
+}
+
+// The machines that have no plan, and haven't been searched for since the fleet last changed. Those
+// that have gone longest without a search are first, so that a busy fleet starves none. Then hosts
+// go in the order they were marked, each with its largest machine first.
+fn in_search_order(state: State, names: [Text]) -> List<Text> {
+  var waiting = List<(Int, Moment, Int, Text)>()
+  for name in names {
+    searched_at = state.blocked.get(name)?.revision else 0
+    if searched_at == state.revision or state.plan_for(name) is not none { continue }
+    machine = state.machines.get(name) else panic("a machine that needs to leave is there")
+    marked_at = state.hosts.get(machine.host)?.marked_at else panic("its host is marked")
+    waiting.push((searched_at, marked_at, -machine.memory_mib, name))
+  }
+
+  waiting.sorted().map(entry => entry.3)
+}
+
+fn search_for(edit state: State, edit board: Board, name: Str) {
+  guest = board.guest_named(name) else panic("every machine is on the board")
+  match planner.plan(edit board, guest) {
+    :planned(steps) => {
+      last_place = state.plans.all().reversed().limit(1).keys().first() else 0
+      state.plans.insert(last_place + 1, Plan { machine: name, steps })
+      state.blocked.remove(name)
+    }
+    :blocked(blocker) => state.blocked.put(name, Blocked { blocker, revision: state.revision })
+  }
+}

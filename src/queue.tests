@@ -1,0 +1,71 @@
+import server/scenarios { kill, start, wait }
+import ./scene { add_host, add_machine, mark, operator, plan_of, unmark, with_server }
+
+with scenarios
+
+test "a marked host's machines are planned largest first, and the plans survive a crash" {
+  with_server(() => {
+    for (name, memory) in [("old", 16), ("a", 8), ("b", 9)] { add_host(name, memory) }
+    for (name, memory) in [("m1", 4), ("m2", 5), ("m3", 7)] { add_machine(name, memory, "old") }
+    mark("old")
+    expect operator().get("/machines/m1").text_at("status") == "planning"
+    expect ["m1", "m2", "m3"].map(plan_of) == ["m1 to b", "m2 to b", "m3 to a"]
+    kill()
+    start([])
+    expect operator().get("/hosts/old").text_at("machines.2.steps.0.to") == "a"
+    unmark("old")
+    expect plan_of("m1") == "staying"
+  })
+}
+
+test "a blocked machine is planned once there's a way, even if the server was down" {
+  with_server(() => {
+    add_host("old", 16)
+    add_machine("m", 8, "old")
+    mark("old")
+    expect plan_of("m") == "no_host_large_enough"
+    add_host("a", 8)
+    add_machine("x", 2, "a")
+    expect plan_of("m") == "not_enough_memory"
+    add_host("b", 2)
+    kill()
+    start([])
+    expect plan_of("m") == "x to b, m to a"
+    expect operator().delete("/machines/x").status() == 204
+    expect plan_of("m") == "m to a"
+  })
+}
+
+test "a plan is replaced when its destination is filled, marked or removed" {
+  with_server(() => {
+    for (name, memory) in [("old", 8), ("a", 8), ("b", 9), ("c", 10), ("d", 11)] {
+      add_host(name, memory)
+    }
+
+    add_machine("m", 8, "old")
+    mark("old")
+    expect plan_of("m") == "m to a"
+    add_machine("x", 1, "a")
+    expect plan_of("m") == "m to b"
+    mark("b")
+    expect plan_of("m") == "m to c"
+    expect operator().delete("/hosts/c").status() == 204
+    expect plan_of("m") == "m to d"
+    unmark("b")
+    expect plan_of("m") == "m to d"
+  })
+}
+
+test "the host that was marked first gets scarce room" {
+  with_server(() => {
+    for name in ["first", "also"] { add_host(name, 8) }
+    add_machine("small", 4, "first")
+    add_machine("big", 8, "also")
+    mark("first")
+    wait(1s)
+    mark("also")
+    wait(1s)
+    add_host("a", 8)
+    expect plan_of("small") == "small to a" and plan_of("big") == "not_enough_memory"
+  })
+}
