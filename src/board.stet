@@ -43,12 +43,17 @@ pub fn Board.add_host(edit self, name: Str, host: Host) {
   })
 }
 
+// A machine that's moving goes on the board at its destination.
 pub fn Board.add_machine(edit self, name: Str, take machine: Machine) {
-  bin = @bin_ids.get(machine.host) else panic("a machine's host is on the board")
+  bin = @bin_named(machine.move?.to else machine.host)
   guest = @guests.size
   @guest_ids[name] = guest
-  @guests.push(Guest { name, machine, bin, is_movable: true })
+  @guests.push(Guest { name, bin, is_movable: machine.move is none, machine })
   @enter(guest, bin)
+}
+
+fn Board.bin_named(self, name: Str) -> Size {
+  @bin_ids.get(name) else panic("a machine's hosts are on the board")
 }
 
 pub fn Board.guest_named(self, name: Str) -> Size? { @guest_ids.get(name) }

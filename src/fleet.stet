@@ -21,10 +21,17 @@ pub fn Host.is_marked(self) -> Bool { @marked_at is not none }
 
 pub fn Host.free_mib(self) -> Int { @memory_mib - @used_mib }
 
-pub data Machine { memory_mib: Mib, groups: Groups, host: Text }
+// A move that an agent has claimed.
+pub data Move { id: Text, to: Text, agent: Text, claimed_at: Moment }
+
+// It stays on `host` until a move completes.
+pub data Machine { memory_mib: Mib, groups: Groups, host: Text, move: Move? = none }
+  where move?.to != some(host)
 
 // The hosts on which the machine takes up room.
-pub fn Machine.hosts(self) -> List<Text> { [@host] }
+pub fn Machine.hosts(self) -> List<Text> {
+  if @move is some(move) { [@host, move.to] } else { [@host] }
+}
 
 pub fn Machine.must_avoid(self, other: Machine) -> Bool {
   @groups.any(group => other.groups.has(group))

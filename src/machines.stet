@@ -43,6 +43,7 @@ fn add(operator: Operator, request: Request, new: NewMachine) -> Response {
 fn remove(operator: Operator, request: Request, name: Str) -> Response {
   database.write(request, operator, (state, tx) => {
     machine = error.found(state.machines.get(name))
+    if machine.move is not none { fail error.conflict(code: "machine_moving") }
     room.release(edit state, machine, machine.host)
     state.machines.remove(name)
     queue.replan_soon(edit state, tx.now)

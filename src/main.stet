@@ -10,12 +10,14 @@ import server/saved_state
 import ./access
 import ./hosts
 import ./machines
+import ./moves
 import ./queue
 import ./state { database }
 
 fn add_routes(edit router: http.Router<Text>) {
   hosts.add_routes(edit router)
   machines.add_routes(edit router)
+  moves.add_routes(edit router)
   router.health("/healthz", () => true)
   router.background(() => {
     jobs.when_due(database, state => state.next_round.times(it => it.due), queue.plan_round)

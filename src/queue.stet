@@ -1,8 +1,9 @@
 // The queue of planned moves. Routes only record what has happened and call `replan_soon`, so a
 // slow search never keeps a route's own change from being saved.
 import server/saved_state { Tx }
-import ./board { Board }
+import ./board { Board, Step }
 import ./planner
+import ./room
 import ./state { Blocked, Plan, State }
 
 // Changes that come close together share one round of planning.
@@ -19,6 +20,8 @@ pub fn replan_soon(edit state: State, now: Moment) {
 }
 
 const only_row = "round"
+
+// ## Planning
 
 // Drops the plans that no longer work, and looks for a way out for each machine that has none.
 pub fn plan_round(edit state: State, edit tx: Tx, _row: Str) {
@@ -42,7 +45,9 @@ pub fn plan_round(edit state: State, edit tx: Tx, _row: Str) {
 }
 
 fn needs_to_leave(state: State, name: Str) -> Bool {
-  state.machines.get(name) is some(machine) and not state.is_open(machine.host)
+  state.machines.get(name) is some(machine)
+    and machine.move is none
+    and not state.is_open(machine.host)
 }
 
 fn machines_that_need_to_leave(state: State) -> List<Text> {
@@ -95,4 +100,43 @@ fn search_for(edit state: State, edit board: Board, name: Str) {
     }
     :blocked(blocker) => state.blocked.put(name, Blocked { blocker, revision: state.revision })
   }
+}
+
+// ## Handing out moves
+
+// Removes the first step that can start now from the queue, and returns it.
+pub fn take_ready_step(edit state: State) -> Step? {
+  (place, step) = try first_ready_step(state)
+  var plan = state.plans.get(place) else panic("the step came from this plan")
+  if step.machine == plan.machine {
+    state.plans.remove(place)
+  } else {
+    plan.steps.retain(other => other.machine != step.machine)
+    state.plans.put(place, plan)
+  }
+
+  step
+}
+
+// Steps to different hosts can run side by side. Those to one host start in order, so that none
+// takes the room that's being made for an earlier one.
+fn first_ready_step(state: State) -> (Int, Step)? {
+  var awaited_hosts = Set<Text>()
+  for row in state.plans.all() {
+    if not needs_to_leave(state, row.value().machine) { continue }
+    for step in row.value().steps {
+      if awaited_hosts.has(step.to) { continue }
+      if can_start(state, step) { return (row.key(), step) }
+      awaited_hosts.add(step.to)
+    }
+  }
+
+  none
+}
+
+fn can_start(state: State, step: Step) -> Bool {
+  state.machines.get(step.machine) is some(machine)
+    and machine.move is none
+    and machine.host != step.to
+    and room.refusal(state, machine, step.to) is none
 }

@@ -61,3 +61,19 @@ pub fn plan_of(machine: Str) -> Text {
     else => reply.text_at("status")
   }
 }
+
+pub fn used_on(host: Str) -> Int { operator().get("/hosts/{host}").int_at("used_mib") }
+
+// Waits for the planner, claims a move that has to be the one described, and returns its id.
+pub fn claim_as(agent: Str, described: Str) -> Text {
+  wait(1s)
+  reply = client(agent).post("/claims", "")
+  expect reply.status() == 201
+  expect "{reply.text_at("machine")} to {reply.text_at("to")}" == described
+  reply.text_at("id")
+}
+
+pub fn nothing_to_claim() -> Bool {
+  wait(1s)
+  client("bo").post("/claims", "").status() == 204
+}

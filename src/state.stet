@@ -37,11 +37,18 @@ pub HostIndexes is store.Indexes<Text, Host> {
 }
 
 // `room` finds a machine by each host on which it takes up room, and adds up that room.
-pub data MachineIndexes { room: store.Index<Text> }
+pub data MachineIndexes {
+  room: store.Index<Text>,
+  move: store.Index<Text>,  // by its id
+}
 
 pub MachineIndexes is store.Indexes<Text, Machine> {
   fn add_keys(edit self, _name: Text, machine: Machine) {
     @room.add_amount(machine.host, machine.memory_mib)
+    if machine.move is some(move) {
+      @room.add_amount(move.to, machine.memory_mib)
+      @move.add_unique(move.id)
+    }
   }
 }
 

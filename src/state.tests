@@ -1,6 +1,8 @@
 // Each test breaks a rule in `State.rules` on purpose, so that it's noticed if the rule is weakened
 // or removed.
 
+import ./fleet { Move }
+
 // Each host has 16 MiB, a has the machine db-1, and old is marked for emptying.
 fn small_fleet() -> State {
   var state = State {}
@@ -17,6 +19,10 @@ fn broken_rule(before: State, change: fn(edit State)) -> Text? {
   change(edit after)
   saved_state.run_rules(before, after, edit tx)
   tx.broken_rule.map(rule => "{rule.text()}")
+}
+
+fn move_to(host: Str) -> Move {
+  Move { id: "1", to: host, agent: "ann", claimed_at: Moment.epoch() }
 }
 
 fn set_used(edit state: State, host: Str, used_mib: Int) {
@@ -47,9 +53,15 @@ test "machines that must stay apart never share a host" {
   expect rule_broken_by_adding(Machine { memory_mib: 1, groups: ["x", "db"], host: "a" }) == rule
   expect rule_broken_by_adding(Machine { memory_mib: 1, groups: ["x", "db"], host: "b" }) is none
   expect rule_broken_by_adding(Machine { memory_mib: 1, groups: ["x"], host: "a" }) is none
+
+  arriving = Machine { memory_mib: 1, groups: ["db"], host: "b", move: move_to("a") }
+  expect rule_broken_by_adding(arriving) == rule
 }
 
 test "nothing new is sent to a marked host" {
   rule = "nothing new is sent to a marked host"
   expect rule_broken_by_adding(Machine { memory_mib: 1, groups: [], host: "old" }) == rule
+
+  arriving = Machine { memory_mib: 1, groups: [], host: "b", move: move_to("old") }
+  expect rule_broken_by_adding(arriving) == rule
 }

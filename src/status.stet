@@ -1,4 +1,4 @@
-// What an operator is shown of a host, and of what keeps it from being empty.
+// What callers are shown of hosts, machines and moves, and of what keeps a host from being empty.
 import format
 import json { Json }
 import ./board { Step }
@@ -33,7 +33,7 @@ pub fn view_host(state: State, name: Str, host: Host) -> HostView {
   }
 }
 
-pub type MachineStatus = staying | planning | queued | blocked
+pub type MachineStatus = staying | planning | queued | moving | blocked
 
 pub data MachineView is Json {
   name: Text,
@@ -42,6 +42,7 @@ pub data MachineView is Json {
   host: Text,
   status: MachineStatus = :staying,
   steps: List<Step>? = none,  // if it's queued, the moves that nobody has claimed yet
+  move: MoveView? = none,
   blocker: Blocker? = none,
 }
 
@@ -53,7 +54,9 @@ pub fn view_machine(state: State, name: Str, machine: Machine) -> MachineView {
     host: machine.host,
   }
 
-  if state.is_open(machine.host) {
+  if view_current_move(name, machine) is some(move) {
+    MachineView { ..view, status: :moving, move }
+  } else if state.is_open(machine.host) {
     view
   } else if state.plan_for(name) is some(plan) {
     MachineView { ..view, status: :queued, steps: plan.steps }
@@ -61,5 +64,35 @@ pub fn view_machine(state: State, name: Str, machine: Machine) -> MachineView {
     MachineView { ..view, status: :blocked, blocker: blocked.blocker }
   } else {
     MachineView { ..view, status: :planning }
+  }
+}
+
+pub type MoveStatus = copying
+
+pub data MoveView is Json {
+  id: Text,
+  machine: Text,
+  from: Text,
+  to: Text,
+  agent: Text,
+  status: MoveStatus,
+  claimed_at: Moment,
+}
+
+pub fn find_move(state: State, id: Str) -> MoveView? {
+  (name, machine) = try state.machines.find(it => it.move, id)
+  view_current_move(name, machine)
+}
+
+pub fn view_current_move(name: Str, machine: Machine) -> MoveView? {
+  move = try machine.move
+  MoveView {
+    id: move.id,
+    machine: name,
+    from: machine.host,
+    to: move.to,
+    agent: move.agent,
+    status: :copying,
+    claimed_at: move.claimed_at,
   }
 }

@@ -1,0 +1,50 @@
+// The routes for moves. An agent sees its own, and an operator sees them all.
+import error
+import json { Json }
+import server/http { Created, Request, Response, SignedIn }
+import server/verbs { Verbs }
+import ./access
+import ./migration
+import ./paging { Paging }
+import ./state { State, database }
+import ./status { MoveView }
+
+pub fn add_routes(edit router: http.Router<Text>) {
+  router.read("GET /moves", list)
+  router.read("GET /moves/:id", show)
+  router.write("POST /claims", claim_move)
+}
+
+fn may_see(caller: SignedIn<Text>, move: MoveView) -> Bool {
+  caller.role == access.operator_role or caller.id == move.agent
+}
+
+fn view(state: State, id: Str) -> MoveView { error.found(status.find_move(state, id)) }
+
+data MovePage is Json { moves: List<MoveView>, next: Text? }
+
+// The moves that aren't settled, oldest first.
+fn list(caller: SignedIn<Text>, request: Request, wanted: Paging) -> MovePage {
+  database.read(request, state => {
+    page = state.machines.all_by(it => it.move).page(wanted.from, wanted.limit, (name, machine) => {
+      move = try status.view_current_move(name, machine)
+      if may_see(caller, move) { some(move) } else { none }
+    })
+
+    MovePage { moves: page.items, next: page.next }
+  })
+}
+
+fn show(caller: SignedIn<Text>, request: Request, id: Str) -> MoveView {
+  move = database.read(request, state => view(state, id))
+  if not may_see(caller, move) { fail error.forbidden() }
+  move
+}
+
+fn claim_move(caller: SignedIn<Text>, request: Request) -> Response {
+  if caller.role != access.agent_role { fail error.forbidden() }
+  database.write(request, caller, (state, tx) => {
+    id = migration.claim_next(edit state, edit tx) else return http.empty(204)
+    Created(view(state, id)).respond()
+  })
+}

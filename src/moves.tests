@@ -1,0 +1,90 @@
+import tasks
+import server/scenarios { wait }
+import ./scene {
+  add_host, add_machine, claim_as, client, is_conflict, mark, nothing_to_claim, operator, plan_of,
+  post_machine, unmark, used_on, with_server,
+}
+
+with scenarios
+
+// The machine m has to leave old. It can go to a, or failing that to b.
+fn set_up_one_move() {
+  for (name, memory) in [("old", 8), ("a", 8), ("b", 9)] { add_host(name, memory) }
+  add_machine("m", 8, "old", ["db"])
+  mark("old")
+  wait(1s)
+}
+
+// The machine m can go to a, once x has gone to b.
+fn set_up_shift() {
+  for (name, memory) in [("old", 8), ("a", 8), ("b", 4)] { add_host(name, memory) }
+  add_machine("m", 8, "old")
+  add_machine("x", 2, "a")
+  mark("old")
+  wait(1s)
+}
+
+// ## Claims
+
+test "a claimed machine takes up room on both hosts, and keeps its rivals off the new one" {
+  with_server(() => {
+    for name in ["old", "a"] { add_host(name, 8) }
+    add_machine("m", 5, "old", ["db"])
+    mark("old")
+    _ = claim_as("ann", "m to a")
+    expect used_on("old") == 5 and used_on("a") == 5 and plan_of("m") == "moving"
+    expect is_conflict(post_machine("x", 4, "a"), "no_room")
+    expect is_conflict(post_machine("x", 1, "a", ["db"]), "must_stay_apart")
+    expect is_conflict(operator().delete("/machines/m"), "machine_moving")
+    expect is_conflict(operator().delete("/hosts/a"), "host_not_empty")
+  })
+}
+
+test "a move isn't handed out while its room is still being made" {
+  with_server(() => {
+    set_up_shift()
+    _ = claim_as("ann", "x to b")
+    expect nothing_to_claim() and plan_of("m") == "m to a"
+  })
+}
+
+test "a plan that has just been spoiled isn't handed out" {
+  with_server(() => {
+    set_up_one_move()
+    match each(0..4) {
+      0 => unmark("old")
+      1 => mark("a")
+      2 => add_machine("x", 1, "a")
+      else => expect operator().delete("/machines/m").status() == 204
+    }
+
+    expect client("ann").post("/claims", "").status() == 204
+  })
+}
+
+test "when two agents claim at once, only one gets the move" {
+  with_server(() => {
+    set_up_one_move()
+    statuses = simulate(only: [], () => {
+      tasks.map(["ann", "bo"], agent => client(agent).post("/claims", "").status())
+    })
+
+    expect statuses.sorted() == [201, 204]
+  })
+}
+
+test "an agent sees only its own moves, and an operator can't claim one" {
+  with_server(() => {
+    set_up_one_move()
+    expect operator().post("/claims", "").status() == 403
+    id = claim_as("ann", "m to a")
+    for caller in [client("ann"), operator()] {
+      expect caller.get("/moves").text_at("moves.0.id") == id
+      expect caller.get("/moves/{id}").text_at("from") == "old"
+    }
+
+    expect client("bo").get("/moves").int_at("moves.size") == 0
+    expect client("bo").get("/moves/{id}").status() == 403
+    expect client("ann").get("/moves/nothing").status() == 404
+  })
+}
