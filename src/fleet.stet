@@ -36,3 +36,16 @@ pub fn Machine.hosts(self) -> List<Text> {
 pub fn Machine.must_avoid(self, other: Machine) -> Bool {
   @groups.any(group => other.groups.has(group))
 }
+
+// A move that was canceled has failed, once the machine is known to be on its old host alone.
+pub type Outcome = completed | failed
+
+// A move whose outcome is known. `by` is who reported that.
+pub data Settled { machine: Text, from: Text, move: Move, outcome: Outcome, by: Text, at: Moment }
+
+pub fn Machine.after_move(self, move: Move, outcome: Outcome) -> Machine {
+  match outcome {
+    :completed => Machine { ..self, host: move.to, move: none }
+    :failed => Machine { ..self, move: none }
+  }
+}

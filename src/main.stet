@@ -10,6 +10,7 @@ import server/saved_state
 import ./access
 import ./hosts
 import ./machines
+import ./migration
 import ./moves
 import ./queue
 import ./state { database }
@@ -21,6 +22,14 @@ fn add_routes(edit router: http.Router<Text>) {
   router.health("/healthz", () => true)
   router.background(() => {
     jobs.when_due(database, state => state.next_round.times(it => it.due), queue.plan_round)
+  })
+
+  router.background(() => {
+    jobs.when_due(
+      database,
+      state => state.settled.times(it => it.expires),
+      migration.forget_settled,
+    )
   })
 }
 

@@ -4,6 +4,7 @@ import json { Json }
 import server/http { Created, Request, Response, SignedIn }
 import server/verbs { Verbs }
 import ./access
+import ./fleet { Outcome }
 import ./migration
 import ./paging { Paging }
 import ./state { State, database }
@@ -13,6 +14,7 @@ pub fn add_routes(edit router: http.Router<Text>) {
   router.read("GET /moves", list)
   router.read("GET /moves/:id", show)
   router.write("POST /claims", claim_move)
+  router.write("POST /moves/:id/outcome", settle)
 }
 
 fn may_see(caller: SignedIn<Text>, move: MoveView) -> Bool {
@@ -46,5 +48,15 @@ fn claim_move(caller: SignedIn<Text>, request: Request) -> Response {
   database.write(request, caller, (state, tx) => {
     id = migration.claim_next(edit state, edit tx) else return http.empty(204)
     Created(view(state, id)).respond()
+  })
+}
+
+data Ending is Json { outcome: Outcome }
+
+fn settle(caller: SignedIn<Text>, request: Request, id: Str, ending: Ending) -> Response {
+  database.write(request, caller, (state, tx) => {
+    tx.allow_when_full()
+    migration.settle(edit state, tx, id, ending.outcome)
+    http.json_of(200, view(state, id))
   })
 }

@@ -1,8 +1,8 @@
 import tasks
 import server/scenarios { wait }
 import ./scene {
-  add_host, add_machine, claim_as, client, is_conflict, mark, nothing_to_claim, operator, plan_of,
-  post_machine, unmark, used_on, with_server,
+  add_host, add_machine, carry_out, claim_as, client, host_of, post_outcome, status_of, is_conflict,
+  mark, nothing_to_claim, operator, plan_of, post_machine, unmark, used_on, with_server,
 }
 
 with scenarios
@@ -86,5 +86,79 @@ test "an agent sees only its own moves, and an operator can't claim one" {
     expect client("bo").get("/moves").int_at("moves.size") == 0
     expect client("bo").get("/moves/{id}").status() == 403
     expect client("ann").get("/moves/nothing").status() == 404
+  })
+}
+
+// ## Outcomes
+
+test "a small machine is shifted, the large one follows, and the host is empty" {
+  with_server(() => {
+    set_up_shift()
+    carry_out("x to b")
+    id = claim_as("bo", "m to a")
+    expect status_of("old") == "emptying" and host_of("m") == "old"
+    expect post_outcome("bo", id, "completed").text_at("settled_by") == "bo"
+    expect status_of("old") == "empty" and host_of("m") == "a" and host_of("x") == "b"
+    expect ["old", "a", "b"].map(used_on) == [0, 8, 2] and nothing_to_claim()
+  })
+}
+
+test "a later move doesn't take the room that's being made for an earlier one" {
+  with_server(() => {
+    for (name, memory) in [("old", 9), ("a", 9), ("b", 4)] { add_host(name, memory) }
+    add_machine("m", 8, "old")
+    add_machine("n", 1, "old")
+    add_machine("x", 4, "a")
+    mark("old")
+    shift = claim_as("bo", "x to b")
+    expect nothing_to_claim()
+    expect post_outcome("bo", shift, "completed").status() == 200
+    _ = claim_as("ann", "m to a")
+    _ = claim_as("bo", "n to a")
+  })
+}
+
+test "a machine that arrives on a host that was marked meanwhile is moved on" {
+  with_server(() => {
+    set_up_one_move()
+    id = claim_as("ann", "m to a")
+    mark("a")
+    expect status_of("a") == "emptying"
+    expect post_outcome("ann", id, "completed").status() == 200
+    carry_out("m to b")
+    expect status_of("a") == "empty"
+  })
+}
+
+test "an outcome comes from the move's agent, and can be repeated but not changed" {
+  with_server(() => {
+    set_up_one_move()
+    id = claim_as("ann", "m to a")
+    for other in ["bo", "olga"] { expect post_outcome(other, id, "failed").status() == 403 }
+    for _ in 0..2 { expect post_outcome("ann", id, "failed").status() == 200 }
+    expect post_outcome("bo", id, "failed").status() == 403
+    expect is_conflict(post_outcome("ann", id, "completed"), "already_settled")
+    expect host_of("m") == "old" and used_on("a") == 0
+
+    wait(719h)
+    expect operator().get("/moves/{id}").text_at("status") == "failed"
+    wait(2h)
+    expect post_outcome("ann", id, "completed").status() == 404
+  })
+}
+
+test "whatever fails, retries claim one move and settle it once" {
+  with_server(() => {
+    set_up_shift()
+    ann = client("ann").with_header("idempotency-key", "first claim")
+    simulate(() => {
+      reply = ann.post("/claims", "")
+      if reply.end is :status(201) { _ = post_outcome("ann", reply.text_at("id"), "completed") }
+      wait(1s)
+    })
+
+    expect post_outcome("ann", ann.post("/claims", "").text_at("id"), "completed").status() == 200
+    expect ["old", "a", "b"].map(used_on) == [8, 0, 2]
+    carry_out("m to a")
   })
 }

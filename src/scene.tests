@@ -77,3 +77,12 @@ pub fn nothing_to_claim() -> Bool {
   wait(1s)
   client("bo").post("/claims", "").status() == 204
 }
+
+pub fn post_outcome(caller: Str, id: Str, outcome: Str) -> Reply {
+  client(caller).post("/moves/{id}/outcome", json.object().put("outcome", outcome).finish())
+}
+
+// Has ann claim the move that's described, and report this outcome.
+pub fn carry_out(described: Str, outcome: Str = "completed") {
+  expect post_outcome("ann", claim_as("ann", described), outcome).text_at("status") == outcome
+}

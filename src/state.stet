@@ -2,7 +2,7 @@
 import server/saved_state { Tx }
 import server/store
 import ./board { Step }
-import ./fleet { Host, Machine }
+import ./fleet { Host, Machine, Settled }
 import ./planner { Blocker }
 
 // The moves that get one machine off a marked host, and that nobody has claimed yet. It reserves no
@@ -12,10 +12,12 @@ pub data Plan { machine: Text, steps: List<Step> }
 // Why the search for a machine found no plan, at that revision of the State.
 pub data Blocked { blocker: Blocker, revision: Int }
 
-// Hosts and machines are keyed by their names, and plans by their places in the queue.
+// Hosts and machines are keyed by their names, moves by their ids, and plans by their places in the
+// queue.
 pub type State {
   pub hosts: store.Table<Text, Host, store.InMemory, HostIndexes> = store.Table(),
   pub machines: store.Table<Text, Machine, store.InMemory, MachineIndexes> = store.Table(),
+  pub settled: store.Table<Text, Settled, store.InMemory, SettledIndexes> = store.Table(),
   pub plans: store.Table<Int, Plan, store.InMemory, PlanIndexes> = store.Table(),
   pub blocked: store.Table<Text, Blocked> = store.Table(),  // by machine
 
@@ -52,6 +54,16 @@ pub MachineIndexes is store.Indexes<Text, Machine> {
   }
 }
 
+const history_kept_for = 720h
+
+pub data SettledIndexes { expires: store.Due }
+
+pub SettledIndexes is store.Indexes<Text, Settled> {
+  fn add_keys(edit self, _id: Text, settled: Settled) {
+    @expires.add(settled.at + history_kept_for)
+  }
+}
+
 pub data PlanIndexes { machine: store.Index<Text> }
 
 pub PlanIndexes is store.Indexes<Int, Plan> {
@@ -82,7 +94,7 @@ pub State is saved_state.Stored {
   // saved.
   fn rules(before: State, after: State, edit tx: Tx) {
     // The rules never depend on the plans, which are only proposals.
-    State { hosts, machines, plans: _, blocked: _, next_round: _, revision: _ } = after
+    State { hosts, machines, settled, plans: _, blocked: _, next_round: _, revision: _ } = after
 
     // A Host's type keeps `used_mib` within its memory, so a true count rules out overfilling.
     room_is_counted = hosts.all_changes(before.hosts, (name, _, _) => after.counts_room_on(name))
@@ -104,6 +116,27 @@ pub State is saved_state.Stored {
     })
 
     tx.guard_rule("nothing new is sent to a marked host", avoids_marked)
+
+    ends_when_settled = machines.all_changes(before.machines, (_, was, now) => {
+      old_machine = was else return true
+      move = old_machine.move else return now is none or now?.host == some(old_machine.host)
+      machine = now else return false
+      if machine.move is some(same) {
+        machine.host == old_machine.host and same.id == move.id and same.to == move.to
+      } else {
+        outcome = settled.get(move.id)?.outcome else return false
+        machine.host == if outcome is :completed { move.to } else { old_machine.host }
+      }
+    })
+
+    tx.guard_rule("a move ends only when it's settled, on the right host", ends_when_settled)
+
+    has_right_settler = machines.all_changes(before.machines, (_, was, now) => {
+      move = was?.move else return true
+      if now?.move is some(same) { same.agent == move.agent } else { move.agent == tx.user_id }
+    })
+
+    tx.guard_rule("nobody settles a move behind its agent's back", has_right_settler)
   }
 }
 

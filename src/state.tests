@@ -1,7 +1,7 @@
 // Each test breaks a rule in `State.rules` on purpose, so that it's noticed if the rule is weakened
 // or removed.
 
-import ./fleet { Move }
+import ./fleet { Move, Outcome }
 
 // Each host has 16 MiB, a has the machine db-1, and old is marked for emptying.
 fn small_fleet() -> State {
@@ -14,8 +14,8 @@ fn small_fleet() -> State {
 }
 
 // Returns the name of the rule that the change breaks, or none if it's allowed.
-fn broken_rule(before: State, change: fn(edit State)) -> Text? {
-  var after = copy before, tx = saved_state.fake_tx("", Moment.epoch())
+fn broken_rule(before: State, change: fn(edit State), by: Str = "ann") -> Text? {
+  var after = copy before, tx = saved_state.fake_tx(by, Moment.epoch())
   change(edit after)
   saved_state.run_rules(before, after, edit tx)
   tx.broken_rule.map(rule => "{rule.text()}")
@@ -64,4 +64,50 @@ test "nothing new is sent to a marked host" {
 
   arriving = Machine { memory_mib: 1, groups: [], host: "b", move: move_to("old") }
   expect rule_broken_by_adding(arriving) == rule
+}
+
+// Ann is moving db-1 from a to b.
+fn fleet_with_move() -> State {
+  var state = small_fleet()
+  place_db(edit state, "a", move_to("b"))
+  state
+}
+
+fn place_db(edit state: State, host: Str, take move: Move?) {
+  state.machines.put("db-1", Machine { memory_mib: 4, groups: ["db"], host, move })
+  for name in ["a", "b"] {
+    set_used(edit state, name, state.machines.sum_by(it => it.room, name))
+  }
+}
+
+fn settle_on(edit state: State, host: Str, outcome: Outcome) {
+  place_db(edit state, host, none)
+  state.settled.insert("1", Settled {
+    machine: "db-1",
+    from: "a",
+    move: move_to("b"),
+    outcome,
+    by: "ann",
+    at: Moment.epoch(),
+  })
+}
+
+test "a move ends only when it's settled, on the right host" {
+  rule = "a move ends only when it's settled, on the right host"
+  moving = fleet_with_move()
+  expect broken_rule(moving, state => settle_on(edit state, "b", :completed)) is none
+  expect broken_rule(moving, state => settle_on(edit state, "a", :failed)) is none
+  expect broken_rule(moving, state => settle_on(edit state, "a", :completed)) == rule
+  expect broken_rule(moving, state => settle_on(edit state, "b", :failed)) == rule
+  expect broken_rule(moving, state => place_db(edit state, "a", none)) == rule
+  expect broken_rule(moving, state => place_db(edit state, "a", Move { ..move_to("b"), id: "2" }))
+    == rule
+  expect broken_rule(small_fleet(), state => place_db(edit state, "b", none)) == rule
+}
+
+test "nobody settles a move behind its agent's back" {
+  rule = "nobody settles a move behind its agent's back"
+  for by in ["bo", ""] {
+    expect broken_rule(fleet_with_move(), state => settle_on(edit state, "a", :failed), by) == rule
+  }
 }

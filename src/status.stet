@@ -2,7 +2,7 @@
 import format
 import json { Json }
 import ./board { Step }
-import ./fleet { Host, Machine, Name }
+import ./fleet { Host, Machine, Move, Name, Settled }
 import ./planner { Blocker }
 import ./state { State }
 
@@ -67,7 +67,7 @@ pub fn view_machine(state: State, name: Str, machine: Machine) -> MachineView {
   }
 }
 
-pub type MoveStatus = copying
+pub type MoveStatus = copying | completed | failed
 
 pub data MoveView is Json {
   id: Text,
@@ -77,19 +77,37 @@ pub data MoveView is Json {
   agent: Text,
   status: MoveStatus,
   claimed_at: Moment,
+  settled_at: Moment? = none,
+  settled_by: Text? = none,
 }
 
 pub fn find_move(state: State, id: Str) -> MoveView? {
+  if state.settled.get(id) is some(settled) { return view_settled(settled) }
   (name, machine) = try state.machines.find(it => it.move, id)
   view_current_move(name, machine)
 }
 
 pub fn view_current_move(name: Str, machine: Machine) -> MoveView? {
-  move = try machine.move
+  view_move(name, machine.host, try machine.move)
+}
+
+fn view_settled(settled: Settled) -> MoveView {
+  MoveView {
+    ..view_move(settled.machine, settled.from, settled.move),
+    status: match settled.outcome {
+      :completed => :completed
+      :failed => :failed
+    },
+    settled_at: settled.at,
+    settled_by: settled.by,
+  }
+}
+
+fn view_move(machine: Str, from: Str, move: Move) -> MoveView {
   MoveView {
     id: move.id,
-    machine: name,
-    from: machine.host,
+    machine,
+    from,
     to: move.to,
     agent: move.agent,
     status: :copying,
