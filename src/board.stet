@@ -48,7 +48,7 @@ pub fn Board.add_machine(edit self, name: Str, take machine: Machine) {
   bin = @bin_named(machine.move?.to else machine.host)
   guest = @guests.size
   @guest_ids[name] = guest
-  @guests.push(Guest { name, bin, is_movable: machine.move is none, machine })
+  @guests.push(Guest { name, bin, is_movable: machine.can_start_move(), machine })
   @enter(guest, bin)
 }
 
@@ -68,6 +68,11 @@ pub fn Board.rivals(self, guest: Size, bin: Size) -> List<Size> {
 pub fn Board.fits(self, guest: Size, bin: Size) -> Bool {
   @memory_of(guest) <= @bins[bin].free_mib
     and not @guests[guest].machine.groups.any(group => @bins[bin].groups.has(group))
+}
+
+// Returns 0 if no move of the guest to the bin has failed, and more the more recently one did.
+pub fn Board.failure_rank(self, guest: Size, bin: Size) -> Int {
+  (@guests[guest].machine.failed_on.find(@bins[bin].name) else return 0) + 1
 }
 
 // Whether the guest could go to the bin, if room were made for it.

@@ -24,9 +24,20 @@ pub fn Host.free_mib(self) -> Int { @memory_mib - @used_mib }
 // A move that an agent has claimed.
 pub data Move { id: Text, to: Text, agent: Text, claimed_at: Moment }
 
-// It stays on `host` until a move completes.
-pub data Machine { memory_mib: Mib, groups: Groups, host: Text, move: Move? = none }
-  where move?.to != some(host)
+pub const max_tries = 3
+
+pub type Tries = Int where 0 <= it <= max_tries
+
+pub data Machine {
+  memory_mib: Mib,
+  groups: Groups,
+  host: Text,  // It stays here until a move completes.
+  move: Move? = none,
+  tries_left: Tries = max_tries,
+  failed_on: List<Text> = [],  // the destinations that failed since it last moved, oldest first
+} where move is none or (move?.to != some(host) and tries_left > 0)
+
+pub fn Machine.can_start_move(self) -> Bool { @move is none and @tries_left > 0 }
 
 // The hosts on which the machine takes up room.
 pub fn Machine.hosts(self) -> List<Text> {
@@ -45,7 +56,18 @@ pub data Settled { machine: Text, from: Text, move: Move, outcome: Outcome, by: 
 
 pub fn Machine.after_move(self, move: Move, outcome: Outcome) -> Machine {
   match outcome {
-    :completed => Machine { ..self, host: move.to, move: none }
-    :failed => Machine { ..self, move: none }
+    :completed => Machine {
+      ..self,
+      host: move.to,
+      move: none,
+      tries_left: max_tries,
+      failed_on: [],
+    }
+    :failed => Machine {
+      ..self,
+      move: none,
+      tries_left: @tries_left - 1,
+      failed_on: @failed_on.filter(host => host != move.to) + [move.to],
+    }
   }
 }

@@ -4,7 +4,7 @@ import json { Json }
 import server/http { Created, Request, Response }
 import server/verbs { Verbs }
 import ./access { Operator }
-import ./fleet { Groups, Machine, Mib, Name }
+import ./fleet { Groups, Machine, Mib, Name, max_tries }
 import ./queue
 import ./room
 import ./state { database }
@@ -16,6 +16,7 @@ pub fn add_routes(edit router: http.Router<Text>) {
   router.read("GET /machines/:name", show)
   router.write("POST /machines", add)
   router.write("DELETE /machines/:name", remove)
+  router.write("POST /machines/:name/retry", retry)
 }
 
 fn show(_: Operator, request: Request, name: Str) -> MachineView {
@@ -48,5 +49,17 @@ fn remove(operator: Operator, request: Request, name: Str) -> Response {
     state.machines.remove(name)
     queue.replan_soon(edit state, tx.now)
     http.empty(204)
+  })
+}
+
+// It keeps `failed_on`, so that the new tries go to other hosts first.
+fn retry(operator: Operator, request: Request, name: Str) -> Response {
+  database.write(request, operator, (state, tx) => {
+    var machine = error.found(state.machines.get(name))
+    machine.tries_left = max_tries
+    state.machines.put(name, machine)
+    state.blocked.remove(name)
+    queue.replan_soon(edit state, tx.now)
+    http.json_of(200, view_machine(state, name, machine))
   })
 }

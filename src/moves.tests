@@ -162,3 +162,42 @@ test "whatever fails, retries claim one move and settle it once" {
     carry_out("m to a")
   })
 }
+
+// ## Failures
+
+test "a failed move is replanned to another host, until the machine runs out of tries" {
+  with_server(() => {
+    set_up_one_move()
+    for described in ["m to a", "m to b", "m to a"] { carry_out(described, "failed") }
+    expect plan_of("m") == "too_many_failures" and nothing_to_claim()
+    expect ["old", "a", "b"].map(used_on) == [8, 0, 0]
+
+    expect operator().post("/machines/m/retry", "").text_at("status") == "planning"
+    carry_out("m to b")
+    machine = operator().get("/machines/m")
+    expect machine.int_at("tries_left") == 3 and machine.int_at("failed_on.size") == 0
+  })
+}
+
+test "room is made on another host before a failed destination is tried again" {
+  with_server(() => {
+    set_up_one_move()
+    add_host("c", 4)
+    add_machine("x", 4, "b")
+    carry_out("m to a", "failed")
+    expect plan_of("m") == "x to c, m to b"
+  })
+}
+
+test "when a shift fails, the move that waited for it is replanned too" {
+  with_server(() => {
+    for (name, memory) in [("old", 8), ("a", 8), ("b", 8), ("c", 3)] { add_host(name, memory) }
+    add_machine("m", 8, "old")
+    add_machine("x", 2, "a")
+    add_machine("y", 3, "b")
+    mark("old")
+    carry_out("x to c", "failed")
+    carry_out("x to b", "failed")
+    expect plan_of("m") == "y to c, m to b"
+  })
+}

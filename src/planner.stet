@@ -4,6 +4,7 @@ import json { Json }
 import ./board { Board, Step }
 
 pub type Reason =
+  | too_many_failures
   | no_host_large_enough
   | not_enough_memory    // The open hosts' free memory doesn't add up to the machine's.
   | must_stay_apart      // Machines that it must avoid are in the way.
@@ -28,7 +29,10 @@ const max_search_effort = 2_000_000
 pub fn plan(edit board: Board, guest: Size, max_effort: Int = max_search_effort) -> Answer {
   start = board.checkpoint()
   var search = Search { effort_limit: board.effort + max_effort }
-  if search.find_way(edit board, guest) { return :planned(board.steps_since(start)) }
+  if board.guests[guest].is_movable and search.find_way(edit board, guest) {
+    return :planned(board.steps_since(start))
+  }
+
   :blocked(explain(edit board, guest, was_cut_short: search.is_spent(board)))
 }
 
@@ -40,14 +44,26 @@ type Search {
   effort_limit: Int,
   reach: List<Reach> = [],    // by the depth of the shifts
   clearing: List<Size> = [],  // bins where room is being made, which nothing else may take
+  repeats_failures: Bool = false,
+  has_skipped_failure: Bool = false,
 }
 
 fn Search.is_spent(self, board: Board) -> Bool { board.effort > @effort_limit }
 
-// Tries the shallowest plans first, since each shift disturbs a machine that could have stayed.
+// A move that has failed is only repeated if no other way is found.
 fn Search.find_way(edit self, edit board: Board, guest: Size) -> Bool {
+  if @deepen(edit board, guest) { return true }
+  @repeats_failures = true
+  @has_skipped_failure and @deepen(edit board, guest)
+}
+
+// Tries the shallowest plans first, since each shift disturbs a machine that could have stayed.
+fn Search.deepen(edit self, edit board: Board, guest: Size) -> Bool {
   for depth in 0..=max_depth {
-    @reach.push(estimate_reach(edit board, @reach.last()?.most_mib else 0))
+    if depth == @reach.size {
+      @reach.push(estimate_reach(edit board, @reach.last()?.most_mib else 0))
+    }
+
     if @relocate(edit board, guest, depth) { return true }
   }
 
@@ -98,17 +114,23 @@ fn Search.relocate(edit self, edit board: Board, guest: Size, depth: Size) -> Bo
   false
 }
 
-fn Search.may_use(self, board: Board, guest: Size, bin: Size) -> Bool {
-  board.may_go(guest, bin) and not @clearing.has(bin)
+fn Search.may_use(edit self, board: Board, guest: Size, bin: Size) -> Bool {
+  if not board.may_go(guest, bin) or @clearing.has(bin) { return false }
+  if @repeats_failures or board.failure_rank(guest, bin) == 0 { return true }
+  @has_skipped_failure = true
+  false
 }
 
 // The tightest fit, which keeps large gaps for large machines.
-fn Search.best_fit(self, board: Board, guest: Size) -> Size? {
-  var best: Size? = none, least_free = Int.max_value()
+fn Search.best_fit(edit self, board: Board, guest: Size) -> Size? {
+  memory_mib = board.memory_of(guest)
+  var best: Size? = none, best_score = (Int.max_value(), 0)
   for id, bin in board.bins {
-    if bin.free_mib < least_free and board.fits(guest, id) and @may_use(board, guest, id) {
+    if bin.free_mib < memory_mib { continue }
+    score = (board.failure_rank(guest, id), bin.free_mib)
+    if score < best_score and board.fits(guest, id) and @may_use(board, guest, id) {
       best = id
-      least_free = bin.free_mib
+      best_score = score
     }
   }
 
@@ -116,14 +138,14 @@ fn Search.best_fit(self, board: Board, guest: Size) -> Size? {
 }
 
 // The bins where room might be made for the guest, starting with the one that has most free.
-fn Search.bins_to_clear(self, edit board: Board, guest: Size, depth: Size) -> List<Size> {
+fn Search.bins_to_clear(edit self, edit board: Board, guest: Size, depth: Size) -> List<Size> {
   var bins = List<Size>()
-  for bin, reach_mib in @reach[depth].of_bin {
+  for bin, reach_mib in copy @reach[depth].of_bin {
     if reach_mib >= board.memory_of(guest) and @may_use(board, guest, bin) { bins.push(bin) }
   }
 
   board.spend(board.bins.size + 10 * bins.size)
-  bins.sort_by_int(bin => -board.bins[bin].free_mib)
+  bins.sort_by(bin => (board.failure_rank(guest, bin), -board.bins[bin].free_mib))
   bins
 }
 
@@ -172,7 +194,9 @@ fn explain(edit board: Board, guest: Size, was_cut_short: Bool) -> Blocker {
     }
   }
 
-  reason: Reason = if large_hosts == 0 {
+  reason: Reason = if board.guests[guest].machine.tries_left == 0 {
+    :too_many_failures
+  } else if large_hosts == 0 {
     :no_host_large_enough
   } else if total_free_mib < memory_mib {
     :not_enough_memory

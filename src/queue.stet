@@ -136,7 +136,7 @@ fn first_ready_step(state: State) -> (Int, Step)? {
 
 fn can_start(state: State, step: Step) -> Bool {
   state.machines.get(step.machine) is some(machine)
-    and machine.move is none
+    and machine.can_start_move()
     and machine.host != step.to
     and room.refusal(state, machine, step.to) is none
 }

@@ -40,6 +40,8 @@ pub data MachineView is Json {
   memory_mib: Int,
   groups: List<Name>,
   host: Text,
+  tries_left: Int,
+  failed_on: List<Text>,
   status: MachineStatus = :staying,
   steps: List<Step>? = none,  // if it's queued, the moves that nobody has claimed yet
   move: MoveView? = none,
@@ -52,6 +54,8 @@ pub fn view_machine(state: State, name: Str, machine: Machine) -> MachineView {
     memory_mib: machine.memory_mib,
     groups: machine.groups,
     host: machine.host,
+    tries_left: machine.tries_left,
+    failed_on: machine.failed_on,
   }
 
   if view_current_move(name, machine) is some(move) {
