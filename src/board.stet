@@ -43,13 +43,20 @@ pub fn Board.add_host(edit self, name: Str, host: Host) {
   })
 }
 
-// A machine that's moving goes on the board at its destination.
+// A machine that's moving goes on the board at its destination, or on both of its hosts if the move
+// is in doubt.
 pub fn Board.add_machine(edit self, name: Str, take machine: Machine) {
-  bin = @bin_named(machine.move?.to else machine.host)
-  guest = @guests.size
-  @guest_ids[name] = guest
+  if machine.move is some(move) and move.is_in_doubt() {
+    @add_guest(name, @bin_named(machine.host), machine)
+  }
+
+  @guest_ids[name] = @guests.size
+  @add_guest(name, @bin_named(machine.move?.to else machine.host), machine)
+}
+
+fn Board.add_guest(edit self, name: Str, bin: Size, take machine: Machine) {
   @guests.push(Guest { name, bin, is_movable: machine.can_start_move(), machine })
-  @enter(guest, bin)
+  @enter(@guests.size - 1, bin)
 }
 
 fn Board.bin_named(self, name: Str) -> Size {

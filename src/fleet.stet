@@ -21,8 +21,50 @@ pub fn Host.is_marked(self) -> Bool { @marked_at is not none }
 
 pub fn Host.free_mib(self) -> Int { @memory_mib - @used_mib }
 
+// It can be more than the machine's memory, since a hypervisor copies its devices' too.
+pub type Remaining = Int where 0 <= it <= 1 << 31
+
+const stall_after = 2m
+
 // A move that an agent has claimed.
-pub data Move { id: Text, to: Text, agent: Text, claimed_at: Moment }
+pub data Move {
+  id: Text,
+  to: Text,
+  agent: Text,
+  claimed_at: Moment,
+  remaining_mib: Remaining,  // by the latest report
+
+  // A running machine dirties memory that was already copied, so what remains goes up and down.
+  // Only a new low counts as gaining ground.
+  lowest_mib: Remaining,
+  gained_at: Moment,
+  is_canceled: Bool = false,  // Its agent is told to stop, and then has to report the outcome.
+}
+
+pub fn Move.new(id: Str, to: Str, agent: Str, memory_mib: Mib, now: Moment) -> Move {
+  Move {
+    id,
+    to,
+    agent,
+    claimed_at: now,
+    remaining_mib: memory_mib,
+    lowest_mib: memory_mib,
+    gained_at: now,
+  }
+}
+
+pub fn Move.record_progress(edit self, remaining_mib: Remaining, now: Moment) {
+  @remaining_mib = remaining_mib
+  if remaining_mib < @lowest_mib {
+    @lowest_mib = remaining_mib
+    @gained_at = now
+  } else if now - @gained_at >= stall_after {
+    @is_canceled = true
+  }
+}
+
+// Whether the machine may well end up on either host, so that no plan should count on it leaving.
+pub fn Move.is_in_doubt(self) -> Bool { @is_canceled }
 
 pub const max_tries = 3
 

@@ -1,7 +1,7 @@
 // The life of a move, from its claim until it's settled.
 import error
 import server/saved_state { Tx }
-import ./fleet { Move, Outcome, Settled }
+import ./fleet { Machine, Move, Outcome, Remaining, Settled }
 import ./queue
 import ./room
 import ./state { State }
@@ -12,9 +12,24 @@ pub fn claim_next(edit state: State, edit tx: Tx) -> Text? {
   var machine = state.machines.get(step.machine) else panic("a ready step's machine is there")
   id = tx.new_id()
   room.reserve(edit state, machine, step.to)
-  machine.move = Move { id, to: step.to, agent: tx.user_id, claimed_at: tx.now }
+  machine.move = Move(id, step.to, tx.user_id, machine.memory_mib, tx.now)
   state.machines.put(step.machine, machine)
   id
+}
+
+fn find_unsettled(state: State, id: Str) -> (Text, Machine, Move) {
+  if state.settled.has(id) { fail error.conflict(code: "already_settled") }
+  (name, machine) = error.found(state.machines.find(it => it.move, id))
+  (name, machine, machine.move else panic("the index has only machines that are moving"))
+}
+
+pub fn report_progress(edit state: State, tx: Tx, id: Str, remaining_mib: Remaining) {
+  (name, machine, before) = find_unsettled(state, id)
+  if before.agent != tx.user_id { fail error.forbidden() }
+  var move = copy before
+  move.record_progress(remaining_mib, tx.now)
+  if move.is_in_doubt() != before.is_in_doubt() { queue.replan_soon(edit state, tx.now) }
+  state.machines.put(name, Machine { ..machine, move })
 }
 
 // Ends a move, and gives back its room on the host that the machine isn't on. A caller who didn't
@@ -26,8 +41,7 @@ pub fn settle(edit state: State, tx: Tx, id: Str, outcome: Outcome) {
     return
   }
 
-  (name, machine) = error.found(state.machines.find(it => it.move, id))
-  move = machine.move else panic("the index has only machines that are moving")
+  (name, machine, move) = find_unsettled(state, id)
   if move.agent != tx.user_id { fail error.forbidden() }
 
   room.release(edit state, machine, if outcome is :completed { machine.host } else { move.to })

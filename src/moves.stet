@@ -4,7 +4,7 @@ import json { Json }
 import server/http { Created, Request, Response, SignedIn }
 import server/verbs { Verbs }
 import ./access
-import ./fleet { Outcome }
+import ./fleet { Outcome, Remaining }
 import ./migration
 import ./paging { Paging }
 import ./state { State, database }
@@ -14,6 +14,7 @@ pub fn add_routes(edit router: http.Router<Text>) {
   router.read("GET /moves", list)
   router.read("GET /moves/:id", show)
   router.write("POST /claims", claim_move)
+  router.write("POST /moves/:id/progress", report_progress)
   router.write("POST /moves/:id/outcome", settle)
 }
 
@@ -48,6 +49,21 @@ fn claim_move(caller: SignedIn<Text>, request: Request) -> Response {
   database.write(request, caller, (state, tx) => {
     id = migration.claim_next(edit state, edit tx) else return http.empty(204)
     Created(view(state, id)).respond()
+  })
+}
+
+data Progress is Json { remaining_mib: Remaining }
+
+// The reply's status tells the agent whether to go on.
+fn report_progress(
+  caller: SignedIn<Text>,
+  request: Request,
+  id: Str,
+  progress: Progress,
+) -> Response {
+  database.write(request, caller, (state, tx) => {
+    migration.report_progress(edit state, tx, id, progress.remaining_mib)
+    http.json_of(200, view(state, id))
   })
 }
 

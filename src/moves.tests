@@ -1,8 +1,9 @@
 import tasks
 import server/scenarios { wait }
 import ./scene {
-  add_host, add_machine, carry_out, claim_as, client, host_of, post_outcome, status_of, is_conflict,
-  mark, nothing_to_claim, operator, plan_of, post_machine, unmark, used_on, with_server,
+  add_host, add_machine, carry_out, claim_as, client, host_of, post_outcome, post_progress, stall,
+  status_of, is_conflict, mark, nothing_to_claim, operator, plan_of, post_machine, unmark, used_on,
+  with_server,
 }
 
 with scenarios
@@ -199,5 +200,53 @@ test "when a shift fails, the move that waited for it is replanned too" {
     carry_out("x to c", "failed")
     carry_out("x to b", "failed")
     expect plan_of("m") == "y to c, m to b"
+  })
+}
+
+// ## Progress
+
+test "a stalled move is canceled, keeps its room until its agent has stopped, and is replanned" {
+  with_server(() => {
+    set_up_one_move()
+    id = claim_as("ann", "m to a")
+    stall(id)
+    expect used_on("old") == 8 and used_on("a") == 8 and nothing_to_claim()
+    expect post_outcome("ann", id, "failed").status() == 200
+    carry_out("m to b")
+  })
+}
+
+test "a move that completes before its agent can stop it has still moved the machine" {
+  with_server(() => {
+    set_up_one_move()
+    id = claim_as("ann", "m to a")
+    stall(id)
+    expect post_outcome("ann", id, "completed").status() == 200
+    expect host_of("m") == "a" and status_of("old") == "empty"
+  })
+}
+
+test "no plan waits for a shift that has been canceled" {
+  with_server(() => {
+    set_up_shift()
+    id = claim_as("ann", "x to b")
+    add_host("c", 8)
+    expect plan_of("m") == "m to a"
+    stall(id)
+    expect plan_of("m") == "m to c"
+  })
+}
+
+test "progress comes from the move's agent, until it's settled" {
+  with_server(() => {
+    set_up_one_move()
+    id = claim_as("ann", "m to a")
+    for other in ["bo", "olga"] { expect post_progress(other, id, 1).status() == 403 }
+    expect post_progress("ann", id, -1).status() == 400
+    expect post_progress("ann", "nothing", 1).status() == 404
+    expect post_progress("ann", id, 0).status() == 200
+    expect operator().get("/hosts/old").int_at("machines.0.move.remaining_mib") == 0
+    expect post_outcome("ann", id, "completed").status() == 200
+    expect is_conflict(post_progress("ann", id, 0), "already_settled")
   })
 }

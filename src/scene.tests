@@ -86,3 +86,16 @@ pub fn post_outcome(caller: Str, id: Str, outcome: Str) -> Reply {
 pub fn carry_out(described: Str, outcome: Str = "completed") {
   expect post_outcome("ann", claim_as("ann", described), outcome).text_at("status") == outcome
 }
+
+pub fn post_progress(agent: Str, id: Str, remaining_mib: Int) -> Reply {
+  body = json.object().put("remaining_mib", remaining_mib).finish()
+  client(agent).post("/moves/{id}/progress", body)
+}
+
+// Has ann report no gain until the move is canceled.
+pub fn stall(id: Str) {
+  for status in ["copying", "copying", "canceling"] {
+    wait(45s)
+    expect post_progress("ann", id, 100).text_at("status") == status
+  }
+}

@@ -21,9 +21,7 @@ fn broken_rule(before: State, change: fn(edit State), by: Str = "ann") -> Text? 
   tx.broken_rule.map(rule => "{rule.text()}")
 }
 
-fn move_to(host: Str) -> Move {
-  Move { id: "1", to: host, agent: "ann", claimed_at: Moment.epoch() }
-}
+fn move_to(host: Str) -> Move { Move("1", host, "ann", 4, Moment.epoch()) }
 
 fn set_used(edit state: State, host: Str, used_mib: Int) {
   expect state.hosts.update(host, row => { row.used_mib = used_mib })

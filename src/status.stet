@@ -71,7 +71,7 @@ pub fn view_machine(state: State, name: Str, machine: Machine) -> MachineView {
   }
 }
 
-pub type MoveStatus = copying | completed | failed
+pub type MoveStatus = copying | canceling | completed | failed
 
 pub data MoveView is Json {
   id: Text,
@@ -80,7 +80,9 @@ pub data MoveView is Json {
   to: Text,
   agent: Text,
   status: MoveStatus,
+  remaining_mib: Int,
   claimed_at: Moment,
+  gained_at: Moment,
   settled_at: Moment? = none,
   settled_by: Text? = none,
 }
@@ -114,7 +116,9 @@ fn view_move(machine: Str, from: Str, move: Move) -> MoveView {
     from,
     to: move.to,
     agent: move.agent,
-    status: :copying,
+    status: if move.is_canceled { :canceling } else { :copying },
+    remaining_mib: move.remaining_mib,
     claimed_at: move.claimed_at,
+    gained_at: move.gained_at,
   }
 }
