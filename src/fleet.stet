@@ -25,6 +25,7 @@ pub fn Host.free_mib(self) -> Int { @memory_mib - @used_mib }
 pub type Remaining = Int where 0 <= it <= 1 << 31
 
 const stall_after = 2m
+const silent_after = 1m
 
 // A move that an agent has claimed.
 pub data Move {
@@ -39,6 +40,8 @@ pub data Move {
   lowest_mib: Remaining,
   gained_at: Moment,
   is_canceled: Bool = false,  // Its agent is told to stop, and then has to report the outcome.
+  heard_at: Moment,
+  is_silent: Bool = false,
 }
 
 pub fn Move.new(id: Str, to: Str, agent: Str, memory_mib: Mib, now: Moment) -> Move {
@@ -50,10 +53,13 @@ pub fn Move.new(id: Str, to: Str, agent: Str, memory_mib: Mib, now: Moment) -> M
     remaining_mib: memory_mib,
     lowest_mib: memory_mib,
     gained_at: now,
+    heard_at: now,
   }
 }
 
 pub fn Move.record_progress(edit self, remaining_mib: Remaining, now: Moment) {
+  @heard_at = now
+  @is_silent = false
   @remaining_mib = remaining_mib
   if remaining_mib < @lowest_mib {
     @lowest_mib = remaining_mib
@@ -63,8 +69,12 @@ pub fn Move.record_progress(edit self, remaining_mib: Remaining, now: Moment) {
   }
 }
 
+pub fn Move.goes_silent_at(self) -> Moment? {
+  if @is_silent { none } else { some(@heard_at + silent_after) }
+}
+
 // Whether the machine may well end up on either host, so that no plan should count on it leaving.
-pub fn Move.is_in_doubt(self) -> Bool { @is_canceled }
+pub fn Move.is_in_doubt(self) -> Bool { @is_canceled or @is_silent }
 
 pub const max_tries = 3
 

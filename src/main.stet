@@ -20,16 +20,20 @@ fn add_routes(edit router: http.Router<Text>) {
   machines.add_routes(edit router)
   moves.add_routes(edit router)
   router.health("/healthz", () => true)
+  add_timers(edit router)
+}
+
+fn add_timers(edit router: http.Router<Text>) {
   router.background(() => {
-    jobs.when_due(database, state => state.next_round.times(it => it.due), queue.plan_round)
+    jobs.when_due(database, s => s.next_round.times(it => it.due), queue.plan_round)
   })
 
   router.background(() => {
-    jobs.when_due(
-      database,
-      state => state.settled.times(it => it.expires),
-      migration.forget_settled,
-    )
+    jobs.when_due(database, s => s.machines.times(it => it.silence), migration.mark_silent)
+  })
+
+  router.background(() => {
+    jobs.when_due(database, s => s.settled.times(it => it.expires), migration.forget_settled)
   })
 }
 

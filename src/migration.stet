@@ -1,6 +1,7 @@
 // The life of a move, from its claim until it's settled.
 import error
 import server/saved_state { Tx }
+import ./access
 import ./fleet { Machine, Move, Outcome, Remaining, Settled }
 import ./queue
 import ./room
@@ -32,17 +33,31 @@ pub fn report_progress(edit state: State, tx: Tx, id: Str, remaining_mib: Remain
   state.machines.put(name, Machine { ..machine, move })
 }
 
+// The move keeps its room, since the copy may still be running, or may have finished.
+pub fn mark_silent(edit state: State, edit tx: Tx, name: Str) {
+  machine = state.machines.get(name) else panic("a row that's due is there")
+  move = machine.move else panic("only a moving machine is due")
+  state.machines.put(name, Machine { ..machine, move: Move { ..move, is_silent: true } })
+  queue.replan_soon(edit state, tx.now)
+  tx.log_after_commit("the agent {move.agent} has gone silent on the move of {name}")
+}
+
 // Ends a move, and gives back its room on the host that the machine isn't on. A caller who didn't
 // get a reply can report the same outcome again.
 pub fn settle(edit state: State, tx: Tx, id: Str, outcome: Outcome) {
+  is_operator = tx.role == access.operator_role
   if state.settled.get(id) is some(settled) {
-    if settled.move.agent != tx.user_id { fail error.forbidden() }
-    if settled.outcome != outcome { fail error.conflict(code: "already_settled") }
-    return
+    if settled.move.agent != tx.user_id and not is_operator { fail error.forbidden() }
+    if settled.outcome == outcome { return }
+    Log.line("{settled.machine} may not be where it's recorded: its move has two outcomes")
+    fail error.conflict(code: "already_settled")
   }
 
   (name, machine, move) = find_unsettled(state, id)
-  if move.agent != tx.user_id { fail error.forbidden() }
+  if move.agent != tx.user_id {
+    if not is_operator { fail error.forbidden() }
+    if not move.is_silent { fail error.conflict(code: "agent_not_silent") }
+  }
 
   room.release(edit state, machine, if outcome is :completed { machine.host } else { move.to })
   state.machines.put(name, machine.after_move(move, outcome))

@@ -1,5 +1,5 @@
 import tasks
-import server/scenarios { wait }
+import server/scenarios { power_loss, start, wait }
 import ./scene {
   add_host, add_machine, carry_out, claim_as, client, host_of, post_outcome, post_progress, stall,
   status_of, is_conflict, mark, nothing_to_claim, operator, plan_of, post_machine, unmark, used_on,
@@ -135,7 +135,8 @@ test "an outcome comes from the move's agent, and can be repeated but not change
   with_server(() => {
     set_up_one_move()
     id = claim_as("ann", "m to a")
-    for other in ["bo", "olga"] { expect post_outcome(other, id, "failed").status() == 403 }
+    expect post_outcome("bo", id, "failed").status() == 403
+    expect is_conflict(post_outcome("olga", id, "failed"), "agent_not_silent")
     for _ in 0..2 { expect post_outcome("ann", id, "failed").status() == 200 }
     expect post_outcome("bo", id, "failed").status() == 403
     expect is_conflict(post_outcome("ann", id, "completed"), "already_settled")
@@ -248,5 +249,74 @@ test "progress comes from the move's agent, until it's settled" {
     expect operator().get("/hosts/old").int_at("machines.0.move.remaining_mib") == 0
     expect post_outcome("ann", id, "completed").status() == 200
     expect is_conflict(post_progress("ann", id, 0), "already_settled")
+  })
+}
+
+// ## Silence
+
+fn status_of_move(id: Str) -> Text { operator().get("/moves/{id}").text_at("status") }
+
+test "a silent agent's move keeps its room for months, until an operator gives the outcome" {
+  with_server(() => {
+    set_up_one_move()
+    id = claim_as("ann", "m to a")
+    wait(59s)
+    expect status_of_move(id) == "copying"
+    power_loss()
+    start([])
+    wait(3s)
+    expect status_of_move(id) == "silent"
+    wait(2400h)
+    expect used_on("old") == 8 and used_on("a") == 8 and nothing_to_claim()
+    expect post_outcome("bo", id, "failed").status() == 403
+
+    (outcome, host) = each(("completed", "a"), ("failed", "old"))
+    expect post_outcome("olga", id, outcome).text_at("settled_by") == "olga"
+    expect host_of("m") == host and used_on("old") + used_on("a") == 8
+    expect is_conflict(post_progress("ann", id, 1), "already_settled")
+    expect post_outcome("ann", id, outcome).status() == 200
+  })
+}
+
+test "an agent that comes back carries on if it has gained ground, and stops if it hasn't" {
+  with_server(() => {
+    set_up_one_move()
+    id = claim_as("ann", "m to a")
+    wait(1h)
+    expect post_progress("ann", id, 4).text_at("status") == "copying"
+    expect is_conflict(post_outcome("olga", id, "failed"), "agent_not_silent")
+    wait(1h)
+    expect post_progress("ann", id, 4).text_at("status") == "canceling"
+    wait(1h)
+    expect status_of_move(id) == "silent"
+    expect post_outcome("ann", id, "failed").status() == 200
+  })
+}
+
+test "a plan waits for a silent shift only once its agent is back" {
+  with_server(() => {
+    set_up_shift()
+    id = claim_as("ann", "x to b")
+    wait(1m)
+    expect plan_of("m") == "no_way_to_make_room"
+    expect post_progress("ann", id, 1).status() == 200
+    expect plan_of("m") == "m to a"
+  })
+}
+
+test "when an operator and a returning agent disagree, one outcome stands" {
+  with_server(() => {
+    set_up_one_move()
+    id = claim_as("ann", "m to a")
+    wait(2m)
+    statuses = simulate(only: [], () => {
+      tasks.map([("ann", "completed"), ("olga", "failed")], ((caller, outcome)) => {
+        post_outcome(caller, id, outcome).status()
+      })
+    })
+
+    expect statuses.sorted() == [200, 409]
+    expect host_of("m") == if statuses[0] == 200 { "a" } else { "old" }
+    expect used_on("old") + used_on("a") == 8
   })
 }

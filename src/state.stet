@@ -1,6 +1,7 @@
 // The stored data, and the rules that every change to it has to follow.
 import server/saved_state { Tx }
 import server/store
+import ./access
 import ./board { Step }
 import ./fleet { Host, Machine, Settled }
 import ./planner { Blocker }
@@ -42,6 +43,7 @@ pub HostIndexes is store.Indexes<Text, Host> {
 pub data MachineIndexes {
   room: store.Index<Text>,
   move: store.Index<Text>,  // by its id
+  silence: store.Due,
 }
 
 pub MachineIndexes is store.Indexes<Text, Machine> {
@@ -50,6 +52,7 @@ pub MachineIndexes is store.Indexes<Text, Machine> {
     if machine.move is some(move) {
       @room.add_amount(move.to, machine.memory_mib)
       @move.add_unique(move.id)
+      @silence.add(move.goes_silent_at())
     }
   }
 }
@@ -133,7 +136,8 @@ pub State is saved_state.Stored {
 
     has_right_settler = machines.all_changes(before.machines, (_, was, now) => {
       move = was?.move else return true
-      if now?.move is some(same) { same.agent == move.agent } else { move.agent == tx.user_id }
+      if now?.move is some(same) { return same.agent == move.agent }
+      move.agent == tx.user_id or (move.is_silent and tx.role == access.operator_role)
     })
 
     tx.guard_rule("nobody settles a move behind its agent's back", has_right_settler)

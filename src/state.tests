@@ -15,7 +15,8 @@ fn small_fleet() -> State {
 
 // Returns the name of the rule that the change breaks, or none if it's allowed.
 fn broken_rule(before: State, change: fn(edit State), by: Str = "ann") -> Text? {
-  var after = copy before, tx = saved_state.fake_tx(by, Moment.epoch())
+  role = if by == "olga" { access.operator_role } else { access.agent_role }
+  var after = copy before, tx = saved_state.fake_tx(by, Moment.epoch(), role)
   change(edit after)
   saved_state.run_rules(before, after, edit tx)
   tx.broken_rule.map(rule => "{rule.text()}")
@@ -105,7 +106,14 @@ test "a move ends only when it's settled, on the right host" {
 
 test "nobody settles a move behind its agent's back" {
   rule = "nobody settles a move behind its agent's back"
-  for by in ["bo", ""] {
+  for by in ["bo", "olga", ""] {
     expect broken_rule(fleet_with_move(), state => settle_on(edit state, "a", :failed), by) == rule
+  }
+
+  var silent = small_fleet()
+  place_db(edit silent, "a", Move { ..move_to("b"), is_silent: true })
+  expect broken_rule(silent, state => settle_on(edit state, "a", :failed), "olga") is none
+  for by in ["bo", ""] {
+    expect broken_rule(silent, state => settle_on(edit state, "a", :failed), by) == rule
   }
 }

@@ -71,7 +71,7 @@ pub fn view_machine(state: State, name: Str, machine: Machine) -> MachineView {
   }
 }
 
-pub type MoveStatus = copying | canceling | completed | failed
+pub type MoveStatus = copying | canceling | silent | completed | failed
 
 pub data MoveView is Json {
   id: Text,
@@ -83,6 +83,7 @@ pub data MoveView is Json {
   remaining_mib: Int,
   claimed_at: Moment,
   gained_at: Moment,
+  heard_at: Moment,
   settled_at: Moment? = none,
   settled_by: Text? = none,
 }
@@ -116,9 +117,10 @@ fn view_move(machine: Str, from: Str, move: Move) -> MoveView {
     from,
     to: move.to,
     agent: move.agent,
-    status: if move.is_canceled { :canceling } else { :copying },
+    status: if move.is_silent { :silent } else if move.is_canceled { :canceling } else { :copying },
     remaining_mib: move.remaining_mib,
     claimed_at: move.claimed_at,
     gained_at: move.gained_at,
+    heard_at: move.heard_at,
   }
 }
