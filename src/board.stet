@@ -25,6 +25,7 @@ data Hop { guest: Size, from: Size }
 pub type Board {
   pub readonly bins: List<Bin> = [],
   pub readonly guests: List<Guest> = [],
+  pub readonly stuck_guests: List<Size> = [],
   pub readonly effort: Int = 0,  // roughly, how many bins and guests have been looked at
   bin_ids: Map<Text, Size> = Map(),
   guest_ids: Map<Text, Size> = Map(),
@@ -55,6 +56,7 @@ pub fn Board.add_machine(edit self, name: Str, take machine: Machine) {
 }
 
 fn Board.add_guest(edit self, name: Str, bin: Size, take machine: Machine) {
+  if machine.is_stuck() { @stuck_guests.push(@guests.size) }
   @guests.push(Guest { name, bin, is_movable: machine.can_start_move(), machine })
   @enter(@guests.size - 1, bin)
 }

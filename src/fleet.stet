@@ -91,6 +91,9 @@ pub data Machine {
 
 pub fn Machine.can_start_move(self) -> Bool { @move is none and @tries_left > 0 }
 
+// Whether it may stay where it is until somebody steps in.
+pub fn Machine.is_stuck(self) -> Bool { @tries_left == 0 or @move?.is_in_doubt() == true }
+
 // The hosts on which the machine takes up room.
 pub fn Machine.hosts(self) -> List<Text> {
   if @move is some(move) { [@host, move.to] } else { [@host] }

@@ -15,6 +15,7 @@ const max_hosts = 5_000
 pub fn add_routes(edit router: http.Router<Text>) {
   router.read("GET /hosts", list)
   router.read("GET /hosts/:name", show)
+  router.read("GET /emptying", list_marked)
   router.write("POST /hosts", add)
   router.write("DELETE /hosts/:name", remove)
   router.write("PUT /hosts/:name/emptying", mark)
@@ -29,6 +30,19 @@ fn list(_: Operator, request: Request, wanted: Paging) -> HostPage {
       .page(wanted.from, wanted.limit, (name, host) => { some(status.summarize(name, host)) })
 
     HostPage { hosts: page.items, next: page.next }
+  })
+}
+
+data MarkedPage is Json { hosts: List<HostView>, next: Text? }
+
+// The marked hosts in the order they were marked, each with what's still on it and why.
+fn list_marked(_: Operator, request: Request, wanted: Paging) -> MarkedPage {
+  database.read(request, state => {
+    page = state.hosts.all_by(it => it.marked).page(wanted.from, wanted.limit, (name, host) => {
+      some(status.view_host(state, name, host))
+    })
+
+    MarkedPage { hosts: page.items, next: page.next }
   })
 }
 

@@ -11,12 +11,17 @@ pub type Reason =
   | no_way_to_make_room  // The free memory is scattered, and no shifts were found to gather it.
   | search_cut_short
 
-// `most_free_mib` is of any one open host, and `rivals` names a few of the machines in the way.
-pub data Blocker is Json { reason: Reason, most_free_mib: Int, rivals: List<Text> = [] }
+// All of it is about the open hosts, as they'll be after the moves that are already planned.
+pub data Blocker is Json {
+  reason: Reason,
+  most_free_mib: Int,       // on any one host
+  rivals: List<Text> = [],  // a few of the machines that it must avoid, if that's the reason
+  stuck: List<Text> = [],   // a few stuck machines on the hosts that are large enough
+}
 
 pub type Answer = planned(List<Step>) | blocked(Blocker)
 
-const max_rivals_named = 10
+const max_names = 10
 
 // A shift makes room for the machine, and a second level of shifts makes room for those.
 const max_depth = 2
@@ -175,38 +180,52 @@ fn Search.make_room(edit self, edit board: Board, guest: Size, bin: Size, depth:
   true
 }
 
-fn explain(edit board: Board, guest: Size, was_cut_short: Bool) -> Blocker {
-  board.spend(board.bins.size)
-  memory_mib = board.memory_of(guest)
-  var total_free_mib = 0, most_free_mib = 0, rivals = List<Text>()
-  var large_hosts = 0, hosts_with_rivals = 0
-  for id, bin in board.bins {
-    if not bin.is_open { continue }
-    total_free_mib += bin.free_mib
-    most_free_mib = max(most_free_mib, bin.free_mib)
-    if not board.may_go(guest, id) { continue }
+// ## Explaining
 
-    large_hosts += 1
-    in_the_way = board.rivals(guest, id)
-    if not in_the_way.is_empty() { hosts_with_rivals += 1 }
-    for rival in in_the_way {
-      if rivals.size < max_rivals_named { rivals.push_unique(board.guests[rival].name) }
-    }
+fn explain(edit board: Board, guest: Size, was_cut_short: Bool) -> Blocker {
+  board.spend(10 * board.bins.size + board.stuck_guests.size)
+  free = board.bins.filter_map(bin => if bin.is_open { some(bin.free_mib) } else { none })
+  most_free_mib = free.max() else 0
+  var large_bins = List<Size>()
+  for bin in 0..board.bins.size {
+    if board.may_go(guest, bin) { large_bins.push(bin) }
   }
 
   reason: Reason = if board.guests[guest].machine.tries_left == 0 {
     :too_many_failures
-  } else if large_hosts == 0 {
+  } else if large_bins.is_empty() {
     :no_host_large_enough
-  } else if total_free_mib < memory_mib {
+  } else if free.sum() < board.memory_of(guest) {
     :not_enough_memory
   } else if was_cut_short {
     :search_cut_short
-  } else if most_free_mib >= memory_mib or hosts_with_rivals == large_hosts {
+  } else if most_free_mib >= board.memory_of(guest)
+      or large_bins.all(bin => not board.rivals(guest, bin).is_empty()) {
     :must_stay_apart
   } else {
     :no_way_to_make_room
   }
 
-  Blocker { reason, most_free_mib, rivals: if reason is :must_stay_apart { rivals } else { [] } }
+  var rivals = List<Size>()
+  if reason is :must_stay_apart {
+    rivals = large_bins.flat_map(bin => board.rivals(guest, bin))
+  }
+
+  stuck = board.stuck_guests.filter(other => board.may_go(guest, board.guests[other].bin))
+  Blocker {
+    reason,
+    most_free_mib,
+    rivals: a_few_names(board, rivals),
+    stuck: a_few_names(board, stuck),
+  }
+}
+
+fn a_few_names(board: Board, guests: [Size]) -> List<Text> {
+  var names = List<Text>()
+  for guest in guests {
+    if names.size == max_names { break }
+    names.push_unique(board.guests[guest].name)
+  }
+
+  names
 }

@@ -134,6 +134,17 @@ fn first_ready_step(state: State) -> (Int, Step)? {
   none
 }
 
+// The machines under way that have to leave a host before one of the plan's steps can go there.
+pub fn awaited_machines(state: State, plan: Plan) -> List<Text> {
+  var awaited = Set<Text>()
+  for step in plan.steps {
+    leaving = state.machines.all_with_key(it => it.leaving, step.to).keys()
+    if not leaving.is_empty() and not can_start(state, step) { awaited.extend(leaving) }
+  }
+
+  awaited.keys()
+}
+
 fn can_start(state: State, step: Step) -> Bool {
   state.machines.get(step.machine) is some(machine)
     and machine.can_start_move()

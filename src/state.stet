@@ -42,7 +42,8 @@ pub HostIndexes is store.Indexes<Text, Host> {
 // `room` finds a machine by each host on which it takes up room, and adds up that room.
 pub data MachineIndexes {
   room: store.Index<Text>,
-  move: store.Index<Text>,  // by its id
+  move: store.Index<Text>,     // by its id
+  leaving: store.Index<Text>,  // by the host that it's moving from
   silence: store.Due,
 }
 
@@ -52,6 +53,7 @@ pub MachineIndexes is store.Indexes<Text, Machine> {
     if machine.move is some(move) {
       @room.add_amount(move.to, machine.memory_mib)
       @move.add_unique(move.id)
+      @leaving.add(machine.host)
       @silence.add(move.goes_silent_at())
     }
   }

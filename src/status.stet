@@ -4,6 +4,7 @@ import json { Json }
 import ./board { Step }
 import ./fleet { Host, Machine, Move, Name, Settled }
 import ./planner { Blocker }
+import ./queue
 import ./state { State }
 
 pub type HostStatus = in_service | emptying | empty
@@ -43,7 +44,8 @@ pub data MachineView is Json {
   tries_left: Int,
   failed_on: List<Text>,
   status: MachineStatus = :staying,
-  steps: List<Step>? = none,  // if it's queued, the moves that nobody has claimed yet
+  steps: List<Step>? = none,        // if it's queued, the moves that nobody has claimed yet
+  waiting_for: List<Text>? = none,  // and the machines whose moves those wait for
   move: MoveView? = none,
   blocker: Blocker? = none,
 }
@@ -63,7 +65,8 @@ pub fn view_machine(state: State, name: Str, machine: Machine) -> MachineView {
   } else if state.is_open(machine.host) {
     view
   } else if state.plan_for(name) is some(plan) {
-    MachineView { ..view, status: :queued, steps: plan.steps }
+    waiting_for = queue.awaited_machines(state, plan)
+    MachineView { ..view, status: :queued, steps: plan.steps, waiting_for }
   } else if state.blocked.get(name) is some(blocked) {
     MachineView { ..view, status: :blocked, blocker: blocked.blocker }
   } else {
