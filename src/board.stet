@@ -21,6 +21,8 @@ pub data Guest { name: Text, machine: Machine, bin: Size, is_movable: Bool }
 
 data Hop { guest: Size, from: Size }
 
+const move_effort = 50
+
 // Bins and guests are known by their positions in these lists.
 pub type Board {
   pub readonly bins: List<Bin> = [],
@@ -89,13 +91,14 @@ pub fn Board.may_go(self, guest: Size, bin: Size) -> Bool {
   @bins[bin].is_open and bin != @guests[guest].bin and @memory_of(guest) <= @bins[bin].memory_mib
 }
 
-fn Board.can_move(self, guest: Size, to: Size) -> Bool {
+pub fn Board.can_move(self, guest: Size, to: Size) -> Bool {
   @guests[guest].is_movable and @may_go(guest, to) and @fits(guest, to)
 }
 
 pub fn Board.move(edit self, guest: Size, to: Size) {
   require @can_move(guest, to)
 
+  @effort += move_effort
   @hops.push(Hop { guest, from: @guests[guest].bin })
   @guests[guest].is_movable = false
   @leave(guest)

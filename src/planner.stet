@@ -27,7 +27,7 @@ const max_names = 10
 const max_depth = 2
 
 // Packing is NP-hard, and other writers wait for the planner, so each search has a limit.
-const max_search_effort = 2_000_000
+pub const max_search_effort = 2_000_000
 
 // Plans how to get a guest off its host, and makes those moves on the board. They're safe to carry
 // out one after another, and the guest's own is last.
@@ -94,6 +94,7 @@ fn estimate_reach(edit board: Board, max_shifted_mib: Int) -> Reach {
 
 // Moves the guest elsewhere, with up to `depth` levels of shifts before it. If it can't, it leaves
 // the board as it was.
+// allow(may-not-terminate): `depth` is one less each time that `make_room` calls this.
 fn Search.relocate(edit self, edit board: Board, guest: Size, depth: Size) -> Bool {
   board.spend(board.bins.size)
   if @best_fit(board, guest) is some(bin) {

@@ -2,7 +2,8 @@
 // slow search never keeps a route's own change from being saved.
 import server/saved_state { Tx }
 import ./board { Board, Step }
-import ./planner
+import ./packing
+import ./planner { Answer }
 import ./room
 import ./state { Blocked, Plan, State }
 
@@ -35,13 +36,18 @@ pub fn plan_round(edit state: State, edit tx: Tx, _row: Str) {
 
   var board = board_of(state)
   drop_spoiled_plans(edit state, edit board)
-  for done, name in in_search_order(state, names) {
-    if done == max_round_machines or board.effort > max_round_effort {
-      return state.next_round.put(only_row, tx.now + replan_delay)
+  waiting = in_search_order(state, names)
+  effort_limit = board.effort + max_round_effort
+  var searched = 0
+  for batch in waiting.first_items(max_round_machines).chunks_by(machine => machine.host[..]) {
+    guests = batch.map(machine => board.guest_named(machine.name) else panic("it's on the board"))
+    for at, answer in packing.plan_together(edit board, guests, effort_limit) {
+      record(edit state, batch[at].name, answer)
+      searched += 1
     }
-
-    search_for(edit state, edit board, name)
   }
+
+  if searched < waiting.size { state.next_round.put(only_row, tx.now + replan_delay) }
 }
 
 fn needs_to_leave(state: State, name: Str) -> Bool {
@@ -74,25 +80,30 @@ fn drop_spoiled_plans(edit state: State, edit board: Board) {
   }
 }
 
-// The machines that have no plan, and haven't been searched for since the fleet last changed. Those
-// that have gone longest without a search are first, so that a busy fleet starves none. Then hosts
-// go in the order they were marked, each with its largest machine first.
-fn in_search_order(state: State, names: [Text]) -> List<Text> {
-  var waiting = List<(Int, Moment, Int, Text)>()
+// Its fields are in the order that they're sorted by. Machines that have gone longest without a
+// search are first, so that a busy fleet starves none. Then hosts go in the order they were marked,
+// each with its largest machine first.
+data Waiting { searched_at: Int, marked_at: Moment, host: Text, negated_mib: Int, name: Text }
+Waiting is Ordered
+
+// The machines that have no plan, and haven't been searched for since the fleet last changed.
+fn in_search_order(state: State, names: [Text]) -> List<Waiting> {
+  var waiting = List<Waiting>()
   for name in names {
     searched_at = state.blocked.get(name)?.revision else 0
     if searched_at == state.revision or state.plan_for(name) is not none { continue }
     machine = state.machines.get(name) else panic("a machine that needs to leave is there")
-    marked_at = state.hosts.get(machine.host)?.marked_at else panic("its host is marked")
-    waiting.push((searched_at, marked_at, -machine.memory_mib, name))
+    host = machine.host
+    marked_at = state.hosts.get(host)?.marked_at else panic("its host is marked")
+    waiting.push(Waiting { searched_at, marked_at, host, negated_mib: -machine.memory_mib, name })
   }
 
-  waiting.sorted().map(entry => entry.3)
+  waiting.sort()
+  waiting
 }
 
-fn search_for(edit state: State, edit board: Board, name: Str) {
-  guest = board.guest_named(name) else panic("every machine is on the board")
-  match planner.plan(edit board, guest) {
+fn record(edit state: State, name: Str, answer: Answer) {
+  match answer {
     :planned(steps) => {
       last_place = state.plans.all().reversed().limit(1).keys().first() else 0
       state.plans.insert(last_place + 1, Plan { machine: name, steps })

@@ -69,3 +69,35 @@ test "the host that was marked first gets scarce room" {
     expect plan_of("small") == "small to a" and plan_of("big") == "not_enough_memory"
   })
 }
+
+test "a host's machines are packed another way if the tightest fits leave one behind" {
+  with_server(() => {
+    for (name, memory) in [("old", 9), ("a", 4), ("b", 5)] { add_host(name, memory) }
+    for (name, memory) in [("m", 3), ("n", 2), ("o", 2), ("p", 2)] {
+      add_machine(name, memory, "old")
+    }
+
+    mark("old")
+    expect ["m", "n", "o", "p"].map(plan_of) == ["m to b", "n to a", "o to a", "p to b"]
+  })
+}
+
+test "a machine leaves the one host that another may go to" {
+  with_server(() => {
+    for (name, memory) in [("old", 16), ("a", 8), ("b", 9)] { add_host(name, memory) }
+    add_machine("m", 8, "old")
+    add_machine("n", 8, "old", ["db"])
+    add_machine("x", 1, "b", ["db"])
+    mark("old")
+    expect ["m", "n"].map(plan_of) == ["m to b", "n to a"]
+  })
+}
+
+test "if no packing empties the host, the machines that can leave still do" {
+  with_server(() => {
+    for (name, memory) in [("old", 9), ("a", 5), ("b", 4)] { add_host(name, memory) }
+    for name in ["m", "n", "o"] { add_machine(name, 3, "old") }
+    mark("old")
+    expect ["m", "n", "o"].map(plan_of) == ["m to b", "n to a", "no_way_to_make_room"]
+  })
+}

@@ -1,0 +1,66 @@
+// Plans a host's machines together. One at a time, an early machine can take the only room that a
+// later one could use, and on full hosts there may be no undoing that once it has moved.
+import ./board { Board }
+import ./planner { Answer }
+
+// Returns an answer for each guest in turn, but stops early once the board's effort is past the
+// limit. The moves are made on the board.
+pub fn plan_together(edit board: Board, guests: [Size], effort_limit: Int) -> List<Answer> {
+  start = board.checkpoint()
+  var answers = List<Answer>()
+  for guest in guests {
+    if board.effort > effort_limit { return answers }
+    answers.push(planner.plan(edit board, guest))
+  }
+
+  if not may_pack_better(answers) { return answers }
+
+  steps = board.steps_since(start)
+  board.undo(start)
+  bins = bins_with_room(edit board, guests)
+  if pack(edit board, guests, bins, board.effort + planner.max_search_effort) {
+    return board.steps_since(start).map(step => Answer.planned([step]))
+  }
+
+  if not board.replay(steps) { panic("the same moves worked on the same board") }
+  answers
+}
+
+// Whether some machines are blocked, and only for reasons that the others' places could change.
+fn may_pack_better(answers: [Answer]) -> Bool {
+  reasons = answers.filter_map(answer => {
+    if answer is :blocked(blocker) { some(blocker.reason) } else { none }
+  })
+
+  0 < reasons.size < answers.size
+    and reasons.all(reason => reason is :must_stay_apart | :no_way_to_make_room | :search_cut_short)
+}
+
+// The open bins that could take one of these guests, fullest first.
+fn bins_with_room(edit board: Board, guests: [Size]) -> List<Size> {
+  least_mib = guests.map(guest => board.memory_of(guest)).min() else return []
+  var bins = List<Size>()
+  for id, bin in board.bins {
+    if bin.is_open and bin.free_mib >= least_mib { bins.push(id) }
+  }
+
+  board.spend(board.bins.size + 10 * bins.size)
+  bins.sorted_by(bin => board.bins[bin].free_mib)
+}
+
+// Tries every way of moving all the guests with no shifts. If none works, the board is as it was.
+// allow(deep-input): It goes a level down for each guest, and a round has a limit on those.
+fn pack(edit board: Board, guests: [Size], bins: [Size], effort_limit: Int) -> Bool {
+  guest = guests.first() else return true
+  start = board.checkpoint()
+  board.spend(bins.size)
+  for bin in bins {
+    if board.effort > effort_limit { break }
+    if not board.can_move(guest, bin) { continue }
+    board.move(guest, bin)
+    if pack(edit board, guests[1..], bins, effort_limit) { return true }
+    board.undo(start)
+  }
+
+  false
+}
