@@ -6,24 +6,32 @@ import ./fleet { Host, Machine }
 // One planned move.
 pub data Step is Json { machine: Text, to: Text }
 
-// A host on the board. `groups` has the guest here from each group, of which there's only one.
+// A host on the board.
 pub data Bin {
   name: Text,
   memory_mib: Int,
   free_mib: Int,
-  is_open: Bool,  // whether it may take machines
-  guests: List<Size> = [],
-  groups: Map<Text, Size> = Map(),
+  is_open: Bool,                           // whether it may take machines
+  first_guests: List<Size> = [],           // those that were here before any move on the board
+  group_members: Map<Size, Size> = Map(),  // the one guest that's here from each group
 }
 
 // A machine on the board. It moves at most once, so that no machine has two moves to wait for.
-pub data Guest { name: Text, machine: Machine, bin: Size, is_movable: Bool }
+pub data Guest {
+  name: Text,
+  memory_mib: Int,
+  groups: List<Size>,
+  failed_on: List<Text>,
+  has_tries: Bool,
+  bin: Size,
+  is_movable: Bool,
+}
 
 data Hop { guest: Size, from: Size }
 
 const move_effort = 50
 
-// Bins and guests are known by their positions in these lists.
+// Bins and guests are known by their positions in these lists, and groups by numbers too.
 pub type Board {
   pub readonly bins: List<Bin> = [],
   pub readonly guests: List<Guest> = [],
@@ -31,6 +39,7 @@ pub type Board {
   pub readonly effort: Int = 0,  // roughly, how many bins and guests have been looked at
   bin_ids: Map<Text, Size> = Map(),
   guest_ids: Map<Text, Size> = Map(),
+  group_ids: Map<Text, Size> = Map(),
   hops: List<Hop> = [],
 }
 
@@ -48,7 +57,7 @@ pub fn Board.add_host(edit self, name: Str, host: Host) {
 
 // A machine that's moving goes on the board at its destination, or on both of its hosts if the move
 // is in doubt.
-pub fn Board.add_machine(edit self, name: Str, take machine: Machine) {
+pub fn Board.add_machine(edit self, name: Str, machine: Machine) {
   if machine.move is some(move) and move.is_in_doubt() {
     @add_guest(name, @bin_named(machine.host), machine)
   }
@@ -57,10 +66,27 @@ pub fn Board.add_machine(edit self, name: Str, take machine: Machine) {
   @add_guest(name, @bin_named(machine.move?.to else machine.host), machine)
 }
 
-fn Board.add_guest(edit self, name: Str, bin: Size, take machine: Machine) {
-  if machine.is_stuck() { @stuck_guests.push(@guests.size) }
-  @guests.push(Guest { name, bin, is_movable: machine.can_start_move(), machine })
-  @enter(@guests.size - 1, bin)
+fn Board.add_guest(edit self, name: Str, bin: Size, machine: Machine) {
+  guest = @guests.size
+  var groups = List<Size>()
+  for group in machine.groups {
+    next_id = @group_ids.size
+    groups.push(@group_ids.get_or_insert(group, next_id))
+  }
+
+  @guests.push(Guest {
+    name,
+    memory_mib: machine.memory_mib,
+    groups,
+    failed_on: machine.failed_on,
+    has_tries: machine.tries_left > 0,
+    bin,
+    is_movable: machine.can_start_move(),
+  })
+
+  if machine.is_stuck() { @stuck_guests.push(guest) }
+  @bins[bin].first_guests.push(guest)
+  @enter(guest, bin)
 }
 
 fn Board.bin_named(self, name: Str) -> Size {
@@ -69,21 +95,21 @@ fn Board.bin_named(self, name: Str) -> Size {
 
 pub fn Board.guest_named(self, name: Str) -> Size? { @guest_ids.get(name) }
 
-pub fn Board.memory_of(self, guest: Size) -> Int { @guests[guest].machine.memory_mib }
+pub fn Board.memory_of(self, guest: Size) -> Int { @guests[guest].memory_mib }
 
 // The guests in a bin that this guest must stay apart from, once for each group in common.
 pub fn Board.rivals(self, guest: Size, bin: Size) -> List<Size> {
-  @guests[guest].machine.groups.filter_map(group => @bins[bin].groups.get(group))
+  @guests[guest].groups.filter_map(group => @bins[bin].group_members.get(group))
 }
 
 pub fn Board.fits(self, guest: Size, bin: Size) -> Bool {
   @memory_of(guest) <= @bins[bin].free_mib
-    and not @guests[guest].machine.groups.any(group => @bins[bin].groups.has(group))
+    and not @guests[guest].groups.any(group => @bins[bin].group_members.has(group))
 }
 
 // Returns 0 if no move of the guest to the bin has failed, and more the more recently one did.
 pub fn Board.failure_rank(self, guest: Size, bin: Size) -> Int {
-  (@guests[guest].machine.failed_on.find(@bins[bin].name) else return 0) + 1
+  (@guests[guest].failed_on.find(@bins[bin].name) else return 0) + 1
 }
 
 // Whether the guest could go to the bin, if room were made for it.
@@ -144,18 +170,13 @@ pub fn Board.steps_since(self, checkpoint: Size) -> List<Step> {
 
 fn Board.enter(edit self, guest: Size, to: Size) {
   @guests[guest].bin = to
-  machine = @guests[guest].machine
   edit bin = @bins[to]
-  bin.free_mib -= machine.memory_mib
-  bin.guests.push(guest)
-  for group in machine.groups { bin.groups[group] = guest }
+  bin.free_mib -= @guests[guest].memory_mib
+  for group in @guests[guest].groups { bin.group_members[group] = guest }
 }
 
 fn Board.leave(edit self, guest: Size) {
-  machine = @guests[guest].machine
   edit bin = @bins[@guests[guest].bin]
-  bin.free_mib += machine.memory_mib
-  @effort += bin.guests.size
-  bin.guests.retain(other => other != guest)
-  for group in machine.groups { _ = bin.groups.swap_remove(group) }
+  bin.free_mib += @guests[guest].memory_mib
+  for group in @guests[guest].groups { _ = bin.group_members.swap_remove(group) }
 }

@@ -11,7 +11,7 @@ pub type Name = Text
 pub type Mib = Int where 1 <= it <= 1 << 30
 
 // Machines that have a group in common must stay apart.
-pub type Groups = List<Name> where it.size <= 16, "can have at most 16 groups"
+pub type Groups = List<Name> where it.size <= 8, "can have at most 8 groups"
 
 // `marked_at` is when an operator marked the host for emptying.
 pub data Host { memory_mib: Mib, used_mib: Int = 0, marked_at: Moment? = none }
@@ -97,10 +97,6 @@ pub fn Machine.is_stuck(self) -> Bool { @tries_left == 0 or @move?.is_in_doubt()
 // The hosts on which the machine takes up room.
 pub fn Machine.hosts(self) -> List<Text> {
   if @move is some(move) { [@host, move.to] } else { [@host] }
-}
-
-pub fn Machine.must_avoid(self, other: Machine) -> Bool {
-  @groups.any(group => other.groups.has(group))
 }
 
 // A move that was canceled has failed, once the machine is known to be on its old host alone.

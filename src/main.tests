@@ -57,7 +57,8 @@ test "machines with a group in common can't be added to one host" {
     add_machine("db-1", 1, "a", ["db", "shop"])
     expect is_conflict(post_machine("db-2", 1, "a", ["blog", "db"]), "must_stay_apart")
     add_machine("db-2", 1, "b", ["blog", "db"])
-    add_machine("web", 1, "a", ["blog"])
+    add_machine("web", 1, "a", ["blog", "blog"])
+    expect post_machine("joiner", 1, "a", List.filled_by(9, i => "g{i}")).status() == 400
   })
 }
 

@@ -69,6 +69,8 @@ fn Search.deepen(edit self, edit board: Board, guest: Size) -> Bool {
       @reach.push(estimate_reach(edit board, @reach.last()?.most_mib else 0))
     }
 
+    // Shifts only move free memory around.
+    if @reach[0].of_bin.sum() < board.memory_of(guest) { return false }
     if @relocate(edit board, guest, depth) { return true }
   }
 
@@ -82,7 +84,7 @@ fn estimate_reach(edit board: Board, max_shifted_mib: Int) -> Reach {
   if max_shifted_mib > 0 {
     board.spend(board.guests.size)
     for guest in board.guests {
-      memory_mib = guest.machine.memory_mib
+      memory_mib = guest.memory_mib
       if guest.is_movable and memory_mib <= max_shifted_mib and board.bins[guest.bin].is_open {
         of_bin[guest.bin] += memory_mib
       }
@@ -96,7 +98,7 @@ fn estimate_reach(edit board: Board, max_shifted_mib: Int) -> Reach {
 // the board as it was.
 // allow(may-not-terminate): `depth` is one less each time that `make_room` calls this.
 fn Search.relocate(edit self, edit board: Board, guest: Size, depth: Size) -> Bool {
-  board.spend(board.bins.size)
+  board.spend(board.bins.size * (1 + board.guests[guest].groups.size))
   if @best_fit(board, guest) is some(bin) {
     board.move(guest, bin)
     return true
@@ -162,11 +164,11 @@ fn Search.make_room(edit self, edit board: Board, guest: Size, bin: Size, depth:
     if not (board.guests[rival].is_movable and @relocate(edit board, rival, depth)) { return false }
   }
 
-  var others = board.bins[bin].guests.filter(other => {
+  var others = board.bins[bin].first_guests.filter(other => {
     board.guests[other].is_movable and board.memory_of(other) <= @reach[depth].most_mib
   })
 
-  board.spend(10 * board.bins[bin].guests.size)
+  board.spend(10 * board.bins[bin].first_guests.size)
   others.sort_by_int(other => board.memory_of(other))
   while not board.fits(guest, bin) {
     if others.is_empty() or @is_spent(board) { return false }
@@ -192,7 +194,7 @@ fn explain(edit board: Board, guest: Size, was_cut_short: Bool) -> Blocker {
     if board.may_go(guest, bin) { large_bins.push(bin) }
   }
 
-  reason: Reason = if board.guests[guest].machine.tries_left == 0 {
+  reason: Reason = if not board.guests[guest].has_tries {
     :too_many_failures
   } else if large_bins.is_empty() {
     :no_host_large_enough

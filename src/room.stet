@@ -9,7 +9,7 @@ pub fn refusal(state: State, machine: Machine, host_name: Str) -> Refusal? {
   host = state.hosts.get(host_name) else return :no_such_host
   if host.is_marked() { return :host_marked }
   if machine.memory_mib > host.free_mib() { return :no_room }
-  if state.occupants(host_name).any(((_, other)) => machine.must_avoid(other)) {
+  if machine.groups.any(group => not state.members_on(host_name, group).is_empty()) {
     return :must_stay_apart
   }
 

@@ -42,14 +42,19 @@ pub HostIndexes is store.Indexes<Text, Host> {
 // `room` finds a machine by each host on which it takes up room, and adds up that room.
 pub data MachineIndexes {
   room: store.Index<Text>,
-  move: store.Index<Text>,     // by its id
-  leaving: store.Index<Text>,  // by the host that it's moving from
+  group: store.Index<(Text, Text)>,  // by each of those hosts, with each of its groups
+  move: store.Index<Text>,           // by its id
+  leaving: store.Index<Text>,        // by the host that it's moving from
   silence: store.Due,
 }
 
 pub MachineIndexes is store.Indexes<Text, Machine> {
   fn add_keys(edit self, _name: Text, machine: Machine) {
     @room.add_amount(machine.host, machine.memory_mib)
+    for host in machine.hosts() {
+      for group in machine.groups { @group.add((host, group)) }
+    }
+
     if machine.move is some(move) {
       @room.add_amount(move.to, machine.memory_mib)
       @move.add_unique(move.id)
@@ -90,6 +95,11 @@ pub fn State.occupants(self, host: Str) -> List<(Text, Machine)> {
   @machines.all_with_key(it => it.room, host).to_list()
 }
 
+// The names of a group's machines that take up room on a host.
+pub fn State.members_on(self, host: Str, group: Str) -> List<Text> {
+  @machines.all_with_key(it => it.group, (host, group)).keys()
+}
+
 pub fn State.is_open(self, host: Str) -> Bool {
   @hosts.get(host) is some(found) and not found.is_marked()
 }
@@ -111,7 +121,8 @@ pub State is saved_state.Stored {
 
     are_apart = machines.all_changes(before.machines, (name, _, now) => {
       machine = now else return true
-      machine.hosts().all(host => after.is_apart_on(host, name, machine))
+      machine.hosts()
+        .all(host => machine.groups.all(group => after.members_on(host, group) == [name]))
     })
 
     tx.guard_rule("machines that must stay apart never share a host", are_apart)
@@ -150,9 +161,4 @@ fn hosts_of(machine: Machine?) -> List<Text> { machine?.hosts() else [] }
 
 fn State.counts_room_on(self, host: Str) -> Bool {
   (@hosts.get(host)?.used_mib else 0) == @machines.sum_by(it => it.room, host)
-}
-
-fn State.is_apart_on(self, host: Str, name: Str, machine: Machine) -> Bool {
-  machine.groups.is_empty() or @occupants(host)
-    .all(((other_name, other)) => { other_name == name or not machine.must_avoid(other) })
 }
