@@ -1,0 +1,61 @@
+#!/usr/bin/env python3
+"""Fills the built program to its quotas, and empties hosts in a fleet of that size."""
+import random
+import time
+
+from service import GIB, HOSTS, MACHINES, Client, call_all, count_statuses, start, timed
+
+
+def fill_fleet():
+    """Each host has 20 machines, and at most 8 GiB free."""
+    rng = random.Random(1)
+    hosts, machines = [], []
+    for h in range(HOSTS):
+        sizes = rng.choices([1, 2, 4, 8, 16, 32, 64], k=MACHINES // HOSTS)
+        hosts.append({"name": f"h{h}", "memory_mib": (sum(sizes) + rng.randrange(9)) * GIB})
+        for m, size in enumerate(sizes):
+            groups = [f"g{m}-{h % 500}"] if m % 2 else []
+            machines.append({"name": f"m{h}-{m}", "memory_mib": size * GIB, "host": f"h{h}", "groups": groups})
+    call_all([("POST", "/hosts", host) for host in hosts])
+    call_all([("POST", "/machines", machine) for machine in machines])
+
+    client = Client()
+    refusal = client.call("POST", "/hosts", {"name": "extra", "memory_mib": 1}, expect=[409])
+    assert refusal["error"] == "too_many_hosts"
+    refusal = client.call("POST", "/machines", {"name": "extra", "memory_mib": 1, "host": "h0"}, expect=[409])
+    assert refusal["error"] == "too_many_machines"
+
+
+def mark_and_plan(hosts):
+    call_all([("PUT", f"/hosts/h{h}/emptying") for h in hosts])
+    while (counts := count_statuses())["planning"]:
+        time.sleep(0.5)
+    return counts
+
+
+def carry_out_moves():
+    """Keeps claiming and completing moves until the marked hosts are empty."""
+    agent, done = Client("agent"), 0
+    while counts := count_statuses():
+        assert counts["queued"] or counts["planning"], counts
+        moves = list(iter(lambda: agent.call("POST", "/claims"), None))
+        for move in moves:
+            agent.call("POST", f"/moves/{move['id']}/progress", {"remaining_mib": 0})
+            agent.call("POST", f"/moves/{move['id']}/outcome", {"outcome": "completed"})
+        done += len(moves)
+    return done
+
+
+server = start()
+try:
+    timed("fill the fleet", fill_fleet)
+    assert timed("plan 10 hosts", lambda: mark_and_plan(range(10))) == {"queued": 200}
+    server.kill()
+    server.wait()
+    server = start()
+    assert timed("empty them after a crash", carry_out_moves) > 200, "some moves need shifts"
+    counts = timed("plan more hosts than there's room for", lambda: mark_and_plan(range(10, 200)))
+    assert counts["queued"] and counts["not_enough_memory"]
+finally:
+    server.kill()
+    server.wait()
