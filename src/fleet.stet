@@ -58,6 +58,15 @@ pub fn Move.new(id: Str, to: Str, agent: Str, memory_mib: Mib, now: Moment) -> M
 }
 
 pub fn Move.record_progress(edit self, remaining_mib: Remaining, now: Moment) {
+  // A report cancels a move just when it's two minutes since the last new low, and this isn't one.
+  claim @is_canceled
+    == (old @is_canceled or (remaining_mib >= old @lowest_mib and now - old @gained_at >= 2m))
+  claim @lowest_mib == min(old @lowest_mib, remaining_mib)
+  claim @gained_at == if @lowest_mib < old @lowest_mib { now } else { old @gained_at }
+
+  // A move that has less left than ever is never canceled for it.
+  claim if remaining_mib < old @lowest_mib { @is_canceled == old @is_canceled }
+
   @heard_at = now
   @is_silent = false
   @remaining_mib = remaining_mib

@@ -62,7 +62,7 @@ pub fn settle(edit state: State, tx: Tx, id: Str, outcome: Outcome) {
   room.release(edit state, machine, if outcome is :completed { machine.host } else { move.to })
   state.machines.put(name, machine.after_move(move, outcome))
   settled = Settled { machine: name, from: machine.host, move, outcome, by: tx.user_id, at: tx.now }
-  state.settled.insert(id, settled)
+  state.settled.insert(move.id, settled)
   queue.replan_soon(edit state, tx.now)
 }
 

@@ -49,7 +49,7 @@ fn bins_with_room(edit board: Board, guests: [Size]) -> List<Size> {
 }
 
 // Tries every way of moving all the guests with no shifts. If none works, the board is as it was.
-// allow(deep-input): It goes a level down for each guest, and a round has a limit on those.
+// allow(may-not-terminate): It goes a level down for each guest, and a round has a limit on those.
 fn pack(edit board: Board, guests: [Size], bins: [Size], effort_limit: Int) -> Bool {
   guest = guests.first() else return true
   start = board.checkpoint()

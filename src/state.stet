@@ -131,7 +131,8 @@ pub State is saved_state.Stored {
       hosts_of(now).all(host => hosts_of(was).has(host) or before.is_open(host))
     })
 
-    tx.guard_rule("nothing new is sent to a marked host", avoids_marked)
+    kept_avoids_marked = tx.keeps_rule("nothing new is sent to a marked host", avoids_marked)
+    proved require kept_avoids_marked
 
     ends_when_settled = machines.all_changes(before.machines, (_, was, now) => {
       old_machine = was else return true
@@ -145,7 +146,9 @@ pub State is saved_state.Stored {
       }
     })
 
-    tx.guard_rule("a move ends only when it's settled, on the right host", ends_when_settled)
+    kept_ends_when_settled =
+      tx.keeps_rule("a move ends only when it's settled, on the right host", ends_when_settled)
+    proved require kept_ends_when_settled
 
     has_right_settler = machines.all_changes(before.machines, (_, was, now) => {
       move = was?.move else return true
@@ -153,7 +156,9 @@ pub State is saved_state.Stored {
       move.agent == tx.user_id or (move.is_silent and tx.role == access.operator_role)
     })
 
-    tx.guard_rule("nobody settles a move behind its agent's back", has_right_settler)
+    kept_has_right_settler =
+      tx.keeps_rule("nobody settles a move behind its agent's back", has_right_settler)
+    proved require kept_has_right_settler
   }
 }
 
