@@ -3,7 +3,7 @@ import server/saved_state { Tx }
 import server/store
 import ./access
 import ./board { Step }
-import ./fleet { Host, Machine, Settled }
+import ./fleet { Host, Machine, Name, Settled }
 import ./planner { Blocker }
 
 // The moves that get one machine off a marked host, and that nobody has claimed yet. It reserves no
@@ -50,9 +50,20 @@ pub data MachineIndexes {
 
 pub MachineIndexes is store.Indexes<Text, Machine> {
   fn add_keys(edit self, _name: Text, machine: Machine) {
+    claim every host: Text, group: Name {
+      if is_on(machine, host) and machine.groups.has(group) { @group.has((host, group)) }
+    }
+
     @room.add_amount(machine.host, machine.memory_mib)
-    for host in machine.hosts() {
-      for group in machine.groups { @group.add((host, group)) }
+    for done, group in machine.groups {
+      invariant every host: Text, earlier: Name {
+        if is_on(machine, host) and machine.groups[..done].has(earlier) {
+          @group.has((host, earlier))
+        }
+      }
+
+      @group.add((machine.host, group))
+      if machine.move is some(move) { @group.add((move.to, group)) }
     }
 
     if machine.move is some(move) {
@@ -159,6 +170,12 @@ pub State is saved_state.Stored {
     kept_has_right_settler =
       tx.keeps_rule("nobody settles a move behind its agent's back", has_right_settler)
     proved require kept_has_right_settler
+
+    // The first two rules are about all of the rows together, so they're proved in that form.
+    if not tx.skips_proof {
+      proved require if before.counts_all_room() { after.counts_all_room() }
+      proved require if before.keeps_groups_apart() { after.keeps_groups_apart() }
+    }
   }
 }
 
@@ -166,4 +183,37 @@ fn hosts_of(machine: Machine?) -> List<Text> { machine?.hosts() else [] }
 
 fn State.counts_room_on(self, host: Str) -> Bool {
   (@hosts.get(host)?.used_mib else 0) == @machines.sum_by(it => it.room, host)
+}
+
+// ## What's true of every saved State
+
+spec fn is_on(machine: Machine, host: Text) -> Bool {
+  machine.host == host or (machine.move is some(move) and move.to == host)
+}
+
+// The memory of all the machines on a host, including those that are arriving or leaving.
+spec fn State.load_on(self, host: Text) -> Int {
+  @machines.sum(machine => if is_on(machine, host) { Int(machine.memory_mib) } else { 0 })
+}
+
+spec fn State.counts_all_room(self) -> Bool {
+  every host: Text { @load_on(host) == (@hosts.row(host)?.used_mib else 0) }
+}
+
+spec fn State.keeps_groups_apart(self) -> Bool {
+  every one: Text, other: Text, host: Text, group: Name {
+    if one != other and @machines.row(one) is some(a) and @machines.row(other) is some(b) {
+      not (is_on(a, host) and is_on(b, host) and a.groups.has(group) and b.groups.has(group))
+    }
+  }
+}
+
+pub proof fn new_state_is_valid() {
+  claim State {}.counts_all_room() and State {}.keeps_groups_apart()
+}
+
+pub proof fn no_host_is_overfilled(state: State, name: Text) {
+  require state.counts_all_room()
+  claim state.load_on(name)
+    <= if state.hosts.row(name) is some(host) { Int(host.memory_mib) } else { 0 }
 }
