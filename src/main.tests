@@ -1,5 +1,5 @@
 import tasks
-import server/scenarios { anonymous, kill, start }
+import server/scenarios { anonymous, kill, start, start_command }
 import ./scene {
   add_host, add_machine, client, host_of, is_conflict, mark, unmark, status_of, operator, post_host,
   post_machine, with_server,
@@ -102,5 +102,15 @@ test "only a host with no machines can be removed" {
     expect first.text_at("hosts.0.name") == "a" and first.int_at("hosts.0.used_mib") == 1
     rest = operator().get("/hosts?from={first.text_at("next")}")
     expect rest.int_at("hosts.size") == 1 and rest.text_at("hosts.0.name") == "c"
+  })
+}
+
+// ## Settings
+
+test "the server won't start if an agent could be taken for an operator" {
+  agents = each("olga:a-token-of-the-agent", "ann:a-token-of-the-operator")
+  tokens = ["OPERATOR_TOKENS=olga:a-token-of-the-operator", "AGENT_TOKENS=" + agents]
+  scenarios.run(main, autostart: false, settings: tokens, () => {
+    expect start_command("").wait_for_exit(5s) == 2
   })
 }

@@ -200,11 +200,11 @@ fn explain(edit board: Board, guest: Size, was_cut_short: Bool) -> Blocker {
     :no_host_large_enough
   } else if free.sum() < board.memory_of(guest) {
     :not_enough_memory
-  } else if was_cut_short {
-    :search_cut_short
   } else if most_free_mib >= board.memory_of(guest)
       or large_bins.all(bin => not board.rivals(guest, bin).is_empty()) {
     :must_stay_apart
+  } else if was_cut_short {
+    :search_cut_short
   } else {
     :no_way_to_make_room
   }

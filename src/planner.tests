@@ -100,6 +100,10 @@ test "a search that runs out of effort says so" {
   var board = board_of(["old 9: m 8", "a 16: x 1, y 3, z 6", "b 7"])
   expect plan(edit board, 0, max_effort: 5).summary() == "search_cut_short"
   expect plan(edit board, 0).summary() == "y to b, m to a"
+
+  // A reason that's known all the same is more use.
+  board = board_of(["old 9: m 8 red", "a 16: x 1 red", "b 7"])
+  expect plan(edit board, 0, max_effort: 5).summary() == "must_stay_apart"
 }
 
 // ## A plain model

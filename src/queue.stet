@@ -50,7 +50,7 @@ pub fn plan_round(edit state: State, edit tx: Tx, _row: Str) {
   if searched < waiting.size { state.next_round.put(only_row, tx.now + replan_delay) }
 }
 
-fn needs_to_leave(state: State, name: Str) -> Bool {
+pub fn needs_to_leave(state: State, name: Str) -> Bool {
   state.machines.get(name) is some(machine)
     and machine.move is none
     and not state.is_open(machine.host)

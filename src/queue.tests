@@ -101,3 +101,15 @@ test "if no packing empties the host, the machines that can leave still do" {
     expect ["m", "n", "o"].map(plan_of) == ["m to b", "n to a", "no_way_to_make_room"]
   })
 }
+
+test "a machine that's to be shifted is shown as queued, while the shift is wanted" {
+  with_server(() => {
+    for (name, memory) in [("old", 8), ("a", 8), ("b", 4)] { add_host(name, memory) }
+    add_machine("m", 8, "old")
+    add_machine("x", 2, "a")
+    mark("old")
+    expect plan_of("x") == "x to b, m to a"
+    unmark("old")
+    expect operator().get("/machines/x").text_at("status") == "staying"
+  })
+}

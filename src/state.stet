@@ -85,10 +85,13 @@ pub SettledIndexes is store.Indexes<Text, Settled> {
   }
 }
 
+// A plan is found by each machine that it moves.
 pub data PlanIndexes { machine: store.Index<Text> }
 
 pub PlanIndexes is store.Indexes<Int, Plan> {
-  fn add_keys(edit self, _place: Int, plan: Plan) { @machine.add_unique(plan.machine) }
+  fn add_keys(edit self, _place: Int, plan: Plan) {
+    for step in plan.steps { @machine.add_unique(step.machine) }
+  }
 }
 
 pub data RoundIndexes { due: store.Due }

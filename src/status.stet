@@ -62,11 +62,11 @@ pub fn view_machine(state: State, name: Str, machine: Machine) -> MachineView {
 
   if view_current_move(name, machine) is some(move) {
     MachineView { ..view, status: :moving, move }
-  } else if state.is_open(machine.host) {
-    view
-  } else if state.plan_for(name) is some(plan) {
+  } else if state.plan_for(name) is some(plan) and queue.needs_to_leave(state, plan.machine) {
     waiting_for = queue.awaited_machines(state, plan)
     MachineView { ..view, status: :queued, steps: plan.steps, waiting_for }
+  } else if state.is_open(machine.host) {
+    view
   } else if state.blocked.get(name) is some(blocked) {
     MachineView { ..view, status: :blocked, blocker: blocked.blocker }
   } else {
