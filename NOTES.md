@@ -17,3 +17,26 @@ SPEC.md is a brief, so these were decided here. The owner may want another answe
 4. Only a move's own agent can settle it, or an operator once that agent is silent.
 5. A machine only changes hosts when a move of it completes, and is in one move at a time.
 6. Nothing new is sent to a host that's being emptied, so one that's shown as empty stays empty.
+
+## Other rules
+- A plan reserves nothing until a move is claimed. A machine that's added meanwhile can take its
+  room, and the plan is then made again.
+- Hosts get scarce room in the order they were marked, but a machine whose plan was just spoiled,
+  or that has never had one, is searched for ahead of those that are already blocked.
+- A host's machines that can leave do, even if another of them is blocked.
+- A machine goes where it fits most tightly. Room is made by shifts up to two levels deep, and any
+  machine on a host in service may be shifted. None is shifted back afterward.
+- A marked host is never used as a stop on the way.
+- A machine's move to a host isn't repeated after it fails, unless no other way is found. A failed
+  shift uses up a try too, and a completed move gives all three back.
+- No plan counts on a silent or canceled move freeing either of its hosts.
+- A cancel is final, but a move that completes before its agent can abort it counts as completed.
+- Marking or unmarking a host cancels no claimed move. A machine that arrives on a host that was
+  marked meanwhile is moved on.
+- Any agent may claim any move, and hold several. Nothing limits the moves to or from one host.
+- Time that the service is down counts toward silence and stalls.
+- The first outcome stands. A different one gets 409 and is logged. If the first was wrong, remove
+  the machine and add it where it really is, unmarking that host if need be.
+- A settled move is forgotten after 30 days.
+- A name has up to 100 of a-z, 0-9, `-`, `_` and `.`, and doesn't begin with `.`. There may be 5,000
+  hosts, 100,000 machines, and 8 groups for each machine.

@@ -1,2 +1,75 @@
 # Emptying a Host
-A migration queue that hands agents the moves needed to clear servers for repair. See SPEC.md.
+An HTTP service that clears cloud servers for repair. An operator marks a host, and the service plans where its machines go, shifting others first if that makes room. Agents claim the moves, and report on them. A move that stalls or fails is replanned, and the operator sees what still blocks each host. NOTES.md has the decisions that SPEC.md left open.
+
+## Running it
+    stet build
+    export OPERATOR_TOKENS=olga:[REDACTED] AGENT_TOKENS=ann:[REDACTED]
+    tmp/main
+
+Each of those settings is a list of `name:token` pairs, separated by commas. The service listens on `HOST` and `PORT` (127.0.0.1:8080), and keeps its data in the folder `DATA` (data).
+
+In another shell, empty the host `old`. Its machine only fits on `a` once `small` has gone to `b`.
+
+    operator() { curl -s -w '\n' -H 'authorization: Bearer [REDACTED]' "127.0.0.1:8080$@"; }
+    agent() { curl -s -w '\n' -H 'authorization: Bearer [REDACTED]' "127.0.0.1:8080$@"; }
+
+    operator /hosts --json '{"name": "old", "memory_mib": 8192}'
+    operator /hosts --json '{"name": "a", "memory_mib": 8192}'
+    operator /hosts --json '{"name": "b", "memory_mib": 4096}'
+    operator /machines --json '{"name": "big", "memory_mib": 8192, "host": "old", "groups": ["db"]}'
+    operator /machines --json '{"name": "small", "memory_mib": 2048, "host": "a"}'
+    operator /hosts/old/emptying -X PUT
+    sleep 1
+    operator /emptying
+
+    for turn in 1 2; do
+      id=$(agent /claims -X POST | cut -d '"' -f 4)
+      agent /moves/$id/progress --json '{"remaining_mib": 512}'
+      agent /moves/$id/outcome --json '{"outcome": "completed"}'
+    done
+    operator /hosts/old
+
+## For operators
+| Route | What it does |
+|-|-|
+| `POST /hosts` | Adds `{name, memory_mib}` |
+| `GET /hosts`, `GET /hosts/:name` | Shows hosts as `in_service`, `emptying` or `empty`. One host comes with its machines |
+| `DELETE /hosts/:name` | Removes a host that has no machines |
+| `PUT /hosts/:name/emptying` | Marks it for emptying. `DELETE` puts it back in service |
+| `GET /emptying` | Shows each marked host, with the machines that still take up room on it |
+| `POST /machines` | Records `{name, memory_mib, host, groups}`. Machines with a group in common must stay apart |
+| `GET /machines/:name`, `DELETE /machines/:name` | Shows a machine, or removes one that isn't moving |
+| `POST /machines/:name/retry` | Gives it three more tries |
+| `GET /moves`, `GET /moves/:id` | Lists the moves that aren't settled, or shows any one move |
+| `POST /moves/:id/outcome` | Settles a `silent` move. First make sure that its copy has stopped, and see where the machine is |
+
+A machine is `staying`, `planning` (usually for under a second), `queued`, `moving` or `blocked`. A queued one has its plan's `steps`, and `waiting_for` names the moving machines in their way. A blocked one has a `blocker`, whose `stuck` names machines that may be holding its room, because their moves are silent or canceled or they're out of tries.
+
+| A blocker's `reason` | Means |
+|-|-|
+| `too_many_failures` | Three moves in a row have failed |
+| `no_host_large_enough` | No host in service could hold it, even if empty |
+| `not_enough_memory` | All the free memory together is too little, after the moves that are already planned |
+| `must_stay_apart` | The machines in `rivals` are in its way |
+| `no_way_to_make_room` | The free memory is scattered, and no shifts were found to gather it |
+| `search_cut_short` | The search reached its limit |
+
+## For agents
+1. `POST /claims` returns 201 with a move's `id`, `machine`, `from` and `to`, or 204 if none can start now. Send each claim with a new `idempotency-key` header, and the same one if you retry it. After a restart, `GET /moves` lists the moves that you hold.
+2. `POST /moves/:id/progress` with `{"remaining_mib": 512}`, well within every minute. Go on while the reply's `status` is `copying`. If it's `canceling`, abort the copy. If you get 409, an operator has settled the move, so abort it too.
+3. `POST /moves/:id/outcome` with `{"outcome": "completed"}` once the machine is on `to` alone, or `"failed"` once it's on `from` alone. That frees the other host's room. It's safe to repeat.
+
+Lists take `limit` and `from`, which is the previous page's `next`. An error is `{"error": code, "message": text}`.
+
+## What's proved, and what's tested
+**Proved** for every route and timer, given that the store works as it says. All but the last are also checked on each change, before it's saved.
+- The machines on a host never need more memory than it has, counting a moving machine on both hosts.
+- Two machines with a group in common never take up room on one host.
+- A move keeps its room on both hosts until an outcome is recorded. The machine is then on the host that the outcome says, and never changes hosts in any other way.
+- A move is only ended by its own agent, or by an operator while it's marked silent.
+- No machine is added to a marked host, and no move to one is started.
+- A report cancels a move exactly when it isn't a new low, and the last one was two minutes ago or more. This is proved of the function that decides it.
+
+**Only tested:** everything about planning, including that a way is found, that the queue runs to its end, and the blockers' reasons. So are sign-in, when a move is marked silent, what the replies show, and surviving a crash. The planner is compared with an exhaustive search on small fleets. test/ and slow/ run the built program on 5,000 hosts and 100,000 machines.
+
+The planner can miss a way that needs several shifts, or the machines of two marked hosts to be packed together. It then shows the machine as blocked, and looks again whenever the fleet changes.
