@@ -1,11 +1,19 @@
 // Taking and giving back room on a host. A machine gets onto a host only through `reserve`.
-import ./fleet { Machine }
-import ./state { State }
+import ./fleet { Machine, Name }
+import ./state { State, is_on }
 
 pub type Refusal = no_such_host | host_marked | no_room | must_stay_apart
 
 // Says why the host can't take the machine as things stand, or returns none if it can.
 pub fn refusal(state: State, machine: Machine, host_name: Str) -> Refusal? {
+  claim if result is none {
+    every name: Text, group: Name {
+      if state.machines.row(name) is some(other) and is_on(other, host_name) {
+        not (machine.groups.has(group) and other.groups.has(group))
+      }
+    }
+  }
+
   host = state.hosts.get(host_name) else return :no_such_host
   if host.is_marked() { return :host_marked }
   if machine.memory_mib > host.free_mib() { return :no_room }

@@ -115,6 +115,9 @@ pub fn State.members_on(self, host: Str, group: Str) -> List<Text> {
 }
 
 pub fn State.is_open(self, host: Str) -> Bool {
+  // The rules and the routes both rely on `is_marked`, so only this would notice a mistake in it.
+  claim result == (@hosts.get(host) is some(row) and row.marked_at is none)
+
   @hosts.get(host) is some(found) and not found.is_marked()
 }
 
@@ -190,7 +193,7 @@ fn State.counts_room_on(self, host: Str) -> Bool {
 
 // ## What's true of every saved State
 
-spec fn is_on(machine: Machine, host: Text) -> Bool {
+pub spec fn is_on(machine: Machine, host: Text) -> Bool {
   machine.host == host or (machine.move is some(move) and move.to == host)
 }
 
