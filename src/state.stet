@@ -3,6 +3,7 @@ import server/saved_state { Tx }
 import server/store
 import ./access
 import ./board { Step }
+import ./changes
 import ./fleet { Host, Machine, Name, Settled }
 import ./planner { Blocker }
 
@@ -176,6 +177,13 @@ pub State is saved_state.Stored {
     kept_has_right_settler =
       tx.keeps_rule("nobody settles a move behind its agent's back", has_right_settler)
     proved require kept_has_right_settler
+
+    // The first two rules trust these figures, so they'd miss a change that rewrote them.
+    stay_as_added = hosts.all_changes(before.hosts, (_, was, now) => changes.keeps_memory(was, now))
+      and machines.all_changes(before.machines, (_, was, now) => changes.keeps_needs(was, now))
+
+    kept_stay_as_added = tx.keeps_rule("memory and groups stay as they were added", stay_as_added)
+    proved require kept_stay_as_added
 
     // The first two rules are about all of the rows together, so they're proved in that form.
     if not tx.skips_proof {

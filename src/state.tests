@@ -117,3 +117,33 @@ test "nobody settles a move behind its agent's back" {
     expect broken_rule(silent, state => settle_on(edit state, "a", :failed), by) == rule
   }
 }
+
+fn edit_db(edit state: State, change: fn(edit Machine)) {
+  expect state.machines.update("db-1", change)
+}
+
+test "memory and groups stay as they were added" {
+  rule = "memory and groups stay as they were added"
+  by = each("ann", "olga", "")
+  expect broken_rule(small_fleet(), state => edit_db(edit state, db => db.groups = []), by) == rule
+  expect broken_rule(small_fleet(), state => edit_db(edit state, db => db.groups = ["x"]), by)
+    == rule
+
+  shrunk = broken_rule(small_fleet(), by: by, change: state => {
+    edit_db(edit state, db => db.memory_mib = 3)
+    set_used(edit state, "a", 3)
+  })
+
+  expect shrunk == rule
+  expect broken_rule(small_fleet(), state => state.hosts.put("b", Host { memory_mib: 17 }), by)
+    == rule
+}
+
+test "a settlement can't drop a machine's groups" {
+  broken = broken_rule(fleet_with_move(), state => {
+    settle_on(edit state, "b", :completed)
+    edit_db(edit state, db => db.groups = [])
+  })
+
+  expect broken == "memory and groups stay as they were added"
+}
