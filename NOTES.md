@@ -18,6 +18,8 @@ SPEC.md is a brief, so these were decided here. The owner may want another answe
 5. A machine only changes hosts when a move of it completes, and is in one move at a time.
 6. Nothing new is sent to a host that's being emptied, so one that's shown as empty stays empty.
 7. A machine's memory and groups, and a host's memory, stay as they were when it was added.
+8. A move belongs to the agent who claimed it, and only that agent's reports change it, except that
+   it goes silent, never sooner than a minute after its claim or its latest report.
 
 ## Other rules
 - A plan reserves nothing until a move is claimed. A machine that's added meanwhile can take its

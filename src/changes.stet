@@ -1,6 +1,8 @@
 // What one change may do to one row, for `State.rules`. Each function takes the row as it was and
 // as it is now, which is none if it didn't exist or no longer does.
-import ./fleet { Host, Machine }
+import server/saved_state { Tx }
+import ./access
+import ./fleet { Host, Machine, Move }
 
 pub fn keeps_memory(was: Host?, now: Host?) -> Bool {
   was is none or now is none or now?.memory_mib == was?.memory_mib
@@ -9,4 +11,33 @@ pub fn keeps_memory(was: Host?, now: Host?) -> Bool {
 pub fn keeps_needs(was: Machine?, now: Machine?) -> Bool {
   (before, after) = (was else return true, now else return true)
   after.memory_mib == before.memory_mib and after.groups == before.groups
+}
+
+// ## Moves
+
+// A timer has an agent's role and no name. If it could hold a move, any timer could settle that.
+pub fn is_claimed_by_agent(was: Move?, now: Machine?, tx: Tx) -> Bool {
+  if was is not none { return true }
+  machine = now else return true
+  move = machine.move else return true
+  tx.role == access.agent_role
+    and tx.user_id != ""
+    and move == Move(move.id, move.to, tx.user_id, machine.memory_mib, tx.now)
+}
+
+// The minute is written out, so that a slip in the timer's constant breaks this rule.
+pub fn is_silent_only_after_a_minute(was: Move?, now: Move?, tx: Tx) -> Bool {
+  move = now else return true
+  not move.is_silent
+    or (was?.is_silent == true and was?.heard_at == move.heard_at)
+    or tx.now - move.heard_at >= 1m
+}
+
+// Apart from going silent, a move under way changes only as a report from its agent changes it.
+pub fn is_reported_by_its_agent(was: Move?, now: Move?, tx: Tx) -> Bool {
+  (before, after) = (was else return true, now else return true)
+  if after == before or after == (Move { ..before, is_silent: true }) { return true }
+  var reported = copy before
+  reported.record_progress(after.remaining_mib, tx.now)
+  tx.user_id == before.agent and after == reported
 }

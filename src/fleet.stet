@@ -45,6 +45,10 @@ pub data Move {
 }
 
 pub fn Move.new(id: Str, to: Str, agent: Str, memory_mib: Mib, now: Moment) -> Move {
+  // The rules rely on this function too, so only these would notice a mistake in it.
+  claim result.agent == agent and not result.is_silent and not result.is_canceled
+  claim result.heard_at == now and result.gained_at == now and result.lowest_mib == memory_mib
+
   Move {
     id,
     to,
@@ -66,6 +70,9 @@ pub fn Move.record_progress(edit self, remaining_mib: Remaining, now: Moment) {
 
   // A move that has less left than ever is never canceled for it.
   claim if remaining_mib < old @lowest_mib { @is_canceled == old @is_canceled }
+
+  // Any report ends a silence, and starts the minute again. The rules rely on this function too.
+  claim not @is_silent and @heard_at == now and @remaining_mib == remaining_mib
 
   @heard_at = now
   @is_silent = false

@@ -9,6 +9,7 @@ import ./state { State }
 
 // Gives the caller the first move in the queue that can start, and returns its id.
 pub fn claim_next(edit state: State, edit tx: Tx) -> Text? {
+  if tx.role != access.agent_role or tx.user_id == "" { fail error.forbidden() }
   step = try queue.take_ready_step(edit state)
   var machine = state.machines.get(step.machine) else panic("a ready step's machine is there")
   id = tx.new_id()
@@ -37,6 +38,8 @@ pub fn report_progress(edit state: State, tx: Tx, id: Str, remaining_mib: Remain
 pub fn mark_silent(edit state: State, edit tx: Tx, name: Str) {
   machine = state.machines.get(name) else panic("a row that's due is there")
   move = machine.move else panic("only a moving machine is due")
+  due = move.goes_silent_at() else panic("a silent move isn't due")
+  if tx.now < due { return }  // The clock has just been set back. The timer will try again.
   state.machines.put(name, Machine { ..machine, move: Move { ..move, is_silent: true } })
   queue.replan_soon(edit state, tx.now)
   tx.log_after_commit("the agent {move.agent} has gone silent on the move of {name}")

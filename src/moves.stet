@@ -45,7 +45,6 @@ fn show(caller: SignedIn<Text>, request: Request, id: Str) -> MoveView {
 }
 
 fn claim_move(caller: SignedIn<Text>, request: Request) -> Response {
-  if caller.role != access.agent_role { fail error.forbidden() }
   database.write(request, caller, (state, tx) => {
     id = migration.claim_next(edit state, edit tx) else return http.empty(204)
     Created(view(state, id)).respond()

@@ -1,5 +1,5 @@
 import tasks
-import server/scenarios { power_loss, start, wait }
+import server/scenarios { move_clock, power_loss, start, wait }
 import ./scene {
   add_host, add_machine, carry_out, claim_as, client, host_of, post_outcome, post_progress, stall,
   status_of, is_conflict, mark, nothing_to_claim, operator, plan_of, post_machine, unmark, used_on,
@@ -290,6 +290,31 @@ test "an agent that comes back carries on if it has gained ground, and stops if 
     wait(1h)
     expect status_of_move(id) == "silent"
     expect post_outcome("ann", id, "failed").status() == 200
+  })
+}
+
+test "a report that races the silence timer is never lost to it" {
+  with_server(() => {
+    set_up_one_move()
+    id = claim_as("ann", "m to a")
+    wait(1m + 1ms * each(-20, -2, -1, 0, 1))
+    expect simulate(only: [], () => post_progress("ann", id, 4).text_at("status")) == "copying"
+    wait(5s)
+    expect is_conflict(post_outcome("olga", id, "failed"), "agent_not_silent")
+  })
+}
+
+test "a clock that's set back neither ends a silence nor locks the agent out" {
+  with_server(() => {
+    set_up_one_move()
+    id = claim_as("ann", "m to a")
+    wait(2m)
+    move_clock(-1h)
+    wait(3s)
+    expect operator().post("/machines/m/retry", "").text_at("move.status") == "silent"
+    expect post_progress("ann", id, 4).text_at("status") == "copying"
+    wait(62s)
+    expect post_outcome("olga", id, "failed").status() == 200
   })
 }
 

@@ -185,6 +185,31 @@ pub State is saved_state.Stored {
     kept_stay_as_added = tx.keeps_rule("memory and groups stay as they were added", stay_as_added)
     proved require kept_stay_as_added
 
+    // An operator's right to settle a move rests on the next three.
+    are_claimed = machines.all_changes(before.machines, (_, was, now) => {
+      changes.is_claimed_by_agent(was?.move, now, tx)
+    })
+
+    kept_are_claimed =
+      tx.keeps_rule("a move starts afresh, with the agent who claims it", are_claimed)
+    proved require kept_are_claimed
+
+    silence_is_true = machines.all_changes(before.machines, (_, was, now) => {
+      changes.is_silent_only_after_a_minute(was?.move, now?.move, tx)
+    })
+
+    kept_silence_is_true =
+      tx.keeps_rule("a move is silent only after a minute with no report", silence_is_true)
+    proved require kept_silence_is_true
+
+    has_right_reporter = machines.all_changes(before.machines, (_, was, now) => {
+      changes.is_reported_by_its_agent(was?.move, now?.move, tx)
+    })
+
+    kept_has_right_reporter =
+      tx.keeps_rule("only its agent's reports change a move", has_right_reporter)
+    proved require kept_has_right_reporter
+
     // The first two rules are about all of the rows together, so they're proved in that form.
     if not tx.skips_proof {
       proved require if before.counts_all_room() { after.counts_all_room() }

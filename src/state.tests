@@ -14,9 +14,10 @@ fn small_fleet() -> State {
 }
 
 // Returns the name of the rule that the change breaks, or none if it's allowed.
-fn broken_rule(before: State, change: fn(edit State), by: Str = "ann") -> Text? {
+// The change is made this long after the epoch, for a timer if `by` is "".
+fn broken_rule(before: State, change: fn(edit State), by: Str = "ann", at: Duration = 0s) -> Text? {
   role = if by == "olga" { access.operator_role } else { access.agent_role }
-  var after = copy before, tx = saved_state.fake_tx(by, Moment.epoch(), role)
+  var after = copy before, tx = saved_state.fake_tx(by, Moment.epoch() + at, role)
   change(edit after)
   saved_state.run_rules(before, after, edit tx)
   tx.broken_rule.map(rule => "{rule.text()}")
@@ -146,4 +147,64 @@ test "a settlement can't drop a machine's groups" {
   })
 
   expect broken == "memory and groups stay as they were added"
+}
+
+// ## A move's life
+
+// Returns the rule that's broken if db-1's move is replaced.
+fn rule_broken_by_move(was: Move?, now: Move, by: Str, at: Duration = 0s) -> Text? {
+  var before = small_fleet()
+  place_db(edit before, "a", was)
+  broken_rule(before, state => place_db(edit state, "a", now), by, at)
+}
+
+test "a move starts afresh, with the agent who claims it" {
+  rule = "a move starts afresh, with the agent who claims it"
+  fresh = move_to("b")
+  expect rule_broken_by_move(none, fresh, "ann") is none
+  expect rule_broken_by_move(none, fresh, "bo") == rule
+  for by in ["olga", ""] {
+    expect rule_broken_by_move(none, Move { ..fresh, agent: by }, by) == rule
+  }
+
+  // Each of these would go silent or be canceled before its time.
+  expect rule_broken_by_move(none, fresh, "ann", at: 1ms) == rule
+  expect rule_broken_by_move(none, Move { ..fresh, is_silent: true }, "ann") == rule
+  expect rule_broken_by_move(none, Move { ..fresh, is_canceled: true }, "ann") == rule
+  expect rule_broken_by_move(none, Move { ..fresh, lowest_mib: 0 }, "ann") == rule
+}
+
+test "a move is silent only after a minute with no report" {
+  rule = "a move is silent only after a minute with no report"
+  fresh = move_to("b")
+  silent = Move { ..fresh, is_silent: true }
+  expect rule_broken_by_move(fresh, silent, "", at: 1m) is none
+  for by in ["", "olga", "ann"] {
+    expect rule_broken_by_move(fresh, silent, by, at: 1m - 1ms) == rule
+  }
+
+  // A report can't leave it silent.
+  heard = Move { ..silent, heard_at: Moment.epoch() + 90s }
+  expect rule_broken_by_move(silent, heard, "ann", at: 90s) == rule
+}
+
+test "only its agent's reports change a move" {
+  rule = "only its agent's reports change a move"
+  (fresh, time) = (move_to("b"), Moment.epoch() + 30s)
+  gained = Move { ..fresh, remaining_mib: 1, lowest_mib: 1, gained_at: time, heard_at: time }
+  expect rule_broken_by_move(fresh, gained, "ann", at: 30s) is none
+  for by in ["bo", "olga", ""] {
+    expect rule_broken_by_move(fresh, gained, by, at: 30s) == rule
+    expect rule_broken_by_move(Move { ..fresh, is_silent: true }, fresh, by, at: 1h) == rule
+  }
+
+  // Not even its agent can backdate a report, or have it cancel a move that hasn't stalled.
+  backdated = Move { ..fresh, heard_at: Moment.epoch() - 1h }
+  expect rule_broken_by_move(fresh, backdated, "ann", at: 30s) == rule
+  expect rule_broken_by_move(fresh, Move { ..backdated, is_silent: true }, "", at: 30s) == rule
+  expect rule_broken_by_move(fresh, Move { ..gained, is_canceled: true }, "ann", at: 30s) == rule
+
+  stalled = Move { ..fresh, heard_at: Moment.epoch() + 2m }
+  expect rule_broken_by_move(fresh, stalled, "ann", at: 2m) == rule
+  expect rule_broken_by_move(fresh, Move { ..stalled, is_canceled: true }, "ann", at: 2m) is none
 }
