@@ -20,6 +20,8 @@ SPEC.md is a brief, so these were decided here. The owner may want another answe
 7. A machine's memory and groups, and a host's memory, stay as they were when it was added.
 8. A move belongs to the agent who claimed it, and only that agent's reports change it, except that
    it goes silent, never sooner than a minute after its claim or its latest report.
+9. A cancel is final.
+10. An outcome is recorded only as its move ends. The first stands, until it's forgotten after 30 days.
 
 ## Other rules
 - A plan reserves nothing until a move is claimed. A machine that's added meanwhile can take its
@@ -33,13 +35,12 @@ SPEC.md is a brief, so these were decided here. The owner may want another answe
 - A machine's move to a host isn't repeated after it fails, unless no other way is found. A failed
   shift uses up a try too, and a completed move gives all three back.
 - No plan counts on a silent or canceled move freeing either of its hosts.
-- A cancel is final, but a move that completes before its agent can abort it counts as completed.
+- A canceled move that completes before its agent can abort it counts as completed.
 - Marking or unmarking a host cancels no claimed move. A machine that arrives on a host that was
   marked meanwhile is moved on.
 - Any agent may claim any move, and hold several. Nothing limits the moves to or from one host.
 - Time that the service is down counts toward silence and stalls.
-- The first outcome stands. A different one gets 409 and is logged. If the first was wrong, remove
-  the machine and add it where it really is, unmarking that host if need be.
-- A settled move is forgotten after 30 days.
+- A second, different outcome gets 409 and is logged. If the first was wrong, remove the machine and
+  add it where it really is, unmarking that host if need be.
 - A name has up to 100 of a-z, 0-9, `-`, `_` and `.`, and doesn't begin with `.`. There may be 5,000
   hosts, 100,000 machines, and 8 groups for each machine.

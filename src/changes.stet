@@ -2,7 +2,8 @@
 // as it is now, which is none if it didn't exist or no longer does.
 import server/saved_state { Tx }
 import ./access
-import ./fleet { Host, Machine, Move }
+import ./fleet { Host, Machine, Move, Settled }
+import ./state { State }
 
 pub fn keeps_memory(was: Host?, now: Host?) -> Bool {
   was is none or now is none or now?.memory_mib == was?.memory_mib
@@ -40,4 +41,27 @@ pub fn is_reported_by_its_agent(was: Move?, now: Move?, tx: Tx) -> Bool {
   var reported = copy before
   reported.record_progress(after.remaining_mib, tx.now)
   tx.user_id == before.agent and after == reported
+}
+
+pub fn keeps_cancel(was: Move?, now: Move?) -> Bool {
+  was?.is_canceled != true or now?.is_canceled != false
+}
+
+// ## Outcomes
+
+// The 30 days are written out, so that a slip in the timer's constant breaks this rule.
+pub fn keeps_outcome(was: Settled?, now: Settled?, tx: Tx) -> Bool {
+  first = was else return true
+  now == some(first) or (now is none and tx.now - first.at >= 720h)
+}
+
+// Whether a new outcome describes a move that this change ended, and says truly who ended it and
+// when.
+pub fn records_an_ending(id: Str, settled: Settled, before: State, after: State, tx: Tx) -> Bool {
+  was = before.machines.get(settled.machine) else return false
+  now = after.machines.get(settled.machine) else return false
+  was.move == some(settled.move)
+    and now.move is none
+    and (id, settled.from) == (settled.move.id, was.host)
+    and (settled.by, settled.at) == (tx.user_id, tx.now)
 }

@@ -121,6 +121,10 @@ pub type Outcome = completed | failed
 // A move whose outcome is known. `by` is who reported that.
 pub data Settled { machine: Text, from: Text, move: Move, outcome: Outcome, by: Text, at: Moment }
 
+const history_kept_for = 720h
+
+pub fn Settled.expires_at(self) -> Moment { @at + history_kept_for }
+
 pub fn Machine.after_move(self, move: Move, outcome: Outcome) -> Machine {
   match outcome {
     :completed => Machine {

@@ -69,4 +69,8 @@ pub fn settle(edit state: State, tx: Tx, id: Str, outcome: Outcome) {
   queue.replan_soon(edit state, tx.now)
 }
 
-pub fn forget_settled(edit state: State, edit _tx: Tx, id: Str) { state.settled.remove(id) }
+pub fn forget_settled(edit state: State, edit tx: Tx, id: Str) {
+  settled = state.settled.get(id) else panic("a row that's due is there")
+  if tx.now < settled.expires_at() { return }  // As in `mark_silent`.
+  state.settled.remove(id)
+}

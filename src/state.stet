@@ -76,14 +76,10 @@ pub MachineIndexes is store.Indexes<Text, Machine> {
   }
 }
 
-const history_kept_for = 720h
-
 pub data SettledIndexes { expires: store.Due }
 
 pub SettledIndexes is store.Indexes<Text, Settled> {
-  fn add_keys(edit self, _id: Text, settled: Settled) {
-    @expires.add(settled.at + history_kept_for)
-  }
+  fn add_keys(edit self, _id: Text, settled: Settled) { @expires.add(settled.expires_at()) }
 }
 
 // A plan is found by each machine that it moves.
@@ -160,7 +156,8 @@ pub State is saved_state.Stored {
         machine.host == old_machine.host and same.id == move.id and same.to == move.to
       } else {
         outcome = settled.get(move.id)?.outcome else return false
-        machine.host == if outcome is :completed { move.to } else { old_machine.host }
+        ends_on = if outcome is :completed { move.to } else { old_machine.host }
+        machine.host == ends_on and not before.settled.has(move.id)
       }
     })
 
@@ -184,6 +181,13 @@ pub State is saved_state.Stored {
 
     kept_stay_as_added = tx.keeps_rule("memory and groups stay as they were added", stay_as_added)
     proved require kept_stay_as_added
+
+    cancels_are_final = machines.all_changes(
+      before.machines,
+      (_, was, now) => changes.keeps_cancel(was?.move, now?.move),
+    )
+    kept_cancels_are_final = tx.keeps_rule("a cancel is final", cancels_are_final)
+    proved require kept_cancels_are_final
 
     // An operator's right to settle a move rests on the next three.
     are_claimed = machines.all_changes(before.machines, (_, was, now) => {
@@ -209,6 +213,20 @@ pub State is saved_state.Stored {
     kept_has_right_reporter =
       tx.keeps_rule("only its agent's reports change a move", has_right_reporter)
     proved require kept_has_right_reporter
+
+    outcomes_stand =
+      settled.all_changes(before.settled, (_, was, now) => changes.keeps_outcome(was, now, tx))
+    kept_outcomes_stand = tx.keeps_rule("the first outcome stands for 30 days", outcomes_stand)
+    proved require kept_outcomes_stand
+
+    // An outcome that was recorded ahead of time would stand, and shut out the agent's own.
+    outcomes_are_true = settled.all_changes(before.settled, (id, was, now) => {
+      was is not none or changes.records_an_ending(id, now else return true, before, after, tx)
+    })
+
+    kept_outcomes_are_true =
+      tx.keeps_rule("an outcome is recorded only as its move ends", outcomes_are_true)
+    proved require kept_outcomes_are_true
 
     // The first two rules are about all of the rows together, so they're proved in that form.
     if not tx.skips_proof {

@@ -80,16 +80,22 @@ fn place_db(edit state: State, host: Str, take move: Move?) {
   }
 }
 
-fn settle_on(edit state: State, host: Str, outcome: Outcome) {
-  place_db(edit state, host, none)
-  state.settled.insert("1", Settled {
+// Records the outcome of db-1's move, and leaves the machine as it is.
+fn record(edit state: State, outcome: Outcome, by: Str = "ann") {
+  move = state.machines.get("db-1")?.move else move_to("b")
+  state.settled.put("1", Settled {
     machine: "db-1",
     from: "a",
-    move: move_to("b"),
+    move,
     outcome,
-    by: "ann",
+    by,
     at: Moment.epoch(),
   })
+}
+
+fn settle_on(edit state: State, host: Str, outcome: Outcome, by: Str = "ann") {
+  record(edit state, outcome, by)
+  place_db(edit state, host, none)
 }
 
 test "a move ends only when it's settled, on the right host" {
@@ -103,6 +109,18 @@ test "a move ends only when it's settled, on the right host" {
   expect broken_rule(moving, state => place_db(edit state, "a", Move { ..move_to("b"), id: "2" }))
     == rule
   expect broken_rule(small_fleet(), state => place_db(edit state, "b", none)) == rule
+
+  removed = broken_rule(moving, by: "olga", change: state => {
+    state.machines.remove("db-1")
+    for host in ["a", "b"] { set_used(edit state, host, 0) }
+  })
+
+  expect removed == rule
+
+  // An earlier move's outcome won't do, even if the two have the same id.
+  var reused = fleet_with_move()
+  record(edit reused, :failed)
+  expect broken_rule(reused, state => place_db(edit state, "a", none)) == rule
 }
 
 test "nobody settles a move behind its agent's back" {
@@ -113,7 +131,7 @@ test "nobody settles a move behind its agent's back" {
 
   var silent = small_fleet()
   place_db(edit silent, "a", Move { ..move_to("b"), is_silent: true })
-  expect broken_rule(silent, state => settle_on(edit state, "a", :failed), "olga") is none
+  expect broken_rule(silent, state => settle_on(edit state, "a", :failed, "olga"), "olga") is none
   for by in ["bo", ""] {
     expect broken_rule(silent, state => settle_on(edit state, "a", :failed), by) == rule
   }
@@ -207,4 +225,54 @@ test "only its agent's reports change a move" {
   stalled = Move { ..fresh, heard_at: Moment.epoch() + 2m }
   expect rule_broken_by_move(fresh, stalled, "ann", at: 2m) == rule
   expect rule_broken_by_move(fresh, Move { ..stalled, is_canceled: true }, "ann", at: 2m) is none
+}
+
+test "a cancel is final" {
+  canceled = Move { ..move_to("b"), is_canceled: true }
+  for by in ["ann", "olga", ""] {
+    expect rule_broken_by_move(canceled, move_to("b"), by) == "a cancel is final"
+  }
+
+  expect rule_broken_by_move(canceled, Move { ..canceled, remaining_mib: 1, lowest_mib: 1 }, "ann")
+    is none
+}
+
+// ## Outcomes
+
+test "the first outcome stands for 30 days" {
+  rule = "the first outcome stands for 30 days"
+  var done = fleet_with_move()
+  settle_on(edit done, "a", :failed)
+  for by in ["ann", "olga", ""] {
+    expect broken_rule(done, state => record(edit state, :completed), by) == rule
+    expect broken_rule(done, state => record(edit state, :completed), by, at: 720h) == rule
+    expect broken_rule(done, state => record(edit state, :failed, "bo"), by) == rule
+    expect broken_rule(done, state => state.settled.remove("1"), by, at: 720h - 1ms) == rule
+  }
+
+  expect broken_rule(done, state => state.settled.remove("1"), "", at: 720h) is none
+}
+
+test "an outcome is recorded only as its move ends" {
+  rule = "an outcome is recorded only as its move ends"
+  moving = fleet_with_move()
+  expect broken_rule(moving, state => record(edit state, :failed)) == rule
+  expect broken_rule(small_fleet(), state => record(edit state, :failed)) == rule
+  expect broken_rule(moving, state => settle_on(edit state, "a", :failed, "olga")) == rule
+  expect broken_rule(moving, state => settle_on(edit state, "a", :failed), at: 1h) == rule
+
+  misrecorded = broken_rule(moving, state => {
+    settle_on(edit state, "a", :failed)
+    var settled = state.settled.get("1") else panic("it has just been settled")
+    match each(0..4) {
+      0 => settled.machine = "other"
+      1 => settled.from = "b"
+      2 => settled.move.agent = "bo"
+      else => state.settled.insert("2", settled)
+    }
+
+    state.settled.put("1", settled)
+  })
+
+  expect misrecorded == rule
 }
