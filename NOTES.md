@@ -22,6 +22,7 @@ SPEC.md is a brief, so these were decided here. The owner may want another answe
    it goes silent, never sooner than a minute after its claim or its latest report.
 9. A cancel is final.
 10. An outcome is recorded only as its move ends. The first stands, until it's forgotten after 30 days.
+11. Only an operator adds or removes a host or a machine, or marks or unmarks a host.
 
 ## Other rules
 - A plan reserves nothing until a move is claimed. A machine that's added meanwhile can take its

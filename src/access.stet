@@ -1,13 +1,29 @@
 // Who may call: operators, who look after the fleet, and agents, who carry out moves.
+import error
 import settings
 import server/auth
 import server/config
-import server/http
+import server/http { Request, Response }
+import server/saved_state
+import ./state { State, database }
 
 pub const agent_role = 0
 pub const operator_role = 1
 
 pub type Operator = http.Staff<Text>
+
+// Makes an operator's change. The router has checked the role already, but by a setting that the
+// proof of the rules can't see.
+pub inline fn write_as(
+  operator: Operator,
+  request: Request,
+  change: saved_state.Edit<State, Response>,
+) -> Response {
+  database.write(request, operator, (state, tx) => {
+    if tx.role != operator_role { fail error.forbidden() }
+    change(edit state, edit tx)
+  })
+}
 
 pub type Tokens { operators: config.Tokens, agents: config.Tokens }
 

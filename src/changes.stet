@@ -14,6 +14,11 @@ pub fn keeps_needs(was: Machine?, now: Machine?) -> Bool {
   after.memory_mib == before.memory_mib and after.groups == before.groups
 }
 
+pub fn keeps_host_and_mark(was: Host?, now: Host?) -> Bool {
+  (before, after) = (was else return false, now else return false)
+  after.marked_at == before.marked_at
+}
+
 // ## Moves
 
 // A timer has an agent's role and no name. If it could hold a move, any timer could settle that.

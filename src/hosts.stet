@@ -53,7 +53,7 @@ fn show(_: Operator, request: Request, name: Str) -> HostView {
 data NewHost is Json { name: Name, memory_mib: Mib }
 
 fn add(operator: Operator, request: Request, new: NewHost) -> Response {
-  database.write(request, operator, (state, tx) => {
+  access.write_as(operator, request, (state, tx) => {
     if state.hosts.has(new.name) { fail error.conflict(code: "name_taken") }
     if state.hosts.size() >= max_hosts { fail error.conflict(code: "too_many_hosts") }
     host = Host { memory_mib: new.memory_mib }
@@ -64,7 +64,7 @@ fn add(operator: Operator, request: Request, new: NewHost) -> Response {
 }
 
 fn remove(operator: Operator, request: Request, name: Str) -> Response {
-  database.write(request, operator, (state, tx) => {
+  access.write_as(operator, request, (state, tx) => {
     host = error.found(state.hosts.get(name))
     if host.used_mib > 0 { fail error.conflict(code: "host_not_empty") }
     state.hosts.remove(name)
@@ -74,7 +74,7 @@ fn remove(operator: Operator, request: Request, name: Str) -> Response {
 }
 
 fn mark(operator: Operator, request: Request, name: Str) -> Response {
-  database.write(request, operator, (state, tx) => {
+  access.write_as(operator, request, (state, tx) => {
     var host = error.found(state.hosts.get(name))
     if not host.is_marked() { host.marked_at = some(tx.now) }
     state.hosts.put(name, host)
@@ -84,7 +84,7 @@ fn mark(operator: Operator, request: Request, name: Str) -> Response {
 }
 
 fn unmark(operator: Operator, request: Request, name: Str) -> Response {
-  database.write(request, operator, (state, tx) => {
+  access.write_as(operator, request, (state, tx) => {
     var host = error.found(state.hosts.get(name))
     host.marked_at = none
     state.hosts.put(name, host)

@@ -26,7 +26,7 @@ fn show(_: Operator, request: Request, name: Str) -> MachineView {
 data NewMachine is Json { name: Name, memory_mib: Mib, host: Name, groups: Groups = [] }
 
 fn add(operator: Operator, request: Request, new: NewMachine) -> Response {
-  database.write(request, operator, (state, tx) => {
+  access.write_as(operator, request, (state, tx) => {
     if state.machines.has(new.name) { fail error.conflict(code: "name_taken") }
     if state.machines.size() >= max_machines { fail error.conflict(code: "too_many_machines") }
     machine = Machine { memory_mib: new.memory_mib, groups: new.groups, host: new.host }
@@ -42,7 +42,7 @@ fn add(operator: Operator, request: Request, new: NewMachine) -> Response {
 }
 
 fn remove(operator: Operator, request: Request, name: Str) -> Response {
-  database.write(request, operator, (state, tx) => {
+  access.write_as(operator, request, (state, tx) => {
     machine = error.found(state.machines.get(name))
     if machine.move is not none { fail error.conflict(code: "machine_moving") }
     room.release(edit state, machine, machine.host)
@@ -54,7 +54,7 @@ fn remove(operator: Operator, request: Request, name: Str) -> Response {
 
 // It keeps `failed_on`, so that the new tries go to other hosts first.
 fn retry(operator: Operator, request: Request, name: Str) -> Response {
-  database.write(request, operator, (state, tx) => {
+  access.write_as(operator, request, (state, tx) => {
     var machine = error.found(state.machines.get(name))
     machine.tries_left = max_tries
     state.machines.put(name, machine)

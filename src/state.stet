@@ -228,6 +228,18 @@ pub State is saved_state.Stored {
       tx.keeps_rule("an outcome is recorded only as its move ends", outcomes_are_true)
     proved require kept_outcomes_are_true
 
+    // A machine that was struck off the records would still be running, on a host shown as empty.
+    has_right_editor = tx.role == access.operator_role
+      or (hosts.all_changes(before.hosts, (_, was, now) => changes.keeps_host_and_mark(was, now))
+        and machines.all_changes(
+          before.machines,
+          (_, was, now) => was is not none and now is not none,
+        ))
+
+    kept_has_right_editor =
+      tx.keeps_rule("only an operator adds, removes, marks or unmarks", has_right_editor)
+    proved require kept_has_right_editor
+
     // The first two rules are about all of the rows together, so they're proved in that form.
     if not tx.skips_proof {
       proved require if before.counts_all_room() { after.counts_all_room() }

@@ -36,11 +36,11 @@ test "a host's used memory is that of its machines" {
   expect broken_rule(small_fleet(), state => state.machines.remove("db-1")) == rule
   expect broken_rule(small_fleet(), state => state.hosts.remove("a")) == rule
   expect broken_rule(small_fleet(), state => set_used(edit state, "a", 3)) == rule
-  expect broken_rule(small_fleet(), state => state.hosts.remove("b")) is none
+  expect broken_rule(small_fleet(), state => state.hosts.remove("b"), "olga") is none
 }
 
 fn rule_broken_by_adding(take machine: Machine) -> Text? {
-  broken_rule(small_fleet(), state => {
+  broken_rule(small_fleet(), by: "olga", change: state => {
     state.machines.insert("new", machine)
     for host in machine.hosts() {
       set_used(edit state, host, state.machines.sum_by(it => it.room, host))
@@ -165,6 +165,30 @@ test "a settlement can't drop a machine's groups" {
   })
 
   expect broken == "memory and groups stay as they were added"
+}
+
+test "only an operator adds, removes, marks or unmarks" {
+  (by, kind) = (each("olga", "ann", ""), each(0..6))
+  broken = broken_rule(small_fleet(), by: by, change: state => match kind {
+    0 => state.hosts.insert("c", Host { memory_mib: 1 })
+    1 => state.hosts.remove("b")
+    2 => state.hosts.put("b", Host { memory_mib: 16, marked_at: Moment.epoch() })
+    3 => state.hosts.put("old", Host { memory_mib: 16 })
+    4 => {
+      state.machines.insert("web", Machine { memory_mib: 2, groups: [], host: "b" })
+      set_used(edit state, "b", 2)
+    }
+    else => {
+      state.machines.remove("db-1")
+      set_used(edit state, "a", 0)
+    }
+  })
+
+  if by == "olga" {
+    expect broken is none
+  } else {
+    expect broken == "only an operator adds, removes, marks or unmarks"
+  }
 }
 
 // ## A move's life
