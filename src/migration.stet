@@ -26,6 +26,19 @@ fn find_unsettled(state: State, id: Str) -> (Text, Machine, Move) {
 }
 
 pub fn report_progress(edit state: State, tx: Tx, id: Str, remaining_mib: Remaining) {
+  // The rules only judge what's saved, so they'd miss a report that was dropped or refused.
+  claim every name: Text {
+    if (old state).machines.row(name)?.move is some(was)
+        and was.id == id
+        and was.agent == tx.user_id
+        and not (old state).settled.has(id) {
+      succeeds
+        and state.machines.row(name)?.move is some(now)
+        and now.heard_at == tx.now
+        and now.remaining_mib == remaining_mib
+    }
+  }
+
   (name, machine, before) = find_unsettled(state, id)
   if before.agent != tx.user_id { fail error.forbidden() }
   var move = copy before
@@ -48,6 +61,19 @@ pub fn mark_silent(edit state: State, edit tx: Tx, name: Str) {
 // Ends a move, and gives back its room on the host that the machine isn't on. A caller who didn't
 // get a reply can report the same outcome again.
 pub fn settle(edit state: State, tx: Tx, id: Str, outcome: Outcome) {
+  // A caller is only told that an outcome was taken if it's the one on record.
+  claim if succeeds { state.settled.row(id)?.outcome == some(outcome) }
+
+  // A move's agent is never refused its first outcome, and nor is an operator once it's silent.
+  claim every name: Text {
+    if (old state).machines.row(name)?.move is some(was)
+        and was.id == id
+        and not (old state).settled.has(id)
+        and (was.agent == tx.user_id or (was.is_silent and tx.role == access.operator_role)) {
+      succeeds
+    }
+  }
+
   is_operator = tx.role == access.operator_role
   if state.settled.get(id) is some(settled) {
     if settled.move.agent != tx.user_id and not is_operator { fail error.forbidden() }

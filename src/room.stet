@@ -14,6 +14,21 @@ pub fn refusal(state: State, machine: Machine, host_name: Str) -> Refusal? {
     }
   }
 
+  // Refusing everything would keep the rules too, so each refusal has to be true.
+  claim match result {
+    some(:no_such_host) => state.hosts.row(host_name) is none
+    some(:host_marked) => state.hosts.row(host_name)?.marked_at is not none
+    some(:no_room) =>
+      state.hosts.row(host_name) is some(row) and row.used_mib + machine.memory_mib > row.memory_mib
+    some(:must_stay_apart) => any name: Text, group: Name {
+      state.machines.row(name) is some(other)
+        and is_on(other, host_name)
+        and machine.groups.has(group)
+        and other.groups.has(group)
+    }
+    none => true
+  }
+
   host = state.hosts.get(host_name) else return :no_such_host
   if host.is_marked() { return :host_marked }
   if machine.memory_mib > host.free_mib() { return :no_room }

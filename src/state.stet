@@ -55,6 +55,16 @@ pub MachineIndexes is store.Indexes<Text, Machine> {
       if is_on(machine, host) and machine.groups.has(group) { @group.has((host, group)) }
     }
 
+    claim every host: Text, group: Name {
+      if @group.has((host, group)) and not (old @group).has((host, group)) {
+        is_on(machine, host) and machine.groups.has(group)
+      }
+    }
+
+    claim every id: Text {
+      @move.has(id) == ((old @move).has(id) or machine.move?.id == some(id))
+    }
+
     @room.add_amount(machine.host, machine.memory_mib)
     for done, group in machine.groups {
       invariant every host: Text, earlier: Name {
@@ -265,7 +275,7 @@ spec fn State.load_on(self, host: Text) -> Int {
   @machines.sum(machine => if is_on(machine, host) { Int(machine.memory_mib) } else { 0 })
 }
 
-spec fn State.counts_all_room(self) -> Bool {
+pub spec fn State.counts_all_room(self) -> Bool {
   every host: Text { @load_on(host) == (@hosts.row(host)?.used_mib else 0) }
 }
 

@@ -5,13 +5,15 @@ import ./board { Step }
 import ./fleet { Host, Machine, Move, Name, Settled }
 import ./planner { Blocker }
 import ./queue
-import ./state { State }
+import ./state { State, is_on }
 
 pub type HostStatus = in_service | emptying | empty
 
 pub data HostSummary is Json { name: Text, memory_mib: Int, used_mib: Int, status: HostStatus }
 
 pub fn summarize(name: Str, host: Host) -> HostSummary {
+  claim (result.status is :empty) == (host.marked_at is not none and host.used_mib == 0)
+
   status: HostStatus = if not host.is_marked() {
     :in_service
   } else if host.used_mib > 0 {
@@ -21,6 +23,15 @@ pub fn summarize(name: Str, host: Host) -> HostSummary {
   }
 
   HostSummary { name, memory_mib: host.memory_mib, used_mib: host.used_mib, status }
+}
+
+// Nobody is told to repair a host that a machine is on, or is on its way to.
+pub proof fn empty_host_has_no_machine(state: State, name: Text, machine_name: Text) {
+  require state.counts_all_room()
+  claim if state.hosts.row(name) is some(host)
+      and state.machines.row(machine_name) is some(machine) {
+    not (summarize(name, host).status is :empty and is_on(machine, name))
+  }
 }
 
 // `machines` has each one that takes up room on the host.
