@@ -10,7 +10,7 @@ import ./state { State }
 // Gives the caller the first move in the queue that can start, and returns its id.
 pub fn claim_next(edit state: State, edit tx: Tx) -> Text? {
   if tx.role != access.agent_role or tx.user_id == "" { fail error.forbidden() }
-  step = try queue.take_ready_step(edit state)
+  step = try queue.take_ready_step(edit state, tx.now)
   var machine = state.machines.get(step.machine) else panic("a ready step's machine is there")
   id = tx.new_id()
   room.reserve(edit state, machine, step.to)

@@ -38,15 +38,19 @@ pub fn plan_round(edit state: State, edit tx: Tx, _row: Str) {
   drop_spoiled_plans(edit state, edit board)
   waiting = in_search_order(state, names)
   effort_limit = board.effort + max_round_effort
-  var searched = 0
+  var searched = 0, has_planned = false
   for batch in waiting.first_items(max_round_machines).chunks_by(machine => machine.host[..]) {
     guests = batch.map(machine => board.guest_named(machine.name) else panic("it's on the board"))
     for at, answer in packing.plan_together(edit board, guests, effort_limit) {
       record(edit state, batch[at].name, answer)
       searched += 1
+      if answer is :planned(_) { has_planned = true }
     }
   }
 
+  // A new plan takes room and shifts machines, so the blockers found before it may no longer be
+  // true.
+  if has_planned and state.blocked.size() > 0 { replan_soon(edit state, tx.now) }
   if searched < waiting.size { state.next_round.put(only_row, tx.now + replan_delay) }
 }
 
@@ -116,10 +120,12 @@ fn record(edit state: State, name: Str, answer: Answer) {
 // ## Handing out moves
 
 // Removes the first step that can start now from the queue, and returns it.
-pub fn take_ready_step(edit state: State) -> Step? {
+pub fn take_ready_step(edit state: State, now: Moment) -> Step? {
   (place, step) = try first_ready_step(state)
   var plan = state.plans.get(place) else panic("the step came from this plan")
   if step.machine == plan.machine {
+    // It may have found room without its shifts, which later plans may have counted on.
+    if plan.steps.size > 1 { replan_soon(edit state, now) }
     state.plans.remove(place)
   } else {
     plan.steps.retain(other => other.machine != step.machine)

@@ -1,5 +1,5 @@
 import server/scenarios { kill, start, wait }
-import ./scene { add_host, add_machine, mark, operator, plan_of, unmark, with_server }
+import ./scene { add_host, add_machine, claim_as, mark, operator, plan_of, unmark, with_server }
 
 with scenarios
 
@@ -111,5 +111,38 @@ test "a machine that's to be shifted is shown as queued, while the shift is want
     expect plan_of("x") == "x to b, m to a"
     unmark("old")
     expect operator().get("/machines/x").text_at("status") == "staying"
+  })
+}
+
+test "a blocker counts the plans that were made after it" {
+  with_server(() => {
+    for (name, memory) in [("old", 12), ("a", 8), ("b", 8)] { add_host(name, memory) }
+    for (name, memory, host) in [("m", 6, "old"), ("n", 4, "old"), ("x", 4, "a"), ("y", 5, "b")] {
+      add_machine(name, memory, host)
+    }
+
+    mark("old")
+    expect ["m", "n"].map(plan_of) == ["not_enough_memory", "n to a"]
+    expect operator().get("/machines/m").int_at("blocker.most_free_mib") == 3
+  })
+}
+
+test "when a move no longer needs its shift, a plan that counted on the shift is made again" {
+  with_server(() => {
+    for (name, memory) in [("old", 8), ("a", 16), ("b", 6), ("c", 3)] { add_host(name, memory) }
+    for (name, memory, host) in [("m", 8, "old"), ("x", 5, "a"), ("z", 7, "a"), ("y", 3, "b")] {
+      add_machine(name, memory, host)
+    }
+
+    mark("old")
+    _ = claim_as("ann", "y to c")
+    expect operator().delete("/machines/z").status() == 204
+    add_host("next", 8)
+    add_machine("n", 8, "next")
+    mark("next")
+    expect ["m", "n"].map(plan_of) == ["x to b, m to a", "n to a"]
+
+    _ = claim_as("bo", "m to a")
+    expect plan_of("n") == "x to b, n to a"
   })
 }

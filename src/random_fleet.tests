@@ -3,9 +3,11 @@
 import json
 import random
 import server/scenarios { kill, power_loss, start, wait }
+import ./board { Step }
+import ./planner { Blocker }
 import ./scene {
-  add_host, client, host_of, is_conflict, mark, operator, post_host, post_machine, post_outcome,
-  post_progress, unmark, with_server,
+  add_host, add_machine, client, host_of, is_conflict, mark, operator, post_host, post_machine,
+  post_outcome, post_progress, unmark, with_server,
 }
 import ./status { MachineView }
 
@@ -49,11 +51,16 @@ fn World.on(self, host: Str) -> List<Vm> {
   @vms.values().filter(vm => vm.host == host or vm.to == host)
 }
 
+fn World.free_on(self, host: Str) -> Int {
+  (@capacities.get(host) else 0) - @on(host).sum(vm => vm.size)
+}
+
+fn Vm.must_avoid(self, other: Vm) -> Bool { @groups.any(group => other.groups.has(group)) }
+
 fn World.admits(self, vm: Vm, host: Str) -> Bool {
-  others = @on(host)
   not @marked.has(host)
-    and others.sum(other => other.size) + vm.size <= (@capacities.get(host) else 0)
-    and others.all(other => other.groups.all(group => not vm.groups.has(group)))
+    and vm.size <= @free_on(host)
+    and not @on(host).any(other => vm.must_avoid(other))
 }
 
 // ## What operators do
@@ -86,11 +93,22 @@ fn World.remove_host(edit self) {
 
 fn World.add_vm(edit self) {
   name = "m{@rng.below(30)}"
-  groups: List<Text> = if @rng.below(3) == 0 { ["g{@rng.below(2)}"] } else { [] }
+  var groups = List<Text>()
+  for group in ["g0", "g1"] {
+    if @rng.below(4) == 0 { groups.push(group) }
+  }
+
   vm = Vm { size: 1 + @rng.below(8), groups, host: @any_host() }
   is_allowed = not @vms.has(name) and @admits(vm, vm.host)
   expect post_machine(name, vm.size, vm.host, groups).status() == if is_allowed { 201 } else { 409 }
   if is_allowed { @vms[name] = vm }
+}
+
+fn World.add_giant(edit self) {
+  add_host("h5", 24)
+  add_machine("giant", 20, "h5")
+  @capacities["h5"] = 24
+  @vms["giant"] = Vm { size: 20, groups: [], host: "h5" }
 }
 
 fn World.remove_vm(edit self) {
@@ -244,18 +262,124 @@ fn World.expect_agreement(self) {
   }
 }
 
+// ## Plans and blockers
+
+fn World.is_in_doubt(self, name: Str) -> Bool {
+  @claims.any(held => held.vm == name and held.status() != "copying")
+}
+
+// The fleet once the moves under way have completed. One that's in doubt keeps both of its hosts.
+fn World.after_moves(self) -> World {
+  var future = copy self
+  for name, vm in @vms {
+    if vm.to is some(to) and not @is_in_doubt(name) {
+      future.vms[name] = Vm { ..vm, host: to, to: none }
+    }
+  }
+
+  future
+}
+
+fn World.after_plan(self, steps: [Step]) -> World? {
+  var future = copy self
+  for step in steps {
+    if not future.admits(future.vms[step.machine], step.to) { return none }
+    future.vms[step.machine].host = step.to
+  }
+
+  future
+}
+
+// The order of the queue isn't shown, so this looks for one in which all the plans work.
+fn World.after_plans(self, plans: [List<Step>]) -> World? {
+  if plans.is_empty() { return copy self }
+  for at, steps in plans {
+    next = @after_plan(steps) else continue
+    if next.after_plans(plans[..at] + plans[at + 1..]) is some(future) { return future }
+  }
+
+  none
+}
+
+// The machines that pass this test, and take up room on one of these hosts.
+fn World.names_on(self, hosts: [Text], passes: fn(Str, Vm) -> Bool) -> List<Text> {
+  @vms.keys().filter(name => {
+    vm = @vms[name]
+    passes(name, vm) and hosts.any(host => vm.host == host or vm.to == host)
+  })
+}
+
+fn lists_up_to_ten(shown: [Text], names: [Text]) -> Bool {
+  shown.all(name => names.has(name)) and Set.of(shown).size == min(names.size, 10)
+}
+
+// Each reason has to mean what README.md says.
+fn World.expect_true_blocker(self, vm: Vm, blocker: Blocker) {
+  open = @capacities.keys().filter(host => not @marked.has(host))
+  large = open.filter(host => @capacities[host] >= vm.size)
+  free = open.map(host => @free_on(host))
+  expect blocker.most_free_mib == (free.max() else 0)
+  expect vm.tries_left == 0 or not open.any(host => @admits(vm, host))
+  expect (blocker.reason is :too_many_failures) == (vm.tries_left == 0)
+  match blocker.reason {
+    :too_many_failures => {}
+    :no_host_large_enough => expect large.is_empty()
+    :not_enough_memory => expect free.sum() < vm.size and not large.is_empty()
+    :must_stay_apart => {
+      with_rivals = large.filter(host => @on(host).any(other => vm.must_avoid(other)))
+      expect with_rivals == large or with_rivals.any(host => @free_on(host) >= vm.size)
+      expect not blocker.rivals.is_empty()
+    }
+    :no_way_to_make_room =>
+      expect blocker.most_free_mib < vm.size <= free.sum() and not large.is_empty()
+    :search_cut_short => panic("this fleet is too small for that")
+  }
+
+  rivals =
+    @names_on(large, (_, other) => blocker.reason is :must_stay_apart and vm.must_avoid(other))
+  expect lists_up_to_ten(blocker.rivals, rivals)
+  stuck = @names_on(large, (name, other) => other.tries_left == 0 or @is_in_doubt(name))
+  expect lists_up_to_ten(blocker.stuck, stuck)
+}
+
+// Once the planner has caught up, each machine that has to leave has a way out or a true blocker.
+fn World.expect_true_plans(edit self) {
+  wait(2s)
+  @pass_deadlines()
+  machines = @marked.keys().flat_map(host => show_host(host).machines)
+  var plans = List<List<Step>>()
+  for machine in machines {
+    steps = machine.steps else continue
+    expect steps.all(step => @vms[step.machine].to is none and @vms[step.machine].tries_left > 0)
+    plans.push_unique(steps)
+  }
+
+  future = @after_moves().after_plans(plans) else panic("the queued moves can't all be made")
+  for machine in machines {
+    if machine.move is not none { continue }
+    vm = future.vms[machine.name]
+    if machine.blocker is some(blocker) {
+      expect machine.status is :blocked
+      future.expect_true_blocker(vm, blocker)
+      @seen.add("{blocker.reason}")
+      if not blocker.stuck.is_empty() { @seen.add("stuck machine named") }
+    } else {
+      expect machine.status is :queued and not @marked.has(vm.host)
+    }
+  }
+}
+
 // ## The day
 
-fn World.act(edit self) {
+fn World.act(edit self, failures_in_ten: Int) {
   match @rng.below(32) {
     0..=1 => @add_vm()
     2 => @remove_vm()
-    3..=5 => @toggle_mark()
-    6 => @add_any_host()
-    7..=8 => @remove_host()
-    9..=14 => _ = @claim_move()
-    15..=17 => @settle_any("completed")
-    18..=20 => @settle_any("failed")
+    3..=4 => @toggle_mark()
+    5 => @add_any_host()
+    6..=7 => @remove_host()
+    8..=14 => _ = @claim_move()
+    15..=20 => @settle_any(if @rng.below(10) < failures_in_ten { "failed" } else { "completed" })
     21..=23 => @report_any()
     24 => @revisit_any()
     25..=26 => wait(70s)
@@ -264,6 +388,7 @@ fn World.act(edit self) {
       start([])
       wait(1s)
     }
+    28 => if @rng.choice(@vms.keys()) is some(name) { @retry(name) }
     else => wait(1s)
   }
 }
@@ -295,15 +420,23 @@ fn run_day(seed: u32) -> Set<Text> {
       add_host("h{i}", world.capacities["h{i}"])
     }
 
-    for _ in 0..22 { world.add_vm() }
+    // On some days one machine is too large for any other host, and on some most moves fail.
+    if world.rng.below(3) == 0 { world.add_giant() }
+    failures_in_ten = 1 + 4 * world.rng.below(3)
+    for _ in 0..18 + world.rng.below(18) { world.add_vm() }
+    world.toggle_mark()
     for turn in 0..130 {
       world.pass_deadlines()
-      if turn % 10 == 9 { world.expect_agreement() }
-      world.act()
+      world.expect_agreement()
+      world.act(failures_in_ten)
+
+      // Not at every turn, so that agents also get to claim from plans that are out of date.
+      if turn % 4 == 3 { world.expect_true_plans() }
     }
 
     world.run_until_idle()
     world.expect_agreement()
+    world.expect_true_plans()
     for name, vm in world.vms {
       expect host_of(name) == vm.host
       if world.marked.has(vm.host) {
@@ -323,15 +456,15 @@ test "a random day keeps the rules, and ends with only blocked machines left" (s
 
 test "the random days reach the rarer cases" {
   set_time_limit(120s)
-  var seen = Set<Text>()
-  for seed in 0..8 { seen.add_all(run_day(u32(seed))) }
-  expect seen.keys().sorted() == [
-    "agent came back",
-    "host added",
-    "host removed",
-    "move canceled",
-    "operator said completed",
-    "operator said failed",
-    "operator too early",
-  ]
+  var unseen = Set<Text>()
+  unseen.extend(["host added", "host removed", "agent came back", "move canceled"])
+  unseen.extend(["operator said completed", "operator said failed", "operator too early"])
+  unseen.extend(["too_many_failures", "no_host_large_enough", "not_enough_memory"])
+  unseen.extend(["must_stay_apart", "no_way_to_make_room", "stuck machine named"])
+  for seed in 0..40 {
+    if unseen.is_empty() { break }
+    unseen = unseen.difference(run_day(u32(seed)))
+  }
+
+  expect unseen.keys() == []
 }
