@@ -18,7 +18,7 @@ pub fn plan_together(edit board: Board, guests: [Size], effort_limit: Int) -> Li
   steps = board.steps_since(start)
   board.undo(start)
   bins = bins_with_room(edit board, guests)
-  if pack(edit board, guests, bins, board.effort + planner.max_search_effort) {
+  if pack_around_failures(edit board, guests, bins) {
     return board.steps_since(start).map(step => Answer.planned([step]))
   }
 
@@ -48,17 +48,36 @@ fn bins_with_room(edit board: Board, guests: [Size]) -> List<Size> {
   bins.sorted_by(bin => board.bins[bin].free_mib)
 }
 
+// A move that has failed is only repeated if no other packing is found.
+fn pack_around_failures(edit board: Board, guests: [Size], bins: [Size]) -> Bool {
+  has_failures = guests.any(guest => not board.guests[guest].failed_on.is_empty())
+  for repeats_failures in [false, true] {
+    effort_limit = board.effort + planner.max_search_effort
+    if pack(edit board, guests, bins, effort_limit, repeats_failures) { return true }
+    if not has_failures { break }
+  }
+
+  false
+}
+
 // Tries every way of moving all the guests with no shifts. If none works, the board is as it was.
 // allow(may-not-terminate): It goes a level down for each guest, and a round has a limit on those.
-fn pack(edit board: Board, guests: [Size], bins: [Size], effort_limit: Int) -> Bool {
+fn pack(
+  edit board: Board,
+  guests: [Size],
+  bins: [Size],
+  effort_limit: Int,
+  repeats_failures: Bool,
+) -> Bool {
   guest = guests.first() else return true
   start = board.checkpoint()
   board.spend(bins.size)
   for bin in bins {
     if board.effort > effort_limit { break }
     if not board.can_move(guest, bin) { continue }
+    if board.failure_rank(guest, bin) > 0 and not repeats_failures { continue }
     board.move(guest, bin)
-    if pack(edit board, guests[1..], bins, effort_limit) { return true }
+    if pack(edit board, guests[1..], bins, effort_limit, repeats_failures) { return true }
     board.undo(start)
   }
 

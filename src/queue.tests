@@ -1,5 +1,7 @@
 import server/scenarios { kill, start, wait }
-import ./scene { add_host, add_machine, claim_as, mark, operator, plan_of, unmark, with_server }
+import ./scene {
+  add_host, add_machine, carry_out, claim_as, mark, operator, plan_of, unmark, with_server,
+}
 
 with scenarios
 
@@ -144,5 +146,33 @@ test "when a move no longer needs its shift, a plan that counted on the shift is
 
     _ = claim_as("bo", "m to a")
     expect plan_of("n") == "x to b, n to a"
+  })
+}
+
+test "a packing repeats a failed move only if no other packing works" {
+  (machine, host, expected) =
+    each(("n", "a", "m to b, n to b, o to a, p to a"), ("m", "b", "m to b, n to a, o to a, p to b"))
+
+  with_server(() => {
+    hosts = Map.of_pairs([("a", 4), ("b", 5)])
+    machines = Map.of_pairs([("m", 3), ("n", 2), ("o", 2), ("p", 2)])
+    add_host("old", 9)
+    add_host(host, hosts[host])
+    add_machine(machine, machines[machine], "old")
+    mark("old")
+    carry_out("{machine} to {host}", "failed")
+
+    unmark("old")
+    for name, memory in hosts {
+      if name != host { add_host(name, memory) }
+    }
+
+    for name, memory in machines {
+      if name != machine { add_machine(name, memory, "old") }
+    }
+
+    wait(1s)
+    mark("old")
+    expect ["m", "n", "o", "p"].map(plan_of).join(", ") == expected
   })
 }
