@@ -19,6 +19,7 @@ test "a host survives a crash, and its name can't be used again" {
 test "a host needs a plain name and some memory" {
   with_server(() => {
     for name in ["", "A", "a/b", "..", "é"] { expect post_host(name, 16).status() == 400 }
+    expect [100, 101].map(size => post_host("x".repeat(size), 16).status()) == [201, 400]
     for memory in [-1, 0, (1 << 30) + 1] { expect post_host("a", memory).status() == 400 }
   })
 }

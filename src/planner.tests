@@ -68,6 +68,12 @@ test "a machine with nowhere to go is given the reason" {
     == :blocked(Blocker { reason: :must_stay_apart, most_free_mib: 8, rivals: ["x", "y"] })
 }
 
+test "a blocker names up to ten rivals" {
+  lines = List.filled_by(11, i => "h{i} 9: x{i} 1 red") + ["old 9: m 4 red"]
+  var board = board_of(lines.map(line => line[..]))
+  expect answer_for(edit board, "m") is :blocked(blocker) and blocker.rivals.size == 10
+}
+
 // ## Making room
 
 test "the smallest machine that makes enough room is shifted first" {

@@ -1,4 +1,6 @@
+import server/saved_state
 import server/scenarios { kill, start, wait }
+import ./fleet { Host, Machine }
 import ./scene {
   add_host, add_machine, carry_out, claim_as, mark, operator, plan_of, unmark, with_server,
 }
@@ -66,6 +68,8 @@ test "the host that was marked first gets scarce room" {
     mark("first")
     wait(1s)
     mark("also")
+    wait(1s)
+    mark("first")  // A repeat keeps its place.
     wait(1s)
     add_host("a", 8)
     expect plan_of("small") == "small to a" and plan_of("big") == "not_enough_memory"
@@ -175,4 +179,24 @@ test "a packing repeats a failed move only if no other packing works" {
     mark("old")
     expect ["m", "n", "o", "p"].map(plan_of).join(", ") == expected
   })
+}
+
+// ## Rounds
+
+test "a round that can't search for every machine is followed by one that starts with the rest" {
+  count = max_round_machines + 1
+  var state = State {}, tx = saved_state.fake_tx("", Moment.epoch())
+  state.hosts.insert("old", Host { memory_mib: count, used_mib: count, marked_at: Moment.epoch() })
+  for m in 0..count {
+    state.machines.insert("m{m}", Machine { memory_mib: 1, groups: [], host: "old" })
+  }
+
+  replan_soon(edit state, tx.now)
+  plan_round(edit state, edit tx, only_row)
+  expect state.blocked.size() == count - 1 and state.next_round.has(only_row)
+
+  is_busy = each(false, true)
+  if is_busy { replan_soon(edit state, tx.now) }
+  plan_round(edit state, edit tx, only_row)
+  expect state.blocked.size() == count and state.next_round.has(only_row) == is_busy
 }
