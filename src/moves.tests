@@ -1,5 +1,5 @@
 import tasks
-import server/scenarios { move_clock, power_loss, start, wait }
+import server/scenarios { checkpoint, move_clock, power_loss, start, wait }
 import ./scene {
   add_host, add_machine, carry_out, claim_as, client, host_of, post_outcome, post_progress, stall,
   status_of, is_conflict, mark, nothing_to_claim, operator, plan_of, post_machine, unmark, used_on,
@@ -74,6 +74,29 @@ test "when two agents claim at once, only one gets the move" {
   })
 }
 
+test "when a claim and a new machine want the same host at once, only one gets it" {
+  with_server(() => {
+    for name in ["old", "a"] { add_host(name, 8) }
+    add_machine("m", 4, "old", ["db"])
+    mark("old")
+    wait(1s)
+    is_rival = each(true, false)
+    statuses = simulate(only: [], () => {
+      tasks.map_index(2, i => {
+        if i == 0 { return client("ann").post("/claims", "").status() }
+        (if is_rival {
+          post_machine("x", 1, "a", ["db"])
+        } else {
+          post_machine("x", 5, "a")
+        }).status()
+      })
+    })
+
+    expect statuses == [201, 409] or statuses == [204, 201]
+    expect used_on("a") == if statuses[0] == 201 { 4 } else if is_rival { 1 } else { 5 }
+  })
+}
+
 test "an agent sees only its own moves, and an operator can't claim one" {
   with_server(() => {
     set_up_one_move()
@@ -139,7 +162,9 @@ test "an outcome comes from the move's agent, and can be repeated but not change
     expect is_conflict(post_outcome("olga", id, "failed"), "agent_not_silent")
     for _ in 0..2 { expect post_outcome("ann", id, "failed").status() == 200 }
     expect post_outcome("bo", id, "failed").status() == 403
+    since = checkpoint()
     expect is_conflict(post_outcome("ann", id, "completed"), "already_settled")
+    expect since.was_logged("its move has two outcomes")
     expect host_of("m") == "old" and used_on("a") == 0
 
     wait(719h)
@@ -326,6 +351,27 @@ test "a plan waits for a silent shift only once its agent is back" {
     expect plan_of("m") == "no_way_to_make_room"
     expect post_progress("ann", id, 1).status() == 200
     expect plan_of("m") == "m to a"
+  })
+}
+
+test "when a silent agent reports just as an operator settles, the later one is refused" {
+  with_server(() => {
+    set_up_one_move()
+    id = claim_as("ann", "m to a")
+    wait(61s)
+    statuses = simulate(only: [], () => {
+      tasks.map_index(2, i => {
+        (if i == 0 {
+          post_progress("ann", id, 4)
+        } else {
+          post_outcome("olga", id, "failed")
+        }).status()
+      })
+    })
+
+    expect statuses.sorted() == [200, 409]
+    expect status_of_move(id) == if statuses[0] == 200 { "copying" } else { "failed" }
+    expect used_on("a") == if statuses[0] == 200 { 8 } else { 0 }
   })
 }
 

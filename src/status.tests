@@ -1,5 +1,8 @@
-import server/scenarios { wait }
-import ./scene { add_host, add_machine, claim_as, client, mark, operator, with_server }
+import time
+import server/scenarios { TestClient, anonymous, fill_in_path, served_routes, wait }
+import ./scene {
+  add_host, add_machine, claim_as, client, mark, operator, post_outcome, post_progress, with_server,
+}
 
 with scenarios
 
@@ -25,6 +28,101 @@ test "an operator sees what still blocks each marked host" {
     expect operator().get("/emptying").json_at("hosts.1.machines.0.blocker")
       == `{"reason":"no_way_to_make_room","most_free_mib":6,"rivals":[],"stuck":["x"]}`
     expect operator().get("/machines/x").text_at("move.status") == "silent"
+  })
+}
+
+test "a plan names only the moves that it has to wait for" {
+  with_server(() => {
+    for (name, memory) in [("old", 8), ("a", 16), ("b", 4)] { add_host(name, memory) }
+    for (name, memory, host) in [("m", 8, "old"), ("x", 2, "a"), ("y", 8, "a")] {
+      add_machine(name, memory, host)
+    }
+
+    mark("old")
+    _ = claim_as("ann", "x to b")
+    expect operator().get("/machines/m").json_at("waiting_for") == `["x"]`
+    expect operator().delete("/machines/y").status() == 204
+    expect operator().get("/machines/m").json_at("waiting_for") == "[]"
+  })
+}
+
+test "a settled move shows where it went, and when each thing happened" {
+  with_server(() => {
+    for name in ["old", "a"] { add_host(name, 8) }
+    add_machine("m", 8, "old")
+    mark("old")
+    id = claim_as("ann", "m to a")
+    for remaining_mib in [4, 5] {
+      wait(20s)
+      expect post_progress("ann", id, remaining_mib).status() == 200
+    }
+
+    wait(20s)
+    move = post_outcome("ann", id, "completed")
+    expect ["machine", "from", "to", "agent"].map(field => move.text_at(field))
+      == ["m", "old", "a", "ann"]
+    for (field, seconds_ago) in [
+      ("claimed_at", 60),
+      ("gained_at", 40),
+      ("heard_at", 20),
+      ("settled_at", 0),
+    ] {
+      at = time.parse(move.text_at(field)) else panic("it's a time")
+      expect (Clock.now() - at).seconds() == seconds_ago
+    }
+  })
+}
+
+// Follows a list's pages of one item to the end, and returns that field of each item.
+fn read_pages(caller: TestClient, path: Str, list: Str, field: Str) -> List<Text> {
+  var found = List<Text>(), from = ""
+  loop {
+    page = caller.get("{path}?limit=1&from={from}")
+    if page.int_at("{list}.size") > 0 { found.push(page.text_at("{list}.0.{field}")) }
+    if not page.contains(`"next"`) { return found }
+    from = page.text_at("next")
+  }
+}
+
+test "the pages of a list have each move or marked host once, oldest first" {
+  with_server(() => {
+    add_host("a", 8)
+    hosts: List<Text> = ["z", "x", "y"]
+    for (host, agent) in [("z", "ann"), ("x", "bo"), ("y", "ann")] {
+      add_host(host, 1)
+      add_machine("on-{host}", 1, host)
+      mark(host)
+      _ = claim_as(agent, "on-{host} to a")
+    }
+
+    expect read_pages(operator(), "/emptying", "hosts", "name") == hosts
+    expect read_pages(operator(), "/moves", "moves", "from") == hosts
+    expect read_pages(client("ann"), "/moves", "moves", "from") == ["z", "y"]
+  })
+}
+
+// It asks the server for its routes, so it covers those that are added later.
+test "every route needs a token, and all but an agent's own need an operator's" {
+  for_agents = [
+    "GET /moves",
+    "GET /moves/:id",
+    "POST /claims",
+    "POST /moves/:id/progress",
+    "POST /moves/:id/outcome",
+  ]
+  with_server(() => {
+    routes = served_routes().filter(((_, pattern)) => pattern != "/healthz")
+    expect routes.size > for_agents.size
+    for (method, pattern) in routes {
+      for path in fill_in_path(pattern, ["a"]) {
+        for stranger in [anonymous(), client("stranger")] {
+          expect stranger.call(method, path, "").status() == 401
+        }
+
+        is_refused = client("ann").call(method, path, "").status() == 403
+        expect is_refused == not for_agents.has("{method} {pattern}")
+      }
+    }
   })
 }
 
