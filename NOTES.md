@@ -21,7 +21,8 @@ SPEC.md is a brief, so these were decided here. The owner may want another answe
 8. A move belongs to the agent who claimed it, and only that agent's reports change it, except that
    it goes silent, never sooner than a minute after its claim or its latest report.
 9. A cancel is final.
-10. An outcome is recorded only as its move ends. The first stands, until it's forgotten after 30 days.
+10. An outcome is recorded only as its move ends. The first stands until it's forgotten, which is
+    after 30 days.
 11. Only an operator adds or removes a host or a machine, or marks or unmarks a host.
 
 ## Other rules

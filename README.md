@@ -43,7 +43,7 @@ In another shell, empty the host `old`. Its machine only fits on `a` once `small
 | `GET /moves`, `GET /moves/:id` | Lists the moves that aren't settled, or shows any one move |
 | `POST /moves/:id/outcome` | Settles a `silent` move. First make sure that its copy has stopped, and see where the machine is |
 
-A machine is `staying`, `planning` (usually for under a second), `queued`, `moving` or `blocked`. A queued one has its plan's `steps`, and `waiting_for` names the moving machines in their way. A blocked one has a `blocker`, whose `stuck` names machines that may be holding its room, because their moves are silent or canceled or they're out of tries.
+A machine is `staying`, `planning` (usually for under a second), `queued`, `moving` or `blocked`. A queued one has its plan's `steps`, and `waiting_for` names the moving machines in their way. A blocked one has a `blocker`, whose `stuck` names machines that may be holding its room, because their moves are silent or canceled or they're out of tries. Its `most_free_mib` is the most that any one host in service will have free once the queued moves are done. It lists up to ten names in `stuck`, and ten in `rivals`.
 
 | A blocker's `reason` | Means |
 |-|-|
@@ -62,14 +62,34 @@ A machine is `staying`, `planning` (usually for under a second), `queued`, `movi
 Lists take `limit` and `from`, which is the previous page's `next`. An error is `{"error": code, "message": text}`.
 
 ## What's proved, and what's tested
-**Proved** for every route and timer, given that the store works as it says. All but the last are also checked on each change, before it's saved.
+**Proved for every route and timer,** given that the store works as it says. Each is also checked on each change, before it's saved. They're in `State.rules`.
 - The machines on a host never need more memory than it has, counting a moving machine on both hosts.
 - Two machines with a group in common never take up room on one host.
+- A machine's memory and groups, and a host's memory, never change.
 - A move keeps its room on both hosts until an outcome is recorded. The machine is then on the host that the outcome says, and never changes hosts in any other way.
-- A move is only ended by its own agent, or by an operator while it's marked silent.
 - No machine is added to a marked host, and no move to one is started.
-- A report cancels a move exactly when it isn't a new low, and the last one was two minutes ago or more. This is proved of the function that decides it.
+- Only an operator adds or removes a host or a machine, or marks or unmarks a host.
+- A move belongs to the agent who claimed it. Apart from going silent, it only changes by that agent's reports.
+- A move is only marked silent a minute or more after its claim or its latest recorded report, and the next report ends that.
+- A move is only ended by its own agent, or by an operator while it's marked silent.
+- A move is canceled only by a report that isn't a new low and comes two minutes or more after the last one, or after the claim if there was none. Each such report that's recorded cancels it, and a cancel is final.
+- An outcome is only recorded as its move ends, with who gave it and when. It's never changed, and is kept for at least 30 days.
 
-**Only tested:** everything about planning, including that a way is found, that the queue runs to its end, and the blockers' reasons. So are sign-in, when a move is marked silent, what the replies show, and surviving a crash. The planner is compared with an exhaustive search on small fleets. test/ and slow/ run the built program on 5,000 hosts and 100,000 machines.
+**Proved of one function.** That the routes pass these the right values, and send their answers, is only tested.
+- A host is summarized as `empty` exactly when it's marked and none of its memory is used, and then no machine is on it or on its way to it.
+- When a host is refused as a place for a machine, the reason is true: it's missing, marked or too full, or it has a rival.
+- A report from a move's own agent is never refused while the move is unsettled, and is recorded with its amount and time.
+- An unsettled move's outcome is never refused from its agent, or from an operator while it's marked silent. An outcome that's accepted is the one on record.
+
+**Where the proofs stop.**
+- They're about the service's records. They trust sign-in for who the caller is, the machine's clock for the time, and operators and agents for what's really on a host.
+- The rules about roles and times hold because each change tests the role or the time itself, on every call.
+- They don't say that anything ever happens, such as that a move is handed out or marked silent. Nor do they rule out a panic, which fails its request and saves nothing.
+
+**Only tested:** everything about planning, including that a way is found, that the queue runs to its end, the count of tries, and the blockers. So are sign-in, who may read what, that the timers fire on time, that a new host or machine is saved as it was sent, what the replies show, and surviving a crash.
+- src/state.tests breaks each rule on purpose, to show that it's refused.
+- src/random_fleet.tests runs random days on the real server, with crashes, silent agents and hosts that come and go. It keeps its own account, and checks against that what's shown, that the queued plans can be carried out, and each blocker's reason, figure and names. Those fleets are too small for `search_cut_short`, which has a test of its own.
+- The planner is compared with an exhaustive search on small fleets.
+- test/ and slow/ run the built program on 5,000 hosts and 100,000 machines.
 
 The planner can miss a way that needs several shifts, or the machines of two marked hosts to be packed together. It then shows the machine as blocked, and looks again whenever the fleet changes.
