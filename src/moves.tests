@@ -242,6 +242,17 @@ test "a stalled move is canceled, keeps its room until its agent has stopped, an
   })
 }
 
+test "a move that's gaining isn't canceled for having more left than its machine's memory" {
+  with_server(() => {
+    set_up_one_move()
+    id = claim_as("ann", "m to a")
+    for remaining_mib in [50, 40, 30, 20, 10] {
+      wait(30s)
+      expect post_progress("ann", id, remaining_mib).text_at("status") == "copying"
+    }
+  })
+}
+
 test "a move that completes before its agent can stop it has still moved the machine" {
   with_server(() => {
     set_up_one_move()
