@@ -85,6 +85,24 @@ pub fn Move.record_progress(edit self, remaining_mib: Remaining, now: Moment) {
   }
 }
 
+// Whatever the machine's size, and however late they come, reports that keep falling never cancel
+// its move.
+pub proof fn gaining_move_is_never_canceled(
+  memory_mib: Mib,
+  claimed_at: Moment,
+  reports: [(Remaining, Moment)],
+) {
+  require every at in 1..reports.size { reports[at].0 < reports[at - 1].0 }
+  claim not Move("", "", "", memory_mib, claimed_at).after_reports(reports).is_canceled
+}
+
+spec fn Move.after_reports(self, reports: [(Remaining, Moment)]) -> Move {
+  (remaining_mib, now) = reports.last() else return self
+  var move = @after_reports(reports[..reports.size - 1])
+  move.record_progress(remaining_mib, now)
+  move
+}
+
 pub fn Move.goes_silent_at(self) -> Moment? {
   if @is_silent { none } else { some(@heard_at + silent_after) }
 }
