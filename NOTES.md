@@ -4,7 +4,8 @@
 SPEC.md is a brief, so these were decided here. The owner may want another answer.
 - **Is room just memory?** Taken as yes. Processors and disks aren't counted.
 - **When has a move stopped gaining ground?** When a report comes two minutes or more after the
-  memory left last reached a new low, and isn't a new low itself.
+  memory left last reached a new low, and isn't a new low itself. A move's first report is always
+  a new low, since it can be more than the machine's memory.
 - **When is an agent silent?** After a minute with no report on that move.
 - **Who finds out a silent agent's outcome?** The agent, if it comes back, or else an operator who
   has looked at the hosts. The service never guesses.

@@ -72,7 +72,7 @@ Lists take `limit` and `from`, which is the previous page's `next`. An error is 
 - A move belongs to the agent who claimed it. Apart from going silent, it only changes by that agent's reports.
 - A move is only marked silent a minute or more after its claim or its latest recorded report, and the next report ends that.
 - A move is only ended by its own agent, or by an operator while it's marked silent.
-- A move is canceled only by a report that isn't a new low and comes two minutes or more after the last one, or after the claim if there was none. Each such report that's recorded cancels it, and a cancel is final.
+- A move is canceled only by a report that isn't a new low and comes two minutes or more after the last new low. Each such report that's recorded cancels it, and a cancel is final. A move whose reports keep falling is never canceled.
 - An outcome is only recorded as its move ends, with who gave it and when. It's never changed, and is kept for at least 30 days.
 
 **Proved of one function.** That the routes pass these the right values, and send their answers, is only tested.

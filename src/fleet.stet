@@ -36,8 +36,8 @@ pub data Move {
   remaining_mib: Remaining,  // by the latest report
 
   // A running machine dirties memory that was already copied, so what remains goes up and down.
-  // Only a new low counts as gaining ground.
-  lowest_mib: Remaining,
+  // Only a new low counts as gaining ground, and the first report is always one.
+  lowest_mib: Remaining?,
   gained_at: Moment,
   is_canceled: Bool = false,  // Its agent is told to stop, and then has to report the outcome.
   heard_at: Moment,
@@ -47,7 +47,7 @@ pub data Move {
 pub fn Move.new(id: Str, to: Str, agent: Str, memory_mib: Mib, now: Moment) -> Move {
   // The rules rely on this function too, so only these would notice a mistake in it.
   claim result.agent == agent and not result.is_silent and not result.is_canceled
-  claim result.heard_at == now and result.gained_at == now and result.lowest_mib == memory_mib
+  claim result.heard_at == now and result.gained_at == now and result.lowest_mib is none
 
   Move {
     id,
@@ -55,7 +55,7 @@ pub fn Move.new(id: Str, to: Str, agent: Str, memory_mib: Mib, now: Moment) -> M
     agent,
     claimed_at: now,
     remaining_mib: memory_mib,
-    lowest_mib: memory_mib,
+    lowest_mib: none,
     gained_at: now,
     heard_at: now,
   }
@@ -63,13 +63,13 @@ pub fn Move.new(id: Str, to: Str, agent: Str, memory_mib: Mib, now: Moment) -> M
 
 pub fn Move.record_progress(edit self, remaining_mib: Remaining, now: Moment) {
   // A report cancels a move just when it's two minutes since the last new low, and this isn't one.
-  claim @is_canceled
-    == (old @is_canceled or (remaining_mib >= old @lowest_mib and now - old @gained_at >= 2m))
-  claim @lowest_mib == min(old @lowest_mib, remaining_mib)
-  claim @gained_at == if @lowest_mib < old @lowest_mib { now } else { old @gained_at }
+  spec is_new_low = old @lowest_mib is none or remaining_mib < (old @lowest_mib else 0)
+  claim @is_canceled == (old @is_canceled or (not is_new_low and now - old @gained_at >= 2m))
+  claim @lowest_mib == if is_new_low { some(remaining_mib) } else { old @lowest_mib }
+  claim @gained_at == if is_new_low { now } else { old @gained_at }
 
   // A move that has less left than ever is never canceled for it.
-  claim if remaining_mib < old @lowest_mib { @is_canceled == old @is_canceled }
+  claim if is_new_low { @is_canceled == old @is_canceled }
 
   // Any report ends a silence, and starts the minute again. The rules rely on this function too.
   claim not @is_silent and @heard_at == now and @remaining_mib == remaining_mib
@@ -77,11 +77,11 @@ pub fn Move.record_progress(edit self, remaining_mib: Remaining, now: Moment) {
   @heard_at = now
   @is_silent = false
   @remaining_mib = remaining_mib
-  if remaining_mib < @lowest_mib {
+  if @lowest_mib is some(lowest_mib) and remaining_mib >= lowest_mib {
+    if now - @gained_at >= stall_after { @is_canceled = true }
+  } else {
     @lowest_mib = remaining_mib
     @gained_at = now
-  } else if now - @gained_at >= stall_after {
-    @is_canceled = true
   }
 }
 
@@ -93,7 +93,14 @@ pub proof fn gaining_move_is_never_canceled(
   reports: [(Remaining, Moment)],
 ) {
   require every at in 1..reports.size { reports[at].0 < reports[at - 1].0 }
-  claim not Move("", "", "", memory_mib, claimed_at).after_reports(reports).is_canceled
+
+  spec move = Move("", "", "", memory_mib, claimed_at).after_reports(reports)
+  claim not move.is_canceled
+  claim move.lowest_mib == reports.last().map(report => report.0)
+
+  if not reports.is_empty() {
+    gaining_move_is_never_canceled(memory_mib, claimed_at, reports[..reports.size - 1])
+  }
 }
 
 spec fn Move.after_reports(self, reports: [(Remaining, Moment)]) -> Move {

@@ -9,8 +9,9 @@ fn is_canceled_after(reports: [(Int, Remaining)]) -> Bool {
 }
 
 test "a move is canceled after two minutes without a new low" {
-  expect not is_canceled_after([(119, 100)])
-  expect is_canceled_after([(120, 100)])
+  expect not is_canceled_after([(0, 100), (119, 100)])
+  expect is_canceled_after([(0, 100), (120, 100)])
+  expect is_canceled_after([(0, 500), (120, 500)])
   expect not is_canceled_after([(30, 50), (149, 50)])
   expect is_canceled_after([(30, 50), (150, 50)])
 }
@@ -25,5 +26,5 @@ test "a move that keeps gaining isn't canceled, however slow or late it is" {
 
 test "a clock that's set back cancels nothing, and a gain doesn't undo a cancel" {
   expect not is_canceled_after([(500, 50), (0, 50)])
-  expect is_canceled_after([(120, 100), (121, 1)])
+  expect is_canceled_after([(0, 100), (120, 100), (121, 1)])
 }

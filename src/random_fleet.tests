@@ -19,7 +19,7 @@ data Claim {
   id: Text,
   agent: Text,
   vm: Text,
-  lowest: Int,
+  lowest: Int = Int.max_value(),  // of its reports
   heard_at: Moment,
   gained_at: Moment,
   is_canceled: Bool = false,
@@ -145,7 +145,7 @@ fn World.claim_move(edit self) -> Bool {
   expect vm.to is none and vm.host == reply.text_at("from") and vm.host != to and @admits(vm, to)
   expect vm.tries_left > 0
   (id, now) = (reply.text_at("id"), Clock.now())
-  @claims.push(Claim { id, agent, vm: name, lowest: vm.size, heard_at: now, gained_at: now })
+  @claims.push(Claim { id, agent, vm: name, heard_at: now, gained_at: now })
   @vms[name].to = to
   true
 }

@@ -94,7 +94,7 @@ pub fn post_progress(agent: Str, id: Str, remaining_mib: Int) -> Reply {
 
 // Has ann report no gain until the move is canceled.
 pub fn stall(id: Str) {
-  for status in ["copying", "copying", "canceling"] {
+  for status in ["copying", "copying", "copying", "canceling"] {
     wait(45s)
     expect post_progress("ann", id, 100).text_at("status") == status
   }

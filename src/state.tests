@@ -246,9 +246,9 @@ test "only its agent's reports change a move" {
   expect rule_broken_by_move(fresh, Move { ..backdated, is_silent: true }, "", at: 30s) == rule
   expect rule_broken_by_move(fresh, Move { ..gained, is_canceled: true }, "ann", at: 30s) == rule
 
-  stalled = Move { ..fresh, heard_at: Moment.epoch() + 2m }
-  expect rule_broken_by_move(fresh, stalled, "ann", at: 2m) == rule
-  expect rule_broken_by_move(fresh, Move { ..stalled, is_canceled: true }, "ann", at: 2m) is none
+  stalled = Move { ..gained, heard_at: time + 2m }
+  expect rule_broken_by_move(gained, stalled, "ann", at: 150s) == rule
+  expect rule_broken_by_move(gained, Move { ..stalled, is_canceled: true }, "ann", at: 150s) is none
 }
 
 test "a cancel is final" {
