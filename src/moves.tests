@@ -63,6 +63,16 @@ test "a plan that has just been spoiled isn't handed out" {
   })
 }
 
+test "a claim that finds no move leaves its key unused" {
+  with_server(() => {
+    ann = client("ann").with_header("idempotency-key", "a claim")
+    expect ann.post("/claims", "").status() == 204
+    set_up_one_move()
+    claimed = ann.post("/claims", "")
+    expect claimed.status() == 201 and ann.post("/claims", "").body == claimed.body
+  })
+}
+
 test "when two agents claim at once, only one gets the move" {
   with_server(() => {
     set_up_one_move()
