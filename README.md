@@ -55,7 +55,7 @@ A machine is `staying`, `planning` (usually for under a second), `queued`, `movi
 | `search_cut_short` | The search reached its limit |
 
 ## For agents
-1. `POST /claims` returns 201 with a move's `id`, `machine`, `from` and `to`, or 204 if none can start now. Send each claim with a new `idempotency-key` header, and the same one if you retry it. After a restart, `GET /moves` lists the moves that you hold.
+1. `POST /claims` returns 201 with a move's `id`, `machine`, `from` and `to`, or 204 if none can start now. Send each claim with a new `idempotency-key` header, and the same one if you retry it. An agent can claim 100,000 moves a day that way, and a 204 doesn't count. After a restart, `GET /moves` lists the moves that you hold.
 2. `POST /moves/:id/progress` with `{"remaining_mib": 512}`, well within every minute. Go on while the reply's `status` is `copying`. If it's `canceling`, abort the copy. If you get 409, an operator has settled the move, so abort it too.
 3. `POST /moves/:id/outcome` with `{"outcome": "completed"}` once the machine is on `to` alone, or `"failed"` once it's on `from` alone. That frees the other host's room. It's safe to repeat.
 

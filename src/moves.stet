@@ -46,7 +46,11 @@ fn show(caller: SignedIn<Text>, request: Request, id: Str) -> MoveView {
 
 fn claim_move(caller: SignedIn<Text>, request: Request) -> Response {
   database.write(request, caller, (state, tx) => {
-    id = migration.claim_next(edit state, edit tx) else return http.empty(204)
+    id = migration.claim_next(edit state, edit tx) else {
+      tx.rollback()  // Otherwise an idle agent would use up its day's idempotency keys.
+      return http.empty(204)
+    }
+
     Created(view(state, id)).respond()
   })
 }
