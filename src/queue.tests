@@ -88,6 +88,19 @@ test "a host's machines are packed another way if the tightest fits leave one be
   })
 }
 
+test "the others are packed another way even if one machine can't go anywhere" {
+  with_server(() => {
+    for (name, memory) in [("old", 29), ("a", 4), ("b", 5)] { add_host(name, memory) }
+    for (name, memory) in [("giant", 20), ("m", 3), ("n", 2), ("o", 2), ("p", 2)] {
+      add_machine(name, memory, "old")
+    }
+
+    mark("old")
+    expect plan_of("giant") == "no_host_large_enough"
+    expect ["m", "n", "o", "p"].map(plan_of) == ["m to b", "n to a", "o to a", "p to b"]
+  })
+}
+
 test "a machine leaves the one host that another may go to" {
   with_server(() => {
     for (name, memory) in [("old", 16), ("a", 8), ("b", 9)] { add_host(name, memory) }
