@@ -1,5 +1,6 @@
 import random
-import ./fleet { Host, Machine, Name }
+import ./fleet { Host, Machine, Name, Tries }
+import ./packing
 
 // Reads hosts such as "a 16: web 4, db 8 red", which has a machine of 8 MiB in the group red. A
 // host whose name begins with "old" is marked for emptying.
@@ -115,7 +116,7 @@ test "a search that runs out of effort says so" {
 // ## A plain model
 // It shares nothing with the board or the search. Host 0 is marked, and machine 0 is on it.
 
-data Vm { size: Int, group: Int?, host: Int }
+data Vm { size: Int, group: Int?, host: Int, tries_left: Tries = 3 }
 data Model { capacities: List<Int>, vms: List<Vm> = [] }
 
 fn Model.admits(self, vm: Vm, host: Int) -> Bool {
@@ -125,7 +126,7 @@ fn Model.admits(self, vm: Vm, host: Int) -> Bool {
 }
 
 fn Model.can_move(self, vm: Int, host: Int) -> Bool {
-  host != 0 and host != @vms[vm].host and @admits(@vms[vm], host)
+  @vms[vm].tries_left > 0 and host != 0 and host != @vms[vm].host and @admits(@vms[vm], host)
 }
 
 // Tries every sequence of up to this many moves.
@@ -165,7 +166,8 @@ fn Model.board(self) -> Board {
 
   for id, vm in @vms {
     groups: List<Name> = if vm.group is some(group) { ["g{group}"] } else { [] }
-    board.add_machine("{id}", Machine { memory_mib: vm.size, groups, host: "{vm.host}" })
+    machine = Machine { memory_mib: vm.size, groups, host: "{vm.host}", tries_left: vm.tries_left }
+    board.add_machine("{id}", machine)
   }
 
   board
@@ -197,4 +199,60 @@ test "every plan can be carried out, and no way with one shift or none is missed
 
   // The fleets are crowded enough to need shifts.
   for size in 1..=4 { expect plans_by_size.has(size) }
+}
+
+// Tries every way of moving all of these machines, and no others.
+fn Model.can_move_all(self, vms: [Size]) -> Bool {
+  vm = vms.first() else return true
+  for host in 0..@capacities.size {
+    if not @can_move(vm, host) { continue }
+    var after = copy self
+    after.vms[vm].host = host
+    if after.can_move_all(vms[1..]) { return true }
+  }
+
+  false
+}
+
+// Host 0 has the first five machines. Some are too large, out of tries or have rivals everywhere.
+fn model_with_full_host(edit rng: random.Rng) -> Model {
+  var model = Model { capacities: [100] + List.filled_by(2 + rng.below(2), _ => 4 + rng.below(6)) }
+  for id in 0..8 {
+    size = if rng.below(10) == 0 { 7 + rng.below(5) } else { 1 + rng.below(4) }
+    group = if rng.below(2) == 0 { some(rng.below(2)) } else { none }
+    host = if id < 5 { 0 } else { 1 + rng.below(model.capacities.size - 1) }
+    vm = Vm { size, group, host, tries_left: if rng.below(10) == 0 { 0 } else { 3 } }
+    if id < 5 or model.admits(vm, host) { model.vms.push(vm) }
+  }
+
+  model
+}
+
+test "if a host's machines that have somewhere to go can all leave together, they do" {
+  var rng = random.new(1), with_others_blocked = 0
+  for _ in 0..5_000 {
+    var model = model_with_full_host(edit rng), board = model.board()
+    leaving: List<Size> = [0, 1, 2, 3, 4]
+    hopeful = leaving.filter(vm => model.can_move_all([vm]))
+    can_all_leave = model.can_move_all(hopeful)
+
+    for vm, answer in packing.plan_together(edit board, leaving, max_search_effort) {
+      :planned(steps) = answer else continue
+      expect steps.last()?.machine == "{vm}"
+      for step in steps {
+        expect model.can_move(number(step.machine), number(step.to))
+        model.vms[number(step.machine)].host = number(step.to)
+      }
+    }
+
+    expect board.guests.map(guest => Int(guest.bin)) == model.vms.map(vm => vm.host)
+
+    // A machine that only leaves by shifts may take room that the others could have had.
+    if can_all_leave and leaving.all(vm => hopeful.has(vm) or model.vms[vm].host == 0) {
+      expect hopeful.all(vm => model.vms[vm].host != 0)
+      if hopeful.size < leaving.size { with_others_blocked += 1 }
+    }
+  }
+
+  expect with_others_blocked > 100
 }
