@@ -13,27 +13,41 @@ pub fn plan_together(edit board: Board, guests: [Size], effort_limit: Int) -> Li
     answers.push(planner.plan(edit board, guest))
   }
 
-  if not may_pack_better(answers) { return answers }
+  planned = answers.count(answer => answer is :planned(_))
+  if planned == 0 or planned == answers.size { return answers }
 
   steps = board.steps_since(start)
   board.undo(start)
   bins = bins_with_room(edit board, guests)
-  if pack_around_failures(edit board, guests, bins) {
-    return board.steps_since(start).map(step => Answer.planned([step]))
+
+  // A blocked guest that has no place even without the others is left out, and stays blocked.
+  var included = List<Size>()
+  for at, answer in answers {
+    if answer is :planned(_) or has_place(edit board, guests[at], bins) { included.push(at) }
   }
 
-  if not board.replay(steps) { panic("the same moves worked on the same board") }
+  if may_pack_better(included.map(at => answers[at]))
+      and pack_around_failures(edit board, included.map(at => guests[at]), bins) {
+    for i, step in board.steps_since(start) { answers[included[i]] = :planned([step]) }
+  } else if not board.replay(steps) {
+    panic("the same moves worked on the same board")
+  }
+
   answers
 }
 
-// Whether some machines are blocked, and only for reasons that the others' places could change.
+fn has_place(edit board: Board, guest: Size, bins: [Size]) -> Bool {
+  board.spend(bins.size)
+  bins.any(bin => board.can_move(guest, bin))
+}
+
+// Whether some machines are blocked, though there's enough free memory for each of them.
 fn may_pack_better(answers: [Answer]) -> Bool {
   reasons = answers.filter_map(answer => {
     if answer is :blocked(blocker) { some(blocker.reason) } else { none }
   })
 
-  0 < reasons.size < answers.size
-    and reasons.all(reason => reason is :must_stay_apart | :no_way_to_make_room | :search_cut_short)
+  not reasons.is_empty() and not reasons.has(:not_enough_memory)
 }
 
 // The open bins that could take one of these guests, fullest first.
