@@ -1,7 +1,8 @@
 import time
 import server/scenarios { TestClient, anonymous, fill_in_path, served_routes, wait }
 import ./scene {
-  add_host, add_machine, claim_as, client, mark, operator, post_outcome, post_progress, with_server,
+  add_host, add_machine, claim_as, client, mark, nothing_to_claim, operator, plan_of, post_outcome,
+  post_progress, with_server,
 }
 
 with scenarios
@@ -43,6 +44,21 @@ test "a plan names only the moves that it has to wait for" {
     expect operator().get("/machines/m").json_at("waiting_for") == `["x"]`
     expect operator().delete("/machines/y").status() == 204
     expect operator().get("/machines/m").json_at("waiting_for") == "[]"
+  })
+}
+
+test "a plan that's held up behind another names the move that both wait for" {
+  with_server(() => {
+    for (name, memory) in [("old", 8), ("next", 1), ("a", 9), ("b", 4)] { add_host(name, memory) }
+    for (name, memory, host) in [("m", 8, "old"), ("n", 1, "next"), ("x", 4, "a")] {
+      add_machine(name, memory, host)
+    }
+
+    mark("old")
+    _ = claim_as("ann", "x to b")
+    mark("next")
+    expect plan_of("n") == "n to a" and nothing_to_claim()
+    expect operator().get("/hosts/next").json_at("machines.0.waiting_for") == `["x"]`
   })
 }
 
