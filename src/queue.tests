@@ -1,9 +1,12 @@
+import random
 import server/saved_state
 import server/scenarios { kill, start, wait }
-import ./fleet { Host, Machine }
+import ./fleet { Host, Machine, Name }
+import ./migration
 import ./scene {
   add_host, add_machine, carry_out, claim_as, mark, operator, plan_of, unmark, with_server,
 }
+import ./status
 
 with scenarios
 
@@ -212,4 +215,54 @@ test "a round that can't search for every machine is followed by one that starts
   if is_busy { replan_soon(edit state, tx.now) }
   plan_round(edit state, edit tx, only_row)
   expect state.blocked.size() == count and state.next_round.has(only_row) == is_busy
+}
+
+// ## What plans wait for
+
+// Eight hosts that are nearly full, of which two are marked.
+fn crowded_state(edit rng: random.Rng) -> State {
+  var state = State {}
+  for host in 0..8 {
+    state.hosts.insert("h{host}", Host { memory_mib: 12 + rng.below(10) })
+  }
+
+  for name in 0..26 {
+    groups: List<Name> = if rng.below(3) == 0 { ["g{rng.below(2)}"] } else { [] }
+    machine = Machine { memory_mib: 1 + rng.below(8), groups, host: "h{rng.below(8)}" }
+    if room.refusal(state, machine, machine.host) is not none { continue }
+    room.reserve(edit state, machine, machine.host)
+    state.machines.insert("m{name}", machine)
+  }
+
+  for name in ["h0", "h1"] {
+    expect state.hosts.update(name, host => { host.marked_at = some(Moment.epoch()) })
+  }
+
+  state
+}
+
+test "when there's nothing to claim, each queued machine names a move that's under way" {
+  var rng = random.new(1), tx = saved_state.fake_tx("ann", Moment.epoch()), checked = 0
+  for _ in 0..1_000 {
+    var state = crowded_state(edit rng)
+    replan_soon(edit state, tx.now)
+    loop {
+      while state.next_round.has(only_row) {
+        plan_round(edit state, edit tx, only_row)
+        while migration.claim_next(edit state, edit tx) is not none {}
+      }
+
+      for (name, machine) in state.machines.all().to_list() {
+        awaited = status.view_machine(state, name, machine).waiting_for else continue
+        expect not awaited.is_empty()
+        expect awaited.all(other => state.machines.get(other)?.move is not none)
+        checked += 1
+      }
+
+      id = rng.choice(state.machines.all().values().filter_map(it => it.move?.id)) else break
+      migration.settle(edit state, tx, id, if rng.below(5) == 0 { :failed } else { :completed })
+    }
+  }
+
+  expect checked > 1_000
 }
