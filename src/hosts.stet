@@ -6,7 +6,7 @@ import server/verbs { Verbs }
 import ./access { Operator }
 import ./fleet { Host, Mib, Name }
 import ./paging { Paging }
-import ./queue
+import ./queue { Waits }
 import ./state { database }
 import ./status { HostSummary, HostView }
 
@@ -38,8 +38,9 @@ data MarkedPage is Json { hosts: List<HostView>, next: Text? }
 // The marked hosts in the order they were marked, each with what's still on it and why.
 fn list_marked(_: Operator, request: Request, wanted: Paging) -> MarkedPage {
   database.read(request, state => {
+    waits = Waits(state)
     page = state.hosts.all_by(it => it.marked).page(wanted.from, wanted.limit, (name, host) => {
-      some(status.view_host(state, name, host))
+      some(status.view_host(state, waits, name, host))
     })
 
     MarkedPage { hosts: page.items, next: page.next }
@@ -47,7 +48,10 @@ fn list_marked(_: Operator, request: Request, wanted: Paging) -> MarkedPage {
 }
 
 fn show(_: Operator, request: Request, name: Str) -> HostView {
-  database.read(request, state => status.view_host(state, name, error.found(state.hosts.get(name))))
+  database.read(request, state => {
+    host = error.found(state.hosts.get(name))
+    status.view_host(state, Waits(state), name, host)
+  })
 }
 
 data NewHost is Json { name: Name, memory_mib: Mib }

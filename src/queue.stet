@@ -151,20 +151,57 @@ fn first_ready_step(state: State) -> (Int, Step)? {
   none
 }
 
-// The machines under way that have to leave a host before one of the plan's steps can go there.
-pub fn awaited_machines(state: State, plan: Plan) -> List<Text> {
-  var awaited = Set<Text>()
-  for step in plan.steps {
-    leaving = state.machines.all_with_key(it => it.leaving, step.to).keys()
-    if not leaving.is_empty() and not can_start(state, step) { awaited.extend(leaving) }
-  }
-
-  awaited.keys()
-}
-
 fn can_start(state: State, step: Step) -> Bool {
   state.machines.get(step.machine) is some(machine)
     and machine.can_start_move()
     and machine.host != step.to
     and room.refusal(state, machine, step.to) is none
+}
+
+// ## What's held up
+
+const max_awaited = 10
+
+// For each machine whose step is held up, a few of the moving machines that it waits for.
+pub type Waits { by_machine: Map<Text, List<Text>> = Map() }
+
+pub fn Waits.empty() -> Waits { Waits {} }
+
+// It follows the order of `first_ready_step`, in one pass over the queue.
+pub fn Waits.new(state: State) -> Waits {
+  // The moves that have to end before each host has all the room that's being made on it.
+  var by_host = Map<Text, List<Text>>()
+  for row in state.machines.all_by(it => it.leaving) {
+    add_a_few(edit by_host.get_or_insert(row.value().host, []), [row.key()])
+  }
+
+  var waits = Waits {}, awaited_hosts = Set<Text>()
+  for row in state.plans.all() {
+    for step in row.value().steps {
+      awaited = by_host.get(step.to) else continue
+      if not awaited_hosts.has(step.to) and can_start(state, step) { continue }
+      machine = state.machines.get(step.machine) else continue  // It has just been removed.
+      awaited_hosts.add(step.to)
+      waits.by_machine[step.machine] = awaited
+      add_a_few(edit by_host.get_or_insert(machine.host, []), awaited)
+    }
+  }
+
+  waits
+}
+
+pub fn Waits.of_steps(self, steps: [Step]) -> List<Text> {
+  var names = List<Text>()
+  for step in steps {
+    add_a_few(edit names, @by_machine.get(step.machine) else continue)
+  }
+
+  names
+}
+
+fn add_a_few(edit names: List<Text>, more: [Text]) {
+  for name in more {
+    if names.size == max_awaited { return }
+    names.push_unique(name)
+  }
 }

@@ -4,7 +4,7 @@ import json { Json }
 import ./board { Step }
 import ./fleet { Host, Machine, Move, Name, Settled }
 import ./planner { Blocker }
-import ./queue
+import ./queue { Waits }
 import ./state { State, is_on }
 
 pub type HostStatus = in_service | emptying | empty
@@ -37,11 +37,11 @@ pub proof fn empty_host_has_no_machine(state: State, name: Text, machine_name: T
 // `machines` has each one that takes up room on the host.
 pub data HostView is Json { summary: format.Flat<HostSummary>, machines: List<MachineView> }
 
-pub fn view_host(state: State, name: Str, host: Host) -> HostView {
+pub fn view_host(state: State, waits: Waits, name: Str, host: Host) -> HostView {
   HostView {
     summary: format.Flat { value: summarize(name, host) },
     machines: state.occupants(name)
-      .map(((machine_name, machine)) => { view_machine(state, machine_name, machine) }),
+      .map(((machine_name, machine)) => { view_with(state, waits, machine_name, machine) }),
   }
 }
 
@@ -62,6 +62,12 @@ pub data MachineView is Json {
 }
 
 pub fn view_machine(state: State, name: Str, machine: Machine) -> MachineView {
+  // Finding the waits takes a pass over the queue, and only a queued machine needs them.
+  waits = if state.plan_for(name) is none { Waits.empty() } else { Waits(state) }
+  view_with(state, waits, name, machine)
+}
+
+fn view_with(state: State, waits: Waits, name: Str, machine: Machine) -> MachineView {
   view = MachineView {
     name,
     memory_mib: machine.memory_mib,
@@ -74,7 +80,7 @@ pub fn view_machine(state: State, name: Str, machine: Machine) -> MachineView {
   if view_current_move(name, machine) is some(move) {
     MachineView { ..view, status: :moving, move }
   } else if state.plan_for(name) is some(plan) and queue.needs_to_leave(state, plan.machine) {
-    waiting_for = queue.awaited_machines(state, plan)
+    waiting_for = waits.of_steps(plan.steps)
     MachineView { ..view, status: :queued, steps: plan.steps, waiting_for }
   } else if state.is_open(machine.host) {
     view

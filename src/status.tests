@@ -62,6 +62,18 @@ test "a plan that's held up behind another names the move that both wait for" {
   })
 }
 
+test "a plan names up to ten moves that it waits for" {
+  with_server(() => {
+    for (name, memory) in [("old", 11), ("a", 11), ("b", 6), ("c", 5)] { add_host(name, memory) }
+    add_machine("m", 11, "old")
+    for x in 0..11 { add_machine("x{x}", 1, "a") }
+    mark("old")
+    wait(1s)
+    for _ in 0..11 { expect client("ann").post("/claims", "").status() == 201 }
+    expect operator().get("/machines/m").int_at("waiting_for.size") == 10
+  })
+}
+
 test "a settled move shows where it went, and when each thing happened" {
   with_server(() => {
     for name in ["old", "a"] { add_host(name, 8) }
