@@ -1,6 +1,6 @@
 import random
 import server/saved_state
-import server/scenarios { kill, start, wait }
+import server/scenarios { kill, move_clock, start, wait }
 import ./fleet { Host, Machine, Name }
 import ./migration
 import ./scene {
@@ -39,6 +39,18 @@ test "a blocked machine is planned once there's a way, even if the server was do
     start([])
     expect plan_of("m") == "x to b, m to a"
     expect operator().delete("/machines/x").status() == 204
+    expect plan_of("m") == "m to a"
+  })
+}
+
+test "planning goes on after the clock is set back just before a round" {
+  with_server(() => {
+    add_host("old", 8)
+    add_machine("m", 8, "old")
+    mark("old")
+    move_clock(-1h)
+    wait(3s)
+    add_host("a", 8)
     expect plan_of("m") == "m to a"
   })
 }
