@@ -16,6 +16,13 @@ const max_round_effort = 10_000_000
 
 // Call this in any change that may spoil a plan, or open a way for a blocked machine.
 pub fn replan_soon(edit state: State, now: Moment) {
+  // Whatever the clock has done, the change doesn't wait long, and a busy fleet can't keep putting
+  // the round off.
+  claim state.next_round.row(only_row) is some(due) and due <= now + 1s
+  claim if (old state).next_round.row(only_row) is some(was) {
+    state.next_round.row(only_row) is some(due) and due <= was
+  }
+
   state.revision += 1
   if not state.next_round.has(only_row) { state.next_round.put(only_row, now + replan_delay) }
 }
