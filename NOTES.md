@@ -42,7 +42,9 @@ SPEC.md is a brief, so these were decided here. The owner may want another answe
 - Marking or unmarking a host cancels no claimed move. A machine that arrives on a host that was
   marked meanwhile is moved on.
 - Any agent may claim any move, and hold several. Nothing limits the moves to or from one host.
-- Time that the service is down counts toward silence and stalls.
+- Time that the service is down, or that its disk is full, counts toward silence and stalls.
+- If the clock is set back, a silence or a stall that has begun is noticed that much later, and
+  planning that was about to start may wait for the next change to the fleet.
 - A second, different outcome gets 409 and is logged. If the first was wrong, remove the machine and
   add it where it really is, unmarking that host if need be.
 - A name has up to 100 of a-z, 0-9, `-`, `_` and `.`, and doesn't begin with `.`. There may be 5,000

@@ -24,7 +24,8 @@ pub fn replan_soon(edit state: State, now: Moment) {
   }
 
   state.revision += 1
-  if not state.next_round.has(only_row) { state.next_round.put(only_row, now + replan_delay) }
+  soon = now + replan_delay
+  state.next_round.put(only_row, min(soon, state.next_round.get(only_row) else soon))
 }
 
 const only_row = "round"
