@@ -229,7 +229,7 @@ test "a round that can't search for every machine is followed by one that starts
   expect state.blocked.size() == count and state.next_round.has(only_row) == is_busy
 }
 
-// ## What plans wait for
+// ## What's shown of the queue
 
 // Eight hosts that are nearly full, of which two are marked.
 fn crowded_state(edit rng: random.Rng) -> State {
@@ -277,4 +277,25 @@ test "when there's nothing to claim, each queued machine names a move that's und
   }
 
   expect checked > 1_000
+}
+
+test "the hosts together show each queued step at most twice, however long the plans are" {
+  var rng = random.new(2), tx = saved_state.fake_tx("", Moment.epoch()), longest = 0
+  for _ in 0..300 {
+    var state = crowded_state(edit rng)
+    replan_soon(edit state, tx.now)
+    plan_round(edit state, edit tx, only_row)
+
+    shown = state.hosts.all()
+      .to_list()
+      .flat_map(((name, host)) => status.view_host(state, Waits(state), name, host).machines)
+      .flat_map(machine => machine.steps else [])
+
+    for plan in state.plans.all().values() {
+      longest = max(longest, plan.steps.size)
+      expect plan.steps.all(step => 1 <= shown.count(other => other == step) <= 2)
+    }
+  }
+
+  expect longest > 3
 }
