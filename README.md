@@ -43,7 +43,7 @@ In another shell, empty the host `old`. Its machine only fits on `a` once `small
 | `GET /moves`, `GET /moves/:id` | Lists the moves that aren't settled, or shows any one move |
 | `POST /moves/:id/outcome` | Settles a `silent` move. First make sure that its copy has stopped, and see where the machine is |
 
-A machine is `staying`, `planning` (usually for under a second), `queued`, `moving` or `blocked`. A queued one has its plan's `steps`, and `waiting_for` names the moving machines in their way, or in the way of the plans that they're behind. A blocked one has a `blocker`, whose `stuck` names machines that may be holding its room, because their moves are silent or canceled or they're out of tries. Its `most_free_mib` is the most that any one host in service will have free once the queued moves are done. `waiting_for`, `stuck` and `rivals` each have up to ten names.
+A machine is `staying`, `planning` (usually for under a second), `queued`, `moving` or `blocked`. A queued one has its plan's `steps`, and `waiting_for` names the moving machines in their way, or in the way of the plans that they're behind. One that's only to be shifted has just its own step, and `makes_room_for` names the machine that has the whole plan. A blocked one has a `blocker`, whose `stuck` names machines that may be holding its room, because their moves are silent or canceled or they're out of tries. Its `most_free_mib` is the most that any one host in service will have free once the queued moves are done. `waiting_for`, `stuck` and `rivals` each have up to ten names.
 
 | A blocker's `reason` | Means |
 |-|-|

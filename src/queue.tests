@@ -142,7 +142,9 @@ test "a machine that's to be shifted is shown as queued, while the shift is want
     add_machine("m", 8, "old")
     add_machine("x", 2, "a")
     mark("old")
-    expect plan_of("x") == "x to b, m to a"
+    expect plan_of("x") == "x to b" and plan_of("m") == "x to b, m to a"
+    expect operator().get("/machines/x").text_at("makes_room_for") == "m"
+    expect not operator().get("/machines/m").contains("makes_room_for")
     unmark("old")
     expect operator().get("/machines/x").text_at("status") == "staying"
   })

@@ -351,7 +351,7 @@ fn World.expect_true_plans(edit self) {
   for machine in machines {
     steps = machine.steps else continue
     expect steps.all(step => @vms[step.machine].to is none and @vms[step.machine].tries_left > 0)
-    plans.push_unique(steps)
+    if machine.makes_room_for is none { plans.push(steps) }
   }
 
   future = @after_moves().after_plans(plans) else panic("the queued moves can't all be made")

@@ -57,6 +57,7 @@ pub data MachineView is Json {
   status: MachineStatus = :staying,
   steps: List<Step>? = none,        // if it's queued, the moves that nobody has claimed yet
   waiting_for: List<Text>? = none,  // and the machines whose moves those wait for
+  makes_room_for: Text? = none,     // if it's to be shifted, the machine that has the whole plan
   move: MoveView? = none,
   blocker: Blocker? = none,
 }
@@ -80,8 +81,16 @@ fn view_with(state: State, waits: Waits, name: Str, machine: Machine) -> Machine
   if view_current_move(name, machine) is some(move) {
     MachineView { ..view, status: :moving, move }
   } else if state.plan_for(name) is some(plan) and queue.needs_to_leave(state, plan.machine) {
-    waiting_for = waits.of_steps(plan.steps)
-    MachineView { ..view, status: :queued, steps: plan.steps, waiting_for }
+    is_shift = name != plan.machine
+    steps = plan.steps.filter(step => not is_shift or step.machine == name)
+    makes_room_for = if is_shift { some(plan.machine) } else { none }
+    MachineView {
+      ..view,
+      status: :queued,
+      steps,
+      waiting_for: waits.of_steps(steps),
+      makes_room_for,
+    }
   } else if state.is_open(machine.host) {
     view
   } else if state.blocked.get(name) is some(blocked) {
