@@ -55,6 +55,20 @@ test "planning goes on after the clock is set back just before a round" {
   })
 }
 
+test "a blocker is forgotten when its host is unmarked" {
+  with_server(() => {
+    add_host("old", 8)
+    add_machine("m", 8, "old")
+    mark("old")
+    expect plan_of("m") == "no_host_large_enough"
+    unmark("old")
+    add_host("a", 8)
+    expect plan_of("m") == "staying"
+    mark("old")
+    expect operator().get("/machines/m").text_at("status") == "planning"
+  })
+}
+
 test "a plan is replaced when its destination is filled, marked or removed" {
   with_server(() => {
     for (name, memory) in [("old", 8), ("a", 8), ("b", 9), ("c", 10), ("d", 11)] {
