@@ -10,6 +10,19 @@ SPEC.md is a brief, so these were decided here. The owner may want another answe
 - **Who finds out a silent agent's outcome?** The agent, if it comes back, or else an operator who
   has looked at the hosts. The service never guesses.
 - **How often is a failing machine tried?** Three times in a row. Then it waits for an operator.
+- **Should a second, different outcome freeze the machine?** Now it only gets 409 and a line in the
+  log. If an operator said `failed` and the agent then says `completed`, the machine is really on a
+  host whose room the service may give away, even to a rival. The alternative is to take that room
+  back if it's still free, and show the dispute until an operator ends it.
+- **May an operator end a move whose agent still reports?** Now no. An agent that ignores a cancel,
+  or gains 1 MiB every two minutes, holds both hosts until it's stopped and goes silent. The
+  alternatives are a route to cancel a move, and a least rate of gain.
+- **Should a failing agent be held back?** Now nothing does, and there's no pause between tries. One
+  that fails all it claims uses up every queued machine's tries in seconds, and each of those then
+  needs its own retry.
+- **Should a host that can't be emptied take scarce room?** Now it does, if it was marked first, and
+  that can block a later host that could have been emptied. The alternative is to hold its machines
+  back, or to plan all the marked hosts together.
 
 ## What must always hold
 1. No host is ever overfilled, counting a moving machine on both of its hosts.
@@ -29,6 +42,7 @@ SPEC.md is a brief, so these were decided here. The owner may want another answe
 ## Other rules
 - A plan reserves nothing until a move is claimed. A machine that's added meanwhile can take its
   room, and the plan is then made again.
+- A plan that still works is kept, with its shifts, even if a shorter way has opened since.
 - Hosts get scarce room in the order they were marked, but a machine whose plan was just spoiled,
   or that has never had one, is searched for ahead of those that are already blocked.
 - A host's machines that can leave do, even if another of them is blocked.
@@ -41,6 +55,7 @@ SPEC.md is a brief, so these were decided here. The owner may want another answe
 - A canceled move that completes before its agent can abort it counts as completed.
 - Marking or unmarking a host cancels no claimed move. A machine that arrives on a host that was
   marked meanwhile is moved on.
+- A claim that got 204 isn't remembered, so a repeat of it may be given a move.
 - Any agent may claim any move, and hold several. Nothing limits the moves to or from one host.
 - Time that the service is down, or that its disk is full, counts toward silence and stalls.
 - If the clock is set back, a silence or a stall that has begun is noticed that much later, and

@@ -6,7 +6,7 @@ An HTTP service that clears cloud servers for repair. An operator marks a host, 
     export OPERATOR_TOKENS=olga:change-this-operator-token AGENT_TOKENS=ann:change-this-agent-token
     tmp/main
 
-Each of those settings is a list of `name:token` pairs, separated by commas. The service listens on `HOST` and `PORT` (127.0.0.1:8080), and keeps its data in the folder `DATA` (data).
+Each of those settings is a list of `name:token` pairs, separated by commas. The service listens on `HOST` and `PORT` (127.0.0.1:8080), and keeps its data in the folder `DATA` (data). Planning works on a copy of the fleet, and stalls if there's no memory for that, so allow 1 GB for the largest fleet.
 
 In another shell, empty the host `old`. Its machine only fits on `a` once `small` has gone to `b`.
 
@@ -80,16 +80,20 @@ Lists take `limit` and `from`, which is the previous page's `next`. An error is 
 - When a host is refused as a place for a machine, the reason is true: it's missing, marked or too full, or it has a rival.
 - A report from a move's own agent is never refused while the move is unsettled, and is recorded with its amount and time.
 - An unsettled move's outcome is never refused from its agent, or from an operator while it's marked silent. An outcome that's accepted is the one on record.
+- A change that calls for planning leaves a round of it due within a second, and never puts one off.
 
 **Where the proofs stop.**
 - They're about the service's records. They trust sign-in for who the caller is, the machine's clock for the time, and operators and agents for what's really on a host.
 - The rules about roles and times hold because each change tests the role or the time itself, on every call.
-- They don't say that anything ever happens, such as that a move is handed out or marked silent. Nor do they rule out a panic, which fails its request and saves nothing.
+- They don't say that anything ever happens, such as that a move is handed out or marked silent. Nor do they rule out a panic or a full disk, which fails its request and saves nothing.
 
 **Only tested:** everything about planning, including that a way is found, that the queue runs to its end, the count of tries, and the blockers. So are sign-in, who may read what, that the timers fire on time, that a new host or machine is saved as it was sent, what the replies show, and surviving a crash.
 - src/state.tests breaks each rule on purpose, to show that it's refused.
 - src/random_fleet.tests runs random days on the real server, with crashes, silent agents and hosts that come and go. It keeps its own account, and checks against that what's shown, that the queued plans can be carried out, and each blocker's reason, figure and names. Those fleets are too small for `search_cut_short`, which has a test of its own.
-- The planner is compared with an exhaustive search on small fleets.
-- test/ and slow/ run the built program on 5,000 hosts and 100,000 machines.
+- The planner is compared with an exhaustive search on small fleets, for one machine and for a whole host.
+- test/ and slow/ run the built program on 5,000 hosts and 100,000 machines, on a plan with 1,850 shifts, and with an agent that finds no work 100,000 times.
 
-The planner can miss a way that needs several shifts, or the machines of two marked hosts to be packed together. It then shows the machine as blocked, and looks again whenever the fleet changes.
+The planner can miss a way that exists. It then shows the machine as blocked, and looks again whenever the fleet changes, though the moves made meanwhile may have closed that way. It can miss one that needs:
+- several shifts, or a search longer than its limit
+- both a shift and another place for one of the host's other machines
+- another place for a machine that's already queued, or that's leaving another marked host
