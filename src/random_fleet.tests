@@ -19,6 +19,8 @@ data Claim {
   id: Text,
   agent: Text,
   vm: Text,
+  from: Text,
+  to: Text,
   lowest: Int = Int.max_value(),  // of its reports
   heard_at: Moment,
   gained_at: Moment,
@@ -37,6 +39,8 @@ fn Claim.is_near_deadline(self) -> Bool {
   [@heard_at + 1m, @gained_at + 2m].any(deadline => -3s < deadline - Clock.now() < 3s)
 }
 
+data Dispute is json.Json { move: Text, machine: Text, host: Text }
+
 data World {
   rng: random.Rng,
   capacities: Map<Text, Int> = Map(),
@@ -44,7 +48,9 @@ data World {
   vms: Map<Text, Vm> = Map(),
   claims: List<Claim> = [],
   outcomes: List<(Claim, Text)> = [],
-  seen: Set<Text> = Set(),  // the rarer things that have happened
+  disputes: List<Dispute> = [],     // the open ones, oldest first
+  contradicted: Set<Text> = Set(),  // the moves that have ever been disputed
+  seen: Set<Text> = Set(),          // the rarer things that have happened
 }
 
 fn World.on(self, host: Str) -> List<Vm> {
@@ -57,10 +63,22 @@ fn World.free_on(self, host: Str) -> Int {
 
 fn Vm.must_avoid(self, other: Vm) -> Bool { @groups.any(group => other.groups.has(group)) }
 
-fn World.admits(self, vm: Vm, host: Str) -> Bool {
+fn World.is_host_disputed(self, host: Str) -> Bool { @disputes.any(it => it.host == host) }
+
+fn World.is_vm_disputed(self, name: Str) -> Bool { @disputes.any(it => it.machine == name) }
+
+fn World.passes_usual_checks(self, vm: Vm, host: Str) -> Bool {
   not @marked.has(host)
     and vm.size <= @free_on(host)
     and not @on(host).any(other => vm.must_avoid(other))
+}
+
+fn World.admits(self, vm: Vm, host: Str) -> Bool {
+  @passes_usual_checks(vm, host) and not @is_host_disputed(host)
+}
+
+fn World.may_move(self, name: Str) -> Bool {
+  @vms[name].to is none and @vms[name].tries_left > 0 and not @is_vm_disputed(name)
 }
 
 // ## What operators do
@@ -81,6 +99,8 @@ fn World.remove_host(edit self) {
   reply = operator().delete("/hosts/{host}")
   if not @capacities.has(host) {
     expect reply.status() == 404
+  } else if @is_host_disputed(host) {
+    expect is_conflict(reply, "host_disputed")
   } else if not @on(host).is_empty() {
     expect is_conflict(reply, "host_not_empty")
   } else {
@@ -98,10 +118,18 @@ fn World.add_vm(edit self) {
     if @rng.below(4) == 0 { groups.push(group) }
   }
 
-  vm = Vm { size: 1 + @rng.below(8), groups, host: @any_host() }
-  is_allowed = not @vms.has(name) and @admits(vm, vm.host)
-  expect post_machine(name, vm.size, vm.host, groups).status() == if is_allowed { 201 } else { 409 }
+  @try_adding(name, Vm { size: 1 + @rng.below(8), groups, host: @any_host() })
+}
+
+fn World.try_adding(edit self, name: Str, take vm: Vm) {
+  is_correction = @disputes.any(it => it.machine == name and it.host == vm.host)
+  is_allowed = not @vms.has(name)
+    and if is_correction { @passes_usual_checks(vm, vm.host) } else { @admits(vm, vm.host) }
+
+  status = post_machine(name, vm.size, vm.host, vm.groups).status()
+  expect status == if is_allowed { 201 } else { 409 }
   if is_allowed { @vms[name] = vm }
+  if is_allowed and is_correction { @seen.add("record corrected") }
 }
 
 fn World.add_giant(edit self) {
@@ -111,8 +139,7 @@ fn World.add_giant(edit self) {
   @vms["giant"] = Vm { size: 20, groups: [], host: "h5" }
 }
 
-fn World.remove_vm(edit self) {
-  name = "m{@rng.below(30)}"
+fn World.remove_vm(edit self, name: Str) {
   status = operator().delete("/machines/{name}").status()
   expect status == if not @vms.has(name) { 404 } else if @vms[name].to is none { 204 } else { 409 }
   if status == 204 { _ = @vms.swap_remove(name) }
@@ -134,6 +161,20 @@ fn World.retry(edit self, name: Str) {
   @vms[name].tries_left = 3
 }
 
+fn World.correct_any(edit self) {
+  dispute = @rng.choice(@disputes) else return
+  vm = @vms.get(dispute.machine) else return
+  @remove_vm(dispute.machine)
+  @try_adding(dispute.machine, Vm { size: vm.size, groups: vm.groups, host: dispute.host })
+}
+
+fn World.end_dispute(edit self, at: Int) {
+  path = "/disputes/{@disputes.remove(at).move}"
+  for (caller, status) in [("ann", 403), ("olga", 204), ("olga", 404)] {
+    expect client(caller).delete(path).status() == status
+  }
+}
+
 // ## What agents do, and what an operator tries in their place
 
 fn World.claim_move(edit self) -> Bool {
@@ -142,10 +183,9 @@ fn World.claim_move(edit self) -> Bool {
   if reply.status() == 204 { return false }
   (name, to) = (reply.text_at("machine"), reply.text_at("to"))
   vm = @vms[name]
-  expect vm.to is none and vm.host == reply.text_at("from") and vm.host != to and @admits(vm, to)
-  expect vm.tries_left > 0
+  expect @may_move(name) and vm.host == reply.text_at("from") and vm.host != to and @admits(vm, to)
   (id, now) = (reply.text_at("id"), Clock.now())
-  @claims.push(Claim { id, agent, vm: name, heard_at: now, gained_at: now })
+  @claims.push(Claim { id, agent, vm: name, from: vm.host, to, heard_at: now, gained_at: now })
   @vms[name].to = to
   true
 }
@@ -212,15 +252,26 @@ fn World.settle(edit self, at: Int, caller: Str, outcome: Str) {
   @outcomes.push((held, outcome))
 }
 
-// Late word of a settled move changes nothing, even if its machine is on the move again.
+// Late word of a settled move changes no record, even if its machine is on the move again. The
+// first that contradicts it opens a dispute.
 fn World.revisit_any(edit self) {
   (held, outcome) = @rng.choice(@outcomes) else return
   other = if outcome == "failed" { "completed" } else { "failed" }
   expect is_conflict(post_progress(held.agent, held.id, 0), "already_settled")
-  for caller in [held.agent[..], "olga"] {
-    expect is_conflict(post_outcome(caller, held.id, other), "already_settled")
+  var callers = [held.agent[..], "olga"]
+  @rng.shuffle(edit callers)
+  for caller in callers {
     expect post_outcome(caller, held.id, outcome).text_at("status") == outcome
+    @expect_same_disputes()
+    expect is_conflict(post_outcome(caller, held.id, other), "already_settled")
+    if @contradicted.has(held.id) { continue }
+    @contradicted.add(held.id)
+    host = if other == "completed" { held.to } else { held.from }
+    @disputes.push(Dispute { move: held.id, machine: held.vm, host })
+    @expect_same_disputes()
   }
+
+  expect operator().get("/moves/{held.id}").text_at("status") == outcome
 }
 
 // ## What the service shows
@@ -236,13 +287,19 @@ fn show_host(host: Str) -> ShownHost {
   json.try_decode<ShownHost>(operator().get("/hosts/{host}").body) else panic("it's a host")
 }
 
+fn World.expect_same_disputes(self) {
+  expect operator().get("/disputes").json_at("disputes") == json.encode(@disputes)
+}
+
 fn World.expect_agreement(self) {
   expect operator().get("/hosts").int_at("hosts.size") == @capacities.size
   for host, capacity in @capacities {
     (shown, vms) = (show_host(host), @on(host))
     expect shown.memory_mib == capacity and shown.used_mib == vms.sum(vm => vm.size)
     expect shown.status
-      == if not @marked.has(host) {
+      == if @is_host_disputed(host) {
+        "disputed"
+      } else if not @marked.has(host) {
         "in_service"
       } else if vms.is_empty() {
         "empty"
@@ -258,6 +315,7 @@ fn World.expect_agreement(self) {
       expect machine.host == vm.host and machine.move?.to == vm.to
       held = @claims.first_where(other => other.vm == machine.name)
       expect machine.move.map(move => "{move.status}") == held?.status()
+      expect ("{machine.status}" == "disputed") == (@is_vm_disputed(machine.name) and vm.to is none)
     }
   }
 }
@@ -315,7 +373,7 @@ fn lists_up_to_ten(shown: [Text], names: [Text]) -> Bool {
 
 // Each reason has to mean what README.md says.
 fn World.expect_true_blocker(self, vm: Vm, blocker: Blocker) {
-  open = @capacities.keys().filter(host => not @marked.has(host))
+  open = @capacities.keys().filter(host => not @marked.has(host) and not @is_host_disputed(host))
   large = open.filter(host => @capacities[host] >= vm.size)
   free = open.map(host => @free_on(host))
   expect blocker.most_free_mib == (free.max() else 0)
@@ -338,7 +396,10 @@ fn World.expect_true_blocker(self, vm: Vm, blocker: Blocker) {
   rivals =
     @names_on(large, (_, other) => blocker.reason is :must_stay_apart and vm.must_avoid(other))
   expect lists_up_to_ten(blocker.rivals, rivals)
-  stuck = @names_on(large, (name, other) => other.tries_left == 0 or @is_in_doubt(name))
+  stuck = @names_on(large, (name, other) => {
+    other.tries_left == 0 or @is_in_doubt(name) or @is_vm_disputed(name)
+  })
+
   expect lists_up_to_ten(blocker.stuck, stuck)
 }
 
@@ -350,13 +411,13 @@ fn World.expect_true_plans(edit self) {
   var plans = List<List<Step>>()
   for machine in machines {
     steps = machine.steps else continue
-    expect steps.all(step => @vms[step.machine].to is none and @vms[step.machine].tries_left > 0)
+    expect steps.all(step => @may_move(step.machine))
     if machine.makes_room_for is none { plans.push(steps) }
   }
 
   future = @after_moves().after_plans(plans) else panic("the queued moves can't all be made")
   for machine in machines {
-    if machine.move is not none { continue }
+    if machine.move is not none or @is_vm_disputed(machine.name) { continue }
     vm = future.vms[machine.name]
     if machine.blocker is some(blocker) {
       expect machine.status is :blocked
@@ -372,9 +433,9 @@ fn World.expect_true_plans(edit self) {
 // ## The day
 
 fn World.act(edit self, failures_in_ten: Int) {
-  match @rng.below(32) {
+  match @rng.below(34) {
     0..=1 => @add_vm()
-    2 => @remove_vm()
+    2 => @remove_vm("m{@rng.below(30)}")
     3..=4 => @toggle_mark()
     5 => @add_any_host()
     6..=7 => @remove_host()
@@ -389,6 +450,8 @@ fn World.act(edit self, failures_in_ten: Int) {
       wait(1s)
     }
     28 => if @rng.choice(@vms.keys()) is some(name) { @retry(name) }
+    29 => @correct_any()
+    30 => if not @disputes.is_empty() { @end_dispute(@rng.below(@disputes.size)) }
     else => wait(1s)
   }
 }
@@ -399,6 +462,7 @@ fn World.pass_deadlines(self) {
 
 // Agents complete all that they're given. That has to end, with nothing left in the queue.
 fn World.run_until_idle(edit self) {
+  while not @disputes.is_empty() { @end_dispute(0) }
   for name in @vms.keys() { @retry(name) }
   for _ in 0..100 {
     wait(1s)
@@ -461,6 +525,7 @@ test "the random days reach the rarer cases" {
   unseen.extend(["operator said completed", "operator said failed", "operator too early"])
   unseen.extend(["too_many_failures", "no_host_large_enough", "not_enough_memory"])
   unseen.extend(["must_stay_apart", "no_way_to_make_room", "stuck machine named"])
+  unseen.extend(["record corrected"])
   for seed in 0..40 {
     if unseen.is_empty() { break }
     unseen = unseen.difference(run_day(u32(seed)))
