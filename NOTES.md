@@ -10,10 +10,8 @@ SPEC.md is a brief, so these were decided here. The owner may want another answe
 - **Who finds out a silent agent's outcome?** The agent, if it comes back, or else an operator who
   has looked at the hosts. The service never guesses.
 - **How often is a failing machine tried?** Three times in a row. Then it waits for an operator.
-- **Should a second, different outcome freeze the machine?** Now it only gets 409 and a line in the
-  log. If an operator said `failed` and the agent then says `completed`, the machine is really on a
-  host whose room the service may give away, even to a rival. The alternative is to take that room
-  back if it's still free, and show the dispute until an operator ends it.
+- **May a host with several disputes take each of their machines?** Taken as yes. Read strictly, each
+  dispute would bar the others' machines, and no record could be corrected until they had ended.
 - **May an operator end a move whose agent still reports?** Now no. An agent that ignores a cancel,
   or gains 1 MiB every two minutes, holds both hosts until it's stopped and goes silent. The
   alternatives are a route to cancel a move, and a least rate of gain.
@@ -36,8 +34,11 @@ SPEC.md is a brief, so these were decided here. The owner may want another answe
    it goes silent, never sooner than a minute after its claim or its latest report.
 9. A cancel is final.
 10. An outcome is recorded only as its move ends. The first stands until it's forgotten, which is
-    after 30 days.
+    after 30 days, or if it's disputed, 30 days after the dispute ends.
 11. Only an operator adds or removes a host or a machine, or marks or unmarks a host.
+12. While a dispute is open, its host is never shown as empty, isn't removed, and takes no machine but
+    one that a dispute puts there. Its machine starts no move.
+13. Only a move's agent or an operator opens a dispute, once for each move. Only an operator ends one.
 
 ## Other rules
 - A plan reserves nothing until a move is claimed. A machine that's added meanwhile can take its
@@ -60,7 +61,8 @@ SPEC.md is a brief, so these were decided here. The owner may want another answe
 - Time that the service is down, or that its disk is full, counts toward silence and stalls.
 - If the clock is set back, a silence or a stall that has begun is noticed that much later, and
   planning that was about to start may wait for the next change to the fleet.
-- A second, different outcome gets 409 and is logged. If the first was wrong, remove the machine and
-  add it where it really is, unmarking that host if need be.
+- A dispute goes by names, so it also covers a host or a machine that's added again under that name.
+- `host_disputed` comes before `host_marked`, `no_room`, `must_stay_apart` and `host_not_empty`.
+- Every second, different outcome is logged, even if it opens no dispute.
 - A name has up to 100 of a-z, 0-9, `-`, `_` and `.`, and doesn't begin with `.`. There may be 5,000
   hosts, 100,000 machines, and 8 groups for each machine.

@@ -33,8 +33,8 @@ In another shell, empty the host `old`. Its machine only fits on `a` once `small
 | Route | What it does |
 |-|-|
 | `POST /hosts` | Adds `{name, memory_mib}` |
-| `GET /hosts`, `GET /hosts/:name` | Shows hosts as `in_service`, `emptying` or `empty`. One host comes with its machines |
-| `DELETE /hosts/:name` | Removes a host that has no machines |
+| `GET /hosts`, `GET /hosts/:name` | Shows hosts as `in_service`, `emptying`, `empty` or `disputed`. One host comes with its machines |
+| `DELETE /hosts/:name` | Removes a host that has no machines and no dispute |
 | `PUT /hosts/:name/emptying` | Marks it for emptying. `DELETE` puts it back in service |
 | `GET /emptying` | Shows each marked host, with the machines that still take up room on it |
 | `POST /machines` | Records `{name, memory_mib, host, groups}`. Machines with a group in common must stay apart |
@@ -42,8 +42,10 @@ In another shell, empty the host `old`. Its machine only fits on `a` once `small
 | `POST /machines/:name/retry` | Gives it three more tries |
 | `GET /moves`, `GET /moves/:id` | Lists the moves that aren't settled, or shows any one move |
 | `POST /moves/:id/outcome` | Settles a `silent` move. First make sure that its copy has stopped, and see where the machine is |
+| `GET /disputes` | Lists the open `disputes`, oldest first, each as `{move, machine, host}` |
+| `DELETE /disputes/:move` | Ends the dispute over the move with that id |
 
-A machine is `staying`, `planning` (usually for under a second), `queued`, `moving` or `blocked`. A queued one has its plan's `steps`, and `waiting_for` names the moving machines in their way, or in the way of the plans that they're behind. One that's only to be shifted has just its own step, and `makes_room_for` names the machine that has the whole plan. A blocked one has a `blocker`, whose `stuck` names machines that may be holding its room, because their moves are silent or canceled or they're out of tries. Its `most_free_mib` is the most that any one host in service will have free once the queued moves are done. `waiting_for`, `stuck` and `rivals` each have up to ten names.
+A machine is `staying`, `planning` (usually for under a second), `queued`, `moving`, `blocked` or `disputed`. A queued one has its plan's `steps`, and `waiting_for` names the moving machines in their way, or in the way of the plans that they're behind. One that's only to be shifted has just its own step, and `makes_room_for` names the machine that has the whole plan. A blocked one has a `blocker`, whose `stuck` names machines that may be holding its room, because their moves are silent or canceled or they're disputed or out of tries. Its `most_free_mib` is the most that any one host in service will have free once the queued moves are done. `waiting_for`, `stuck` and `rivals` each have up to ten names.
 
 | A blocker's `reason` | Means |
 |-|-|
@@ -54,10 +56,24 @@ A machine is `staying`, `planning` (usually for under a second), `queued`, `movi
 | `no_way_to_make_room` | The free memory is scattered, and no shifts were found to gather it |
 | `search_cut_short` | The search reached its limit |
 
+### Disputes
+If a move's agent or an operator gives an outcome that contradicts the one on record, they get 409 `already_settled`, and the first outcome stands. But a dispute opens, over the machine and the host where the second outcome puts it. A move is disputed only once. Until an operator ends the dispute:
+- The host is `disputed`, marked or not. No move to it starts, and plans treat it as out of service. Removing it, or adding another machine to it, gets 409 `host_disputed`. If it's marked, its other machines still leave.
+- The machine starts no move, and is `disputed` unless it's already `moving`. Claimed moves go on.
+
+Find out where the machine really is. If the record is right, just end the dispute. If the machine is on the disputed host, correct the record:
+1. If the machine is `moving`, wait until that move is settled.
+2. Note its memory and groups, and remove it with `DELETE /machines/:name`.
+3. If the disputed host is marked, unmark it. If it was removed, add it again.
+4. Add the machine to that host with `POST /machines`, under the same name.
+5. Mark the host again if it was marked, and end the dispute with `DELETE /disputes/:move`.
+
+**Room that was given away before the second outcome isn't taken back.** So the disputed host may really be overfilled, or have a rival on it, and step 4 then gets `no_room` or `must_stay_apart`. Keep the dispute open, mark the host until enough of its other machines have left, and go on from step 3.
+
 ## For agents
 1. `POST /claims` returns 201 with a move's `id`, `machine`, `from` and `to`, or 204 if none can start now. Send each claim with a new `idempotency-key` header, and the same one if you retry it. An agent can claim 100,000 moves a day that way, and a 204 doesn't count. After a restart, `GET /moves` lists the moves that you hold.
 2. `POST /moves/:id/progress` with `{"remaining_mib": 512}`, well within every minute. Go on while the reply's `status` is `copying`. If it's `canceling`, abort the copy. If you get 409, an operator has settled the move, so abort it too.
-3. `POST /moves/:id/outcome` with `{"outcome": "completed"}` once the machine is on `to` alone, or `"failed"` once it's on `from` alone. That frees the other host's room. It's safe to repeat.
+3. `POST /moves/:id/outcome` with `{"outcome": "completed"}` once the machine is on `to` alone, or `"failed"` once it's on `from` alone. That frees the other host's room. It's safe to repeat. Send it even if an operator has settled the move, since a different outcome opens a dispute.
 
 Lists take `limit` and `from`, which is the previous page's `next`. An error is `{"error": code, "message": text}`.
 

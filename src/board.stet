@@ -45,28 +45,28 @@ pub type Board {
 
 pub fn Board.new() -> Board { Board {} }
 
-pub fn Board.add_host(edit self, name: Str, host: Host) {
+pub fn Board.add_host(edit self, name: Str, host: Host, is_disputed: Bool = false) {
   @bin_ids[name] = @bins.size
   @bins.push(Bin {
     name,
     memory_mib: host.memory_mib,
     free_mib: host.memory_mib,
-    is_open: not host.is_marked(),
+    is_open: not host.is_marked() and not is_disputed,
   })
 }
 
 // A machine that's moving goes on the board at its destination, or on both of its hosts if the move
 // is in doubt.
-pub fn Board.add_machine(edit self, name: Str, machine: Machine) {
+pub fn Board.add_machine(edit self, name: Str, machine: Machine, is_disputed: Bool = false) {
   if machine.move is some(move) and move.is_in_doubt() {
-    @add_guest(name, @bin_named(machine.host), machine)
+    @add_guest(name, @bin_named(machine.host), machine, is_disputed)
   }
 
   @guest_ids[name] = @guests.size
-  @add_guest(name, @bin_named(machine.move?.to else machine.host), machine)
+  @add_guest(name, @bin_named(machine.move?.to else machine.host), machine, is_disputed)
 }
 
-fn Board.add_guest(edit self, name: Str, bin: Size, machine: Machine) {
+fn Board.add_guest(edit self, name: Str, bin: Size, machine: Machine, is_disputed: Bool) {
   guest = @guests.size
   var groups = List<Size>()
   for group in machine.groups {
@@ -81,10 +81,10 @@ fn Board.add_guest(edit self, name: Str, bin: Size, machine: Machine) {
     failed_on: machine.failed_on,
     has_tries: machine.tries_left > 0,
     bin,
-    is_movable: machine.can_start_move(),
+    is_movable: machine.can_start_move() and not is_disputed,
   })
 
-  if machine.is_stuck() { @stuck_guests.push(guest) }
+  if machine.is_stuck() or is_disputed { @stuck_guests.push(guest) }
   @bins[bin].first_guests.push(guest)
   @enter(guest, bin)
 }

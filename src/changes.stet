@@ -57,7 +57,8 @@ pub fn keeps_cancel(was: Move?, now: Move?) -> Bool {
 // The 30 days are written out, so that a slip in the timer's constant breaks this rule.
 pub fn keeps_outcome(was: Settled?, now: Settled?, tx: Tx) -> Bool {
   first = was else return true
-  now == some(first) or (now is none and tx.now - first.at >= 720h)
+  kept = now else return tx.now - first.at >= 720h
+  kept == (Settled { ..first, dispute: kept.dispute })
 }
 
 // Whether a new outcome describes a move that this change ended, and says truly who ended it and

@@ -143,12 +143,37 @@ pub fn Machine.hosts(self) -> List<Text> {
 // A move that was canceled has failed, once the machine is known to be on its old host alone.
 pub type Outcome = completed | failed
 
+// A second outcome has contradicted the first. Open disputes sort by `order`, oldest first.
+pub type Dispute = open(order: Text) | ended(at: Moment)
+
 // A move whose outcome is known. `by` is who reported that.
-pub data Settled { machine: Text, from: Text, move: Move, outcome: Outcome, by: Text, at: Moment }
+pub data Settled {
+  machine: Text,
+  from: Text,
+  move: Move,
+  outcome: Outcome,
+  by: Text,
+  at: Moment,
+  dispute: Dispute? = none,
+}
+
+pub fn Settled.is_disputed(self) -> Bool { @dispute is some(:open(_)) }
+
+// Where the other outcome puts the machine.
+pub fn Settled.disputed_host(self) -> Text {
+  if @outcome is :failed { @move.to } else { @from }
+}
 
 const history_kept_for = 720h
 
-pub fn Settled.expires_at(self) -> Moment { @at + history_kept_for }
+// A disputed outcome outlasts its dispute, so that an agent who repeats itself is still answered.
+pub fn Settled.expires_at(self) -> Moment? {
+  match @dispute {
+    none => some(@at + history_kept_for)
+    some(:open(_)) => none
+    some(:ended(ended_at)) => some(max(@at, ended_at) + history_kept_for)
+  }
+}
 
 pub fn Machine.after_move(self, move: Move, outcome: Outcome) -> Machine {
   match outcome {

@@ -26,8 +26,9 @@ data HostPage is Json { hosts: List<HostSummary>, next: Text? }
 
 fn list(_: Operator, request: Request, wanted: Paging) -> HostPage {
   database.read(request, state => {
-    page = state.hosts.all()
-      .page(wanted.from, wanted.limit, (name, host) => { some(status.summarize(name, host)) })
+    page = state.hosts.all().page(wanted.from, wanted.limit, (name, host) => {
+      some(status.summarize(state, name, host))
+    })
 
     HostPage { hosts: page.items, next: page.next }
   })
@@ -63,13 +64,14 @@ fn add(operator: Operator, request: Request, new: NewHost) -> Response {
     host = Host { memory_mib: new.memory_mib }
     state.hosts.insert(new.name, host)
     queue.replan_soon(edit state, tx.now)
-    Created(status.summarize(new.name, host)).respond()
+    Created(status.summarize(state, new.name, host)).respond()
   })
 }
 
 fn remove(operator: Operator, request: Request, name: Str) -> Response {
   access.write_as(operator, request, (state, tx) => {
     host = error.found(state.hosts.get(name))
+    if state.is_host_disputed(name) { fail error.conflict(code: "host_disputed") }
     if host.used_mib > 0 { fail error.conflict(code: "host_not_empty") }
     state.hosts.remove(name)
     queue.replan_soon(edit state, tx.now)
@@ -83,7 +85,7 @@ fn mark(operator: Operator, request: Request, name: Str) -> Response {
     if not host.is_marked() { host.marked_at = some(tx.now) }
     state.hosts.put(name, host)
     queue.replan_soon(edit state, tx.now)
-    http.json_of(200, status.summarize(name, host))
+    http.json_of(200, status.summarize(state, name, host))
   })
 }
 
@@ -93,6 +95,6 @@ fn unmark(operator: Operator, request: Request, name: Str) -> Response {
     host.marked_at = none
     state.hosts.put(name, host)
     queue.replan_soon(edit state, tx.now)
-    http.json_of(200, status.summarize(name, host))
+    http.json_of(200, status.summarize(state, name, host))
   })
 }

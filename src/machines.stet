@@ -30,11 +30,11 @@ fn add(operator: Operator, request: Request, new: NewMachine) -> Response {
     if state.machines.has(new.name) { fail error.conflict(code: "name_taken") }
     if state.machines.size() >= max_machines { fail error.conflict(code: "too_many_machines") }
     machine = Machine { memory_mib: new.memory_mib, groups: new.groups, host: new.host }
-    if room.refusal(state, machine, machine.host) is some(refusal) {
+    if room.refusal(state, new.name, machine, machine.host) is some(refusal) {
       fail error.conflict(code: "{refusal}")
     }
 
-    room.reserve(edit state, machine, machine.host)
+    room.reserve(edit state, new.name, machine, machine.host)
     state.machines.insert(new.name, machine)
     queue.replan_soon(edit state, tx.now)
     Created(view_machine(state, new.name, machine)).respond()

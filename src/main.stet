@@ -8,6 +8,7 @@ import server/http
 import server/jobs
 import server/saved_state
 import ./access
+import ./disputes
 import ./hosts
 import ./machines
 import ./migration
@@ -19,6 +20,7 @@ fn add_routes(edit router: http.Router<Text>) {
   hosts.add_routes(edit router)
   machines.add_routes(edit router)
   moves.add_routes(edit router)
+  disputes.add_routes(edit router)
   router.health("/healthz", () => true)
   add_timers(edit router)
 }

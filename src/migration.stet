@@ -13,7 +13,7 @@ pub fn claim_next(edit state: State, edit tx: Tx) -> Text? {
   step = try queue.take_ready_step(edit state, tx.now)
   var machine = state.machines.get(step.machine) else panic("a ready step's machine is there")
   id = tx.new_id()
-  room.reserve(edit state, machine, step.to)
+  room.reserve(edit state, step.machine, machine, step.to)
   machine.move = Move(id, step.to, tx.user_id, machine.memory_mib, tx.now)
   state.machines.put(step.machine, machine)
   id
@@ -97,6 +97,7 @@ pub fn settle(edit state: State, tx: Tx, id: Str, outcome: Outcome) {
 
 pub fn forget_settled(edit state: State, edit tx: Tx, id: Str) {
   settled = state.settled.get(id) else panic("a row that's due is there")
-  if tx.now < settled.expires_at() { return }  // As in `mark_silent`.
+  due = settled.expires_at() else panic("a disputed outcome isn't due")
+  if tx.now < due { return }  // As in `mark_silent`.
   state.settled.remove(id)
 }

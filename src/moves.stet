@@ -4,6 +4,7 @@ import json { Json }
 import server/http { Created, Request, Response, SignedIn }
 import server/verbs { Verbs }
 import ./access
+import ./disputes
 import ./fleet { Outcome, Remaining }
 import ./migration
 import ./paging { Paging }
@@ -77,5 +78,16 @@ fn settle(caller: SignedIn<Text>, request: Request, id: Str, ending: Ending) -> 
     tx.allow_when_full()
     migration.settle(edit state, tx, id, ending.outcome)
     http.json_of(200, view(state, id))
-  })
+  }) catch refusal {
+    // A write that's refused saves nothing, so the dispute takes a change of its own. That comes
+    // second, or it would miss a first outcome that was saved between the two.
+    if refusal.client_code() == "already_settled" {
+      database.change(caller, (state, tx) => {
+        tx.allow_when_full()
+        disputes.open(edit state, edit tx, id, ending.outcome)
+      })
+    }
+
+    fail refusal
+  }
 }

@@ -172,11 +172,14 @@ test "an outcome comes from the move's agent, and can be repeated but not change
     expect is_conflict(post_outcome("olga", id, "failed"), "agent_not_silent")
     for _ in 0..2 { expect post_outcome("ann", id, "failed").status() == 200 }
     expect post_outcome("bo", id, "failed").status() == 403
-    since = checkpoint()
-    expect is_conflict(post_outcome("ann", id, "completed"), "already_settled")
-    expect since.was_logged("its move has two outcomes")
-    expect host_of("m") == "old" and used_on("a") == 0
+    if each(false, true) {
+      since = checkpoint()
+      expect is_conflict(post_outcome("ann", id, "completed"), "already_settled")
+      expect since.was_logged("its move has two outcomes")
+      expect operator().delete("/disputes/{id}").status() == 204
+    }
 
+    expect host_of("m") == "old" and used_on("a") == 0
     wait(719h)
     expect operator().get("/moves/{id}").text_at("status") == "failed"
     wait(2h)
@@ -396,7 +399,7 @@ test "when a silent agent reports just as an operator settles, the later one is 
   })
 }
 
-test "when an operator and a returning agent disagree, one outcome stands" {
+test "when an operator and a returning agent disagree, one outcome stands and is disputed" {
   with_server(() => {
     set_up_one_move()
     id = claim_as("ann", "m to a")
@@ -409,6 +412,7 @@ test "when an operator and a returning agent disagree, one outcome stands" {
 
     expect statuses.sorted() == [200, 409]
     expect host_of("m") == if statuses[0] == 200 { "a" } else { "old" }
+    expect status_of(if statuses[0] == 200 { "old" } else { "a" }) == "disputed"
     expect used_on("old") + used_on("a") == 8
   })
 }

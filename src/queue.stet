@@ -62,10 +62,12 @@ pub fn plan_round(edit state: State, edit tx: Tx, _row: Str) {
   if searched < waiting.size { state.next_round.put(only_row, tx.now + replan_delay) }
 }
 
+// A disputed machine has to wait, since it may have left already.
 pub fn needs_to_leave(state: State, name: Str) -> Bool {
   state.machines.get(name) is some(machine)
     and machine.move is none
     and not state.is_open(machine.host)
+    and not state.is_machine_disputed(name)
 }
 
 fn machines_that_need_to_leave(state: State) -> List<Text> {
@@ -78,8 +80,14 @@ fn machines_that_need_to_leave(state: State) -> List<Text> {
 
 fn board_of(state: State) -> Board {
   var board = Board()
-  for row in state.hosts.all() { board.add_host(row.key(), row.value()) }
-  for row in state.machines.all() { board.add_machine(row.key(), row.value()) }
+  for row in state.hosts.all() {
+    board.add_host(row.key(), row.value(), state.is_host_disputed(row.key()))
+  }
+
+  for row in state.machines.all() {
+    board.add_machine(row.key(), row.value(), state.is_machine_disputed(row.key()))
+  }
+
   board
 }
 
@@ -162,8 +170,9 @@ fn first_ready_step(state: State) -> (Int, Step)? {
 fn can_start(state: State, step: Step) -> Bool {
   state.machines.get(step.machine) is some(machine)
     and machine.can_start_move()
+    and not state.is_machine_disputed(step.machine)
     and machine.host != step.to
-    and room.refusal(state, machine, step.to) is none
+    and room.refusal(state, step.machine, machine, step.to) is none
 }
 
 // ## What's held up

@@ -257,8 +257,8 @@ fn crowded_state(edit rng: random.Rng) -> State {
   for name in 0..26 {
     groups: List<Name> = if rng.below(3) == 0 { ["g{rng.below(2)}"] } else { [] }
     machine = Machine { memory_mib: 1 + rng.below(8), groups, host: "h{rng.below(8)}" }
-    if room.refusal(state, machine, machine.host) is not none { continue }
-    room.reserve(edit state, machine, machine.host)
+    if room.refusal(state, "m{name}", machine, machine.host) is not none { continue }
+    room.reserve(edit state, "m{name}", machine, machine.host)
     state.machines.insert("m{name}", machine)
   }
 

@@ -2,10 +2,10 @@
 import ./fleet { Machine, Name }
 import ./state { State, is_on }
 
-pub type Refusal = no_such_host | host_marked | no_room | must_stay_apart
+pub type Refusal = no_such_host | host_disputed | host_marked | no_room | must_stay_apart
 
 // Says why the host can't take the machine as things stand, or returns none if it can.
-pub fn refusal(state: State, machine: Machine, host_name: Str) -> Refusal? {
+pub fn refusal(state: State, machine_name: Str, machine: Machine, host_name: Str) -> Refusal? {
   claim if result is none {
     every name: Text, group: Name {
       if state.machines.row(name) is some(other) and is_on(other, host_name) {
@@ -17,6 +17,7 @@ pub fn refusal(state: State, machine: Machine, host_name: Str) -> Refusal? {
   // Refusing everything would keep the rules too, so each refusal has to be true.
   claim match result {
     some(:no_such_host) => state.hosts.row(host_name) is none
+    some(:host_disputed) => state.is_barred_by_dispute(machine_name, host_name)
     some(:host_marked) => state.hosts.row(host_name)?.marked_at is not none
     some(:no_room) =>
       state.hosts.row(host_name) is some(row) and row.used_mib + machine.memory_mib > row.memory_mib
@@ -30,6 +31,7 @@ pub fn refusal(state: State, machine: Machine, host_name: Str) -> Refusal? {
   }
 
   host = state.hosts.get(host_name) else return :no_such_host
+  if state.is_barred_by_dispute(machine_name, host_name) { return :host_disputed }
   if host.is_marked() { return :host_marked }
   if machine.memory_mib > host.free_mib() { return :no_room }
   if machine.groups.any(group => not state.members_on(host_name, group).is_empty()) {
@@ -39,8 +41,8 @@ pub fn refusal(state: State, machine: Machine, host_name: Str) -> Refusal? {
   none
 }
 
-pub fn reserve(edit state: State, machine: Machine, host_name: Str) {
-  require refusal(state, machine, host_name) is none
+pub fn reserve(edit state: State, machine_name: Str, machine: Machine, host_name: Str) {
+  require refusal(state, machine_name, machine, host_name) is none
 
   _ = state.hosts.update(host_name, host => { host.used_mib += machine.memory_mib })
 }

@@ -86,10 +86,25 @@ pub MachineIndexes is store.Indexes<Text, Machine> {
   }
 }
 
-pub data SettledIndexes { expires: store.Due }
+// All but `expires` have only the moves whose disputes are open.
+pub data SettledIndexes {
+  expires: store.Due,
+  disputes: store.Index<Text>,  // oldest first
+  disputed_host: store.Index<Text>,
+  disputed_machine: store.Index<Text>,
+  disputed_place: store.Index<(Text, Text)>,  // by that host, with that machine
+}
 
 pub SettledIndexes is store.Indexes<Text, Settled> {
-  fn add_keys(edit self, _id: Text, settled: Settled) { @expires.add(settled.expires_at()) }
+  fn add_keys(edit self, _id: Text, settled: Settled) {
+    @expires.add(settled.expires_at())
+    if settled.dispute is some(:open(order)) {
+      @disputes.add(order)
+      @disputed_host.add(settled.disputed_host())
+      @disputed_machine.add(settled.machine)
+      @disputed_place.add((settled.disputed_host(), settled.machine))
+    }
+  }
 }
 
 // A plan is found by each machine that it moves.
@@ -126,6 +141,21 @@ pub fn State.is_open(self, host: Str) -> Bool {
   claim result == (@hosts.get(host) is some(row) and row.marked_at is none)
 
   @hosts.get(host) is some(found) and not found.is_marked()
+}
+
+// A dispute goes by names, so it outlasts the removal of its host or its machine.
+pub fn State.is_host_disputed(self, host: Str) -> Bool {
+  @settled.count_by(it => it.disputed_host, host) > 0
+}
+
+pub fn State.is_machine_disputed(self, name: Str) -> Bool {
+  @settled.count_by(it => it.disputed_machine, name) > 0
+}
+
+// A disputed host takes only a machine that a dispute puts there, so that the record can be
+// corrected.
+pub fn State.is_barred_by_dispute(self, name: Str, host: Str) -> Bool {
+  @is_host_disputed(host) and @settled.count_by(it => it.disputed_place, (host, name)) == 0
 }
 
 pub State is saved_state.Stored {

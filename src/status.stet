@@ -7,14 +7,17 @@ import ./planner { Blocker }
 import ./queue { Waits }
 import ./state { State, is_on }
 
-pub type HostStatus = in_service | emptying | empty
+pub type HostStatus = in_service | emptying | empty | disputed
 
 pub data HostSummary is Json { name: Text, memory_mib: Int, used_mib: Int, status: HostStatus }
 
-pub fn summarize(name: Str, host: Host) -> HostSummary {
-  claim (result.status is :empty) == (host.marked_at is not none and host.used_mib == 0)
+pub fn summarize(state: State, name: Str, host: Host) -> HostSummary {
+  claim (result.status is :empty)
+    == (host.marked_at is not none and host.used_mib == 0 and not state.is_host_disputed(name))
 
-  status: HostStatus = if not host.is_marked() {
+  status: HostStatus = if state.is_host_disputed(name) {
+    :disputed
+  } else if not host.is_marked() {
     :in_service
   } else if host.used_mib > 0 {
     :emptying
@@ -30,7 +33,7 @@ pub proof fn empty_host_has_no_machine(state: State, name: Text, machine_name: T
   require state.counts_all_room()
   claim if state.hosts.row(name) is some(host)
       and state.machines.row(machine_name) is some(machine) {
-    not (summarize(name, host).status is :empty and is_on(machine, name))
+    not (summarize(state, name, host).status is :empty and is_on(machine, name))
   }
 }
 
@@ -39,13 +42,13 @@ pub data HostView is Json { summary: format.Flat<HostSummary>, machines: List<Ma
 
 pub fn view_host(state: State, waits: Waits, name: Str, host: Host) -> HostView {
   HostView {
-    summary: format.Flat { value: summarize(name, host) },
+    summary: format.Flat { value: summarize(state, name, host) },
     machines: state.occupants(name)
       .map(((machine_name, machine)) => { view_with(state, waits, machine_name, machine) }),
   }
 }
 
-pub type MachineStatus = staying | planning | queued | moving | blocked
+pub type MachineStatus = staying | planning | queued | moving | blocked | disputed
 
 pub data MachineView is Json {
   name: Text,
@@ -80,6 +83,8 @@ fn view_with(state: State, waits: Waits, name: Str, machine: Machine) -> Machine
 
   if view_current_move(name, machine) is some(move) {
     MachineView { ..view, status: :moving, move }
+  } else if state.is_machine_disputed(name) {
+    MachineView { ..view, status: :disputed }
   } else if state.plan_for(name) is some(plan) and queue.needs_to_leave(state, plan.machine) {
     is_shift = name != plan.machine
     steps = plan.steps.filter(step => not is_shift or step.machine == name)

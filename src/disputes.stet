@@ -1,0 +1,51 @@
+// Disputes, which open when a move is given a second outcome that contradicts the first.
+import error
+import json { Json }
+import server/http { Request, Response }
+import server/saved_state { Tx }
+import server/verbs { Verbs }
+import ./access { Operator }
+import ./fleet { Outcome, Settled }
+import ./paging { Paging }
+import ./queue
+import ./state { State, database }
+
+pub fn add_routes(edit router: http.Router<Text>) {
+  router.read("GET /disputes", list)
+  router.write("DELETE /disputes/:move", end)
+}
+
+// Opens a dispute if this outcome is the first to contradict the one on record.
+pub fn open(edit state: State, edit tx: Tx, id: Str, outcome: Outcome) {
+  settled = error.found(state.settled.get(id))
+  if settled.move.agent != tx.user_id and tx.role != access.operator_role { fail error.forbidden() }
+  if settled.outcome == outcome or settled.dispute is not none { return }
+  state.settled.put(id, Settled { ..settled, dispute: :open(tx.new_id()) })
+  queue.replan_soon(edit state, tx.now)
+}
+
+data DisputeView is Json { move: Text, machine: Text, host: Text }
+
+data DisputePage is Json { disputes: List<DisputeView>, next: Text? }
+
+fn list(_: Operator, request: Request, wanted: Paging) -> DisputePage {
+  database.read(request, state => {
+    page = state.settled
+      .all_by(it => it.disputes)
+      .page(wanted.from, wanted.limit, (id, settled) => {
+        some(DisputeView { move: id, machine: settled.machine, host: settled.disputed_host() })
+      })
+
+    DisputePage { disputes: page.items, next: page.next }
+  })
+}
+
+fn end(operator: Operator, request: Request, move: Str) -> Response {
+  access.write_as(operator, request, (state, tx) => {
+    settled = error.found(state.settled.get(move))
+    if not settled.is_disputed() { fail error.not_found() }
+    state.settled.put(move, Settled { ..settled, dispute: :ended(tx.now) })
+    queue.replan_soon(edit state, tx.now)
+    http.empty(204)
+  })
+}
