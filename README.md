@@ -90,12 +90,15 @@ Lists take `limit` and `from`, which is the previous page's `next`. An error is 
 - A move is only ended by its own agent, or by an operator while it's marked silent.
 - A move is canceled only by a report that isn't a new low and comes two minutes or more after the last new low. Each such report that's recorded cancels it, and a cancel is final. A move whose reports keep falling is never canceled.
 - An outcome is only recorded as its move ends, with who gave it and when. It's never changed, and is kept for at least 30 days.
+- A disputed host isn't removed, and no move to it starts. No machine is added to it but one that an open dispute puts there. A disputed machine starts no move.
+- A dispute is only opened by the move's agent or an operator, and once for each move. Only an operator ends it, and its outcome is kept for at least 30 days after that.
 
 **Proved of one function.** That the routes pass these the right values, and send their answers, is only tested.
-- A host is summarized as `empty` exactly when it's marked and none of its memory is used, and then no machine is on it or on its way to it.
-- When a host is refused as a place for a machine, the reason is true: it's missing, marked or too full, or it has a rival.
+- A host is summarized as `empty` exactly when it's marked, isn't disputed and has none of its memory used, and then no machine is on it or on its way to it. A host with an open dispute is summarized as `disputed`.
+- When a host is refused as a place for a machine, the reason is true: it's missing, disputed, marked or too full, or it has a rival.
 - A report from a move's own agent is never refused while the move is unsettled, and is recorded with its amount and time.
 - An unsettled move's outcome is never refused from its agent, or from an operator while it's marked silent. An outcome that's accepted is the one on record.
+- Given an outcome from a settled move's agent or an operator, the function that opens disputes does so exactly when it differs from the one on record, unless the move has been disputed before.
 - A change that calls for planning leaves a round of it due within a second, and never puts one off.
 
 **Where the proofs stop.**

@@ -61,6 +61,18 @@ pub fn keeps_outcome(was: Settled?, now: Settled?, tx: Tx) -> Bool {
   kept == (Settled { ..first, dispute: kept.dispute })
 }
 
+// An ended dispute is remembered for 30 days, along with its outcome.
+pub fn keeps_dispute(was: Settled?, now: Settled?, tx: Tx) -> Bool {
+  first = was else return now?.dispute is none
+  if now?.dispute == first.dispute { return true }
+  is_operator = tx.role == access.operator_role
+  match first.dispute {
+    none => now?.dispute is some(:open(_)) and (is_operator or tx.user_id == first.move.agent)
+    some(:open(_)) => now?.dispute == some(:ended(tx.now)) and is_operator
+    some(:ended(at)) => now is none and tx.now - at >= 720h
+  }
+}
+
 // Whether a new outcome describes a move that this change ended, and says truly who ended it and
 // when.
 pub fn records_an_ending(id: Str, settled: Settled, before: State, after: State, tx: Tx) -> Bool {

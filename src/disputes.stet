@@ -17,6 +17,15 @@ pub fn add_routes(edit router: http.Router<Text>) {
 
 // Opens a dispute if this outcome is the first to contradict the one on record.
 pub fn open(edit state: State, edit tx: Tx, id: Str, outcome: Outcome) {
+  // The rules only judge what's saved, so they'd miss a contradiction that was dropped.
+  claim if (old state).settled.row(id) is some(was)
+      and was.dispute is none
+      and (was.move.agent == tx.user_id or tx.role == access.operator_role) {
+    succeeds
+      and state.settled.row(id) is some(now)
+      and (now.dispute is some(:open(_))) == (outcome != was.outcome)
+  }
+
   settled = error.found(state.settled.get(id))
   if settled.move.agent != tx.user_id and tx.role != access.operator_role { fail error.forbidden() }
   if settled.outcome == outcome or settled.dispute is not none { return }

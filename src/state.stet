@@ -145,16 +145,28 @@ pub fn State.is_open(self, host: Str) -> Bool {
 
 // A dispute goes by names, so it outlasts the removal of its host or its machine.
 pub fn State.is_host_disputed(self, host: Str) -> Bool {
+  // The rules and the routes both rely on these three, so only their claims would notice a mistake.
+  claim result == any id: Text { @settled.row(id) is some(row) and disputes_host(row, host) }
+
   @settled.count_by(it => it.disputed_host, host) > 0
 }
 
 pub fn State.is_machine_disputed(self, name: Str) -> Bool {
+  claim result == any id: Text {
+    @settled.row(id) is some(row) and row.dispute is some(:open(_)) and row.machine == name
+  }
+
   @settled.count_by(it => it.disputed_machine, name) > 0
 }
 
 // A disputed host takes only a machine that a dispute puts there, so that the record can be
 // corrected.
 pub fn State.is_barred_by_dispute(self, name: Str, host: Str) -> Bool {
+  claim result
+    == (@is_host_disputed(host) and not any id: Text {
+      @settled.row(id) is some(row) and disputes_host(row, host) and row.machine == name
+    })
+
   @is_host_disputed(host) and @settled.count_by(it => it.disputed_place, (host, name)) == 0
 }
 
@@ -280,6 +292,35 @@ pub State is saved_state.Stored {
       tx.keeps_rule("only an operator adds, removes, marks or unmarks", has_right_editor)
     proved require kept_has_right_editor
 
+    avoids_disputed = machines.all_changes(before.machines, (name, was, now) => {
+      hosts_of(now)
+        .all(host => hosts_of(was).has(host) or not before.is_barred_by_dispute(name, host))
+    })
+
+    kept_avoids_disputed = tx.keeps_rule("a disputed host takes no other machine", avoids_disputed)
+    proved require kept_avoids_disputed
+
+    disputed_hosts_stay = hosts.all_changes(before.hosts, (name, _, now) => {
+      now is not none or not before.is_host_disputed(name)
+    })
+
+    kept_disputed_hosts_stay = tx.keeps_rule("a disputed host isn't removed", disputed_hosts_stay)
+    proved require kept_disputed_hosts_stay
+
+    disputed_machines_stay = machines.all_changes(before.machines, (name, was, now) => {
+      was?.move is not none or now?.move is none or not before.is_machine_disputed(name)
+    })
+
+    kept_disputed_machines_stay =
+      tx.keeps_rule("a disputed machine starts no move", disputed_machines_stay)
+    proved require kept_disputed_machines_stay
+
+    disputes_are_in_order =
+      settled.all_changes(before.settled, (_, was, now) => changes.keeps_dispute(was, now, tx))
+    kept_disputes_are_in_order =
+      tx.keeps_rule("a dispute opens once, and only an operator ends it", disputes_are_in_order)
+    proved require kept_disputes_are_in_order
+
     // The first two rules are about all of the rows together, so they're proved in that form.
     if not tx.skips_proof {
       proved require if before.counts_all_room() { after.counts_all_room() }
@@ -298,6 +339,14 @@ fn State.counts_room_on(self, host: Str) -> Bool {
 
 pub spec fn is_on(machine: Machine, host: Text) -> Bool {
   machine.host == host or (machine.move is some(move) and move.to == host)
+}
+
+// Whether the move has an open dispute, in which the second outcome puts its machine on that host.
+pub spec fn disputes_host(settled: Settled, host: Text) -> Bool {
+  settled.dispute is some(:open(_)) and match settled.outcome {
+    :completed => host == settled.from
+    :failed => host == settled.move.to
+  }
 }
 
 // The memory of all the machines on a host, including those that are arriving or leaving.

@@ -1,7 +1,7 @@
 // Each test breaks a rule in `State.rules` on purpose, so that it's noticed if the rule is weakened
 // or removed.
 
-import ./fleet { Move, Outcome }
+import ./fleet { Dispute, Move, Outcome }
 
 // Each host has 16 MiB, a has the machine db-1, and old is marked for emptying.
 fn small_fleet() -> State {
@@ -299,4 +299,84 @@ test "an outcome is recorded only as its move ends" {
   })
 
   expect misrecorded == rule
+}
+
+// ## Disputes
+
+fn set_dispute(edit state: State, take dispute: Dispute?) {
+  expect state.settled.update("1", settled => { settled.dispute = dispute })
+}
+
+// It's on record that db-1's move from a to b failed.
+fn fleet_with_dispute(take dispute: Dispute? = :open("first")) -> State {
+  var state = fleet_with_move()
+  settle_on(edit state, "a", :failed)
+  set_dispute(edit state, dispute)
+  state
+}
+
+test "a disputed host takes no other machine" {
+  rule = "a disputed host takes no other machine"
+  var disputed = fleet_with_dispute()
+  disputed.machines.remove("db-1")
+  set_used(edit disputed, "a", 0)
+  (name, expected) = each(("db-1", none), ("web", some(rule)))
+  added = broken_rule(disputed, by: "olga", change: state => {
+    state.machines.insert(name, Machine { memory_mib: 4, groups: [], host: "b" })
+    set_used(edit state, "b", 4)
+  })
+
+  expect added == expected
+
+  disputed.machines.insert("web", Machine { memory_mib: 4, groups: [], host: "a" })
+  set_used(edit disputed, "a", 4)
+  moved = broken_rule(disputed, state => {
+    expect state.machines.update("web", web => { web.move = Move { ..move_to("b"), id: "2" } })
+    set_used(edit state, "b", 4)
+  })
+
+  expect moved == rule
+}
+
+test "a disputed host isn't removed" {
+  expect broken_rule(fleet_with_dispute(), state => state.hosts.remove("b"), "olga")
+    == "a disputed host isn't removed"
+  expect broken_rule(fleet_with_dispute(), state => state.hosts.remove("old"), "olga") is none
+}
+
+test "a disputed machine starts no move" {
+  again = Move { ..move_to("b"), id: "2" }
+  expect broken_rule(fleet_with_dispute(), state => place_db(edit state, "a", again))
+    == "a disputed machine starts no move"
+  ended = fleet_with_dispute(:ended(Moment.epoch()))
+  expect broken_rule(ended, state => place_db(edit state, "a", again)) is none
+}
+
+// Returns those who may make this change to the dispute. A timer has no name.
+fn who_may_change(was: Dispute?, now: Dispute?) -> List<Text> {
+  callers: List<Text> = ["ann", "bo", "olga", ""]
+  callers.filter(by => {
+    broken = broken_rule(fleet_with_dispute(was), state => set_dispute(edit state, now), by)
+    expect broken is none or broken == "a dispute opens once, and only an operator ends it"
+    broken is none
+  })
+}
+
+test "a dispute opens once, and only an operator ends it" {
+  (open, ended) = (Dispute.open("first"), Dispute.ended(Moment.epoch()))
+  expect who_may_change(none, open) == ["ann", "olga"]
+  expect who_may_change(open, ended) == ["olga"]
+  expect who_may_change(none, ended) == [] and who_may_change(open, none) == []
+  expect who_may_change(ended, open) == [] and who_may_change(ended, none) == []
+  expect who_may_change(open, :open("second")) == []
+  expect who_may_change(open, :ended(Moment.epoch() - 1h)) == []
+}
+
+test "a disputed outcome isn't forgotten until 30 days after its dispute" {
+  rule = "a dispute opens once, and only an operator ends it"
+  (open, ended) = (fleet_with_dispute(), fleet_with_dispute(:ended(Moment.epoch() + 1h)))
+  by = each("olga", "")
+  expect broken_rule(open, state => state.settled.remove("1"), by, at: 9_000h) == rule
+  expect broken_rule(ended, state => state.settled.remove("1"), by, at: 721h - 1ms) == rule
+  expect broken_rule(ended, state => state.settled.remove("1"), by, at: 721h) is none
 }

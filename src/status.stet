@@ -5,7 +5,7 @@ import ./board { Step }
 import ./fleet { Host, Machine, Move, Name, Settled }
 import ./planner { Blocker }
 import ./queue { Waits }
-import ./state { State, is_on }
+import ./state { State, disputes_host, is_on }
 
 pub type HostStatus = in_service | emptying | empty | disputed
 
@@ -34,6 +34,13 @@ pub proof fn empty_host_has_no_machine(state: State, name: Text, machine_name: T
   claim if state.hosts.row(name) is some(host)
       and state.machines.row(machine_name) is some(machine) {
     not (summarize(state, name, host).status is :empty and is_on(machine, name))
+  }
+}
+
+// Nor one that a machine may be on, going by an outcome that's disputed.
+pub proof fn disputed_host_is_never_empty(state: State, name: Text, host: Host, id: Text) {
+  claim if state.settled.row(id) is some(settled) and disputes_host(settled, name) {
+    summarize(state, name, host).status is :disputed
   }
 }
 
