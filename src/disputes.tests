@@ -1,7 +1,9 @@
-import server/scenarios { power_loss, start, wait }
+import tasks
+import server/scenarios { move_clock, power_loss, start, wait }
 import ./scene {
-  add_host, add_machine, claim_as, client, host_of, is_conflict, mark, nothing_to_claim, operator,
-  plan_of, post_machine, post_outcome, status_of, used_on, with_server,
+  add_host, add_machine, carry_out, claim_as, client, host_of, is_conflict, mark, nothing_to_claim,
+  operator, plan_of, post_host, post_machine, post_outcome, post_progress, status_of, unmark,
+  used_on, with_server,
 }
 
 with scenarios
@@ -93,5 +95,160 @@ test "a disputed host keeps what it was given, and plans treat it as out of serv
     expect plan_of("web") == "no_host_large_enough"
     end_dispute(id)
     expect plan_of("web") == "web to a" and plan_of("db1") == "must_stay_apart"
+  })
+}
+
+// ## Opening one
+
+test "only the move's agent or an operator opens a dispute, and not by a repeat" {
+  with_server(() => {
+    id = set_up_silent_move()
+    settle(id, "failed")
+    expect post_outcome("bo", id, "completed").status() == 403
+    expect post_outcome("ann", id, "failed").status() == 200
+    expect is_conflict(post_progress("ann", id, 0), "already_settled")
+    expect open_disputes() == "[]" and operator().delete("/disputes/{id}").status() == 404
+    contradict(id, "completed", by: "olga")
+    expect_db1_disputed_on_a(id)
+  })
+}
+
+test "whatever fails, a dispute is saved before its 409" {
+  with_server(() => {
+    id = set_up_silent_move()
+    settle(id, "failed")
+    ann = client("ann").with_header("idempotency-key", "an outcome")
+    (path, body) = ("/moves/{id}/outcome", `{"outcome":"completed"}`)
+    reply = simulate(() => ann.post(path, body))
+    if reply.end is not :status(409) { expect is_conflict(ann.post(path, body), "already_settled") }
+    power_loss()
+    start([])
+    expect_db1_disputed_on_a(id)
+  })
+}
+
+test "a dispute opens even if its host and machine were removed, and covers them if they return" {
+  with_server(() => {
+    id = set_up_silent_move()
+    settle(id, "completed")
+    for path in ["/hosts/old", "/machines/db1"] { expect operator().delete(path).status() == 204 }
+    contradict(id, "failed")
+    expect open_disputes() == listed(id, "db1", "old")
+    expect operator().delete("/hosts/old").status() == 404
+    expect post_host("old", 8192).text_at("status") == "disputed"
+    expect post_machine("db1", 8192, "old", ["db"]).text_at("status") == "disputed"
+  })
+}
+
+test "when a contradiction, a claim and a rival come at once, none gets in after the dispute" {
+  with_server(() => {
+    id = set_up_silent_move()
+    settle(id, "failed")
+    wait(1s)
+
+    // Two statuses, and the memory that was used on a once the dispute was open.
+    results = simulate(only: [], () => {
+      tasks.map_index(3, i => match i {
+        0 => client("bo").post("/claims", "").status()
+        1 => post_machine("db2", 4096, "a", ["db"]).status()
+        else => {
+          contradict(id, "completed")
+          used_on("a")
+        }
+      })
+    })
+
+    expect results == [204, 409, 0] or results == [201, 409, 8192] or results == [204, 201, 4096]
+    expect used_on("a") == results[2] and status_of("a") == "disputed"
+  })
+}
+
+// ## While it's open
+
+test "a move that was claimed goes on, but none that was only planned starts" {
+  with_server(() => {
+    id = set_up_silent_move()
+    settle(id, "failed")
+    add_host("x", 1)
+    add_machine("web", 1, "x")
+    mark("x")
+    again = claim_as("bo", "db1 to a")
+    expect plan_of("web") == "web to a"
+    contradict(id, "completed")
+    expect client("bo").post("/claims", "").status() == 204 and plan_of("db1") == "moving"
+    expect post_progress("bo", again, 1).text_at("status") == "copying"
+    expect post_outcome("bo", again, "completed").status() == 200
+    expect host_of("db1") == "a" and plan_of("db1") == "disputed"
+  })
+}
+
+test "a disputed machine isn't shifted, and is named as stuck" {
+  with_server(() => {
+    id = set_up_silent_move()
+    settle(id, "completed")
+    for (name, memory) in [("b", 8192), ("x", 16384)] { add_host(name, memory) }
+    add_machine("big", 16384, "x")
+    mark("x")
+    expect plan_of("big") == "db1 to b, big to a"
+    contradict(id, "failed")
+    expect client("bo").post("/claims", "").status() == 204
+    expect plan_of("big") == "no_way_to_make_room"
+    expect operator().get("/machines/big").json_at("blocker.stuck") == `["db1"]`
+    end_dispute(id)
+    carry_out("db1 to b")
+  })
+}
+
+test "a disputed host's other machines leave only if it's marked, and so make way for a correction" {
+  with_server(() => {
+    id = set_up_silent_move()
+    settle(id, "failed")
+    (memory, groups, refusal) =
+      each((8193, List<Text>(), "no_room"), (1, ["db"], "must_stay_apart"))
+    add_machine("other", memory, "a", groups)
+    contradict(id, "completed")
+    add_host("b", 16384)
+    expect plan_of("other") == "staying"
+    expect operator().delete("/machines/db1").status() == 204
+    expect is_conflict(post_machine("db1", 8192, "a", ["db"]), refusal)
+
+    mark("a")
+    carry_out("other to b")
+    expect status_of("a") == "disputed"
+    expect is_conflict(post_machine("web", 1, "a"), "host_disputed")
+    expect is_conflict(post_machine("db1", 8192, "a", ["db"]), "host_marked")
+    unmark("a")
+    add_machine("db1", 8192, "a", ["db"])
+  })
+}
+
+test "disputes are listed as they opened, and a host with two takes either machine until both end" {
+  with_server(() => {
+    first = set_up_silent_move()
+    add_host("x", 1)
+    add_machine("web", 1, "x")
+    mark("x")
+    second = claim_as("ann", "web to a")
+    wait(61s)
+    for id in [first, second] { settle(id, "failed") }
+    contradict(second, "completed")
+    move_clock(-1h)
+    wait(3s)
+    contradict(first, "completed")
+
+    page = operator().get("/disputes?limit=1")
+    rest = operator().get("/disputes?from={page.text_at("next")}")
+    expect page.json_at("disputes") == listed(second, "web", "a")
+    expect rest.json_at("disputes") == listed(first, "db1", "a") and not rest.contains(`"next"`)
+
+    for name in ["web", "db1"] {
+      expect operator().delete("/machines/{name}").status() == 204
+      add_machine(name, 1, "a")
+    }
+
+    end_dispute(first)
+    expect status_of("a") == "disputed" and ["web", "db1"].map(plan_of) == ["disputed", "staying"]
+    end_dispute(second)
+    expect status_of("a") == "in_service"
   })
 }
