@@ -35,11 +35,14 @@ fn Claim.status(self) -> Text {
 
 // The test's clock readings are a little later than the server's, so it keeps clear of deadlines.
 // fleet.tests and state.tests try the exact moments.
-fn Claim.is_near_deadline(self) -> Bool {
-  [@heard_at + 1m, @gained_at + 2m].any(deadline => -3s < deadline - Clock.now() < 3s)
-}
+fn is_near(deadline: Moment) -> Bool { -3s < deadline - Clock.now() < 3s }
+
+fn Claim.is_near_deadline(self) -> Bool { is_near(@heard_at + 1m) or is_near(@gained_at + 2m) }
 
 data Dispute is json.Json { move: Text, machine: Text, host: Text }
+
+// An outcome with which an agent settled its own move.
+data OwnOutcome { agent: Text, outcome: Text, at: Moment }
 
 data World {
   rng: random.Rng,
@@ -50,7 +53,8 @@ data World {
   outcomes: List<(Claim, Text)> = [],
   disputes: List<Dispute> = [],     // the open ones, oldest first
   contradicted: Set<Text> = Set(),  // the moves that have ever been disputed
-  seen: Set<Text> = Set(),          // the rarer things that have happened
+  own_outcomes: List<OwnOutcome> = [],
+  seen: Set<Text> = Set(),  // the rarer things that have happened
 }
 
 fn World.on(self, host: Str) -> List<Vm> {
@@ -177,10 +181,30 @@ fn World.end_dispute(edit self, at: Int) {
 
 // ## What agents do, and what an operator tries in their place
 
+const agents: List<Text> = ["ann", "bo"]
+
+// If the agent is held back, returns when it last failed.
+fn World.held_since(self, agent: Str) -> Moment? {
+  [earlier, latest] = @own_outcomes.filter(it => it.agent == agent).last_items(2) else return none
+  if earlier.outcome == "failed" and latest.outcome == "failed" { some(latest.at) } else { none }
+}
+
 fn World.claim_move(edit self) -> Bool {
-  agent = if @rng.below(2) == 0 { "ann" } else { "bo" }
+  agent = agents[@rng.below(2)]
   reply = client(agent).post("/claims", "")
+  if @held_since(agent) is some(failed_at) {
+    (is_busy, is_early) = (@claims.any(held => held.agent == agent), Clock.now() - failed_at < 1m)
+    if is_busy or is_early {
+      expect is_conflict(reply, "held_back")
+      @seen.add(if is_early { "held back for a minute" } else { "held back with a move" })
+      return false
+    }
+
+    if reply.status() == 201 { @seen.add("held-back agent given a move") }
+  }
+
   if reply.status() == 204 { return false }
+  expect reply.status() == 201
   (name, to) = (reply.text_at("machine"), reply.text_at("to"))
   vm = @vms[name]
   expect @may_move(name) and vm.host == reply.text_at("from") and vm.host != to and @admits(vm, to)
@@ -249,6 +273,10 @@ fn World.settle(edit self, at: Int, caller: Str, outcome: Str) {
   to = vm.to.take() else panic("a claimed machine is moving")
   if outcome == "completed" { vm.host = to }
   vm.tries_left = if outcome == "completed" { 3 } else { vm.tries_left - 1 }
+  if caller == held.agent {
+    @own_outcomes.push(OwnOutcome { agent: caller, outcome, at: Clock.now() })
+  }
+
   @outcomes.push((held, outcome))
 }
 
@@ -289,6 +317,11 @@ fn show_host(host: Str) -> ShownHost {
 
 fn World.expect_same_disputes(self) {
   expect operator().get("/disputes").json_at("disputes") == json.encode(@disputes)
+}
+
+fn World.expect_same_holds(self) {
+  held_back = agents.filter(agent => @held_since(agent) is not none)
+  expect operator().get("/emptying").json_at("held_back") == json.encode(held_back)
 }
 
 fn World.expect_agreement(self) {
@@ -457,13 +490,15 @@ fn World.act(edit self, failures_in_ten: Int) {
 }
 
 fn World.pass_deadlines(self) {
-  while @claims.any(held => held.is_near_deadline()) { wait(3s) }
+  hold_ends = agents.filter_map(agent => @held_since(agent).map(failed_at => failed_at + 1m))
+  while @claims.any(held => held.is_near_deadline()) or hold_ends.any(is_near) { wait(3s) }
 }
 
 // Agents complete all that they're given. That has to end, with nothing left in the queue.
 fn World.run_until_idle(edit self) {
   while not @disputes.is_empty() { @end_dispute(0) }
   for name in @vms.keys() { @retry(name) }
+  wait(70s)  // An agent that's held back may then claim again.
   for _ in 0..100 {
     wait(1s)
     while @claim_move() {}
@@ -495,7 +530,10 @@ fn run_day(seed: u32) -> Set<Text> {
       world.act(failures_in_ten)
 
       // Not at every turn, so that agents also get to claim from plans that are out of date.
-      if turn % 4 == 3 { world.expect_true_plans() }
+      if turn % 4 == 3 {
+        world.expect_true_plans()
+        world.expect_same_holds()
+      }
     }
 
     world.run_until_idle()
@@ -525,7 +563,8 @@ test "the random days reach the rarer cases" {
   unseen.extend(["operator said completed", "operator said failed", "operator too early"])
   unseen.extend(["too_many_failures", "no_host_large_enough", "not_enough_memory"])
   unseen.extend(["must_stay_apart", "no_way_to_make_room", "stuck machine named"])
-  unseen.extend(["record corrected"])
+  unseen.extend(["record corrected", "held-back agent given a move"])
+  unseen.extend(["held back for a minute", "held back with a move"])
   for seed in 0..40 {
     if unseen.is_empty() { break }
     unseen = unseen.difference(run_day(u32(seed)))
