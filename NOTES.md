@@ -15,9 +15,6 @@ SPEC.md is a brief, so these were decided here. The owner may want another answe
 - **May an operator end a move whose agent still reports?** Now no. An agent that ignores a cancel,
   or gains 1 MiB every two minutes, holds both hosts until it's stopped and goes silent. The
   alternatives are a route to cancel a move, and a least rate of gain.
-- **Should a failing agent be held back?** Now nothing does, and there's no pause between tries. One
-  that fails all it claims uses up every queued machine's tries in seconds, and each of those then
-  needs its own retry.
 - **Should a host that can't be emptied take scarce room?** Now it does, if it was marked first, and
   that can block a later host that could have been emptied. The alternative is to hold its machines
   back, or to plan all the marked hosts together.
@@ -39,6 +36,8 @@ SPEC.md is a brief, so these were decided here. The owner may want another answe
 12. While a dispute is open, its host is never shown as empty, isn't removed, and takes no machine but
     one that a dispute puts there. Its machine starts no move.
 13. Only a move's agent or an operator opens a dispute, once for each move. Only an operator ends one.
+14. An agent is held back just while the last two moves that it settled itself both failed. It then
+    never gets a move while it holds one, or within a minute of its latest failure.
 
 ## Other rules
 - A plan reserves nothing until a move is claimed. A machine that's added meanwhile can take its
@@ -57,10 +56,16 @@ SPEC.md is a brief, so these were decided here. The owner may want another answe
 - Marking or unmarking a host cancels no claimed move. A machine that arrives on a host that was
   marked meanwhile is moved on.
 - A claim that got 204 isn't remembered, so a repeat of it may be given a move.
-- Any agent may claim any move, and hold several. Nothing limits the moves to or from one host.
+- An agent that isn't held back may claim any move, and hold several. Nothing limits the moves to or
+  from one host.
+- An agent's `failed` counts toward a hold even if the move was canceled, or is later disputed.
+- An agent that has to wait gets `held_back` even if there's nothing to claim. A repeat of a claim that
+  got 201 still gets that reply.
+- Only a completed move ends a hold, so an agent whose token is withdrawn stays in `held_back`.
 - Time that the service is down, or that its disk is full, counts toward silence and stalls.
-- If the clock is set back, a silence or a stall that has begun is noticed that much later, and
-  planning that was about to start may wait for the next change to the fleet.
+- If the clock is set back, a silence or a stall that has begun is noticed that much later, a
+  held-back agent waits that much longer, and planning that was about to start may wait for the next
+  change to the fleet.
 - A dispute goes by names, so it also covers a host or a machine that's added again under that name.
 - `host_disputed` comes before `host_marked`, `no_room`, `must_stay_apart` and `host_not_empty`.
 - Every second, different outcome is logged, even if it opens no dispute.

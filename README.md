@@ -36,7 +36,7 @@ In another shell, empty the host `old`. Its machine only fits on `a` once `small
 | `GET /hosts`, `GET /hosts/:name` | Shows hosts as `in_service`, `emptying`, `empty` or `disputed`. One host comes with its machines |
 | `DELETE /hosts/:name` | Removes a host that has no machines and no dispute |
 | `PUT /hosts/:name/emptying` | Marks it for emptying. `DELETE` puts it back in service |
-| `GET /emptying` | Shows each marked host, with the machines that still take up room on it |
+| `GET /emptying` | Shows each marked host, with the machines that still take up room on it. Every page has `held_back`, the sorted names of the agents that are held back |
 | `POST /machines` | Records `{name, memory_mib, host, groups}`. Machines with a group in common must stay apart |
 | `GET /machines/:name`, `DELETE /machines/:name` | Shows a machine, or removes one that isn't moving |
 | `POST /machines/:name/retry` | Gives it three more tries |
@@ -74,6 +74,8 @@ Find out where the machine really is. If the record is right, just end the dispu
 1. `POST /claims` returns 201 with a move's `id`, `machine`, `from` and `to`, or 204 if none can start now. Send each claim with a new `idempotency-key` header, and the same one if you retry it. An agent can claim 100,000 moves a day that way, and a 204 doesn't count. After a restart, `GET /moves` lists the moves that you hold.
 2. `POST /moves/:id/progress` with `{"remaining_mib": 512}`, well within every minute. Go on while the reply's `status` is `copying`. If it's `canceling`, abort the copy. If you get 409, an operator has settled the move, so abort it too.
 3. `POST /moves/:id/outcome` with `{"outcome": "completed"}` once the machine is on `to` alone, or `"failed"` once it's on `from` alone. That frees the other host's room. It's safe to repeat. Send it even if an operator has settled the move, since a different outcome opens a dispute.
+
+An agent is held back while the last two moves that it settled both failed. Repeats and contradictions don't count, and nor do an operator's outcomes. It may then claim only when it holds no unsettled move, and a minute or more has passed since its latest failure. Otherwise it gets 409 `held_back`, which uses up no key. It can still report on the moves that it holds, and completing any one ends the hold.
 
 Lists take `limit` and `from`, which is the previous page's `next`. An error is `{"error": code, "message": text}`.
 

@@ -192,3 +192,6 @@ pub fn Machine.after_move(self, move: Move, outcome: Outcome) -> Machine {
     }
   }
 }
+
+// The last move that an agent settled was a failure. It's held back if the one before was too.
+pub data Failing { failed_at: Moment, is_held_back: Bool }

@@ -2,14 +2,17 @@
 import error
 import server/saved_state { Tx }
 import ./access
-import ./fleet { Machine, Move, Outcome, Remaining, Settled }
+import ./fleet { Failing, Machine, Move, Outcome, Remaining, Settled }
 import ./queue
 import ./room
 import ./state { State }
 
+const held_back_for = 1m
+
 // Gives the caller the first move in the queue that can start, and returns its id.
 pub fn claim_next(edit state: State, edit tx: Tx) -> Text? {
   if tx.role != access.agent_role or tx.user_id == "" { fail error.forbidden() }
+  if must_wait(state, tx.user_id, tx.now) { fail error.conflict(code: "held_back") }
   step = try queue.take_ready_step(edit state, tx.now)
   var machine = state.machines.get(step.machine) else panic("a ready step's machine is there")
   id = tx.new_id()
@@ -17,6 +20,13 @@ pub fn claim_next(edit state: State, edit tx: Tx) -> Text? {
   machine.move = Move(id, step.to, tx.user_id, machine.memory_mib, tx.now)
   state.machines.put(step.machine, machine)
   id
+}
+
+// An agent that's held back gets one move at a time, and none just after a failure.
+fn must_wait(state: State, agent: Str, now: Moment) -> Bool {
+  state.failing.get(agent) is some(failing)
+    and failing.is_held_back
+    and (state.holds_a_move(agent) or now - failing.failed_at < held_back_for)
 }
 
 fn find_unsettled(state: State, id: Str) -> (Text, Machine, Move) {
@@ -92,7 +102,16 @@ pub fn settle(edit state: State, tx: Tx, id: Str, outcome: Outcome) {
   state.machines.put(name, machine.after_move(move, outcome))
   settled = Settled { machine: name, from: machine.host, move, outcome, by: tx.user_id, at: tx.now }
   state.settled.insert(move.id, settled)
+  if not is_operator { count_outcome(edit state, move.agent, outcome, tx.now) }
   queue.replan_soon(edit state, tx.now)
+}
+
+fn count_outcome(edit state: State, agent: Str, outcome: Outcome, now: Moment) {
+  match outcome {
+    :completed => state.failing.remove(agent)
+    :failed =>
+      state.failing.put(agent, Failing { failed_at: now, is_held_back: state.failing.has(agent) })
+  }
 }
 
 pub fn forget_settled(edit state: State, edit tx: Tx, id: Str) {

@@ -208,7 +208,11 @@ test "whatever fails, retries claim one move and settle it once" {
 test "a failed move is replanned to another host, until the machine runs out of tries" {
   with_server(() => {
     set_up_one_move()
-    for described in ["m to a", "m to b", "m to a"] { carry_out(described, "failed") }
+    for described in ["m to a", "m to b", "m to a"] {
+      carry_out(described, "failed")
+      wait(1m)  // Ann is held back from her second failure on.
+    }
+
     expect plan_of("m") == "too_many_failures" and nothing_to_claim()
     expect ["old", "a", "b"].map(used_on) == [8, 0, 0]
 

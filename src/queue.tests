@@ -289,6 +289,7 @@ test "when there's nothing to claim, each queued machine names a move that's und
 
       id = rng.choice(state.machines.all().values().filter_map(it => it.move?.id)) else break
       migration.settle(edit state, tx, id, if rng.below(5) == 0 { :failed } else { :completed })
+      state.failing.clear()  // Ann stands for many agents here, so she's never held back.
     }
   }
 

@@ -4,7 +4,7 @@ import server/store
 import ./access
 import ./board { Step }
 import ./changes
-import ./fleet { Host, Machine, Name, Settled }
+import ./fleet { Failing, Host, Machine, Name, Settled }
 import ./planner { Blocker }
 
 // The moves that get one machine off a marked host, and that nobody has claimed yet. It reserves no
@@ -22,6 +22,7 @@ pub type State {
   pub settled: store.Table<Text, Settled, store.InMemory, SettledIndexes> = store.Table(),
   pub plans: store.Table<Int, Plan, store.InMemory, PlanIndexes> = store.Table(),
   pub blocked: store.Table<Text, Blocked> = store.Table(),  // by machine
+  pub failing: store.Table<Text, Failing> = store.Table(),  // by agent
 
   // It has one row while a round of planning is due.
   pub next_round: store.Table<Text, Moment, store.InMemory, RoundIndexes> = store.Table(),
@@ -46,6 +47,7 @@ pub data MachineIndexes {
   group: store.Index<(Text, Text)>,  // by each of those hosts, with each of its groups
   move: store.Index<Text>,           // by its id
   leaving: store.Index<Text>,        // by the host that it's moving from
+  agent: store.Index<Text>,          // by the agent who holds its move
   silence: store.Due,
 }
 
@@ -81,6 +83,7 @@ pub MachineIndexes is store.Indexes<Text, Machine> {
       @room.add_amount(move.to, machine.memory_mib)
       @move.add_unique(move.id)
       @leaving.add(machine.host)
+      @agent.add(move.agent)
       @silence.add(move.goes_silent_at())
     }
   }
@@ -170,12 +173,30 @@ pub fn State.is_barred_by_dispute(self, name: Str, host: Str) -> Bool {
   @is_host_disputed(host) and @settled.count_by(it => it.disputed_place, (host, name)) == 0
 }
 
+pub fn State.holds_a_move(self, agent: Str) -> Bool {
+  @machines.count_by(it => it.agent, agent) > 0
+}
+
+// Their names, sorted.
+pub fn State.held_back_agents(self) -> List<Text> {
+  @failing.all().keys().filter(agent => @failing.get(agent)?.is_held_back == true)
+}
+
 pub State is saved_state.Stored {
   // This runs after every change, whichever route or job made it. If a rule is broken, nothing is
   // saved.
   fn rules(before: State, after: State, edit tx: Tx) {
     // The rules never depend on the plans, which are only proposals.
-    State { hosts, machines, settled, plans: _, blocked: _, next_round: _, revision: _ } = after
+    State {
+      hosts,
+      machines,
+      settled,
+      failing: _,
+      plans: _,
+      blocked: _,
+      next_round: _,
+      revision: _,
+    } = after
 
     // A Host's type keeps `used_mib` within its memory, so a true count rules out overfilling.
     room_is_counted = hosts.all_changes(before.hosts, (name, _, _) => after.counts_room_on(name))
