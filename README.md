@@ -94,6 +94,7 @@ Lists take `limit` and `from`, which is the previous page's `next`. An error is 
 - An outcome is only recorded as its move ends, with who gave it and when. It's never changed, and is kept for at least 30 days.
 - A disputed host isn't removed, and no move to it starts. No machine is added to it but one that an open dispute puts there. A disputed machine starts no move.
 - A dispute is only opened by the move's agent or an operator, and once for each move. Only an operator ends it, and its outcome is kept for at least 30 days after that.
+- An agent is held back exactly while the last two moves that it settled both failed. It then starts no move while it holds one, or within a minute of its latest failure.
 
 **Proved of one function.** That the routes pass these the right values, and send their answers, is only tested.
 - A host is summarized as `empty` exactly when it's marked, isn't disputed and has none of its memory used, and then no machine is on it or on its way to it. A host with an open dispute is summarized as `disputed`.
@@ -101,6 +102,7 @@ Lists take `limit` and `from`, which is the previous page's `next`. An error is 
 - A report from a move's own agent is never refused while the move is unsettled, and is recorded with its amount and time.
 - An unsettled move's outcome is never refused from its agent, or from an operator while it's marked silent. An outcome that's accepted is the one on record.
 - Given an outcome from a settled move's agent or an operator, the function that opens disputes does so exactly when it differs from the one on record, unless the move has been disputed before.
+- An agent's claim is only refused if it's held back, and holds a move or failed within the minute.
 - A change that calls for planning leaves a round of it due within a second, and never puts one off.
 
 **Where the proofs stop.**

@@ -2,7 +2,7 @@
 // as it is now, which is none if it didn't exist or no longer does.
 import server/saved_state { Tx }
 import ./access
-import ./fleet { Host, Machine, Move, Settled }
+import ./fleet { Failing, Host, Machine, Move, Outcome, Settled }
 import ./state { State }
 
 pub fn keeps_memory(was: Host?, now: Host?) -> Bool {
@@ -82,4 +82,19 @@ pub fn records_an_ending(id: Str, settled: Settled, before: State, after: State,
     and now.move is none
     and (id, settled.from) == (settled.move.id, was.host)
     and (settled.by, settled.at) == (tx.user_id, tx.now)
+}
+
+// ## Holds
+
+// The minute is written out, so that a slip in the route's constant breaks this rule.
+pub fn respects_hold(was: Move?, now: Move?, before: State, tx: Tx) -> Bool {
+  if was is not none { return true }
+  agent = now?.agent else return true
+  failing = before.failing.get(agent) else return true
+  not failing.is_held_back or (not before.holds_a_move(agent) and tx.now - failing.failed_at >= 1m)
+}
+
+pub fn counts_outcome(was: Failing?, now: Failing?, outcome: Outcome, tx: Tx) -> Bool {
+  if outcome is :completed { return now is none }
+  now == some(Failing { failed_at: tx.now, is_held_back: was is not none })
 }

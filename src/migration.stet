@@ -11,6 +11,14 @@ const held_back_for = 1m
 
 // Gives the caller the first move in the queue that can start, and returns its id.
 pub fn claim_next(edit state: State, edit tx: Tx) -> Text? {
+  // Refusing everyone would keep the rules too, so an agent is only refused while it has to wait.
+  spec agent = (old tx).user_id
+  claim if fails and (old tx).role == access.agent_role and agent != "" {
+    (old state).failing.row(agent) is some(failing)
+      and failing.is_held_back
+      and ((old state).holds_a_move(agent) or (old tx).now - failing.failed_at < 1m)
+  }
+
   if tx.role != access.agent_role or tx.user_id == "" { fail error.forbidden() }
   if must_wait(state, tx.user_id, tx.now) { fail error.conflict(code: "held_back") }
   step = try queue.take_ready_step(edit state, tx.now)

@@ -67,6 +67,10 @@ pub MachineIndexes is store.Indexes<Text, Machine> {
       @move.has(id) == ((old @move).has(id) or machine.move?.id == some(id))
     }
 
+    claim every agent: Text {
+      @agent.has(agent) == ((old @agent).has(agent) or machine.move?.agent == some(agent))
+    }
+
     @room.add_amount(machine.host, machine.memory_mib)
     for done, group in machine.groups {
       invariant every host: Text, earlier: Name {
@@ -174,6 +178,11 @@ pub fn State.is_barred_by_dispute(self, name: Str, host: Str) -> Bool {
 }
 
 pub fn State.holds_a_move(self, agent: Str) -> Bool {
+  // The rules and the routes both rely on this, so only its claim would notice a mistake.
+  claim result == any name: Text {
+    @machines.row(name)?.move is some(move) and move.agent == agent
+  }
+
   @machines.count_by(it => it.agent, agent) > 0
 }
 
@@ -187,16 +196,8 @@ pub State is saved_state.Stored {
   // saved.
   fn rules(before: State, after: State, edit tx: Tx) {
     // The rules never depend on the plans, which are only proposals.
-    State {
-      hosts,
-      machines,
-      settled,
-      failing: _,
-      plans: _,
-      blocked: _,
-      next_round: _,
-      revision: _,
-    } = after
+    State { hosts, machines, settled, failing, plans: _, blocked: _, next_round: _, revision: _ } =
+      after
 
     // A Host's type keeps `used_mib` within its memory, so a true count rules out overfilling.
     room_is_counted = hosts.all_changes(before.hosts, (name, _, _) => after.counts_room_on(name))
@@ -341,6 +342,33 @@ pub State is saved_state.Stored {
     kept_disputes_are_in_order =
       tx.keeps_rule("a dispute opens once, and only an operator ends it", disputes_are_in_order)
     proved require kept_disputes_are_in_order
+
+    holds_are_kept = machines.all_changes(before.machines, (_, was, now) => {
+      changes.respects_hold(was?.move, now?.move, before, tx)
+    })
+
+    kept_holds_are_kept = tx.keeps_rule(
+      "a held-back agent gets one move at a time, a minute after it failed",
+      holds_are_kept,
+    )
+    proved require kept_holds_are_kept
+
+    // That rule trusts `failing`, which has to follow each outcome from an agent, and nothing else.
+    is_agent = tx.role != access.operator_role
+    settles_a_move = not settled.all_changes(before.settled, (_, was, _) => was is not none)
+    failures_are_counted = failing.all_changes(
+      before.failing,
+      (agent, _, _) => agent == tx.user_id and is_agent and settles_a_move,
+    )
+      and settled.all_changes(before.settled, (_, was, now) => {
+        if was is not none or not is_agent { return true }
+        outcome = now?.outcome else return true
+        changes.counts_outcome(before.failing.get(tx.user_id), failing.get(tx.user_id), outcome, tx)
+      })
+
+    kept_failures_are_counted =
+      tx.keeps_rule("a hold follows its agent's own outcomes", failures_are_counted)
+    proved require kept_failures_are_counted
 
     // The first two rules are about all of the rows together, so they're proved in that form.
     if not tx.skips_proof {

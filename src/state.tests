@@ -96,6 +96,11 @@ fn record(edit state: State, outcome: Outcome, by: Str = "ann") {
 fn settle_on(edit state: State, host: Str, outcome: Outcome, by: Str = "ann") {
   record(edit state, outcome, by)
   place_db(edit state, host, none)
+  if by == "ann" and outcome is :failed { state.failing.put(by, failing_since(0s)) }
+}
+
+fn failing_since(time: Duration, is_held_back: Bool = false) -> Failing {
+  Failing { failed_at: Moment.epoch() + time, is_held_back }
 }
 
 test "a move ends only when it's settled, on the right host" {
@@ -379,4 +384,67 @@ test "a disputed outcome isn't forgotten until 30 days after its dispute" {
   expect broken_rule(open, state => state.settled.remove("1"), by, at: 9_000h) == rule
   expect broken_rule(ended, state => state.settled.remove("1"), by, at: 721h - 1ms) == rule
   expect broken_rule(ended, state => state.settled.remove("1"), by, at: 721h) is none
+}
+
+// ## Holds
+
+test "a held-back agent gets one move at a time, a minute after it failed" {
+  rule = "a held-back agent gets one move at a time, a minute after it failed"
+  (failing_agent, is_held_back, is_busy, ago) =
+    (each("ann", "bo"), each(true, false), each(true, false), each(1m, 1m - 1ms, -1h))
+  var before = small_fleet()
+  before.failing.put(failing_agent, failing_since(-ago, is_held_back))
+  if is_busy {
+    move = Move { ..move_to("b"), id: "2", is_silent: true }
+    before.machines.insert("web", Machine { memory_mib: 4, groups: [], host: "a", move })
+  }
+
+  broken = broken_rule(before, state => place_db(edit state, "a", move_to("b")))
+  must_wait = failing_agent == "ann" and is_held_back and (is_busy or ago != 1m)
+  expect broken == if must_wait { some(rule) } else { none }
+}
+
+// Ann had failed an hour before, and now ends db-1's move and leaves this on her record.
+fn rule_broken_by_counting(outcome: Outcome, counted: Failing?) -> Text? {
+  var before = fleet_with_move()
+  before.failing.put("ann", failing_since(-1h))
+  broken_rule(before, state => {
+    settle_on(edit state, if outcome is :completed { "b" } else { "a" }, outcome)
+    if counted is some(row) { state.failing.put("ann", row) } else { state.failing.remove("ann") }
+  })
+}
+
+test "a hold follows its agent's own outcomes" {
+  rule = "a hold follows its agent's own outcomes"
+  held = failing_since(0s, is_held_back: true)
+  expect rule_broken_by_counting(:failed, held) is none
+  expect rule_broken_by_counting(:completed, none) is none
+  expect rule_broken_by_counting(:completed, failing_since(-1h)) == rule
+  for wrong in [none, some(failing_since(0s)), some(failing_since(-1h, is_held_back: true))] {
+    expect rule_broken_by_counting(:failed, wrong) == rule
+  }
+
+  // One failure isn't enough, and it doesn't count against another agent.
+  for agent in ["ann", "bo"] {
+    miscounted = broken_rule(fleet_with_move(), state => {
+      settle_on(edit state, "a", :failed)
+      state.failing.put(agent, held)
+    })
+
+    expect miscounted == rule
+  }
+
+  var silent = small_fleet()
+  place_db(edit silent, "a", Move { ..move_to("b"), is_silent: true })
+  silent.failing.put("ann", held)
+  for by in ["ann", "olga", ""] {
+    expect broken_rule(silent, state => state.failing.remove("ann"), by) == rule
+  }
+
+  lifted = broken_rule(silent, by: "olga", change: state => {
+    settle_on(edit state, "b", :completed, "olga")
+    state.failing.remove("ann")
+  })
+
+  expect lifted == rule
 }
