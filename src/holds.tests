@@ -1,6 +1,8 @@
+import tasks
 import server/scenarios { Reply, power_loss, start, wait }
 import ./scene {
-  add_host, add_machine, client, is_conflict, mark, operator, post_outcome, status_of, with_server,
+  add_host, add_machine, client, is_conflict, mark, operator, post_outcome, post_progress,
+  status_of, with_server,
 }
 
 with scenarios
@@ -79,5 +81,62 @@ test "a repeated failure, one before a success and one that an operator gives ho
     wait(61s)
     report("olga", fourth, "failed")
     expect held_back() == "[]" and post_claim("bo").status() == 201
+  })
+}
+
+test "a contradiction neither starts a hold nor ends one" {
+  with_server(() => {
+    set_up_repair()
+    (first, second) = (claim_any("bo"), claim_any("bo"))
+    report("bo", first, "completed")
+    report("bo", second, "failed")
+    expect is_conflict(post_outcome("bo", first, "failed"), "already_settled")
+    expect held_back() == "[]"
+
+    wait(1s)
+    report("bo", claim_any("bo"), "failed")
+    expect is_conflict(post_outcome("bo", second, "completed"), "already_settled")
+    report("bo", first, "completed")
+    expect held_back() == `["bo"]`
+  })
+}
+
+test "a held-back agent still reports on its moves, and only its own success ends the hold" {
+  with_server(() => {
+    set_up_repair()
+    (abandoned, finished) = (claim_any("bo"), claim_any("bo"))
+    for agent in ["bo", "ann"] { fail_twice(agent) }
+    wait(1h)
+    report("olga", abandoned, "completed")
+    expect is_refused("bo") and held_back() == `["ann","bo"]`
+    expect post_progress("bo", finished, 1).text_at("status") == "copying"
+    report("bo", finished, "completed")
+    expect held_back() == `["ann"]` and post_claim("bo").status() == 201
+  })
+}
+
+test "a claim that's held back leaves its key unused, and one that got a move can be repeated" {
+  with_server(() => {
+    set_up_repair()
+    fail_twice("bo")
+    bo = client("bo").with_header("idempotency-key", "a claim")
+    expect is_conflict(bo.post("/claims", ""), "held_back")
+    wait(1m)
+    claimed = bo.post("/claims", "")
+    expect claimed.status() == 201 and bo.post("/claims", "").body == claimed.body
+    expect bo.get("/moves").int_at("moves.size") == 1
+  })
+}
+
+test "when a held-back agent claims twice at once, it gets one move, and another agent gets its own" {
+  with_server(() => {
+    set_up_repair()
+    fail_twice("bo")
+    wait(1m)
+    statuses = simulate(only: [], () => {
+      tasks.map(["ann", "bo", "bo"], agent => post_claim(agent).status())
+    })
+
+    expect statuses == [201, 201, 409] or statuses == [201, 409, 201]
   })
 }
