@@ -110,11 +110,11 @@ Lists take `limit` and `from`, which is the previous page's `next`. An error is 
 - The rules about roles and times hold because each change tests the role or the time itself, on every call.
 - They don't say that anything ever happens, such as that a move is handed out or marked silent. Nor do they rule out a panic or a full disk, which fails its request and saves nothing.
 
-**Only tested:** everything about planning, including that a way is found, that the queue runs to its end, the count of tries, and the blockers. So are sign-in, who may read what, that the timers fire on time, that a new host or machine is saved as it was sent, what the replies show, and surviving a crash.
+**Only tested:** everything about planning, including that a way is found, that the queue runs to its end, the count of tries, and the blockers. So are sign-in, who may read what, that the timers fire on time, that a new host or machine is saved as it was sent, that a contradiction's dispute is saved before its 409, what the replies show, and surviving a crash.
 - src/state.tests breaks each rule on purpose, to show that it's refused.
-- src/random_fleet.tests runs random days on the real server, with crashes, silent agents and hosts that come and go. It keeps its own account, and checks against that what's shown, that the queued plans can be carried out, and each blocker's reason, figure and names. Those fleets are too small for `search_cut_short`, which has a test of its own.
+- src/random_fleet.tests runs random days on the real server, with crashes, silent and failing agents, disputes, and hosts that come and go. It keeps its own account, and checks against that what's shown, that the queued plans can be carried out, and each blocker's reason, figure and names. Those fleets are too small for `search_cut_short`, which has a test of its own.
 - The planner is compared with an exhaustive search on small fleets, for one machine and for a whole host.
-- test/ and slow/ run the built program on 5,000 hosts and 100,000 machines, on a plan with 1,850 shifts, and with an agent that finds no work 100,000 times.
+- test/ and slow/ run the built program on 5,000 hosts and 100,000 machines, on a plan with 1,850 shifts, with 99,999 open disputes, and with an agent that finds no work 100,000 times.
 
 The planner can miss a way that exists. It then shows the machine as blocked, and looks again whenever the fleet changes, though the moves made meanwhile may have closed that way. It can miss one that needs:
 - several shifts, or a search longer than its limit

@@ -39,9 +39,9 @@ def start():
     raise SystemExit("the server didn't start")
 
 
-def call_all(calls):
+def call_all(calls, role="operator"):
     def call_some(some):
-        client = Client()
+        client = Client(role)
         for call in some:
             client.call(*call)
 
