@@ -1,23 +1,11 @@
 # Notes
 
 ## Open questions
-SPEC.md is a brief, so these were decided here. The owner may want another answer.
-- **Is room just memory?** Taken as yes. Processors and disks aren't counted.
-- **When has a move stopped gaining ground?** When a report comes two minutes or more after the
-  memory left last reached a new low, and isn't a new low itself. A move's first report is always
-  a new low, since it can be more than the machine's memory.
-- **When is an agent silent?** After a minute with no report on that move.
-- **Who finds out a silent agent's outcome?** The agent, if it comes back, or else an operator who
-  has looked at the hosts. The service never guesses.
-- **How often is a failing machine tried?** Three times in a row. Then it waits for an operator.
+These were decided here. The owner may want another answer.
 - **May a host with several disputes take each of their machines?** Taken as yes. Read strictly, each
   dispute would bar the others' machines, and no record could be corrected until they had ended.
-- **May an operator end a move whose agent still reports?** Now no. An agent that ignores a cancel,
-  or gains 1 MiB every two minutes, holds both hosts until it's stopped and goes silent. The
-  alternatives are a route to cancel a move, and a least rate of gain.
-- **Should a host that can't be emptied take scarce room?** Now it does, if it was marked first, and
-  that can block a later host that could have been emptied. The alternative is to hold its machines
-  back, or to plan all the marked hosts together.
+- **What if a second outcome comes after the first is forgotten?** It gets 404 and opens no dispute.
+  That takes an agent that's away for 30 days after an operator has settled its move.
 
 ## What must always hold
 1. No host is ever overfilled, counting a moving machine on both of its hosts.
@@ -25,7 +13,8 @@ SPEC.md is a brief, so these were decided here. The owner may want another answe
 3. A move keeps its room on both hosts until its outcome is known, however long its agent is silent.
 4. Only a move's own agent can settle it, or an operator once that agent is silent.
 5. A machine only changes hosts when a move of it completes, and is in one move at a time.
-6. Nothing new is sent to a host that's being emptied, so one that's shown as empty stays empty.
+6. Nothing new is sent to a host that's being emptied, so one that's shown as empty stays empty,
+   unless a dispute opens over it.
 7. A machine's memory and groups, and a host's memory, stay as they were when it was added.
 8. A move belongs to the agent who claimed it, and only that agent's reports change it, except that
    it goes silent, never sooner than a minute after its claim or its latest report.
@@ -40,14 +29,22 @@ SPEC.md is a brief, so these were decided here. The owner may want another answe
     never gets a move while it holds one, or within a minute of its latest failure.
 
 ## Other rules
+- Room is just memory. Processors and disks aren't counted.
+- A move has stalled when a report comes two minutes or more after the memory left last reached a
+  new low, and isn't a new low itself. That counts from its first report, which is always a new low.
+- A move is silent after a minute with no report. It's then settled by its agent, or by an operator
+  who has looked at the hosts. An operator can't settle one whose agent still reports, even if that
+  agent ignores a cancel or barely gains.
+- A machine has three tries. After three failures in a row, it waits for an operator.
 - A plan reserves nothing until a move is claimed. A machine that's added meanwhile can take its
   room, and the plan is then made again.
 - A plan that still works is kept, with its shifts, even if a shorter way has opened since.
-- Hosts get scarce room in the order they were marked, but a machine whose plan was just spoiled,
-  or that has never had one, is searched for ahead of those that are already blocked.
+- Scarce room goes in the order of marking, which is the operator's priority, even to a host that
+  can't be emptied. But a machine whose plan was just spoiled, or that has never had one, is searched
+  for ahead of those that are already blocked.
 - A host's machines that can leave do, even if another of them is blocked.
 - A machine goes where it fits most tightly. Room is made by shifts up to two levels deep, and any
-  machine on a host in service may be shifted. None is shifted back afterward.
+  machine on a host in service may be shifted, unless it's disputed. None is shifted back afterward.
 - A marked host is never used as a stop on the way.
 - A machine's move to a host isn't repeated after it fails, unless no other way is found. A failed
   shift uses up a try too, and a completed move gives all three back.
