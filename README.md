@@ -107,6 +107,7 @@ Lists take `limit` and `from`, which is the previous page's `next`. An error is 
 
 **Where the proofs stop.**
 - They're about the service's records. They trust sign-in for who the caller is, the machine's clock for the time, and operators and agents for what's really on a host.
+- Outcomes that were saved by a build without holds don't count toward one.
 - The rules about roles and times hold because each change tests the role or the time itself, on every call.
 - They don't say that anything ever happens, such as that a move is handed out or marked silent. Nor do they rule out a panic or a full disk, which fails its request and saves nothing.
 
