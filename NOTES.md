@@ -2,10 +2,10 @@
 
 ## Open questions
 These were decided here. The owner may want another answer.
-- **May a host with several disputes take each of their machines?** Taken as yes. Read strictly, each
-  dispute would bar the others' machines, and no record could be corrected until they had ended.
-- **What if a second outcome comes after the first is forgotten?** It gets 404 and opens no dispute.
-  That takes an agent that's away for 30 days after an operator has settled its move.
+- **Which comes first, repeating a move that failed or waiting for a jammed host?** Taken as repeating
+  it, since a jam may last for hours. That can use up a machine's tries while the jam lasts.
+- **May a machine that's leaving a jammed way take room that's planned for another?** Taken as no,
+  even if its host was marked first, since the other could be left blocked.
 
 ## What must always hold
 1. No host is ever overfilled, counting a moving machine on both of its hosts.
@@ -27,6 +27,10 @@ These were decided here. The owner may want another answer.
 13. Only a move's agent or an operator opens a dispute, once for each move. Only an operator ends one.
 14. An agent is held back just while the last two moves that it settled itself both failed. It then
     never gets a move while it holds one, or within a minute of its latest failure.
+15. No move starts that would take either of its hosts, or the fleet, past its limit. Every unsettled
+    move counts, even a shift or one that's silent or canceled.
+16. Only an operator changes a limit. A limit never cancels a move or uses up a try.
+17. While every limit is at least 1 and every claimed move is completed, the queue runs to its end.
 
 ## Other rules
 - Room is just memory. Processors and disks aren't counted.
@@ -38,7 +42,16 @@ These were decided here. The owner may want another answer.
 - A machine has three tries. After three failures in a row, it waits for an operator.
 - A plan reserves nothing until a move is claimed. A machine that's added meanwhile can take its
   room, and the plan is then made again.
-- A plan that still works is kept, with its shifts, even if a shorter way has opened since.
+- A plan that still works is kept, with its shifts, even if a shorter way has opened since, unless a
+  jam is in its way. A host that's merely busy changes no plan, and nor does `total`.
+- A host is jammed while its limit is 0, or silent and canceled moves alone fill it. Plans, even those
+  that are queued, send nothing to it and shift nothing off it, unless no other way is found. A machine
+  with no other way stays `queued`, and takes another if one opens. A jam on a marked host doesn't
+  itself change its own machines' plans.
+- Steps to one host start in order, but one may pass earlier ones when that host has room, as things
+  stand, for it and all of them together.
+- Of the steps that can start, a claim gives one for the host that was marked first, and of those the
+  first in the queue. A shift counts for the marked host whose machine it makes room for.
 - Scarce room goes in the order of marking, which is the operator's priority, even to a host that
   can't be emptied. But a machine whose plan was just spoiled, or that has never had one, is searched
   for ahead of those that are already blocked.
@@ -53,8 +66,7 @@ These were decided here. The owner may want another answer.
 - Marking or unmarking a host cancels no claimed move. A machine that arrives on a host that was
   marked meanwhile is moved on.
 - A claim that got 204 isn't remembered, so a repeat of it may be given a move.
-- An agent that isn't held back may claim any move, and hold several. Nothing limits the moves to or
-  from one host.
+- An agent that isn't held back may claim any move, and hold several.
 - An agent's `failed` counts toward a hold even if the move was canceled, or is later disputed.
 - An agent that has to wait gets `held_back` even if there's nothing to claim. A repeat of a claim that
   got 201 still gets that reply.
@@ -64,6 +76,8 @@ These were decided here. The owner may want another answer.
   held-back agent waits that much longer, and planning that was about to start may wait for the next
   change to the fleet.
 - A dispute goes by names, so it also covers a host or a machine that's added again under that name.
+- A host with several disputes takes each of their machines.
+- A second outcome that comes after the first is forgotten gets 404, and opens no dispute.
 - `host_disputed` comes before `host_marked`, `no_room`, `must_stay_apart` and `host_not_empty`.
 - Every second, different outcome is logged, even if it opens no dispute.
 - A name has up to 100 of a-z, 0-9, `-`, `_` and `.`, and doesn't begin with `.`. There may be 5,000
