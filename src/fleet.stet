@@ -13,9 +13,17 @@ pub type Mib = Int where 1 <= it <= 1 << 30
 // Machines that have a group in common must stay apart.
 pub type Groups = List<Name> where it.size <= 8, "can have at most 8 groups"
 
-// `marked_at` is when an operator marked the host for emptying.
-pub data Host { memory_mib: Mib, used_mib: Int = 0, marked_at: Moment? = none }
-  where 0 <= used_mib <= memory_mib
+// How many moves may be unsettled at once.
+pub type Limit = Int where 0 <= it <= 100_000
+
+pub data Limits { per_host: Limit? = none, total: Limit? = none }
+
+pub data Host {
+  memory_mib: Mib,
+  used_mib: Int = 0,
+  marked_at: Moment? = none,  // when an operator marked it for emptying
+  own_limit: Limit? = none,   // in place of `per_host`
+} where 0 <= used_mib <= memory_mib
 
 pub fn Host.is_marked(self) -> Bool { @marked_at is not none }
 

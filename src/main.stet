@@ -10,6 +10,7 @@ import server/saved_state
 import ./access
 import ./disputes
 import ./hosts
+import ./limits
 import ./machines
 import ./migration
 import ./moves
@@ -21,6 +22,7 @@ fn add_routes(edit router: http.Router<Text>) {
   machines.add_routes(edit router)
   moves.add_routes(edit router)
   disputes.add_routes(edit router)
+  limits.add_routes(edit router)
   router.health("/healthz", () => true)
   add_timers(edit router)
 }

@@ -46,6 +46,13 @@ pub fn unmark(host: Str) {
   expect operator().delete("/hosts/{host}/emptying").status() == 200
 }
 
+pub fn set_limits(body: Str) { expect operator().put("/limits", body).status() == 200 }
+
+pub fn set_limit(host: Str, max_moves: Int) {
+  body = json.object().put("max_moves", max_moves).finish()
+  expect operator().put("/hosts/{host}/limit", body).status() == 200
+}
+
 pub fn status_of(host: Str) -> Text { operator().get("/hosts/{host}").text_at("status") }
 
 // Waits for the planner, and returns the machine's steps, or its blocker, or else its status.

@@ -4,7 +4,7 @@ import server/store
 import ./access
 import ./board { Step }
 import ./changes
-import ./fleet { Failing, Host, Machine, Name, Settled }
+import ./fleet { Failing, Host, Limit, Limits, Machine, Name, Settled }
 import ./planner { Blocker }
 
 // The moves that get one machine off a marked host, and that nobody has claimed yet. It reserves no
@@ -23,6 +23,7 @@ pub type State {
   pub plans: store.Table<Int, Plan, store.InMemory, PlanIndexes> = store.Table(),
   pub blocked: store.Table<Text, Blocked> = store.Table(),  // by machine
   pub failing: store.Table<Text, Failing> = store.Table(),  // by agent
+  pub limits: Limits = Limits {},
 
   // It has one row while a round of planning is due.
   pub next_round: store.Table<Text, Moment, store.InMemory, RoundIndexes> = store.Table(),
@@ -47,6 +48,7 @@ pub data MachineIndexes {
   group: store.Index<(Text, Text)>,  // by each of those hosts, with each of its groups
   move: store.Index<Text>,           // by its id
   leaving: store.Index<Text>,        // by the host that it's moving from
+  moving: store.Index<Text>,         // by both of its move's hosts
   agent: store.Index<Text>,          // by the agent who holds its move
   silence: store.Due,
 }
@@ -87,6 +89,8 @@ pub MachineIndexes is store.Indexes<Text, Machine> {
       @room.add_amount(move.to, machine.memory_mib)
       @move.add_unique(move.id)
       @leaving.add(machine.host)
+      @moving.add(machine.host)
+      @moving.add(move.to)
       @agent.add(move.agent)
       @silence.add(move.goes_silent_at())
     }
@@ -186,6 +190,17 @@ pub fn State.holds_a_move(self, agent: Str) -> Bool {
   @machines.count_by(it => it.agent, agent) > 0
 }
 
+// The number of unsettled moves.
+pub fn State.moves(self) -> Int { @machines.all_by(it => it.move).count() }
+
+// The number of unsettled moves to or from a host.
+pub fn State.moves_on(self, host: Str) -> Int { @machines.count_by(it => it.moving, host) }
+
+// The limit that's in force on a host.
+pub fn State.limit_on(self, host: Str) -> Limit? {
+  @hosts.get(host)?.own_limit else @limits.per_host
+}
+
 // Their names, sorted.
 pub fn State.held_back_agents(self) -> List<Text> {
   @failing.all().keys().filter(agent => @failing.get(agent)?.is_held_back == true)
@@ -196,8 +211,17 @@ pub State is saved_state.Stored {
   // saved.
   fn rules(before: State, after: State, edit tx: Tx) {
     // The rules never depend on the plans, which are only proposals.
-    State { hosts, machines, settled, failing, plans: _, blocked: _, next_round: _, revision: _ } =
-      after
+    State {
+      hosts,
+      machines,
+      settled,
+      failing,
+      limits: _,
+      plans: _,
+      blocked: _,
+      next_round: _,
+      revision: _,
+    } = after
 
     // A Host's type keeps `used_mib` within its memory, so a true count rules out overfilling.
     room_is_counted = hosts.all_changes(before.hosts, (name, _, _) => after.counts_room_on(name))

@@ -2,14 +2,21 @@
 import format
 import json { Json }
 import ./board { Step }
-import ./fleet { Host, Machine, Move, Name, Settled }
+import ./fleet { Host, Limit, Machine, Move, Name, Settled }
 import ./planner { Blocker }
 import ./queue { Waits }
 import ./state { State, disputes_host, is_on }
 
 pub type HostStatus = in_service | emptying | empty | disputed
 
-pub data HostSummary is Json { name: Text, memory_mib: Int, used_mib: Int, status: HostStatus }
+pub data HostSummary is Json {
+  name: Text,
+  memory_mib: Int,
+  used_mib: Int,
+  status: HostStatus,
+  moves: Int,
+  max_moves: Limit?,
+}
 
 pub fn summarize(state: State, name: Str, host: Host) -> HostSummary {
   claim (result.status is :empty)
@@ -25,7 +32,14 @@ pub fn summarize(state: State, name: Str, host: Host) -> HostSummary {
     :empty
   }
 
-  HostSummary { name, memory_mib: host.memory_mib, used_mib: host.used_mib, status }
+  HostSummary {
+    name,
+    memory_mib: host.memory_mib,
+    used_mib: host.used_mib,
+    status,
+    moves: state.moves_on(name),
+    max_moves: state.limit_on(name),
+  }
 }
 
 // Nobody is told to repair a host that a machine is on, or is on its way to.
