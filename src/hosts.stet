@@ -34,7 +34,12 @@ fn list(_: Operator, request: Request, wanted: Paging) -> HostPage {
   })
 }
 
-data MarkedPage is Json { hosts: List<HostView>, held_back: List<Text>, next: Text? }
+data MarkedPage is Json {
+  hosts: List<HostView>,
+  held_back: List<Text>,
+  at_total_limit: Bool,
+  next: Text?,
+}
 
 // The marked hosts in the order they were marked, each with what's still on it and why.
 fn list_marked(_: Operator, request: Request, wanted: Paging) -> MarkedPage {
@@ -44,7 +49,12 @@ fn list_marked(_: Operator, request: Request, wanted: Paging) -> MarkedPage {
       some(status.view_host(state, waits, name, host))
     })
 
-    MarkedPage { hosts: page.items, held_back: state.held_back_agents(), next: page.next }
+    MarkedPage {
+      hosts: page.items,
+      held_back: state.held_back_agents(),
+      at_total_limit: state.is_at_total_limit(),
+      next: page.next,
+    }
   })
 }
 

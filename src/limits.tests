@@ -1,7 +1,8 @@
-import server/scenarios { Reply, power_loss, start }
+import tasks
+import server/scenarios { Reply, power_loss, start, wait }
 import ./scene {
-  add_host, add_machine, claim_as, client, mark, operator, post_host, post_outcome, set_limit,
-  set_limits, stall, with_server,
+  add_host, add_machine, claim_as, client, is_conflict, mark, nothing_to_claim, operator, post_host,
+  post_outcome, set_limit, set_limits, stall, with_server,
 }
 
 with scenarios
@@ -89,5 +90,118 @@ test "a move counts on both hosts and in the total until it's settled, even if i
     expect ["old", "a"].map(count_on) == ["1", "1"] and limits() == `{"moves":1}`
     expect post_outcome("ann", id, each("completed", "failed")).status() == 200
     expect ["old", "a"].map(count_on) == ["0", "0"] and limits() == `{"moves":0}`
+  })
+}
+
+// ## Claims
+
+fn complete(id: Str) { expect post_outcome("ann", id, "completed").status() == 200 }
+
+fn is_at_total_limit() -> Bool {
+  operator().get("/emptying").json_at("at_total_limit") == "true"
+}
+
+// The machines m1 to m5 have to go from old to a, two at a time. Returns the first two moves.
+fn set_up_two_at_a_time() -> (Text, Text) {
+  for name in ["old", "a"] { add_host(name, 65536) }
+  for m in 1..=5 { add_machine("m{m}", 8192, "old") }
+  set_limits(`{"per_host":2}`)
+  mark("old")
+  (claim_as("ann", "m1 to a"), claim_as("ann", "m2 to a"))
+}
+
+fn expect_m3_held_up() {
+  expect nothing_to_claim() and ["old", "a"].map(count_on) == ["2 of 2", "2 of 2"]
+  expect operator().get("/machines/m3").text_at("status") == "queued"
+}
+
+test "a host's moves start only up to its limit, even after a restart or with 20 claims at once" {
+  with_server(() => {
+    (first, _) = set_up_two_at_a_time()
+    expect_m3_held_up()
+    power_loss()
+    start([])
+    expect_m3_held_up()
+
+    complete(first)
+    replies = simulate(only: [], () => {
+      tasks.map_index(20, i => client(if i % 2 == 0 { "ann" } else { "bo" }).post("/claims", ""))
+    })
+
+    expect replies.count(reply => reply.status() == 204) == 19
+    expect replies.any(reply => reply.status() == 201 and reply.text_at("machine") == "m3")
+  })
+}
+
+test "a lower limit cancels nothing, and holds up new moves until the count is below it" {
+  with_server(() => {
+    (first, second) = set_up_two_at_a_time()
+    complete(first)
+    third = claim_as("ann", "m3 to a")
+    set_limit("old", 1)
+    expect nothing_to_claim() and count_on("old") == "2 of 1"
+    for id in [second, third] {
+      expect operator().get("/moves/{id}").text_at("status") == "copying"
+    }
+
+    complete(second)
+    expect nothing_to_claim()
+    complete(third)
+    _ = claim_as("ann", "m4 to a")
+    expect nothing_to_claim()
+    expect count_in(operator().delete("/hosts/old/limit")) == "1 of 2"
+    _ = claim_as("ann", "m5 to a")
+  })
+}
+
+test "silent and canceled moves fill a limit on either host, or the total" {
+  with_server(() => {
+    (first, _) = set_up_two_at_a_time()
+    stall(first)
+    limited = each("old", "a", "total")
+    set_limits(if limited == "total" { `{"total":2}` } else { `{"per_host":3}` })
+    if limited != "total" { set_limit(limited, 2) }
+    expect nothing_to_claim() and is_at_total_limit() == (limited == "total")
+    complete(first)
+    expect not is_at_total_limit()
+    _ = claim_as("ann", "m3 to a")
+  })
+}
+
+test "a host's own limit may be higher than per_host" {
+  with_server(() => {
+    _ = set_up_two_at_a_time()
+    set_limit("old", 3)
+    expect nothing_to_claim()
+    set_limit("a", 3)
+    _ = claim_as("ann", "m3 to a")
+  })
+}
+
+test "held_back comes before a pause" {
+  with_server(() => {
+    (first, second) = set_up_two_at_a_time()
+    for id in [first, second] { expect post_outcome("ann", id, "failed").status() == 200 }
+    set_limits(each(`{"total":0}`, `{"per_host":0}`))
+    expect nothing_to_claim() and is_conflict(client("ann").post("/claims", ""), "held_back")
+  })
+}
+
+test "when a pause and claims come at once, no move starts after the pause" {
+  with_server(() => {
+    _ = set_up_two_at_a_time()
+    set_limits("\{}")
+    wait(1s)
+
+    // The count of moves as the pause began, and two statuses.
+    results = simulate(only: [], () => {
+      tasks.map(["olga", "ann", "bo"], caller => {
+        if caller != "olga" { return client(caller).post("/claims", "").status() }
+        operator().put("/limits", `{"total":0}`).int_at("moves")
+      })
+    })
+
+    expect results[0] == 2 + results[1..].count(status => status == 201)
+    expect nothing_to_claim() and count_on("a") == "{results[0]}"
   })
 }

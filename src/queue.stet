@@ -154,6 +154,7 @@ pub fn take_ready_step(edit state: State, now: Moment) -> Step? {
 // Steps to different hosts can run side by side. Those to one host start in order, so that none
 // takes the room that's being made for an earlier one.
 fn first_ready_step(state: State) -> (Int, Step)? {
+  if state.is_at_total_limit() { return none }
   var awaited_hosts = Set<Text>()
   for row in state.plans.all() {
     if not needs_to_leave(state, row.value().machine) { continue }
@@ -172,6 +173,8 @@ fn can_start(state: State, step: Step) -> Bool {
     and machine.can_start_move()
     and not state.is_machine_disputed(step.machine)
     and machine.host != step.to
+    and not state.is_at_limit(machine.host)
+    and not state.is_at_limit(step.to)
     and room.refusal(state, step.machine, machine, step.to) is none
 }
 

@@ -201,6 +201,12 @@ pub fn State.limit_on(self, host: Str) -> Limit? {
   @hosts.get(host)?.own_limit else @limits.per_host
 }
 
+pub fn State.is_at_limit(self, host: Str) -> Bool {
+  @limit_on(host) is some(limit) and @moves_on(host) >= limit
+}
+
+pub fn State.is_at_total_limit(self) -> Bool { @limits.total is some(limit) and @moves() >= limit }
+
 // Their names, sorted.
 pub fn State.held_back_agents(self) -> List<Text> {
   @failing.all().keys().filter(agent => @failing.get(agent)?.is_held_back == true)
