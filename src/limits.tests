@@ -1,8 +1,8 @@
 import tasks
 import server/scenarios { Reply, power_loss, start, wait }
 import ./scene {
-  add_host, add_machine, claim_as, client, is_conflict, mark, nothing_to_claim, operator, post_host,
-  post_outcome, set_limit, set_limits, stall, with_server,
+  add_host, add_machine, carry_out, claim_as, client, is_conflict, mark, nothing_to_claim, operator,
+  plan_of, post_host, post_outcome, set_limit, set_limits, stall, with_server,
 }
 
 with scenarios
@@ -203,5 +203,76 @@ test "when a pause and claims come at once, no move starts after the pause" {
 
     expect results[0] == 2 + results[1..].count(status => status == 201)
     expect nothing_to_claim() and count_on("a") == "{results[0]}"
+  })
+}
+
+// ## Which move is next
+
+fn set_up_busy_host() {
+  for (name, memory) in [("x", 8192), ("y", 4096), ("a", 32768)] { add_host(name, memory) }
+  for (name, host) in [("x1", "x"), ("x2", "x"), ("y1", "y")] { add_machine(name, 4096, host) }
+  set_limit("x", 1)
+  for host in ["x", "y"] { mark(host) }
+}
+
+test "a step passes one that a limit holds up, if there's room for both" {
+  with_server(() => {
+    set_up_busy_host()
+    for described in ["x1 to a", "y1 to a"] { _ = claim_as("ann", described) }
+    expect nothing_to_claim()
+  })
+}
+
+test "a step doesn't pass a paused one until there's room for both" {
+  with_server(() => {
+    for (name, memory) in [("x", 4096), ("y", 4096), ("a", 8192), ("b", 2048)] {
+      add_host(name, memory)
+    }
+
+    for (name, memory, host) in [("x1", 4096, "x"), ("y1", 4096, "y"), ("s", 2048, "a")] {
+      add_machine(name, memory, host)
+    }
+
+    set_limit("x", 0)
+    for host in ["x", "y"] { mark(host) }
+    shift = claim_as("ann", "s to b")
+    expect ["a", "b"].map(count_on) == ["1", "1"] and nothing_to_claim()
+    complete(shift)
+    _ = claim_as("ann", "y1 to a")
+    expect plan_of("x1") == "x1 to a" and operator().get("/machines/x1").int_at("tries_left") == 3
+  })
+}
+
+test "a machine that's planned again keeps its host's priority" {
+  with_server(() => {
+    for (name, memory) in [("x", 8192), ("y", 8192), ("a", 65536)] { add_host(name, memory) }
+    names = ["x1", "x2", "y1", "y2"]
+    for name in names { add_machine(name, 4096, name[..1]) }
+    set_limits(`{"total":0}`)
+    for host in ["x", "y"] { mark(host) }
+    for name in names { expect plan_of(name) == "{name} to a" }
+    expect is_at_total_limit() and nothing_to_claim()
+
+    set_limits(`{"total":1}`)
+    first = claim_as("ann", "x1 to a")
+    expect nothing_to_claim() and post_outcome("ann", first, "failed").status() == 200
+    for name in ["x2", "x1", "y1", "y2"] { carry_out("{name} to a") }
+    expect not is_at_total_limit()
+  })
+}
+
+test "with no limits, a shift counts for the marked host that it makes room for" {
+  with_server(() => {
+    for (name, memory) in [("y", 8), ("x", 1), ("b", 2), ("c", 1)] { add_host(name, memory) }
+    for (name, memory, host) in [("y1", 8, "y"), ("x1", 1, "x")] { add_machine(name, memory, host) }
+    mark("y")
+    expect plan_of("y1") == "no_host_large_enough"
+    mark("x")
+    expect plan_of("x1") == "x1 to c"
+
+    add_host("a", 8)
+    add_machine("s", 2, "a")
+    carry_out("s to b")
+    for described in ["y1 to a", "x1 to c"] { _ = claim_as("ann", described) }
   })
 }

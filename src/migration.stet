@@ -9,7 +9,7 @@ import ./state { State }
 
 const held_back_for = 1m
 
-// Gives the caller the first move in the queue that can start, and returns its id.
+// Gives the caller the next move in the queue that can start, and returns its id.
 pub fn claim_next(edit state: State, edit tx: Tx) -> Text? {
   // Refusing everyone would keep the rules too, so an agent is only refused while it has to wait.
   spec agent = (old tx).user_id

@@ -2,6 +2,7 @@
 // slow search never keeps a route's own change from being saved.
 import server/saved_state { Tx }
 import ./board { Board, Step }
+import ./fleet { Machine }
 import ./packing
 import ./planner { Answer }
 import ./room
@@ -65,9 +66,12 @@ pub fn plan_round(edit state: State, edit tx: Tx, _row: Str) {
 // A disputed machine has to wait, since it may have left already.
 pub fn needs_to_leave(state: State, name: Str) -> Bool {
   state.machines.get(name) is some(machine)
-    and machine.move is none
+    and is_idle(state, name, machine)
     and not state.is_open(machine.host)
-    and not state.is_machine_disputed(name)
+}
+
+fn is_idle(state: State, name: Str, machine: Machine) -> Bool {
+  machine.move is none and not state.is_machine_disputed(name)
 }
 
 fn machines_that_need_to_leave(state: State) -> List<Text> {
@@ -135,9 +139,9 @@ fn record(edit state: State, name: Str, answer: Answer) {
 
 // ## Handing out moves
 
-// Removes the first step that can start now from the queue, and returns it.
+// Removes the next step that can start now from the queue, and returns it.
 pub fn take_ready_step(edit state: State, now: Moment) -> Step? {
-  (place, step) = try first_ready_step(state)
+  (place, step) = try next_ready_step(state)
   var plan = state.plans.get(place) else panic("the step came from this plan")
   if step.machine == plan.machine {
     // It may have found room without its shifts, which later plans may have counted on.
@@ -151,30 +155,91 @@ pub fn take_ready_step(edit state: State, now: Moment) -> Step? {
   step
 }
 
-// Steps to different hosts can run side by side. Those to one host start in order, so that none
-// takes the room that's being made for an earlier one.
-fn first_ready_step(state: State) -> (Int, Step)? {
+// What a pass over the queue knows of a host. `spare_mib` is its free memory, less that of the
+// steps to it so far.
+data Stop { spare_mib: Int, is_at_limit: Bool, marked_at: Moment? }
+
+// A pass may meet every machine, so it looks each host up only once.
+type Pass { stops: Map<Text, Stop> = Map() }
+
+fn Pass.at(edit self, state: State, name: Str) -> edit Stop {
+  @stops.get_or_insert_by(name, () => {
+    host = state.hosts.get(name)  // It may have just been removed.
+    Stop {
+      spare_mib: host?.free_mib() else 0,
+      is_at_limit: state.is_at_limit(name),
+      marked_at: host?.marked_at,
+    }
+  })
+}
+
+// Adds a step to those that want room on its host, and returns whether there's room for them all.
+// If so it may pass the others, since it can't be taking the room that's being made for them.
+fn Pass.line_up(edit self, state: State, step: Step, machine: Machine) -> Bool {
+  edit stop = @at(state, step.to)
+  stop.spare_mib -= machine.memory_mib
+  stop.spare_mib >= 0
+}
+
+fn Pass.is_limited(edit self, state: State, step: Step, machine: Machine) -> Bool {
+  @at(state, machine.host).is_at_limit or @at(state, step.to).is_at_limit
+}
+
+// A host's turn comes in the order of marking.
+data Turn { marked_at: Moment, host: Text }
+Turn is Ordered
+
+data Ready { turn: Turn, place: Int, step: Step }
+
+// Of the steps that can start, the first in the queue for the host that was marked first.
+fn next_ready_step(state: State) -> (Int, Step)? {
   if state.is_at_total_limit() { return none }
-  var awaited_hosts = Set<Text>()
+  var pass = Pass {}, best: Ready? = none, last_place = Int.max_value()
   for row in state.plans.all() {
-    if not needs_to_leave(state, row.value().machine) { continue }
-    for step in row.value().steps {
-      if awaited_hosts.has(step.to) { continue }
-      if can_start(state, step) { return (row.key(), step) }
-      awaited_hosts.add(step.to)
+    if row.key() > last_place { break }
+    plan = row.value()
+    leaving = state.machines.get(plan.machine) else continue
+    marked_at = pass.at(state, leaving.host).marked_at else continue
+    if not is_idle(state, plan.machine, leaving) { continue }
+    turn = Turn { marked_at, host: leaving.host }
+    for step in plan.steps {
+      is_shift = step.machine != plan.machine
+      shifted = if is_shift { some(state.machines.get(step.machine) else continue) } else { none }
+      machine = shifted else leaving
+      if not pass.line_up(state, step, machine) or pass.is_limited(state, step, machine) {
+        continue
+      }
+
+      if best is some(found) and found.turn <= turn { continue }
+      if not can_start(state, step, machine) { continue }
+      if best is none { last_place = last_place_before(state, turn) }
+      best = Ready { turn, place: row.key(), step }
     }
   }
 
-  none
+  best.map(found => (found.place, found.step))
 }
 
-fn can_start(state: State, step: Step) -> Bool {
-  state.machines.get(step.machine) is some(machine)
-    and machine.can_start_move()
+// The last place in the queue of a plan for a host whose turn is earlier, or 0 if there's none.
+fn last_place_before(state: State, turn: Turn) -> Int {
+  var last_place = 0
+  for host in state.hosts.all_by(it => it.marked).through(turn.marked_at).keys() {
+    if host == turn.host { break }
+    if state.machines.count_by(it => it.room, host) == state.moves_on(host) { continue }
+    for name in state.machines.all_with_key(it => it.room, host).keys() {
+      (place, _) = state.plans.find(it => it.machine, name) else continue
+      last_place = max(last_place, place)
+    }
+  }
+
+  last_place
+}
+
+// Whether it could start if it had no limits and no other steps to think of.
+fn can_start(state: State, step: Step, machine: Machine) -> Bool {
+  machine.can_start_move()
     and not state.is_machine_disputed(step.machine)
     and machine.host != step.to
-    and not state.is_at_limit(machine.host)
-    and not state.is_at_limit(step.to)
     and room.refusal(state, step.machine, machine, step.to) is none
 }
 
@@ -187,7 +252,7 @@ pub type Waits { by_machine: Map<Text, List<Text>> = Map() }
 
 pub fn Waits.empty() -> Waits { Waits {} }
 
-// It follows the order of `first_ready_step`, in one pass over the queue.
+// It follows the order of `next_ready_step`, in one pass over the queue.
 pub fn Waits.new(state: State) -> Waits {
   // The moves that have to end before each host has all the room that's being made on it.
   var by_host = Map<Text, List<Text>>()
@@ -195,13 +260,13 @@ pub fn Waits.new(state: State) -> Waits {
     add_a_few(edit by_host.get_or_insert(row.value().host, []), [row.key()])
   }
 
-  var waits = Waits {}, awaited_hosts = Set<Text>()
+  var waits = Waits {}, pass = Pass {}
   for row in state.plans.all() {
     for step in row.value().steps {
-      awaited = by_host.get(step.to) else continue
-      if not awaited_hosts.has(step.to) and can_start(state, step) { continue }
       machine = state.machines.get(step.machine) else continue  // It has just been removed.
-      awaited_hosts.add(step.to)
+      has_room = pass.line_up(state, step, machine)
+      awaited = by_host.get(step.to) else continue
+      if has_room and can_start(state, step, machine) { continue }
       waits.by_machine[step.machine] = awaited
       add_a_few(edit by_host.get_or_insert(machine.host, []), awaited)
     }
