@@ -2,7 +2,7 @@ import tasks
 import server/scenarios { Reply, power_loss, start, wait }
 import ./scene {
   add_host, add_machine, carry_out, claim_as, client, is_conflict, mark, nothing_to_claim, operator,
-  plan_of, post_host, post_outcome, set_limit, set_limits, stall, with_server,
+  plan_of, post_host, post_outcome, set_limit, set_limits, stall, waits_of, with_server,
 }
 
 with scenarios
@@ -113,6 +113,7 @@ fn set_up_two_at_a_time() -> (Text, Text) {
 fn expect_m3_held_up() {
   expect nothing_to_claim() and ["old", "a"].map(count_on) == ["2 of 2", "2 of 2"]
   expect operator().get("/machines/m3").text_at("status") == "queued"
+  expect waits_of("m3") == `["a","old"] ["m1","m2"]`
 }
 
 test "a host's moves start only up to its limit, even after a restart or with 20 claims at once" {
@@ -219,7 +220,7 @@ test "a step passes one that a limit holds up, if there's room for both" {
   with_server(() => {
     set_up_busy_host()
     for described in ["x1 to a", "y1 to a"] { _ = claim_as("ann", described) }
-    expect nothing_to_claim()
+    expect nothing_to_claim() and waits_of("x2") == `["x"] ["x1"]`
   })
 }
 
@@ -237,9 +238,11 @@ test "a step doesn't pass a paused one until there's room for both" {
     for host in ["x", "y"] { mark(host) }
     shift = claim_as("ann", "s to b")
     expect ["a", "b"].map(count_on) == ["1", "1"] and nothing_to_claim()
+    expect waits_of("y1") == `[] ["s"]`
     complete(shift)
     _ = claim_as("ann", "y1 to a")
     expect plan_of("x1") == "x1 to a" and operator().get("/machines/x1").int_at("tries_left") == 3
+    expect waits_of("x1") == `["x"] []`
   })
 }
 
@@ -251,7 +254,7 @@ test "a machine that's planned again keeps its host's priority" {
     set_limits(`{"total":0}`)
     for host in ["x", "y"] { mark(host) }
     for name in names { expect plan_of(name) == "{name} to a" }
-    expect is_at_total_limit() and nothing_to_claim()
+    expect is_at_total_limit() and nothing_to_claim() and waits_of("x1") == "[] []"
 
     set_limits(`{"total":1}`)
     first = claim_as("ann", "x1 to a")
@@ -274,5 +277,39 @@ test "with no limits, a shift counts for the marked host that it makes room for"
     add_machine("s", 2, "a")
     carry_out("s to b")
     for described in ["y1 to a", "x1 to c"] { _ = claim_as("ann", described) }
+  })
+}
+
+// ## What's shown
+
+test "a plan that counts on a shift names the moves that a limit makes the shift wait for" {
+  with_server(() => {
+    for (name, memory) in [("old", 8), ("z", 1), ("a", 8), ("b", 3)] { add_host(name, memory) }
+    add_machine("s", 2, "a", ["m", "n"])
+    add_machine("z1", 1, "z")
+    mark("z")
+    _ = claim_as("ann", "z1 to b")
+    set_limit("b", 1)
+
+    for (name, memory) in [("m", 4), ("n", 3)] { add_machine(name, memory, "old", [name]) }
+    mark("old")
+    expect ["m", "n"].map(plan_of) == ["s to b, m to a", "n to a"] and nothing_to_claim()
+    expect ["s", "m", "n"].map(waits_of) == [`["b"] ["z1"]`, `["b"] ["z1"]`, `[] ["z1"]`]
+  })
+}
+
+test "limited_by has the first ten hosts by name" {
+  with_server(() => {
+    for name in ["old", "a"] { add_host(name, 11) }
+    add_machine("m", 11, "old")
+    for i in reverse 0..11 {
+      add_host("h{i.zero_pad(2)}", 1)
+      add_machine("s{i}", 1, "a")
+    }
+
+    set_limits(`{"per_host":0}`)
+    mark("old")
+    wait(1s)
+    expect waits_of("m") == `["a","h00","h01","h02","h03","h04","h05","h06","h07","h08"] []`
   })
 }

@@ -245,10 +245,15 @@ fn can_start(state: State, step: Step, machine: Machine) -> Bool {
 
 // ## What's held up
 
-const max_awaited = 10
+const max_names = 10
 
-// For each machine whose step is held up, a few of the moving machines that it waits for.
-pub type Waits { by_machine: Map<Text, List<Text>> = Map() }
+pub type Waits {
+  // For each machine whose step has no room yet, a few of the moving machines that it waits for.
+  by_machine: Map<Text, List<Text>> = Map(),
+
+  // For each host in the queue that's at its limit, a few of the machines moving to or from it.
+  by_limited_host: Map<Text, List<Text>> = Map(),
+}
 
 pub fn Waits.empty() -> Waits { Waits {} }
 
@@ -265,28 +270,53 @@ pub fn Waits.new(state: State) -> Waits {
     for step in row.value().steps {
       machine = state.machines.get(step.machine) else continue  // It has just been removed.
       has_room = pass.line_up(state, step, machine)
-      awaited = by_host.get(step.to) else continue
-      if has_room and can_start(state, step, machine) { continue }
-      waits.by_machine[step.machine] = awaited
-      add_a_few(edit by_host.get_or_insert(machine.host, []), awaited)
+      if by_host.get(step.to) is some(awaited)
+          and not (has_room and can_start(state, step, machine)) {
+        waits.by_machine[step.machine] = awaited
+        add_a_few(edit by_host.get_or_insert(machine.host, []), waits.by_machine[step.machine])
+      }
+
+      for host in [machine.host[..], step.to[..]] {
+        if not pass.at(state, host).is_at_limit { continue }
+        moving = waits.by_limited_host.get_or_insert_by(host, () => {
+          state.machines.all_with_key(it => it.moving, host).limit(max_names).keys()
+        })
+
+        add_a_few(edit by_host.get_or_insert(machine.host, []), moving)
+      }
     }
   }
 
   waits
 }
 
-pub fn Waits.of_steps(self, steps: [Step]) -> List<Text> {
+// The hosts that these steps leave or go to, and that are at their limits.
+pub fn Waits.limited_by(self, state: State, steps: [Step]) -> List<Text> {
+  if @by_limited_host.is_empty() { return [] }
+  var hosts = Set<Text>()
+  for step in steps {
+    machine = state.machines.get(step.machine) else continue  // It has just been removed.
+    for host in [machine.host[..], step.to[..]] {
+      if @by_limited_host.has(host) { hosts.add(host) }
+    }
+  }
+
+  copy hosts.keys().sorted().first_items(max_names)
+}
+
+pub fn Waits.of_steps(self, steps: [Step], limited_by: [Text]) -> List<Text> {
   var names = List<Text>()
   for step in steps {
     add_a_few(edit names, @by_machine.get(step.machine) else continue)
   }
 
+  for host in limited_by { add_a_few(edit names, @by_limited_host[host]) }
   names
 }
 
 fn add_a_few(edit names: List<Text>, more: [Text]) {
   for name in more {
-    if names.size == max_awaited { return }
+    if names.size == max_names { return }
     names.push_unique(name)
   }
 }

@@ -69,6 +69,12 @@ pub fn plan_of(machine: Str) -> Text {
   }
 }
 
+// A queued machine's `limited_by` and `waiting_for`.
+pub fn waits_of(machine: Str) -> Text {
+  reply = operator().get("/machines/{machine}")
+  "{reply.json_at("limited_by")} {reply.json_at("waiting_for")}"
+}
+
 pub fn used_on(host: Str) -> Int { operator().get("/hosts/{host}").int_at("used_mib") }
 
 // Waits for the planner, claims a move that has to be the one described, and returns its id.

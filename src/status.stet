@@ -80,7 +80,8 @@ pub data MachineView is Json {
   failed_on: List<Text>,
   status: MachineStatus = :staying,
   steps: List<Step>? = none,        // if it's queued, the moves that nobody has claimed yet
-  waiting_for: List<Text>? = none,  // and the machines whose moves those wait for
+  waiting_for: List<Text>? = none,  // the machines whose moves those wait for
+  limited_by: List<Text>? = none,   // and their hosts that are at their limits
   makes_room_for: Text? = none,     // if it's to be shifted, the machine that has the whole plan
   move: MoveView? = none,
   blocker: Blocker? = none,
@@ -110,11 +111,13 @@ fn view_with(state: State, waits: Waits, name: Str, machine: Machine) -> Machine
     is_shift = name != plan.machine
     steps = plan.steps.filter(step => not is_shift or step.machine == name)
     makes_room_for = if is_shift { some(plan.machine) } else { none }
+    limited_by = waits.limited_by(state, steps)
     MachineView {
       ..view,
       status: :queued,
       steps,
-      waiting_for: waits.of_steps(steps),
+      waiting_for: waits.of_steps(steps, limited_by),
+      limited_by,
       makes_room_for,
     }
   } else if state.is_open(machine.host) {
