@@ -36,7 +36,9 @@ pub type Board {
   pub readonly bins: List<Bin> = [],
   pub readonly guests: List<Guest> = [],
   pub readonly stuck_guests: List<Size> = [],
+  pub readonly jammed_bins: List<Size> = [],  // those that would be open, but no move can start
   pub readonly effort: Int = 0,  // roughly, how many bins and guests have been looked at
+  has_unjammed_bin: Bool = false,  // among the open ones
   bin_ids: Map<Text, Size> = Map(),
   guest_ids: Map<Text, Size> = Map(),
   group_ids: Map<Text, Size> = Map(),
@@ -45,14 +47,26 @@ pub type Board {
 
 pub fn Board.new() -> Board { Board {} }
 
-pub fn Board.add_host(edit self, name: Str, host: Host, is_disputed: Bool = false) {
+pub fn Board.add_host(
+  edit self,
+  name: Str,
+  host: Host,
+  is_disputed: Bool = false,
+  is_jammed: Bool = false,
+) {
+  is_open = not host.is_marked() and not is_disputed
+  if is_open and is_jammed { @jammed_bins.push(@bins.size) }
+  if is_open and not is_jammed { @has_unjammed_bin = true }
   @bin_ids[name] = @bins.size
-  @bins.push(Bin {
-    name,
-    memory_mib: host.memory_mib,
-    free_mib: host.memory_mib,
-    is_open: not host.is_marked() and not is_disputed,
-  })
+  @bins.push(Bin { name, memory_mib: host.memory_mib, free_mib: host.memory_mib, is_open })
+}
+
+// If every open bin is jammed, as in a pause, there's no use in looking for a way around.
+pub fn Board.has_jams_to_avoid(self) -> Bool { @has_unjammed_bin and not @jammed_bins.is_empty() }
+
+pub fn Board.set_open(edit self, bins: [Size], is_open: Bool) {
+  @effort += bins.size
+  for bin in bins { @bins[bin].is_open = is_open }
 }
 
 // A machine that's moving goes on the board at its destination, or on both of its hosts if the move

@@ -3,7 +3,7 @@
 import server/saved_state { Tx }
 import ./board { Board, Step }
 import ./fleet { Machine }
-import ./packing
+import ./jams
 import ./planner { Answer }
 import ./room
 import ./state { Blocked, Plan, State }
@@ -49,11 +49,10 @@ pub fn plan_round(edit state: State, edit tx: Tx, _row: Str) {
   effort_limit = board.effort + max_round_effort
   var searched = 0, has_planned = false
   for batch in waiting.first_items(max_round_machines).chunks_by(machine => machine.host[..]) {
-    guests = batch.map(machine => board.guest_named(machine.name) else panic("it's on the board"))
-    for at, answer in packing.plan_together(edit board, guests, effort_limit) {
-      record(edit state, batch[at].name, answer)
+    for found in jams.plan_around(edit board, batch.map(machine => machine.name), effort_limit) {
+      record(edit state, found.machine, found.answer)
       searched += 1
-      if answer is :planned(_) { has_planned = true }
+      if found.is_planned() { has_planned = true }
     }
   }
 
@@ -85,7 +84,8 @@ fn machines_that_need_to_leave(state: State) -> List<Text> {
 fn board_of(state: State) -> Board {
   var board = Board()
   for row in state.hosts.all() {
-    board.add_host(row.key(), row.value(), state.is_host_disputed(row.key()))
+    name = row.key()
+    board.add_host(name, row.value(), state.is_host_disputed(name), state.is_jammed(name))
   }
 
   for row in state.machines.all() {

@@ -49,6 +49,7 @@ pub data MachineIndexes {
   move: store.Index<Text>,           // by its id
   leaving: store.Index<Text>,        // by the host that it's moving from
   moving: store.Index<Text>,         // by both of its move's hosts
+  in_doubt: store.Index<Text>,       // the same, if that move is silent or canceled
   agent: store.Index<Text>,          // by the agent who holds its move
   silence: store.Due,
 }
@@ -91,6 +92,11 @@ pub MachineIndexes is store.Indexes<Text, Machine> {
       @leaving.add(machine.host)
       @moving.add(machine.host)
       @moving.add(move.to)
+      if move.is_in_doubt() {
+        @in_doubt.add(machine.host)
+        @in_doubt.add(move.to)
+      }
+
       @agent.add(move.agent)
       @silence.add(move.goes_silent_at())
     }
@@ -206,6 +212,11 @@ pub fn State.is_at_limit(self, host: Str) -> Bool {
 }
 
 pub fn State.is_at_total_limit(self) -> Bool { @limits.total is some(limit) and @moves() >= limit }
+
+// Whether the host would be at its limit even if all its moves that are going well had ended.
+pub fn State.is_jammed(self, host: Str) -> Bool {
+  @limit_on(host) is some(limit) and @machines.count_by(it => it.in_doubt, host) >= limit
+}
 
 // Their names, sorted.
 pub fn State.held_back_agents(self) -> List<Text> {
