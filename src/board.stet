@@ -12,6 +12,7 @@ pub data Bin {
   memory_mib: Int,
   free_mib: Int,
   is_open: Bool,                           // whether it may take machines
+  is_jammed: Bool,                         // whether it would be open, but no move can start there
   first_guests: List<Size> = [],           // those that were here before any move on the board
   group_members: Map<Size, Size> = Map(),  // the one guest that's here from each group
 }
@@ -23,6 +24,7 @@ pub data Guest {
   groups: List<Size>,
   failed_on: List<Text>,
   has_tries: Bool,
+  first_bin: Size,
   bin: Size,
   is_movable: Bool,
 }
@@ -36,8 +38,8 @@ pub type Board {
   pub readonly bins: List<Bin> = [],
   pub readonly guests: List<Guest> = [],
   pub readonly stuck_guests: List<Size> = [],
-  pub readonly jammed_bins: List<Size> = [],  // those that would be open, but no move can start
-  pub readonly effort: Int = 0,  // roughly, how many bins and guests have been looked at
+  pub readonly jammed_bins: List<Size> = [],
+  pub readonly effort: Int = 0,    // roughly, how many bins and guests have been looked at
   has_unjammed_bin: Bool = false,  // among the open ones
   bin_ids: Map<Text, Size> = Map(),
   guest_ids: Map<Text, Size> = Map(),
@@ -58,7 +60,13 @@ pub fn Board.add_host(
   if is_open and is_jammed { @jammed_bins.push(@bins.size) }
   if is_open and not is_jammed { @has_unjammed_bin = true }
   @bin_ids[name] = @bins.size
-  @bins.push(Bin { name, memory_mib: host.memory_mib, free_mib: host.memory_mib, is_open })
+  @bins.push(Bin {
+    name,
+    memory_mib: host.memory_mib,
+    free_mib: host.memory_mib,
+    is_open,
+    is_jammed: is_open and is_jammed,
+  })
 }
 
 // If every open bin is jammed, as in a pause, there's no use in looking for a way around.
@@ -94,6 +102,7 @@ fn Board.add_guest(edit self, name: Str, bin: Size, machine: Machine, is_dispute
     groups,
     failed_on: machine.failed_on,
     has_tries: machine.tries_left > 0,
+    first_bin: bin,
     bin,
     is_movable: machine.can_start_move() and not is_disputed,
   })
@@ -108,6 +117,23 @@ fn Board.bin_named(self, name: Str) -> Size {
 }
 
 pub fn Board.guest_named(self, name: Str) -> Size? { @guest_ids.get(name) }
+
+// Lets machines that have made their move on the board make another in its place, or stops that.
+pub fn Board.set_movable(edit self, machines: [Text], is_movable: Bool) {
+  for name in machines { @guests[@guest_ids[name]].is_movable = is_movable }
+}
+
+// The bins that a step on the board leaves and goes to.
+pub fn Board.ends_of(self, step: Step) -> (Size, Size) {
+  (@guests[@guest_ids[step.machine]].first_bin, @bin_named(step.to))
+}
+
+pub fn Board.meets_jam(self, steps: [Step]) -> Bool {
+  steps.any(step => {
+    (from, to) = @ends_of(step)
+    @bins[from].is_jammed or @bins[to].is_jammed
+  })
+}
 
 pub fn Board.memory_of(self, guest: Size) -> Int { @guests[guest].memory_mib }
 

@@ -1,7 +1,7 @@
-import server/scenarios
+import server/scenarios { wait }
 import ./scene {
-  add_host, add_machine, carry_out, claim_as, mark, nothing_to_claim, plan_of, set_limit,
-  set_limits, waits_of, with_server,
+  add_host, add_machine, carry_out, claim_as, mark, nothing_to_claim, operator, plan_of,
+  post_progress, stall, set_limit, set_limits, waits_of, with_server,
 }
 
 with scenarios
@@ -78,5 +78,131 @@ test "a busy host, a jam on the marked host and a pause of the whole fleet chang
 
     mark("old")
     expect plan_of("m") == "m to a" and nothing_to_claim()
+  })
+}
+
+// ## Plans that are queued
+
+// Ann is moving m1 to a, which takes one move at a time, and m2 waits. Returns the move's id.
+fn set_up_busy_destination(others: [(Str, Int)]) -> Text {
+  add_hosts([("old", 8192), ("a", 8192)])
+  add_hosts(others)
+  add_machines([("m1", 4096, "old"), ("m2", 4096, "old")])
+  set_limit("a", 1)
+  mark("old")
+  id = claim_as("ann", "m1 to a")
+  expect plan_of("m2") == "m2 to a" and nothing_to_claim()
+  id
+}
+
+test "a queued machine goes elsewhere once a silent or canceled move fills its destination" {
+  with_server(() => {
+    id = set_up_busy_destination([("b", 16384)])
+    if each(true, false) { wait(1m) } else { stall(id) }
+    expect plan_of("m2") == "m2 to b"
+    _ = claim_as("bo", "m2 to b")
+    expect operator().get("/hosts/a").int_at("moves") == 1
+  })
+}
+
+test "a machine with no way around a jam stays queued, and takes one that opens" {
+  with_server(() => {
+    _ = set_up_busy_destination([])
+    wait(24h)
+    expect plan_of("m2") == "m2 to a" and waits_of("m2") == `["a"] ["m1"]` and nothing_to_claim()
+    add_host("b", 16384)
+    expect plan_of("m2") == "m2 to b"
+  })
+}
+
+test "a jam ends when its agent comes back" {
+  with_server(() => {
+    id = set_up_busy_destination([])
+    wait(1h)
+    expect post_progress("ann", id, 1).status() == 200
+    add_host("b", 16384)
+    expect plan_of("m2") == "m2 to a"
+  })
+}
+
+test "a way around a jam may use the room that the old plan's shift was to take" {
+  with_server(() => {
+    add_hosts([("old", 8192), ("a", 8192), ("c", 8192), ("b", 4096)])
+    add_machines([("big", 8192, "old"), ("s1", 2048, "a"), ("s2", 4096, "c")])
+    mark("old")
+    expect plan_of("big") == "s1 to b, big to a"
+    set_limit("a", 0)
+    expect plan_of("big") == "s2 to b, big to c" and plan_of("s1") == "staying"
+    add_machine("new", 1024, "a")
+  })
+}
+
+test "a jam on the marked host, or a pause, changes no queued plan" {
+  with_server(() => {
+    add_hosts([("old", 8), ("a", 8), ("b", 2)])
+    add_machines([("m", 8, "old"), ("s", 2, "a")])
+    mark("old")
+    expect plan_of("m") == "s to b, m to a"
+    add_host("c", 8)
+    match each(0..3) {
+      0 => set_limit("old", 0)
+      1 => set_limits(`{"total":0}`)
+      else => set_limits(`{"per_host":0}`)
+    }
+
+    expect plan_of("m") == "s to b, m to a"
+  })
+}
+
+test "a plan with no way around a jam keeps its place and its room" {
+  with_server(() => {
+    add_hosts([("old", 12), ("a", 8), ("b", 2), ("c", 4), ("next", 2)])
+    add_machines([("m", 8, "old"), ("n", 4, "old"), ("s", 2, "a"), ("late", 2, "next")])
+    mark("old")
+    expect ["m", "n"].map(plan_of) == ["s to b, m to a", "n to c"]
+    set_limit("a", 0)
+    mark("next")
+    expect ["m", "n", "late"].map(plan_of) == ["s to b, m to a", "n to c", "not_enough_memory"]
+    set_limit("a", 1)
+    for described in ["s to b", "m to a", "n to c"] { carry_out(described) }
+  })
+}
+
+test "queued machines are packed together around a jam" {
+  with_server(() => {
+    add_hosts([("old", 9), ("jammed", 9)])
+    add_machines([("m", 3, "old"), ("n", 2, "old"), ("o", 2, "old"), ("p", 2, "old")])
+    mark("old")
+    expect plan_of("p") == "p to jammed"
+    add_hosts([("a", 4), ("b", 5)])
+    set_limit("jammed", 0)
+    expect ["m", "n", "o", "p"].map(plan_of) == ["m to b", "n to a", "o to a", "p to b"]
+  })
+}
+
+// The machines m and n both go to a, once their rival s has gone to b.
+fn set_up_shared_shift() {
+  add_hosts([("old", 9), ("a", 16), ("b", 2)])
+  add_machine("s", 2, "a", ["m", "n"])
+  for (name, memory) in [("m", 5), ("n", 4)] { add_machine(name, memory, "old", [name]) }
+  mark("old")
+  expect ["m", "n"].map(plan_of) == ["s to b, m to a", "n to a"]
+  add_host("c", 5)
+}
+
+test "when a plan goes around a jam, one that counted on its shift takes the shift over" {
+  with_server(() => {
+    set_up_shared_shift()
+    set_limit("b", 0)
+    expect ["m", "n"].map(plan_of) == ["m to c", "s to b, n to a"]
+  })
+}
+
+test "a plan doesn't go around a jam if that would leave another machine blocked" {
+  with_server(() => {
+    set_up_shared_shift()
+    add_machine("t", 2, "c")
+    set_limit("a", 0)
+    expect ["m", "n"].map(plan_of) == ["s to b, m to a", "n to a"]
   })
 }

@@ -2,6 +2,7 @@
 // slow search never keeps a route's own change from being saved.
 import server/saved_state { Tx }
 import ./board { Board, Step }
+import ./detours
 import ./fleet { Machine }
 import ./jams
 import ./planner { Answer }
@@ -33,7 +34,8 @@ const only_row = "round"
 
 // ## Planning
 
-// Drops the plans that no longer work, and looks for a way out for each machine that has none.
+// Drops the plans that no longer work, and looks for a way out for each machine that has none,
+// or whose plan meets a jam.
 pub fn plan_round(edit state: State, edit tx: Tx, _row: Str) {
   state.next_round.remove(only_row)
   for name in state.blocked.all().keys() {
@@ -45,20 +47,30 @@ pub fn plan_round(edit state: State, edit tx: Tx, _row: Str) {
 
   var board = board_of(state)
   drop_spoiled_plans(edit state, edit board)
-  waiting = in_search_order(state, names)
+  waiting = in_search_order(state, board, names)
   effort_limit = board.effort + max_round_effort
   var searched = 0, has_planned = false
   for batch in waiting.first_items(max_round_machines).chunks_by(machine => machine.host[..]) {
-    for found in jams.plan_around(edit board, batch.map(machine => machine.name), effort_limit) {
+    if board.effort > effort_limit { break }
+    unplanned = batch.filter(it => not it.has_plan).map(it => it.name)
+    for found in jams.plan_around(edit board, unplanned, effort_limit) {
       record(edit state, found.machine, found.answer)
       searched += 1
       if found.is_planned() { has_planned = true }
     }
+
+    jammed = batch.filter(it => it.has_plan).map(it => it.name)
+    results = detours.search(edit state, edit board, jammed, effort_limit)
+    searched += results.size
+    if results.has(true) { has_planned = true }
   }
 
   // A new plan takes room and shifts machines, so the blockers found before it may no longer be
-  // true.
-  if has_planned and state.blocked.size() > 0 { replan_soon(edit state, tx.now) }
+  // true, and there may be a new way around a jam.
+  if has_planned and (state.blocked.size() > 0 or board.has_jams_to_avoid()) {
+    replan_soon(edit state, tx.now)
+  }
+
   if searched < waiting.size { state.next_round.put(only_row, tx.now + replan_delay) }
 }
 
@@ -107,19 +119,43 @@ fn drop_spoiled_plans(edit state: State, edit board: Board) {
 // Its fields are in the order that they're sorted by. Machines that have gone longest without a
 // search are first, so that a busy fleet starves none. Then hosts go in the order they were marked,
 // each with its largest machine first.
-data Waiting { searched_at: Int, marked_at: Moment, host: Text, negated_mib: Int, name: Text }
+data Waiting {
+  searched_at: Int,
+  marked_at: Moment,
+  host: Text,
+  negated_mib: Int,
+  name: Text,
+  has_plan: Bool,
+}
+
 Waiting is Ordered
 
-// The machines that have no plan, and haven't been searched for since the fleet last changed.
-fn in_search_order(state: State, names: [Text]) -> List<Waiting> {
+// The machines that have no plan, or one that meets a jam, and haven't been searched for since the
+// fleet last changed.
+fn in_search_order(state: State, board: Board, names: [Text]) -> List<Waiting> {
   var waiting = List<Waiting>()
   for name in names {
-    searched_at = state.blocked.get(name)?.revision else 0
-    if searched_at == state.revision or state.plan_for(name) is not none { continue }
+    plan = state.plan_for(name)
+    if plan is some(queued)
+        and not (board.has_jams_to_avoid()
+          and queued.machine == name
+          and board.meets_jam(queued.steps)) {
+      continue
+    }
+
+    searched_at = plan?.searched_at else state.blocked.get(name)?.revision else 0
+    if searched_at == state.revision { continue }
     machine = state.machines.get(name) else panic("a machine that needs to leave is there")
     host = machine.host
     marked_at = state.hosts.get(host)?.marked_at else panic("its host is marked")
-    waiting.push(Waiting { searched_at, marked_at, host, negated_mib: -machine.memory_mib, name })
+    waiting.push(Waiting {
+      searched_at,
+      marked_at,
+      host,
+      negated_mib: -machine.memory_mib,
+      name,
+      has_plan: plan is not none,
+    })
   }
 
   waiting.sort()
@@ -129,8 +165,7 @@ fn in_search_order(state: State, names: [Text]) -> List<Waiting> {
 fn record(edit state: State, name: Str, answer: Answer) {
   match answer {
     :planned(steps) => {
-      last_place = state.plans.all().reversed().limit(1).keys().first() else 0
-      state.plans.insert(last_place + 1, Plan { machine: name, steps })
+      state.enqueue(Plan { machine: name, steps })
       state.blocked.remove(name)
     }
     :blocked(blocker) => state.blocked.put(name, Blocked { blocker, revision: state.revision })

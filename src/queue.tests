@@ -245,6 +245,24 @@ test "a round that can't search for every machine is followed by one that starts
   expect state.blocked.size() == count and state.next_round.has(only_row) == is_busy
 }
 
+test "plans that wait for a jam don't keep moving into the room that each other's shifts make" {
+  var state = State {}, tx = saved_state.fake_tx("", Moment.epoch())
+  state.hosts.insert("old", Host { memory_mib: 12, used_mib: 12, marked_at: Moment.epoch() })
+  state.hosts.insert("jammed", Host { memory_mib: 25, used_mib: 1, own_limit: 0 })
+  state.machines.insert("rival", Machine { memory_mib: 1, groups: ["0", "1", "2"], host: "jammed" })
+  for i in 0..3 {
+    state.hosts.insert("a{i}", Host { memory_mib: 8, used_mib: 8 })
+    state.machines.insert("s{i}", Machine { memory_mib: 8, groups: [], host: "a{i}" })
+    state.machines.insert("m{i}", Machine { memory_mib: 4, groups: ["{i}"], host: "old" })
+    steps = [Step { machine: "s{i}", to: "jammed" }, Step { machine: "m{i}", to: "a{i}" }]
+    state.enqueue(Plan { machine: "m{i}", steps })
+  }
+
+  replan_soon(edit state, tx.now)
+  for _ in 0..3 { plan_round(edit state, edit tx, only_row) }
+  expect not state.next_round.has(only_row) and state.plans.size() == 3
+}
+
 // ## What's shown of the queue
 
 // Eight hosts that are nearly full, of which two are marked.

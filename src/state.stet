@@ -9,7 +9,11 @@ import ./planner { Blocker }
 
 // The moves that get one machine off a marked host, and that nobody has claimed yet. It reserves no
 // room, and may count on the plans ahead of it in the queue.
-pub data Plan { machine: Text, steps: List<Step> }
+pub data Plan {
+  machine: Text,
+  steps: List<Step>,
+  searched_at: Int = 0,  // the revision of the State at which no way around a jam was found, if any
+}
 
 // Why the search for a machine found no plan, at that revision of the State.
 pub data Blocked { blocker: Blocker, revision: Int }
@@ -141,6 +145,11 @@ pub RoundIndexes is store.Indexes<Text, Moment> {
 
 pub fn State.plan_for(self, machine: Str) -> Plan? {
   @plans.find(it => it.machine, machine).map(((_, plan)) => plan)
+}
+
+pub fn State.enqueue(edit self, take plan: Plan) {
+  last_place = @plans.all().reversed().limit(1).keys().first() else 0
+  @plans.insert(last_place + 1, plan)
 }
 
 // The machines that take up room on a host, with their names.
