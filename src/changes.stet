@@ -2,7 +2,7 @@
 // as it is now, which is none if it didn't exist or no longer does.
 import server/saved_state { Tx }
 import ./access
-import ./fleet { Failing, Host, Machine, Move, Outcome, Settled }
+import ./fleet { Failing, Host, Limit, Machine, Move, Outcome, Settled }
 import ./state { State }
 
 pub fn keeps_memory(was: Host?, now: Host?) -> Bool {
@@ -97,4 +97,27 @@ pub fn respects_hold(was: Move?, now: Move?, before: State, tx: Tx) -> Bool {
 pub fn counts_outcome(was: Failing?, now: Failing?, outcome: Outcome, tx: Tx) -> Bool {
   if outcome is :completed { return now is none }
   now == some(Failing { failed_at: tx.now, is_held_back: was is not none })
+}
+
+// ## Limits
+
+// It counts the moves afterward, so that several that start in one change can't share a last place.
+pub fn respects_limits(was: Move?, now: Machine?, before: State, after: State) -> Bool {
+  if was is not none { return true }
+  machine = now else return true
+  move = machine.move else return true
+  is_within(after.moves_on(machine.host), before.limit_on(machine.host))
+    and is_within(after.moves_on(move.to), before.limit_on(move.to))
+    and is_within(after.moves(), before.limits.total)
+}
+
+fn is_within(moves: Int, limit: Limit?) -> Bool { moves <= (limit else return true) }
+
+pub fn keeps_tries(was: Machine?, now: Machine?, after: State) -> Bool {
+  (before, machine) = (was else return true, now else return true)
+  if machine.tries_left >= before.tries_left { return true }
+  move = before.move else return false
+  machine.tries_left == before.tries_left - 1
+    and machine.move is none
+    and after.settled.get(move.id)?.outcome == some(:failed)
 }

@@ -23,6 +23,10 @@ pub fn claim_next(edit state: State, edit tx: Tx) -> Text? {
   if must_wait(state, tx.user_id, tx.now) { fail error.conflict(code: "held_back") }
   step = try queue.take_ready_step(edit state, tx.now)
   var machine = state.machines.get(step.machine) else panic("a ready step's machine is there")
+  if state.is_at_total_limit() or state.is_at_limit(machine.host) or state.is_at_limit(step.to) {
+    panic("a ready step is within its limits")
+  }
+
   id = tx.new_id()
   room.reserve(edit state, step.machine, machine, step.to)
   machine.move = Move(id, step.to, tx.user_id, machine.memory_mib, tx.now)

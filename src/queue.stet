@@ -228,9 +228,13 @@ data Ready { turn: Turn, place: Int, step: Step }
 
 // Of the steps that can start, the first in the queue for the host that was marked first.
 fn next_ready_step(state: State) -> (Int, Step)? {
+  claim if result is some((_, step)) { can_take(state, step) }
+
   if state.is_at_total_limit() { return none }
   var pass = Pass {}, best: Ready? = none, last_place = Int.max_value()
   for row in state.plans.all() {
+    invariant if best is some(found) { can_take(state, found.step) }
+
     if row.key() > last_place { break }
     plan = row.value()
     leaving = state.machines.get(plan.machine) else continue
@@ -238,6 +242,8 @@ fn next_ready_step(state: State) -> (Int, Step)? {
     if not is_idle(state, plan.machine, leaving) { continue }
     turn = Turn { marked_at, host: leaving.host }
     for step in plan.steps {
+      invariant if best is some(found) { can_take(state, found.step) }
+
       is_shift = step.machine != plan.machine
       shifted = if is_shift { some(state.machines.get(step.machine) else continue) } else { none }
       machine = shifted else leaving
@@ -253,6 +259,13 @@ fn next_ready_step(state: State) -> (Int, Step)? {
   }
 
   best.map(found => (found.place, found.step))
+}
+
+spec fn can_take(state: State, step: Step) -> Bool {
+  state.machines.row(step.machine) is some(machine)
+    and machine.can_start_move()
+    and not state.is_machine_disputed(step.machine)
+    and machine.host != step.to
 }
 
 // The last place in the queue of a plan for a host whose turn is earlier, or 0 if there's none.

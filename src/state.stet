@@ -55,6 +55,7 @@ pub data MachineIndexes {
   moving: store.Index<Text>,         // by both of its move's hosts
   in_doubt: store.Index<Text>,       // the same, if that move is silent or canceled
   agent: store.Index<Text>,          // by the agent who holds its move
+  unsettled: store.Index<Int>,       // by 0 if it's moving, which a proof can count
   silence: store.Due,
 }
 
@@ -77,6 +78,12 @@ pub MachineIndexes is store.Indexes<Text, Machine> {
     claim every agent: Text {
       @agent.has(agent) == ((old @agent).has(agent) or machine.move?.agent == some(agent))
     }
+
+    claim every host: Text {
+      @moving.has(host) == ((old @moving).has(host) or is_moving_on(machine, host))
+    }
+
+    claim @unsettled.has(0) == ((old @unsettled).has(0) or machine.move is not none)
 
     @room.add_amount(machine.host, machine.memory_mib)
     for done, group in machine.groups {
@@ -101,6 +108,7 @@ pub MachineIndexes is store.Indexes<Text, Machine> {
         @in_doubt.add(move.to)
       }
 
+      @unsettled.add(0)
       @agent.add(move.agent)
       @silence.add(move.goes_silent_at())
     }
@@ -206,13 +214,31 @@ pub fn State.holds_a_move(self, agent: Str) -> Bool {
 }
 
 // The number of unsettled moves.
-pub fn State.moves(self) -> Int { @machines.all_by(it => it.move).count() }
+pub fn State.moves(self) -> Int {
+  // The rules and the routes both rely on these three, so only their claims would notice a mistake.
+  spec counted = @machines.rows_with(it => it.unsettled, 0)
+  claim result == min(counted.size(), 1 << 50)
+  claim every name: Text { counted.has(name) == (@machines.row(name)?.move is not none) }
+
+  @machines.count_by(it => it.unsettled, 0)
+}
 
 // The number of unsettled moves to or from a host.
-pub fn State.moves_on(self, host: Str) -> Int { @machines.count_by(it => it.moving, host) }
+pub fn State.moves_on(self, host: Str) -> Int {
+  spec counted = @machines.rows_with(it => it.moving, host)
+  claim result == min(counted.size(), 1 << 50)
+  claim every name: Text {
+    counted.has(name) == (@machines.row(name) is some(machine) and is_moving_on(machine, host))
+  }
+
+  @machines.count_by(it => it.moving, host)
+}
 
 // The limit that's in force on a host.
 pub fn State.limit_on(self, host: Str) -> Limit? {
+  claim result
+    == if @hosts.row(host)?.own_limit is some(own) { some(own) } else { @limits.per_host }
+
   @hosts.get(host)?.own_limit else @limits.per_host
 }
 
@@ -242,7 +268,7 @@ pub State is saved_state.Stored {
       machines,
       settled,
       failing,
-      limits: _,
+      limits,
       plans: _,
       blocked: _,
       next_round: _,
@@ -420,6 +446,25 @@ pub State is saved_state.Stored {
       tx.keeps_rule("a hold follows its agent's own outcomes", failures_are_counted)
     proved require kept_failures_are_counted
 
+    are_within_limits = machines.all_changes(before.machines, (_, was, now) => {
+      changes.respects_limits(was?.move, now, before, after)
+    })
+
+    kept_are_within_limits = tx.keeps_rule("no move starts past a limit", are_within_limits)
+    proved require kept_are_within_limits
+
+    keeps_limits = limits == before.limits
+      and hosts.all_changes(before.hosts, (_, was, now) => was?.own_limit == now?.own_limit)
+    has_right_limiter = keeps_limits or tx.role == access.operator_role
+    kept_has_right_limiter = tx.keeps_rule("only an operator changes a limit", has_right_limiter)
+    proved require kept_has_right_limiter
+
+    // Only a report cancels a move, by the rules above. So a limit can do neither, even later on.
+    tries_are_kept =
+      machines.all_changes(before.machines, (_, was, now) => changes.keeps_tries(was, now, after))
+    kept_tries_are_kept = tx.keeps_rule("only a failed move uses up a try", tries_are_kept)
+    proved require kept_tries_are_kept
+
     // The first two rules are about all of the rows together, so they're proved in that form.
     if not tx.skips_proof {
       proved require if before.counts_all_room() { after.counts_all_room() }
@@ -438,6 +483,10 @@ fn State.counts_room_on(self, host: Str) -> Bool {
 
 pub spec fn is_on(machine: Machine, host: Text) -> Bool {
   machine.host == host or (machine.move is some(move) and move.to == host)
+}
+
+spec fn is_moving_on(machine: Machine, host: Text) -> Bool {
+  machine.move is some(move) and (machine.host == host or move.to == host)
 }
 
 // Whether the move has an open dispute, in which the second outcome puts its machine on that host.

@@ -448,3 +448,84 @@ test "a hold follows its agent's own outcomes" {
 
   expect lifted == rule
 }
+
+// ## Limits
+
+fn set_own_limit(edit state: State, host: Str, limit: Limit?) {
+  expect state.hosts.update(host, row => { row.own_limit = limit })
+}
+
+// Adds web, on its way from b to a if it has a move.
+fn place_web(edit state: State, take move: Move?) {
+  state.machines.put("web", Machine { memory_mib: 4, groups: [], host: "b", move })
+  for name in ["a", "b"] {
+    set_used(edit state, name, state.machines.sum_by(it => it.room, name))
+  }
+}
+
+test "no move starts past a limit" {
+  rule = "no move starts past a limit"
+  (limited, limit) = (each("a", "b", "per_host", "total"), each(0, 1, 2))
+  var before = small_fleet()
+  match limited {
+    "per_host" => before.limits.per_host = limit
+    "total" => before.limits.total = limit
+    else => {
+      before.limits.per_host = 9
+      set_own_limit(edit before, limited, limit)
+    }
+  }
+
+  place_web(edit before, none)
+  other = Move { ..move_to("a"), id: "2" }
+  alone = broken_rule(before, state => place_db(edit state, "a", move_to("b")))
+  expect alone == if limit < 1 { some(rule) } else { none }
+
+  together = broken_rule(before, state => {
+    place_web(edit state, other)
+    place_db(edit state, "a", move_to("b"))
+  })
+
+  place_web(edit before, Move { ..other, is_silent: true, is_canceled: true })
+  second = broken_rule(before, state => place_db(edit state, "a", move_to("b")))
+  for broken in [together, second] {
+    expect broken == if limit < 2 { some(rule) } else { none }
+  }
+}
+
+test "only an operator changes a limit" {
+  (by, kind) = (each("olga", "ann", ""), each(0..4))
+  var before = fleet_with_move()
+  set_own_limit(edit before, "a", 5)
+  broken = broken_rule(before, by: by, change: state => match kind {
+    0 => state.limits.per_host = 0
+    1 => state.limits.total = 0
+    2 => set_own_limit(edit state, "a", none)
+    else => set_own_limit(edit state, "b", 0)
+  })
+
+  expect broken == if by == "olga" { none } else { some("only an operator changes a limit") }
+}
+
+test "a limit can't cancel a move, and only a failed move uses up a try" {
+  rule = "only a failed move uses up a try"
+  canceled = broken_rule(fleet_with_move(), by: "olga", change: state => {
+    state.limits.total = 0
+    place_db(edit state, "a", Move { ..move_to("b"), is_canceled: true })
+  })
+
+  expect canceled == "only its agent's reports change a move"
+  for by in ["olga", "ann", ""] {
+    for before in [small_fleet(), fleet_with_move()] {
+      expect broken_rule(before, state => edit_db(edit state, db => db.tries_left = 2), by) == rule
+    }
+  }
+
+  (outcome, tries_left) = (each(Outcome.failed, Outcome.completed), each(1, 2))
+  broken = broken_rule(fleet_with_move(), state => {
+    settle_on(edit state, if outcome is :failed { "a" } else { "b" }, outcome)
+    edit_db(edit state, db => db.tries_left = tries_left)
+  })
+
+  expect broken == if outcome is :failed and tries_left == 2 { none } else { some(rule) }
+}
