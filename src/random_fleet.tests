@@ -7,7 +7,7 @@ import ./board { Step }
 import ./planner { Blocker }
 import ./scene {
   add_host, add_machine, client, host_of, is_conflict, mark, operator, post_host, post_machine,
-  post_outcome, post_progress, unmark, with_server,
+  post_outcome, post_progress, set_limit, set_limits, unmark, with_server,
 }
 import ./status { MachineView }
 
@@ -44,6 +44,8 @@ data Dispute is json.Json { move: Text, machine: Text, host: Text }
 // An outcome with which an agent settled its own move.
 data OwnOutcome { agent: Text, outcome: Text, at: Moment }
 
+data Limits is json.Json { per_host: Int? = none, total: Int? = none }
+
 data World {
   rng: random.Rng,
   capacities: Map<Text, Int> = Map(),
@@ -54,6 +56,8 @@ data World {
   disputes: List<Dispute> = [],     // the open ones, oldest first
   contradicted: Set<Text> = Set(),  // the moves that have ever been disputed
   own_outcomes: List<OwnOutcome> = [],
+  limits: Limits = Limits {},
+  own_limits: Map<Text, Int> = Map(),
   seen: Set<Text> = Set(),  // the rarer things that have happened
 }
 
@@ -85,6 +89,16 @@ fn World.may_move(self, name: Str) -> Bool {
   @vms[name].to is none and @vms[name].tries_left > 0 and not @is_vm_disputed(name)
 }
 
+fn World.moves_on(self, host: Str) -> Int { @claims.count(it => it.from == host or it.to == host) }
+
+fn World.limit_on(self, host: Str) -> Int? { @own_limits.get(host) else @limits.per_host }
+
+fn World.is_at_limit(self, host: Str) -> Bool {
+  @moves_on(host) >= (@limit_on(host) else return false)
+}
+
+fn World.is_at_total_limit(self) -> Bool { @claims.size >= (@limits.total else return false) }
+
 // ## What operators do
 
 // It may have been removed, or not added yet.
@@ -111,6 +125,7 @@ fn World.remove_host(edit self) {
     expect reply.status() == 204
     _ = @capacities.swap_remove(host)
     _ = @marked.swap_remove(host)
+    _ = @own_limits.swap_remove(host)
     @seen.add("host removed")
   }
 }
@@ -157,6 +172,34 @@ fn World.toggle_mark(edit self) {
   } else if @marked.size < 2 and @capacities.has(host) {
     mark(host)
     @marked.add(host)
+  }
+}
+
+fn World.any_limit(edit self) -> Int? {
+  if @rng.below(2) == 0 { none } else { some(@rng.below(4)) }
+}
+
+fn World.change_limits(edit self) {
+  (host, limit) = (@any_host(), @any_limit())
+  if not @capacities.has(host) or @rng.below(3) == 0 {
+    @limits = Limits { per_host: limit, total: @any_limit() }
+    set_limits(json.encode(@limits))
+  } else if limit is some(max_moves) {
+    set_limit(host, max_moves)
+    @own_limits[host] = max_moves
+  } else {
+    expect operator().delete("/hosts/{host}/limit").status() == 200
+    _ = @own_limits.swap_remove(host)
+  }
+}
+
+fn World.end_pauses(edit self) {
+  if @limits.per_host == 0 { @limits.per_host = 1 }
+  if @limits.total == 0 { @limits.total = 1 }
+  set_limits(json.encode(@limits))
+  for host in @own_limits.keys() {
+    @own_limits[host] = max(@own_limits[host], 1)
+    set_limit(host, @own_limits[host])
   }
 }
 
@@ -208,6 +251,7 @@ fn World.claim_move(edit self) -> Bool {
   (name, to) = (reply.text_at("machine"), reply.text_at("to"))
   vm = @vms[name]
   expect @may_move(name) and vm.host == reply.text_at("from") and vm.host != to and @admits(vm, to)
+  expect not (@is_at_limit(vm.host) or @is_at_limit(to) or @is_at_total_limit())
   (id, now) = (reply.text_at("id"), Clock.now())
   @claims.push(Claim { id, agent, vm: name, from: vm.host, to, heard_at: now, gained_at: now })
   @vms[name].to = to
@@ -308,6 +352,8 @@ data ShownHost is json.Json {
   memory_mib: Int,
   used_mib: Int,
   status: Text,
+  moves: Int,
+  max_moves: Int?,
   machines: List<MachineView>,
 }
 
@@ -324,11 +370,18 @@ fn World.expect_same_holds(self) {
   expect operator().get("/emptying").json_at("held_back") == json.encode(held_back)
 }
 
+fn World.expect_same_limits(self) {
+  shown = operator().get("/limits")
+  expect json.try_decode<Limits>(shown.body) == @limits and shown.int_at("moves") == @claims.size
+  expect operator().get("/emptying").json_at("at_total_limit") == "{@is_at_total_limit()}"
+}
+
 fn World.expect_agreement(self) {
   expect operator().get("/hosts").int_at("hosts.size") == @capacities.size
   for host, capacity in @capacities {
     (shown, vms) = (show_host(host), @on(host))
     expect shown.memory_mib == capacity and shown.used_mib == vms.sum(vm => vm.size)
+    expect (shown.moves, shown.max_moves) == (@moves_on(host), @limit_on(host))
     expect shown.status
       == if @is_host_disputed(host) {
         "disputed"
@@ -445,6 +498,9 @@ fn World.expect_true_plans(edit self) {
   for machine in machines {
     steps = machine.steps else continue
     expect steps.all(step => @may_move(step.machine))
+    hosts = Set.of(steps.flat_map(step => [@vms[step.machine].host, step.to])).keys().sorted()
+    expect machine.limited_by == hosts.filter(host => @is_at_limit(host))
+    if hosts.any(host => @is_at_limit(host)) { @seen.add("held up by a limit") }
     if machine.makes_room_for is none { plans.push(steps) }
   }
 
@@ -466,7 +522,7 @@ fn World.expect_true_plans(edit self) {
 // ## The day
 
 fn World.act(edit self, failures_in_ten: Int) {
-  match @rng.below(34) {
+  match @rng.below(36) {
     0..=1 => @add_vm()
     2 => @remove_vm("m{@rng.below(30)}")
     3..=4 => @toggle_mark()
@@ -485,6 +541,7 @@ fn World.act(edit self, failures_in_ten: Int) {
     28 => if @rng.choice(@vms.keys()) is some(name) { @retry(name) }
     29 => @correct_any()
     30 => if not @disputes.is_empty() { @end_dispute(@rng.below(@disputes.size)) }
+    31..=32 => @change_limits()
     else => wait(1s)
   }
 }
@@ -498,6 +555,7 @@ fn World.pass_deadlines(self) {
 fn World.run_until_idle(edit self) {
   while not @disputes.is_empty() { @end_dispute(0) }
   for name in @vms.keys() { @retry(name) }
+  @end_pauses()
   wait(70s)  // An agent that's held back may then claim again.
   for _ in 0..100 {
     wait(1s)
@@ -533,6 +591,7 @@ fn run_day(seed: u32) -> Set<Text> {
       if turn % 4 == 3 {
         world.expect_true_plans()
         world.expect_same_holds()
+        world.expect_same_limits()
       }
     }
 
@@ -564,7 +623,7 @@ test "the random days reach the rarer cases" {
   unseen.extend(["too_many_failures", "no_host_large_enough", "not_enough_memory"])
   unseen.extend(["must_stay_apart", "no_way_to_make_room", "stuck machine named"])
   unseen.extend(["record corrected", "held-back agent given a move"])
-  unseen.extend(["held back for a minute", "held back with a move"])
+  unseen.extend(["held back for a minute", "held back with a move", "held up by a limit"])
   for seed in 0..40 {
     if unseen.is_empty() { break }
     unseen = unseen.difference(run_day(u32(seed)))
