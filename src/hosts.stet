@@ -14,8 +14,13 @@ const max_hosts = 5_000
 
 pub fn add_routes(edit router: http.Router<Text>) {
   router.read("GET /hosts", list)
-  router.read("GET /hosts/:name", show)
-  router.read("GET /emptying", list_marked)
+
+  // One host may have every machine, and at its limit each of them names ten that it waits for.
+  router.with(http.Options { memory: 1 << 30 }, group => {
+    group.read("GET /hosts/:name", show)
+    group.read("GET /emptying", list_marked)
+  })
+
   router.write("POST /hosts", add)
   router.write("DELETE /hosts/:name", remove)
   router.write("PUT /hosts/:name/emptying", mark)

@@ -237,6 +237,7 @@ fn next_ready_step(state: State) -> (Int, Step)? {
 
     if row.key() > last_place { break }
     plan = row.value()
+    if plan.steps.all(step => pass.at(state, step.to).is_at_limit) { continue }  // It saves time.
     leaving = state.machines.get(plan.machine) else continue
     marked_at = pass.at(state, leaving.host).marked_at else continue
     if not is_idle(state, plan.machine, leaving) { continue }
@@ -299,43 +300,67 @@ pub type Waits {
   // For each machine whose step has no room yet, a few of the moving machines that it waits for.
   by_machine: Map<Text, List<Text>> = Map(),
 
-  // For each host in the queue that's at its limit, a few of the machines moving to or from it.
+  // For each host that's at its limit, a few of the machines moving to or from it.
   by_limited_host: Map<Text, List<Text>> = Map(),
 }
 
 pub fn Waits.empty() -> Waits { Waits {} }
 
-// It follows the order of `next_ready_step`, in one pass over the queue.
+// It follows the order of `next_ready_step`, in a pass over the queue.
 pub fn Waits.new(state: State) -> Waits {
+  if state.plans.size() == 0 { return Waits {} }
+
   // The moves that have to end before each host has all the room that's being made on it.
   var by_host = Map<Text, List<Text>>()
   for row in state.machines.all_by(it => it.leaving) {
     add_a_few(edit by_host.get_or_insert(row.value().host, []), [row.key()])
   }
 
-  var waits = Waits {}, pass = Pass {}
+  var waits = Waits { by_limited_host: moves_on_limited_hosts(state) }, pass = Pass {}
+  shifted_from = hosts_with_shifts(state)
   for row in state.plans.all() {
-    for step in row.value().steps {
+    plan = row.value()
+    for step in plan.steps {
+      // Looking up every machine is slow, and most steps have no room to wait for or to make.
+      is_shift = step.machine != plan.machine
+      if not (is_shift or by_host.has(step.to) or shifted_from.has(step.to)) { continue }
       machine = state.machines.get(step.machine) else continue  // It has just been removed.
       has_room = pass.line_up(state, step, machine)
       if by_host.get(step.to) is some(awaited)
           and not (has_room and can_start(state, step, machine)) {
         waits.by_machine[step.machine] = awaited
-        add_a_few(edit by_host.get_or_insert(machine.host, []), waits.by_machine[step.machine])
       }
 
-      for host in [machine.host[..], step.to[..]] {
-        if not pass.at(state, host).is_at_limit { continue }
-        moving = waits.by_limited_host.get_or_insert_by(host, () => {
-          state.machines.all_with_key(it => it.moving, host).limit(max_names).keys()
-        })
-
-        add_a_few(edit by_host.get_or_insert(machine.host, []), moving)
+      if is_shift {
+        awaited = waits.of_steps([step], waits.limited_by(state, [step]))
+        if not awaited.is_empty() {
+          add_a_few(edit by_host.get_or_insert(machine.host, []), awaited)
+        }
       }
     }
   }
 
   waits
+}
+
+fn moves_on_limited_hosts(state: State) -> Map<Text, List<Text>> {
+  Map.of(state.hosts.all().keys().filter(host => state.is_at_limit(host)), host => {
+    (host, state.machines.all_with_key(it => it.moving, host).limit(max_names).keys())
+  })
+}
+
+fn hosts_with_shifts(state: State) -> Set<Text> {
+  var hosts = Set<Text>()
+  for row in state.plans.all() {
+    plan = row.value()
+    for step in plan.steps {
+      if step.machine != plan.machine {
+        hosts.add(state.machines.get(step.machine)?.host else continue)
+      }
+    }
+  }
+
+  hosts
 }
 
 // The hosts that these steps leave or go to, and that are at their limits.
