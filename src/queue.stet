@@ -42,12 +42,12 @@ pub fn plan_round(edit state: State, edit tx: Tx, _row: Str) {
     if not needs_to_leave(state, name) { state.blocked.remove(name) }
   }
 
-  names = machines_that_need_to_leave(state)
-  if names.is_empty() { return state.plans.clear() }
+  leaving = machines_that_need_to_leave(state)
+  if leaving.is_empty() { return state.plans.clear() }
 
   var board = board_of(state)
-  drop_spoiled_plans(edit state, edit board)
-  waiting = in_search_order(state, board, names)
+  drop_spoiled_plans(edit state, edit board, leaving)
+  waiting = in_search_order(state, board, leaving)
   effort_limit = board.effort + max_round_effort
   var searched = 0, has_planned = false
   for batch in waiting.first_items(max_round_machines).chunks_by(machine => machine.host[..]) {
@@ -85,12 +85,26 @@ fn is_idle(state: State, name: Str, machine: Machine) -> Bool {
   machine.move is none and not state.is_machine_disputed(name)
 }
 
-fn machines_that_need_to_leave(state: State) -> List<Text> {
-  state.hosts
-    .all_by(it => it.marked)
-    .keys()
-    .flat_map(host => state.machines.all_with_key(it => it.room, host).keys())
-    .filter(name => needs_to_leave(state, name))
+// It has all that a round needs to know of them, since each lookup of 100,000 rows holds up claims.
+fn machines_that_need_to_leave(state: State) -> Map<Text, Waiting> {
+  var leaving = Map<Text, Waiting>()
+  for (host, marked) in state.hosts.all_by(it => it.marked).to_list() {
+    marked_at = marked.marked_at else panic("the index has only hosts that are marked")
+    for row in state.machines.all_with_key(it => it.room, host) {
+      (name, machine) = (row.key(), row.value())
+      if not is_idle(state, name, machine) { continue }
+      searched_at = state.blocked.get(name)?.revision else 0
+      leaving[name] = Waiting {
+        searched_at,
+        marked_at,
+        host,
+        negated_mib: -machine.memory_mib,
+        name,
+      }
+    }
+  }
+
+  leaving
 }
 
 fn board_of(state: State) -> Board {
@@ -108,11 +122,9 @@ fn board_of(state: State) -> Board {
 }
 
 // Plays the queue out on the board. A plan that counted on a dropped one fails in its turn.
-fn drop_spoiled_plans(edit state: State, edit board: Board) {
+fn drop_spoiled_plans(edit state: State, edit board: Board, leaving: Map<Text, Waiting>) {
   for (place, plan) in state.plans.all().to_list() {
-    if not (needs_to_leave(state, plan.machine) and board.replay(plan.steps)) {
-      state.plans.remove(place)
-    }
+    if not (leaving.has(plan.machine) and board.replay(plan.steps)) { state.plans.remove(place) }
   }
 }
 
@@ -125,39 +137,30 @@ data Waiting {
   host: Text,
   negated_mib: Int,
   name: Text,
-  has_plan: Bool,
+  has_plan: Bool = false,
 }
 
 Waiting is Ordered
 
 // The machines that have no plan, or one that meets a jam, and haven't been searched for since the
 // fleet last changed.
-fn in_search_order(state: State, board: Board, names: [Text]) -> List<Waiting> {
-  var waiting = List<Waiting>()
-  for name in names {
-    plan = state.plan_for(name)
-    if plan is some(queued)
-        and not (board.has_jams_to_avoid()
-          and queued.machine == name
-          and board.meets_jam(queued.steps)) {
-      continue
+fn in_search_order(state: State, board: Board, take leaving: Map<Text, Waiting>) -> List<Waiting> {
+  for row in state.plans.all() {
+    plan = row.value()
+    is_jammed = board.has_jams_to_avoid() and board.meets_jam(plan.steps)
+    for step in plan.steps {
+      if is_jammed and step.machine == plan.machine {
+        edit machine = leaving[plan.machine]
+        machine.searched_at = plan.searched_at
+        machine.has_plan = true
+      } else {
+        _ = leaving.swap_remove(step.machine)
+      }
     }
-
-    searched_at = plan?.searched_at else state.blocked.get(name)?.revision else 0
-    if searched_at == state.revision { continue }
-    machine = state.machines.get(name) else panic("a machine that needs to leave is there")
-    host = machine.host
-    marked_at = state.hosts.get(host)?.marked_at else panic("its host is marked")
-    waiting.push(Waiting {
-      searched_at,
-      marked_at,
-      host,
-      negated_mib: -machine.memory_mib,
-      name,
-      has_plan: plan is not none,
-    })
   }
 
+  var waiting = leaving.values()
+  waiting.retain(machine => machine.searched_at != state.revision)
   waiting.sort()
   waiting
 }
