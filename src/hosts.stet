@@ -16,7 +16,7 @@ pub fn add_routes(edit router: http.Router<Text>) {
   router.read("GET /hosts", list)
 
   // One host may have every machine, and at its limit each of them names ten that it waits for.
-  router.with(http.Options { memory: 1 << 30 }, group => {
+  router.with(http.Options { memory: 1 << 30, cpu: 2s }, group => {
     group.read("GET /hosts/:name", show)
     group.read("GET /emptying", list_marked)
   })

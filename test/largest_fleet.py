@@ -46,6 +46,20 @@ def carry_out_moves():
     return done
 
 
+def claim_in_a_pause():
+    """One host isn't jammed, so the planner keeps looking for a way for every queued machine."""
+    operator, agent, longest = Client(), Client("agent"), 0
+    operator.call("PUT", "/limits", {"per_host": 0})
+    operator.call("PUT", f"/hosts/h{HOSTS - 1}/limit", {"max_moves": 1})
+    for _ in range(20):
+        began = time.monotonic()
+        agent.call("POST", "/claims", expect=[204])
+        longest = max(longest, time.monotonic() - began)
+        time.sleep(0.1)
+    assert longest < 1, longest
+    return f"the slowest took {longest:.2f} s"
+
+
 server = start()
 try:
     timed("fill the fleet", fill_fleet)
@@ -56,6 +70,8 @@ try:
     assert timed("empty them after a crash", carry_out_moves) > 200, "some moves need shifts"
     counts = timed("plan more hosts than there's room for", lambda: mark_and_plan(range(10, 200)))
     assert counts["queued"] and counts["not_enough_memory"]
+    timed("claim in a pause", claim_in_a_pause)
+    assert count_statuses()["queued"] >= counts["queued"]
 finally:
     server.kill()
     server.wait()
