@@ -2,7 +2,7 @@ import tasks
 import server/scenarios { Reply, power_loss, start, wait }
 import ./scene {
   add_host, add_machine, carry_out, claim_as, client, is_conflict, mark, nothing_to_claim, operator,
-  plan_of, post_host, post_outcome, set_limit, set_limits, stall, waits_of, with_server,
+  plan_of, post_host, post_outcome, set_limit, set_limits, stall, unmark, waits_of, with_server,
 }
 
 with scenarios
@@ -261,6 +261,17 @@ test "a machine that's planned again keeps its host's priority" {
     expect nothing_to_claim() and post_outcome("ann", first, "failed").status() == 200
     for name in ["x2", "x1", "y1", "y2"] { carry_out("{name} to a") }
     expect not is_at_total_limit()
+  })
+}
+
+test "a host that's marked afresh goes last, though its plans are kept" {
+  with_server(() => {
+    set_up_busy_host()
+    wait(1s)
+    unmark("x")
+    mark("x")
+    if each(true, false) { wait(1s) }
+    expect client("ann").post("/claims", "").text_at("machine") == "y1"
   })
 }
 

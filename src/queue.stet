@@ -7,7 +7,7 @@ import ./fleet { Machine }
 import ./jams
 import ./planner { Answer }
 import ./room
-import ./state { Blocked, Plan, State }
+import ./state { Blocked, Plan, State, Turn }
 
 // Changes that come close together share one round of planning.
 const replan_delay = 250ms
@@ -50,7 +50,7 @@ pub fn plan_round(edit state: State, edit tx: Tx, _row: Str) {
   waiting = in_search_order(state, board, leaving)
   effort_limit = board.effort + max_round_effort
   var searched = 0, has_planned = false
-  for batch in waiting.first_items(max_round_machines).chunks_by(machine => machine.host[..]) {
+  for batch in waiting.first_items(max_round_machines).chunks_by(machine => machine.turn.host[..]) {
     if board.effort > effort_limit { break }
     unplanned = batch.filter(it => not it.has_plan).map(it => it.name)
     for found in jams.plan_around(edit board, unplanned, effort_limit) {
@@ -96,8 +96,7 @@ fn machines_that_need_to_leave(state: State) -> Map<Text, Waiting> {
       searched_at = state.blocked.get(name)?.revision else 0
       leaving[name] = Waiting {
         searched_at,
-        marked_at,
-        host,
+        turn: Turn { marked_at, host },
         negated_mib: -machine.memory_mib,
         name,
       }
@@ -124,21 +123,19 @@ fn board_of(state: State) -> Board {
 // Plays the queue out on the board. A plan that counted on a dropped one fails in its turn.
 fn drop_spoiled_plans(edit state: State, edit board: Board, leaving: Map<Text, Waiting>) {
   for (place, plan) in state.plans.all().to_list() {
-    if not (leaving.has(plan.machine) and board.replay(plan.steps)) { state.plans.remove(place) }
+    if leaving.get(plan.machine) is some(machine) and board.replay(plan.steps) {
+      // Its host may have been marked afresh since the last round.
+      if plan.turn != machine.turn { state.plans.put(place, Plan { ..plan, turn: machine.turn }) }
+    } else {
+      state.plans.remove(place)
+    }
   }
 }
 
 // Its fields are in the order that they're sorted by. Machines that have gone longest without a
 // search are first, so that a busy fleet starves none. Then hosts go in the order they were marked,
 // each with its largest machine first.
-data Waiting {
-  searched_at: Int,
-  marked_at: Moment,
-  host: Text,
-  negated_mib: Int,
-  name: Text,
-  has_plan: Bool = false,
-}
+data Waiting { searched_at: Int, turn: Turn, negated_mib: Int, name: Text, has_plan: Bool = false }
 
 Waiting is Ordered
 
@@ -223,10 +220,6 @@ fn Pass.is_limited(edit self, state: State, step: Step, machine: Machine) -> Boo
   @at(state, machine.host).is_at_limit or @at(state, step.to).is_at_limit
 }
 
-// A host's turn comes in the order of marking.
-data Turn { marked_at: Moment, host: Text }
-Turn is Ordered
-
 data Ready { turn: Turn, place: Int, step: Step }
 
 // Of the steps that can start, the first in the queue for the host that was marked first.
@@ -274,17 +267,7 @@ spec fn can_take(state: State, step: Step) -> Bool {
 
 // The last place in the queue of a plan for a host whose turn is earlier, or 0 if there's none.
 fn last_place_before(state: State, turn: Turn) -> Int {
-  var last_place = 0
-  for host in state.hosts.all_by(it => it.marked).through(turn.marked_at).keys() {
-    if host == turn.host { break }
-    if state.machines.count_by(it => it.room, host) == state.moves_on(host) { continue }
-    for name in state.machines.all_with_key(it => it.room, host).keys() {
-      (place, _) = state.plans.find(it => it.machine, name) else continue
-      last_place = max(last_place, place)
-    }
-  }
-
-  last_place
+  state.plans.all_by(it => it.turn).before(turn).keys().max() else 0
 }
 
 // Whether it could start if it had no limits and no other steps to think of.

@@ -7,11 +7,19 @@ import ./changes
 import ./fleet { Failing, Host, Limit, Limits, Machine, Name, Settled }
 import ./planner { Blocker }
 
+// A marked host's priority. An earlier turn comes first.
+pub data Turn { marked_at: Moment, host: Text }
+pub Turn is Ordered
+
 // The moves that get one machine off a marked host, and that nobody has claimed yet. It reserves no
 // room, and may count on the plans ahead of it in the queue.
 pub data Plan {
   machine: Text,
   steps: List<Step>,
+
+  // Its host's turn, so that a claim knows where to stop looking. A plan from an earlier build has
+  // the earliest until the next round, which only makes claims look further.
+  turn: Turn = Turn { marked_at: Moment.epoch(), host: "" },
   searched_at: Int = 0,  // the revision of the State at which no way around a jam was found, if any
 }
 
@@ -136,11 +144,12 @@ pub SettledIndexes is store.Indexes<Text, Settled> {
   }
 }
 
-// A plan is found by each machine that it moves.
-pub data PlanIndexes { machine: store.Index<Text> }
+// A plan is found by each machine that it moves, and by its turn.
+pub data PlanIndexes { machine: store.Index<Text>, turn: store.Index<Turn> }
 
 pub PlanIndexes is store.Indexes<Int, Plan> {
   fn add_keys(edit self, _place: Int, plan: Plan) {
+    @turn.add(plan.turn)
     for step in plan.steps { @machine.add_unique(step.machine) }
   }
 }
@@ -157,7 +166,9 @@ pub fn State.plan_for(self, machine: Str) -> Plan? {
 
 pub fn State.enqueue(edit self, take plan: Plan) {
   last_place = @plans.all().reversed().limit(1).keys().first() else 0
-  @plans.insert(last_place + 1, plan)
+  host = @machines.get(plan.machine)?.host else panic("a planned machine is there")
+  marked_at = @hosts.get(host)?.marked_at else panic("a planned machine's host is marked")
+  @plans.insert(last_place + 1, Plan { ..plan, turn: Turn { marked_at, host } })
 }
 
 // The machines that take up room on a host, with their names.
