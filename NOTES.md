@@ -4,8 +4,10 @@
 These were decided here. The owner may want another answer.
 - **Which comes first, repeating a move that failed or waiting for a jammed host?** Taken as repeating
   it, since a jam may last for hours. That can use up a machine's tries while the jam lasts.
-- **May a machine that's leaving a jammed way take room that's planned for another?** Taken as no,
+- **May a queued machine get around a jam by taking room that's planned for another?** Taken as no,
   even if its host was marked first, since the other could be left blocked.
+- **Should a plan avoid a host whose room is being made by a shift that a jam holds up?** Taken as no,
+  since that host isn't jammed. Its machine then waits for the jam too, with an empty `limited_by`.
 
 ## What must always hold
 1. No host is ever overfilled, counting a moving machine on both of its hosts.
@@ -48,6 +50,10 @@ These were decided here. The owner may want another answer.
   that are queued, send nothing to it and shift nothing off it, unless no other way is found. A machine
   with no other way stays `queued`, and takes another if one opens. A jam on a marked host doesn't
   itself change its own machines' plans.
+- A plan with no way around a jam keeps its place in the queue, and its room. If one is found, the
+  plans that counted on its shifts are made again. It isn't taken if one of them would be left blocked.
+- When a host's machines are planned together, one goes to a jammed host if more of them can then leave.
+- A limit of `null` gets 400, as does a field that the route doesn't take.
 - Steps to one host start in order, but one may pass earlier ones when that host has room, as things
   stand, for it and all of them together.
 - Of the steps that can start, a claim gives one for the host that was marked first, and of those the

@@ -6,7 +6,7 @@ An HTTP service that clears cloud servers for repair. An operator marks a host, 
     export OPERATOR_TOKENS=olga:[REDACTED] AGENT_TOKENS=ann:[REDACTED]
     tmp/main
 
-Each of those settings is a list of `name:token` pairs, separated by commas. The service listens on `HOST` and `PORT` (127.0.0.1:8080), and keeps its data in the folder `DATA` (data). Planning works on a copy of the fleet, and stalls if there's no memory for that, so allow 1 GB for the largest fleet.
+Each of those settings is a list of `name:token` pairs, separated by commas. The service listens on `HOST` and `PORT` (127.0.0.1:8080), and keeps its data in the folder `DATA` (data). Planning works on a copy of the fleet, and stalls if there's no memory for that, so allow 1 GB for the largest fleet, and another to show a host that has most of its machines.
 
 In another shell, empty the host `old`. Its machine only fits on `a` once `small` has gone to `b`.
 
@@ -36,7 +36,9 @@ In another shell, empty the host `old`. Its machine only fits on `a` once `small
 | `GET /hosts`, `GET /hosts/:name` | Shows hosts as `in_service`, `emptying`, `empty` or `disputed`. One host comes with its machines |
 | `DELETE /hosts/:name` | Removes a host that has no machines and no dispute |
 | `PUT /hosts/:name/emptying` | Marks it for emptying. `DELETE` puts it back in service |
-| `GET /emptying` | Shows each marked host, with the machines that still take up room on it. Every page has `held_back`, the sorted names of the agents that are held back |
+| `GET /emptying` | Shows each marked host, with the machines that still take up room on it. Every page has `held_back`, the sorted names of the agents that are held back, and `at_total_limit` |
+| `PUT /limits`, `GET /limits` | Replaces both of `{per_host, total}`, or shows those that are set. The reply also has `moves`, the number that aren't settled |
+| `PUT /hosts/:name/limit` | Gives a host its own `{max_moves}`, higher or lower, in place of `per_host`. `DELETE` clears it, as does removing the host |
 | `POST /machines` | Records `{name, memory_mib, host, groups}`. Machines with a group in common must stay apart |
 | `GET /machines/:name`, `DELETE /machines/:name` | Shows a machine, or removes one that isn't moving |
 | `POST /machines/:name/retry` | Gives it three more tries |
@@ -45,7 +47,7 @@ In another shell, empty the host `old`. Its machine only fits on `a` once `small
 | `GET /disputes` | Lists the open `disputes`, oldest first, each as `{move, machine, host}` |
 | `DELETE /disputes/:move` | Ends the dispute over the move with that id |
 
-A machine is `staying`, `planning` (usually for under a second), `queued`, `moving`, `blocked` or `disputed`. A queued one has its plan's `steps`, and `waiting_for` names the moving machines in their way, or in the way of the plans that they're behind. One that's only to be shifted has just its own step, and `makes_room_for` names the machine that has the whole plan. A blocked one has a `blocker`, whose `stuck` names machines that may be holding its room, because their moves are silent or canceled or they're disputed or out of tries. Its `most_free_mib` is the most that any one host in service will have free once the queued moves are done. `waiting_for`, `stuck` and `rivals` each have up to ten names.
+A machine is `staying`, `planning` (usually for under a second), `queued`, `moving`, `blocked` or `disputed`. A queued one has its plan's `steps`, and `waiting_for` names the moving machines in their way, or in the way of the plans that they're behind. One that's only to be shifted has just its own step, and `makes_room_for` names the machine that has the whole plan. A blocked one has a `blocker`, whose `stuck` names machines that may be holding its room, because their moves are silent or canceled or they're disputed or out of tries. Its `most_free_mib` is the most that any one host in service will have free once the queued moves are done. `waiting_for`, `limited_by`, `stuck` and `rivals` each have up to ten names.
 
 | A blocker's `reason` | Means |
 |-|-|
@@ -55,6 +57,16 @@ A machine is `staying`, `planning` (usually for under a second), `queued`, `movi
 | `must_stay_apart` | The machines in `rivals` are in its way |
 | `no_way_to_make_room` | The free memory is scattered, and no shifts were found to gather it |
 | `search_cut_short` | The search reached its limit |
+
+### Limits
+A limit is a whole number from 0 to 100,000, and one that's left out means no limit. Every unsettled move, even a shift or one that's silent or canceled, counts once on each of its two hosts and once toward `total`. It only starts if all three counts are below their limits. Lowering a limit cancels nothing, and 0 is a pause.
+
+    operator /limits -X PUT --json '{"per_host": 2, "total": 20}'
+    operator /hosts/a/limit -X PUT --json '{"max_moves": 0}'
+
+A host is shown with `moves`, its count, and `max_moves`, the limit in force if there's one. A queued machine's `limited_by` is the sorted hosts that its steps leave or go to and that are at or over their limits. The machines moving to or from those hosts are in its way, for `waiting_for`.
+
+A host is *jammed* while its limit is 0, or silent and canceled moves alone fill it. Plans, even queued ones, send nothing to it and shift nothing off it, unless no other way is found. A machine with no other way stays `queued`, and takes one if it opens. So to pause a repair and keep its plans, set `total` to 0, which jams no host.
 
 ### Disputes
 If a move's agent or an operator gives an outcome that contradicts the one on record, they get 409 `already_settled`, and the first outcome stands. But a dispute opens, over the machine and the host where the second outcome puts it. A move is disputed only once. Until an operator ends the dispute:
@@ -71,7 +83,7 @@ Find out where the machine really is. If the record is right, just end the dispu
 **Room that was given away before the second outcome isn't taken back.** So the disputed host may really be overfilled, or have a rival on it, and step 4 then gets `no_room` or `must_stay_apart`. Keep the dispute open, mark the host until enough of its other machines have left, and go on from step 3.
 
 ## For agents
-1. `POST /claims` returns 201 with a move's `id`, `machine`, `from` and `to`, or 204 if none can start now. Send each claim with a new `idempotency-key` header, and the same one if you retry it. An agent can claim 100,000 moves a day that way, and a 204 doesn't count. After a restart, `GET /moves` lists the moves that you hold.
+1. `POST /claims` returns 201 with a move's `id`, `machine`, `from` and `to`, or 204 if none can start now, as when limits hold them all up. Of the moves that can start, it gives one for the host that was marked first. Send each claim with a new `idempotency-key` header, and the same one if you retry it. An agent can claim 100,000 moves a day that way, and a 204 doesn't count. After a restart, `GET /moves` lists the moves that you hold.
 2. `POST /moves/:id/progress` with `{"remaining_mib": 512}`, well within every minute. Go on while the reply's `status` is `copying`. If it's `canceling`, abort the copy. If you get 409, an operator has settled the move, so abort it too.
 3. `POST /moves/:id/outcome` with `{"outcome": "completed"}` once the machine is on `to` alone, or `"failed"` once it's on `from` alone. That frees the other host's room. It's safe to repeat. Send it even if an operator has settled the move, since a different outcome opens a dispute.
 
@@ -95,6 +107,9 @@ Lists take `limit` and `from`, which is the previous page's `next`. An error is 
 - A disputed host isn't removed, and no move to it starts. No machine is added to it but one that an open dispute puts there. A disputed machine starts no move.
 - A dispute is only opened by the move's agent or an operator, and once for each move. Only an operator ends it, and its outcome is kept for at least 30 days after that.
 - An agent is held back exactly while the last two moves that it settled both failed. It then starts no move while it holds one, or within a minute of its latest failure.
+- No move starts that would take either of its hosts, or the fleet, past its limit, counting every unsettled move.
+- Only an operator changes a limit.
+- A machine only loses a try, and just one, as a move of it is recorded as failed. So a limit uses up no try, and by the rule on cancels above, it cancels no move.
 
 **Proved of one function.** That the routes pass these the right values, and send their answers, is only tested.
 - A host is summarized as `empty` exactly when it's marked, isn't disputed and has none of its memory used, and then no machine is on it or on its way to it. A host with an open dispute is summarized as `disputed`.
@@ -108,16 +123,21 @@ Lists take `limit` and `from`, which is the previous page's `next`. An error is 
 **Where the proofs stop.**
 - They're about the service's records. They trust sign-in for who the caller is, the machine's clock for the time, and operators and agents for what's really on a host.
 - Outcomes that were saved by a build without holds don't count toward one.
-- The rules about roles and times hold because each change tests the role or the time itself, on every call.
+- The rules about roles and times hold because each change tests the role or the time itself, on every call. Likewise, each claim tests the limits again before it starts its move, and would panic if the queue had chosen one that's past them.
 - They don't say that anything ever happens, such as that a move is handed out or marked silent. Nor do they rule out a panic or a full disk, which fails its request and saves nothing.
 
-**Only tested:** everything about planning, including that a way is found, that the queue runs to its end, the count of tries, and the blockers. So are sign-in, who may read what, that the timers fire on time, that a new host or machine is saved as it was sent, that a contradiction's dispute is saved before its 409, what the replies show, and surviving a crash.
+**Only tested:** everything about planning, including that a way is found, which move is next, that jams are avoided, that the queue runs to its end, that a failure uses up a try and a success gives them back, and the blockers. So are sign-in, who may read what, that the timers fire on time, that a new host, machine or limit is saved as it was sent, that a contradiction's dispute is saved before its 409, what the replies show, and surviving a crash.
 - src/state.tests breaks each rule on purpose, to show that it's refused.
-- src/random_fleet.tests runs random days on the real server, with crashes, silent and failing agents, disputes, and hosts that come and go. It keeps its own account, and checks against that what's shown, that the queued plans can be carried out, and each blocker's reason, figure and names. Those fleets are too small for `search_cut_short`, which has a test of its own.
+- src/random_fleet.tests runs random days on the real server, with crashes, silent and failing agents, disputes, limits, and hosts that come and go. It keeps its own account, and checks against that what's shown, that the queued plans can be carried out, and each blocker's reason, figure and names. Those fleets are too small for `search_cut_short`, which has a test of its own.
+- src/random_queue.tests changes limits at random on 700 small fleets. It compares each claim with a plain model, and checks that a jam takes no machine's plan away, and that the queue runs to its end once every limit is at least 1.
 - The planner is compared with an exhaustive search on small fleets, for one machine and for a whole host.
-- test/ and slow/ run the built program on 5,000 hosts and 100,000 machines, on a plan with 1,850 shifts, with 99,999 open disputes, and with an agent that finds no work 100,000 times.
+- test/ and slow/ run the built program on 5,000 hosts and 100,000 machines, on a plan with 1,850 shifts, with 99,999 open disputes, with 100,000 steps that limits hold up, and with an agent that finds no work 100,000 times.
 
 The planner can miss a way that exists. It then shows the machine as blocked, and looks again whenever the fleet changes, though the moves made meanwhile may have closed that way. It can miss one that needs:
 - several shifts, or a search longer than its limit
 - both a shift and another place for one of the host's other machines
 - another place for a machine that's already queued, or that's leaving another marked host
+
+It can miss a way around a jam for the same reasons, and the machine then stays queued for the jammed host.
+
+A claim takes up to 0.3 s on the largest fleets when limits hold up every step, and may also wait about 0.4 s for a round of planning. If 100,000 machines each have eight groups of their own, with the longest names, a round can take over a second.
