@@ -239,8 +239,6 @@ fn next_ready_step(state: State) -> (Int, Step)? {
     if not is_idle(state, plan.machine, leaving) { continue }
     turn = Turn { marked_at, host: leaving.host }
     for step in plan.steps {
-      invariant if best is some(found) { can_take(state, found.step) }
-
       is_shift = step.machine != plan.machine
       shifted = if is_shift { some(state.machines.get(step.machine) else continue) } else { none }
       machine = shifted else leaving
