@@ -140,4 +140,4 @@ The planner can miss a way that exists. It then shows the machine as blocked, an
 
 It can miss a way around a jam for the same reasons, and the machine then stays queued for the jammed host.
 
-A claim takes up to 0.3 s on the largest fleets when limits hold up every step, and may also wait about 0.4 s for a round of planning. If 100,000 machines each have eight groups of their own, with the longest names, a round can take over a second.
+A claim takes up to about 0.3 s on the largest fleets when limits hold up every step, and may also wait about half a second for a round of planning. If 100,000 machines each have eight groups of their own, with the longest names, a round can take over a second.
