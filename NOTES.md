@@ -2,12 +2,10 @@
 
 ## Open questions
 These were decided here. The owner may want another answer.
-- **Which comes first, repeating a move that failed or waiting for a jammed host?** Taken as repeating
-  it, since a jam may last for hours. That can use up a machine's tries while the jam lasts.
-- **May a queued machine get around a jam by taking room that's planned for another?** Taken as no,
-  even if its host was marked first, since the other could be left blocked.
-- **Should a plan avoid a host whose room is being made by a shift that a jam holds up?** Taken as no,
-  since that host isn't jammed. Its machine then waits for the jam too, with an empty `limited_by`.
+- **Does a move that an operator canceled give tries back if it completes anyway?** Taken as yes, all
+  three, like any completed move. "Gives none back" is taken to be about one that fails.
+- **What's the status of a silent move that an operator cancels?** Taken as still `silent`, with
+  `canceled_by`, since that status tells an operator that they may settle it.
 
 ## What must always hold
 1. No host is ever overfilled, counting a moving machine on both of its hosts.
@@ -19,8 +17,9 @@ These were decided here. The owner may want another answer.
    unless a dispute opens over it.
 7. A machine's memory and groups, and a host's memory, stay as they were when it was added.
 8. A move belongs to the agent who claimed it, and only that agent's reports change it, except that
-   it goes silent, never sooner than a minute after its claim or its latest report.
-9. A cancel is final.
+   an operator may cancel it, and that it goes silent, never sooner than a minute after its claim or
+   its latest report.
+9. A cancel is final, and so is who made it.
 10. An outcome is recorded only as its move ends. The first stands until it's forgotten, which is
     after 30 days, or if it's disputed, 30 days after the dispute ends.
 11. Only an operator adds or removes a host or a machine, or marks or unmarks a host.
@@ -33,6 +32,8 @@ These were decided here. The owner may want another answer.
     move counts, even a shift or one that's silent or canceled.
 16. Only an operator changes a limit. A limit never cancels a move or uses up a try.
 17. While every limit is at least 1 and every claimed move is completed, the queue runs to its end.
+18. A move is only canceled by an operator or a stall.
+19. A move that an operator canceled never costs its machine a try.
 
 ## Other rules
 - Room is just memory. Processors and disks aren't counted.
@@ -41,7 +42,9 @@ These were decided here. The owner may want another answer.
 - A move is silent after a minute with no report. It's then settled by its agent, or by an operator
   who has looked at the hosts. An operator can't settle one whose agent still reports, even if that
   agent ignores a cancel or barely gains.
-- A machine has three tries. After three failures in a row, it waits for an operator.
+- A machine has three tries. After three failures in a row, it waits for an operator. A move that an
+  operator canceled is left out of that count when it fails, whoever settles it.
+- An operator's cancel neither ends a silence nor puts one off.
 - A plan reserves nothing until a move is claimed. A machine that's added meanwhile can take its
   room, and the plan is then made again.
 - A plan that still works is kept, with its shifts, even if a shorter way has opened since, unless a
@@ -50,6 +53,11 @@ These were decided here. The owner may want another answer.
   that are queued, send nothing to it and shift nothing off it, unless no other way is found. A machine
   with no other way stays `queued`, and takes another if one opens. A jam on a marked host doesn't
   itself change its own machines' plans.
+- A move that failed is repeated sooner than wait for a jammed host, even if that uses up the tries.
+- A queued machine doesn't get around a jam by taking room that's planned for another, even if its own
+  host was marked first.
+- A plan may count on room from a shift that a jam holds up. Its machine then waits for the jam too,
+  with an empty `limited_by`.
 - A plan with no way around a jam keeps its place in the queue, and its room. If one is found, the
   plans that counted on its shifts are made again. It isn't taken if one of them would be left blocked.
 - When a host's machines are planned together, one goes to a jammed host if more of them can then leave.
@@ -66,7 +74,7 @@ These were decided here. The owner may want another answer.
   machine on a host in service may be shifted, unless it's disputed. None is shifted back afterward.
 - A marked host is never used as a stop on the way.
 - A machine's move to a host isn't repeated after it fails, unless no other way is found. A failed
-  shift uses up a try too, and a completed move gives all three back.
+  shift counts like any other move, and a completed move gives all three tries back.
 - No plan counts on a silent or canceled move freeing either of its hosts.
 - A canceled move that completes before its agent can abort it counts as completed.
 - Marking or unmarking a host cancels no claimed move. A machine that arrives on a host that was
