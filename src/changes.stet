@@ -39,17 +39,39 @@ pub fn is_silent_only_after_a_minute(was: Move?, now: Move?, tx: Tx) -> Bool {
     or tx.now - move.heard_at >= 1m
 }
 
-// Apart from going silent, a move under way changes only as a report from its agent changes it.
+// Apart from going silent or being canceled by name, which have rules of their own, a move under
+// way changes only as a report from its agent changes it.
 pub fn is_reported_by_its_agent(was: Move?, now: Move?, tx: Tx) -> Bool {
   (before, after) = (was else return true, now else return true)
   if after == before or after == (Move { ..before, is_silent: true }) { return true }
+  if after.canceled_by is some(name)
+      and after == (Move { ..before, is_canceled: true, canceled_by: name }) {
+    return true
+  }
+
   var reported = copy before
   reported.record_progress(after.remaining_mib, tx.now)
   tx.user_id == before.agent and after == reported
 }
 
 pub fn keeps_cancel(was: Move?, now: Move?) -> Bool {
-  was?.is_canceled != true or now?.is_canceled != false
+  (before, after) = (was else return true, now else return true)
+  not before.is_canceled or (after.is_canceled and after.canceled_by == before.canceled_by)
+}
+
+pub fn cancels(was: Move?, now: Move?) -> Bool {
+  was?.is_canceled != true and now?.is_canceled == true
+}
+
+// The two minutes are written out, so that a slip in the stall's constant breaks this rule.
+pub fn is_canceled_by_operator_or_stall(was: Move?, now: Move?, tx: Tx) -> Bool {
+  (before, after) = (was else return true, now else return true)
+  if not cancels(was, now) { return after.canceled_by == before.canceled_by }
+  if tx.role == access.operator_role and after.canceled_by == tx.user_id { return true }
+  after.canceled_by is none
+    and before.lowest_mib is some(lowest_mib)
+    and after.remaining_mib >= lowest_mib
+    and tx.now - before.gained_at >= 2m
 }
 
 // ## Outcomes

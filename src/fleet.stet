@@ -48,6 +48,7 @@ pub data Move {
   lowest_mib: Remaining?,
   gained_at: Moment,
   is_canceled: Bool = false,  // Its agent is told to stop, and then has to report the outcome.
+  canceled_by: Text? = none,  // the operator, unless it was a stall
   heard_at: Moment,
   is_silent: Bool = false,
 }
@@ -55,6 +56,7 @@ pub data Move {
 pub fn Move.new(id: Str, to: Str, agent: Str, memory_mib: Mib, now: Moment) -> Move {
   // The rules rely on this function too, so only these would notice a mistake in it.
   claim result.agent == agent and not result.is_silent and not result.is_canceled
+  claim result.canceled_by is none
   claim result.heard_at == now and result.gained_at == now and result.lowest_mib is none
 
   Move {

@@ -69,6 +69,15 @@ pub fn report_progress(edit state: State, tx: Tx, id: Str, remaining_mib: Remain
   state.machines.put(name, Machine { ..machine, move })
 }
 
+// An operator calls a move off. As after a stall, it keeps its room until its outcome is known.
+pub fn cancel(edit state: State, tx: Tx, id: Str) {
+  (name, machine, move) = find_unsettled(state, id)
+  if move.is_canceled { return }
+  canceled = Move { ..move, is_canceled: true, canceled_by: tx.user_id }
+  state.machines.put(name, Machine { ..machine, move: canceled })
+  queue.replan_soon(edit state, tx.now)
+}
+
 // The move keeps its room, since the copy may still be running, or may have finished.
 pub fn mark_silent(edit state: State, edit tx: Tx, name: Str) {
   machine = state.machines.get(name) else panic("a row that's due is there")

@@ -3,7 +3,7 @@ import error
 import json { Json }
 import server/http { Created, Request, Response, SignedIn }
 import server/verbs { Verbs }
-import ./access
+import ./access { Operator }
 import ./disputes
 import ./fleet { Outcome, Remaining }
 import ./migration
@@ -17,6 +17,7 @@ pub fn add_routes(edit router: http.Router<Text>) {
   router.write("POST /claims", claim_move)
   router.write("POST /moves/:id/progress", report_progress)
   router.write("POST /moves/:id/outcome", settle)
+  router.write("POST /moves/:id/cancel", cancel)
 }
 
 fn may_see(caller: SignedIn<Text>, move: MoveView) -> Bool {
@@ -90,4 +91,11 @@ fn settle(caller: SignedIn<Text>, request: Request, id: Str, ending: Ending) -> 
 
     fail refusal
   }
+}
+
+fn cancel(operator: Operator, request: Request, id: Str) -> Response {
+  access.write_as(operator, request, (state, tx) => {
+    migration.cancel(edit state, tx, id)
+    http.json_of(200, view(state, id))
+  })
 }

@@ -5,7 +5,7 @@ import ./board { Step }
 import ./main
 
 const tokens: List<Text> = [
-  "OPERATOR_TOKENS=olga:[REDACTED]olga",
+  "OPERATOR_TOKENS=olga:[REDACTED]olga,pat:[REDACTED]pat",
   "AGENT_TOKENS=ann:[REDACTED]ann,bo:[REDACTED]bo",
 ]
 
@@ -104,6 +104,8 @@ pub fn post_progress(agent: Str, id: Str, remaining_mib: Int) -> Reply {
   body = json.object().put("remaining_mib", remaining_mib).finish()
   client(agent).post("/moves/{id}/progress", body)
 }
+
+pub fn post_cancel(caller: Str, id: Str) -> Reply { client(caller).post("/moves/{id}/cancel", "") }
 
 // Has ann report no gain until the move is canceled.
 pub fn stall(id: Str) {

@@ -375,6 +375,14 @@ pub State is saved_state.Stored {
       tx.keeps_rule("only its agent's reports change a move", has_right_reporter)
     proved require kept_has_right_reporter
 
+    has_right_canceler = machines.all_changes(before.machines, (_, was, now) => {
+      changes.is_canceled_by_operator_or_stall(was?.move, now?.move, tx)
+    })
+
+    kept_has_right_canceler =
+      tx.keeps_rule("a move is only canceled by an operator or a stall", has_right_canceler)
+    proved require kept_has_right_canceler
+
     outcomes_stand =
       settled.all_changes(before.settled, (_, was, now) => changes.keeps_outcome(was, now, tx))
     kept_outcomes_stand = tx.keeps_rule("the first outcome stands for 30 days", outcomes_stand)
@@ -390,8 +398,10 @@ pub State is saved_state.Stored {
     proved require kept_outcomes_are_true
 
     // A machine that was struck off the records would still be running, on a host shown as empty.
+    keeps_hosts_and_marks =
+      hosts.all_changes(before.hosts, (_, was, now) => changes.keeps_host_and_mark(was, now))
     has_right_editor = tx.role == access.operator_role
-      or (hosts.all_changes(before.hosts, (_, was, now) => changes.keeps_host_and_mark(was, now))
+      or (keeps_hosts_and_marks
         and machines.all_changes(
           before.machines,
           (_, was, now) => was is not none and now is not none,
@@ -470,7 +480,16 @@ pub State is saved_state.Stored {
     kept_has_right_limiter = tx.keeps_rule("only an operator changes a limit", has_right_limiter)
     proved require kept_has_right_limiter
 
-    // Only a report cancels a move, by the rules above. So a limit can do neither, even later on.
+    // An operator's change may cancel a move, but not as a side effect of one of these.
+    cancels_stand_alone = (keeps_limits and keeps_hosts_and_marks)
+      or machines.all_changes(
+        before.machines,
+        (_, was, now) => not changes.cancels(was?.move, now?.move),
+      )
+    kept_cancels_stand_alone =
+      tx.keeps_rule("a change to a limit or a mark cancels no move", cancels_stand_alone)
+    proved require kept_cancels_stand_alone
+
     tries_are_kept =
       machines.all_changes(before.machines, (_, was, now) => changes.keeps_tries(was, now, after))
     kept_tries_are_kept = tx.keeps_rule("only a failed move uses up a try", tries_are_kept)

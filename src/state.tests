@@ -266,6 +266,48 @@ test "a cancel is final" {
     is none
 }
 
+fn canceled_by(name: Str) -> Move {
+  Move { ..move_to("b"), is_canceled: true, canceled_by: name }
+}
+
+test "nobody changes who canceled a move, or takes over a stall's cancel" {
+  stalled = Move { ..move_to("b"), is_canceled: true }
+  (was, now) = each(
+    (canceled_by("pat"), canceled_by("olga")),
+    (canceled_by("pat"), stalled),
+    (stalled, canceled_by("olga")),
+  )
+
+  expect rule_broken_by_move(was, now, each("ann", "olga", "")) == "a cancel is final"
+}
+
+test "a move is only canceled by an operator or a stall" {
+  rule = "a move is only canceled by an operator or a stall"
+  fresh = move_to("b")
+  expect rule_broken_by_move(fresh, canceled_by("olga"), "olga") is none
+  expect rule_broken_by_move(fresh, canceled_by("pat"), "olga") == rule
+  for by in ["ann", "bo", ""] {
+    for name in [by, "olga"] {
+      expect rule_broken_by_move(fresh, canceled_by(name), by) == rule
+    }
+  }
+
+  // Nor can a move start with an operator's name on it, which would spare its machine a try.
+  expect rule_broken_by_move(none, Move { ..fresh, canceled_by: "olga" }, "ann")
+    == "a move starts afresh, with the agent who claims it"
+}
+
+test "an operator's cancel changes nothing else about the move" {
+  canceled = canceled_by("olga")
+  (was, now) = each(
+    (Move { ..move_to("b"), is_silent: true }, canceled),
+    (move_to("b"), Move { ..canceled, heard_at: Moment.epoch() - 1h }),
+    (move_to("b"), Move { ..canceled, is_canceled: false }),
+  )
+
+  expect rule_broken_by_move(was, now, "olga") == "only its agent's reports change a move"
+}
+
 // ## Outcomes
 
 test "the first outcome stands for 30 days" {
@@ -505,6 +547,21 @@ test "only an operator changes a limit" {
   })
 
   expect broken == if by == "olga" { none } else { some("only an operator changes a limit") }
+}
+
+test "a change to a limit or a mark cancels no move, even in the operator's name" {
+  kind = each(0..4)
+  broken = broken_rule(fleet_with_move(), by: "olga", change: state => {
+    place_db(edit state, "a", canceled_by("olga"))
+    match kind {
+      0 => state.limits.total = 0
+      1 => set_own_limit(edit state, "b", 0)
+      2 => expect state.hosts.update("b", host => { host.marked_at = some(Moment.epoch()) })
+      else => state.hosts.put("old", Host { memory_mib: 16 })
+    }
+  })
+
+  expect broken == "a change to a limit or a mark cancels no move"
 }
 
 test "a limit can't cancel a move, and only a failed move uses up a try" {

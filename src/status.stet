@@ -142,6 +142,7 @@ pub data MoveView is Json {
   claimed_at: Moment,
   gained_at: Moment,
   heard_at: Moment,
+  canceled_by: Text?,
   settled_at: Moment? = none,
   settled_by: Text? = none,
 }
@@ -180,5 +181,6 @@ fn view_move(machine: Str, from: Str, move: Move) -> MoveView {
     claimed_at: move.claimed_at,
     gained_at: move.gained_at,
     heard_at: move.heard_at,
+    canceled_by: move.canceled_by,
   }
 }

@@ -1,0 +1,161 @@
+// An operator's cancel. moves.tests has the cancels that stalls make.
+import server/scenarios { Reply, power_loss, start, wait }
+import ./scene {
+  add_host, add_machine, claim_as, client, is_conflict, mark, nothing_to_claim, operator, plan_of,
+  post_cancel, post_outcome, post_progress, set_limit, set_limits, used_on, with_server,
+}
+
+with scenarios
+
+// The machine m1 has to leave old, and can only go to a.
+fn set_up_one_move() {
+  add_host("old", 4096)
+  add_host("a", 8192)
+  add_machine("m1", 4096, "old")
+  mark("old")
+}
+
+// The machine big can go to a, once small has gone to b or c.
+fn set_up_shift() {
+  for (name, memory) in [("old", 8192), ("a", 8192), ("b", 2048), ("c", 4096)] {
+    add_host(name, memory)
+  }
+
+  add_machine("big", 8192, "old")
+  add_machine("small", 2048, "a")
+  mark("old")
+}
+
+// A move's status, and who canceled it if it has that field.
+fn summary(reply: Reply) -> Text {
+  expect reply.status() == 200
+  status = reply.text_at("status")
+  if reply.contains("canceled_by") { "{status}, by {reply.text_at("canceled_by")}" } else { status }
+}
+
+fn show(id: Str) -> Reply { operator().get("/moves/{id}") }
+
+fn cancel(id: Str) {
+  expect summary(post_cancel("olga", id)) == "canceling, by olga"
+}
+
+// ## Canceling
+
+test "only an operator cancels a move, and the first one's name outlasts a restart" {
+  with_server(() => {
+    set_up_one_move()
+    id = claim_as("ann", "m1 to a")
+    for agent in ["ann", "bo"] { expect post_cancel(agent, id).status() == 403 }
+    expect summary(show(id)) == "copying"
+    expect post_cancel("olga", "nope").status() == 404
+
+    first = post_cancel("olga", id)
+    expect summary(first) == "canceling, by olga" and post_cancel("pat", id).body == first.body
+    power_loss()
+    start([])
+    expect operator().get("/moves").text_at("moves.0.canceled_by") == "olga"
+    expect summary(post_progress("ann", id, 4000)) == "canceling, by olga"
+  })
+}
+
+test "a settled move can't be canceled, and trying opens no dispute" {
+  with_server(() => {
+    set_up_one_move()
+    (id, outcome) = (claim_as("ann", "m1 to a"), each("completed", "failed"))
+    was_canceled = each(false, true)
+    if was_canceled { cancel(id) }
+    expect post_outcome("ann", id, outcome).status() == 200
+    expect is_conflict(post_cancel("olga", id), "already_settled")
+    expect summary(show(id)) == if was_canceled { "{outcome}, by olga" } else { "{outcome}" }
+    expect operator().get("/disputes").json_at("disputes") == "[]"
+  })
+}
+
+test "canceling a move that has stalled changes nothing, and it still costs a try" {
+  with_server(() => {
+    set_up_one_move()
+    id = claim_as("ann", "m1 to a")
+    for status in ["copying", "copying", "copying", "copying", "canceling"] {
+      expect summary(post_progress("ann", id, 4000)) == status
+      wait(30s)
+    }
+
+    expect summary(post_cancel("olga", id)) == "canceling"
+    expect summary(post_outcome("ann", id, "failed")) == "failed"
+    expect operator().get("/machines/m1").int_at("tries_left") == 2
+  })
+}
+
+test "a canceled move's reports are answered with canceling, whether it gains or stalls" {
+  with_server(() => {
+    set_up_one_move()
+    id = claim_as("ann", "m1 to a")
+    cancel(id)
+    for remaining_mib in [4000, 3000, 3000, 3000, 3000, 3000, 0] {
+      wait(41s)
+      expect summary(post_progress("ann", id, remaining_mib)) == "canceling, by olga"
+    }
+
+    expect is_conflict(post_outcome("olga", id, "failed"), "agent_not_silent")
+  })
+}
+
+test "a canceled move keeps its room and its place, and shows who canceled it everywhere" {
+  with_server(() => {
+    set_up_one_move()
+    add_host("other", 1)
+    add_machine("m2", 1, "other")
+    mark("other")
+    set_limits(`{"total":1}`)
+    id = claim_as("ann", "m1 to a")
+    cancel(id)
+    expect nothing_to_claim() and ["old", "a"].map(used_on) == [4096, 4096]
+    for (caller, path, move) in [
+      ("ann", "/moves", "moves.0"),
+      ("olga", "/machines/m1", "move"),
+      ("olga", "/hosts/a", "machines.0.move"),
+      ("olga", "/emptying", "hosts.0.machines.0.move"),
+    ] {
+      expect client(caller).get(path).text_at("{move}.canceled_by") == "olga"
+    }
+  })
+}
+
+test "a cancel neither ends a silence nor puts one off" {
+  with_server(() => {
+    set_up_one_move()
+    id = claim_as("ann", "m1 to a")
+    (before, status) = each((50s, "canceling"), (62s, "silent"))
+    wait(before)
+    expect summary(post_cancel("olga", id)) == "{status}, by olga"
+    wait(12s)
+    expect summary(show(id)) == "silent, by olga"
+    expect summary(post_progress("ann", id, 1)) == "canceling, by olga"
+  })
+}
+
+// ## Plans
+
+test "no plan waits for a shift that an operator has canceled" {
+  with_server(() => {
+    set_up_shift()
+    id = claim_as("ann", "small to b")
+    add_host("d", 8192)
+    expect plan_of("big") == "big to a"
+    cancel(id)
+    expect plan_of("big") == "big to d"
+  })
+}
+
+test "a canceled move can jam its host, and queued machines then go around it" {
+  with_server(() => {
+    for (name, memory) in [("old", 8192), ("a", 8192), ("b", 16384)] { add_host(name, memory) }
+    for name in ["m1", "m2"] { add_machine(name, 4096, "old") }
+    set_limit("a", 1)
+    mark("old")
+    id = claim_as("ann", "m1 to a")
+    expect plan_of("m2") == "m2 to a"
+    cancel(id)
+    expect plan_of("m2") == "m2 to b"
+  })
+}
