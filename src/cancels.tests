@@ -1,8 +1,9 @@
 // An operator's cancel. moves.tests has the cancels that stalls make.
 import server/scenarios { Reply, power_loss, start, wait }
 import ./scene {
-  add_host, add_machine, claim_as, client, is_conflict, mark, nothing_to_claim, operator, plan_of,
-  post_cancel, post_outcome, post_progress, set_limit, set_limits, used_on, with_server,
+  add_host, add_machine, carry_out, claim_as, client, is_conflict, mark, nothing_to_claim, operator,
+  plan_of, post_cancel, post_outcome, post_progress, set_limit, set_limits, status_of, used_on,
+  with_server,
 }
 
 with scenarios
@@ -38,6 +39,8 @@ fn show(id: Str) -> Reply { operator().get("/moves/{id}") }
 fn cancel(id: Str) {
   expect summary(post_cancel("olga", id)) == "canceling, by olga"
 }
+
+fn tries_of(machine: Str) -> Int { operator().get("/machines/{machine}").int_at("tries_left") }
 
 // ## Canceling
 
@@ -82,7 +85,7 @@ test "canceling a move that has stalled changes nothing, and it still costs a tr
 
     expect summary(post_cancel("olga", id)) == "canceling"
     expect summary(post_outcome("ann", id, "failed")) == "failed"
-    expect operator().get("/machines/m1").int_at("tries_left") == 2
+    expect tries_of("m1") == 2
   })
 }
 
@@ -131,6 +134,75 @@ test "a cancel neither ends a silence nor puts one off" {
     wait(12s)
     expect summary(show(id)) == "silent, by olga"
     expect summary(post_progress("ann", id, 1)) == "canceling, by olga"
+  })
+}
+
+// ## Tries
+
+test "a canceled move gives up its room and its place, and its machine goes elsewhere with every try" {
+  with_server(() => {
+    for (name, memory) in [("old", 8192), ("a", 8192), ("b", 16384)] { add_host(name, memory) }
+    for name in ["m1", "m2"] { add_machine(name, 4096, "old") }
+    set_limits(`{"total":1}`)
+    mark("old")
+    id = claim_as("ann", "m1 to a")
+    expect summary(post_progress("ann", id, 4000)) == "copying"
+    cancel(id)
+    wait(1s)
+    expect summary(post_progress("ann", id, 3000)) == "canceling, by olga"
+    failed = post_outcome("ann", id, "failed")
+    expect summary(failed) == "failed, by olga" and failed.text_at("settled_by") == "ann"
+    expect plan_of("m1") == "m1 to b" and tries_of("m1") == 3
+    expect operator().get("/machines/m1").json_at("failed_on") == `["a"]`
+
+    for described in ["m2 to a", "m1 to b"] { carry_out(described) }
+    expect status_of("old") == "empty"
+  })
+}
+
+test "a cancel spares a machine's last try and gives none back, but counts toward a hold" {
+  with_server(() => {
+    set_up_one_move()
+    for agent in ["ann", "bo"] {
+      expect summary(post_outcome(agent, claim_as(agent, "m1 to a"), "failed")) == "failed"
+    }
+
+    id = claim_as("cy", "m1 to a")
+    cancel(id)
+    expect summary(post_outcome("cy", id, "failed")) == "failed, by olga"
+    expect plan_of("m1") == "m1 to a" and tries_of("m1") == 1
+
+    expect summary(post_outcome("cy", claim_as("cy", "m1 to a"), "failed")) == "failed"
+    expect plan_of("m1") == "too_many_failures"
+    expect operator().get("/emptying").json_at("held_back") == `["cy"]`
+  })
+}
+
+test "a canceled shift goes elsewhere, and costs neither machine a try" {
+  with_server(() => {
+    set_up_shift()
+    id = claim_as("ann", "small to b")
+    cancel(id)
+    wait(each(0s, 1s))
+    expect summary(post_outcome("ann", id, "failed")) == "failed, by olga"
+    expect plan_of("big") == "small to c, big to a" and ["big", "small"].map(tries_of) == [3, 3]
+  })
+}
+
+test "a canceled move that stalls or goes silent costs no try, and one that completes gives all back" {
+  with_server(() => {
+    set_up_one_move()
+    carry_out("m1 to a", "failed")
+    id = claim_as("ann", "m1 to a")
+    cancel(id)
+    for _ in 0..2 {
+      expect summary(post_progress("ann", id, 4000)) == "canceling, by olga"
+      wait(3m)
+    }
+
+    (caller, outcome) = (each("ann", "pat"), each("failed", "completed"))
+    expect summary(post_outcome(caller, id, outcome)) == "{outcome}, by olga"
+    expect tries_of("m1") == if outcome == "failed" { 2 } else { 3 }
   })
 }
 

@@ -143,3 +143,16 @@ pub fn keeps_tries(was: Machine?, now: Machine?, after: State) -> Bool {
     and machine.move is none
     and after.settled.get(move.id)?.outcome == some(:failed)
 }
+
+// A move that an operator canceled costs no try, and gives none back if it fails.
+pub fn spares_tries(was: Machine?, now: Machine?, after: State) -> Bool {
+  (before, machine) = (was else return true, now else return true)
+  move = before.move else return true
+  if move.canceled_by is none { return true }
+  has_failed = after.settled.get(move.id)?.outcome == some(:failed)
+  if has_failed {
+    machine.tries_left == before.tries_left
+  } else {
+    machine.tries_left >= before.tries_left
+  }
+}

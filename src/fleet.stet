@@ -197,7 +197,7 @@ pub fn Machine.after_move(self, move: Move, outcome: Outcome) -> Machine {
     :failed => Machine {
       ..self,
       move: none,
-      tries_left: @tries_left - 1,
+      tries_left: if move.canceled_by is none { @tries_left - 1 } else { @tries_left },
       failed_on: @failed_on.filter(host => host != move.to) + [move.to],
     }
   }

@@ -6,7 +6,7 @@ import ./main
 
 const tokens: List<Text> = [
   "OPERATOR_TOKENS=olga:[REDACTED]olga,pat:[REDACTED]pat",
-  "AGENT_TOKENS=ann:[REDACTED]ann,bo:[REDACTED]bo",
+  "AGENT_TOKENS=ann:[REDACTED]ann,bo:[REDACTED]bo,cy:[REDACTED]cy",
 ]
 
 pub fn with_server(scenario: fn()) { scenarios.run(main.main, settings: tokens, scenario) }

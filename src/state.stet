@@ -495,6 +495,12 @@ pub State is saved_state.Stored {
     kept_tries_are_kept = tx.keeps_rule("only a failed move uses up a try", tries_are_kept)
     proved require kept_tries_are_kept
 
+    tries_are_spared =
+      machines.all_changes(before.machines, (_, was, now) => changes.spares_tries(was, now, after))
+    kept_tries_are_spared =
+      tx.keeps_rule("a move that an operator canceled costs no try", tries_are_spared)
+    proved require kept_tries_are_spared
+
     // The first two rules are about all of the rows together, so they're proved in that form.
     if not tx.skips_proof {
       proved require if before.counts_all_room() { after.counts_all_room() }

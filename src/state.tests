@@ -586,3 +586,17 @@ test "a limit can't cancel a move, and only a failed move uses up a try" {
 
   expect broken == if outcome is :failed and tries_left == 2 { none } else { some(rule) }
 }
+
+test "a move that an operator canceled costs no try, and gives none back when it fails" {
+  rule = "a move that an operator canceled costs no try"
+  (by, tries_left) = (each("ann", "olga"), each(1, 2, 3))
+  var before = small_fleet()
+  place_db(edit before, "a", Move { ..canceled_by("pat"), is_silent: true })
+  edit_db(edit before, db => db.tries_left = 2)
+  broken = broken_rule(before, by: by, change: state => {
+    settle_on(edit state, "a", :failed, by)
+    edit_db(edit state, db => db.tries_left = tries_left)
+  })
+
+  expect broken == if tries_left == 2 { none } else { some(rule) }
+}
