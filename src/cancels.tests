@@ -1,4 +1,5 @@
 // An operator's cancel. moves.tests has the cancels that stalls make.
+import tasks
 import server/scenarios { Reply, power_loss, start, wait }
 import ./scene {
   add_host, add_machine, carry_out, claim_as, client, is_conflict, mark, nothing_to_claim, operator,
@@ -229,5 +230,68 @@ test "a canceled move can jam its host, and queued machines then go around it" {
     expect plan_of("m2") == "m2 to a"
     cancel(id)
     expect plan_of("m2") == "m2 to b"
+  })
+}
+
+// ## Races and crashes
+
+test "when two operators cancel at once, both are told the same name" {
+  with_server(() => {
+    set_up_one_move()
+    id = claim_as("ann", "m1 to a")
+    replies =
+      simulate(only: [], () => tasks.map(["olga", "pat"], by => summary(post_cancel(by, id))))
+    shown = summary(show(id))
+    expect shown == "canceling, by olga" or shown == "canceling, by pat"
+    expect replies == [shown, shown]
+  })
+}
+
+test "when a cancel races a failure, the try is spared just if the cancel is accepted" {
+  with_server(() => {
+    set_up_one_move()
+    id = claim_as("ann", "m1 to a")
+    statuses = simulate(only: [], () => {
+      tasks.map_index(2, i => {
+        (if i == 0 { post_cancel("olga", id) } else { post_outcome("ann", id, "failed") }).status()
+      })
+    })
+
+    expect statuses == [200, 200] or statuses == [409, 200]
+    expect summary(show(id)) == if statuses[0] == 200 { "failed, by olga" } else { "failed" }
+    expect tries_of("m1") == if statuses[0] == 200 { 3 } else { 2 }
+    expect operator().get("/disputes").json_at("disputes") == "[]"
+  })
+}
+
+test "when a cancel races a stall, the try is spared just if the operator is named" {
+  with_server(() => {
+    set_up_one_move()
+    id = claim_as("ann", "m1 to a")
+    expect summary(post_progress("ann", id, 4000)) == "copying"
+    wait(2m)
+    replies = simulate(only: [], () => {
+      tasks.map_index(2, i => {
+        summary(if i == 0 { post_cancel("olga", id) } else { post_progress("ann", id, 4000) })
+      })
+    })
+
+    is_named = replies == ["silent, by olga", "canceling, by olga"]
+    expect is_named or replies == ["canceling", "canceling"]
+    expect post_outcome("ann", id, "failed").status() == 200
+    expect tries_of("m1") == if is_named { 3 } else { 2 }
+  })
+}
+
+test "whatever fails, a cancel that was answered is kept, and another can be sent" {
+  with_server(() => {
+    set_up_one_move()
+    id = claim_as("ann", "m1 to a")
+    reply = simulate(() => post_cancel("olga", id))
+    _ = post_cancel("pat", id)
+    failed = summary(post_outcome("ann", id, "failed"))
+    expect failed == "failed, by olga"
+      or (failed == "failed, by pat" and reply.end is not :status(200))
+    expect plan_of("m1") == "m1 to a" and tries_of("m1") == 3
   })
 }
