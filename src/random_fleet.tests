@@ -6,10 +6,10 @@ import server/scenarios { kill, power_loss, start, wait }
 import ./board { Step }
 import ./planner { Blocker }
 import ./scene {
-  add_host, add_machine, client, host_of, is_conflict, mark, operator, post_host, post_machine,
-  post_outcome, post_progress, set_limit, set_limits, unmark, with_server,
+  add_host, add_machine, client, host_of, is_conflict, mark, operator, post_cancel, post_host,
+  post_machine, post_outcome, post_progress, set_limit, set_limits, unmark, with_server,
 }
-import ./status { MachineView }
+import ./status { MachineView, MoveView }
 
 with scenarios
 
@@ -25,6 +25,7 @@ data Claim {
   heard_at: Moment,
   gained_at: Moment,
   is_canceled: Bool = false,
+  canceled_by: Text? = none,
 }
 
 fn Claim.is_silent(self) -> Bool { Clock.now() - @heard_at >= 1m }
@@ -271,6 +272,21 @@ fn World.report_any(edit self) {
   if @claims.is_empty() { return }
   (at, remaining) = (@rng.below(@claims.size), @rng.below(9))
   caller = @any_caller(@claims[at])
+  @report(at, caller, remaining)
+}
+
+// Chance alone seldom stalls a move before it's settled or an operator cancels it.
+fn World.stall_any(edit self) {
+  if @claims.is_empty() { return }
+  at = @rng.below(@claims.size)
+  agent = copy @claims[at].agent
+  @report(at, agent, 8)
+  wait(130s)
+  @pass_deadlines()
+  @report(at, agent, 8)
+}
+
+fn World.report(edit self, at: Int, caller: Str, remaining: Int) {
   edit held = @claims[at]
   reply = post_progress(caller, held.id, remaining)
   if caller != held.agent {
@@ -284,11 +300,27 @@ fn World.report_any(edit self) {
     held.lowest = remaining
     held.gained_at = held.heard_at
   } else if held.heard_at - held.gained_at >= 2m {
+    if not held.is_canceled { @seen.add("move canceled") }
     held.is_canceled = true
-    @seen.add("move canceled")
   }
 
   expect reply.text_at("status") == held.status() and reply.int_at("remaining_mib") == remaining
+}
+
+fn World.cancel_any(edit self) {
+  if @claims.is_empty() { return }
+  (at, caller) = (@rng.below(@claims.size), if @rng.below(2) == 0 { "olga" } else { "pat" })
+  edit held = @claims[at]
+  expect post_cancel(held.agent, held.id).status() == 403
+  reply = post_cancel(caller, held.id)
+  if held.is_canceled {
+    @seen.add("canceled again")
+  } else {
+    held.is_canceled = true
+    held.canceled_by = some(copy caller)
+  }
+
+  expect reply.text_at("status") == held.status()
 }
 
 fn World.settle_any(edit self, outcome: Str) {
@@ -316,7 +348,14 @@ fn World.settle(edit self, at: Int, caller: Str, outcome: Str) {
   edit vm = @vms[held.vm]
   to = vm.to.take() else panic("a claimed machine is moving")
   if outcome == "completed" { vm.host = to }
-  vm.tries_left = if outcome == "completed" { 3 } else { vm.tries_left - 1 }
+  if outcome == "completed" {
+    vm.tries_left = 3
+  } else if held.canceled_by is none {
+    vm.tries_left -= 1
+  } else {
+    @seen.add("try spared")
+  }
+
   if caller == held.agent {
     @own_outcomes.push(OwnOutcome { agent: caller, outcome, at: Clock.now() })
   }
@@ -330,6 +369,7 @@ fn World.revisit_any(edit self) {
   (held, outcome) = @rng.choice(@outcomes) else return
   other = if outcome == "failed" { "completed" } else { "failed" }
   expect is_conflict(post_progress(held.agent, held.id, 0), "already_settled")
+  expect is_conflict(post_cancel("olga", held.id), "already_settled")
   var callers = [held.agent[..], "olga"]
   @rng.shuffle(edit callers)
   for caller in callers {
@@ -343,7 +383,9 @@ fn World.revisit_any(edit self) {
     @expect_same_disputes()
   }
 
-  expect operator().get("/moves/{held.id}").text_at("status") == outcome
+  shown =
+    json.try_decode<MoveView>(operator().get("/moves/{held.id}").body) else panic("it's a move")
+  expect "{shown.status}" == outcome and shown.canceled_by == held.canceled_by
 }
 
 // ## What the service shows
@@ -401,6 +443,7 @@ fn World.expect_agreement(self) {
       expect machine.host == vm.host and machine.move?.to == vm.to
       held = @claims.first_where(other => other.vm == machine.name)
       expect machine.move.map(move => "{move.status}") == held?.status()
+      expect machine.move?.canceled_by == held?.canceled_by
       expect ("{machine.status}" == "disputed") == (@is_vm_disputed(machine.name) and vm.to is none)
     }
   }
@@ -522,7 +565,7 @@ fn World.expect_true_plans(edit self) {
 // ## The day
 
 fn World.act(edit self, failures_in_ten: Int) {
-  match @rng.below(36) {
+  match @rng.below(39) {
     0..=1 => @add_vm()
     2 => @remove_vm("m{@rng.below(30)}")
     3..=4 => @toggle_mark()
@@ -542,6 +585,8 @@ fn World.act(edit self, failures_in_ten: Int) {
     29 => @correct_any()
     30 => if not @disputes.is_empty() { @end_dispute(@rng.below(@disputes.size)) }
     31..=32 => @change_limits()
+    33..=34 => @cancel_any()
+    35 => @stall_any()
     else => wait(1s)
   }
 }
@@ -624,6 +669,7 @@ test "the random days reach the rarer cases" {
   unseen.extend(["must_stay_apart", "no_way_to_make_room", "stuck machine named"])
   unseen.extend(["record corrected", "held-back agent given a move"])
   unseen.extend(["held back for a minute", "held back with a move", "held up by a limit"])
+  unseen.extend(["canceled again", "try spared"])
   for seed in 0..40 {
     if unseen.is_empty() { break }
     unseen = unseen.difference(run_day(u32(seed)))

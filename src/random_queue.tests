@@ -2,6 +2,7 @@
 // What's handed out is compared with a slow, plain reading of the rules.
 import random
 import server/saved_state { Tx }
+import ./access
 import ./board { Step }
 import ./fleet { Host, Limit, Machine, Move, Name }
 import ./migration
@@ -192,6 +193,17 @@ fn Repair.end_or_silence_a_move(edit self, goes_well: Bool) {
   @catch_up()
 }
 
+fn Repair.cancel_a_move(edit self) {
+  name = @rng.choice(moving(@state)) else return
+  move = machine_of(@state, name).move else panic("it's moving")
+  migration.cancel(
+    edit @state,
+    saved_state.fake_tx("olga", as_agent().now, access.operator_role),
+    move.id,
+  )
+  @catch_up()
+}
+
 fn Repair.expect_true_waits(edit self) {
   is_idle = expected_step(@state) is none and not @state.is_at_total_limit()
   for plan in @state.plans.all().values() {
@@ -248,7 +260,7 @@ fn Repair.run_to_the_end(edit self) {
 test "under random limits, the right move is next, jams are avoided, and the queue runs to its end" {
   set_time_limit(120s)
   var seen = Map<Text, Int>()
-  for seed in 0..700 {
+  for seed in 0..900 {
     var repair = crowded_repair(seed)
     queue.replan_soon(edit repair.state, as_agent().now)
     repair.catch_up()
@@ -259,6 +271,8 @@ test "under random limits, the right move is next, jams are avoided, and the que
         else => repair.end_or_silence_a_move(goes_well: false)
       }
 
+      // Cancels make some of the cases below rarer, so only the last fleets have them.
+      if seed >= 700 and repair.rng.below(4) == 0 { repair.cancel_a_move() }
       repair.expect_true_waits()
     }
 
