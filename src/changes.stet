@@ -68,7 +68,7 @@ pub fn is_canceled_by_operator_or_stall(was: Move?, now: Move?, tx: Tx) -> Bool 
   (before, after) = (was else return true, now else return true)
   if not cancels(was, now) { return after.canceled_by == before.canceled_by }
   if tx.role == access.operator_role and after.canceled_by == tx.user_id { return true }
-  after.canceled_by is none
+  after.canceled_by == before.canceled_by
     and before.lowest_mib is some(lowest_mib)
     and after.remaining_mib >= lowest_mib
     and tx.now - before.gained_at >= 2m
@@ -149,7 +149,7 @@ pub fn spares_tries(was: Machine?, now: Machine?, after: State) -> Bool {
   (before, machine) = (was else return true, now else return true)
   move = before.move else return true
   if move.canceled_by is none { return true }
-  has_failed = after.settled.get(move.id)?.outcome == some(:failed)
+  has_failed = machine.move is none and after.settled.get(move.id)?.outcome == some(:failed)
   if has_failed {
     machine.tries_left == before.tries_left
   } else {

@@ -81,6 +81,9 @@ pub fn Move.record_progress(edit self, remaining_mib: Remaining, now: Moment) {
   // A move that has less left than ever is never canceled for it.
   claim if is_new_low { @is_canceled == old @is_canceled }
 
+  // Not even a stall takes an operator's cancel over.
+  claim @canceled_by == old @canceled_by
+
   // Any report ends a silence, and starts the minute again. The rules rely on this function too.
   claim not @is_silent and @heard_at == now and @remaining_mib == remaining_mib
 

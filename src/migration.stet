@@ -71,6 +71,18 @@ pub fn report_progress(edit state: State, tx: Tx, id: Str, remaining_mib: Remain
 
 // An operator calls a move off. As after a stall, it keeps its room until its outcome is known.
 pub fn cancel(edit state: State, tx: Tx, id: Str) {
+  // The rules only judge what's saved, so they'd miss a cancel that was dropped or refused.
+  claim every name: Text {
+    if (old state).machines.row(name)?.move is some(was)
+        and was.id == id
+        and not (old state).settled.has(id) {
+      succeeds
+        and state.machines.row(name)?.move is some(now)
+        and now.is_canceled
+        and now.canceled_by == if was.is_canceled { was.canceled_by } else { some(tx.user_id) }
+    }
+  }
+
   (name, machine, move) = find_unsettled(state, id)
   if move.is_canceled { return }
   canceled = Move { ..move, is_canceled: true, canceled_by: tx.user_id }
