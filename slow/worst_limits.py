@@ -97,6 +97,10 @@ def all_on_one_host(groups=1):
     print("  below the limit:", claim(201, times=10))
     print("  at the limit:", claim(204))
     look()
+    operator = Client()
+    for move in operator.call("GET", "/moves")["moves"][:3]:
+        timed("  cancel a move", lambda: operator.call("POST", f"/moves/{move['id']}/cancel")["status"])
+        time.sleep(0.3)  # so that the next meets a round of planning
 
 
 def eight_groups():

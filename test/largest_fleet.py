@@ -60,6 +60,23 @@ def claim_in_a_pause():
     return f"the slowest took {longest:.2f} s"
 
 
+def cancel_moves():
+    """Each cancel calls for a round of planning, which the next may have to wait for."""
+    operator, agent, longest = Client(), Client("agent"), 0
+    operator.call("PUT", "/limits", {"total": 50})
+    moves = list(iter(lambda: agent.call("POST", "/claims"), None))
+    assert len(moves) == 50
+    for move in moves:
+        began = time.monotonic()
+        operator.call("POST", f"/moves/{move['id']}/cancel")
+        longest = max(longest, time.monotonic() - began)
+        assert agent.call("POST", f"/moves/{move['id']}/progress", {"remaining_mib": 0})["status"] == "canceling"
+        assert agent.call("POST", f"/moves/{move['id']}/outcome", {"outcome": "failed"})["canceled_by"] == "olga"
+        machine = operator.call("GET", f"/machines/{move['machine']}")
+        assert (machine["tries_left"], machine["failed_on"]) == (3, [move["to"]])
+    return f"the slowest took {longest:.2f} s"
+
+
 server = start()
 try:
     timed("fill the fleet", fill_fleet)
@@ -72,6 +89,7 @@ try:
     assert counts["queued"] and counts["not_enough_memory"]
     timed("claim in a pause", claim_in_a_pause)
     assert count_statuses()["queued"] >= counts["queued"]
+    timed("cancel moves", cancel_moves)
 finally:
     server.kill()
     server.wait()
