@@ -1,5 +1,5 @@
 # Emptying a Host
-An HTTP service that clears cloud servers for repair. An operator marks a host, and the service plans where its machines go, shifting others first if that makes room. Agents claim the moves, and report on them. A move that stalls or fails is replanned, and the operator sees what still blocks each host. NOTES.md has the decisions that SPEC.md left open.
+An HTTP service that clears cloud servers for repair. An operator marks a host, and the service plans where its machines go, shifting others first if that makes room. Agents claim the moves, and report on them. A move that stalls, fails or is called off by an operator is replanned, and the operator sees what still blocks each host. NOTES.md has the decisions that SPEC.md left open.
 
 ## Running it
     stet build
@@ -43,6 +43,7 @@ In another shell, empty the host `old`. Its machine only fits on `a` once `small
 | `GET /machines/:name`, `DELETE /machines/:name` | Shows a machine, or removes one that isn't moving |
 | `POST /machines/:name/retry` | Gives it three more tries |
 | `GET /moves`, `GET /moves/:id` | Lists the moves that aren't settled, or shows any one move |
+| `POST /moves/:id/cancel` | Calls off a move that isn't settled, even a shift. It takes no body |
 | `POST /moves/:id/outcome` | Settles a `silent` move. First make sure that its copy has stopped, and see where the machine is |
 | `GET /disputes` | Lists the open `disputes`, oldest first, each as `{move, machine, host}` |
 | `DELETE /disputes/:move` | Ends the dispute over the move with that id |
@@ -51,7 +52,7 @@ A machine is `staying`, `planning` (usually for under a second), `queued`, `movi
 
 | A blocker's `reason` | Means |
 |-|-|
-| `too_many_failures` | Three moves in a row have failed |
+| `too_many_failures` | Three moves in a row have failed, not counting those that an operator canceled |
 | `no_host_large_enough` | No host in service could hold it, even if empty |
 | `not_enough_memory` | All the free memory together is too little, after the moves that are already planned |
 | `must_stay_apart` | The machines in `rivals` are in its way |
@@ -67,6 +68,11 @@ A limit is a whole number from 0 to 100,000, and one that's left out means no li
 A host is shown with `moves`, its count, and `max_moves`, the limit in force if there's one. A queued machine's `limited_by` is the sorted hosts that its steps leave or go to and that are at or over their limits. The machines moving to or from those hosts are in its way, for `waiting_for`.
 
 A host is *jammed* while its limit is 0, or silent and canceled moves alone fill it. Plans, even queued ones, send nothing to it and shift nothing off it, unless no other way is found. A machine with no other way stays `queued`, and takes one if it opens. So to pause a repair and keep its plans, set `total` to 0, which jams no host.
+
+### Canceling a move
+`POST /moves/:id/cancel` replies with the move, which from then on has `canceled_by`, the operator's name, even once it's settled. Its agent's reports are answered with `canceling`. Canceling a move that an operator or a stall has already canceled changes nothing, and a settled move gets 409 `already_settled`.
+
+The move keeps its room, and counts toward limits, until it's settled. That's still up to its agent, or to an operator once it's `silent`. If it fails, its machine is planned again with the tries that it had, and its destination joins `failed_on`. The agent's `failed` counts toward a hold. If it completes before its agent can abort it, it counts as completed.
 
 ### Disputes
 If a move's agent or an operator gives an outcome that contradicts the one on record, they get 409 `already_settled`, and the first outcome stands. But a dispute opens, over the machine and the host where the second outcome puts it. A move is disputed only once. Until an operator ends the dispute:
@@ -99,22 +105,26 @@ Lists take `limit` and `from`, which is the previous page's `next`. An error is 
 - A move keeps its room on both hosts until an outcome is recorded. The machine is then on the host that the outcome says, and never changes hosts in any other way.
 - No machine is added to a marked host, and no move to one is started.
 - Only an operator adds or removes a host or a machine, or marks or unmarks a host.
-- A move belongs to the agent who claimed it. Apart from going silent, it only changes by that agent's reports.
+- A move belongs to the agent who claimed it. Apart from going silent or an operator's cancel, it only changes by that agent's reports.
 - A move is only marked silent a minute or more after its claim or its latest recorded report, and the next report ends that.
 - A move is only ended by its own agent, or by an operator while it's marked silent.
-- A move is canceled only by a report that isn't a new low and comes two minutes or more after the last new low. Each such report that's recorded cancels it, and a cancel is final. A move whose reports keep falling is never canceled.
+- A move is canceled only by an operator or a stall, which is a report that isn't a new low and comes two minutes or more after the last new low. Each such report that's recorded cancels it. A move whose reports keep falling is only canceled by an operator.
+- A move's record names an operator just if that operator canceled it. A cancel is final, and so is who made it, or that a stall did.
+- A change that alters a limit, or marks or unmarks a host, cancels no move.
 - An outcome is only recorded as its move ends, with who gave it and when. It's never changed, and is kept for at least 30 days.
 - A disputed host isn't removed, and no move to it starts. No machine is added to it but one that an open dispute puts there. A disputed machine starts no move.
 - A dispute is only opened by the move's agent or an operator, and once for each move. Only an operator ends it, and its outcome is kept for at least 30 days after that.
 - An agent is held back exactly while the last two moves that it settled both failed. It then starts no move while it holds one, or within a minute of its latest failure.
 - No move starts that would take either of its hosts, or the fleet, past its limit, counting every unsettled move.
 - Only an operator changes a limit.
-- A machine only loses a try, and just one, as a move of it is recorded as failed. So a limit uses up no try, and by the rule on cancels above, it cancels no move.
+- A machine only loses a try, and just one, as a move of it is recorded as failed. So a limit uses up no try.
+- A move that an operator canceled never costs its machine a try, and gives none back when it fails.
 
 **Proved of one function.** That the routes pass these the right values, and send their answers, is only tested.
 - A host is summarized as `empty` exactly when it's marked, isn't disputed and has none of its memory used, and then no machine is on it or on its way to it. A host with an open dispute is summarized as `disputed`.
 - When a host is refused as a place for a machine, the reason is true: it's missing, disputed, marked or too full, or it has a rival.
 - A report from a move's own agent is never refused while the move is unsettled, and is recorded with its amount and time.
+- The function that cancels never refuses an unsettled move. It leaves the move canceled, and records the caller's name unless it was canceled already.
 - An unsettled move's outcome is never refused from its agent, or from an operator while it's marked silent. An outcome that's accepted is the one on record.
 - Given an outcome from a settled move's agent or an operator, the function that opens disputes does so exactly when it differs from the one on record, unless the move has been disputed before.
 - An agent's claim is only refused if it's held back, and holds a move or failed within the minute.
@@ -126,10 +136,10 @@ Lists take `limit` and `from`, which is the previous page's `next`. An error is 
 - The rules about roles and times hold because each change tests the role or the time itself, on every call. Likewise, each claim tests the limits again before it starts its move, and would panic if the queue had chosen one that's past them.
 - They don't say that anything ever happens, such as that a move is handed out or marked silent. Nor do they rule out a panic or a full disk, which fails its request and saves nothing.
 
-**Only tested:** everything about planning, including that a way is found, which move is next, that jams are avoided, that the queue runs to its end, that a failure uses up a try and a success gives them back, and the blockers. So are sign-in, who may read what, that the timers fire on time, that a new host, machine or limit is saved as it was sent, that a contradiction's dispute is saved before its 409, what the replies show, and surviving a crash.
+**Only tested:** everything about planning, including that a way is found, which move is next, that jams are avoided, that the queue runs to its end, that a failure uses up a try unless an operator canceled the move, that a success gives them back, that a failed destination is remembered, and the blockers. So are sign-in, who may read what, that the timers fire on time, that a new host, machine or limit is saved as it was sent, that a contradiction's dispute is saved before its 409, that an operator's other requests cancel nothing, what the replies show, and surviving a crash.
 - src/state.tests breaks each rule on purpose, to show that it's refused.
-- src/random_fleet.tests runs random days on the real server, with crashes, silent and failing agents, disputes, limits, and hosts that come and go. It keeps its own account, and checks against that what's shown, that the queued plans can be carried out, and each blocker's reason, figure and names. Those fleets are too small for `search_cut_short`, which has a test of its own.
-- src/random_queue.tests changes limits at random on 700 small fleets. It compares each claim with a plain model, and checks that a jam takes no machine's plan away, and that the queue runs to its end once every limit is at least 1.
+- src/random_fleet.tests runs random days on the real server, with crashes, silent and failing agents, cancels, disputes, limits, and hosts that come and go. It keeps its own account, and checks against that what's shown, that the queued plans can be carried out, and each blocker's reason, figure and names. Those fleets are too small for `search_cut_short`, which has a test of its own.
+- src/random_queue.tests changes limits at random on 900 small fleets, and cancels moves on 200 of them. It compares each claim with a plain model, and checks that a jam takes no machine's plan away, and that the queue runs to its end once every limit is at least 1.
 - The planner is compared with an exhaustive search on small fleets, for one machine and for a whole host.
 - test/ and slow/ run the built program on 5,000 hosts and 100,000 machines, on a plan with 1,850 shifts, with 99,999 open disputes, with 100,000 steps that limits hold up, and with an agent that finds no work 100,000 times.
 
