@@ -108,8 +108,8 @@ Lists take `limit` and `from`, which is the previous page's `next`. An error is 
 - A move belongs to the agent who claimed it. Apart from going silent or an operator's cancel, it only changes by that agent's reports.
 - A move is only marked silent a minute or more after its claim or its latest recorded report, and the next report ends that.
 - A move is only ended by its own agent, or by an operator while it's marked silent.
-- A move is canceled only by an operator or a stall, which is a report that isn't a new low and comes two minutes or more after the last new low. Each such report that's recorded cancels it. A move whose reports keep falling is only canceled by an operator.
-- A move's record names an operator just if that operator canceled it. A cancel is final, and so is who made it, or that a stall did.
+- A move is canceled only by an operator or a stall, and every stall that's recorded cancels it. A stall is a report in which the memory left isn't at a new low, two minutes or more after it last was. So a move whose reports keep falling never stalls.
+- A move has `canceled_by` exactly when that operator canceled it. The first cancel is final, whether an operator or a stall made it.
 - A change that alters a limit, or marks or unmarks a host, cancels no move.
 - An outcome is only recorded as its move ends, with who gave it and when. It's never changed, and is kept for at least 30 days.
 - A disputed host isn't removed, and no move to it starts. No machine is added to it but one that an open dispute puts there. A disputed machine starts no move.
@@ -118,25 +118,31 @@ Lists take `limit` and `from`, which is the previous page's `next`. An error is 
 - No move starts that would take either of its hosts, or the fleet, past its limit, counting every unsettled move.
 - Only an operator changes a limit.
 - A machine only loses a try, and just one, as a move of it is recorded as failed. So a limit uses up no try.
-- A move that an operator canceled never costs its machine a try, and gives none back when it fails.
+- A move that an operator canceled never costs its machine a try, and gives none back when it fails. That doesn't cover one that a stall had already canceled, though the operator's request gets 200.
 
-**Proved of one function.** That the routes pass these the right values, and send their answers, is only tested.
+**Proved of one function.** That the routes and timers call these whenever they should, pass them the right values and send their answers is only tested.
 - A host is summarized as `empty` exactly when it's marked, isn't disputed and has none of its memory used, and then no machine is on it or on its way to it. A host with an open dispute is summarized as `disputed`.
 - When a host is refused as a place for a machine, the reason is true: it's missing, disputed, marked or too full, or it has a rival.
 - A report from a move's own agent is never refused while the move is unsettled, and is recorded with its amount and time.
-- The function that cancels never refuses an unsettled move. It leaves the move canceled, and records the caller's name unless it was canceled already.
+- A cancel of an unsettled move is never refused. It leaves the move canceled, and records the caller's name unless it was canceled already.
 - An unsettled move's outcome is never refused from its agent, or from an operator while it's marked silent. An outcome that's accepted is the one on record.
-- Given an outcome from a settled move's agent or an operator, the function that opens disputes does so exactly when it differs from the one on record, unless the move has been disputed before.
-- An agent's claim is only refused if it's held back, and holds a move or failed within the minute.
-- A change that calls for planning leaves a round of it due within a second, and never puts one off.
+- A second outcome from a move's agent or an operator opens a dispute exactly when it differs from the first, unless the move has been disputed before.
+- An agent's claim only gets an error if the agent is held back, and holds a move or failed within the minute. That it gets a move when one can start, and not a 204, is only tested.
+- Asking for planning makes a round of it due within a second, and never puts one off. That round may not reach every machine.
 
 **Where the proofs stop.**
 - They're about the service's records. They trust sign-in for who the caller is, the machine's clock for the time, and operators and agents for what's really on a host.
-- Outcomes that were saved by a build without holds don't count toward one.
+- Outcomes that were saved by an older build, before agents could be held back, don't count toward a hold.
 - The rules about roles and times hold because each change tests the role or the time itself, on every call. Likewise, each claim tests the limits again before it starts its move, and would panic if the queue had chosen one that's past them.
 - They don't say that anything ever happens, such as that a move is handed out or marked silent. Nor do they rule out a panic or a full disk, which fails its request and saves nothing.
 
-**Only tested:** everything about planning, including that a way is found, which move is next, that jams are avoided, that the queue runs to its end, that a failure uses up a try unless an operator canceled the move, that a success gives them back, that a failed destination is remembered, and the blockers. So are sign-in, who may read what, that the timers fire on time, that a new host, machine or limit is saved as it was sent, that a contradiction's dispute is saved before its 409, that an operator's other requests cancel nothing, what the replies show, and surviving a crash.
+**Only tested.**
+- All of planning: that a way is found, which host gets scarce room, which move is next, that jams and failed destinations are avoided, that the queue runs to its end, and the blockers. REVIEWS.md has cases where the order of marking isn't kept, and where a failed move is needlessly repeated.
+- That a failure uses up a try unless an operator canceled the move, that a success gives the tries back, and that a failed destination is remembered.
+- That a new host, machine or limit is saved as it was sent, that a contradiction's dispute is saved before its 409, and that an operator's other requests cancel nothing.
+- Sign-in, who may read what, what the replies show, that the timers fire on time, and surviving a crash.
+
+**The main tests.**
 - src/state.tests breaks each rule on purpose, to show that it's refused.
 - src/random_fleet.tests runs random days on the real server, with crashes, silent and failing agents, cancels, disputes, limits, and hosts that come and go. It keeps its own account, and checks against that what's shown, that the queued plans can be carried out, and each blocker's reason, figure and names. Those fleets are too small for `search_cut_short`, which has a test of its own.
 - src/random_queue.tests changes limits at random on 900 small fleets, and cancels moves on 200 of them. It compares each claim with a plain model, and checks that a jam takes no machine's plan away, and that the queue runs to its end once every limit is at least 1.
