@@ -69,3 +69,72 @@ Each of these follows README.md or NOTES.md, was seen, and could hurt.
    added to the destination. A `completed` then only makes that host `disputed`.
 8. **A machine can wait on a jam with nothing to show for it.** If it counts on another plan's shift to a
    paused host, it's `queued` with an empty `waiting_for` and `limited_by`, and claims get 204.
+
+## 2027-01-09, second review, of a35b240
+Four more bugs, in who gets room, how long planning takes, and what a blocker says. No run overfilled a
+host, lost data or panicked. The code is as the first review found it, so its three bugs are still open.
+Sizes are in MiB unless they say otherwise.
+
+**Tried,** where the first review didn't look:
+- Upgrading the data of four earlier builds with moves under way, and going back, which is refused.
+- Data files that were cut short, changed, deleted, linked or replaced while in use, and two servers on
+  one folder. It kept everything, or else refused to start or to write.
+- The largest fleet in 1 GB, filling memory, writes that the disk refuses, and a clock that's set back.
+- Paging through 600 marked hosts and 29,000 moves, and opposite outcomes sent at once for 200 moves.
+- 500 random fleets of 6 to 24 hosts with many jams. Planning always came to rest, took every direct way
+  around a jam, and blocked no queued machine because of a limit.
+- Fleets of about 5,000 hosts with up to 97,500 queued machines, pauses, and many moves silent together.
+
+### Bugs
+**1. A later host's machine that's waiting on a jam takes new room ahead of the first-marked host.**
+- *Input:* `x` (8192) holds x1 (8192), `y` (4096) holds y1 (4096), and `a` (4096) is free. Mark `x`, then
+  `y`, so that x1 is `blocked` and y1 is queued for `a`. Set `a`'s limit to 0, and add `spare` (8192).
+  Wait a second after each step.
+- *Right:* x1 is queued for `spare`, and y1 stays queued for `a`. NOTES.md says "Scarce room goes in the
+  order of marking". Its exception doesn't apply, since y1 has a plan that still works. The program does
+  give this answer if the fleet also has a useless host of 1 MiB.
+- *Got:* **y1** is queued for `spare` and handed out, and x1 stays `blocked`, in every run. After that
+  move, x1's plan is to shift y1 again, to the paused `a`, so claims get 204.
+- It's the same when a silent or canceled move jams `a`, with `per_host` at 1.
+
+**2. While jams hold up a long queue, a newly marked host takes minutes to be planned.**
+- *Input:* add 4,990 hosts of 512 GiB, each with machines of 2×128, 2×32, 2×16 and 14×4 GiB. Add `urgent`
+  (2048) with u (2048), and `spare` (2048). Mark 800 of the large hosts, and wait until their 16,000
+  machines are queued. Now pause all but one repair: set `per_host` to 0, give `spare` and `urgent` their
+  own limits of 1, and mark `urgent`.
+- *Right:* u is queued for `spare` within seconds. No other machine fits there, README.md says that
+  `planning` is "usually for under a second", and all of the 16,000 were planned in 10 s. Without the two
+  own limits, u is queued in 0.5 s.
+- *Got:* u is `planning` for **90 s**, and claims get 204 all that time. With 950 hosts marked, it's **125 s**.
+- It doesn't take a pause. With `per_host` at 1, and the 1,539 moves that can be claimed all silent, u
+  waited 43 s.
+
+**3. `rivals` can name ten machines that aren't in the way, and leave out the one that is.**
+- *Input:* `h0` to `h9` (16384 each) each hold one of r0 to r9 (1024, group `g`), and a machine of 15360.
+  `z` (8192) holds rz (2048, group `g`). Mark `old` (4096), which holds m (4096, group `g`).
+- *Right:* m's `rivals` has rz, since `z` is the only host that could take m. README.md says "The machines
+  in `rivals` are in its way", and SPEC.md that the operator sees what blocks each host.
+- *Got:* `must_stay_apart`, with r0 to r9 and **no rz**. Removing all ten leaves m `blocked`, and only
+  then is rz named. Removing rz alone gets m queued.
+
+**4. A host that's marked after the clock is set back goes ahead of those marked before it.**
+- *Input,* in a scenario test, for its clock: `x` holds x1 and `y` holds y1, all of size 8. Mark `x`, wait
+  10 s, and set the clock back five minutes. Mark `y`, and add `spare` (8).
+- *Right:* x1 gets `spare`, by the order of marking. NOTES.md lists what a clock that's set back does,
+  and a change of priority isn't there.
+- *Got:* `GET /emptying` lists `y` first, **y1** is queued for `spare`, and x1 is `blocked`.
+
+### For the owner to decide
+Each of these follows README.md or NOTES.md, was seen, and could hurt.
+1. **One broken destination gets every healthy agent held back.** 27 machines were planned to `bad`, the
+   tightest fit, where every move fails. After six moves all three agents were held back, and 21 machines
+   were still queued for `bad`, though another host had room for all. Only a machine's own failures steer it.
+2. **Adding a host doesn't stop a failed move from being repeated.** m's canceled move to `a`, the only
+   host, fails, so m is queued for `a` again. Add `b`, and even retry m: the next claim is still to `a`.
+3. **README.md's steps for correcting a dispute cost a marked host its priority.** They unmark it and mark
+   it again. `x` had been marked first, and afterward `y` had the room, and one of `x`'s machines was blocked.
+4. **When room is lost, it isn't the last-marked host that goes without.** x1 is queued for `a`, and the
+   later y1 for `b`. A new machine fills `a`. x1 is `blocked`, and y1 keeps `b`, though it isn't claimed.
+5. **A plan can shift 30 machines where one would do.** big (65536) can have `a` (65536, with thirty
+   machines of 1024) or `b` (65536, with one of 32768, which fits on `c`). It's given 31 steps, to `a`.
+   Each needless shift moves a running machine, and can fail.
