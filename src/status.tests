@@ -32,6 +32,27 @@ test "an operator sees what still blocks each marked host" {
   })
 }
 
+test "a blocker's rivals begin with the one on the only host that has room" {
+  with_server(() => {
+    for i in 0..10 {
+      add_host("h{i}", 16384)
+      add_machine("r{i}", 1024, "h{i}", ["g"])
+      add_machine("big{i}", 15360, "h{i}")
+    }
+
+    for (name, memory) in [("z", 8192), ("old", 4096)] { add_host(name, memory) }
+    add_machine("rz", 2048, "z", ["g"])
+    add_machine("m", 4096, "old", ["g"])
+    mark("old")
+    expect plan_of("m") == "must_stay_apart"
+    shown = operator().get("/machines/m")
+    expect shown.int_at("blocker.most_free_mib") == 6144
+    expect shown.json_at("blocker.rivals") == `["rz","r0","r1","r2","r3","r4","r5","r6","r7","r8"]`
+    expect operator().delete("/machines/rz").status() == 204
+    expect plan_of("m") == "m to z"
+  })
+}
+
 test "a plan names only the moves that it has to wait for" {
   with_server(() => {
     for (name, memory) in [("old", 8), ("a", 16), ("b", 4)] { add_host(name, memory) }
