@@ -256,3 +256,33 @@ test "if a host's machines that have somewhere to go can all leave together, the
 
   expect with_others_blocked > 100
 }
+
+// Machine 0 has a rival on each of more hosts than a blocker names. None of those can go anywhere.
+fn model_with_many_rivals(edit rng: random.Rng) -> Model {
+  var model = Model { capacities: [8], vms: [Vm { size: 4, group: 0, host: 0 }] }
+  for host in 1..12 + rng.below(20) {
+    model.capacities.push(if rng.below(4) == 0 { 5 + rng.below(5) } else { 4 })
+    model.vms.push(Vm { size: 1, group: 0, host })
+  }
+
+  // These are queued ahead of it, and take some of the room.
+  for _ in 0..rng.below(4) { model.vms.push(Vm { size: 4, group: none, host: 0 }) }
+  model
+}
+
+test "a blocker first names the rivals on hosts where only they keep the machine out" (seed: u32) {
+  var rng = random.new(seed), model = model_with_many_rivals(edit rng), board = model.board()
+  for id, vm in copy model.vms {
+    if vm.group is none and plan(edit board, id) is :planned(steps) {
+      for step in steps { model.vms[number(step.machine)].host = number(step.to) }
+    }
+  }
+
+  rivals = List.filled_by(model.capacities.size - 1, at => at + 1)
+  without_group = Vm { ..model.vms[0], group: none }
+  in_the_way = rivals.filter(rival => model.admits(without_group, model.vms[rival].host))
+  :blocked(blocker) = plan(edit board, 0) else panic("every host has a rival")
+  named = blocker.rivals.map(name => number(name))
+  expect Set.of(named).size == 10 and named.all(rival => rivals.has(rival))
+  expect named.first_items(in_the_way.size).all(rival => in_the_way.has(rival))
+}
