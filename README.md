@@ -55,7 +55,7 @@ A machine is `staying`, `planning` (usually for under a second), `queued`, `movi
 | `too_many_failures` | Three moves in a row have failed, not counting those that an operator canceled |
 | `no_host_large_enough` | No host in service could hold it, even if empty |
 | `not_enough_memory` | All the free memory together is too little, after the moves that are already planned |
-| `must_stay_apart` | The machines in `rivals` are in its way |
+| `must_stay_apart` | The machines in `rivals` are in its way. They begin with those on hosts that will have enough free memory for it once the queued moves are done |
 | `no_way_to_make_room` | The free memory is scattered, and no shifts were found to gather it |
 | `search_cut_short` | The search reached its limit |
 

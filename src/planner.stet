@@ -211,7 +211,10 @@ fn explain(edit board: Board, guest: Size, was_cut_short: Bool) -> Blocker {
 
   var rivals = List<Size>()
   if reason is :must_stay_apart {
-    rivals = large_bins.flat_map(bin => board.rivals(guest, bin))
+    // Only a few are named, so those on the bins with room come first.
+    rivals = large_bins
+      .sorted_by(bin => board.bins[bin].free_mib < board.memory_of(guest))
+      .flat_map(bin => board.rivals(guest, bin))
   }
 
   stuck = board.stuck_guests.filter(other => board.may_go(guest, board.guests[other].bin))
