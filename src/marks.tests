@@ -1,0 +1,62 @@
+// Hosts take their turns in the order that they were marked.
+import json
+import server/scenarios { kill, move_clock, start, wait }
+import ./scene { add_host, add_machine, mark, operator, plan_of, unmark, with_server }
+
+with scenarios
+
+data Listed is json.Json { name: Text }
+data Page is json.Json { hosts: List<Listed>, next: Text? }
+
+fn marked_hosts(page_size: Int = 50) -> List<Text> {
+  var names = List<Text>(), cursor = ""
+  loop {
+    reply = operator().get("/emptying?limit={page_size}&from={cursor}")
+    page = json.try_decode<Page>(reply.body) else panic("it's a page")
+    names.append(page.hosts.map(host => host.name))
+    cursor = page.next else return names
+  }
+}
+
+fn add_full_host(name: Str) {
+  add_host(name, 4096)
+  add_machine("on-{name}", 4096, name)
+}
+
+test "hosts that are marked one straight after another keep that order" {
+  with_server(() => {
+    names = List.filled_by(400, i => "z{(399 - i).zero_pad(3)}")
+    for name in names { add_full_host(name) }
+    add_host("spare", 4096)
+
+    // The store's time stands still through a small step back, so these share a millisecond.
+    move_clock(-30s)
+    for name in names { mark(name) }
+    move_clock(30s)
+    expect marked_hosts() == names
+    kill()
+    start([])
+    expect marked_hosts() == names and plan_of("on-z399") == "on-z399 to spare"
+    for name in names[1..] {
+      expect operator().get("/machines/on-{name}").text_at("status") == "blocked"
+    }
+
+    mark("z399")
+    unmark("z398")
+    mark("z398")
+    expect marked_hosts() == names[..1] + names[2..] + names[1..2]
+  })
+}
+
+test "a host that's marked after the clock is set back goes last" {
+  with_server(() => {
+    for name in ["x", "y"] { add_full_host(name) }
+    mark("x")
+    wait(10s)
+    move_clock(-5m)
+    mark("y")
+    add_host("spare", 4096)
+    expect marked_hosts() == ["x", "y"]
+    expect ["on-x", "on-y"].map(plan_of) == ["on-x to spare", "not_enough_memory"]
+  })
+}
