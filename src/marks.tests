@@ -1,7 +1,10 @@
 // Hosts take their turns in the order that they were marked.
 import json
+import random
 import server/scenarios { kill, move_clock, start, wait }
-import ./scene { add_host, add_machine, mark, operator, plan_of, unmark, with_server }
+import ./scene {
+  add_host, add_machine, claim_as, mark, nothing_to_claim, operator, plan_of, unmark, with_server,
+}
 
 with scenarios
 
@@ -58,5 +61,39 @@ test "a host that's marked after the clock is set back goes last" {
     add_host("spare", 4096)
     expect marked_hosts() == ["x", "y"]
     expect ["on-x", "on-y"].map(plan_of) == ["on-x to spare", "not_enough_memory"]
+  })
+}
+
+test "the list, scarce room and claims follow the marks, whatever the clock does" (seed: u32) {
+  with_server(() => {
+    var rng = random.new(seed), order = List<Text>()
+    for host in 0..4 { add_full_host("h{host}") }
+    for _ in 0..20 {
+      host = "h{rng.below(4)}"
+      match rng.below(10) {
+        0..=4 => {
+          mark(host)
+          order.push_unique(host)
+        }
+        5..=6 => {
+          unmark(host)
+          order.retain(other => other != host)
+        }
+        7..=8 => move_clock(1s * (rng.below(200) - 120))
+        else => {
+          kill()
+          start([])
+        }
+      }
+
+      expect marked_hosts(page_size: 1) == order
+    }
+
+    // No machine is new to the planner by now, and the store's time has stopped standing still.
+    add_host("useless", 1)
+    wait(2m)
+    add_host("spare", 8192)
+    for host in order.first_items(2) { _ = claim_as("ann", "on-{host} to spare") }
+    expect nothing_to_claim()
   })
 }

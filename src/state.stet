@@ -11,6 +11,8 @@ import ./planner { Blocker }
 pub data Turn { marked_at: Moment, host: Text }
 pub Turn is Ordered
 
+pub fn Turn.of(name: Str, host: Host) -> Turn? { Turn { marked_at: try host.marked_at, host: name } }
+
 // The moves that get one machine off a marked host, and that nobody has claimed yet. It reserves no
 // room, and may count on the plans ahead of it in the queue.
 pub data Plan {
@@ -505,6 +507,7 @@ pub State is saved_state.Stored {
     if not tx.skips_proof {
       proved require if before.counts_all_room() { after.counts_all_room() }
       proved require if before.keeps_groups_apart() { after.keeps_groups_apart() }
+      proved require keeps_order_of_marks(before, after)
     }
   }
 }
@@ -546,6 +549,18 @@ spec fn State.keeps_groups_apart(self) -> Bool {
   every one: Text, other: Text, host: Text, group: Name {
     if one != other and @machines.row(one) is some(a) and @machines.row(other) is some(b) {
       not (is_on(a, host) and is_on(b, host) and a.groups.has(group) and b.groups.has(group))
+    }
+  }
+}
+
+spec fn State.turn_of(self, name: Text) -> Turn? { Turn.of(name, try @hosts.row(name)) }
+
+// A host that stays marked keeps its turn, and any that's newly marked comes after it.
+spec fn keeps_order_of_marks(before: State, after: State) -> Bool {
+  every name: Text, other: Text {
+    if before.turn_of(name) is some(was) and after.turn_of(name) is some(now) {
+      now == was
+        and if before.turn_of(other) is none and after.turn_of(other) is some(new) { now < new }
     }
   }
 }
