@@ -1,11 +1,7 @@
 # Notes
 
 ## Open questions
-These were decided here. The owner may want another answer.
-- **Does a move that an operator canceled give tries back if it completes anyway?** Taken as yes, all
-  three, like any completed move. "Gives none back" is taken to be about one that fails.
-- **What's the status of a silent move that an operator cancels?** Taken as still `silent`, with
-  `canceled_by`, since that status tells an operator that they may settle it.
+None.
 
 ## What must always hold
 1. No host is ever overfilled, counting a moving machine on both of its hosts.
@@ -34,6 +30,8 @@ These were decided here. The owner may want another answer.
 17. While every limit is at least 1 and every claimed move is completed, the queue runs to its end.
 18. A move is only canceled by an operator or a stall.
 19. A move that an operator canceled never costs its machine a try.
+20. Hosts take their turns in exactly the order in which their marks were accepted, whatever the clock
+    does. Marking a marked host keeps its place, and one that's unmarked and marked again goes last.
 
 ## Other rules
 - Room is just memory. Processors and disks aren't counted.
@@ -44,7 +42,8 @@ These were decided here. The owner may want another answer.
   agent ignores a cancel or barely gains.
 - A machine has three tries. After three failures in a row, it waits for an operator. A move that an
   operator canceled is left out of that count when it fails, whoever settles it.
-- An operator's cancel neither ends a silence nor puts one off.
+- An operator's cancel neither ends a silence nor puts one off. A silent move that's canceled stays
+  `silent`, with `canceled_by`.
 - A plan reserves nothing until a move is claimed. A machine that's added meanwhile can take its
   room, and the plan is then made again.
 - A plan that still works is kept, with its shifts, even if a shorter way has opened since, unless a
@@ -69,6 +68,7 @@ These were decided here. The owner may want another answer.
 - Scarce room goes in the order of marking, which is the operator's priority, even to a host that
   can't be emptied. But a machine whose plan was just spoiled, or that has never had one, is searched
   for ahead of those that are already blocked.
+- Hosts that an older build marked go by the time of their marks and then by name, ahead of any new mark.
 - A host's machines that can leave do, even if another of them is blocked.
 - A machine goes where it fits most tightly. Room is made by shifts up to two levels deep, and any
   machine on a host in service may be shifted, unless it's disputed. None is shifted back afterward.
@@ -76,7 +76,8 @@ These were decided here. The owner may want another answer.
 - A machine's move to a host isn't repeated after it fails, unless no other way is found. A failed
   shift counts like any other move, and a completed move gives all three tries back.
 - No plan counts on a silent or canceled move freeing either of its hosts.
-- A canceled move that completes before its agent can abort it counts as completed.
+- A canceled move that completes before its agent can abort it counts as completed, and gives all three
+  tries back.
 - Marking or unmarking a host cancels no claimed move. A machine that arrives on a host that was
   marked meanwhile is moved on.
 - A claim that got 204 isn't remembered, so a repeat of it may be given a move.

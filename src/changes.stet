@@ -19,6 +19,17 @@ pub fn keeps_host_and_mark(was: Host?, now: Host?) -> Bool {
   after.marked_at == before.marked_at
 }
 
+// A new mark has a number that this change has counted, so it's higher than any before it.
+pub fn keeps_turn(was: Host?, now: Host?, marks_before: Int, marks_after: Int) -> Bool {
+  host = now else return true
+  if not host.is_marked() { return true }
+  if was is some(before) and before.is_marked() {
+    return (host.mark_number, host.marked_at) == (before.mark_number, before.marked_at)
+  }
+
+  marks_before < host.mark_number <= marks_after
+}
+
 // ## Moves
 
 // A timer has an agent's role and no name. If it could hold a move, any timer could settle that.

@@ -22,6 +22,7 @@ pub data Host {
   memory_mib: Mib,
   used_mib: Int = 0,
   marked_at: Moment? = none,  // when an operator marked it for emptying
+  mark_number: Int = 0,       // which mark that was, or 0 if an older build saved it
   own_limit: Limit? = none,   // in place of `per_host`
 } where 0 <= used_mib <= memory_mib
 

@@ -97,7 +97,12 @@ fn remove(operator: Operator, request: Request, name: Str) -> Response {
 fn mark(operator: Operator, request: Request, name: Str) -> Response {
   access.write_as(operator, request, (state, tx) => {
     var host = error.found(state.hosts.get(name))
-    if not host.is_marked() { host.marked_at = some(tx.now) }
+    if not host.is_marked() {
+      state.marks += 1
+      host.mark_number = state.marks
+      host.marked_at = some(tx.now)
+    }
+
     state.hosts.put(name, host)
     queue.replan_soon(edit state, tx.now)
     http.json_of(200, status.summarize(state, name, host))

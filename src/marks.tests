@@ -58,6 +58,7 @@ test "a host that's marked after the clock is set back goes last" {
     wait(10s)
     move_clock(-5m)
     mark("y")
+    expect plan_of("on-y") == "no_host_large_enough"
     add_host("spare", 4096)
     expect marked_hosts() == ["x", "y"]
     expect ["on-x", "on-y"].map(plan_of) == ["on-x to spare", "not_enough_memory"]

@@ -89,17 +89,12 @@ fn is_idle(state: State, name: Str, machine: Machine) -> Bool {
 fn machines_that_need_to_leave(state: State) -> Map<Text, Waiting> {
   var leaving = Map<Text, Waiting>()
   for (host, marked) in state.hosts.all_by(it => it.marked).to_list() {
-    marked_at = marked.marked_at else panic("the index has only hosts that are marked")
+    turn = Turn.of(host, marked) else panic("the index has only hosts that are marked")
     for row in state.machines.all_with_key(it => it.room, host) {
       (name, machine) = (row.key(), row.value())
       if not is_idle(state, name, machine) { continue }
       searched_at = state.blocked.get(name)?.revision else 0
-      leaving[name] = Waiting {
-        searched_at,
-        turn: Turn { marked_at, host },
-        negated_mib: -machine.memory_mib,
-        name,
-      }
+      leaving[name] = Waiting { searched_at, turn, negated_mib: -machine.memory_mib, name }
     }
   }
 
@@ -192,7 +187,7 @@ pub fn take_ready_step(edit state: State, now: Moment) -> Step? {
 
 // What a pass over the queue knows of a host. `spare_mib` is its free memory, less that of the
 // steps to it so far.
-data Stop { spare_mib: Int, is_at_limit: Bool, marked_at: Moment? }
+data Stop { spare_mib: Int, is_at_limit: Bool, turn: Turn? }
 
 // A pass may meet every machine, so it looks each host up only once.
 type Pass { stops: Map<Text, Stop> = Map() }
@@ -203,7 +198,7 @@ fn Pass.at(edit self, state: State, name: Str) -> edit Stop {
     Stop {
       spare_mib: host?.free_mib() else 0,
       is_at_limit: state.is_at_limit(name),
-      marked_at: host?.marked_at,
+      turn: state.turn_of(name),
     }
   })
 }
@@ -235,9 +230,8 @@ fn next_ready_step(state: State) -> (Int, Step)? {
     plan = row.value()
     if plan.steps.all(step => pass.at(state, step.to).is_at_limit) { continue }  // It saves time.
     leaving = state.machines.get(plan.machine) else continue
-    marked_at = pass.at(state, leaving.host).marked_at else continue
+    turn = pass.at(state, leaving.host).turn else continue
     if not is_idle(state, plan.machine, leaving) { continue }
-    turn = Turn { marked_at, host: leaving.host }
     for step in plan.steps {
       is_shift = step.machine != plan.machine
       shifted = if is_shift { some(state.machines.get(step.machine) else continue) } else { none }

@@ -7,11 +7,14 @@ import ./changes
 import ./fleet { Failing, Host, Limit, Limits, Machine, Name, Settled }
 import ./planner { Blocker }
 
-// A marked host's priority. An earlier turn comes first.
-pub data Turn { marked_at: Moment, host: Text }
+// A marked host's priority. An earlier turn comes first. The time and the name only order the marks
+// that an older build saved, which have no numbers.
+pub data Turn { mark_number: Int = 0, marked_at: Moment, host: Text }
 pub Turn is Ordered
 
-pub fn Turn.of(name: Str, host: Host) -> Turn? { Turn { marked_at: try host.marked_at, host: name } }
+pub fn Turn.of(name: Str, host: Host) -> Turn? {
+  Turn { mark_number: host.mark_number, marked_at: try host.marked_at, host: name }
+}
 
 // The moves that get one machine off a marked host, and that nobody has claimed yet. It reserves no
 // room, and may count on the plans ahead of it in the queue.
@@ -38,6 +41,7 @@ pub type State {
   pub blocked: store.Table<Text, Blocked> = store.Table(),  // by machine
   pub failing: store.Table<Text, Failing> = store.Table(),  // by agent
   pub limits: Limits = Limits {},
+  pub marks: Int = 0,  // counts the times that a host was marked
 
   // It has one row while a round of planning is due.
   pub next_round: store.Table<Text, Moment, store.InMemory, RoundIndexes> = store.Table(),
@@ -48,11 +52,11 @@ pub State is store.Tables
 
 pub const database = saved_state.Database<State>.new()
 
-pub data HostIndexes { marked: store.Index<Moment> }
+pub data HostIndexes { marked: store.Index<Turn> }
 
 pub HostIndexes is store.Indexes<Text, Host> {
-  fn add_keys(edit self, _name: Text, host: Host) {
-    if host.marked_at is some(time) { @marked.add(time) }
+  fn add_keys(edit self, name: Text, host: Host) {
+    if Turn.of(name, host) is some(turn) { @marked.add(turn) }
   }
 }
 
@@ -169,9 +173,11 @@ pub fn State.plan_for(self, machine: Str) -> Plan? {
 pub fn State.enqueue(edit self, take plan: Plan) {
   last_place = @plans.all().reversed().limit(1).keys().first() else 0
   host = @machines.get(plan.machine)?.host else panic("a planned machine is there")
-  marked_at = @hosts.get(host)?.marked_at else panic("a planned machine's host is marked")
-  @plans.insert(last_place + 1, Plan { ..plan, turn: Turn { marked_at, host } })
+  turn = @turn_of(host) else panic("a planned machine's host is marked")
+  @plans.insert(last_place + 1, Plan { ..plan, turn })
 }
+
+pub fn State.turn_of(self, host: Str) -> Turn? { Turn.of(host, try @hosts.get(host)) }
 
 // The machines that take up room on a host, with their names.
 pub fn State.occupants(self, host: Str) -> List<(Text, Machine)> {
@@ -282,6 +288,7 @@ pub State is saved_state.Stored {
       settled,
       failing,
       limits,
+      marks,
       plans: _,
       blocked: _,
       next_round: _,
@@ -413,6 +420,15 @@ pub State is saved_state.Stored {
       tx.keeps_rule("only an operator adds, removes, marks or unmarks", has_right_editor)
     proved require kept_has_right_editor
 
+    marks_are_in_order = marks >= before.marks
+      and hosts.all_changes(before.hosts, (_, was, now) => {
+        changes.keeps_turn(was, now, before.marks, marks)
+      })
+
+    kept_marks_are_in_order =
+      tx.keeps_rule("a new mark goes last, and a marked host keeps its turn", marks_are_in_order)
+    proved require kept_marks_are_in_order
+
     avoids_disputed = machines.all_changes(before.machines, (name, was, now) => {
       hosts_of(now)
         .all(host => hosts_of(was).has(host) or not before.is_barred_by_dispute(name, host))
@@ -503,11 +519,13 @@ pub State is saved_state.Stored {
       tx.keeps_rule("a move that an operator canceled costs no try", tries_are_spared)
     proved require kept_tries_are_spared
 
-    // The first two rules are about all of the rows together, so they're proved in that form.
+    // The first two rules, and that on marks, are about all of the rows together, so they're proved
+    // in that form.
     if not tx.skips_proof {
       proved require if before.counts_all_room() { after.counts_all_room() }
       proved require if before.keeps_groups_apart() { after.keeps_groups_apart() }
-      proved require keeps_order_of_marks(before, after)
+      proved require if before.counts_all_marks() { after.counts_all_marks() }
+      proved require if before.counts_all_marks() { keeps_order_of_marks(before, after) }
     }
   }
 }
@@ -553,7 +571,9 @@ spec fn State.keeps_groups_apart(self) -> Bool {
   }
 }
 
-spec fn State.turn_of(self, name: Text) -> Turn? { Turn.of(name, try @hosts.row(name)) }
+spec fn State.counts_all_marks(self) -> Bool {
+  @marks >= 0 and every name: Text { (@hosts.row(name)?.mark_number else 0) <= @marks }
+}
 
 // A host that stays marked keeps its turn, and any that's newly marked comes after it.
 spec fn keeps_order_of_marks(before: State, after: State) -> Bool {
@@ -566,7 +586,7 @@ spec fn keeps_order_of_marks(before: State, after: State) -> Bool {
 }
 
 pub proof fn new_state_is_valid() {
-  claim State {}.counts_all_room() and State {}.keeps_groups_apart()
+  claim State {}.counts_all_room() and State {}.keeps_groups_apart() and State {}.counts_all_marks()
 }
 
 pub proof fn no_host_is_overfilled(state: State, name: Text) {

@@ -172,12 +172,51 @@ test "a settlement can't drop a machine's groups" {
   expect broken == "memory and groups stay as they were added"
 }
 
+fn mark_b(edit state: State) {
+  state.marks += 1
+  host = state.hosts.get("b") else panic("it's in the fleet")
+  state.hosts.put("b", Host { ..host, marked_at: Moment.epoch(), mark_number: state.marks })
+}
+
+test "a new mark goes last, and a marked host keeps its turn" {
+  var before = small_fleet()
+  before.marks = 5
+  kind = each(0..6)
+  broken = broken_rule(before, by: "olga", change: state => {
+    mark_b(edit state)
+    match kind {
+      0 => {}
+      1 => expect state.hosts.update("b", host => { host.mark_number = 5 })
+      2 => state.marks = 5
+      3 => expect state.hosts.update("old", host => { host.mark_number = 6 })
+      4 => expect state.hosts.update("old", host => { host.marked_at = some(Moment.epoch() + 1s) })
+      else => {
+        state.hosts.remove("b")
+        state.marks = 4
+      }
+    }
+  })
+
+  rule = "a new mark goes last, and a marked host keeps its turn"
+  expect broken == if kind == 0 { none } else { some(rule) }
+}
+
+test "marks that an older build saved go by time and then by name, ahead of any new one" {
+  var state = small_fleet()
+  for (name, time) in [("z", 1s), ("y", 2s), ("x", 2s)] {
+    state.hosts.insert(name, Host { memory_mib: 1, marked_at: Moment.epoch() + time })
+  }
+
+  mark_b(edit state)
+  expect state.hosts.all_by(it => it.marked).keys() == ["old", "z", "x", "y", "b"]
+}
+
 test "only an operator adds, removes, marks or unmarks" {
   (by, kind) = (each("olga", "ann", ""), each(0..6))
   broken = broken_rule(small_fleet(), by: by, change: state => match kind {
     0 => state.hosts.insert("c", Host { memory_mib: 1 })
     1 => state.hosts.remove("b")
-    2 => state.hosts.put("b", Host { memory_mib: 16, marked_at: Moment.epoch() })
+    2 => mark_b(edit state)
     3 => state.hosts.put("old", Host { memory_mib: 16 })
     4 => {
       state.machines.insert("web", Machine { memory_mib: 2, groups: [], host: "b" })
@@ -556,7 +595,7 @@ test "a change to a limit or a mark cancels no move, even in the operator's name
     match kind {
       0 => state.limits.total = 0
       1 => set_own_limit(edit state, "b", 0)
-      2 => expect state.hosts.update("b", host => { host.marked_at = some(Moment.epoch()) })
+      2 => mark_b(edit state)
       else => state.hosts.put("old", Host { memory_mib: 16 })
     }
   })
