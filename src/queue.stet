@@ -37,6 +37,11 @@ const only_row = "round"
 // Drops the plans that no longer work, and looks for a way out for each machine that has none,
 // or whose plan meets a jam.
 pub fn plan_round(edit state: State, edit tx: Tx, _row: Str) {
+  plan_up_to(edit state, tx.now, max_round_machines)
+}
+
+// Tests pass a small limit, so that a small fleet takes many rounds.
+pub fn plan_up_to(edit state: State, now: Moment, max_machines: Size) {
   state.next_round.remove(only_row)
   for name in state.blocked.all().keys() {
     if not needs_to_leave(state, name) { state.blocked.remove(name) }
@@ -50,7 +55,7 @@ pub fn plan_round(edit state: State, edit tx: Tx, _row: Str) {
   waiting = in_search_order(state, board, leaving)
   effort_limit = board.effort + max_round_effort
   var searched = 0, has_planned = false
-  for batch in waiting.first_items(max_round_machines).chunks_by(machine => machine.turn.host[..]) {
+  for batch in waiting.first_items(max_machines).chunks_by(machine => machine.turn.host[..]) {
     if board.effort > effort_limit { break }
     unplanned = batch.filter(it => not it.has_plan).map(it => it.name)
     for found in jams.plan_around(edit board, unplanned, effort_limit) {
@@ -68,10 +73,10 @@ pub fn plan_round(edit state: State, edit tx: Tx, _row: Str) {
   // A new plan takes room and shifts machines, so the blockers found before it may no longer be
   // true, and there may be a new way around a jam.
   if has_planned and (state.blocked.size() > 0 or board.has_jams_to_avoid()) {
-    replan_soon(edit state, tx.now)
+    replan_soon(edit state, now)
   }
 
-  if searched < waiting.size { state.next_round.put(only_row, tx.now + replan_delay) }
+  if searched < waiting.size { state.next_round.put(only_row, now + replan_delay) }
 }
 
 // A disputed machine has to wait, since it may have left already.

@@ -1,12 +1,15 @@
 // Whose turn it is to be searched for, and to get room. There's no server, so that each round of
 // planning can be looked at, and changes can come between any two.
+import random
 import server/saved_state
+import ./access
 import ./fleet { Host, Limit, Machine, Name }
+import ./migration
 import ./queue
 import ./room
-import ./state { State }
+import ./state { Plan, State }
 
-data Fleet { state: State = State {} }
+data Fleet { state: State = State {}, round_size: Size = 2_000 }
 
 fn Fleet.changed(edit self) { queue.replan_soon(edit @state, Moment.epoch()) }
 
@@ -43,9 +46,8 @@ fn Fleet.add_marked(edit self, name: Str, machines: Int, memory_mib: Int, groups
 
 // Returns false if no round was due.
 fn Fleet.round(edit self) -> Bool {
-  row = @state.next_round.all().keys().first() else return false
-  var tx = saved_state.fake_tx("", Moment.epoch())
-  queue.plan_round(edit @state, edit tx, row)
+  if @state.next_round.size() == 0 { return false }
+  queue.plan_up_to(edit @state, Moment.epoch(), @round_size)
   true
 }
 
@@ -60,7 +62,134 @@ fn Fleet.come_to_rest(edit self) {
 // The host that a machine is queued for.
 fn Fleet.bound_for(self, machine: Str) -> Text? { @state.plan_for(machine)?.steps.last()?.to }
 
+// ## A plain model
+
+// Where each machine will be once its move and some plans are done.
+data Future { machines: Map<Text, Machine>, plans: List<Plan> = [] }
+
+fn Future.admits(self, state: State, name: Str, host: Str) -> Bool {
+  (machine, row) = (@machines[name], state.hosts.get(host) else return false)
+  others = @machines.values().filter(other => other.hosts().has(host))
+  not row.is_marked()
+    and machine.can_start_move()
+    and others.sum(other => Int(other.memory_mib)) + machine.memory_mib <= row.memory_mib
+    and not others.any(other => other.groups.any(group => machine.groups.has(group)))
+}
+
+fn Future.with_plan(self, state: State, plan: Plan) -> Future? {
+  var future = copy self
+  for step in plan.steps {
+    if not (future.machines.has(step.machine) and future.admits(state, step.machine, step.to)) {
+      return none
+    }
+
+    future.machines[step.machine].host = step.to
+  }
+
+  future.plans.push(plan)
+  future
+}
+
+// It leaves out the plans that no longer work.
+fn future_of(state: State, plans: [Plan]) -> Future {
+  var future = Future { machines: Map.of_pairs(state.machines.all().to_list()) }
+  for name, machine in copy future.machines {
+    if machine.move is some(move) and not move.is_in_doubt() {
+      future.machines[name] = Machine { ..machine, host: move.to, move: none }
+    }
+  }
+
+  for plan in plans {
+    if future.with_plan(state, plan) is some(next) { future = next }
+  }
+
+  future
+}
+
+// The machines on marked hosts that have neither a working plan nor a blocker.
+fn unplanned(state: State) -> List<Text> {
+  plans = future_of(state, state.plans.all().values()).plans
+  state.machines.all().keys().filter(name => {
+    queue.needs_to_leave(state, name)
+      and not state.blocked.has(name)
+      and not plans.any(plan => plan.machine == name)
+  })
+}
+
+// ## Random fleets
+
+fn any_groups(edit rng: random.Rng) -> List<Name> {
+  if rng.below(3) == 0 { ["g{rng.below(2)}"] } else { [] }
+}
+
+fn Fleet.try_adding(edit self, edit rng: random.Rng, host: Str) {
+  name = "m{@state.revision}"
+  machine = Machine { memory_mib: 1 + rng.below(6), groups: any_groups(edit rng), host }
+  if room.refusal(@state, name, machine, host) is none {
+    @add_machine(name, machine.memory_mib, host, machine.groups)
+  }
+}
+
+fn Fleet.add_any_host(edit self, edit rng: random.Rng, max_machines: Int) -> Text {
+  name = "h{rng.below(100)}-{@state.revision}"
+  @add_host(name, 2 + rng.below(9), if rng.below(3) == 0 { some(rng.below(2)) } else { none })
+  for _ in 0..max_machines { @try_adding(edit rng, name) }
+  name
+}
+
+// A move that's canceled jams a host whose limit is 1.
+fn Fleet.claim_and_cancel(edit self) {
+  var tx = saved_state.fake_tx("ann", Moment.epoch() + 1ms * @state.revision)
+  id = migration.claim_next(edit @state, edit tx) else return
+  migration.cancel(edit @state, saved_state.fake_tx("olga", tx.now, access.operator_role), id)
+}
+
+fn Fleet.change_anything(edit self, edit rng: random.Rng) {
+  open = @state.hosts.all().keys().filter(host => @state.is_open(host))
+  host = rng.choice(open) else panic("no open host is marked")
+  match rng.below(12) {
+    0..=2 => _ = @add_any_host(edit rng, rng.below(2))
+    3 => @mark(@add_any_host(edit rng, 3))
+    4..=5 => @set_limit(host, Limit.of(rng.below(3) - 1))
+    6..=7 => {
+      plan = rng.choice(@state.plans.all().values()) else return
+      step = rng.choice(plan.steps) else panic("a plan has a step")
+      @set_limit(step.to, 0)
+    }
+    8 => @try_adding(edit rng, host)
+    9..=10 => {
+      (name, machine) = rng.choice(@state.occupants(host)) else return
+      if machine.move is not none { return }
+      room.release(edit @state, machine, host)
+      @state.machines.remove(name)
+      @changed()
+    }
+    else => @claim_and_cancel()
+  }
+}
+
+// Has `check` look at the state before and after each round, while a crowded fleet keeps changing.
+fn play(seed: Int, check: fn(Fleet, Fleet)) {
+  var rng = random.new(u32(seed)), fleet = Fleet { round_size: [1, 2, 4, 2_000][seed % 4] }
+  for _ in 0..4 { _ = fleet.add_any_host(edit rng, 2) }
+  for _ in 0..5 { fleet.mark(fleet.add_any_host(edit rng, 3)) }
+  fleet.come_to_rest()
+  for _ in 0..25 {
+    for _ in 0..rng.below(3) { fleet.change_anything(edit rng) }
+    before = copy fleet
+    if fleet.round() { check(before, fleet) }
+  }
+}
+
 // ## A newly marked host
+
+test "a round searches for as many unplanned machines as it can, whatever is waiting" {
+  for seed in 0..100 {
+    play(seed, (before, after) => {
+      expect unplanned(after.state).size == max(unplanned(before.state).size - before.round_size, 0)
+    })
+  }
+}
 
 test "a newly marked host is planned in the next round, though a pause holds up a long queue" {
   var fleet = Fleet {}
