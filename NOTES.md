@@ -32,6 +32,8 @@ None.
 19. A move that an operator canceled never costs its machine a try.
 20. Hosts take their turns in exactly the order in which their marks were accepted, whatever the clock
     does. Marking a marked host keeps its place, and one that's unmarked and marked again goes last.
+21. Waiting machines, however many, don't hold up the planning of a newly marked host. A machine is
+    *waiting* if it's blocked, or its plan meets a jam.
 
 ## Other rules
 - Room is just memory. Processors and disks aren't counted.
@@ -67,7 +69,7 @@ None.
   first in the queue. A shift counts for the marked host whose machine it makes room for.
 - Scarce room goes in the order of marking, which is the operator's priority, even to a host that
   can't be emptied. But a machine whose plan was just spoiled, or that has never had one, is searched
-  for ahead of those that are already blocked.
+  for ahead of all that are waiting.
 - Hosts that an older build marked go by the time of their marks and then by name, ahead of any new mark.
 - A host's machines that can leave do, even if another of them is blocked.
 - A machine goes where it fits most tightly. Room is made by shifts up to two levels deep, and any

@@ -91,15 +91,21 @@ fn is_idle(state: State, name: Str, machine: Machine) -> Bool {
 }
 
 // It has all that a round needs to know of them, since each lookup of 100,000 rows holds up claims.
-fn machines_that_need_to_leave(state: State) -> Map<Text, Waiting> {
-  var leaving = Map<Text, Waiting>()
+fn machines_that_need_to_leave(state: State) -> Map<Text, Leaving> {
+  var leaving = Map<Text, Leaving>()
   for (host, marked) in state.hosts.all_by(it => it.marked).to_list() {
     turn = Turn.of(host, marked) else panic("the index has only hosts that are marked")
     for row in state.machines.all_with_key(it => it.room, host) {
       (name, machine) = (row.key(), row.value())
       if not is_idle(state, name, machine) { continue }
-      searched_at = state.blocked.get(name)?.revision else 0
-      leaving[name] = Waiting { searched_at, turn, negated_mib: -machine.memory_mib, name }
+      blocked_at = state.blocked.get(name)?.revision
+      leaving[name] = Leaving {
+        is_waiting: blocked_at is not none,
+        searched_at: blocked_at else 0,
+        turn,
+        negated_mib: -machine.memory_mib,
+        name,
+      }
     }
   }
 
@@ -121,7 +127,7 @@ fn board_of(state: State) -> Board {
 }
 
 // Plays the queue out on the board. A plan that counted on a dropped one fails in its turn.
-fn drop_spoiled_plans(edit state: State, edit board: Board, leaving: Map<Text, Waiting>) {
+fn drop_spoiled_plans(edit state: State, edit board: Board, leaving: Map<Text, Leaving>) {
   for (place, plan) in state.plans.all().to_list() {
     if leaving.get(plan.machine) is some(machine) and board.replay(plan.steps) {
       // Its host may have been marked afresh since the last round.
@@ -132,16 +138,25 @@ fn drop_spoiled_plans(edit state: State, edit board: Board, leaving: Map<Text, W
   }
 }
 
-// Its fields are in the order that they're sorted by. Machines that have gone longest without a
-// search are first, so that a busy fleet starves none. Then hosts go in the order they were marked,
-// each with its largest machine first.
-data Waiting { searched_at: Int, turn: Turn, negated_mib: Int, name: Text, has_plan: Bool = false }
+// A machine that has to leave its host. It's waiting if it's blocked, or its plan meets a jam.
+//
+// Its fields are in the order that they're sorted by. Machines that aren't waiting are first, and
+// then those that have gone longest without a search, so that a busy fleet starves none. Then hosts
+// go in the order they were marked, each with its largest machine first.
+data Leaving {
+  is_waiting: Bool,
+  searched_at: Int,
+  turn: Turn,
+  negated_mib: Int,
+  name: Text,
+  has_plan: Bool = false,
+}
 
-Waiting is Ordered
+Leaving is Ordered
 
 // The machines that have no plan, or one that meets a jam, and haven't been searched for since the
 // fleet last changed.
-fn in_search_order(state: State, board: Board, take leaving: Map<Text, Waiting>) -> List<Waiting> {
+fn in_search_order(state: State, board: Board, take leaving: Map<Text, Leaving>) -> List<Leaving> {
   for row in state.plans.all() {
     plan = row.value()
     is_jammed = board.has_jams_to_avoid() and board.meets_jam(plan.steps)
@@ -149,6 +164,7 @@ fn in_search_order(state: State, board: Board, take leaving: Map<Text, Waiting>)
       if is_jammed and step.machine == plan.machine {
         edit machine = leaving[plan.machine]
         machine.searched_at = plan.searched_at
+        machine.is_waiting = true
         machine.has_plan = true
       } else {
         _ = leaving.swap_remove(step.machine)
