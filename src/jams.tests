@@ -206,3 +206,33 @@ test "a plan doesn't go around a jam if that would leave another machine blocked
     expect ["m", "n"].map(plan_of) == ["s to b, m to a", "n to a"]
   })
 }
+
+// ## Machines that are blocked, and those that wait on a jam
+
+test "a later host's machine that waits on a jam doesn't take the spare from a blocked one" {
+  with_server(() => {
+    add_hosts([("x", 8192), ("y", 4096), ("a", 4096)])
+    add_machines([("x1", 8192, "x"), ("y1", 4096, "y")])
+    for host in ["x", "y"] { mark(host) }
+    expect ["x1", "y1"].map(plan_of) == ["no_host_large_enough", "y1 to a"]
+    if each(true, false) { add_host("useless", 1) }
+    set_limit("a", 0)
+    wait(1s)
+    add_host("spare", 8192)
+    expect ["x1", "y1"].map(plan_of) == ["x1 to spare", "y1 to a"]
+    _ = claim_as("ann", "x1 to spare")
+  })
+}
+
+test "an earlier host's machine that waits on a jam gets the spare, and leaves its room" {
+  with_server(() => {
+    add_hosts([("x", 4096), ("y", 4096), ("a", 4096)])
+    add_machines([("x1", 4096, "x"), ("y1", 4096, "y")])
+    for host in ["x", "y"] { mark(host) }
+    expect ["x1", "y1"].map(plan_of) == ["x1 to a", "not_enough_memory"]
+    set_limit("a", 0)
+    wait(1s)
+    add_host("spare", 4096)
+    expect ["x1", "y1"].map(plan_of) == ["x1 to spare", "y1 to a"]
+  })
+}
