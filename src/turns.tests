@@ -204,3 +204,39 @@ test "a newly marked host is planned in the next round, though a pause holds up 
   expect fleet.round() and fleet.bound_for("urgent-0") == "spare"
   expect queue.take_ready_step(edit fleet.state, Moment.epoch())?.machine == "urgent-0"
 }
+
+// ## New room
+
+// 2,400 machines are blocked, which is more than one round searches for.
+fn long_line() -> Fleet {
+  var fleet = Fleet {}
+  for host in 0..120 { fleet.add_marked("h{host.zero_pad(3)}", 20, 4096) }
+  fleet.come_to_rest()
+  expect fleet.state.blocked.size() == 2_400
+  fleet
+}
+
+test "a second spare goes to the second host, though it comes before all have been searched for" {
+  var fleet = long_line()
+  fleet.add_host("new1", 81920)
+  expect fleet.round()
+  fleet.add_host("new2", 81920)
+  fleet.come_to_rest()
+  expect fleet.state.plans.all().values().map(plan => plan.turn.host).sorted()
+    == List<Text>.filled(20, "h000") + List<Text>.filled(20, "h001")
+  expect fleet.state.blocked.size() == 2_360
+}
+
+test "the last host gets room that the others can't use, while the fleet keeps changing" {
+  var fleet = long_line()
+  fleet.add_marked("last", 1, 1024)
+  fleet.come_to_rest()
+  expect fleet.state.blocked.has("last-0")
+  fleet.add_host("tiny", 1024)
+  for round in 0..2 {
+    expect fleet.round()
+    fleet.add_host("useless-{round}", 1)
+  }
+
+  expect fleet.bound_for("last-0") == "tiny"
+}
