@@ -3,6 +3,7 @@
 import random
 import server/saved_state
 import ./access
+import ./board { Step }
 import ./fleet { Host, Limit, Machine, Name }
 import ./migration
 import ./queue
@@ -22,6 +23,13 @@ fn Fleet.add_machine(edit self, name: Str, memory_mib: Int, host: Str, groups: L
   machine = Machine { memory_mib, groups, host }
   room.reserve(edit @state, name, machine, host)
   @state.machines.insert(name, machine)
+  @changed()
+}
+
+fn Fleet.remove_machine(edit self, name: Str) {
+  machine = @state.machines.get(name) else panic("it's in the fleet")
+  room.release(edit @state, machine, machine.host)
+  @state.machines.remove(name)
   @changed()
 }
 
@@ -159,10 +167,7 @@ fn Fleet.change_anything(edit self, edit rng: random.Rng) {
     8 => @try_adding(edit rng, host)
     9..=10 => {
       (name, machine) = rng.choice(@state.occupants(host)) else return
-      if machine.move is not none { return }
-      room.release(edit @state, machine, host)
-      @state.machines.remove(name)
-      @changed()
+      if machine.move is none { @remove_machine(name) }
     }
     else => @claim_and_cancel()
   }
@@ -239,4 +244,135 @@ test "the last host gets room that the others can't use, while the fleet keeps c
   }
 
   expect fleet.bound_for("last-0") == "tiny"
+}
+
+fn is_jammed(state: State, host: Str) -> Bool { state.is_open(host) and state.is_jammed(host) }
+
+fn meets_jam(state: State, plan: Plan) -> Bool {
+  plan.steps.any(step => {
+    from = state.machines.get(step.machine)?.host else panic("the plan works")
+    is_jammed(state, from) or is_jammed(state, step.to)
+  })
+}
+
+// Goes through a round's new plans in the order that they were made, and returns how many of them
+// were for waiting machines.
+fn expect_no_room_taken_out_of_turn(before: State, after: State) -> Int {
+  var future = future_of(before, before.plans.all().values()), checked = 0
+  for plan in after.plans.all().values() {
+    old_plan = future.plans.first_where(other => other.machine == plan.machine)
+    if old_plan?.steps == plan.steps { continue }
+    if before.blocked.has(plan.machine) or (old_plan is some(old) and meets_jam(before, old)) {
+      checked += 1
+      for name in before.blocked.all().keys() {
+        host = future.machines.get(name)?.host else continue
+        if not (before.turn_of(host) is some(turn) and turn < plan.turn) { continue }
+        expect not plan.steps.any(step => future.admits(before, name, step.to))
+      }
+    }
+
+    others = future.plans.filter(other => other.machine != plan.machine)
+    future = future_of(before, others + [plan])
+  }
+
+  checked
+}
+
+test "a waiting machine takes no room that an earlier host's blocked one could move straight into" {
+  var checked = 0
+  for seed in 0..200 {
+    play(seed, (before, after) => {
+      checked += expect_no_room_taken_out_of_turn(before.state, after.state)
+    })
+  }
+
+  expect checked > 500
+}
+
+// A host with this much free, and a machine that no marked host's "picky" one may be with.
+fn Fleet.add_room(edit self, name: Str, free_mib: Int, own_limit: Limit? = none) {
+  @add_host(name, free_mib + 1, own_limit)
+  @add_machine("on-{name}", 1, name, ["picky"])
+}
+
+// Marks hosts whose machines wait in each of the ways, and returns those that can be helped. Any
+// one of those can use a spare of 50 MiB, even if only by a shift. The others take a search to rule
+// out.
+fn Fleet.add_line(edit self, edit rng: random.Rng) -> List<Text> {
+  var machines = List<Text>(), jammed = List<(Text, Text)>()
+  for at in 0..12 {
+    for picky in 0..rng.below(3) { @add_marked("picky-{at}-{picky}", 1, 1, ["picky"]) }
+    (host, memory_mib) = ("h{rng.below(100)}-{at}", if rng.below(2) == 0 { 50 } else { 80 })
+    @add_marked(host, 1, memory_mib)
+    machines.push("{host}-0")
+    @add_room("nearly-{at}", 80)
+    @add_machine("shiftable-{at}", 50, "nearly-{at}")
+    if rng.below(3) == 0 {
+      @add_room("paused-{at}", memory_mib, own_limit: 0)
+      jammed.push(("{host}-0", "paused-{at}"))
+    }
+  }
+
+  for (machine, to) in jammed {
+    @state.enqueue(Plan { machine, steps: [Step { machine, to }] })
+  }
+
+  @come_to_rest()
+  machines
+}
+
+fn Fleet.has_clear_way(self, machine: Str) -> Bool {
+  @state.plan_for(machine) is some(plan) and not meets_jam(@state, plan)
+}
+
+test "spares go down the line in the order of marking, however they fall between rounds" {
+  for seed in 0..60 {
+    var rng = random.new(u32(seed)), fleet = Fleet { round_size: 1 + seed % 6 }, spares = 0
+    machines = fleet.add_line(edit rng)
+    for round in 0..40 {
+      if rng.below(6) == 0 and spares < machines.size {
+        fleet.add_room("spare-{round}", 50)
+        spares += 1
+      } else if rng.below(2) == 0 {
+        fleet.changed()
+      }
+
+      _ = fleet.round()
+      helped = machines.filter(name => fleet.has_clear_way(name))
+      expect helped == machines[..helped.size]
+    }
+
+    fleet.come_to_rest()
+    expect machines.filter(name => fleet.has_clear_way(name)) == machines[..spares]
+  }
+}
+
+test "room that only the last host can use reaches it, whatever keeps changing" {
+  (churn, rounds_before) = (each(0..4), each(0..4))
+  var fleet = Fleet { round_size: 4 }
+  for host in 0..12 { fleet.add_marked("picky-{host}", 1, 1, ["picky"]) }
+  for host in 0..20 { fleet.add_marked("large-{host}", 1, 1_000) }
+  fleet.add_marked("last", 1, 50, ["last"])
+  fleet.add_room("roomy", 100)
+  fleet.add_machine("rival", 1, "roomy", ["last"])
+  for m in 0..30 { fleet.add_machine("m{m}", 1, "roomy") }
+  fleet.come_to_rest()
+  expect fleet.state.plans.size() == 0
+
+  for round in 0..rounds_before + 20 {
+    if round == rounds_before { fleet.remove_machine("rival") }
+    match churn {
+      0 => fleet.changed()
+      1 => fleet.add_room("useless-{round}", 1)
+      2 => fleet.remove_machine("m{round}")
+      else => {
+        fleet.add_host("spare-{round}", 1_001)
+        fleet.add_machine("on-spare-{round}", 1, "spare-{round}", ["picky", "last"])
+      }
+    }
+
+    expect fleet.round()
+  }
+
+  expect fleet.bound_for("last-0") == "roomy"
 }
