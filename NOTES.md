@@ -34,6 +34,8 @@ None.
     does. Marking a marked host keeps its place, and one that's unmarked and marked again goes last.
 21. Waiting machines, however many, don't hold up the planning of a newly marked host. A machine is
     *waiting* if it's blocked, or its plan meets a jam.
+22. A waiting machine never takes new room ahead of an earlier host's blocked machine that could move
+    straight into it.
 
 ## Other rules
 - Room is just memory. Processors and disks aren't counted.
@@ -70,6 +72,8 @@ None.
 - Scarce room goes in the order of marking, which is the operator's priority, even to a host that
   can't be emptied. But a machine whose plan was just spoiled, or that has never had one, is searched
   for ahead of all that are waiting.
+- Blocked machines and those that wait on a jam share that one order. A later host gets the room that
+  earlier ones can't use, even while the fleet keeps changing, but only once they've been searched for.
 - Hosts that an older build marked go by the time of their marks and then by name, ahead of any new mark.
 - A host's machines that can leave do, even if another of them is blocked.
 - A machine goes where it fits most tightly. Room is made by shifts up to two levels deep, and any

@@ -13,6 +13,7 @@ pub data Bin {
   free_mib: Int,
   is_open: Bool,                           // whether it may take machines
   is_jammed: Bool,                         // whether it would be open, but no move can start there
+  is_withheld: Bool = false,               // from new plans, until it's their machines' turn
   first_guests: List<Size> = [],           // those that were here before any move on the board
   group_members: Map<Size, Size> = Map(),  // the one guest that's here from each group
 }
@@ -75,6 +76,45 @@ pub fn Board.has_jams_to_avoid(self) -> Bool { @has_unjammed_bin and not @jammed
 pub fn Board.set_open(edit self, bins: [Size], is_open: Bool) {
   @effort += bins.size
   for bin in bins { @bins[bin].is_open = is_open }
+}
+
+pub fn Board.withhold(edit self, bin: Size) { @bins[bin].is_withheld = true }
+
+// Withholds each bin that one of these guests could move straight into, if it has no plan, or to
+// get away from the jammed bin that it's planned for.
+pub fn Board.withhold_places_of(edit self, guests: [Size]) {
+  @effort += guests.size
+  @withhold_for(guests.filter(id => @guests[id].is_movable), bin => bin.is_open)
+  jammed = guests.filter(id => @bins[@guests[id].bin].is_jammed)
+  @withhold_for(jammed, bin => bin.is_open and not bin.is_jammed)
+}
+
+fn Board.withhold_for(edit self, guests: [Size], may_use: fn(Bin) -> Bool) {
+  least_mib = guests.map(guest => @memory_of(guest)).min() else return
+  var bins = List<Size>()
+  for id, bin in @bins {
+    if bin.free_mib >= least_mib and may_use(bin) and not bin.is_withheld { bins.push(id) }
+  }
+
+  @effort += @bins.size + 10 * bins.size
+  bins.sort_by_int(bin => @bins[bin].free_mib)
+  for guest in guests {
+    for at in reverse bins.partition_point(
+      bin => @bins[bin].free_mib < @memory_of(guest)
+    )..bins.size {
+      @effort += 1 + @guests[guest].groups.size
+      if @fits(guest, bins[at]) { @withhold(bins.remove(at)) }
+    }
+  }
+}
+
+pub fn Board.has_withheld_place(self, machine: Str) -> Bool {
+  guest = @guest_ids[machine]
+  for id, bin in @bins {
+    if bin.is_withheld and @can_move(guest, id) { return true }
+  }
+
+  false
 }
 
 // A machine that's moving goes on the board at its destination, or on both of its hosts if the move

@@ -5,29 +5,27 @@ import ./jams
 import ./planner
 import ./state { Plan, State }
 
-// Searches for these queued machines until the board's effort is past the limit, and says of each
-// search whether it found a way. The board has the whole queue on it, before and after.
+// Searches for these queued machines until the board's effort is past the limit, and returns
+// whether it found a way for any. The board has the whole queue on it, before and after.
 pub fn search(
   edit state: State,
   edit board: Board,
   machines: [Text],
+  revision: Int,
   effort_limit: Int,
-) -> List<Bool> {
-  // Plans with shifts go first, since their machines are usually the harder to place.
-  var results = List<Bool>()
+) -> Bool {
+  var has_found = false
   for name in machines {
-    if board.effort > effort_limit { return results }
+    if board.effort > effort_limit { return has_found }
     (_, plan) = queued(state, name)
     if plan.steps.size == 1 or not board.meets_jam(plan.steps) { continue }
-    plans = find_without_shifts(state, edit board, name)
-    if plans is some(found) {
-      replace_plans(edit state, found)
+    if find_without_shifts(state, edit board, name) is some(plans) {
+      replace_plans(edit state, plans)
+      has_found = true
     } else {
       _ = lay_out(state, edit board, without: none)
-      note_search(edit state, name)
+      note_search(edit state, name, revision)
     }
-
-    results.push(plans is not none)
   }
 
   // A plan with no shifts only holds room on the jammed host, so it can stay on the board.
@@ -40,15 +38,14 @@ pub fn search(
   for found in jams.plan_avoiding(edit board, copy board.jammed_bins, direct, effort_limit) {
     if found.answer is :planned(steps) {
       replace_plans(edit state, [Plan { machine: found.machine, steps }])
+      has_found = true
     } else {
-      note_search(edit state, found.machine)
+      note_search(edit state, found.machine, revision)
     }
-
-    results.push(found.is_planned())
   }
 
   board.set_movable(direct, false)
-  results
+  has_found
 }
 
 // Returns new plans for the machine, and for those that counted on its shifts. If there are none,
@@ -110,7 +107,7 @@ fn replace_plans(edit state: State, plans: [Plan]) {
   for plan in plans { state.enqueue(plan) }
 }
 
-fn note_search(edit state: State, name: Str) {
+fn note_search(edit state: State, name: Str, revision: Int) {
   (place, plan) = queued(state, name)
-  state.plans.put(place, Plan { ..plan, searched_at: state.revision })
+  state.plans.put(place, Plan { ..plan, searched_at: revision })
 }

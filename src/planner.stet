@@ -123,7 +123,10 @@ fn Search.relocate(edit self, edit board: Board, guest: Size, depth: Size) -> Bo
 }
 
 fn Search.may_use(edit self, board: Board, guest: Size, bin: Size) -> Bool {
-  if not board.may_go(guest, bin) or @clearing.has(bin) { return false }
+  if not board.may_go(guest, bin) or board.bins[bin].is_withheld or @clearing.has(bin) {
+    return false
+  }
+
   if @repeats_failures or board.failure_rank(guest, bin) == 0 { return true }
   @has_skipped_failure = true
   false

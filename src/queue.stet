@@ -2,19 +2,16 @@
 // slow search never keeps a route's own change from being saved.
 import server/saved_state { Tx }
 import ./board { Board, Step }
-import ./detours
 import ./fleet { Machine }
-import ./jams
-import ./planner { Answer }
 import ./room
-import ./state { Blocked, Plan, State, Turn }
+import ./state { Plan, State, Turn }
+import ./turns { Leaving }
 
 // Changes that come close together share one round of planning.
 const replan_delay = 250ms
 
-// A round stops at either limit, so that other writers get a turn, and the next carries on.
+// A round stops at this limit, so that other writers get a turn, and the next carries on.
 const max_round_machines = 2_000
-const max_round_effort = 10_000_000
 
 // Call this in any change that may spoil a plan, or open a way for a blocked machine.
 pub fn replan_soon(edit state: State, now: Moment) {
@@ -48,35 +45,23 @@ pub fn plan_up_to(edit state: State, now: Moment, max_machines: Size) {
   }
 
   leaving = machines_that_need_to_leave(state)
-  if leaving.is_empty() { return state.plans.clear() }
+  if leaving.is_empty() {
+    turns.forget_sweep(edit state)
+    return state.plans.clear()
+  }
 
   var board = board_of(state)
   drop_spoiled_plans(edit state, edit board, leaving)
-  waiting = in_search_order(state, board, leaving)
-  effort_limit = board.effort + max_round_effort
-  var searched = 0, has_planned = false
-  for batch in waiting.first_items(max_machines).chunks_by(machine => machine.turn.host[..]) {
-    if board.effort > effort_limit { break }
-    unplanned = batch.filter(it => not it.has_plan).map(it => it.name)
-    for found in jams.plan_around(edit board, unplanned, effort_limit) {
-      record(edit state, found.machine, found.answer)
-      searched += 1
-      if found.is_planned() { has_planned = true }
-    }
-
-    jammed = batch.filter(it => it.has_plan).map(it => it.name)
-    results = detours.search(edit state, edit board, jammed, effort_limit)
-    searched += results.size
-    if results.has(true) { has_planned = true }
-  }
+  line = without_clear_plans(state, board, leaving)
+  round = turns.search(edit state, edit board, line, max_machines)
 
   // A new plan takes room and shifts machines, so the blockers found before it may no longer be
   // true, and there may be a new way around a jam.
-  if has_planned and (state.blocked.size() > 0 or board.has_jams_to_avoid()) {
+  if round.has_planned and (state.blocked.size() > 0 or board.has_jams_to_avoid()) {
     replan_soon(edit state, now)
   }
 
-  if searched < waiting.size { state.next_round.put(only_row, now + replan_delay) }
+  if not round.is_finished { state.next_round.put(only_row, now + replan_delay) }
 }
 
 // A disputed machine has to wait, since it may have left already.
@@ -100,11 +85,11 @@ fn machines_that_need_to_leave(state: State) -> Map<Text, Leaving> {
       if not is_idle(state, name, machine) { continue }
       blocked_at = state.blocked.get(name)?.revision
       leaving[name] = Leaving {
-        is_waiting: blocked_at is not none,
-        searched_at: blocked_at else 0,
-        turn,
-        negated_mib: -machine.memory_mib,
         name,
+        memory_mib: machine.memory_mib,
+        turn,
+        standing: if blocked_at is none { :unplanned } else { :blocked },
+        searched_at: blocked_at else 0,
       }
     }
   }
@@ -138,54 +123,27 @@ fn drop_spoiled_plans(edit state: State, edit board: Board, leaving: Map<Text, L
   }
 }
 
-// A machine that has to leave its host. It's waiting if it's blocked, or its plan meets a jam.
-//
-// Its fields are in the order that they're sorted by. Machines that aren't waiting are first, and
-// then those that have gone longest without a search, so that a busy fleet starves none. Then hosts
-// go in the order they were marked, each with its largest machine first.
-data Leaving {
-  is_waiting: Bool,
-  searched_at: Int,
-  turn: Turn,
-  negated_mib: Int,
-  name: Text,
-  has_plan: Bool = false,
-}
-
-Leaving is Ordered
-
-// The machines that have no plan, or one that meets a jam, and haven't been searched for since the
-// fleet last changed.
-fn in_search_order(state: State, board: Board, take leaving: Map<Text, Leaving>) -> List<Leaving> {
+// The machines that have no plan, or one that meets a jam.
+fn without_clear_plans(
+  state: State,
+  board: Board,
+  take leaving: Map<Text, Leaving>,
+) -> List<Leaving> {
   for row in state.plans.all() {
     plan = row.value()
     is_jammed = board.has_jams_to_avoid() and board.meets_jam(plan.steps)
     for step in plan.steps {
       if is_jammed and step.machine == plan.machine {
         edit machine = leaving[plan.machine]
+        machine.standing = if plan.steps.size == 1 { :jammed } else { :jammed_with_shifts }
         machine.searched_at = plan.searched_at
-        machine.is_waiting = true
-        machine.has_plan = true
       } else {
         _ = leaving.swap_remove(step.machine)
       }
     }
   }
 
-  var waiting = leaving.values()
-  waiting.retain(machine => machine.searched_at != state.revision)
-  waiting.sort()
-  waiting
-}
-
-fn record(edit state: State, name: Str, answer: Answer) {
-  match answer {
-    :planned(steps) => {
-      state.enqueue(Plan { machine: name, steps })
-      state.blocked.remove(name)
-    }
-    :blocked(blocker) => state.blocked.put(name, Blocked { blocker, revision: state.revision })
-  }
+  leaving.values()
 }
 
 // ## Handing out moves

@@ -31,6 +31,9 @@ pub data Plan {
 // Why the search for a machine found no plan, at that revision of the State.
 pub data Blocked { blocker: Blocker, revision: Int }
 
+// What a host in service had to offer when a sweep of the waiting machines began.
+pub data Room { free_mib: Int, is_jammed: Bool }
+
 // Hosts and machines are keyed by their names, moves by their ids, and plans by their places in the
 // queue.
 pub type State {
@@ -46,6 +49,10 @@ pub type State {
   // It has one row while a round of planning is due.
   pub next_round: store.Table<Text, Moment, store.InMemory, RoundIndexes> = store.Table(),
   pub revision: Int = 0,  // counts the changes that called for planning
+
+  // The revision at which a sweep that's under way began, and each host's room then.
+  pub sweep_began_at: Int? = none,
+  pub sweep_room: store.Table<Text, Room> = store.Table(),
 }
 
 pub State is store.Tables
@@ -293,6 +300,8 @@ pub State is saved_state.Stored {
       blocked: _,
       next_round: _,
       revision: _,
+      sweep_began_at: _,
+      sweep_room: _,
     } = after
 
     // A Host's type keeps `used_mib` within its memory, so a true count rules out overfilling.

@@ -8,7 +8,7 @@ import ./fleet { Host, Limit, Machine, Name }
 import ./migration
 import ./queue
 import ./room
-import ./state { Plan, State }
+import ./state { Plan, State, Turn }
 
 data Fleet { state: State = State {}, round_size: Size = 2_000 }
 
@@ -259,18 +259,25 @@ fn meets_jam(state: State, plan: Plan) -> Bool {
 // were for waiting machines.
 fn expect_no_room_taken_out_of_turn(before: State, after: State) -> Int {
   var future = future_of(before, before.plans.all().values()), checked = 0
+  var detour: Turn? = none  // of the latest plan to give up its shifts
   for plan in after.plans.all().values() {
     old_plan = future.plans.first_where(other => other.machine == plan.machine)
     if old_plan?.steps == plan.steps { continue }
-    if before.blocked.has(plan.machine) or (old_plan is some(old) and meets_jam(before, old)) {
+    was_waiting =
+      before.blocked.has(plan.machine) or (old_plan is some(old) and meets_jam(before, old))
+
+    // One that was planned earlier in the round, and counted on those shifts, has just been
+    // spoiled.
+    if was_waiting and not (detour is some(turn) and plan.turn < turn) {
       checked += 1
-      for name in before.blocked.all().keys() {
+      for name in before.blocked.all().keys().filter(name => after.blocked.has(name)) {
         host = future.machines.get(name)?.host else continue
         if not (before.turn_of(host) is some(turn) and turn < plan.turn) { continue }
         expect not plan.steps.any(step => future.admits(before, name, step.to))
       }
     }
 
+    if old_plan is some(old) and old.steps.size > 1 { detour = plan.turn }
     others = future.plans.filter(other => other.machine != plan.machine)
     future = future_of(before, others + [plan])
   }

@@ -1,0 +1,222 @@
+// Decides which machines a round of planning searches for, and so who gets room.
+//
+// Waiting machines are searched for in the order of marking, in a sweep that may take many rounds.
+// A change to the fleet doesn't start the sweep again, or a busy fleet would starve the last hosts.
+// Instead, room that comes meanwhile is withheld from the rest of the sweep, until the machines
+// that it has passed have had their chance.
+import ./board { Board }
+import ./detours
+import ./jams
+import ./state { Blocked, Plan, Room, State, Turn }
+
+// A round stops at this limit too, so that other writers get a turn, and the next carries on.
+const max_round_effort = 10_000_000
+
+pub type Standing = unplanned | blocked | jammed | jammed_with_shifts
+
+// A machine that has to leave its host.
+pub data Leaving {
+  name: Text,
+  memory_mib: Int,
+  turn: Turn,
+  standing: Standing,
+  searched_at: Int,  // a revision of the State, all of whose room it has had a chance at
+}
+
+fn Leaving.is_waiting(self) -> Bool { @standing is not :unplanned }
+
+fn Leaving.guest(self, board: Board) -> Size {
+  board.guest_named(@name) else panic("it's on the board")
+}
+
+// What a round may still spend on one kind of search.
+data Allowance { machines: Int, effort: Int }
+
+fn Allowance.is_spent(self) -> Bool { @machines <= 0 or @effort < 0 }
+
+fn Allowance.quarter(self) -> Allowance {
+  Allowance { machines: @machines.ceil_div(4), effort: @effort / 4 }
+}
+
+pub type Round {
+  pub readonly has_planned: Bool = false,
+  pub readonly is_finished: Bool = false,  // whether it left nothing for another round
+  sweep_began_at: Int,
+
+  // Whether it has passed a machine that's yet to be searched for since the fleet last changed.
+  is_behind: Bool = false,
+
+  // The guests of the hosts that it has passed. The first `protected` have had their places
+  // withheld.
+  passed: List<Size> = [],
+  protected: Size = 0,
+}
+
+// Searches for as many of these machines as one round allows. The board has the queue on it.
+pub fn search(
+  edit state: State,
+  edit board: Board,
+  take line: List<Leaving>,
+  max_machines: Size,
+) -> Round {
+  line.sort_by(it => (it.is_waiting(), it.turn, -it.memory_mib, it.name[..]))
+  var round = Round { sweep_began_at: state.sweep_began_at else state.revision }
+  var allowance = Allowance { machines: max_machines, effort: max_round_effort }
+  if round.sweep(edit state, edit board, line, edit allowance) {
+    end_sweep(edit state, board, round.is_behind)
+    round.is_finished = not round.is_behind
+  } else if state.sweep_began_at is none {
+    save_sweep(edit state, board)
+  }
+
+  round
+}
+
+// Goes down the line, a host at a time, and returns whether it got to the end. The machines that
+// the sweep has passed share a smaller allowance, so that the first hosts get new room at once.
+fn Round.sweep(
+  edit self,
+  edit state: State,
+  edit board: Board,
+  line: [Leaving],
+  edit allowance: Allowance,
+) -> Bool {
+  var for_passed = allowance.quarter()
+  for batch in line.chunks_by(it => it.turn.host[..]) {
+    stale = batch.filter(it => it.searched_at != state.revision)
+    due = stale.filter(it => it.searched_at < @sweep_began_at)
+    if not due.is_empty() {
+      if not @search_batch(edit state, edit board, due, edit allowance) { return false }
+      if due.size < stale.size { @fall_behind(edit state, edit board) }
+    } else if not (stale.is_empty() or @is_behind) {
+      if not @search_batch(edit state, edit board, stale, edit for_passed) {
+        @fall_behind(edit state, edit board)
+      }
+    }
+
+    // A plan with shifts may have to stay though it has a place, which would then go to nobody.
+    for machine in batch {
+      if machine.standing is not :jammed_with_shifts { @passed.push(machine.guest(board)) }
+    }
+  }
+
+  true
+}
+
+// Searches for one host's machines, and returns whether the allowance was enough for them all.
+fn Round.search_batch(
+  edit self,
+  edit state: State,
+  edit board: Board,
+  machines: [Leaving],
+  edit allowance: Allowance,
+) -> Bool {
+  if allowance.is_spent() { return false }
+  batch = machines.first_items(allowance.machines)
+  allowance.machines -= batch.size
+  searched_at = if @is_behind { @sweep_began_at } else { state.revision }
+  for group in in_groups(batch) {
+    // Whatever protecting them costs, one search follows, so that the sweep always gets on.
+    start = board.effort
+    if group.any(it => it.is_waiting()) { @protect_passed(edit board) }
+    (names, effort_limit) = (group.map(it => it.name), board.effort + allowance.effort)
+    if group[0].standing is :unplanned | :blocked {
+      for found in jams.plan_around(edit board, names, effort_limit) {
+        record(edit state, board, found, searched_at)
+        if found.answer is :planned(steps) { @note_plan(may_free_room: steps.size > 1) }
+      }
+    } else if detours.search(edit state, edit board, names, searched_at, effort_limit) {
+      @note_plan(may_free_room: true)
+    }
+
+    allowance.effort -= board.effort - start
+    if allowance.effort < 0 { return false }
+  }
+
+  batch.size == machines.size
+}
+
+// The machines that are planned together. Plans with shifts go ahead of the other jammed ones,
+// since their machines are usually the harder to place, and singly, since each may leave room
+// behind.
+fn in_groups(batch: [Leaving]) -> List<List<Leaving>> {
+  var groups: List<List<Leaving>> = [batch.filter(it => it.standing is :unplanned | :blocked)]
+  for machine in batch {
+    if machine.standing is :jammed_with_shifts { groups.push([machine]) }
+  }
+
+  groups.push(batch.filter(it => it.standing is :jammed))
+  groups.filter(group => not group.is_empty())
+}
+
+fn Round.note_plan(edit self, may_free_room: Bool) {
+  @has_planned = true
+  if may_free_room { @protected = 0 }
+}
+
+fn record(edit state: State, board: Board, found: jams.Found, revision: Int) {
+  name = found.machine
+  match found.answer {
+    :planned(steps) => {
+      state.enqueue(Plan { machine: name, steps })
+      state.blocked.remove(name)
+    }
+    :blocked(blocker) => if board.has_withheld_place(name) {
+      // The only thing in its way is that it has to wait its turn, which no reason describes.
+      _ = state.blocked.update(name, blocked => { blocked.revision = revision })
+    } else {
+      state.blocked.put(name, Blocked { blocker, revision })
+    }
+  }
+}
+
+// ## Withholding room
+
+// No machine takes room that an earlier host's could move straight into, however that room came.
+fn Round.protect_passed(edit self, edit board: Board) {
+  board.withhold_places_of(@passed[@protected..])
+  @protected = @passed.size
+}
+
+// Withholds each bin that has gained room since the sweep began, or whose jam has ended.
+fn Round.fall_behind(edit self, edit state: State, edit board: Board) {
+  if @is_behind { return }
+  @is_behind = true
+  for id in 0..board.bins.size {
+    bin = board.bins[id]
+    is_as_it_was = state.sweep_room.get(bin.name) is some(was)
+      and bin.free_mib <= was.free_mib
+      and (bin.is_jammed or not was.is_jammed)
+
+    if bin.is_open and not is_as_it_was {
+      state.sweep_room.remove(bin.name)
+      board.withhold(id)
+    }
+  }
+}
+
+// Notes the room that there is, for a sweep that takes more than one round.
+fn save_sweep(edit state: State, board: Board) {
+  state.sweep_began_at = state.revision
+  for bin in board.bins {
+    if bin.is_open and not state.sweep_room.has(bin.name) {
+      state.sweep_room.insert(bin.name, Room { free_mib: bin.free_mib, is_jammed: bin.is_jammed })
+    }
+  }
+}
+
+// The next sweep is given all of each bin that this one withheld, since one that kept gaining room
+// would otherwise never reach the last hosts.
+fn end_sweep(edit state: State, board: Board, is_behind: Bool) {
+  withheld =
+    board.bins.filter(bin => is_behind and bin.is_open and not state.sweep_room.has(bin.name))
+  forget_sweep(edit state)
+  for bin in withheld {
+    state.sweep_room.insert(bin.name, Room { free_mib: bin.memory_mib, is_jammed: false })
+  }
+}
+
+pub fn forget_sweep(edit state: State) {
+  state.sweep_began_at = none
+  state.sweep_room.clear()
+}
