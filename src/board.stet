@@ -40,8 +40,8 @@ pub type Board {
   pub readonly guests: List<Guest> = [],
   pub readonly stuck_guests: List<Size> = [],
   pub readonly jammed_bins: List<Size> = [],
-  pub readonly effort: Int = 0,    // roughly, how many bins and guests have been looked at
-  has_unjammed_bin: Bool = false,  // among the open ones
+  pub readonly effort: Int = 0,  // roughly, how many bins and guests have been looked at
+  pub readonly largest_unjammed_mib: Int = 0,  // among the open bins
   bin_ids: Map<Text, Size> = Map(),
   guest_ids: Map<Text, Size> = Map(),
   group_ids: Map<Text, Size> = Map(),
@@ -59,7 +59,10 @@ pub fn Board.add_host(
 ) {
   is_open = not host.is_marked() and not is_disputed
   if is_open and is_jammed { @jammed_bins.push(@bins.size) }
-  if is_open and not is_jammed { @has_unjammed_bin = true }
+  if is_open and not is_jammed {
+    @largest_unjammed_mib = max(@largest_unjammed_mib, host.memory_mib)
+  }
+
   @bin_ids[name] = @bins.size
   @bins.push(Bin {
     name,
@@ -71,7 +74,9 @@ pub fn Board.add_host(
 }
 
 // If every open bin is jammed, as in a pause, there's no use in looking for a way around.
-pub fn Board.has_jams_to_avoid(self) -> Bool { @has_unjammed_bin and not @jammed_bins.is_empty() }
+pub fn Board.has_jams_to_avoid(self) -> Bool {
+  @largest_unjammed_mib > 0 and not @jammed_bins.is_empty()
+}
 
 pub fn Board.set_open(edit self, bins: [Size], is_open: Bool) {
   @effort += bins.size

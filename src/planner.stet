@@ -94,6 +94,37 @@ fn estimate_reach(edit board: Board, max_shifted_mib: Int) -> Reach {
   Reach { most_mib: of_bin.max() else 0, of_bin }
 }
 
+// The estimates that every search begins with, kept so that many machines can be ruled out at once.
+pub type Outlook {
+  avoids_jams: Bool,
+  free_mib: Int = 0,
+  most_mib: List<Int> = [],  // by the depth of the shifts
+}
+
+pub fn Outlook.new(avoids_jams: Bool) -> Outlook { Outlook { avoids_jams } }
+
+// Call this after any move on the board.
+pub fn Outlook.forget(edit self) { @most_mib.clear() }
+
+// If it returns false, no search would find a way for a machine of this size.
+pub fn Outlook.may_have_way(edit self, edit board: Board, memory_mib: Int) -> Bool {
+  for depth in 0..=max_depth {
+    if depth == @most_mib.size {
+      avoided: List<Size> = if @avoids_jams { copy board.jammed_bins } else { [] }
+      board.set_open(avoided, false)
+      reach = estimate_reach(edit board, @most_mib.last() else 0)
+      board.set_open(avoided, true)
+      if depth == 0 { @free_mib = reach.of_bin.sum() }
+      @most_mib.push(reach.most_mib)
+    }
+
+    if memory_mib > @free_mib { return false }
+    if memory_mib <= @most_mib[depth] { return true }
+  }
+
+  false
+}
+
 // Moves the guest elsewhere, with up to `depth` levels of shifts before it. If it can't, it leaves
 // the board as it was.
 // allow(may-not-terminate): `depth` is one less each time that `make_room` calls this.
@@ -188,7 +219,7 @@ fn Search.make_room(edit self, edit board: Board, guest: Size, bin: Size, depth:
 
 // ## Explaining
 
-fn explain(edit board: Board, guest: Size, was_cut_short: Bool) -> Blocker {
+pub fn explain(edit board: Board, guest: Size, was_cut_short: Bool) -> Blocker {
   board.spend(10 * board.bins.size + board.stuck_guests.size)
   free = board.bins.filter_map(bin => if bin.is_open { some(bin.free_mib) } else { none })
   most_free_mib = free.max() else 0

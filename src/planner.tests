@@ -177,8 +177,11 @@ test "every plan can be carried out, and no way with one shift or none is missed
   var rng = random.new(1), plans_by_size = Map<Int, Int>()
   for _ in 0..3_000 {
     var model = crowded_model(edit rng), board = model.board()
+    var outlook = Outlook(avoids_jams: false)
+    has_hope = outlook.may_have_way(edit board, model.vms[0].size)
     match plan(edit board, 0) {
       :planned(steps) => {
+        expect has_hope
         expect (steps.size == 1) == model.can_get_off_in(1)
         for step in steps {
           expect model.can_move(number(step.machine), number(step.to))

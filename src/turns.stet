@@ -7,6 +7,7 @@
 import ./board { Board }
 import ./detours
 import ./jams
+import ./planner { Outlook }
 import ./state { Blocked, Plan, Room, State, Turn }
 
 // A round stops at this limit too, so that other writers get a turn, and the next carries on.
@@ -50,6 +51,8 @@ pub type Round {
   // withheld.
   passed: List<Size> = [],
   protected: Size = 0,
+  outlook: Outlook = Outlook(avoids_jams: false),
+  outlook_around_jams: Outlook = Outlook(avoids_jams: true),
 }
 
 // Searches for as many of these machines as one round allows. The board has the queue on it.
@@ -62,6 +65,7 @@ pub fn search(
   line.sort_by(it => (it.is_waiting(), it.turn, -it.memory_mib, it.name[..]))
   var round = Round { sweep_began_at: state.sweep_began_at else state.revision }
   var allowance = Allowance { machines: max_machines, effort: max_round_effort }
+  quarter = allowance.quarter()
   if round.sweep(edit state, edit board, line, edit allowance) {
     end_sweep(edit state, board, round.is_behind)
     round.is_finished = not round.is_behind
@@ -69,7 +73,51 @@ pub fn search(
     save_sweep(edit state, board)
   }
 
+  // However long sweeps take, blockers are kept up to date.
+  allowance.machines = max(allowance.machines, quarter.machines)
+  allowance.effort = max(allowance.effort, quarter.effort)
+  if not round.renew_blockers(edit state, edit board, line, edit allowance) {
+    round.is_finished = false
+  }
+
   round
+}
+
+// A machine with no hope needs no search, so it holds up nobody behind it.
+fn Round.has_hope(edit self, edit board: Board, machine: Leaving) -> Bool {
+  match machine.standing {
+    :unplanned => true
+    :blocked => @outlook.may_have_way(edit board, machine.memory_mib)
+      and board.guests[machine.guest(board)].has_tries
+    :jammed => @outlook_around_jams.may_have_way(edit board, machine.memory_mib)
+
+    // It may use room that its own plan has taken, which the outlook doesn't count.
+    :jammed_with_shifts => machine.memory_mib <= board.largest_unjammed_mib
+  }
+}
+
+// Says afresh why the blocked machines with no hope are blocked, starting with the oldest blockers.
+// Returns whether the allowance was enough for them all.
+fn Round.renew_blockers(
+  edit self,
+  edit state: State,
+  edit board: Board,
+  take line: List<Leaving>,
+  edit allowance: Allowance,
+) -> Bool {
+  line.retain(it => it.standing is :blocked and it.searched_at != state.revision)
+  line.sort_by_int(it => it.searched_at)
+  for machine in line {
+    if @has_hope(edit board, machine) or not state.blocked.has(machine.name) { continue }
+    if allowance.is_spent() { return false }
+    start = board.effort
+    blocker = planner.explain(edit board, machine.guest(board), was_cut_short: false)
+    state.blocked.put(machine.name, Blocked { blocker, revision: state.revision })
+    allowance.machines -= 1
+    allowance.effort -= board.effort - start
+  }
+
+  true
 }
 
 // Goes down the line, a host at a time, and returns whether it got to the end. The machines that
@@ -83,7 +131,7 @@ fn Round.sweep(
 ) -> Bool {
   var for_passed = allowance.quarter()
   for batch in line.chunks_by(it => it.turn.host[..]) {
-    stale = batch.filter(it => it.searched_at != state.revision)
+    stale = batch.filter(it => it.searched_at != state.revision and @has_hope(edit board, it))
     due = stale.filter(it => it.searched_at < @sweep_began_at)
     if not due.is_empty() {
       if not @search_batch(edit state, edit board, due, edit allowance) { return false }
@@ -151,6 +199,8 @@ fn in_groups(batch: [Leaving]) -> List<List<Leaving>> {
 
 fn Round.note_plan(edit self, may_free_room: Bool) {
   @has_planned = true
+  @outlook.forget()
+  @outlook_around_jams.forget()
   if may_free_room { @protected = 0 }
 }
 

@@ -239,11 +239,9 @@ test "the last host gets room that the others can't use, while the fleet keeps c
   expect fleet.state.blocked.has("last-0")
   fleet.add_host("tiny", 1024)
   for round in 0..2 {
-    expect fleet.round()
     fleet.add_host("useless-{round}", 1)
+    expect fleet.round() and fleet.bound_for("last-0") == "tiny"
   }
-
-  expect fleet.bound_for("last-0") == "tiny"
 }
 
 fn is_jammed(state: State, host: Str) -> Bool { state.is_open(host) and state.is_jammed(host) }
@@ -382,4 +380,33 @@ test "room that only the last host can use reaches it, whatever keeps changing" 
   }
 
   expect fleet.bound_for("last-0") == "roomy"
+}
+
+test "blockers are renewed while the fleet keeps changing, though searches fill every round" {
+  var fleet = Fleet { round_size: 4 }
+  for host in 0..40 { fleet.add_marked("picky-{host}", 1, 1, ["picky"]) }
+  fleet.add_marked("large", 8, 1_000)
+  fleet.add_room("a", 1)
+  fleet.come_to_rest()
+  fleet.add_room("b", 2)
+  for _ in 0..8 {
+    expect fleet.round()
+    fleet.changed()
+  }
+
+  for m in 0..8 {
+    expect fleet.state.blocked.get("large-{m}")?.blocker.most_free_mib == 2
+  }
+}
+
+test "the first host gets new room in the next round, however long the sweep has to go" {
+  var fleet = Fleet { round_size: 4 }
+  fleet.add_marked("first", 1, 1_000)
+  for host in 0..40 { fleet.add_marked("picky-{host}", 1, 1, ["picky"]) }
+  fleet.add_room("a", 1)
+  fleet.come_to_rest()
+  fleet.changed()
+  expect fleet.round()
+  fleet.add_room("spare", 1_000)
+  expect fleet.round() and fleet.bound_for("first-0") == "spare"
 }
