@@ -1,6 +1,6 @@
 import server/scenarios { wait }
 import ./scene {
-  add_host, add_machine, carry_out, claim_as, mark, nothing_to_claim, operator, plan_of,
+  add_host, add_machine, carry_out, claim_as, client, mark, nothing_to_claim, operator, plan_of,
   post_progress, stall, set_limit, set_limits, waits_of, with_server,
 }
 
@@ -234,5 +234,21 @@ test "an earlier host's machine that waits on a jam gets the spare, and leaves i
     wait(1s)
     add_host("spare", 4096)
     expect ["x1", "y1"].map(plan_of) == ["x1 to spare", "y1 to a"]
+  })
+}
+
+test "a machine doesn't pass its jammed shift into new room that an earlier host's can have" {
+  with_server(() => {
+    add_hosts([("x", 8), ("y", 4), ("a", 12), ("b", 2)])
+    add_machines([("x1", 8, "x"), ("y1", 4, "y"), ("s", 2, "a"), ("z", 8, "a")])
+    for host in ["x", "y"] { mark(host) }
+    set_limit("b", 0)
+    expect ["x1", "y1"].map(plan_of) == ["not_enough_memory", "s to b, y1 to a"]
+    expect operator().delete("/machines/z").status() == 204
+    if each(false, true) { expect client("ann").post("/claims", "").status() == 204 }
+    carry_out("x1 to a")
+    expect plan_of("y1") == "s to b, y1 to a" and nothing_to_claim()
+    set_limit("b", 1)
+    for described in ["s to b", "y1 to a"] { carry_out(described) }
   })
 }
