@@ -253,6 +253,11 @@ fn meets_jam(state: State, plan: Plan) -> Bool {
   })
 }
 
+fn is_ahead(state: State, machine: Str, plan: Plan) -> Bool {
+  state.turn_of(state.machines.get(machine)?.host else return false) is some(turn)
+    and turn < plan.turn
+}
+
 // Goes through a round's new plans in the order that they were made, and returns how many of them
 // were for waiting machines.
 fn expect_no_room_taken_out_of_turn(before: State, after: State) -> Int {
@@ -269,8 +274,7 @@ fn expect_no_room_taken_out_of_turn(before: State, after: State) -> Int {
     if was_waiting and not (detour is some(turn) and plan.turn < turn) {
       checked += 1
       for name in before.blocked.all().keys().filter(name => after.blocked.has(name)) {
-        host = future.machines.get(name)?.host else continue
-        if not (before.turn_of(host) is some(turn) and turn < plan.turn) { continue }
+        if not is_ahead(before, name, plan) { continue }
         expect not plan.steps.any(step => future.admits(before, name, step.to))
       }
     }
@@ -292,6 +296,56 @@ test "a waiting machine takes no room that an earlier host's blocked one could m
   }
 
   expect checked > 500
+}
+
+// Returns whether the next claim is for a waiting machine's own step.
+fn expect_no_room_claimed_out_of_turn(state: State) -> Bool {
+  var claimed = copy state, without = copy state
+  step = queue.take_ready_step(edit claimed, Moment.epoch()) else return false
+  (place, plan) = state.plans.find(it => it.machine, step.machine) else panic("it was queued")
+  future = future_of(state, state.plans.all().values())
+  if plan.machine != step.machine or not (future.plans.has(plan) and meets_jam(state, plan)) {
+    return false
+  }
+
+  for name in state.blocked.all().keys() {
+    expect not (is_ahead(state, name, plan) and future.admits(state, name, step.to))
+  }
+
+  // Nor is it all that keeps an earlier host's machine from starting, once that has been planned.
+  without.plans.remove(place)
+  if queue.take_ready_step(edit without, Moment.epoch()) is some(other) {
+    expect not (is_ahead(state, other.machine, plan) and other.to == step.to)
+  }
+
+  true
+}
+
+test "nor does a claim give it that room, before a round or after" {
+  var checked = 0
+  for seed in 0..400 {
+    var rng = random.new(u32(seed)), fleet = Fleet {}
+    for _ in 0..4 { _ = fleet.add_any_host(edit rng, 4) }
+    for _ in 0..4 { fleet.mark(fleet.add_any_host(edit rng, 2)) }
+    fleet.come_to_rest()
+
+    // A plan's shift is paused, and then room opens where the plan was making it.
+    plan =
+      rng.choice(fleet.state.plans.all().values().filter(it => it.steps.size > 1)) else continue
+    to = fleet.bound_for(plan.machine) else panic("it's queued")
+    fleet.set_limit(plan.steps[0].to, 0)
+    for (name, _) in fleet.state.occupants(to) {
+      fleet.come_to_rest()
+      if fleet.state.plan_for(name) is not none { continue }
+      fleet.remove_machine(name)
+      loop {
+        if expect_no_room_claimed_out_of_turn(fleet.state) { checked += 1 }
+        if not fleet.round() { break }
+      }
+    }
+  }
+
+  expect checked > 0
 }
 
 // A host with this much free, and a machine that no marked host's "picky" one may be with.
