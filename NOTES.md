@@ -67,6 +67,8 @@ None.
 - A limit of `null` gets 400, as does a field that the route doesn't take.
 - Steps to one host start in order, but one may pass earlier ones when that host has room, as things
   stand, for it and all of them together.
+- A machine that finds room without its jammed shift doesn't start until planning has caught up, and
+  holds up no earlier host's step to that room.
 - Of the steps that can start, a claim gives one for the host that was marked first, and of those the
   first in the queue. A shift counts for the marked host whose machine it makes room for.
 - Scarce room goes in the order of marking, which is the operator's priority, even to a host that

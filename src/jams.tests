@@ -252,3 +252,20 @@ test "a machine doesn't pass its jammed shift into new room that an earlier host
     for described in ["s to b", "y1 to a"] { carry_out(described) }
   })
 }
+
+test "a later host's step doesn't pass such a machine while planning catches up" {
+  with_server(() => {
+    add_hosts([("x", 4), ("y", 4), ("a", 11), ("b", 26)])
+    add_machine("x1", 4, "x", ["g"])
+    add_machine("y1", 4, "y", ["h"])
+    add_machine("s", 6, "a")
+    add_machine("z", 3, "a", ["z"])
+    add_machine("rival", 20, "b", ["g", "h", "z"])
+    for host in ["x", "y"] { mark(host) }
+    set_limit("b", 0)
+    expect ["x1", "y1"].map(plan_of) == ["s to b, x1 to a", "y1 to a"]
+    expect operator().delete("/machines/z").status() == 204
+    expect client("ann").post("/claims", "").status() == 204
+    _ = claim_as("ann", "x1 to a")
+  })
+}

@@ -165,8 +165,14 @@ pub fn take_ready_step(edit state: State, now: Moment) -> Step? {
 }
 
 // What a pass over the queue knows of a host. `spare_mib` is its free memory, less that of the
-// steps to it so far.
-data Stop { spare_mib: Int, is_at_limit: Bool, turn: Turn? }
+// steps to it so far. Some of those may give way, to a turn that's earlier than all of theirs.
+data Stop {
+  spare_mib: Int,
+  is_at_limit: Bool,
+  turn: Turn?,
+  given_mib: Int = 0,
+  given_before: Turn? = none,
+}
 
 // A pass may meet every machine, so it looks each host up only once.
 type Pass { stops: Map<Text, Stop> = Map() }
@@ -184,14 +190,40 @@ fn Pass.at(edit self, state: State, name: Str) -> edit Stop {
 
 // Adds a step to those that want room on its host, and returns whether there's room for them all.
 // If so it may pass the others, since it can't be taking the room that's being made for them.
-fn Pass.line_up(edit self, state: State, step: Step, machine: Machine) -> Bool {
+fn Pass.line_up(edit self, state: State, turn: Turn, step: Step, machine: Machine) -> Bool {
   edit stop = @at(state, step.to)
   stop.spare_mib -= machine.memory_mib
   stop.spare_mib >= 0
+    or (stop.given_before is some(latest)
+      and turn < latest
+      and stop.spare_mib + stop.given_mib >= 0)
 }
 
 fn Pass.is_limited(edit self, state: State, step: Step, machine: Machine) -> Bool {
   @at(state, machine.host).is_at_limit or @at(state, step.to).is_at_limit
+}
+
+// A machine whose shift is jammed can find room without it. That's new room, so its step lets
+// those of earlier hosts pass. Returns whether it's such a
+// step.
+fn Pass.give_way(edit self, state: State, plan: Plan, step: Step, machine: Machine) -> Bool {
+  passes_jam = step.machine == plan.machine
+    and plan.steps.any(shift => shift != step and is_jammed_shift(state, shift))
+    and not @is_limited(state, step, machine)
+    and can_start(state, step, machine)
+
+  if passes_jam {
+    edit stop = @at(state, step.to)
+    stop.given_mib += machine.memory_mib
+    stop.given_before = min(plan.turn, stop.given_before else plan.turn)
+  }
+
+  passes_jam
+}
+
+fn is_jammed_shift(state: State, shift: Step) -> Bool {
+  state.is_jammed(shift.to)
+    or state.is_jammed(state.machines.get(shift.machine)?.host else return false)
 }
 
 data Ready { turn: Turn, place: Int, step: Step }
@@ -215,10 +247,12 @@ fn next_ready_step(state: State) -> (Int, Step)? {
       is_shift = step.machine != plan.machine
       shifted = if is_shift { some(state.machines.get(step.machine) else continue) } else { none }
       machine = shifted else leaving
-      if not pass.line_up(state, step, machine) or pass.is_limited(state, step, machine) {
+      if not pass.line_up(state, turn, step, machine) or pass.is_limited(state, step, machine) {
         continue
       }
 
+      // Until planning has caught up, that room may be due to a machine that's still blocked.
+      if pass.give_way(state, plan, step, machine) and state.next_round.has(only_row) { continue }
       if best is some(found) and found.turn <= turn { continue }
       if not can_start(state, step, machine) { continue }
       if best is none { last_place = last_place_before(state, turn) }
@@ -282,7 +316,8 @@ pub fn Waits.new(state: State) -> Waits {
       is_shift = step.machine != plan.machine
       if not (is_shift or by_host.has(step.to) or shifted_from.has(step.to)) { continue }
       machine = state.machines.get(step.machine) else continue  // It has just been removed.
-      has_room = pass.line_up(state, step, machine)
+      has_room = pass.line_up(state, plan.turn, step, machine)
+      if has_room { _ = pass.give_way(state, plan, step, machine) }
       if by_host.get(step.to) is some(awaited)
           and not (has_room and can_start(state, step, machine)) {
         waits.by_machine[step.machine] = awaited

@@ -49,7 +49,7 @@ fn moving(state: State) -> List<Text> {
 
 fn expected_step(state: State) -> Step? {
   if state.limits.total is some(total) and moving(state).size >= total { return none }
-  var earlier = List<Step>(), ready = List<(Moment, Step)>()
+  var earlier = List<Step>(), ready = List<(Moment, Step)>(), waiting = List<(Moment, Step)>()
   for plan in state.plans.all().values() {
     marked_at = host_of(state, machine_of(state, plan.machine).host).marked_at else continue
     for step in plan.steps {
@@ -57,6 +57,7 @@ fn expected_step(state: State) -> Step? {
       machine = machine_of(state, step.machine)
       wanted_mib = earlier
         .filter(other => other.to == step.to)
+        .filter(other => not waiting.any(it => it.1 == other and marked_at < it.0))
         .sum(other => Int(machine_of(state, other.machine).memory_mib))
 
       if wanted_mib <= host_of(state, step.to).free_mib()
@@ -64,6 +65,11 @@ fn expected_step(state: State) -> Step? {
           and not is_full(state, machine.host)
           and not is_full(state, step.to) {
         ready.push((marked_at, step))
+
+        // A waiting machine that has found room without its shifts holds up no earlier host's step.
+        if step.machine == plan.machine and meets_jam(state, plan) {
+          waiting.push((marked_at, step))
+        }
       }
     }
   }

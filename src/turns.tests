@@ -323,7 +323,7 @@ fn expect_no_room_claimed_out_of_turn(state: State) -> Bool {
 
 test "nor does a claim give it that room, before a round or after" {
   var checked = 0
-  for seed in 0..400 {
+  for seed in 0..2_000 {
     var rng = random.new(u32(seed)), fleet = Fleet {}
     for _ in 0..4 { _ = fleet.add_any_host(edit rng, 4) }
     for _ in 0..4 { fleet.mark(fleet.add_any_host(edit rng, 2)) }
@@ -345,7 +345,7 @@ test "nor does a claim give it that room, before a round or after" {
     }
   }
 
-  expect checked > 0
+  expect checked >= 10
 }
 
 // A host with this much free, and a machine that no marked host's "picky" one may be with.
