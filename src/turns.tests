@@ -354,19 +354,52 @@ fn Fleet.add_room(edit self, name: Str, free_mib: Int, own_limit: Limit? = none)
   @add_machine("on-{name}", 1, name, ["picky"])
 }
 
+// How a spare of 50 MiB comes.
+type Source = added | emptied | unpaused
+
+fn Fleet.prepare_spare(edit self, at: Int, source: Source) {
+  match source {
+    :added => {}
+    :emptied => {
+      @add_room("spare-{at}", 50)
+      @add_machine("fills-{at}", 50, "spare-{at}")
+    }
+    :unpaused => @add_room("spare-{at}", 50, own_limit: 0)
+  }
+}
+
+fn Fleet.open_spare(edit self, at: Int, source: Source) {
+  match source {
+    :added => @add_room("spare-{at}", 50)
+    :emptied => @remove_machine("fills-{at}")
+    :unpaused => @set_limit("spare-{at}", none)
+  }
+}
+
 // Marks hosts whose machines wait in each of the ways, and returns those that can be helped. Any
 // one of those can use a spare of 50 MiB, even if only by a shift. The others take a search to rule
 // out.
-fn Fleet.add_line(edit self, edit rng: random.Rng) -> List<Text> {
+fn Fleet.add_line(edit self, edit rng: random.Rng, source: Source) -> List<Text> {
   var machines = List<Text>(), jammed = List<(Text, Text)>()
+
+  // With this host, which none of them can use, the jammed ones take a search to rule out too.
+  groups: List<Name> = if source is :unpaused { ["line"] } else { [] }
+  if source is :unpaused {
+    @add_host("decoy", 1_100)
+    @add_machine("on-decoy", 1_000, "decoy", ["line", "picky"])
+  }
+
   for at in 0..12 {
     for picky in 0..rng.below(3) { @add_marked("picky-{at}-{picky}", 1, 1, ["picky"]) }
     (host, memory_mib) = ("h{rng.below(100)}-{at}", if rng.below(2) == 0 { 50 } else { 80 })
-    @add_marked(host, 1, memory_mib)
+    @add_marked(host, 1, memory_mib, groups)
     machines.push("{host}-0")
     @add_room("nearly-{at}", 80)
-    @add_machine("shiftable-{at}", 50, "nearly-{at}")
-    if rng.below(3) == 0 {
+    @add_machine("shiftable-{at}", 50, "nearly-{at}", groups)
+    @prepare_spare(at, source)
+
+    // A blocked machine would have queued for a paused spare.
+    if rng.below(3) == 0 or source is :unpaused {
       @add_room("paused-{at}", memory_mib, own_limit: 0)
       jammed.push(("{host}-0", "paused-{at}"))
     }
@@ -385,12 +418,14 @@ fn Fleet.has_clear_way(self, machine: Str) -> Bool {
 }
 
 test "spares go down the line in the order of marking, however they fall between rounds" {
-  for seed in 0..60 {
+  set_time_limit(120s)
+  source = each(Source.all)
+  for seed in 0..if source is :added { 60 } else { 12 } {
     var rng = random.new(u32(seed)), fleet = Fleet { round_size: 1 + seed % 6 }, spares = 0
-    machines = fleet.add_line(edit rng)
+    machines = fleet.add_line(edit rng, source)
     for round in 0..40 {
       if rng.below(6) == 0 and spares < machines.size {
-        fleet.add_room("spare-{round}", 50)
+        fleet.open_spare(spares, source)
         spares += 1
       } else if rng.below(2) == 0 {
         fleet.changed()
@@ -399,11 +434,42 @@ test "spares go down the line in the order of marking, however they fall between
       _ = fleet.round()
       helped = machines.filter(name => fleet.has_clear_way(name))
       expect helped == machines[..helped.size]
+
+      // Waiting its turn doesn't give a machine rivals.
+      expect not machines.any(
+        name => fleet.state.blocked.get(name)?.blocker.reason is some(:must_stay_apart)
+      )
     }
 
     fleet.come_to_rest()
     expect machines.filter(name => fleet.has_clear_way(name)) == machines[..spares]
   }
+}
+
+test "room that a plan leaves as it goes around a jam is the first host's" {
+  is_first_jammed = each(false, true)
+  var fleet = Fleet {}
+  fleet.add_marked("first", 1, 4, ["picky"])
+  fleet.add_marked("second", 1, 8)
+  fleet.add_marked("third", 1, 4)
+  fleet.add_host("paused", 8, own_limit: 0)
+  fleet.add_host("b", 4)
+  fleet.add_machine("s", 4, "paused")
+  steps = [Step { machine: "s", to: "b" }, Step { machine: "second-0", to: "paused" }]
+  fleet.state.enqueue(Plan { machine: "second-0", steps })
+  if is_first_jammed {
+    fleet.add_host("also-paused", 4, own_limit: 0)
+    fleet.state.enqueue(Plan {
+      machine: "first-0",
+      steps: [Step { machine: "first-0", to: "also-paused" }],
+    })
+  }
+
+  fleet.come_to_rest()
+  fleet.add_host("spare", 9)
+  fleet.add_machine("rival", 1, "spare", ["picky"])
+  fleet.come_to_rest()
+  expect fleet.bound_for("second-0") == "spare" and fleet.bound_for("first-0") == "b"
 }
 
 test "room that only the last host can use reaches it, whatever keeps changing" {
