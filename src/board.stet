@@ -103,14 +103,36 @@ fn Board.withhold_for(edit self, guests: [Size], may_use: fn(Bin) -> Bool) {
 
   @effort += @bins.size + 10 * bins.size
   bins.sort_by_int(bin => @bins[bin].free_mib)
+
+  // Many guests may have a rival in every bin, so each group's bins are only gone through once.
+  var most_free = Map<Size, Int>()
   for guest in guests {
-    for at in reverse bins.partition_point(
-      bin => @bins[bin].free_mib < @memory_of(guest)
-    )..bins.size {
-      @effort += 1 + @guests[guest].groups.size
+    (memory_mib, groups) = (@memory_of(guest), @guests[guest].groups)
+    if groups.any(
+      group => most_free.get_or_insert_by(group, () => @most_free_without(group, bins)) < memory_mib
+    ) {
+      continue
+    }
+
+    first = bins.partition_point(bin => @bins[bin].free_mib < memory_mib)
+    @effort += (bins.size - first) * (1 + groups.size)
+    for at in reverse first..bins.size {
       if @fits(guest, bins[at]) { @withhold(bins.remove(at)) }
     }
+
+    for group in groups { _ = most_free.swap_remove(group) }
   }
+}
+
+// The most that's free in a bin with none of the group, among these, which are sorted fullest
+// first.
+fn Board.most_free_without(edit self, group: Size, bins: [Size]) -> Int {
+  for bin in reverse bins {
+    @effort += 1
+    if not @bins[bin].group_members.has(group) { return @bins[bin].free_mib }
+  }
+
+  0
 }
 
 pub fn Board.has_withheld_place(self, machine: Str) -> Bool {

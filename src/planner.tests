@@ -289,3 +289,13 @@ test "a blocker first names the rivals on hosts where only they keep the machine
   expect Set.of(named).size == 10 and named.all(rival => rivals.has(rival))
   expect named.first_items(in_the_way.size).all(rival => in_the_way.has(rival))
 }
+
+test "finding the places of many guests with a rival everywhere doesn't try each in each bin" {
+  var lines = List.filled_by(200, i => "h{i} 9: x{i} 1 red")
+  lines.append(List.filled_by(200, i => "old{i} 9: m{i} 1 own{i} red"))
+  lines.push("clear 1")
+  var board = board_of(lines.map(line => line[..]))
+  board.withhold_places_of(List.filled_by(200, i => 200 + i))
+  expect board.bins.filter(bin => bin.is_withheld).map(bin => bin.name) == ["clear"]
+  expect board.effort < 10_000
+}

@@ -194,18 +194,15 @@ fn Pass.line_up(edit self, state: State, turn: Turn, step: Step, machine: Machin
   edit stop = @at(state, step.to)
   stop.spare_mib -= machine.memory_mib
   stop.spare_mib >= 0
-    or (stop.given_before is some(latest)
-      and turn < latest
-      and stop.spare_mib + stop.given_mib >= 0)
+    or (stop.given_before is some(giver) and turn < giver and stop.spare_mib + stop.given_mib >= 0)
 }
 
 fn Pass.is_limited(edit self, state: State, step: Step, machine: Machine) -> Bool {
   @at(state, machine.host).is_at_limit or @at(state, step.to).is_at_limit
 }
 
-// A machine whose shift is jammed can find room without it. That's new room, so its step lets
-// those of earlier hosts pass. Returns whether it's such a
-// step.
+// A machine whose shift is jammed may find room without it. That's new room, so its step lets those
+// of earlier hosts pass. Returns whether this is such a step.
 fn Pass.give_way(edit self, state: State, plan: Plan, step: Step, machine: Machine) -> Bool {
   passes_jam = step.machine == plan.machine
     and plan.steps.any(shift => shift != step and is_jammed_shift(state, shift))
