@@ -76,6 +76,7 @@ None.
   for ahead of all that are waiting.
 - Blocked machines and those that wait on a jam share that one order. A later host gets the room that
   earlier ones can't use, even while the fleet keeps changing, but only once they've been searched for.
+  README.md has two cases where one that needs a shift can be passed.
 - Hosts that an older build marked go by the time of their marks and then by name, ahead of any new mark.
 - A host's machines that can leave do, even if another of them is blocked.
 - A machine goes where it fits most tightly. Room is made by shifts up to two levels deep, and any

@@ -36,7 +36,7 @@ In another shell, empty the host `old`. Its machine only fits on `a` once `small
 | `GET /hosts`, `GET /hosts/:name` | Shows hosts as `in_service`, `emptying`, `empty` or `disputed`. One host comes with its machines |
 | `DELETE /hosts/:name` | Removes a host that has no machines and no dispute |
 | `PUT /hosts/:name/emptying` | Marks it for emptying. `DELETE` puts it back in service |
-| `GET /emptying` | Shows each marked host, with the machines that still take up room on it. Every page has `held_back`, the sorted names of the agents that are held back, and `at_total_limit` |
+| `GET /emptying` | Shows each marked host, in the order of marking, with the machines that still take up room on it. Every page has `held_back`, the sorted names of the agents that are held back, and `at_total_limit` |
 | `PUT /limits`, `GET /limits` | Replaces both of `{per_host, total}`, or shows those that are set. The reply also has `moves`, the number that aren't settled |
 | `PUT /hosts/:name/limit` | Gives a host its own `{max_moves}`, higher or lower, in place of `per_host`. `DELETE` clears it, as does removing the host |
 | `POST /machines` | Records `{name, memory_mib, host, groups}`. Machines with a group in common must stay apart |
@@ -58,6 +58,13 @@ A machine is `staying`, `planning` (usually for under a second), `queued`, `movi
 | `must_stay_apart` | The machines in `rivals` are in its way. They begin with those on hosts that will have enough free memory for it once the queued moves are done |
 | `no_way_to_make_room` | The free memory is scattered, and no shifts were found to gather it |
 | `search_cut_short` | The search reached its limit |
+
+### Whose turn it is
+Hosts take their turns in the order that their marks were accepted, so mark the most urgent first. Marking a host again keeps its place, and unmarking it gives that up.
+
+A machine is *waiting* if it's blocked, or its plan meets a jam. Waiting machines get new room in their hosts' order, and a later host gets what the earlier ones can't use. Machines that are `planning` go ahead of them all, also in their hosts' order. No machine loses a working plan to a host that was marked earlier.
+
+A later host waits while the earlier ones are searched for, unless they're plainly too large for any room. That can take minutes if there are thousands of them on the largest fleets.
 
 ### Limits
 A limit is a whole number from 0 to 100,000, and one that's left out means no limit. Every unsettled move, even a shift or one that's silent or canceled, counts once on each of its two hosts and once toward `total`. It only starts if all three counts are below their limits. Lowering a limit cancels nothing, and 0 is a pause.
@@ -105,6 +112,7 @@ Lists take `limit` and `from`, which is the previous page's `next`. An error is 
 - A move keeps its room on both hosts until an outcome is recorded. The machine is then on the host that the outcome says, and never changes hosts in any other way.
 - No machine is added to a marked host, and no move to one is started.
 - Only an operator adds or removes a host or a machine, or marks or unmarks a host.
+- A newly marked host's turn comes after that of every host that's still marked, whatever the clock does, and a host keeps its turn while it stays marked. That the list, plans and claims follow those turns is only tested.
 - A move belongs to the agent who claimed it. Apart from going silent or an operator's cancel, it only changes by that agent's reports.
 - A move is only marked silent a minute or more after its claim or its latest recorded report, and the next report ends that.
 - A move is only ended by its own agent, or by an operator while it's marked silent.
@@ -137,7 +145,7 @@ Lists take `limit` and `from`, which is the previous page's `next`. An error is 
 - They don't say that anything ever happens, such as that a move is handed out or marked silent. Nor do they rule out a panic or a full disk, which fails its request and saves nothing.
 
 **Only tested.**
-- All of planning: that a way is found, which host gets scarce room, which move is next, that jams and failed destinations are avoided, that the queue runs to its end, and the blockers. REVIEWS.md has cases where the order of marking isn't kept, and where a failed move is needlessly repeated.
+- All of planning: that a way is found, which host gets scarce room, that a newly marked host is planned ahead of waiting machines, which move is next, that jams and failed destinations are avoided, that the queue runs to its end, and the blockers. REVIEWS.md has a case where a failed move is needlessly repeated.
 - That a failure uses up a try unless an operator canceled the move, that a success gives the tries back, and that a failed destination is remembered.
 - That a new host, machine or limit is saved as it was sent, that a contradiction's dispute is saved before its 409, and that an operator's other requests cancel nothing.
 - Sign-in, who may read what, what the replies show, that the timers fire on time, and surviving a crash.
@@ -146,8 +154,9 @@ Lists take `limit` and `from`, which is the previous page's `next`. An error is 
 - src/state.tests breaks each rule on purpose, to show that it's refused.
 - src/random_fleet.tests runs random days on the real server, with crashes, silent and failing agents, cancels, disputes, limits, and hosts that come and go. It keeps its own account, and checks against that what's shown, that the queued plans can be carried out, and each blocker's reason, figure and names. Those fleets are too small for `search_cut_short`, which has a test of its own.
 - src/random_queue.tests changes limits at random on 900 small fleets, and cancels moves on 200 of them. It compares each claim with a plain model, and checks that a jam takes no machine's plan away, and that the queue runs to its end once every limit is at least 1.
+- src/turns.tests changes random fleets between rounds of planning that are made very short. It checks each new plan, and claims, against a plain model of whose turn it is, and that the last host isn't starved. src/marks.tests marks hosts at random while the clock jumps and the server restarts.
 - The planner is compared with an exhaustive search on small fleets, for one machine and for a whole host.
-- test/ and slow/ run the built program on 5,000 hosts and 100,000 machines, on a plan with 1,850 shifts, with 99,999 open disputes, with 100,000 steps that limits hold up, and with an agent that finds no work 100,000 times.
+- test/ and slow/ run the built program on 5,000 hosts and 100,000 machines, on a plan with 1,850 shifts, with 99,999 open disputes, with 100,000 steps that limits hold up, with 16,000 machines queued behind jams, and with an agent that finds no work 100,000 times.
 
 The planner can miss a way that exists. It then shows the machine as blocked, and looks again whenever the fleet changes, though the moves made meanwhile may have closed that way. It can miss one that needs:
 - several shifts, or a search longer than its limit
@@ -155,5 +164,7 @@ The planner can miss a way that exists. It then shows the machine as blocked, an
 - another place for a machine that's already queued, or that's leaving another marked host
 
 It can miss a way around a jam for the same reasons, and the machine then stays queued for the jammed host.
+
+Two kinds of new room can go to a later host ahead of an earlier one that could only have used it by a shift, or whose jammed plan has shifts. One is room that another plan has just left. The other is on a host that gains room repeatedly or swaps one machine for another, while more machines need a search than one round covers.
 
 A claim takes up to about 0.3 s on the largest fleets when limits hold up every step, and may also wait about half a second for a round of planning. If 100,000 machines each have eight groups of their own, with the longest names, a round can take over a second.

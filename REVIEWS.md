@@ -1,4 +1,6 @@
 # Reviews
+These describe the builds that they name. Their bugs have since been fixed, apart from the first review's
+third. The owner has settled that one, and each point that was theirs to decide, as built.
 
 ## 2027-01-09, of 037367f
 Three bugs, all in who gets room or where a machine is sent. No run overfilled a host, put rivals
