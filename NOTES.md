@@ -1,8 +1,5 @@
 # Notes
 
-## Open questions
-None.
-
 ## What must always hold
 1. No host is ever overfilled, counting a moving machine on both of its hosts.
 2. Machines that must stay apart never share a host, even while one of them is moving.
@@ -64,7 +61,6 @@ None.
 - A plan with no way around a jam keeps its place in the queue, and its room. If one is found, the
   plans that counted on its shifts are made again. It isn't taken if one of them would be left blocked.
 - When a host's machines are planned together, one goes to a jammed host if more of them can then leave.
-- A limit of `null` gets 400, as does a field that the route doesn't take.
 - Steps to one host start in order, but one may pass earlier ones when that host has room, as things
   stand, for it and all of them together.
 - A machine that finds room without its jammed shift doesn't start until planning has caught up, and
@@ -106,3 +102,6 @@ None.
 - Every second, different outcome is logged, even if it opens no dispute.
 - A name has up to 100 of a-z, 0-9, `-`, `_` and `.`, and doesn't begin with `.`. There may be 5,000
   hosts, 100,000 machines, and 8 groups for each machine.
+- A limit of `null` gets 400, as does a field that the route doesn't take. But a route that takes no
+  body ignores one.
+- A `from` that isn't a cursor gives a list's first page.
