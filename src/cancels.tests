@@ -2,9 +2,9 @@
 import tasks
 import server/scenarios { Reply, power_loss, start, wait }
 import ./scene {
-  add_host, add_machine, carry_out, claim_as, client, is_conflict, mark, nothing_to_claim, operator,
-  plan_of, post_cancel, post_outcome, post_progress, set_limit, set_limits, status_of, used_on,
-  with_server,
+  add_host, add_hosts, add_machine, carry_out, claim_as, client, is_conflict, mark,
+  nothing_to_claim, operator, plan_of, post_cancel, post_outcome, post_progress, set_limit,
+  set_limits, status_of, used_on, with_server,
 }
 
 with scenarios
@@ -19,10 +19,7 @@ fn set_up_one_move() {
 
 // The machine big can go to a, once small has gone to b or c.
 fn set_up_shift() {
-  for (name, memory) in [("old", 8192), ("a", 8192), ("b", 2048), ("c", 4096)] {
-    add_host(name, memory)
-  }
-
+  add_hosts([("old", 8192), ("a", 8192), ("b", 2048), ("c", 4096)])
   add_machine("big", 8192, "old")
   add_machine("small", 2048, "a")
   mark("old")
@@ -142,7 +139,7 @@ test "a cancel neither ends a silence nor puts one off" {
 
 test "a canceled move gives up its room and its place, and its machine goes elsewhere with every try" {
   with_server(() => {
-    for (name, memory) in [("old", 8192), ("a", 8192), ("b", 16384)] { add_host(name, memory) }
+    add_hosts([("old", 8192), ("a", 8192), ("b", 16384)])
     for name in ["m1", "m2"] { add_machine(name, 4096, "old") }
     set_limits(`{"total":1}`)
     mark("old")
@@ -222,7 +219,7 @@ test "no plan waits for a shift that an operator has canceled" {
 
 test "a canceled move can jam its host, and queued machines then go around it" {
   with_server(() => {
-    for (name, memory) in [("old", 8192), ("a", 8192), ("b", 16384)] { add_host(name, memory) }
+    add_hosts([("old", 8192), ("a", 8192), ("b", 16384)])
     for name in ["m1", "m2"] { add_machine(name, 4096, "old") }
     set_limit("a", 1)
     mark("old")

@@ -1,9 +1,9 @@
 import tasks
 import server/scenarios { move_clock, power_loss, start, wait }
 import ./scene {
-  add_host, add_machine, carry_out, claim_as, client, host_of, is_conflict, mark, nothing_to_claim,
-  operator, plan_of, post_host, post_machine, post_outcome, post_progress, status_of, unmark,
-  used_on, with_server,
+  add_host, add_hosts, add_machine, carry_out, claim_as, client, host_of, is_conflict, mark,
+  nothing_to_claim, operator, plan_of, post_host, post_machine, post_outcome, post_progress,
+  status_of, unmark, used_on, with_server,
 }
 
 with scenarios
@@ -186,7 +186,7 @@ test "a disputed machine isn't shifted, and is named as stuck" {
   with_server(() => {
     id = set_up_silent_move()
     settle(id, "completed")
-    for (name, memory) in [("b", 8192), ("x", 16384)] { add_host(name, memory) }
+    add_hosts([("b", 8192), ("x", 16384)])
     add_machine("big", 16384, "x")
     mark("x")
     expect plan_of("big") == "db1 to b, big to a"

@@ -1,7 +1,7 @@
 import tasks
 import server/scenarios { Reply, power_loss, start, wait }
 import ./scene {
-  add_host, add_machine, client, is_conflict, mark, operator, post_outcome, post_progress,
+  add_hosts, add_machine, client, is_conflict, mark, operator, post_outcome, post_progress,
   status_of, with_server,
 }
 
@@ -9,7 +9,7 @@ with scenarios
 
 // The marked host old has 27 machines, and there's ample room for them.
 fn set_up_repair() {
-  for name in ["old", "a", "b", "c", "d"] { add_host(name, 262144) }
+  add_hosts([("old", 262144), ("a", 262144), ("b", 262144), ("c", 262144), ("d", 262144)])
   for m in 0..27 { add_machine("m{m}", 8192, "old") }
   mark("old")
   wait(1s)

@@ -1,18 +1,11 @@
 import server/scenarios { wait }
 import ./scene {
-  add_host, add_machine, carry_out, claim_as, client, mark, nothing_to_claim, operator, plan_of,
-  post_progress, stall, set_limit, set_limits, waits_of, with_server,
+  add_host, add_hosts, add_machine, add_machines, carry_out, claim_as, client, mark,
+  nothing_to_claim, operator, plan_of, post_progress, set_limit, set_limits, stall, waits_of,
+  with_server,
 }
 
 with scenarios
-
-fn add_hosts(hosts: [(Str, Int)]) {
-  for (name, memory) in hosts { add_host(name, memory) }
-}
-
-fn add_machines(machines: [(Str, Int, Str)]) {
-  for (name, memory, host) in machines { add_machine(name, memory, host) }
-}
 
 // ## New plans
 

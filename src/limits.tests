@@ -1,8 +1,9 @@
 import tasks
 import server/scenarios { Reply, power_loss, start, wait }
 import ./scene {
-  add_host, add_machine, carry_out, claim_as, client, is_conflict, mark, nothing_to_claim, operator,
-  plan_of, post_host, post_outcome, set_limit, set_limits, stall, unmark, waits_of, with_server,
+  add_host, add_hosts, add_machine, add_machines, carry_out, claim_as, client, is_conflict, mark,
+  nothing_to_claim, operator, plan_of, post_host, post_outcome, set_limit, set_limits, stall,
+  unmark, waits_of, with_server,
 }
 
 with scenarios
@@ -82,7 +83,7 @@ test "a limit is a whole number up to 100,000, which an operator sets on a host 
 
 test "a move counts on both hosts and in the total until it's settled, even if it's canceled" {
   with_server(() => {
-    for name in ["old", "a"] { add_host(name, 8) }
+    add_hosts([("old", 8), ("a", 8)])
     add_machine("m", 8, "old")
     mark("old")
     id = claim_as("ann", "m to a")
@@ -103,7 +104,7 @@ fn is_at_total_limit() -> Bool {
 
 // The machines m1 to m5 have to go from old to a, two at a time. Returns the first two moves.
 fn set_up_two_at_a_time() -> (Text, Text) {
-  for name in ["old", "a"] { add_host(name, 65536) }
+  add_hosts([("old", 65536), ("a", 65536)])
   for m in 1..=5 { add_machine("m{m}", 8192, "old") }
   set_limits(`{"per_host":2}`)
   mark("old")
@@ -210,8 +211,8 @@ test "when a pause and claims come at once, no move starts after the pause" {
 // ## Which move is next
 
 fn set_up_busy_host() {
-  for (name, memory) in [("x", 8192), ("y", 4096), ("a", 32768)] { add_host(name, memory) }
-  for (name, host) in [("x1", "x"), ("x2", "x"), ("y1", "y")] { add_machine(name, 4096, host) }
+  add_hosts([("x", 8192), ("y", 4096), ("a", 32768)])
+  add_machines([("x1", 4096, "x"), ("x2", 4096, "x"), ("y1", 4096, "y")])
   set_limit("x", 1)
   for host in ["x", "y"] { mark(host) }
 }
@@ -226,14 +227,8 @@ test "a step passes one that a limit holds up, if there's room for both" {
 
 test "a step doesn't pass a paused one until there's room for both" {
   with_server(() => {
-    for (name, memory) in [("x", 4096), ("y", 4096), ("a", 8192), ("b", 2048)] {
-      add_host(name, memory)
-    }
-
-    for (name, memory, host) in [("x1", 4096, "x"), ("y1", 4096, "y"), ("s", 2048, "a")] {
-      add_machine(name, memory, host)
-    }
-
+    add_hosts([("x", 4096), ("y", 4096), ("a", 8192), ("b", 2048)])
+    add_machines([("x1", 4096, "x"), ("y1", 4096, "y"), ("s", 2048, "a")])
     set_limit("x", 0)
     for host in ["x", "y"] { mark(host) }
     shift = claim_as("ann", "s to b")
@@ -248,7 +243,7 @@ test "a step doesn't pass a paused one until there's room for both" {
 
 test "a machine that's planned again keeps its host's priority" {
   with_server(() => {
-    for (name, memory) in [("x", 8192), ("y", 8192), ("a", 65536)] { add_host(name, memory) }
+    add_hosts([("x", 8192), ("y", 8192), ("a", 65536)])
     names = ["x1", "x2", "y1", "y2"]
     for name in names { add_machine(name, 4096, name[..1]) }
     set_limits(`{"total":0}`)
@@ -277,8 +272,8 @@ test "a host that's marked afresh goes last, though its plans are kept" {
 
 test "with no limits, a shift counts for the marked host that it makes room for" {
   with_server(() => {
-    for (name, memory) in [("y", 8), ("x", 1), ("b", 2), ("c", 1)] { add_host(name, memory) }
-    for (name, memory, host) in [("y1", 8, "y"), ("x1", 1, "x")] { add_machine(name, memory, host) }
+    add_hosts([("y", 8), ("x", 1), ("b", 2), ("c", 1)])
+    add_machines([("y1", 8, "y"), ("x1", 1, "x")])
     mark("y")
     expect plan_of("y1") == "no_host_large_enough"
     mark("x")
@@ -295,7 +290,7 @@ test "with no limits, a shift counts for the marked host that it makes room for"
 
 test "a plan that counts on a shift names the moves that a limit makes the shift wait for" {
   with_server(() => {
-    for (name, memory) in [("old", 8), ("z", 1), ("a", 8), ("b", 3)] { add_host(name, memory) }
+    add_hosts([("old", 8), ("z", 1), ("a", 8), ("b", 3)])
     add_machine("s", 2, "a", ["m", "n"])
     add_machine("z1", 1, "z")
     mark("z")
@@ -311,7 +306,7 @@ test "a plan that counts on a shift names the moves that a limit makes the shift
 
 test "limited_by has the first ten hosts by name" {
   with_server(() => {
-    for name in ["old", "a"] { add_host(name, 11) }
+    add_hosts([("old", 11), ("a", 11)])
     add_machine("m", 11, "old")
     for i in reverse 0..11 {
       add_host("h{i.zero_pad(2)}", 1)

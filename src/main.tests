@@ -1,8 +1,8 @@
 import tasks
 import server/scenarios { anonymous, kill, start, start_command }
 import ./scene {
-  add_host, add_machine, client, host_of, is_conflict, mark, unmark, status_of, operator, post_host,
-  post_machine, with_server,
+  add_host, add_hosts, add_machine, client, host_of, is_conflict, mark, operator, post_host,
+  post_machine, status_of, unmark, with_server,
 }
 
 with scenarios
@@ -94,7 +94,7 @@ test "a marked host takes no machines until it's back in service" {
 
 test "only a host with no machines can be removed" {
   with_server(() => {
-    for name in ["a", "b", "c"] { add_host(name, 16) }
+    add_hosts([("a", 16), ("b", 16), ("c", 16)])
     add_machine("m", 1, "a")
     expect is_conflict(operator().delete("/hosts/a"), "host_not_empty")
     expect operator().delete("/hosts/b").status() == 204

@@ -1,16 +1,16 @@
 import tasks
 import server/scenarios { checkpoint, move_clock, power_loss, start, wait }
 import ./scene {
-  add_host, add_machine, carry_out, claim_as, client, host_of, post_outcome, post_progress, stall,
-  status_of, is_conflict, mark, nothing_to_claim, operator, plan_of, post_machine, unmark, used_on,
-  with_server,
+  add_host, add_hosts, add_machine, carry_out, claim_as, client, host_of, is_conflict, mark,
+  nothing_to_claim, operator, plan_of, post_machine, post_outcome, post_progress, stall, status_of,
+  unmark, used_on, with_server,
 }
 
 with scenarios
 
 // The machine m has to leave old. It can go to a, or failing that to b.
 fn set_up_one_move() {
-  for (name, memory) in [("old", 8), ("a", 8), ("b", 9)] { add_host(name, memory) }
+  add_hosts([("old", 8), ("a", 8), ("b", 9)])
   add_machine("m", 8, "old", ["db"])
   mark("old")
   wait(1s)
@@ -18,7 +18,7 @@ fn set_up_one_move() {
 
 // The machine m can go to a, once x has gone to b.
 fn set_up_shift() {
-  for (name, memory) in [("old", 8), ("a", 8), ("b", 4)] { add_host(name, memory) }
+  add_hosts([("old", 8), ("a", 8), ("b", 4)])
   add_machine("m", 8, "old")
   add_machine("x", 2, "a")
   mark("old")
@@ -29,7 +29,7 @@ fn set_up_shift() {
 
 test "a claimed machine takes up room on both hosts, and keeps its rivals off the new one" {
   with_server(() => {
-    for name in ["old", "a"] { add_host(name, 8) }
+    add_hosts([("old", 8), ("a", 8)])
     add_machine("m", 5, "old", ["db"])
     mark("old")
     _ = claim_as("ann", "m to a")
@@ -86,7 +86,7 @@ test "when two agents claim at once, only one gets the move" {
 
 test "when a claim and a new machine want the same host at once, only one gets it" {
   with_server(() => {
-    for name in ["old", "a"] { add_host(name, 8) }
+    add_hosts([("old", 8), ("a", 8)])
     add_machine("m", 4, "old", ["db"])
     mark("old")
     wait(1s)
@@ -139,7 +139,7 @@ test "a small machine is shifted, the large one follows, and the host is empty" 
 
 test "a later move doesn't take the room that's being made for an earlier one" {
   with_server(() => {
-    for (name, memory) in [("old", 9), ("a", 9), ("b", 4)] { add_host(name, memory) }
+    add_hosts([("old", 9), ("a", 9), ("b", 4)])
     add_machine("m", 8, "old")
     add_machine("n", 1, "old")
     add_machine("x", 4, "a")
@@ -235,7 +235,7 @@ test "room is made on another host before a failed destination is tried again" {
 
 test "when a shift fails, the move that waited for it is replanned too" {
   with_server(() => {
-    for (name, memory) in [("old", 8), ("a", 8), ("b", 8), ("c", 3)] { add_host(name, memory) }
+    add_hosts([("old", 8), ("a", 8), ("b", 8), ("c", 3)])
     add_machine("m", 8, "old")
     add_machine("x", 2, "a")
     add_machine("y", 3, "b")

@@ -4,7 +4,8 @@ import server/scenarios { kill, move_clock, start, wait }
 import ./fleet { Host, Machine, Name }
 import ./migration
 import ./scene {
-  add_host, add_machine, carry_out, claim_as, mark, operator, plan_of, unmark, with_server,
+  add_host, add_hosts, add_machine, add_machines, carry_out, claim_as, mark, operator, plan_of,
+  unmark, with_server,
 }
 import ./status
 
@@ -12,8 +13,8 @@ with scenarios
 
 test "a marked host's machines are planned largest first, and the plans survive a crash" {
   with_server(() => {
-    for (name, memory) in [("old", 16), ("a", 8), ("b", 9)] { add_host(name, memory) }
-    for (name, memory) in [("m1", 4), ("m2", 5), ("m3", 7)] { add_machine(name, memory, "old") }
+    add_hosts([("old", 16), ("a", 8), ("b", 9)])
+    add_machines([("m1", 4, "old"), ("m2", 5, "old"), ("m3", 7, "old")])
     mark("old")
     expect operator().get("/machines/m1").text_at("status") == "planning"
     expect ["m1", "m2", "m3"].map(plan_of) == ["m1 to b", "m2 to b", "m3 to a"]
@@ -71,10 +72,7 @@ test "a blocker is forgotten when its host is unmarked" {
 
 test "a plan is replaced when its destination is filled, marked or removed" {
   with_server(() => {
-    for (name, memory) in [("old", 8), ("a", 8), ("b", 9), ("c", 10), ("d", 11)] {
-      add_host(name, memory)
-    }
-
+    add_hosts([("old", 8), ("a", 8), ("b", 9), ("c", 10), ("d", 11)])
     add_machine("m", 8, "old")
     mark("old")
     expect plan_of("m") == "m to a"
@@ -91,7 +89,7 @@ test "a plan is replaced when its destination is filled, marked or removed" {
 
 test "the host that was marked first gets scarce room" {
   with_server(() => {
-    for name in ["first", "also"] { add_host(name, 8) }
+    add_hosts([("first", 8), ("also", 8)])
     add_machine("small", 4, "first")
     add_machine("big", 8, "also")
     mark("first")
@@ -107,11 +105,8 @@ test "the host that was marked first gets scarce room" {
 
 test "a host's machines are packed another way if the tightest fits leave one behind" {
   with_server(() => {
-    for (name, memory) in [("old", 9), ("a", 4), ("b", 5)] { add_host(name, memory) }
-    for (name, memory) in [("m", 3), ("n", 2), ("o", 2), ("p", 2)] {
-      add_machine(name, memory, "old")
-    }
-
+    add_hosts([("old", 9), ("a", 4), ("b", 5)])
+    add_machines([("m", 3, "old"), ("n", 2, "old"), ("o", 2, "old"), ("p", 2, "old")])
     mark("old")
     expect ["m", "n", "o", "p"].map(plan_of) == ["m to b", "n to a", "o to a", "p to b"]
   })
@@ -119,11 +114,14 @@ test "a host's machines are packed another way if the tightest fits leave one be
 
 test "the others are packed another way even if one machine can't go anywhere" {
   with_server(() => {
-    for (name, memory) in [("old", 29), ("a", 4), ("b", 5)] { add_host(name, memory) }
-    for (name, memory) in [("giant", 20), ("m", 3), ("n", 2), ("o", 2), ("p", 2)] {
-      add_machine(name, memory, "old")
-    }
-
+    add_hosts([("old", 29), ("a", 4), ("b", 5)])
+    add_machines([
+      ("giant", 20, "old"),
+      ("m", 3, "old"),
+      ("n", 2, "old"),
+      ("o", 2, "old"),
+      ("p", 2, "old"),
+    ])
     mark("old")
     expect plan_of("giant") == "no_host_large_enough"
     expect ["m", "n", "o", "p"].map(plan_of) == ["m to b", "n to a", "o to a", "p to b"]
@@ -132,7 +130,7 @@ test "the others are packed another way even if one machine can't go anywhere" {
 
 test "a machine leaves the one host that another may go to" {
   with_server(() => {
-    for (name, memory) in [("old", 16), ("a", 8), ("b", 9)] { add_host(name, memory) }
+    add_hosts([("old", 16), ("a", 8), ("b", 9)])
     add_machine("m", 8, "old")
     add_machine("n", 8, "old", ["db"])
     add_machine("x", 1, "b", ["db"])
@@ -143,7 +141,7 @@ test "a machine leaves the one host that another may go to" {
 
 test "if no packing empties the host, the machines that can leave still do" {
   with_server(() => {
-    for (name, memory) in [("old", 9), ("a", 5), ("b", 4)] { add_host(name, memory) }
+    add_hosts([("old", 9), ("a", 5), ("b", 4)])
     for name in ["m", "n", "o"] { add_machine(name, 3, "old") }
     mark("old")
     expect ["m", "n", "o"].map(plan_of) == ["m to b", "n to a", "no_way_to_make_room"]
@@ -152,7 +150,7 @@ test "if no packing empties the host, the machines that can leave still do" {
 
 test "a machine that's to be shifted is shown as queued, while the shift is wanted" {
   with_server(() => {
-    for (name, memory) in [("old", 8), ("a", 8), ("b", 4)] { add_host(name, memory) }
+    add_hosts([("old", 8), ("a", 8), ("b", 4)])
     add_machine("m", 8, "old")
     add_machine("x", 2, "a")
     mark("old")
@@ -166,11 +164,8 @@ test "a machine that's to be shifted is shown as queued, while the shift is want
 
 test "a blocker counts the plans that were made after it" {
   with_server(() => {
-    for (name, memory) in [("old", 12), ("a", 8), ("b", 8)] { add_host(name, memory) }
-    for (name, memory, host) in [("m", 6, "old"), ("n", 4, "old"), ("x", 4, "a"), ("y", 5, "b")] {
-      add_machine(name, memory, host)
-    }
-
+    add_hosts([("old", 12), ("a", 8), ("b", 8)])
+    add_machines([("m", 6, "old"), ("n", 4, "old"), ("x", 4, "a"), ("y", 5, "b")])
     mark("old")
     expect ["m", "n"].map(plan_of) == ["not_enough_memory", "n to a"]
     expect operator().get("/machines/m").int_at("blocker.most_free_mib") == 3
@@ -179,11 +174,8 @@ test "a blocker counts the plans that were made after it" {
 
 test "when a move no longer needs its shift, a plan that counted on the shift is made again" {
   with_server(() => {
-    for (name, memory) in [("old", 8), ("a", 16), ("b", 6), ("c", 3)] { add_host(name, memory) }
-    for (name, memory, host) in [("m", 8, "old"), ("x", 5, "a"), ("z", 7, "a"), ("y", 3, "b")] {
-      add_machine(name, memory, host)
-    }
-
+    add_hosts([("old", 8), ("a", 16), ("b", 6), ("c", 3)])
+    add_machines([("m", 8, "old"), ("x", 5, "a"), ("z", 7, "a"), ("y", 3, "b")])
     mark("old")
     _ = claim_as("ann", "y to c")
     expect operator().delete("/machines/z").status() == 204

@@ -36,6 +36,14 @@ pub fn add_machine(name: Str, memory_mib: Int, host: Str, groups: List<Text> = [
   expect post_machine(name, memory_mib, host, groups).status() == 201
 }
 
+pub fn add_hosts(hosts: [(Str, Int)]) {
+  for (name, memory) in hosts { add_host(name, memory) }
+}
+
+pub fn add_machines(machines: [(Str, Int, Str)]) {
+  for (name, memory, host) in machines { add_machine(name, memory, host) }
+}
+
 pub fn host_of(machine: Str) -> Text { operator().get("/machines/{machine}").text_at("host") }
 
 pub fn mark(host: Str) {

@@ -1,15 +1,15 @@
 import time
 import server/scenarios { TestClient, anonymous, fill_in_path, served_routes, wait }
 import ./scene {
-  add_host, add_machine, claim_as, client, mark, nothing_to_claim, operator, plan_of, post_outcome,
-  post_progress, with_server,
+  add_host, add_hosts, add_machine, add_machines, claim_as, client, mark, nothing_to_claim,
+  operator, plan_of, post_outcome, post_progress, with_server,
 }
 
 with scenarios
 
 test "an operator sees what still blocks each marked host" {
   with_server(() => {
-    for (name, memory) in [("old", 32), ("a", 8), ("b", 4), ("done", 8)] { add_host(name, memory) }
+    add_hosts([("old", 32), ("a", 8), ("b", 4), ("done", 8)])
     add_machine("big", 8, "old")
     add_machine("huge", 20, "old")
     add_machine("x", 2, "a")
@@ -40,7 +40,7 @@ test "a blocker's rivals begin with the one on the only host that has room" {
       add_machine("big{i}", 15360, "h{i}")
     }
 
-    for (name, memory) in [("z", 8192), ("old", 4096)] { add_host(name, memory) }
+    add_hosts([("z", 8192), ("old", 4096)])
     add_machine("rz", 2048, "z", ["g"])
     add_machine("m", 4096, "old", ["g"])
     mark("old")
@@ -55,11 +55,8 @@ test "a blocker's rivals begin with the one on the only host that has room" {
 
 test "a plan names only the moves that it has to wait for" {
   with_server(() => {
-    for (name, memory) in [("old", 8), ("a", 16), ("b", 4)] { add_host(name, memory) }
-    for (name, memory, host) in [("m", 8, "old"), ("x", 2, "a"), ("y", 8, "a")] {
-      add_machine(name, memory, host)
-    }
-
+    add_hosts([("old", 8), ("a", 16), ("b", 4)])
+    add_machines([("m", 8, "old"), ("x", 2, "a"), ("y", 8, "a")])
     mark("old")
     _ = claim_as("ann", "x to b")
     expect operator().get("/machines/m").json_at("waiting_for") == `["x"]`
@@ -70,11 +67,8 @@ test "a plan names only the moves that it has to wait for" {
 
 test "a plan that's held up behind another names the move that both wait for" {
   with_server(() => {
-    for (name, memory) in [("old", 8), ("next", 1), ("a", 9), ("b", 4)] { add_host(name, memory) }
-    for (name, memory, host) in [("m", 8, "old"), ("n", 1, "next"), ("x", 4, "a")] {
-      add_machine(name, memory, host)
-    }
-
+    add_hosts([("old", 8), ("next", 1), ("a", 9), ("b", 4)])
+    add_machines([("m", 8, "old"), ("n", 1, "next"), ("x", 4, "a")])
     mark("old")
     _ = claim_as("ann", "x to b")
     mark("next")
@@ -85,7 +79,7 @@ test "a plan that's held up behind another names the move that both wait for" {
 
 test "a plan names up to ten moves that it waits for" {
   with_server(() => {
-    for (name, memory) in [("old", 11), ("a", 11), ("b", 6), ("c", 5)] { add_host(name, memory) }
+    add_hosts([("old", 11), ("a", 11), ("b", 6), ("c", 5)])
     add_machine("m", 11, "old")
     for x in 0..11 { add_machine("x{x}", 1, "a") }
     mark("old")
@@ -97,7 +91,7 @@ test "a plan names up to ten moves that it waits for" {
 
 test "a settled move shows where it went, and when each thing happened" {
   with_server(() => {
-    for name in ["old", "a"] { add_host(name, 8) }
+    add_hosts([("old", 8), ("a", 8)])
     add_machine("m", 8, "old")
     mark("old")
     id = claim_as("ann", "m to a")
