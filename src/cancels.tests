@@ -2,7 +2,7 @@
 import tasks
 import server/scenarios { Reply, power_loss, start, wait }
 import ./scene {
-  add_host, add_hosts, add_machine, carry_out, claim_as, client, is_conflict, mark,
+  add_host, add_hosts, add_machine, carry_out, claim_as, client, give_outcome, is_conflict, mark,
   nothing_to_claim, operator, plan_of, post_cancel, post_outcome, post_progress, set_limit,
   set_limits, status_of, used_on, with_server,
 }
@@ -65,7 +65,7 @@ test "a settled move can't be canceled, and trying opens no dispute" {
     (id, outcome) = (claim_as("ann", "m1 to a"), each("completed", "failed"))
     was_canceled = each(false, true)
     if was_canceled { cancel(id) }
-    expect post_outcome("ann", id, outcome).status() == 200
+    give_outcome("ann", id, outcome)
     expect is_conflict(post_cancel("olga", id), "already_settled")
     expect summary(show(id)) == if was_canceled { "{outcome}, by olga" } else { "{outcome}" }
     expect operator().get("/disputes").json_at("disputes") == "[]"
@@ -275,7 +275,7 @@ test "when a cancel races a stall, the try is spared just if the operator is nam
 
     is_named = replies == ["silent, by olga", "canceling, by olga"]
     expect is_named or replies == ["canceling", "canceling"]
-    expect post_outcome("ann", id, "failed").status() == 200
+    give_outcome("ann", id, "failed")
     expect tries_of("m1") == if is_named { 3 } else { 2 }
   })
 }

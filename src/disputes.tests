@@ -1,8 +1,8 @@
 import tasks
 import server/scenarios { move_clock, power_loss, start, wait }
 import ./scene {
-  add_host, add_hosts, add_machine, carry_out, claim_as, client, host_of, is_conflict, mark,
-  nothing_to_claim, operator, plan_of, post_host, post_machine, post_outcome, post_progress,
+  add_host, add_hosts, add_machine, carry_out, claim_as, client, give_outcome, host_of, is_conflict,
+  mark, nothing_to_claim, operator, plan_of, post_host, post_machine, post_outcome, post_progress,
   status_of, unmark, used_on, with_server,
 }
 
@@ -18,8 +18,6 @@ fn set_up_silent_move() -> Text {
   wait(61s)
   id
 }
-
-fn settle(id: Str, outcome: Str) { expect post_outcome("olga", id, outcome).status() == 200 }
 
 fn contradict(id: Str, outcome: Str, by: Str = "ann") {
   expect is_conflict(post_outcome(by, id, outcome), "already_settled")
@@ -45,7 +43,7 @@ fn expect_db1_disputed_on_a(id: Str) {
 test "a move that was called failed but completed is disputed, until an operator corrects it" {
   with_server(() => {
     id = set_up_silent_move()
-    settle(id, "failed")
+    give_outcome("olga", id, "failed")
     contradict(id, "completed")
     expect_db1_disputed_on_a(id)
     power_loss()
@@ -68,7 +66,7 @@ test "a move that was called failed but completed is disputed, until an operator
 test "a host isn't empty while a move off it is disputed, and only an operator ends that" {
   with_server(() => {
     id = set_up_silent_move()
-    settle(id, "completed")
+    give_outcome("olga", id, "completed")
     expect status_of("old") == "empty"
     contradict(id, "failed")
     expect operator().get("/emptying").text_at("hosts.0.status") == "disputed"
@@ -84,7 +82,7 @@ test "a host isn't empty while a move off it is disputed, and only an operator e
 test "a disputed host keeps what it was given, and plans treat it as out of service" {
   with_server(() => {
     id = set_up_silent_move()
-    settle(id, "failed")
+    give_outcome("olga", id, "failed")
     add_machine("db2", 4096, "a", ["db"])
     contradict(id, "completed")
     expect status_of("a") == "disputed" and used_on("a") == 4096
@@ -103,9 +101,9 @@ test "a disputed host keeps what it was given, and plans treat it as out of serv
 test "only the move's agent or an operator opens a dispute, and not by a repeat" {
   with_server(() => {
     id = set_up_silent_move()
-    settle(id, "failed")
+    give_outcome("olga", id, "failed")
     expect post_outcome("bo", id, "completed").status() == 403
-    expect post_outcome("ann", id, "failed").status() == 200
+    give_outcome("ann", id, "failed")
     expect is_conflict(post_progress("ann", id, 0), "already_settled")
     expect open_disputes() == "[]" and operator().delete("/disputes/{id}").status() == 404
     contradict(id, "completed", by: "olga")
@@ -116,7 +114,7 @@ test "only the move's agent or an operator opens a dispute, and not by a repeat"
 test "whatever fails, a dispute is saved before its 409" {
   with_server(() => {
     id = set_up_silent_move()
-    settle(id, "failed")
+    give_outcome("olga", id, "failed")
     ann = client("ann").with_header("idempotency-key", "an outcome")
     (path, body) = ("/moves/{id}/outcome", `{"outcome":"completed"}`)
     reply = simulate(() => ann.post(path, body))
@@ -130,7 +128,7 @@ test "whatever fails, a dispute is saved before its 409" {
 test "a dispute opens even if its host and machine were removed, and covers them if they return" {
   with_server(() => {
     id = set_up_silent_move()
-    settle(id, "completed")
+    give_outcome("olga", id, "completed")
     for path in ["/hosts/old", "/machines/db1"] { expect operator().delete(path).status() == 204 }
     contradict(id, "failed")
     expect open_disputes() == listed(id, "db1", "old")
@@ -143,7 +141,7 @@ test "a dispute opens even if its host and machine were removed, and covers them
 test "when a contradiction, a claim and a rival come at once, none gets in after the dispute" {
   with_server(() => {
     id = set_up_silent_move()
-    settle(id, "failed")
+    give_outcome("olga", id, "failed")
     wait(1s)
 
     // Two statuses, and the memory that was used on a once the dispute was open.
@@ -168,7 +166,7 @@ test "when a contradiction, a claim and a rival come at once, none gets in after
 test "a move that was claimed goes on, but none that was only planned starts" {
   with_server(() => {
     id = set_up_silent_move()
-    settle(id, "failed")
+    give_outcome("olga", id, "failed")
     add_host("x", 1)
     add_machine("web", 1, "x")
     mark("x")
@@ -177,7 +175,7 @@ test "a move that was claimed goes on, but none that was only planned starts" {
     contradict(id, "completed")
     expect client("bo").post("/claims", "").status() == 204 and plan_of("db1") == "moving"
     expect post_progress("bo", again, 1).text_at("status") == "copying"
-    expect post_outcome("bo", again, "completed").status() == 200
+    give_outcome("bo", again, "completed")
     expect host_of("db1") == "a" and plan_of("db1") == "disputed"
   })
 }
@@ -185,7 +183,7 @@ test "a move that was claimed goes on, but none that was only planned starts" {
 test "a disputed machine isn't shifted, and is named as stuck" {
   with_server(() => {
     id = set_up_silent_move()
-    settle(id, "completed")
+    give_outcome("olga", id, "completed")
     add_hosts([("b", 8192), ("x", 16384)])
     add_machine("big", 16384, "x")
     mark("x")
@@ -202,7 +200,7 @@ test "a disputed machine isn't shifted, and is named as stuck" {
 test "a disputed host's other machines leave only if it's marked, and so make way for a correction" {
   with_server(() => {
     id = set_up_silent_move()
-    settle(id, "failed")
+    give_outcome("olga", id, "failed")
     (memory, groups, refusal) =
       each((8193, List<Text>(), "no_room"), (1, ["db"], "must_stay_apart"))
     add_machine("other", memory, "a", groups)
@@ -230,7 +228,7 @@ test "disputes are listed as they opened, and a host with two takes either machi
     mark("x")
     second = claim_as("ann", "web to a")
     wait(61s)
-    for id in [first, second] { settle(id, "failed") }
+    for id in [first, second] { give_outcome("olga", id, "failed") }
     contradict(second, "completed")
     move_clock(-1h)
     wait(3s)

@@ -1,8 +1,8 @@
 import tasks
 import server/scenarios { Reply, power_loss, start, wait }
 import ./scene {
-  add_hosts, add_machine, client, is_conflict, mark, operator, post_outcome, post_progress,
-  status_of, with_server,
+  add_hosts, add_machine, client, give_outcome, is_conflict, mark, operator, post_outcome,
+  post_progress, status_of, with_server,
 }
 
 with scenarios
@@ -23,12 +23,8 @@ fn claim_any(agent: Str) -> Text {
   reply.text_at("id")
 }
 
-fn report(caller: Str, id: Str, outcome: Str) {
-  expect post_outcome(caller, id, outcome).status() == 200
-}
-
 fn fail_twice(agent: Str) {
-  for _ in 0..2 { report(agent, claim_any(agent), "failed") }
+  for _ in 0..2 { give_outcome(agent, claim_any(agent), "failed") }
 }
 
 fn is_refused(agent: Str) -> Bool { is_conflict(post_claim(agent), "held_back") }
@@ -45,7 +41,7 @@ test "an agent that fails twice is held back, and another empties the host" {
     expect is_refused("bo") and held_back() == `["bo"]`
 
     wait(1s)
-    for _ in 0..27 { report("ann", claim_any("ann"), "completed") }
+    for _ in 0..27 { give_outcome("ann", claim_any("ann"), "completed") }
     expect status_of("old") == "empty"
   })
 }
@@ -60,7 +56,7 @@ test "a held-back agent gets one move a minute after its latest failure, until i
       wait(1s)
       id = claim_any("bo")
       expect is_refused("bo")
-      report("bo", id, outcome)
+      give_outcome("bo", id, outcome)
     }
 
     expect held_back() == "[]"
@@ -72,14 +68,14 @@ test "a repeated failure, one before a success and one that an operator gives ho
   with_server(() => {
     set_up_repair()
     first = claim_any("bo")
-    for _ in 0..2 { report("bo", first, "failed") }
+    for _ in 0..2 { give_outcome("bo", first, "failed") }
     expect held_back() == "[]"
-    for outcome in ["completed", "failed"] { report("bo", claim_any("bo"), outcome) }
+    for outcome in ["completed", "failed"] { give_outcome("bo", claim_any("bo"), outcome) }
     expect held_back() == "[]"
 
     fourth = claim_any("bo")
     wait(61s)
-    report("olga", fourth, "failed")
+    give_outcome("olga", fourth, "failed")
     expect held_back() == "[]" and post_claim("bo").status() == 201
   })
 }
@@ -88,15 +84,15 @@ test "a contradiction neither starts a hold nor ends one" {
   with_server(() => {
     set_up_repair()
     (first, second) = (claim_any("bo"), claim_any("bo"))
-    report("bo", first, "completed")
-    report("bo", second, "failed")
+    give_outcome("bo", first, "completed")
+    give_outcome("bo", second, "failed")
     expect is_conflict(post_outcome("bo", first, "failed"), "already_settled")
     expect held_back() == "[]"
 
     wait(1s)
-    report("bo", claim_any("bo"), "failed")
+    give_outcome("bo", claim_any("bo"), "failed")
     expect is_conflict(post_outcome("bo", second, "completed"), "already_settled")
-    report("bo", first, "completed")
+    give_outcome("bo", first, "completed")
     expect held_back() == `["bo"]`
   })
 }
@@ -107,10 +103,10 @@ test "a held-back agent still reports on its moves, and only its own success end
     (abandoned, finished) = (claim_any("bo"), claim_any("bo"))
     for agent in ["bo", "ann"] { fail_twice(agent) }
     wait(1h)
-    report("olga", abandoned, "completed")
+    give_outcome("olga", abandoned, "completed")
     expect is_refused("bo") and held_back() == `["ann","bo"]`
     expect post_progress("bo", finished, 1).text_at("status") == "copying"
-    report("bo", finished, "completed")
+    give_outcome("bo", finished, "completed")
     expect held_back() == `["ann"]` and post_claim("bo").status() == 201
   })
 }

@@ -1,9 +1,9 @@
 import tasks
 import server/scenarios { Reply, power_loss, start, wait }
 import ./scene {
-  add_host, add_hosts, add_machine, add_machines, carry_out, claim_as, client, is_conflict, mark,
-  nothing_to_claim, operator, plan_of, post_host, post_outcome, set_limit, set_limits, stall,
-  unmark, waits_of, with_server,
+  add_host, add_hosts, add_machine, add_machines, carry_out, claim_as, client, give_outcome,
+  is_conflict, mark, nothing_to_claim, operator, plan_of, post_host, post_outcome, set_limit,
+  set_limits, stall, unmark, waits_of, with_server,
 }
 
 with scenarios
@@ -89,14 +89,12 @@ test "a move counts on both hosts and in the total until it's settled, even if i
     id = claim_as("ann", "m to a")
     stall(id)
     expect ["old", "a"].map(count_on) == ["1", "1"] and limits() == `{"moves":1}`
-    expect post_outcome("ann", id, each("completed", "failed")).status() == 200
+    give_outcome("ann", id, each("completed", "failed"))
     expect ["old", "a"].map(count_on) == ["0", "0"] and limits() == `{"moves":0}`
   })
 }
 
 // ## Claims
-
-fn complete(id: Str) { expect post_outcome("ann", id, "completed").status() == 200 }
 
 fn is_at_total_limit() -> Bool {
   operator().get("/emptying").json_at("at_total_limit") == "true"
@@ -125,7 +123,7 @@ test "a host's moves start only up to its limit, even after a restart or with 20
     start([])
     expect_m3_held_up()
 
-    complete(first)
+    give_outcome("ann", first, "completed")
     replies = simulate(only: [], () => {
       tasks.map_index(20, i => client(if i % 2 == 0 { "ann" } else { "bo" }).post("/claims", ""))
     })
@@ -138,7 +136,7 @@ test "a host's moves start only up to its limit, even after a restart or with 20
 test "a lower limit cancels nothing, and holds up new moves until the count is below it" {
   with_server(() => {
     (first, second) = set_up_two_at_a_time()
-    complete(first)
+    give_outcome("ann", first, "completed")
     third = claim_as("ann", "m3 to a")
     set_limit("old", 1)
     expect nothing_to_claim() and count_on("old") == "2 of 1"
@@ -146,9 +144,9 @@ test "a lower limit cancels nothing, and holds up new moves until the count is b
       expect operator().get("/moves/{id}").text_at("status") == "copying"
     }
 
-    complete(second)
+    give_outcome("ann", second, "completed")
     expect nothing_to_claim()
-    complete(third)
+    give_outcome("ann", third, "completed")
     _ = claim_as("ann", "m4 to a")
     expect nothing_to_claim()
     expect count_in(operator().delete("/hosts/old/limit")) == "1 of 2"
@@ -164,7 +162,7 @@ test "silent and canceled moves fill a limit on either host, or the total" {
     set_limits(if limited == "total" { `{"total":2}` } else { `{"per_host":3}` })
     if limited != "total" { set_limit(limited, 2) }
     expect nothing_to_claim() and is_at_total_limit() == (limited == "total")
-    complete(first)
+    give_outcome("ann", first, "completed")
     expect not is_at_total_limit()
     _ = claim_as("ann", "m3 to a")
   })
@@ -183,7 +181,7 @@ test "a host's own limit may be higher than per_host" {
 test "held_back comes before a pause" {
   with_server(() => {
     (first, second) = set_up_two_at_a_time()
-    for id in [first, second] { expect post_outcome("ann", id, "failed").status() == 200 }
+    for id in [first, second] { give_outcome("ann", id, "failed") }
     set_limits(each(`{"total":0}`, `{"per_host":0}`))
     expect nothing_to_claim() and is_conflict(client("ann").post("/claims", ""), "held_back")
   })
@@ -234,7 +232,7 @@ test "a step doesn't pass a paused one until there's room for both" {
     shift = claim_as("ann", "s to b")
     expect ["a", "b"].map(count_on) == ["1", "1"] and nothing_to_claim()
     expect waits_of("y1") == `[] ["s"]`
-    complete(shift)
+    give_outcome("ann", shift, "completed")
     _ = claim_as("ann", "y1 to a")
     expect plan_of("x1") == "x1 to a" and operator().get("/machines/x1").int_at("tries_left") == 3
     expect waits_of("x1") == `["x"] []`

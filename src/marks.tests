@@ -1,24 +1,15 @@
 // Hosts take their turns in the order that they were marked.
-import json
 import random
 import server/scenarios { kill, move_clock, start, wait }
 import ./scene {
-  add_host, add_machine, claim_as, mark, nothing_to_claim, operator, plan_of, unmark, with_server,
+  add_host, add_machine, claim_as, mark, nothing_to_claim, operator, plan_of, read_pages, unmark,
+  with_server,
 }
 
 with scenarios
 
-data Listed is json.Json { name: Text }
-data Page is json.Json { hosts: List<Listed>, next: Text? }
-
 fn marked_hosts(page_size: Int = 50) -> List<Text> {
-  var names = List<Text>(), cursor = ""
-  loop {
-    reply = operator().get("/emptying?limit={page_size}&from={cursor}")
-    page = json.try_decode<Page>(reply.body) else panic("it's a page")
-    names.append(page.hosts.map(host => host.name))
-    cursor = page.next else return names
-  }
+  read_pages(operator(), "/emptying", "hosts", "name", page_size)
 }
 
 fn add_full_host(name: Str) {

@@ -1,9 +1,9 @@
 import tasks
 import server/scenarios { checkpoint, move_clock, power_loss, start, wait }
 import ./scene {
-  add_host, add_hosts, add_machine, carry_out, claim_as, client, host_of, is_conflict, mark,
-  nothing_to_claim, operator, plan_of, post_machine, post_outcome, post_progress, stall, status_of,
-  unmark, used_on, with_server,
+  add_host, add_hosts, add_machine, carry_out, claim_as, client, give_outcome, host_of, is_conflict,
+  mark, nothing_to_claim, operator, plan_of, post_machine, post_outcome, post_progress, stall,
+  status_of, unmark, used_on, with_server,
 }
 
 with scenarios
@@ -146,7 +146,7 @@ test "a later move doesn't take the room that's being made for an earlier one" {
     mark("old")
     shift = claim_as("bo", "x to b")
     expect nothing_to_claim()
-    expect post_outcome("bo", shift, "completed").status() == 200
+    give_outcome("bo", shift, "completed")
     _ = claim_as("ann", "m to a")
     _ = claim_as("bo", "n to a")
   })
@@ -158,7 +158,7 @@ test "a machine that arrives on a host that was marked meanwhile is moved on" {
     id = claim_as("ann", "m to a")
     mark("a")
     expect status_of("a") == "emptying"
-    expect post_outcome("ann", id, "completed").status() == 200
+    give_outcome("ann", id, "completed")
     carry_out("m to b")
     expect status_of("a") == "empty"
   })
@@ -170,7 +170,7 @@ test "an outcome comes from the move's agent, and can be repeated but not change
     id = claim_as("ann", "m to a")
     expect post_outcome("bo", id, "failed").status() == 403
     expect is_conflict(post_outcome("olga", id, "failed"), "agent_not_silent")
-    for _ in 0..2 { expect post_outcome("ann", id, "failed").status() == 200 }
+    for _ in 0..2 { give_outcome("ann", id, "failed") }
     expect post_outcome("bo", id, "failed").status() == 403
     if each(false, true) {
       since = checkpoint()
@@ -197,7 +197,7 @@ test "whatever fails, retries claim one move and settle it once" {
       wait(1s)
     })
 
-    expect post_outcome("ann", ann.post("/claims", "").text_at("id"), "completed").status() == 200
+    give_outcome("ann", ann.post("/claims", "").text_at("id"), "completed")
     expect ["old", "a", "b"].map(used_on) == [8, 0, 2]
     carry_out("m to a")
   })
@@ -254,7 +254,7 @@ test "a stalled move is canceled, keeps its room until its agent has stopped, an
     id = claim_as("ann", "m to a")
     stall(id)
     expect used_on("old") == 8 and used_on("a") == 8 and nothing_to_claim()
-    expect post_outcome("ann", id, "failed").status() == 200
+    give_outcome("ann", id, "failed")
     carry_out("m to b")
   })
 }
@@ -275,7 +275,7 @@ test "a move that completes before its agent can stop it has still moved the mac
     set_up_one_move()
     id = claim_as("ann", "m to a")
     stall(id)
-    expect post_outcome("ann", id, "completed").status() == 200
+    give_outcome("ann", id, "completed")
     expect host_of("m") == "a" and status_of("old") == "empty"
   })
 }
@@ -300,7 +300,7 @@ test "progress comes from the move's agent, until it's settled" {
     expect post_progress("ann", "nothing", 1).status() == 404
     expect post_progress("ann", id, 0).status() == 200
     expect operator().get("/hosts/old").int_at("machines.0.move.remaining_mib") == 0
-    expect post_outcome("ann", id, "completed").status() == 200
+    give_outcome("ann", id, "completed")
     expect is_conflict(post_progress("ann", id, 0), "already_settled")
   })
 }
@@ -327,7 +327,7 @@ test "a silent agent's move keeps its room for months, until an operator gives t
     expect post_outcome("olga", id, outcome).text_at("settled_by") == "olga"
     expect host_of("m") == host and used_on("old") + used_on("a") == 8
     expect is_conflict(post_progress("ann", id, 1), "already_settled")
-    expect post_outcome("ann", id, outcome).status() == 200
+    give_outcome("ann", id, outcome)
   })
 }
 
@@ -342,7 +342,7 @@ test "an agent that comes back carries on if it has gained ground, and stops if 
     expect post_progress("ann", id, 4).text_at("status") == "canceling"
     wait(1h)
     expect status_of_move(id) == "silent"
-    expect post_outcome("ann", id, "failed").status() == 200
+    give_outcome("ann", id, "failed")
   })
 }
 
@@ -367,7 +367,7 @@ test "a clock that's set back neither ends a silence nor locks the agent out" {
     expect operator().post("/machines/m/retry", "").text_at("move.status") == "silent"
     expect post_progress("ann", id, 4).text_at("status") == "copying"
     wait(62s)
-    expect post_outcome("olga", id, "failed").status() == 200
+    give_outcome("olga", id, "failed")
   })
 }
 

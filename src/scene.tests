@@ -103,6 +103,10 @@ pub fn post_outcome(caller: Str, id: Str, outcome: Str) -> Reply {
   client(caller).post("/moves/{id}/outcome", json.object().put("outcome", outcome).finish())
 }
 
+pub fn give_outcome(caller: Str, id: Str, outcome: Str) {
+  expect post_outcome(caller, id, outcome).status() == 200
+}
+
 // Has ann claim the move that's described, and report this outcome.
 pub fn carry_out(described: Str, outcome: Str = "completed") {
   expect post_outcome("ann", claim_as("ann", described), outcome).text_at("status") == outcome
@@ -120,5 +124,24 @@ pub fn stall(id: Str) {
   for status in ["copying", "copying", "copying", "canceling"] {
     wait(45s)
     expect post_progress("ann", id, 100).text_at("status") == status
+  }
+}
+
+// Follows a list's pages to the end, and returns that field of each item.
+pub fn read_pages(
+  caller: TestClient,
+  path: Str,
+  list: Str,
+  field: Str,
+  page_size: Int = 1,
+) -> List<Text> {
+  var found = List<Text>(), from = ""
+  loop {
+    page = caller.get("{path}?limit={page_size}&from={from}")
+    size = page.int_at("{list}.size")
+    expect size <= page_size
+    for at in 0..size { found.push(page.text_at("{list}.{at}.{field}")) }
+    if not page.contains(`"next"`) { return found }
+    from = page.text_at("next")
   }
 }

@@ -1,8 +1,8 @@
 import time
-import server/scenarios { TestClient, anonymous, fill_in_path, served_routes, wait }
+import server/scenarios { anonymous, fill_in_path, served_routes, wait }
 import ./scene {
   add_host, add_hosts, add_machine, add_machines, claim_as, client, mark, nothing_to_claim,
-  operator, plan_of, post_outcome, post_progress, with_server,
+  operator, plan_of, post_outcome, post_progress, read_pages, with_server,
 }
 
 with scenarios
@@ -114,17 +114,6 @@ test "a settled move shows where it went, and when each thing happened" {
       expect (Clock.now() - at).seconds() == seconds_ago
     }
   })
-}
-
-// Follows a list's pages of one item to the end, and returns that field of each item.
-fn read_pages(caller: TestClient, path: Str, list: Str, field: Str) -> List<Text> {
-  var found = List<Text>(), from = ""
-  loop {
-    page = caller.get("{path}?limit=1&from={from}")
-    if page.int_at("{list}.size") > 0 { found.push(page.text_at("{list}.0.{field}")) }
-    if not page.contains(`"next"`) { return found }
-    from = page.text_at("next")
-  }
 }
 
 test "the pages of a list have each move or marked host once, oldest first" {
