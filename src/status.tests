@@ -143,6 +143,8 @@ test "every route needs a token, and all but an agent's own need an operator's" 
     "POST /moves/:id/outcome",
   ]
   with_server(() => {
+    add_host("a", 8)
+    add_machine("a", 1, "a")
     routes = served_routes().filter(((_, pattern)) => pattern != "/healthz")
     expect routes.size > for_agents.size
     for (method, pattern) in routes {
@@ -154,28 +156,6 @@ test "every route needs a token, and all but an agent's own need an operator's" 
         is_refused = client("ann").call(method, path, "").status() == 403
         expect is_refused == not for_agents.has("{method} {pattern}")
       }
-    }
-  })
-}
-
-test "an agent can't use an operator's routes" {
-  with_server(() => {
-    add_host("a", 8)
-    add_machine("m", 1, "a")
-    for route in [
-      "GET /emptying",
-      "GET /hosts",
-      "GET /hosts/a",
-      "DELETE /hosts/a",
-      "PUT /hosts/a/emptying",
-      "DELETE /hosts/a/emptying",
-      "GET /machines/m",
-      "POST /machines",
-      "DELETE /machines/m",
-      "POST /machines/m/retry",
-    ] {
-      words = route.words().list()
-      expect client("ann").call(words[0], words[1], "").status() == 403
     }
   })
 }
