@@ -135,6 +135,26 @@ test "a cancel neither ends a silence nor puts one off" {
   })
 }
 
+test "a cancel ignores a body, and a repeated claim still gets its first reply" {
+  with_server(() => {
+    set_up_one_move()
+    wait(1s)
+    ann = client("ann").with_header("idempotency-key", "k1")
+    first = ann.post("/claims", "")
+    id = first.text_at("id")
+    expect first.status() == 201 and first.text_at("status") == "copying"
+    expect summary(operator().post("/moves/{id}/cancel", `{"why": "slow"}`)) == "canceling, by olga"
+
+    for is_settled in [false, true] {
+      if is_settled { give_outcome("ann", id, "failed") }
+      repeated = ann.post("/claims", "")
+      expect repeated.status() == 201 and repeated.body == first.body
+    }
+
+    expect is_conflict(post_progress("ann", id, 1), "already_settled")
+  })
+}
+
 // ## Tries
 
 test "a canceled move gives up its room and its place, and its machine goes elsewhere with every try" {

@@ -302,6 +302,25 @@ test "a plan that counts on a shift names the moves that a limit makes the shift
   })
 }
 
+test "a machine that waits behind another plan's jam shows nothing, until that shift starts" {
+  with_server(() => {
+    add_hosts([("x", 12), ("y", 2), ("a", 14), ("b", 6), ("c", 4)])
+    add_machines([("x1", 12, "x"), ("y1", 2, "y"), ("s", 6, "a")])
+    set_limit("b", 0)
+    mark("x")
+    wait(1s)
+    mark("y")
+    expect ["x1", "y1"].map(plan_of) == ["s to b, x1 to a", "y1 to a"]
+    expect ["x1", "y1"].map(waits_of) == [`["b"] []`, "[] []"] and nothing_to_claim()
+
+    expect operator().delete("/hosts/b/limit").status() == 200
+    shift = claim_as("ann", "s to b")
+    expect nothing_to_claim() and ["x1", "y1"].map(waits_of) == [`[] ["s"]`, `[] ["s"]`]
+    give_outcome("ann", shift, "completed")
+    for described in ["x1 to a", "y1 to a"] { _ = claim_as("ann", described) }
+  })
+}
+
 test "limited_by has the first ten hosts by name" {
   with_server(() => {
     add_hosts([("old", 11), ("a", 11)])

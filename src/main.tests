@@ -106,6 +106,28 @@ test "only a host with no machines can be removed" {
   })
 }
 
+// ## Pages and health
+
+test "a page has fifty items unless it's given a limit, and a bad cursor gives the first" {
+  with_server(() => {
+    names = List.filled_by(51, i => "h{i.zero_pad(2)}")
+    for name in names { add_host(name, 8) }
+    first = operator().get("/hosts")
+    expect first.int_at("hosts.size") == 50
+    for at in 0..50 { expect first.text_at("hosts.{at}.name") == names[at] }
+    expect operator().get("/hosts?from=zzz").body == first.body
+
+    rest = operator().get("/hosts?from={first.text_at("next")}")
+    expect rest.int_at("hosts.size") == 1 and rest.text_at("hosts.0.name") == "h50"
+    expect not rest.contains(`"next"`)
+    expect [200, 0, 201].map(n => operator().get("/hosts?limit={n}").status()) == [200, 400, 400]
+  })
+}
+
+test "the health check needs no token" {
+  with_server(() => { expect anonymous().get("/healthz").status() == 200 })
+}
+
 // ## Settings
 
 test "the server won't start if an agent could be taken for an operator" {

@@ -56,6 +56,22 @@ test "a host that's marked after the clock is set back goes last" {
   })
 }
 
+test "a host that's removed, added again and marked goes last" {
+  with_server(() => {
+    add_host("x", 4096)
+    add_full_host("y")
+    for host in ["x", "y"] { mark(host) }
+    wait(1s)
+    expect operator().delete("/hosts/x").status() == 204
+    add_full_host("x")
+    mark("x")
+    wait(1s)
+    add_host("spare", 4096)
+    expect marked_hosts() == ["y", "x"]
+    expect ["on-y", "on-x"].map(plan_of) == ["on-y to spare", "not_enough_memory"]
+  })
+}
+
 test "the list, scarce room and claims follow the marks, whatever the clock does" (seed: u32) {
   with_server(() => {
     var rng = random.new(seed), order = List<Text>()

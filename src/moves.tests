@@ -2,8 +2,8 @@ import tasks
 import server/scenarios { checkpoint, move_clock, power_loss, start, wait }
 import ./scene {
   add_host, add_hosts, add_machine, carry_out, claim_as, client, give_outcome, host_of, is_conflict,
-  mark, nothing_to_claim, operator, plan_of, post_machine, post_outcome, post_progress, stall,
-  status_of, unmark, used_on, with_server,
+  mark, nothing_to_claim, operator, plan_of, post_machine, post_outcome, post_progress, set_limit,
+  stall, status_of, unmark, used_on, with_server,
 }
 
 with scenarios
@@ -230,6 +230,22 @@ test "room is made on another host before a failed destination is tried again" {
     add_machine("x", 4, "b")
     carry_out("m to a", "failed")
     expect plan_of("m") == "x to c, m to b"
+  })
+}
+
+test "a failed move that's queued again keeps its plan when room comes, until its host is jammed" {
+  with_server(() => {
+    add_hosts([("old", 4096), ("a", 8192)])
+    add_machine("m", 4096, "old")
+    mark("old")
+    carry_out("m to a", "failed")
+    expect plan_of("m") == "m to a"
+    add_host("b", 16384)
+    expect plan_of("m") == "m to a"
+    expect operator().post("/machines/m/retry", "").status() == 200
+    expect plan_of("m") == "m to a"
+    set_limit("a", 0)
+    expect plan_of("m") == "m to b"
   })
 }
 

@@ -103,6 +103,20 @@ test "the host that was marked first gets scarce room" {
   })
 }
 
+test "when the first host's planned room is taken, a later host keeps its own" {
+  with_server(() => {
+    add_hosts([("x", 4096), ("y", 4096), ("a", 4096), ("b", 4096)])
+    add_machines([("x1", 4096, "x"), ("y1", 4096, "y")])
+    for host in ["x", "y"] { mark(host) }
+    expect ["x1", "y1"].map(plan_of) == ["x1 to a", "y1 to b"]
+    add_machine("n", 4096, "a")
+    expect ["x1", "y1"].map(plan_of) == ["not_enough_memory", "y1 to b"]
+    expect operator().delete("/machines/n").status() == 204
+    expect plan_of("x1") == "x1 to a"
+    _ = claim_as("ann", "x1 to a")
+  })
+}
+
 test "a host's machines are packed another way if the tightest fits leave one behind" {
   with_server(() => {
     add_hosts([("old", 9), ("a", 4), ("b", 5)])
