@@ -1,12 +1,12 @@
 import random
 import server/saved_state
 import server/scenarios { kill, move_clock, start, wait }
-import ./fleet { Host, Machine, Name }
 import ./migration
 import ./scene {
   add_host, add_hosts, add_machine, add_machines, carry_out, claim_as, mark, operator, plan_of,
   unmark, with_server,
 }
+import ./serverless { Fleet, any_groups }
 import ./status
 
 with scenarios
@@ -235,75 +235,63 @@ test "a packing repeats a failed move only if no other packing works" {
 
 test "a round that can't search for every machine is followed by one that starts with the rest" {
   count = max_round_machines + 1
-  var state = State {}, tx = saved_state.fake_tx("", Moment.epoch())
-  state.hosts.insert("old", Host { memory_mib: count, used_mib: count, marked_at: Moment.epoch() })
-  for m in 0..count {
-    state.machines.insert("m{m}", Machine { memory_mib: 1, groups: [], host: "old" })
-  }
-
-  replan_soon(edit state, tx.now)
-  plan_round(edit state, edit tx, only_row)
-  expect state.blocked.size() == count - 1 and state.next_round.has(only_row)
+  var fleet = Fleet {}, tx = saved_state.fake_tx("", Moment.epoch())
+  fleet.add_marked("old", count, 1)
+  plan_round(edit fleet.state, edit tx, only_row)
+  expect fleet.state.blocked.size() == count - 1 and fleet.is_round_due()
 
   is_busy = each(false, true)
-  if is_busy { replan_soon(edit state, tx.now) }
-  plan_round(edit state, edit tx, only_row)
-  expect state.blocked.size() == count and state.next_round.has(only_row) == is_busy
+  if is_busy { fleet.changed() }
+  plan_round(edit fleet.state, edit tx, only_row)
+  expect fleet.state.blocked.size() == count and fleet.is_round_due() == is_busy
 }
 
 test "plans that wait for a jam don't keep moving into the room that each other's shifts make" {
-  var state = State {}, tx = saved_state.fake_tx("", Moment.epoch())
-  state.hosts.insert("old", Host { memory_mib: 12, used_mib: 12, marked_at: Moment.epoch() })
-  state.hosts.insert("jammed", Host { memory_mib: 25, used_mib: 1, own_limit: 0 })
-  state.machines.insert("rival", Machine { memory_mib: 1, groups: ["0", "1", "2"], host: "jammed" })
+  var fleet = Fleet {}
+  fleet.add_host("old", 12)
+  fleet.add_host("jammed", 25, own_limit: 0)
+  fleet.add_machine("rival", 1, "jammed", ["0", "1", "2"])
   for i in 0..3 {
-    state.hosts.insert("a{i}", Host { memory_mib: 8, used_mib: 8 })
-    state.machines.insert("s{i}", Machine { memory_mib: 8, groups: [], host: "a{i}" })
-    state.machines.insert("m{i}", Machine { memory_mib: 4, groups: ["{i}"], host: "old" })
-    steps = [Step { machine: "s{i}", to: "jammed" }, Step { machine: "m{i}", to: "a{i}" }]
-    state.enqueue(Plan { machine: "m{i}", steps })
+    fleet.add_host("a{i}", 8)
+    fleet.add_machine("s{i}", 8, "a{i}")
+    fleet.add_machine("m{i}", 4, "old", ["{i}"])
   }
 
-  replan_soon(edit state, tx.now)
-  for _ in 0..3 { plan_round(edit state, edit tx, only_row) }
-  expect not state.next_round.has(only_row) and state.plans.size() == 3
+  fleet.mark("old")
+  for i in 0..3 {
+    steps = [Step { machine: "s{i}", to: "jammed" }, Step { machine: "m{i}", to: "a{i}" }]
+    fleet.state.enqueue(Plan { machine: "m{i}", steps })
+  }
+
+  for _ in 0..3 { _ = fleet.round() }
+  expect not fleet.is_round_due() and fleet.state.plans.size() == 3
 }
 
 // ## What's shown of the queue
 
 // Eight hosts that are nearly full, of which two are marked.
-fn crowded_state(edit rng: random.Rng) -> State {
-  var state = State {}
-  for host in 0..8 {
-    state.hosts.insert("h{host}", Host { memory_mib: 12 + rng.below(10) })
-  }
-
+fn crowded_fleet(edit rng: random.Rng) -> Fleet {
+  var fleet = Fleet {}
+  for host in 0..8 { fleet.add_host("h{host}", 12 + rng.below(10)) }
   for name in 0..26 {
-    groups: List<Name> = if rng.below(3) == 0 { ["g{rng.below(2)}"] } else { [] }
-    machine = Machine { memory_mib: 1 + rng.below(8), groups, host: "h{rng.below(8)}" }
-    if room.refusal(state, "m{name}", machine, machine.host) is not none { continue }
-    room.reserve(edit state, "m{name}", machine, machine.host)
-    state.machines.insert("m{name}", machine)
+    groups = any_groups(edit rng)
+    fleet.try_adding("m{name}", 1 + rng.below(8), "h{rng.below(8)}", groups)
   }
 
-  for name in ["h0", "h1"] {
-    expect state.hosts.update(name, host => { host.marked_at = some(Moment.epoch()) })
-  }
-
-  state
+  for name in ["h0", "h1"] { fleet.mark_as_older_build(name) }
+  fleet
 }
 
 test "when there's nothing to claim, each queued machine names a move that's under way" {
   var rng = random.new(1), tx = saved_state.fake_tx("ann", Moment.epoch()), checked = 0
   for _ in 0..1_000 {
-    var state = crowded_state(edit rng)
-    replan_soon(edit state, tx.now)
+    var fleet = crowded_fleet(edit rng)
     loop {
-      while state.next_round.has(only_row) {
-        plan_round(edit state, edit tx, only_row)
-        while migration.claim_next(edit state, edit tx) is not none {}
+      while fleet.round() {
+        while migration.claim_next(edit fleet.state, edit tx) is not none {}
       }
 
+      edit state = fleet.state
       for (name, machine) in state.machines.all().to_list() {
         awaited = status.view_machine(state, name, machine).waiting_for else continue
         expect not awaited.is_empty()
@@ -321,12 +309,11 @@ test "when there's nothing to claim, each queued machine names a move that's und
 }
 
 test "the hosts together show each queued step at most twice, however long the plans are" {
-  var rng = random.new(2), tx = saved_state.fake_tx("", Moment.epoch()), longest = 0
+  var rng = random.new(2), longest = 0
   for _ in 0..300 {
-    var state = crowded_state(edit rng)
-    replan_soon(edit state, tx.now)
-    plan_round(edit state, edit tx, only_row)
-
+    var fleet = crowded_fleet(edit rng)
+    expect fleet.round()
+    state = fleet.state
     shown = state.hosts.all()
       .to_list()
       .flat_map(((name, host)) => status.view_host(state, Waits(state), name, host).machines)

@@ -4,10 +4,11 @@ import random
 import server/saved_state { Tx }
 import ./access
 import ./board { Step }
-import ./fleet { Host, Limit, Machine, Move, Name }
+import ./fleet { Host, Limit, Machine, Move }
 import ./migration
 import ./queue
 import ./room
+import ./serverless { Fleet, any_groups }
 import ./state { Plan, State }
 import ./status
 
@@ -100,19 +101,16 @@ fn has_clear_place(state: State, machine: Machine) -> Bool {
 
 // ## A repair
 
-data Repair { rng: random.Rng, state: State, seen: Map<Text, Int> = Map() }
+data Repair { rng: random.Rng, fleet: Fleet, seen: Map<Text, Int> = Map() }
 
 fn as_agent() -> Tx { saved_state.fake_tx("ann", Moment.epoch() + 1h) }
 
 // Twelve hosts that are nearly full, of which three are marked, the last by name first.
 fn crowded_repair(seed: Int) -> Repair {
-  var rng = random.new(u32(seed)), state = State {}
-  for host in 0..12 {
-    state.hosts.insert("h{host}", Host { memory_mib: 10 + rng.below(5) })
-  }
-
+  var rng = random.new(u32(seed)), fleet = Fleet {}
+  for host in 0..12 { fleet.add_host("h{host}", 10 + rng.below(5)) }
   for name in 0..36 {
-    groups: List<Name> = if rng.below(3) == 0 { ["g{rng.below(2)}"] } else { [] }
+    groups = any_groups(edit rng)
     host = rng.below(12)
     memory_mib = if host < 3 {
       if rng.below(3) == 0 { 8 } else { 1 }
@@ -120,90 +118,77 @@ fn crowded_repair(seed: Int) -> Repair {
       3 + rng.below(3)
     }
 
-    machine = Machine { memory_mib, groups, host: "h{host}" }
-    if room.refusal(state, "m{name}", machine, machine.host) is not none { continue }
-    room.reserve(edit state, "m{name}", machine, machine.host)
-    state.machines.insert("m{name}", machine)
+    fleet.try_adding("m{name}", memory_mib, "h{host}", groups)
   }
 
-  for i in 0..3 {
-    expect state.hosts.update("h{i}", host => { host.marked_at = some(Moment.epoch() - 1s * i) })
-  }
-
-  Repair { rng, state }
+  for i in 0..3 { fleet.mark_as_older_build("h{i}", Moment.epoch() - 1s * i) }
+  Repair { rng, fleet }
 }
 
-fn Repair.catch_up(edit self) {
-  var tx = as_agent()
-  for _ in 0..20 {
-    row = @state.next_round.all().keys().first() else return
-    queue.plan_round(edit @state, edit tx, row)
-  }
-
-  panic("planning doesn't come to rest")
-}
+fn Repair.catch_up(edit self) { @fleet.come_to_rest(rounds: 20) }
 
 // A limit takes no machine's plan away, and changes none unless a jam is in some plan's way.
 fn Repair.change_a_limit(edit self) {
   limit = Limit.of(@rng.below(4) - 1)
   match @rng.below(8) {
-    0 => @state.limits.total = limit
-    1 => @state.limits.per_host = limit
+    0 => @fleet.state.limits.total = limit
+    1 => @fleet.state.limits.per_host = limit
     2..=3 => {
       // Other plans may count on a shift, so these are the hardest jams to get around.
-      plan = @rng.choice(@state.plans.all().values().filter(it => it.steps.size > 1)) else return
-      expect @state.hosts.update(plan.steps[0].to, host => { host.own_limit = 0 })
+      plan =
+        @rng.choice(@fleet.state.plans.all().values().filter(it => it.steps.size > 1)) else return
+      @fleet.set_limit(plan.steps[0].to, 0)
     }
-    else => expect @state.hosts.update("h{@rng.below(12)}", host => { host.own_limit = limit })
+    else => @fleet.set_limit("h{@rng.below(12)}", limit)
   }
 
-  before = @state.plans.all().values()
-  queue.replan_soon(edit @state, as_agent().now)
+  before = @fleet.state.plans.all().values()
+  @fleet.changed()
   @catch_up()
-  is_any_jammed = before.any(plan => meets_jam(@state, plan))
+  is_any_jammed = before.any(plan => meets_jam(@fleet.state, plan))
   for plan in before {
-    now = @state.plan_for(plan.machine) else panic("a queued machine has lost its plan")
+    now = @fleet.state.plan_for(plan.machine) else panic("a queued machine has lost its plan")
     if now.steps == plan.steps { continue }
     expect is_any_jammed
-    @seen.increment(if meets_jam(@state, plan) { "went around a jam" } else { "displaced" })
+    @seen.increment(if meets_jam(@fleet.state, plan) { "went around a jam" } else { "displaced" })
   }
 }
 
 fn Repair.claim_move(edit self) -> Bool {
-  expected = expected_step(@state)
+  expected = expected_step(@fleet.state)
   var tx = as_agent()
-  first = @state.plans.all().values().first()?.steps.first()
-  step = queue.take_ready_step(edit @state, tx.now)
+  first = @fleet.state.plans.all().values().first()?.steps.first()
+  step = queue.take_ready_step(edit @fleet.state, tx.now)
   expect step == expected
   (name, to) = (step?.machine else return false, step?.to else return false)
   if step != first { @seen.increment("out of order") }
-  machine = machine_of(@state, name)
-  room.reserve(edit @state, name, machine, to)
-  id = "{name} {@state.settled.size()}"
+  machine = machine_of(@fleet.state, name)
+  room.reserve(edit @fleet.state, name, machine, to)
+  id = "{name} {@fleet.state.settled.size()}"
   move = Move(id, to, "ann", machine.memory_mib, Moment.epoch())
-  @state.machines.put(name, Machine { ..machine, move })
+  @fleet.state.machines.put(name, Machine { ..machine, move })
   @catch_up()
   true
 }
 
 fn Repair.end_or_silence_a_move(edit self, goes_well: Bool) {
-  name = @rng.choice(moving(@state)) else return
-  move = machine_of(@state, name).move else panic("it's moving")
+  name = @rng.choice(moving(@fleet.state)) else return
+  move = machine_of(@fleet.state, name).move else panic("it's moving")
   var tx = as_agent()
   match if goes_well { 2 } else { @rng.below(4) } {
-    0 => if not move.is_silent { migration.mark_silent(edit @state, edit tx, name) }
-    1 => migration.settle(edit @state, tx, move.id, :failed)
-    else => migration.settle(edit @state, tx, move.id, :completed)
+    0 => if not move.is_silent { migration.mark_silent(edit @fleet.state, edit tx, name) }
+    1 => migration.settle(edit @fleet.state, tx, move.id, :failed)
+    else => migration.settle(edit @fleet.state, tx, move.id, :completed)
   }
 
   @catch_up()
 }
 
 fn Repair.cancel_a_move(edit self) {
-  name = @rng.choice(moving(@state)) else return
-  move = machine_of(@state, name).move else panic("it's moving")
+  name = @rng.choice(moving(@fleet.state)) else return
+  move = machine_of(@fleet.state, name).move else panic("it's moving")
   migration.cancel(
-    edit @state,
+    edit @fleet.state,
     saved_state.fake_tx("olga", as_agent().now, access.operator_role),
     move.id,
   )
@@ -211,49 +196,47 @@ fn Repair.cancel_a_move(edit self) {
 }
 
 fn Repair.expect_true_waits(edit self) {
-  is_idle = expected_step(@state) is none and not @state.is_at_total_limit()
-  for plan in @state.plans.all().values() {
-    machine = machine_of(@state, plan.machine)
-    view = status.view_machine(@state, plan.machine, machine)
-    hosts = plan.steps.flat_map(step => [machine_of(@state, step.machine).host, step.to])
-    full = Set.of(hosts.filter(host => is_full(@state, host))).keys().sorted()
+  is_idle = expected_step(@fleet.state) is none and not @fleet.state.is_at_total_limit()
+  for plan in @fleet.state.plans.all().values() {
+    machine = machine_of(@fleet.state, plan.machine)
+    view = status.view_machine(@fleet.state, plan.machine, machine)
+    hosts = plan.steps.flat_map(step => [machine_of(@fleet.state, step.machine).host, step.to])
+    full = Set.of(hosts.filter(host => is_full(@fleet.state, host))).keys().sorted()
     expect view.limited_by == full
 
     awaited = view.waiting_for else panic("it's queued")
-    expect awaited.all(name => machine_of(@state, name).move is not none)
-    for name in moving(@state) {
-      is_in_way = machine_of(@state, name).hosts().any(host => full.has(host))
+    expect awaited.all(name => machine_of(@fleet.state, name).move is not none)
+    for name in moving(@fleet.state) {
+      is_in_way = machine_of(@fleet.state, name).hosts().any(host => full.has(host))
       expect not is_in_way or awaited.has(name) or awaited.size == 10
     }
 
     // Unless something is paused, whatever can't start is waiting for a move.
-    has_pause = @state.hosts.all().keys().any(host => fills(@state, host, _ => false))
+    has_pause = @fleet.state.hosts.all().keys().any(host => fills(@fleet.state, host, _ => false))
     expect not is_idle or has_pause or not awaited.is_empty()
 
-    if meets_jam(@state, plan) {
+    if meets_jam(@fleet.state, plan) {
       @seen.increment("no way around")
-      expect plan.steps.size > 1 or not has_clear_place(@state, machine)
+      expect plan.steps.size > 1 or not has_clear_place(@fleet.state, machine)
     }
   }
 }
 
 // With every limit at least 1, and every move completed.
 fn Repair.run_to_the_end(edit self) {
-  if @state.limits.total == 0 { @state.limits.total = 1 }
-  if @state.limits.per_host == 0 { @state.limits.per_host = 1 }
-  for name in @state.hosts.all().keys() {
-    expect @state.hosts.update(name, host => {
-      if host.own_limit == 0 { host.own_limit = 1 }
-    })
+  if @fleet.state.limits.total == 0 { @fleet.state.limits.total = 1 }
+  if @fleet.state.limits.per_host == 0 { @fleet.state.limits.per_host = 1 }
+  for name in @fleet.state.hosts.all().keys() {
+    if host_of(@fleet.state, name).own_limit == 0 { @fleet.set_limit(name, 1) }
   }
 
-  queue.replan_soon(edit @state, as_agent().now)
+  @fleet.changed()
   @catch_up()
   for _ in 0..100 {
     while @claim_move() {}
     @expect_true_waits()
-    if moving(@state).is_empty() {
-      expect @state.plans.size() == 0
+    if moving(@fleet.state).is_empty() {
+      expect @fleet.state.plans.size() == 0
       return
     }
 
@@ -268,7 +251,6 @@ test "under random limits, the right move is next, jams are avoided, and the que
   var seen = Map<Text, Int>()
   for seed in 0..900 {
     var repair = crowded_repair(seed)
-    queue.replan_soon(edit repair.state, as_agent().now)
     repair.catch_up()
     for _ in 0..16 {
       match repair.rng.below(4) {

@@ -1,74 +1,13 @@
-// Whose turn it is to be searched for, and to get room. There's no server, so that each round of
-// planning can be looked at, and changes can come between any two.
+// Whose turn it is to be searched for, and to get room.
 import random
 import server/saved_state
 import ./access
 import ./board { Step }
-import ./fleet { Host, Limit, Machine, Name }
+import ./fleet { Limit, Machine, Name }
 import ./migration
 import ./queue
-import ./room
+import ./serverless { Fleet, any_groups }
 import ./state { Plan, State, Turn }
-
-data Fleet { state: State = State {}, round_size: Size = 2_000 }
-
-fn Fleet.changed(edit self) { queue.replan_soon(edit @state, Moment.epoch()) }
-
-fn Fleet.add_host(edit self, name: Str, memory_mib: Int, own_limit: Limit? = none) {
-  @state.hosts.insert(name, Host { memory_mib, own_limit })
-  @changed()
-}
-
-fn Fleet.add_machine(edit self, name: Str, memory_mib: Int, host: Str, groups: List<Name> = []) {
-  machine = Machine { memory_mib, groups, host }
-  room.reserve(edit @state, name, machine, host)
-  @state.machines.insert(name, machine)
-  @changed()
-}
-
-fn Fleet.remove_machine(edit self, name: Str) {
-  machine = @state.machines.get(name) else panic("it's in the fleet")
-  room.release(edit @state, machine, machine.host)
-  @state.machines.remove(name)
-  @changed()
-}
-
-fn Fleet.set_limit(edit self, name: Str, limit: Limit?) {
-  expect @state.hosts.update(name, host => { host.own_limit = limit })
-  @changed()
-}
-
-fn Fleet.mark(edit self, name: Str) {
-  @state.marks += 1
-  host = @state.hosts.get(name) else panic("it's in the fleet")
-  @state.hosts.put(name, Host { ..host, marked_at: Moment.epoch(), mark_number: @state.marks })
-  @changed()
-}
-
-// Adds a host that's filled by machines such as "name-0", and marks it.
-fn Fleet.add_marked(edit self, name: Str, machines: Int, memory_mib: Int, groups: List<Name> = []) {
-  @add_host(name, machines * memory_mib)
-  for m in 0..machines { @add_machine("{name}-{m}", memory_mib, name, groups) }
-  @mark(name)
-}
-
-// Returns false if no round was due.
-fn Fleet.round(edit self) -> Bool {
-  if @state.next_round.size() == 0 { return false }
-  queue.plan_up_to(edit @state, Moment.epoch(), @round_size)
-  true
-}
-
-fn Fleet.come_to_rest(edit self) {
-  for _ in 0..300 {
-    if not @round() { return }
-  }
-
-  panic("planning doesn't come to rest")
-}
-
-// The host that a machine is queued for.
-fn Fleet.bound_for(self, machine: Str) -> Text? { @state.plan_for(machine)?.steps.last()?.to }
 
 // ## A plain model
 
@@ -126,22 +65,15 @@ fn unplanned(state: State) -> List<Text> {
 
 // ## Random fleets
 
-fn any_groups(edit rng: random.Rng) -> List<Name> {
-  if rng.below(3) == 0 { ["g{rng.below(2)}"] } else { [] }
-}
-
-fn Fleet.try_adding(edit self, edit rng: random.Rng, host: Str) {
-  name = "m{@state.revision}"
-  machine = Machine { memory_mib: 1 + rng.below(6), groups: any_groups(edit rng), host }
-  if room.refusal(@state, name, machine, host) is none {
-    @add_machine(name, machine.memory_mib, host, machine.groups)
-  }
+fn Fleet.try_adding_any(edit self, edit rng: random.Rng, host: Str) {
+  (name, memory_mib) = ("m{@state.revision}", 1 + rng.below(6))
+  @try_adding(name, memory_mib, host, any_groups(edit rng))
 }
 
 fn Fleet.add_any_host(edit self, edit rng: random.Rng, max_machines: Int) -> Text {
   name = "h{rng.below(100)}-{@state.revision}"
   @add_host(name, 2 + rng.below(9), if rng.below(3) == 0 { some(rng.below(2)) } else { none })
-  for _ in 0..max_machines { @try_adding(edit rng, name) }
+  for _ in 0..max_machines { @try_adding_any(edit rng, name) }
   name
 }
 
@@ -164,7 +96,7 @@ fn Fleet.change_anything(edit self, edit rng: random.Rng) {
       step = rng.choice(plan.steps) else panic("a plan has a step")
       @set_limit(step.to, 0)
     }
-    8 => @try_adding(edit rng, host)
+    8 => @try_adding_any(edit rng, host)
     9..=10 => {
       (name, machine) = rng.choice(@state.occupants(host)) else return
       if machine.move is none { @remove_machine(name) }
