@@ -6,7 +6,7 @@ import ./scene {
   add_host, add_hosts, add_machine, add_machines, carry_out, claim_as, mark, operator, plan_of,
   unmark, with_server,
 }
-import ./serverless { Fleet, any_groups }
+import ./serverless { Build, Fleet, any_groups }
 import ./status
 
 with scenarios
@@ -270,7 +270,7 @@ test "plans that wait for a jam don't keep moving into the room that each other'
 // ## What's shown of the queue
 
 // Eight hosts that are nearly full, of which two are marked.
-fn crowded_fleet(edit rng: random.Rng) -> Fleet {
+fn crowded_fleet(edit rng: random.Rng, marked_by: Build) -> Fleet {
   var fleet = Fleet {}
   for host in 0..8 { fleet.add_host("h{host}", 12 + rng.below(10)) }
   for name in 0..26 {
@@ -278,14 +278,21 @@ fn crowded_fleet(edit rng: random.Rng) -> Fleet {
     fleet.try_adding("m{name}", 1 + rng.below(8), "h{rng.below(8)}", groups)
   }
 
-  for name in ["h0", "h1"] { fleet.mark_as_older_build(name) }
+  for name in ["h1", "h0"] {
+    match marked_by {
+      :current => fleet.mark(name)
+      :older => fleet.mark_as_older_build(name)
+    }
+  }
+
   fleet
 }
 
 test "when there's nothing to claim, each queued machine names a move that's under way" {
+  marked_by = each(Build.all)
   var rng = random.new(1), tx = saved_state.fake_tx("ann", Moment.epoch()), checked = 0
   for _ in 0..1_000 {
-    var fleet = crowded_fleet(edit rng)
+    var fleet = crowded_fleet(edit rng, marked_by)
     loop {
       while fleet.round() {
         while migration.claim_next(edit fleet.state, edit tx) is not none {}
@@ -309,9 +316,10 @@ test "when there's nothing to claim, each queued machine names a move that's und
 }
 
 test "the hosts together show each queued step at most twice, however long the plans are" {
+  marked_by = each(Build.all)
   var rng = random.new(2), longest = 0
   for _ in 0..300 {
-    var fleet = crowded_fleet(edit rng)
+    var fleet = crowded_fleet(edit rng, marked_by)
     expect fleet.round()
     state = fleet.state
     shown = state.hosts.all()

@@ -8,11 +8,14 @@ import ./fleet { Host, Limit, Machine, Move }
 import ./migration
 import ./queue
 import ./room
-import ./serverless { Fleet, any_groups }
+import ./serverless { Build, Fleet, any_groups }
 import ./state { Plan, State }
 import ./status
 
 // ## The plain model
+
+// The last by name is first.
+const marking_order: List<Text> = ["h2", "h1", "h0"]
 
 fn machine_of(state: State, name: Str) -> Machine {
   state.machines.get(name) else panic("no machine is removed")
@@ -50,27 +53,25 @@ fn moving(state: State) -> List<Text> {
 
 fn expected_step(state: State) -> Step? {
   if state.limits.total is some(total) and moving(state).size >= total { return none }
-  var earlier = List<Step>(), ready = List<(Moment, Step)>(), waiting = List<(Moment, Step)>()
+  var earlier = List<Step>(), ready = List<(Int, Step)>(), waiting = List<(Int, Step)>()
   for plan in state.plans.all().values() {
-    marked_at = host_of(state, machine_of(state, plan.machine).host).marked_at else continue
+    turn = marking_order.find(machine_of(state, plan.machine).host) else continue
     for step in plan.steps {
       earlier.push(step)
       machine = machine_of(state, step.machine)
       wanted_mib = earlier
         .filter(other => other.to == step.to)
-        .filter(other => not waiting.any(it => it.1 == other and marked_at < it.0))
+        .filter(other => not waiting.any(it => it.1 == other and turn < it.0))
         .sum(other => Int(machine_of(state, other.machine).memory_mib))
 
       if wanted_mib <= host_of(state, step.to).free_mib()
           and room.refusal(state, step.machine, machine, step.to) is none
           and not is_full(state, machine.host)
           and not is_full(state, step.to) {
-        ready.push((marked_at, step))
+        ready.push((turn, step))
 
         // A waiting machine that has found room without its shifts holds up no earlier host's step.
-        if step.machine == plan.machine and meets_jam(state, plan) {
-          waiting.push((marked_at, step))
-        }
+        if step.machine == plan.machine and meets_jam(state, plan) { waiting.push((turn, step)) }
       }
     }
   }
@@ -105,8 +106,8 @@ data Repair { rng: random.Rng, fleet: Fleet, seen: Map<Text, Int> = Map() }
 
 fn as_agent() -> Tx { saved_state.fake_tx("ann", Moment.epoch() + 1h) }
 
-// Twelve hosts that are nearly full, of which three are marked, the last by name first.
-fn crowded_repair(seed: Int) -> Repair {
+// Twelve hosts that are nearly full, of which three are marked.
+fn crowded_repair(seed: Int, marked_by: Build) -> Repair {
   var rng = random.new(u32(seed)), fleet = Fleet {}
   for host in 0..12 { fleet.add_host("h{host}", 10 + rng.below(5)) }
   for name in 0..36 {
@@ -121,7 +122,13 @@ fn crowded_repair(seed: Int) -> Repair {
     fleet.try_adding("m{name}", memory_mib, "h{host}", groups)
   }
 
-  for i in 0..3 { fleet.mark_as_older_build("h{i}", Moment.epoch() - 1s * i) }
+  for turn, host in marking_order {
+    match marked_by {
+      :current => fleet.mark(host)
+      :older => fleet.mark_as_older_build(host, Moment.epoch() + 1s * turn)
+    }
+  }
+
   Repair { rng, fleet }
 }
 
@@ -248,9 +255,10 @@ fn Repair.run_to_the_end(edit self) {
 
 test "under random limits, the right move is next, jams are avoided, and the queue runs to its end" {
   set_time_limit(120s)
+  marked_by = each(Build.all)
   var seen = Map<Text, Int>()
   for seed in 0..900 {
-    var repair = crowded_repair(seed)
+    var repair = crowded_repair(seed, marked_by)
     repair.catch_up()
     for _ in 0..16 {
       match repair.rng.below(4) {

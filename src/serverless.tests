@@ -47,6 +47,9 @@ pub fn Fleet.set_limit(edit self, name: Str, limit: Limit?) {
   @changed()
 }
 
+// Which build saved a fleet's marks.
+pub type Build = current | older
+
 // All of these marks have the same time, so only their numbers can order them.
 pub fn Fleet.mark(edit self, name: Str) {
   @state.marks += 1
