@@ -7,7 +7,7 @@ import server/verbs { Verbs }
 import ./access { Operator }
 import ./fleet { Outcome, Settled }
 import ./paging { Paging }
-import ./queue
+import ./rounds
 import ./state { State, database }
 
 pub fn add_routes(edit router: http.Router<Text>) {
@@ -30,7 +30,7 @@ pub fn open(edit state: State, edit tx: Tx, id: Str, outcome: Outcome) {
   if settled.move.agent != tx.user_id and tx.role != access.operator_role { fail error.forbidden() }
   if settled.outcome == outcome or settled.dispute is not none { return }
   state.settled.put(id, Settled { ..settled, dispute: :open(tx.new_id()) })
-  queue.replan_soon(edit state, tx.now)
+  rounds.replan_soon(edit state, tx.now)
 }
 
 data DisputeView is Json { move: Text, machine: Text, host: Text }
@@ -54,7 +54,7 @@ fn end(operator: Operator, request: Request, move: Str) -> Response {
     settled = error.found(state.settled.get(move))
     if not settled.is_disputed() { fail error.not_found() }
     state.settled.put(move, Settled { ..settled, dispute: :ended(tx.now) })
-    queue.replan_soon(edit state, tx.now)
+    rounds.replan_soon(edit state, tx.now)
     http.empty(204)
   })
 }

@@ -6,9 +6,10 @@ import server/verbs { Verbs }
 import ./access { Operator }
 import ./fleet { Host, Mib, Name }
 import ./paging { Paging }
-import ./queue { Waits }
+import ./rounds
 import ./state { database }
 import ./status { HostSummary, HostView }
+import ./waits { Waits }
 
 const max_hosts = 5_000
 
@@ -78,7 +79,7 @@ fn add(operator: Operator, request: Request, new: NewHost) -> Response {
     if state.hosts.size() >= max_hosts { fail error.conflict(code: "too_many_hosts") }
     host = Host { memory_mib: new.memory_mib }
     state.hosts.insert(new.name, host)
-    queue.replan_soon(edit state, tx.now)
+    rounds.replan_soon(edit state, tx.now)
     Created(status.summarize(state, new.name, host)).respond()
   })
 }
@@ -89,7 +90,7 @@ fn remove(operator: Operator, request: Request, name: Str) -> Response {
     if state.is_host_disputed(name) { fail error.conflict(code: "host_disputed") }
     if host.used_mib > 0 { fail error.conflict(code: "host_not_empty") }
     state.hosts.remove(name)
-    queue.replan_soon(edit state, tx.now)
+    rounds.replan_soon(edit state, tx.now)
     http.empty(204)
   })
 }
@@ -104,7 +105,7 @@ fn mark(operator: Operator, request: Request, name: Str) -> Response {
     }
 
     state.hosts.put(name, host)
-    queue.replan_soon(edit state, tx.now)
+    rounds.replan_soon(edit state, tx.now)
     http.json_of(200, status.summarize(state, name, host))
   })
 }
@@ -114,7 +115,7 @@ fn unmark(operator: Operator, request: Request, name: Str) -> Response {
     var host = error.found(state.hosts.get(name))
     host.marked_at = none
     state.hosts.put(name, host)
-    queue.replan_soon(edit state, tx.now)
+    rounds.replan_soon(edit state, tx.now)
     http.json_of(200, status.summarize(state, name, host))
   })
 }

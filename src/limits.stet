@@ -5,7 +5,7 @@ import server/http { Request, Response }
 import server/verbs { Verbs }
 import ./access { Operator }
 import ./fleet { Limit, Limits }
-import ./queue
+import ./rounds
 import ./state { State, database }
 import ./status
 
@@ -30,7 +30,7 @@ NewLimits is Json { null_is_none = false }
 fn replace_both(operator: Operator, request: Request, new: NewLimits) -> Response {
   access.write_as(operator, request, (state, tx) => {
     state.limits = Limits { per_host: new.per_host, total: new.total }
-    queue.replan_soon(edit state, tx.now)
+    rounds.replan_soon(edit state, tx.now)
     http.json_of(200, view(state))
   })
 }
@@ -50,7 +50,7 @@ fn replace_own(operator: Operator, request: Request, name: Str, limit: Limit?) -
     var host = error.found(state.hosts.get(name))
     host.own_limit = limit
     state.hosts.put(name, host)
-    queue.replan_soon(edit state, tx.now)
+    rounds.replan_soon(edit state, tx.now)
     http.json_of(200, status.summarize(state, name, host))
   })
 }

@@ -5,8 +5,8 @@ import server/http { Created, Request, Response }
 import server/verbs { Verbs }
 import ./access { Operator }
 import ./fleet { Groups, Machine, Mib, Name, max_tries }
-import ./queue
 import ./room
+import ./rounds
 import ./state { database }
 import ./status { MachineView, view_machine }
 
@@ -36,7 +36,7 @@ fn add(operator: Operator, request: Request, new: NewMachine) -> Response {
 
     room.reserve(edit state, new.name, machine, machine.host)
     state.machines.insert(new.name, machine)
-    queue.replan_soon(edit state, tx.now)
+    rounds.replan_soon(edit state, tx.now)
     Created(view_machine(state, new.name, machine)).respond()
   })
 }
@@ -47,7 +47,7 @@ fn remove(operator: Operator, request: Request, name: Str) -> Response {
     if machine.move is not none { fail error.conflict(code: "machine_moving") }
     room.release(edit state, machine, machine.host)
     state.machines.remove(name)
-    queue.replan_soon(edit state, tx.now)
+    rounds.replan_soon(edit state, tx.now)
     http.empty(204)
   })
 }
@@ -59,7 +59,7 @@ fn retry(operator: Operator, request: Request, name: Str) -> Response {
     machine.tries_left = max_tries
     state.machines.put(name, machine)
     state.blocked.remove(name)
-    queue.replan_soon(edit state, tx.now)
+    rounds.replan_soon(edit state, tx.now)
     http.json_of(200, view_machine(state, name, machine))
   })
 }

@@ -14,7 +14,7 @@ import ./limits
 import ./machines
 import ./migration
 import ./moves
-import ./queue
+import ./rounds
 import ./state { database }
 
 fn add_routes(edit router: http.Router<Text>) {
@@ -29,7 +29,7 @@ fn add_routes(edit router: http.Router<Text>) {
 
 fn add_timers(edit router: http.Router<Text>) {
   router.background(() => {
-    jobs.when_due(database, s => s.next_round.times(it => it.due), queue.plan_round)
+    jobs.when_due(database, s => s.next_round.times(it => it.due), rounds.plan_round)
   })
 
   router.background(() => {

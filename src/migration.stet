@@ -5,6 +5,7 @@ import ./access
 import ./fleet { Failing, Machine, Move, Outcome, Remaining, Settled }
 import ./queue
 import ./room
+import ./rounds
 import ./state { State }
 
 const held_back_for = 1m
@@ -65,7 +66,7 @@ pub fn report_progress(edit state: State, tx: Tx, id: Str, remaining_mib: Remain
   if before.agent != tx.user_id { fail error.forbidden() }
   var move = copy before
   move.record_progress(remaining_mib, tx.now)
-  if move.is_in_doubt() != before.is_in_doubt() { queue.replan_soon(edit state, tx.now) }
+  if move.is_in_doubt() != before.is_in_doubt() { rounds.replan_soon(edit state, tx.now) }
   state.machines.put(name, Machine { ..machine, move })
 }
 
@@ -87,7 +88,7 @@ pub fn cancel(edit state: State, tx: Tx, id: Str) {
   if move.is_canceled { return }
   canceled = Move { ..move, is_canceled: true, canceled_by: tx.user_id }
   state.machines.put(name, Machine { ..machine, move: canceled })
-  queue.replan_soon(edit state, tx.now)
+  rounds.replan_soon(edit state, tx.now)
 }
 
 // The move keeps its room, since the copy may still be running, or may have finished.
@@ -97,7 +98,7 @@ pub fn mark_silent(edit state: State, edit tx: Tx, name: Str) {
   due = move.goes_silent_at() else panic("a silent move isn't due")
   if tx.now < due { return }  // The clock has just been set back. The timer will try again.
   state.machines.put(name, Machine { ..machine, move: Move { ..move, is_silent: true } })
-  queue.replan_soon(edit state, tx.now)
+  rounds.replan_soon(edit state, tx.now)
   tx.log_after_commit("the agent {move.agent} has gone silent on the move of {name}")
 }
 
@@ -136,7 +137,7 @@ pub fn settle(edit state: State, tx: Tx, id: Str, outcome: Outcome) {
   settled = Settled { machine: name, from: machine.host, move, outcome, by: tx.user_id, at: tx.now }
   state.settled.insert(move.id, settled)
   if not is_operator { count_outcome(edit state, move.agent, outcome, tx.now) }
-  queue.replan_soon(edit state, tx.now)
+  rounds.replan_soon(edit state, tx.now)
 }
 
 fn count_outcome(edit state: State, agent: Str, outcome: Outcome, now: Moment) {

@@ -132,7 +132,7 @@ fn crowded_repair(seed: Int, marked_by: Build) -> Repair {
   Repair { rng, fleet }
 }
 
-fn Repair.catch_up(edit self) { @fleet.come_to_rest(rounds: 20) }
+fn Repair.catch_up(edit self) { @fleet.come_to_rest(within: 20) }
 
 // A limit takes no machine's plan away, and changes none unless a jam is in some plan's way.
 fn Repair.change_a_limit(edit self) {

@@ -2,13 +2,13 @@
 // and changes can come between any two rounds.
 import random
 import ./fleet { Host, Limit, Machine, Name }
-import ./queue
 import ./room
+import ./rounds
 import ./state { State }
 
 pub data Fleet { state: State = State {}, round_size: Size = 2_000 }
 
-pub fn Fleet.changed(edit self) { queue.replan_soon(edit @state, Moment.epoch()) }
+pub fn Fleet.changed(edit self) { rounds.replan_soon(edit @state, Moment.epoch()) }
 
 pub fn Fleet.add_host(edit self, name: Str, memory_mib: Int, own_limit: Limit? = none) {
   @state.hosts.insert(name, Host { memory_mib, own_limit })
@@ -77,18 +77,18 @@ pub fn Fleet.add_marked(
   @mark(name)
 }
 
-pub fn Fleet.is_round_due(self) -> Bool { @state.next_round.size() > 0 }
+pub fn Fleet.is_round_due(self) -> Bool { rounds.is_due(@state) }
 
 // Returns false if no round was due.
 pub fn Fleet.round(edit self) -> Bool {
   if not @is_round_due() { return false }
-  queue.plan_up_to(edit @state, Moment.epoch(), @round_size)
+  rounds.plan_up_to(edit @state, Moment.epoch(), @round_size)
   true
 }
 
-// Planning has to have stopped before it has had this many rounds.
-pub fn Fleet.come_to_rest(edit self, rounds: Int = 300) {
-  for _ in 0..rounds {
+// Planning has to stop in fewer than this many rounds.
+pub fn Fleet.come_to_rest(edit self, within: Int = 300) {
+  for _ in 0..within {
     if not @round() { return }
   }
 

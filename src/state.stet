@@ -230,6 +230,15 @@ pub fn State.is_barred_by_dispute(self, name: Str, host: Str) -> Bool {
   @is_host_disputed(host) and @settled.count_by(it => it.disputed_place, (host, name)) == 0
 }
 
+// Whether the machine is neither moving nor disputed. A disputed one may have moved already.
+pub fn State.is_idle(self, name: Str, machine: Machine) -> Bool {
+  machine.move is none and not @is_machine_disputed(name)
+}
+
+pub fn State.needs_to_leave(self, name: Str) -> Bool {
+  @machines.get(name) is some(machine) and @is_idle(name, machine) and not @is_open(machine.host)
+}
+
 pub fn State.holds_a_move(self, agent: Str) -> Bool {
   // The rules and the routes both rely on this, so only its claim would notice a mistake.
   claim result == any name: Text {

@@ -4,8 +4,8 @@ import json { Json }
 import ./board { Step }
 import ./fleet { Host, Limit, Machine, Move, Name, Settled }
 import ./planner { Blocker }
-import ./queue { Waits }
 import ./state { State, disputes_host, is_on }
+import ./waits { Waits }
 
 pub type HostStatus = in_service | emptying | empty | disputed
 
@@ -107,7 +107,7 @@ fn view_with(state: State, waits: Waits, name: Str, machine: Machine) -> Machine
     MachineView { ..view, status: :moving, move }
   } else if state.is_machine_disputed(name) {
     MachineView { ..view, status: :disputed }
-  } else if state.plan_for(name) is some(plan) and queue.needs_to_leave(state, plan.machine) {
+  } else if state.plan_for(name) is some(plan) and state.needs_to_leave(plan.machine) {
     is_shift = name != plan.machine
     steps = plan.steps.filter(step => not is_shift or step.machine == name)
     makes_room_for = if is_shift { some(plan.machine) } else { none }

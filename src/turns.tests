@@ -57,7 +57,7 @@ fn future_of(state: State, plans: [Plan]) -> Future {
 fn unplanned(state: State) -> List<Text> {
   plans = future_of(state, state.plans.all().values()).plans
   state.machines.all().keys().filter(name => {
-    queue.needs_to_leave(state, name)
+    state.needs_to_leave(name)
       and not state.blocked.has(name)
       and not plans.any(plan => plan.machine == name)
   })
