@@ -22,8 +22,10 @@ pub data Plan {
   machine: Text,
   steps: List<Step>,
 
-  // Its host's turn, so that a claim knows where to stop looking. A plan from an earlier build has
-  // the earliest until the next round, which only makes claims look further.
+  // Its host's turn as of the latest round, or the earliest if an older build saved it. So it's
+  // never later than the host's, which is what ranks a claim's steps. It tells a claim where to
+  // stop looking, decides whom the plan gives way to if it passes a jam, and is the turn in
+  // `Waits`.
   turn: Turn = Turn { marked_at: Moment.epoch(), host: "" },
   searched_at: Int = 0,  // the revision of the State at which no way around a jam was found, if any
 }

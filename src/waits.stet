@@ -1,6 +1,6 @@
 // Works out which moves and limits hold up the queued steps, for an operator to see.
 import ./board { Step }
-import ./queue { Pass, can_start }
+import ./lineup { Lineup, can_start }
 import ./state { State }
 
 const max_names = 10
@@ -15,7 +15,8 @@ pub type Waits {
 
 pub fn Waits.empty() -> Waits { Waits {} }
 
-// It follows the order of `next_ready_step`, in a pass over the queue.
+// It lines the queue up as a claim does, but goes by the turn that's saved in each plan, where a
+// claim asks the host. So a host that's marked afresh shows its old waits until the next round.
 pub fn Waits.new(state: State) -> Waits {
   if state.plans.size() == 0 { return Waits {} }
 
@@ -25,7 +26,7 @@ pub fn Waits.new(state: State) -> Waits {
     add_a_few(edit by_host.get_or_insert(row.value().host, []), [row.key()])
   }
 
-  var waits = Waits { by_limited_host: moves_on_limited_hosts(state) }, pass = Pass()
+  var waits = Waits { by_limited_host: moves_on_limited_hosts(state) }, lineup = Lineup()
   shifted_from = hosts_with_shifts(state)
   for row in state.plans.all() {
     plan = row.value()
@@ -34,8 +35,7 @@ pub fn Waits.new(state: State) -> Waits {
       is_shift = step.machine != plan.machine
       if not (is_shift or by_host.has(step.to) or shifted_from.has(step.to)) { continue }
       machine = state.machines.get(step.machine) else continue  // It has just been removed.
-      has_room = pass.line_up(state, plan.turn, step, machine)
-      if has_room { _ = pass.give_way(state, plan, step, machine) }
+      has_room = lineup.add(state, plan, step, machine, plan.turn) is not :no_room
       if by_host.get(step.to) is some(awaited)
           and not (has_room and can_start(state, step, machine)) {
         waits.by_machine[step.machine] = awaited
