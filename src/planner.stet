@@ -2,6 +2,7 @@
 // nowhere. It only proposes: each move is checked against the real hosts when it's claimed.
 import json { Json }
 import ./board { Board, Step }
+import ./few
 
 pub type Reason =
   | too_many_failures
@@ -20,8 +21,6 @@ pub data Blocker is Json {
 }
 
 pub type Answer = planned(List<Step>) | blocked(Blocker)
-
-const max_names = 10
 
 // A shift makes room for the machine, and a second level of shifts makes room for those.
 const max_depth = 2
@@ -255,17 +254,7 @@ pub fn explain(edit board: Board, guest: Size, was_cut_short: Bool) -> Blocker {
   Blocker {
     reason,
     most_free_mib,
-    rivals: a_few_names(board, rivals),
-    stuck: a_few_names(board, stuck),
+    rivals: few.names_of(rivals, other => board.guests[other].name),
+    stuck: few.names_of(stuck, other => board.guests[other].name),
   }
-}
-
-fn a_few_names(board: Board, guests: [Size]) -> List<Text> {
-  var names = List<Text>()
-  for guest in guests {
-    if names.size == max_names { break }
-    names.push_unique(board.guests[guest].name)
-  }
-
-  names
 }

@@ -1,9 +1,8 @@
 // Works out which moves and limits hold up the queued steps, for an operator to see.
 import ./board { Step }
+import ./few
 import ./lineup { Lineup, can_start }
 import ./state { State }
-
-const max_names = 10
 
 pub type Waits {
   // For each machine whose step has no room yet, a few of the moving machines that it waits for.
@@ -23,7 +22,7 @@ pub fn Waits.new(state: State) -> Waits {
   // The moves that have to end before each host has all the room that's being made on it.
   var by_host = Map<Text, List<Text>>()
   for row in state.machines.all_by(it => it.leaving) {
-    add_a_few(edit by_host.get_or_insert(row.value().host, []), [row.key()])
+    few.add(edit by_host.get_or_insert(row.value().host, []), [row.key()])
   }
 
   var waits = Waits { by_limited_host: moves_on_limited_hosts(state) }, lineup = Lineup()
@@ -44,7 +43,7 @@ pub fn Waits.new(state: State) -> Waits {
       if is_shift {
         awaited = waits.of_steps([step], waits.limited_by(state, [step]))
         if not awaited.is_empty() {
-          add_a_few(edit by_host.get_or_insert(machine.host, []), awaited)
+          few.add(edit by_host.get_or_insert(machine.host, []), awaited)
         }
       }
     }
@@ -55,7 +54,7 @@ pub fn Waits.new(state: State) -> Waits {
 
 fn moves_on_limited_hosts(state: State) -> Map<Text, List<Text>> {
   Map.of(state.hosts.all().keys().filter(host => state.is_at_limit(host)), host => {
-    (host, state.machines.all_with_key(it => it.moving, host).limit(max_names).keys())
+    (host, state.machines.all_with_key(it => it.moving, host).limit(few.max_names).keys())
   })
 }
 
@@ -84,22 +83,15 @@ pub fn Waits.limited_by(self, state: State, steps: [Step]) -> List<Text> {
     }
   }
 
-  copy hosts.keys().sorted().first_items(max_names)
+  copy hosts.keys().sorted().first_items(few.max_names)
 }
 
 pub fn Waits.of_steps(self, steps: [Step], limited_by: [Text]) -> List<Text> {
   var names = List<Text>()
   for step in steps {
-    add_a_few(edit names, @by_machine.get(step.machine) else continue)
+    few.add(edit names, @by_machine.get(step.machine) else continue)
   }
 
-  for host in limited_by { add_a_few(edit names, @by_limited_host[host]) }
+  for host in limited_by { few.add(edit names, @by_limited_host[host]) }
   names
-}
-
-fn add_a_few(edit names: List<Text>, more: [Text]) {
-  for name in more {
-    if names.size == max_names { return }
-    names.push_unique(name)
-  }
 }
