@@ -3,7 +3,7 @@
 import ./board { Board }
 import ./jams
 import ./planner
-import ./state { Plan, State }
+import ./state { Plan, Revision, State }
 
 // Searches for these queued machines until the board's effort is past the limit, and returns
 // whether it found a way for any. The board has the whole queue on it, before and after.
@@ -11,7 +11,7 @@ pub fn search(
   edit state: State,
   edit board: Board,
   machines: [Text],
-  revision: Int,
+  searched_revision: Revision,
   effort_limit: Int,
 ) -> Bool {
   var has_found = false
@@ -24,7 +24,7 @@ pub fn search(
       has_found = true
     } else {
       _ = lay_out(state, edit board, without: none)
-      note_search(edit state, name, revision)
+      note_search(edit state, name, searched_revision)
     }
   }
 
@@ -40,7 +40,7 @@ pub fn search(
       replace_plans(edit state, [Plan { machine: found.machine, steps }])
       has_found = true
     } else {
-      note_search(edit state, found.machine, revision)
+      note_search(edit state, found.machine, searched_revision)
     }
   }
 
@@ -107,7 +107,7 @@ fn replace_plans(edit state: State, plans: [Plan]) {
   for plan in plans { state.enqueue(plan) }
 }
 
-fn note_search(edit state: State, name: Str, revision: Int) {
+fn note_search(edit state: State, name: Str, searched_revision: Revision) {
   (place, plan) = queued(state, name)
-  state.plans.put(place, Plan { ..plan, searched_at: revision })
+  state.plans.put(place, Plan { ..plan, searched_revision })
 }

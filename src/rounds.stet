@@ -70,13 +70,13 @@ fn machines_that_need_to_leave(state: State) -> Map<Text, Leaving> {
     for row in state.machines.all_with_key(it => it.room, host) {
       (name, machine) = (row.key(), row.value())
       if not state.is_idle(name, machine) { continue }
-      blocked_at = state.blocked.get(name)?.revision
+      searched_revision = state.blocked.get(name)?.searched_revision
       leaving[name] = Leaving {
         name,
         memory_mib: machine.memory_mib,
         turn,
-        standing: if blocked_at is none { :unplanned } else { :blocked },
-        searched_at: blocked_at else 0,
+        standing: if searched_revision is none { :unplanned } else { :blocked },
+        searched_revision: searched_revision else 0,
       }
     }
   }
@@ -123,7 +123,7 @@ fn without_clear_plans(
       if is_jammed and step.machine == plan.machine {
         edit machine = leaving[plan.machine]
         machine.standing = if plan.steps.size == 1 { :jammed } else { :jammed_with_shifts }
-        machine.searched_at = plan.searched_at
+        machine.searched_revision = plan.searched_revision
       } else {
         _ = leaving.swap_remove(step.machine)
       }

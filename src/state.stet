@@ -16,6 +16,10 @@ pub fn Turn.of(name: Str, host: Host) -> Turn? {
   Turn { mark_number: host.mark_number, marked_at: try host.marked_at, host: name }
 }
 
+// A count of the changes that have called for planning. A machine's `searched_revision` is the
+// latest whose room it has had a full chance at, or 0 if it hasn't been searched for.
+pub type Revision = Int
+
 // The moves that get one machine off a marked host, and that nobody has claimed yet. It reserves no
 // room, and may count on the plans ahead of it in the queue.
 pub data Plan {
@@ -27,11 +31,14 @@ pub data Plan {
   // stop looking, decides whom the plan gives way to if it passes a jam, and is the turn in
   // `Waits`.
   turn: Turn = Turn { marked_at: Moment.epoch(), host: "" },
-  searched_at: Int = 0,  // the revision of the State at which no way around a jam was found, if any
+  searched_revision: Revision = 0,  // of the latest search that found no way around its jam
 }
 
-// Why the search for a machine found no plan, at that revision of the State.
-pub data Blocked { blocker: Blocker, revision: Int }
+pub Plan is store.Row { searched_revision as "searched_at" }
+
+// Why the latest search for a machine found no plan.
+pub data Blocked { blocker: Blocker, searched_revision: Revision }
+pub Blocked is store.Row { searched_revision as "revision" }
 
 // What a host in service had to offer when a sweep of the waiting machines began.
 pub data Room { free_mib: Int, is_jammed: Bool }
@@ -50,14 +57,14 @@ pub type State {
 
   // It has one row while a round of planning is due.
   pub next_round: store.Table<Text, Moment, store.InMemory, RoundIndexes> = store.Table(),
-  pub revision: Int = 0,  // counts the changes that called for planning
+  pub revision: Revision = 0,
 
   // The revision at which a sweep that's under way began, and each host's room then.
-  pub sweep_began_at: Int? = none,
+  pub sweep_revision: Revision? = none,
   pub sweep_room: store.Table<Text, Room> = store.Table(),
 }
 
-pub State is store.Tables
+pub State is store.Tables { sweep_revision as "sweep_began_at" }
 
 pub const database = saved_state.Database<State>.new()
 
@@ -311,7 +318,7 @@ pub State is saved_state.Stored {
       blocked: _,
       next_round: _,
       revision: _,
-      sweep_began_at: _,
+      sweep_revision: _,
       sweep_room: _,
     } = after
 

@@ -8,7 +8,7 @@ import ./board { Board }
 import ./detours
 import ./jams
 import ./planner { Outlook }
-import ./state { Blocked, Plan, Room, State, Turn }
+import ./state { Blocked, Plan, Revision, Room, State, Turn }
 
 // A round stops at this limit too, so that other writers get a turn, and the next carries on.
 const max_round_effort = 10_000_000
@@ -21,7 +21,7 @@ pub data Leaving {
   memory_mib: Int,
   turn: Turn,
   standing: Standing,
-  searched_at: Int,  // a revision of the State, all of whose room it has had a chance at
+  searched_revision: Revision,
 }
 
 fn Leaving.is_waiting(self) -> Bool { @standing is not :unplanned }
@@ -42,7 +42,7 @@ fn Allowance.quarter(self) -> Allowance {
 pub type Round {
   pub readonly has_planned: Bool = false,
   pub readonly is_finished: Bool = false,  // whether it left nothing for another round
-  sweep_began_at: Int,
+  sweep_revision: Revision,
 
   // Whether it has passed a machine that's yet to be searched for since the fleet last changed.
   is_behind: Bool = false,
@@ -63,13 +63,13 @@ pub fn search(
   max_machines: Size,
 ) -> Round {
   line.sort_by(it => (it.is_waiting(), it.turn, -it.memory_mib, it.name[..]))
-  var round = Round { sweep_began_at: state.sweep_began_at else state.revision }
+  var round = Round { sweep_revision: state.sweep_revision else state.revision }
   var allowance = Allowance { machines: max_machines, effort: max_round_effort }
   quarter = allowance.quarter()
   if round.sweep(edit state, edit board, line, edit allowance) {
     end_sweep(edit state, board, round.is_behind)
     round.is_finished = not round.is_behind
-  } else if state.sweep_began_at is none {
+  } else if state.sweep_revision is none {
     save_sweep(edit state, board)
   }
 
@@ -105,14 +105,14 @@ fn Round.renew_blockers(
   take line: List<Leaving>,
   edit allowance: Allowance,
 ) -> Bool {
-  line.retain(it => it.standing is :blocked and it.searched_at != state.revision)
-  line.sort_by_int(it => it.searched_at)
+  line.retain(it => it.standing is :blocked and it.searched_revision != state.revision)
+  line.sort_by_int(it => it.searched_revision)
   for machine in line {
     if @has_hope(edit board, machine) or not state.blocked.has(machine.name) { continue }
     if allowance.is_spent() { return false }
     start = board.effort
     blocker = planner.explain(edit board, machine.guest(board), was_cut_short: false)
-    state.blocked.put(machine.name, Blocked { blocker, revision: state.revision })
+    state.blocked.put(machine.name, Blocked { blocker, searched_revision: state.revision })
     allowance.machines -= 1
     allowance.effort -= board.effort - start
   }
@@ -131,8 +131,8 @@ fn Round.sweep(
 ) -> Bool {
   var for_passed = allowance.quarter()
   for batch in line.chunks_by(it => it.turn.host[..]) {
-    stale = batch.filter(it => it.searched_at != state.revision and @has_hope(edit board, it))
-    due = stale.filter(it => it.searched_at < @sweep_began_at)
+    stale = batch.filter(it => it.searched_revision != state.revision and @has_hope(edit board, it))
+    due = stale.filter(it => it.searched_revision < @sweep_revision)
     if not due.is_empty() {
       if not @search_batch(edit state, edit board, due, edit allowance) { return false }
       if due.size < stale.size { @fall_behind(edit state, edit board) }
@@ -162,7 +162,7 @@ fn Round.search_batch(
   if allowance.is_spent() { return false }
   batch = machines.first_items(allowance.machines)
   allowance.machines -= batch.size
-  searched_at = if @is_behind { @sweep_began_at } else { state.revision }
+  searched_revision = if @is_behind { @sweep_revision } else { state.revision }
   for group in in_groups(batch) {
     // Whatever protecting them costs, one search follows, so that the sweep always gets on.
     start = board.effort
@@ -170,10 +170,10 @@ fn Round.search_batch(
     (names, effort_limit) = (group.map(it => it.name), board.effort + allowance.effort)
     if group[0].standing is :unplanned | :blocked {
       for found in jams.plan_around(edit board, names, effort_limit) {
-        record(edit state, board, found, searched_at)
+        record(edit state, board, found, searched_revision)
         if found.answer is :planned(steps) { @note_plan(may_free_room: steps.size > 1) }
       }
-    } else if detours.search(edit state, edit board, names, searched_at, effort_limit) {
+    } else if detours.search(edit state, edit board, names, searched_revision, effort_limit) {
       @note_plan(may_free_room: true)
     }
 
@@ -204,7 +204,7 @@ fn Round.note_plan(edit self, may_free_room: Bool) {
   if may_free_room { @protected = 0 }
 }
 
-fn record(edit state: State, board: Board, found: jams.Found, revision: Int) {
+fn record(edit state: State, board: Board, found: jams.Found, searched_revision: Revision) {
   name = found.machine
   match found.answer {
     :planned(steps) => {
@@ -213,9 +213,9 @@ fn record(edit state: State, board: Board, found: jams.Found, revision: Int) {
     }
     :blocked(blocker) => if board.has_withheld_place(name) {
       // The only thing in its way is that it has to wait its turn, which no reason describes.
-      _ = state.blocked.update(name, blocked => { blocked.revision = revision })
+      _ = state.blocked.update(name, blocked => { blocked.searched_revision = searched_revision })
     } else {
-      state.blocked.put(name, Blocked { blocker, revision })
+      state.blocked.put(name, Blocked { blocker, searched_revision })
     }
   }
 }
@@ -247,7 +247,7 @@ fn Round.fall_behind(edit self, edit state: State, edit board: Board) {
 
 // Notes the room that there is, for a sweep that takes more than one round.
 fn save_sweep(edit state: State, board: Board) {
-  state.sweep_began_at = state.revision
+  state.sweep_revision = state.revision
   for bin in board.bins {
     if bin.is_open and not state.sweep_room.has(bin.name) {
       state.sweep_room.insert(bin.name, Room { free_mib: bin.free_mib, is_jammed: bin.is_jammed })
@@ -267,6 +267,6 @@ fn end_sweep(edit state: State, board: Board, is_behind: Bool) {
 }
 
 pub fn forget_sweep(edit state: State) {
-  state.sweep_began_at = none
+  state.sweep_revision = none
   state.sweep_room.clear()
 }
