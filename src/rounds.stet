@@ -2,6 +2,7 @@
 // `replan_soon`, so a slow search never keeps a route's own change from being saved.
 import server/saved_state { Tx }
 import ./board { Board }
+import ./grants
 import ./state { Plan, State, Turn }
 import ./turns { Leaving }
 
@@ -44,7 +45,7 @@ pub fn plan_up_to(edit state: State, now: Moment, max_machines: Size) {
 
   leaving = machines_that_need_to_leave(state)
   if leaving.is_empty() {
-    turns.forget_sweep(edit state)
+    grants.end_sweep(edit state)
     return state.plans.clear()
   }
 

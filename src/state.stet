@@ -40,8 +40,13 @@ pub Plan is store.Row { searched_revision as "searched_at" }
 pub data Blocked { blocker: Blocker, searched_revision: Revision }
 pub Blocked is store.Row { searched_revision as "revision" }
 
-// What a host in service had to offer when a sweep of the waiting machines began.
-pub data Room { free_mib: Int, is_jammed: Bool }
+// A sweep may use a host while it has no more than this free. grants.stet says why.
+pub data Grant { max_free_mib: Int, is_only_while_jammed: Bool }
+
+pub Grant is store.Row {
+  max_free_mib as "free_mib"
+  is_only_while_jammed as "is_jammed"
+}
 
 // Hosts and machines are keyed by their names, moves by their ids, and plans by their places in the
 // queue.
@@ -59,12 +64,15 @@ pub type State {
   pub next_round: store.Table<Text, Moment, store.InMemory, RoundIndexes> = store.Table(),
   pub revision: Revision = 0,
 
-  // The revision at which a sweep that's under way began, and each host's room then.
+  // The revision at which a sweep that's under way began, and the hosts that it may use.
   pub sweep_revision: Revision? = none,
-  pub sweep_room: store.Table<Text, Room> = store.Table(),
+  pub sweep_grants: store.Table<Text, Grant> = store.Table(),
 }
 
-pub State is store.Tables { sweep_revision as "sweep_began_at" }
+pub State is store.Tables {
+  sweep_revision as "sweep_began_at"
+  sweep_grants as "sweep_room"
+}
 
 pub const database = saved_state.Database<State>.new()
 
@@ -319,7 +327,7 @@ pub State is saved_state.Stored {
       next_round: _,
       revision: _,
       sweep_revision: _,
-      sweep_room: _,
+      sweep_grants: _,
     } = after
 
     // A Host's type keeps `used_mib` within its memory, so a true count rules out overfilling.

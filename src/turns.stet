@@ -4,11 +4,16 @@
 // A change to the fleet doesn't start the sweep again, or a busy fleet would starve the last hosts.
 // Instead, room that comes meanwhile is withheld from the rest of the sweep, until the machines
 // that it has passed have had their chance.
+//
+// A machine is *stale* if it hasn't been searched for since the fleet last changed. It's also *due*
+// if it hasn't been since the sweep began. A sweep has to search for every due machine, but may
+// pass one that's only stale. The round is then *behind*, and another sweep has to follow.
 import ./board { Board }
 import ./detours
+import ./grants
 import ./jams
 import ./planner { Outlook }
-import ./state { Blocked, Plan, Revision, Room, State, Turn }
+import ./state { Blocked, Plan, Revision, State, Turn }
 
 // A round stops at this limit too, so that other writers get a turn, and the next carries on.
 const max_round_effort = 10_000_000
@@ -26,6 +31,10 @@ pub data Leaving {
 
 fn Leaving.is_waiting(self) -> Bool { @standing is not :unplanned }
 
+fn Leaving.is_stale(self, state: State) -> Bool { @searched_revision != state.revision }
+
+fn Leaving.is_due(self, round: Round) -> Bool { @searched_revision < round.sweep_revision }
+
 fn Leaving.guest(self, board: Board) -> Size {
   board.guest_named(@name) else panic("it's on the board")
 }
@@ -42,10 +51,8 @@ fn Allowance.quarter(self) -> Allowance {
 pub type Round {
   pub readonly has_planned: Bool = false,
   pub readonly is_finished: Bool = false,  // whether it left nothing for another round
-  sweep_revision: Revision,
-
-  // Whether it has passed a machine that's yet to be searched for since the fleet last changed.
-  is_behind: Bool = false,
+  sweep_revision: Revision,                // at which its sweep began
+  is_behind: Bool = false,                 // whether it has passed a stale machine
 
   // The guests of the hosts that it has passed. The first `protected` have had their places
   // withheld.
@@ -67,10 +74,10 @@ pub fn search(
   var allowance = Allowance { machines: max_machines, effort: max_round_effort }
   quarter = allowance.quarter()
   if round.sweep(edit state, edit board, line, edit allowance) {
-    end_sweep(edit state, board, round.is_behind)
+    if round.is_behind { grants.hand_over(edit state, board) } else { grants.end_sweep(edit state) }
     round.is_finished = not round.is_behind
   } else if state.sweep_revision is none {
-    save_sweep(edit state, board)
+    grants.begin_sweep(edit state, board)
   }
 
   // However long sweeps take, blockers are kept up to date.
@@ -105,7 +112,7 @@ fn Round.renew_blockers(
   take line: List<Leaving>,
   edit allowance: Allowance,
 ) -> Bool {
-  line.retain(it => it.standing is :blocked and it.searched_revision != state.revision)
+  line.retain(it => it.standing is :blocked and it.is_stale(state))
   line.sort_by_int(it => it.searched_revision)
   for machine in line {
     if @has_hope(edit board, machine) or not state.blocked.has(machine.name) { continue }
@@ -120,8 +127,10 @@ fn Round.renew_blockers(
   true
 }
 
-// Goes down the line, a host at a time, and returns whether it got to the end. The machines that
-// the sweep has passed share a smaller allowance, so that the first hosts get new room at once.
+// Goes down the line, a host at a time, and returns whether it got to the end. It stops when the
+// allowance runs out on due machines, and the next round gets back to those. Hosts whose machines
+// are only stale share a smaller allowance, so that the first hosts get new room at once. When
+// that runs out, the round falls behind and goes on to the due ones.
 fn Round.sweep(
   edit self,
   edit state: State,
@@ -129,15 +138,15 @@ fn Round.sweep(
   line: [Leaving],
   edit allowance: Allowance,
 ) -> Bool {
-  var for_passed = allowance.quarter()
+  var for_stale = allowance.quarter()
   for batch in line.chunks_by(it => it.turn.host[..]) {
-    stale = batch.filter(it => it.searched_revision != state.revision and @has_hope(edit board, it))
-    due = stale.filter(it => it.searched_revision < @sweep_revision)
+    stale = batch.filter(it => it.is_stale(state) and @has_hope(edit board, it))
+    due = stale.filter(it => it.is_due(self))
     if not due.is_empty() {
       if not @search_batch(edit state, edit board, due, edit allowance) { return false }
       if due.size < stale.size { @fall_behind(edit state, edit board) }
     } else if not (stale.is_empty() or @is_behind) {
-      if not @search_batch(edit state, edit board, stale, edit for_passed) {
+      if not @search_batch(edit state, edit board, stale, edit for_stale) {
         @fall_behind(edit state, edit board)
       }
     }
@@ -162,6 +171,8 @@ fn Round.search_batch(
   if allowance.is_spent() { return false }
   batch = machines.first_items(allowance.machines)
   allowance.machines -= batch.size
+
+  // While room is withheld, a search only counts for the room that the sweep began with.
   searched_revision = if @is_behind { @sweep_revision } else { state.revision }
   for group in in_groups(batch) {
     // Whatever protecting them costs, one search follows, so that the sweep always gets on.
@@ -228,45 +239,10 @@ fn Round.protect_passed(edit self, edit board: Board) {
   @protected = @passed.size
 }
 
-// Withholds each bin that has gained room since the sweep began, or whose jam has ended.
+// Call this on passing a machine that's stale. Room that it hasn't seen is then withheld from the
+// rest.
 fn Round.fall_behind(edit self, edit state: State, edit board: Board) {
   if @is_behind { return }
   @is_behind = true
-  for id in 0..board.bins.size {
-    bin = board.bins[id]
-    is_as_it_was = state.sweep_room.get(bin.name) is some(was)
-      and bin.free_mib <= was.free_mib
-      and (bin.is_jammed or not was.is_jammed)
-
-    if bin.is_open and not is_as_it_was {
-      state.sweep_room.remove(bin.name)
-      board.withhold(id)
-    }
-  }
-}
-
-// Notes the room that there is, for a sweep that takes more than one round.
-fn save_sweep(edit state: State, board: Board) {
-  state.sweep_revision = state.revision
-  for bin in board.bins {
-    if bin.is_open and not state.sweep_room.has(bin.name) {
-      state.sweep_room.insert(bin.name, Room { free_mib: bin.free_mib, is_jammed: bin.is_jammed })
-    }
-  }
-}
-
-// The next sweep is given all of each bin that this one withheld, since one that kept gaining room
-// would otherwise never reach the last hosts.
-fn end_sweep(edit state: State, board: Board, is_behind: Bool) {
-  withheld =
-    board.bins.filter(bin => is_behind and bin.is_open and not state.sweep_room.has(bin.name))
-  forget_sweep(edit state)
-  for bin in withheld {
-    state.sweep_room.insert(bin.name, Room { free_mib: bin.memory_mib, is_jammed: false })
-  }
-}
-
-pub fn forget_sweep(edit state: State) {
-  state.sweep_revision = none
-  state.sweep_room.clear()
+  grants.withhold_new_room(edit state, edit board)
 }
