@@ -11,12 +11,16 @@ pub data Bin {
   name: Text,
   memory_mib: Int,
   free_mib: Int,
-  is_open: Bool,                           // whether it may take machines
-  is_jammed: Bool,                         // whether it would be open, but no move can start there
+  is_in_service: Bool,                     // whether it's neither marked nor disputed
+  is_jammed: Bool,                         // whether it's in service, but no move can start there
+  is_avoided: Bool = false,                // by the search that's under way
   is_withheld: Bool = false,               // from new plans, until it's their machines' turn
   first_guests: List<Size> = [],           // those that were here before any move on the board
   group_members: Map<Size, Size> = Map(),  // the one guest that's here from each group
 }
+
+// Whether the search that's under way counts on it.
+pub fn Bin.is_usable(self) -> Bool { @is_in_service and not @is_avoided }
 
 // A machine on the board. It moves at most once, so that no machine has two moves to wait for.
 pub data Guest {
@@ -41,7 +45,7 @@ pub type Board {
   pub readonly stuck_guests: List<Size> = [],
   pub readonly jammed_bins: List<Size> = [],
   pub readonly effort: Int = 0,  // roughly, how many bins and guests have been looked at
-  pub readonly largest_unjammed_mib: Int = 0,  // among the open bins
+  pub readonly largest_unjammed_mib: Int = 0,  // among the bins in service
   bin_ids: Map<Text, Size> = Map(),
   guest_ids: Map<Text, Size> = Map(),
   group_ids: Map<Text, Size> = Map(),
@@ -57,9 +61,9 @@ pub fn Board.add_host(
   is_disputed: Bool = false,
   is_jammed: Bool = false,
 ) {
-  is_open = not host.is_marked() and not is_disputed
-  if is_open and is_jammed { @jammed_bins.push(@bins.size) }
-  if is_open and not is_jammed {
+  is_in_service = not host.is_marked() and not is_disputed
+  if is_in_service and is_jammed { @jammed_bins.push(@bins.size) }
+  if is_in_service and not is_jammed {
     @largest_unjammed_mib = max(@largest_unjammed_mib, host.memory_mib)
   }
 
@@ -68,19 +72,28 @@ pub fn Board.add_host(
     name,
     memory_mib: host.memory_mib,
     free_mib: host.memory_mib,
-    is_open,
-    is_jammed: is_open and is_jammed,
+    is_in_service,
+    is_jammed: is_in_service and is_jammed,
   })
 }
 
-// If every open bin is jammed, as in a pause, there's no use in looking for a way around.
+// If every bin in service is jammed, as in a pause, there's no use in looking for a way around.
 pub fn Board.has_jams_to_avoid(self) -> Bool {
   @largest_unjammed_mib > 0 and not @jammed_bins.is_empty()
 }
 
-pub fn Board.set_open(edit self, bins: [Size], is_open: Bool) {
+// Runs a search as if these bins were out of service.
+pub fn Board.avoiding<T>(edit self, bins: [Size], search: fn(edit Board) -> T) -> T {
+  avoided = bins.filter(bin => @bins[bin].is_usable())
+  @set_avoided(avoided, true)
+  found = search(edit self)
+  @set_avoided(avoided, false)
+  found
+}
+
+fn Board.set_avoided(edit self, bins: [Size], is_avoided: Bool) {
   @effort += bins.size
-  for bin in bins { @bins[bin].is_open = is_open }
+  for bin in bins { @bins[bin].is_avoided = is_avoided }
 }
 
 pub fn Board.withhold(edit self, bin: Size) { @bins[bin].is_withheld = true }
@@ -89,9 +102,9 @@ pub fn Board.withhold(edit self, bin: Size) { @bins[bin].is_withheld = true }
 // get away from the jammed bin that it's planned for.
 pub fn Board.withhold_places_of(edit self, guests: [Size]) {
   @effort += guests.size
-  @withhold_for(guests.filter(id => @guests[id].is_movable), bin => bin.is_open)
+  @withhold_for(guests.filter(id => @guests[id].is_movable), bin => bin.is_in_service)
   jammed = guests.filter(id => @bins[@guests[id].bin].is_jammed)
-  @withhold_for(jammed, bin => bin.is_open and not bin.is_jammed)
+  @withhold_for(jammed, bin => bin.is_in_service and not bin.is_jammed)
 }
 
 fn Board.withhold_for(edit self, guests: [Size], may_use: fn(Bin) -> Bool) {
@@ -221,7 +234,9 @@ pub fn Board.failure_rank(self, guest: Size, bin: Size) -> Int {
 
 // Whether the guest could go to the bin, if room were made for it.
 pub fn Board.may_go(self, guest: Size, bin: Size) -> Bool {
-  @bins[bin].is_open and bin != @guests[guest].bin and @memory_of(guest) <= @bins[bin].memory_mib
+  @bins[bin].is_usable()
+    and bin != @guests[guest].bin
+    and @memory_of(guest) <= @bins[bin].memory_mib
 }
 
 pub fn Board.can_move(self, guest: Size, to: Size) -> Bool {

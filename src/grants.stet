@@ -20,7 +20,7 @@ fn is_within(bin: Bin, grant: Grant) -> Bool {
 }
 
 fn lacks_grant(state: State, bin: Bin) -> Bool {
-  bin.is_open and not state.sweep_grants.has(bin.name)
+  bin.is_in_service and not state.sweep_grants.has(bin.name)
 }
 
 // For a sweep whose first round didn't finish it. It keeps any grants that the last sweep left it.
@@ -36,7 +36,7 @@ pub fn withhold_new_room(edit state: State, edit board: Board) {
   for id in 0..board.bins.size {
     bin = board.bins[id]
     is_granted = state.sweep_grants.get(bin.name) is some(grant) and is_within(bin, grant)
-    if bin.is_open and not is_granted {
+    if bin.is_in_service and not is_granted {
       state.sweep_grants.remove(bin.name)
       board.withhold(id)
     }

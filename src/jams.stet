@@ -38,11 +38,7 @@ pub fn plan_avoiding(
   machines: [Text],
   effort_limit: Int,
 ) -> List<Found> {
-  closed = bins.filter(bin => board.bins[bin].is_open)
-  board.set_open(closed, false)
-  found = plan(edit board, machines, effort_limit)
-  board.set_open(closed, true)
-  found
+  board.avoiding(bins, rest => plan(edit rest, machines, effort_limit))
 }
 
 fn plan(edit board: Board, machines: [Text], effort_limit: Int) -> List<Found> {

@@ -50,12 +50,12 @@ fn may_pack_better(answers: [Answer]) -> Bool {
   not reasons.is_empty() and not reasons.has(:not_enough_memory)
 }
 
-// The open bins that could take one of these guests, fullest first.
+// The bins that could take one of these guests, fullest first.
 fn bins_with_room(edit board: Board, guests: [Size]) -> List<Size> {
   least_mib = guests.map(guest => board.memory_of(guest)).min() else return []
   var bins = List<Size>()
   for id, bin in board.bins {
-    if bin.is_open and not bin.is_withheld and bin.free_mib >= least_mib { bins.push(id) }
+    if bin.is_usable() and not bin.is_withheld and bin.free_mib >= least_mib { bins.push(id) }
   }
 
   board.spend(board.bins.size + 10 * bins.size)

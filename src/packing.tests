@@ -1,11 +1,11 @@
 import ./fleet { Host, Machine }
 
-// Each open host has room for one machine and a half, and there's one machine too many.
-fn overfull_board(open_hosts: Size) -> Board {
+// Each host in service has room for one machine and a half, and there's one machine too many.
+fn overfull_board(hosts: Size) -> Board {
   var board = Board()
   board.add_host("old", Host { memory_mib: 1_000, marked_at: Moment.epoch() })
-  for host in 0..open_hosts { board.add_host("h{host}", Host { memory_mib: 3 }) }
-  for machine in 0..=open_hosts {
+  for host in 0..hosts { board.add_host("h{host}", Host { memory_mib: 3 }) }
+  for machine in 0..=hosts {
     board.add_machine("m{machine}", Machine {
       memory_mib: 2,
       groups: [],

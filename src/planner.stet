@@ -1,18 +1,18 @@
 // Finds a machine somewhere to go, shifting others out of its way if need be, or says why there's
 // nowhere. It only proposes: each move is checked against the real hosts when it's claimed.
 import json { Json }
-import ./board { Board, Step }
+import ./board { Bin, Board, Step }
 import ./few
 
 pub type Reason =
   | too_many_failures
   | no_host_large_enough
-  | not_enough_memory    // The open hosts' free memory doesn't add up to the machine's.
+  | not_enough_memory    // All the free memory together is less than the machine's.
   | must_stay_apart      // Machines that it must avoid are in the way.
   | no_way_to_make_room  // The free memory is scattered, and no shifts were found to gather it.
   | search_cut_short
 
-// All of it is about the open hosts, as they'll be after the moves that are already planned.
+// All of it is about the hosts in service, as they'll be after the moves that are already planned.
 pub data Blocker is Json {
   reason: Reason,
   most_free_mib: Int,       // on any one host
@@ -77,20 +77,26 @@ fn Search.deepen(edit self, edit board: Board, guest: Size) -> Bool {
 }
 
 // How much memory would be free if every movable guest of up to this size were shifted away.
-fn estimate_reach(edit board: Board, max_shifted_mib: Int) -> Reach {
-  var of_bin = board.bins.map(bin => if bin.is_open { bin.free_mib } else { 0 })
+fn estimate_reach(edit board: Board, max_shifted_mib: Int, avoids_jams: Bool = false) -> Reach {
+  var of_bin = board.bins.map(bin => if is_counted(bin, avoids_jams) { bin.free_mib } else { 0 })
   board.spend(of_bin.size)
   if max_shifted_mib > 0 {
     board.spend(board.guests.size)
     for guest in board.guests {
       memory_mib = guest.memory_mib
-      if guest.is_movable and memory_mib <= max_shifted_mib and board.bins[guest.bin].is_open {
+      if guest.is_movable
+          and memory_mib <= max_shifted_mib
+          and is_counted(board.bins[guest.bin], avoids_jams) {
         of_bin[guest.bin] += memory_mib
       }
     }
   }
 
   Reach { most_mib: of_bin.max() else 0, of_bin }
+}
+
+fn is_counted(bin: Bin, avoids_jams: Bool) -> Bool {
+  bin.is_usable() and not (avoids_jams and bin.is_jammed)
 }
 
 // The estimates that every search begins with, kept so that many machines can be ruled out at once.
@@ -109,10 +115,7 @@ pub fn Outlook.forget(edit self) { @most_mib.clear() }
 pub fn Outlook.may_have_way(edit self, edit board: Board, memory_mib: Int) -> Bool {
   for depth in 0..=max_depth {
     if depth == @most_mib.size {
-      avoided: List<Size> = if @avoids_jams { copy board.jammed_bins } else { [] }
-      board.set_open(avoided, false)
-      reach = estimate_reach(edit board, @most_mib.last() else 0)
-      board.set_open(avoided, true)
+      reach = estimate_reach(edit board, @most_mib.last() else 0, @avoids_jams)
       if depth == 0 { @free_mib = reach.of_bin.sum() }
       @most_mib.push(reach.most_mib)
     }
@@ -220,7 +223,7 @@ fn Search.make_room(edit self, edit board: Board, guest: Size, bin: Size, depth:
 
 pub fn explain(edit board: Board, guest: Size, was_cut_short: Bool) -> Blocker {
   board.spend(10 * board.bins.size + board.stuck_guests.size)
-  free = board.bins.filter_map(bin => if bin.is_open { some(bin.free_mib) } else { none })
+  free = board.bins.filter_map(bin => if bin.is_usable() { some(bin.free_mib) } else { none })
   most_free_mib = free.max() else 0
   var large_bins = List<Size>()
   for bin in 0..board.bins.size {

@@ -213,7 +213,8 @@ pub fn State.members_on(self, host: Str, group: Str) -> List<Text> {
   @machines.all_with_key(it => it.group, (host, group)).keys()
 }
 
-pub fn State.is_open(self, host: Str) -> Bool {
+// Whether the host exists and isn't marked. It may be disputed.
+pub fn State.is_unmarked(self, host: Str) -> Bool {
   // The rules and the routes both rely on `is_marked`, so only this would notice a mistake in it.
   claim result == (@hosts.get(host) is some(row) and row.marked_at is none)
 
@@ -253,7 +254,9 @@ pub fn State.is_idle(self, name: Str, machine: Machine) -> Bool {
 }
 
 pub fn State.needs_to_leave(self, name: Str) -> Bool {
-  @machines.get(name) is some(machine) and @is_idle(name, machine) and not @is_open(machine.host)
+  @machines.get(name) is some(machine)
+    and @is_idle(name, machine)
+    and not @is_unmarked(machine.host)
 }
 
 pub fn State.holds_a_move(self, agent: Str) -> Bool {
@@ -347,7 +350,7 @@ pub State is saved_state.Stored {
     tx.guard_rule("machines that must stay apart never share a host", are_apart)
 
     avoids_marked = machines.all_changes(before.machines, (_, was, now) => {
-      hosts_of(now).all(host => hosts_of(was).has(host) or before.is_open(host))
+      hosts_of(now).all(host => hosts_of(was).has(host) or before.is_unmarked(host))
     })
 
     kept_avoids_marked = tx.keeps_rule("nothing new is sent to a marked host", avoids_marked)

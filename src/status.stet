@@ -120,7 +120,7 @@ fn view_with(state: State, waits: Waits, name: Str, machine: Machine) -> Machine
       limited_by,
       makes_room_for,
     }
-  } else if state.is_open(machine.host) {
+  } else if state.is_unmarked(machine.host) {
     view
   } else if state.blocked.get(name) is some(blocked) {
     MachineView { ..view, status: :blocked, blocker: blocked.blocker }

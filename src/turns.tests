@@ -85,8 +85,8 @@ fn Fleet.claim_and_cancel(edit self) {
 }
 
 fn Fleet.change_anything(edit self, edit rng: random.Rng) {
-  open = @state.hosts.all().keys().filter(host => @state.is_open(host))
-  host = rng.choice(open) else panic("no open host is marked")
+  unmarked = @state.hosts.all().keys().filter(host => @state.is_unmarked(host))
+  host = rng.choice(unmarked) else panic("the first hosts are never marked")
   match rng.below(12) {
     0..=2 => _ = @add_any_host(edit rng, rng.below(2))
     3 => @mark(@add_any_host(edit rng, 3))
@@ -176,7 +176,7 @@ test "the last host gets room that the others can't use, while the fleet keeps c
   }
 }
 
-fn is_jammed(state: State, host: Str) -> Bool { state.is_open(host) and state.is_jammed(host) }
+fn is_jammed(state: State, host: Str) -> Bool { state.is_unmarked(host) and state.is_jammed(host) }
 
 fn meets_jam(state: State, plan: Plan) -> Bool {
   plan.steps.any(step => {
