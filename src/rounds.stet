@@ -4,7 +4,7 @@ import server/saved_state { Tx }
 import ./board { Board }
 import ./grants
 import ./state { Plan, State, Turn }
-import ./turns { Leaving }
+import ./turns { Candidate }
 
 // Changes that come close together share one round of planning.
 const replan_delay = 250ms
@@ -43,15 +43,15 @@ pub fn plan_up_to(edit state: State, now: Moment, max_machines: Size) {
     if not state.needs_to_leave(name) { state.blocked.remove(name) }
   }
 
-  leaving = machines_that_need_to_leave(state)
-  if leaving.is_empty() {
+  candidates = machines_that_need_to_leave(state)
+  if candidates.is_empty() {
     grants.end_sweep(edit state)
     return state.plans.clear()
   }
 
   var board = board_of(state)
-  drop_spoiled_plans(edit state, edit board, leaving)
-  line = without_clear_plans(state, board, leaving)
+  drop_spoiled_plans(edit state, edit board, candidates)
+  line = without_clear_plans(state, board, candidates)
   round = turns.search(edit state, edit board, line, max_machines)
 
   // A new plan takes room and shifts machines, so the blockers found before it may no longer be
@@ -64,15 +64,15 @@ pub fn plan_up_to(edit state: State, now: Moment, max_machines: Size) {
 }
 
 // It has all that a round needs to know of them, since each lookup of 100,000 rows holds up claims.
-fn machines_that_need_to_leave(state: State) -> Map<Text, Leaving> {
-  var leaving = Map<Text, Leaving>()
+fn machines_that_need_to_leave(state: State) -> Map<Text, Candidate> {
+  var candidates = Map<Text, Candidate>()
   for (host, marked) in state.hosts.all_by(it => it.marked).to_list() {
     turn = Turn.of(host, marked) else panic("the index has only hosts that are marked")
     for row in state.machines.all_with_key(it => it.room, host) {
       (name, machine) = (row.key(), row.value())
       if not state.is_idle(name, machine) { continue }
       searched_revision = state.blocked.get(name)?.searched_revision
-      leaving[name] = Leaving {
+      candidates[name] = Candidate {
         name,
         memory_mib: machine.memory_mib,
         turn,
@@ -82,7 +82,7 @@ fn machines_that_need_to_leave(state: State) -> Map<Text, Leaving> {
     }
   }
 
-  leaving
+  candidates
 }
 
 fn board_of(state: State) -> Board {
@@ -100,9 +100,9 @@ fn board_of(state: State) -> Board {
 }
 
 // Plays the queue out on the board. A plan that counted on a dropped one fails in its turn.
-fn drop_spoiled_plans(edit state: State, edit board: Board, leaving: Map<Text, Leaving>) {
+fn drop_spoiled_plans(edit state: State, edit board: Board, candidates: Map<Text, Candidate>) {
   for (place, plan) in state.plans.all().to_list() {
-    if leaving.get(plan.machine) is some(machine) and board.replay(plan.steps) {
+    if candidates.get(plan.machine) is some(machine) and board.replay(plan.steps) {
       // Its host may have been marked afresh since the last round.
       if plan.turn != machine.turn { state.plans.put(place, Plan { ..plan, turn: machine.turn }) }
     } else {
@@ -115,21 +115,21 @@ fn drop_spoiled_plans(edit state: State, edit board: Board, leaving: Map<Text, L
 fn without_clear_plans(
   state: State,
   board: Board,
-  take leaving: Map<Text, Leaving>,
-) -> List<Leaving> {
+  take candidates: Map<Text, Candidate>,
+) -> List<Candidate> {
   for row in state.plans.all() {
     plan = row.value()
     is_jammed = board.has_jams_to_avoid() and board.meets_jam(plan.steps)
     for step in plan.steps {
       if is_jammed and step.machine == plan.machine {
-        edit machine = leaving[plan.machine]
+        edit machine = candidates[plan.machine]
         machine.standing = if plan.steps.size == 1 { :jammed } else { :jammed_with_shifts }
         machine.searched_revision = plan.searched_revision
       } else {
-        _ = leaving.swap_remove(step.machine)
+        _ = candidates.swap_remove(step.machine)
       }
     }
   }
 
-  leaving.values()
+  candidates.values()
 }

@@ -89,7 +89,7 @@ pub data MachineIndexes {
   room: store.Index<Text>,
   group: store.Index<(Text, Text)>,  // by each of those hosts, with each of its groups
   move: store.Index<Text>,           // by its id
-  leaving: store.Index<Text>,        // by the host that it's moving from
+  moving_from: store.Index<Text>,    // by the host that its move leaves
   moving: store.Index<Text>,         // by both of its move's hosts
   in_doubt: store.Index<Text>,       // the same, if that move is silent or canceled
   agent: store.Index<Text>,          // by the agent who holds its move
@@ -138,7 +138,7 @@ pub MachineIndexes is store.Indexes<Text, Machine> {
     if machine.move is some(move) {
       @room.add_amount(move.to, machine.memory_mib)
       @move.add_unique(move.id)
-      @leaving.add(machine.host)
+      @moving_from.add(machine.host)
       @moving.add(machine.host)
       @moving.add(move.to)
       if move.is_in_doubt() {

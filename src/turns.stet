@@ -20,8 +20,8 @@ const max_round_effort = 10_000_000
 
 pub type Standing = unplanned | blocked | jammed | jammed_with_shifts
 
-// A machine that has to leave its host.
-pub data Leaving {
+// A machine that has to leave its host, and hasn't started to, so a round may search for it.
+pub data Candidate {
   name: Text,
   memory_mib: Int,
   turn: Turn,
@@ -29,13 +29,13 @@ pub data Leaving {
   searched_revision: Revision,
 }
 
-fn Leaving.is_waiting(self) -> Bool { @standing is not :unplanned }
+fn Candidate.is_waiting(self) -> Bool { @standing is not :unplanned }
 
-fn Leaving.is_stale(self, state: State) -> Bool { @searched_revision != state.revision }
+fn Candidate.is_stale(self, state: State) -> Bool { @searched_revision != state.revision }
 
-fn Leaving.is_due(self, round: Round) -> Bool { @searched_revision < round.sweep_revision }
+fn Candidate.is_due(self, round: Round) -> Bool { @searched_revision < round.sweep_revision }
 
-fn Leaving.guest(self, board: Board) -> Size {
+fn Candidate.guest(self, board: Board) -> Size {
   board.guest_named(@name) else panic("it's on the board")
 }
 
@@ -66,7 +66,7 @@ pub type Round {
 pub fn search(
   edit state: State,
   edit board: Board,
-  take line: List<Leaving>,
+  take line: List<Candidate>,
   max_machines: Size,
 ) -> Round {
   line.sort_by(it => (it.is_waiting(), it.turn, -it.memory_mib, it.name[..]))
@@ -91,7 +91,7 @@ pub fn search(
 }
 
 // A machine with no hope needs no search, so it holds up nobody behind it.
-fn Round.has_hope(edit self, edit board: Board, machine: Leaving) -> Bool {
+fn Round.has_hope(edit self, edit board: Board, machine: Candidate) -> Bool {
   match machine.standing {
     :unplanned => true
     :blocked => @outlook.may_have_way(edit board, machine.memory_mib)
@@ -109,7 +109,7 @@ fn Round.renew_blockers(
   edit self,
   edit state: State,
   edit board: Board,
-  take line: List<Leaving>,
+  take line: List<Candidate>,
   edit allowance: Allowance,
 ) -> Bool {
   line.retain(it => it.standing is :blocked and it.is_stale(state))
@@ -135,7 +135,7 @@ fn Round.sweep(
   edit self,
   edit state: State,
   edit board: Board,
-  line: [Leaving],
+  line: [Candidate],
   edit allowance: Allowance,
 ) -> Bool {
   var for_stale = allowance.quarter()
@@ -165,7 +165,7 @@ fn Round.search_batch(
   edit self,
   edit state: State,
   edit board: Board,
-  machines: [Leaving],
+  machines: [Candidate],
   edit allowance: Allowance,
 ) -> Bool {
   if allowance.is_spent() { return false }
@@ -198,8 +198,8 @@ fn Round.search_batch(
 // The machines that are planned together. Plans with shifts go ahead of the other jammed ones,
 // since their machines are usually the harder to place, and singly, since each may leave room
 // behind.
-fn in_groups(batch: [Leaving]) -> List<List<Leaving>> {
-  var groups: List<List<Leaving>> = [batch.filter(it => it.standing is :unplanned | :blocked)]
+fn in_groups(batch: [Candidate]) -> List<List<Candidate>> {
+  var groups: List<List<Candidate>> = [batch.filter(it => it.standing is :unplanned | :blocked)]
   for machine in batch {
     if machine.standing is :jammed_with_shifts { groups.push([machine]) }
   }

@@ -21,7 +21,7 @@ pub fn Waits.new(state: State) -> Waits {
 
   // The moves that have to end before each host has all the room that's being made on it.
   var by_host = Map<Text, List<Text>>()
-  for row in state.machines.all_by(it => it.leaving) {
+  for row in state.machines.all_by(it => it.moving_from) {
     few.add(edit by_host.get_or_insert(row.value().host, []), [row.key()])
   }
 
