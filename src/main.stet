@@ -1,5 +1,5 @@
 // A migration queue that empties hosts for repair. NOTES.md lists what must always hold, and
-// state.stet enforces that on every change.
+// rules.stet enforces that on every change.
 import cores
 import settings
 import system

@@ -1,10 +1,11 @@
-// The stored data, and the rules that every change to it has to follow.
+// The stored data. Its part rules.stet has the rules that every change to it has to follow.
+part rules
+
 import server/saved_state { Tx }
 import server/store
 import ./access
 import ./board { Step }
-import ./changes
-import ./fleet { Failing, Host, Limit, Limits, Machine, Name, Settled }
+import ./fleet { Failing, Host, Limit, Limits, Machine, Move, Name, Outcome, Settled }
 import ./planner { Blocker }
 
 // A marked host's priority. An earlier turn comes first. The time and the name only order the marks
@@ -313,268 +314,7 @@ pub fn State.held_back_agents(self) -> List<Text> {
   @failing.all().keys().filter(agent => @failing.get(agent)?.is_held_back == true)
 }
 
-pub State is saved_state.Stored {
-  // This runs after every change, whichever route or job made it. If a rule is broken, nothing is
-  // saved.
-  fn rules(before: State, after: State, edit tx: Tx) {
-    // The rules never depend on the plans, which are only proposals.
-    State {
-      hosts,
-      machines,
-      settled,
-      failing,
-      limits,
-      marks,
-      plans: _,
-      blocked: _,
-      next_round: _,
-      revision: _,
-      sweep_revision: _,
-      sweep_grants: _,
-    } = after
-
-    // A Host's type keeps `used_mib` within its memory, so a true count rules out overfilling.
-    room_is_counted = hosts.all_changes(before.hosts, (name, _, _) => after.counts_room_on(name))
-      and machines.all_changes(before.machines, (_, was, now) => {
-        (hosts_of(was) + hosts_of(now)).all(host => after.counts_room_on(host))
-      })
-
-    tx.guard_rule("a host's used memory is that of its machines", room_is_counted)
-
-    are_apart = machines.all_changes(before.machines, (name, _, now) => {
-      machine = now else return true
-      machine.hosts()
-        .all(host => machine.groups.all(group => after.members_on(host, group) == [name]))
-    })
-
-    tx.guard_rule("machines that must stay apart never share a host", are_apart)
-
-    avoids_marked = machines.all_changes(before.machines, (_, was, now) => {
-      hosts_of(now).all(host => hosts_of(was).has(host) or before.is_unmarked(host))
-    })
-
-    kept_avoids_marked = tx.keeps_rule("nothing new is sent to a marked host", avoids_marked)
-    proved require kept_avoids_marked
-
-    ends_when_settled = machines.all_changes(before.machines, (_, was, now) => {
-      old_machine = was else return true
-      move = old_machine.move else return now is none or now?.host == some(old_machine.host)
-      machine = now else return false
-      if machine.move is some(same) {
-        machine.host == old_machine.host and same.id == move.id and same.to == move.to
-      } else {
-        outcome = settled.get(move.id)?.outcome else return false
-        ends_on = if outcome is :completed { move.to } else { old_machine.host }
-        machine.host == ends_on and not before.settled.has(move.id)
-      }
-    })
-
-    kept_ends_when_settled =
-      tx.keeps_rule("a move ends only when it's settled, on the right host", ends_when_settled)
-    proved require kept_ends_when_settled
-
-    has_right_settler = machines.all_changes(before.machines, (_, was, now) => {
-      move = was?.move else return true
-      if now?.move is some(same) { return same.agent == move.agent }
-      move.agent == tx.user_id or (move.is_silent and tx.role == access.operator_role)
-    })
-
-    kept_has_right_settler =
-      tx.keeps_rule("nobody settles a move behind its agent's back", has_right_settler)
-    proved require kept_has_right_settler
-
-    // The first two rules trust these figures, so they'd miss a change that rewrote them.
-    stay_as_added = hosts.all_changes(before.hosts, (_, was, now) => changes.keeps_memory(was, now))
-      and machines.all_changes(before.machines, (_, was, now) => changes.keeps_needs(was, now))
-
-    kept_stay_as_added = tx.keeps_rule("memory and groups stay as they were added", stay_as_added)
-    proved require kept_stay_as_added
-
-    cancels_are_final = machines.all_changes(
-      before.machines,
-      (_, was, now) => changes.keeps_cancel(was?.move, now?.move),
-    )
-    kept_cancels_are_final = tx.keeps_rule("a cancel is final", cancels_are_final)
-    proved require kept_cancels_are_final
-
-    // An operator's right to settle a move rests on the next three.
-    are_claimed = machines.all_changes(before.machines, (_, was, now) => {
-      changes.is_claimed_by_agent(was?.move, now, tx)
-    })
-
-    kept_are_claimed =
-      tx.keeps_rule("a move starts afresh, with the agent who claims it", are_claimed)
-    proved require kept_are_claimed
-
-    silence_is_true = machines.all_changes(before.machines, (_, was, now) => {
-      changes.is_silent_only_after_a_minute(was?.move, now?.move, tx)
-    })
-
-    kept_silence_is_true =
-      tx.keeps_rule("a move is silent only after a minute with no report", silence_is_true)
-    proved require kept_silence_is_true
-
-    has_right_reporter = machines.all_changes(before.machines, (_, was, now) => {
-      changes.is_reported_by_its_agent(was?.move, now?.move, tx)
-    })
-
-    kept_has_right_reporter =
-      tx.keeps_rule("only its agent's reports change a move", has_right_reporter)
-    proved require kept_has_right_reporter
-
-    has_right_canceler = machines.all_changes(before.machines, (_, was, now) => {
-      changes.is_canceled_by_operator_or_stall(was?.move, now?.move, tx)
-    })
-
-    kept_has_right_canceler =
-      tx.keeps_rule("a move is only canceled by an operator or a stall", has_right_canceler)
-    proved require kept_has_right_canceler
-
-    outcomes_stand =
-      settled.all_changes(before.settled, (_, was, now) => changes.keeps_outcome(was, now, tx))
-    kept_outcomes_stand = tx.keeps_rule("the first outcome stands for 30 days", outcomes_stand)
-    proved require kept_outcomes_stand
-
-    // An outcome that was recorded ahead of time would stand, and shut out the agent's own.
-    outcomes_are_true = settled.all_changes(before.settled, (id, was, now) => {
-      was is not none or changes.records_an_ending(id, now else return true, before, after, tx)
-    })
-
-    kept_outcomes_are_true =
-      tx.keeps_rule("an outcome is recorded only as its move ends", outcomes_are_true)
-    proved require kept_outcomes_are_true
-
-    // A machine that was struck off the records would still be running, on a host shown as empty.
-    keeps_hosts_and_marks =
-      hosts.all_changes(before.hosts, (_, was, now) => changes.keeps_host_and_mark(was, now))
-    has_right_editor = tx.role == access.operator_role
-      or (keeps_hosts_and_marks
-        and machines.all_changes(
-          before.machines,
-          (_, was, now) => was is not none and now is not none,
-        ))
-
-    kept_has_right_editor =
-      tx.keeps_rule("only an operator adds, removes, marks or unmarks", has_right_editor)
-    proved require kept_has_right_editor
-
-    marks_are_in_order = marks >= before.marks
-      and hosts.all_changes(before.hosts, (_, was, now) => {
-        changes.keeps_turn(was, now, before.marks, marks)
-      })
-
-    kept_marks_are_in_order =
-      tx.keeps_rule("a new mark goes last, and a marked host keeps its turn", marks_are_in_order)
-    proved require kept_marks_are_in_order
-
-    avoids_disputed = machines.all_changes(before.machines, (name, was, now) => {
-      hosts_of(now)
-        .all(host => hosts_of(was).has(host) or not before.is_barred_by_dispute(name, host))
-    })
-
-    kept_avoids_disputed = tx.keeps_rule("a disputed host takes no other machine", avoids_disputed)
-    proved require kept_avoids_disputed
-
-    disputed_hosts_stay = hosts.all_changes(before.hosts, (name, _, now) => {
-      now is not none or not before.is_host_disputed(name)
-    })
-
-    kept_disputed_hosts_stay = tx.keeps_rule("a disputed host isn't removed", disputed_hosts_stay)
-    proved require kept_disputed_hosts_stay
-
-    disputed_machines_stay = machines.all_changes(before.machines, (name, was, now) => {
-      was?.move is not none or now?.move is none or not before.is_machine_disputed(name)
-    })
-
-    kept_disputed_machines_stay =
-      tx.keeps_rule("a disputed machine starts no move", disputed_machines_stay)
-    proved require kept_disputed_machines_stay
-
-    disputes_are_in_order =
-      settled.all_changes(before.settled, (_, was, now) => changes.keeps_dispute(was, now, tx))
-    kept_disputes_are_in_order =
-      tx.keeps_rule("a dispute opens once, and only an operator ends it", disputes_are_in_order)
-    proved require kept_disputes_are_in_order
-
-    holds_are_kept = machines.all_changes(before.machines, (_, was, now) => {
-      changes.respects_hold(was?.move, now?.move, before, tx)
-    })
-
-    kept_holds_are_kept = tx.keeps_rule(
-      "a held-back agent gets one move at a time, a minute after it failed",
-      holds_are_kept,
-    )
-    proved require kept_holds_are_kept
-
-    // That rule trusts `failing`, which has to follow each outcome from an agent, and nothing else.
-    is_agent = tx.role != access.operator_role
-    settles_a_move = not settled.all_changes(before.settled, (_, was, _) => was is not none)
-    failures_are_counted = failing.all_changes(
-      before.failing,
-      (agent, _, _) => agent == tx.user_id and is_agent and settles_a_move,
-    )
-      and settled.all_changes(before.settled, (_, was, now) => {
-        if was is not none or not is_agent { return true }
-        outcome = now?.outcome else return true
-        changes.counts_outcome(before.failing.get(tx.user_id), failing.get(tx.user_id), outcome, tx)
-      })
-
-    kept_failures_are_counted =
-      tx.keeps_rule("a hold follows its agent's own outcomes", failures_are_counted)
-    proved require kept_failures_are_counted
-
-    are_within_limits = machines.all_changes(before.machines, (_, was, now) => {
-      changes.respects_limits(was?.move, now, before, after)
-    })
-
-    kept_are_within_limits = tx.keeps_rule("no move starts past a limit", are_within_limits)
-    proved require kept_are_within_limits
-
-    keeps_limits = limits == before.limits
-      and hosts.all_changes(before.hosts, (_, was, now) => was?.own_limit == now?.own_limit)
-    has_right_limiter = keeps_limits or tx.role == access.operator_role
-    kept_has_right_limiter = tx.keeps_rule("only an operator changes a limit", has_right_limiter)
-    proved require kept_has_right_limiter
-
-    // An operator's change may cancel a move, but not as a side effect of one of these.
-    cancels_stand_alone = (keeps_limits and keeps_hosts_and_marks)
-      or machines.all_changes(
-        before.machines,
-        (_, was, now) => not changes.cancels(was?.move, now?.move),
-      )
-    kept_cancels_stand_alone =
-      tx.keeps_rule("a change to a limit or a mark cancels no move", cancels_stand_alone)
-    proved require kept_cancels_stand_alone
-
-    tries_are_kept =
-      machines.all_changes(before.machines, (_, was, now) => changes.keeps_tries(was, now, after))
-    kept_tries_are_kept = tx.keeps_rule("only a failed move uses up a try", tries_are_kept)
-    proved require kept_tries_are_kept
-
-    tries_are_spared =
-      machines.all_changes(before.machines, (_, was, now) => changes.spares_tries(was, now, after))
-    kept_tries_are_spared =
-      tx.keeps_rule("a move that an operator canceled costs no try", tries_are_spared)
-    proved require kept_tries_are_spared
-
-    // The first two rules, and that on marks, are about all of the rows together, so they're proved
-    // in that form.
-    if not tx.skips_proof {
-      proved require if before.counts_all_room() { after.counts_all_room() }
-      proved require if before.keeps_groups_apart() { after.keeps_groups_apart() }
-      proved require if before.counts_all_marks() { after.counts_all_marks() }
-      proved require if before.counts_all_marks() { keeps_order_of_marks(before, after) }
-    }
-  }
-}
-
-fn hosts_of(machine: Machine?) -> List<Text> { machine?.hosts() else [] }
-
-fn State.counts_room_on(self, host: Str) -> Bool {
-  (@hosts.get(host)?.used_mib else 0) == @machines.sum_by(it => it.room, host)
-}
-
-// ## What's true of every saved State
+// ## Terms for claims
 
 pub spec fn is_on(machine: Machine, host: Text) -> Bool {
   machine.host == host or (machine.move is some(move) and move.to == host)
@@ -590,45 +330,4 @@ pub spec fn disputes_host(settled: Settled, host: Text) -> Bool {
     :completed => host == settled.from
     :failed => host == settled.move.to
   }
-}
-
-// The memory of all the machines on a host, including those that are arriving or leaving.
-spec fn State.load_on(self, host: Text) -> Int {
-  @machines.sum(machine => if is_on(machine, host) { Int(machine.memory_mib) } else { 0 })
-}
-
-pub spec fn State.counts_all_room(self) -> Bool {
-  every host: Text { @load_on(host) == (@hosts.row(host)?.used_mib else 0) }
-}
-
-spec fn State.keeps_groups_apart(self) -> Bool {
-  every one: Text, other: Text, host: Text, group: Name {
-    if one != other and @machines.row(one) is some(a) and @machines.row(other) is some(b) {
-      not (is_on(a, host) and is_on(b, host) and a.groups.has(group) and b.groups.has(group))
-    }
-  }
-}
-
-spec fn State.counts_all_marks(self) -> Bool {
-  @marks >= 0 and every name: Text { (@hosts.row(name)?.mark_number else 0) <= @marks }
-}
-
-// A host that stays marked keeps its turn, and any that's newly marked comes after it.
-spec fn keeps_order_of_marks(before: State, after: State) -> Bool {
-  every name: Text, other: Text {
-    if before.turn_of(name) is some(was) and after.turn_of(name) is some(now) {
-      now == was
-        and if before.turn_of(other) is none and after.turn_of(other) is some(new) { now < new }
-    }
-  }
-}
-
-pub proof fn new_state_is_valid() {
-  claim State {}.counts_all_room() and State {}.keeps_groups_apart() and State {}.counts_all_marks()
-}
-
-pub proof fn no_host_is_overfilled(state: State, name: Text) {
-  require state.counts_all_room()
-  claim state.load_on(name)
-    <= if state.hosts.row(name) is some(host) { Int(host.memory_mib) } else { 0 }
 }

@@ -1,7 +1,7 @@
 // Each test breaks a rule in `State.rules` on purpose, so that it's noticed if the rule is weakened
 // or removed.
 
-import ./fleet { Dispute, Move, Outcome }
+import ./fleet { Dispute }
 
 // Each host has 16 MiB, a has the machine db-1, and old is marked for emptying.
 fn small_fleet() -> State {
@@ -13,11 +13,15 @@ fn small_fleet() -> State {
   state
 }
 
+fn tx_for(by: Str, at: Duration) -> Tx {
+  role = if by == "olga" { access.operator_role } else { access.agent_role }
+  saved_state.fake_tx(by, Moment.epoch() + at, role)
+}
+
 // Returns the name of the rule that the change breaks, or none if it's allowed.
 // The change is made this long after the epoch, for a timer if `by` is "".
 fn broken_rule(before: State, change: fn(edit State), by: Str = "ann", at: Duration = 0s) -> Text? {
-  role = if by == "olga" { access.operator_role } else { access.agent_role }
-  var after = copy before, tx = saved_state.fake_tx(by, Moment.epoch() + at, role)
+  var after = copy before, tx = tx_for(by, at)
   change(edit after)
   saved_state.run_rules(before, after, edit tx)
   tx.broken_rule.map(rule => "{rule.text()}")
@@ -244,6 +248,14 @@ fn rule_broken_by_move(was: Move?, now: Move, by: Str, at: Duration = 0s) -> Tex
   broken_rule(before, state => place_db(edit state, "a", now), by, at)
 }
 
+// A false cancel breaks the rule on cancels, which is the one that's named, and that on reports
+// too.
+fn expect_false_cancel(was: Move, now: Move, by: Str, at: Duration = 0s) {
+  expect rule_broken_by_move(was, now, by, at)
+    == "a move is only canceled by an operator or a stall"
+  expect not is_reported_by_its_agent(was, now, tx_for(by, at))
+}
+
 test "a move starts afresh, with the agent who claims it" {
   rule = "a move starts afresh, with the agent who claims it"
   fresh = move_to("b")
@@ -288,7 +300,7 @@ test "only its agent's reports change a move" {
   backdated = Move { ..fresh, heard_at: Moment.epoch() - 1h }
   expect rule_broken_by_move(fresh, backdated, "ann", at: 30s) == rule
   expect rule_broken_by_move(fresh, Move { ..backdated, is_silent: true }, "", at: 30s) == rule
-  expect rule_broken_by_move(fresh, Move { ..gained, is_canceled: true }, "ann", at: 30s) == rule
+  expect_false_cancel(fresh, Move { ..gained, is_canceled: true }, "ann", at: 30s)
 
   stalled = Move { ..gained, heard_at: time + 2m }
   expect rule_broken_by_move(gained, stalled, "ann", at: 150s) == rule
@@ -341,10 +353,10 @@ test "an operator's cancel changes nothing else about the move" {
   (was, now) = each(
     (Move { ..move_to("b"), is_silent: true }, canceled),
     (move_to("b"), Move { ..canceled, heard_at: Moment.epoch() - 1h }),
-    (move_to("b"), Move { ..canceled, is_canceled: false }),
   )
 
   expect rule_broken_by_move(was, now, "olga") == "only its agent's reports change a move"
+  expect_false_cancel(move_to("b"), Move { ..canceled, is_canceled: false }, "olga")
 }
 
 // ## Outcomes
@@ -610,7 +622,8 @@ test "a limit can't cancel a move, and only a failed move uses up a try" {
     place_db(edit state, "a", Move { ..move_to("b"), is_canceled: true })
   })
 
-  expect canceled == "only its agent's reports change a move"
+  expect canceled == "a move is only canceled by an operator or a stall"
+  expect_false_cancel(move_to("b"), Move { ..move_to("b"), is_canceled: true }, "olga")
   for by in ["olga", "ann", ""] {
     for before in [small_fleet(), fleet_with_move()] {
       expect broken_rule(before, state => edit_db(edit state, db => db.tries_left = 2), by) == rule
