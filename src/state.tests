@@ -1,5 +1,5 @@
-// Each test breaks a rule in `State.rules` on purpose, so that it's noticed if the rule is weakened
-// or removed.
+// Each test breaks a rule on purpose, so that it's noticed if the rule is weakened or removed. The
+// subjects are those of rules.stet.
 
 import ./fleet { Dispute }
 
@@ -13,18 +13,11 @@ fn small_fleet() -> State {
   state
 }
 
-fn tx_for(by: Str, at: Duration) -> Tx {
-  role = if by == "olga" { access.operator_role } else { access.agent_role }
-  saved_state.fake_tx(by, Moment.epoch() + at, role)
-}
-
-// Returns the name of the rule that the change breaks, or none if it's allowed.
-// The change is made this long after the epoch, for a timer if `by` is "".
-fn broken_rule(before: State, change: fn(edit State), by: Str = "ann", at: Duration = 0s) -> Text? {
-  var after = copy before, tx = tx_for(by, at)
-  change(edit after)
-  saved_state.run_rules(before, after, edit tx)
-  tx.broken_rule.map(rule => "{rule.text()}")
+// Ann is moving db-1 from a to b.
+fn fleet_with_move() -> State {
+  var state = small_fleet()
+  place_db(edit state, "a", move_to("b"))
+  state
 }
 
 fn move_to(host: Str) -> Move { Move("1", host, "ann", 4, Moment.epoch()) }
@@ -33,55 +26,15 @@ fn set_used(edit state: State, host: Str, used_mib: Int) {
   expect state.hosts.update(host, row => { row.used_mib = used_mib })
 }
 
-test "a host's used memory is that of its machines" {
-  rule = "a host's used memory is that of its machines"
-  web = Machine { memory_mib: 2, groups: [], host: "a" }
-  expect broken_rule(small_fleet(), state => state.machines.insert("web", web)) == rule
-  expect broken_rule(small_fleet(), state => state.machines.remove("db-1")) == rule
-  expect broken_rule(small_fleet(), state => state.hosts.remove("a")) == rule
-  expect broken_rule(small_fleet(), state => set_used(edit state, "a", 3)) == rule
-  expect broken_rule(small_fleet(), state => state.hosts.remove("b"), "olga") is none
-}
-
-fn rule_broken_by_adding(take machine: Machine) -> Text? {
-  broken_rule(small_fleet(), by: "olga", change: state => {
-    state.machines.insert("new", machine)
-    for host in machine.hosts() {
-      set_used(edit state, host, state.machines.sum_by(it => it.room, host))
-    }
-  })
-}
-
-test "machines that must stay apart never share a host" {
-  rule = "machines that must stay apart never share a host"
-  expect rule_broken_by_adding(Machine { memory_mib: 1, groups: ["x", "db"], host: "a" }) == rule
-  expect rule_broken_by_adding(Machine { memory_mib: 1, groups: ["x", "db"], host: "b" }) is none
-  expect rule_broken_by_adding(Machine { memory_mib: 1, groups: ["x"], host: "a" }) is none
-
-  arriving = Machine { memory_mib: 1, groups: ["db"], host: "b", move: move_to("a") }
-  expect rule_broken_by_adding(arriving) == rule
-}
-
-test "nothing new is sent to a marked host" {
-  rule = "nothing new is sent to a marked host"
-  expect rule_broken_by_adding(Machine { memory_mib: 1, groups: [], host: "old" }) == rule
-
-  arriving = Machine { memory_mib: 1, groups: [], host: "b", move: move_to("old") }
-  expect rule_broken_by_adding(arriving) == rule
-}
-
-// Ann is moving db-1 from a to b.
-fn fleet_with_move() -> State {
-  var state = small_fleet()
-  place_db(edit state, "a", move_to("b"))
-  state
-}
-
 fn place_db(edit state: State, host: Str, take move: Move?) {
   state.machines.put("db-1", Machine { memory_mib: 4, groups: ["db"], host, move })
   for name in ["a", "b"] {
     set_used(edit state, name, state.machines.sum_by(it => it.room, name))
   }
+}
+
+fn edit_db(edit state: State, change: fn(edit Machine)) {
+  expect state.machines.update("db-1", change)
 }
 
 // Records the outcome of db-1's move, and leaves the machine as it is.
@@ -106,6 +59,159 @@ fn settle_on(edit state: State, host: Str, outcome: Outcome, by: Str = "ann") {
 fn failing_since(time: Duration, is_held_back: Bool = false) -> Failing {
   Failing { failed_at: Moment.epoch() + time, is_held_back }
 }
+
+fn tx_for(by: Str, at: Duration) -> Tx {
+  role = if by == "olga" { access.operator_role } else { access.agent_role }
+  saved_state.fake_tx(by, Moment.epoch() + at, role)
+}
+
+// Returns the name of the rule that the change breaks, or none if it's allowed.
+// The change is made this long after the epoch, for a timer if `by` is "".
+fn broken_rule(before: State, change: fn(edit State), by: Str = "ann", at: Duration = 0s) -> Text? {
+  var after = copy before, tx = tx_for(by, at)
+  change(edit after)
+  saved_state.run_rules(before, after, edit tx)
+  tx.broken_rule.map(rule => "{rule.text()}")
+}
+
+fn rule_broken_by_adding(take machine: Machine) -> Text? {
+  broken_rule(small_fleet(), by: "olga", change: state => {
+    state.machines.insert("new", machine)
+    for host in machine.hosts() {
+      set_used(edit state, host, state.machines.sum_by(it => it.room, host))
+    }
+  })
+}
+
+// Returns the rule that's broken if db-1's move is replaced.
+fn rule_broken_by_move(was: Move?, now: Move, by: Str, at: Duration = 0s) -> Text? {
+  var before = small_fleet()
+  place_db(edit before, "a", was)
+  broken_rule(before, state => place_db(edit state, "a", now), by, at)
+}
+
+// ## Room, and staying apart
+
+test "a host's used memory is that of its machines" {
+  rule = "a host's used memory is that of its machines"
+  web = Machine { memory_mib: 2, groups: [], host: "a" }
+  expect broken_rule(small_fleet(), state => state.machines.insert("web", web)) == rule
+  expect broken_rule(small_fleet(), state => state.machines.remove("db-1")) == rule
+  expect broken_rule(small_fleet(), state => state.hosts.remove("a")) == rule
+  expect broken_rule(small_fleet(), state => set_used(edit state, "a", 3)) == rule
+  expect broken_rule(small_fleet(), state => state.hosts.remove("b"), "olga") is none
+}
+
+test "machines that must stay apart never share a host" {
+  rule = "machines that must stay apart never share a host"
+  expect rule_broken_by_adding(Machine { memory_mib: 1, groups: ["x", "db"], host: "a" }) == rule
+  expect rule_broken_by_adding(Machine { memory_mib: 1, groups: ["x", "db"], host: "b" }) is none
+  expect rule_broken_by_adding(Machine { memory_mib: 1, groups: ["x"], host: "a" }) is none
+
+  arriving = Machine { memory_mib: 1, groups: ["db"], host: "b", move: move_to("a") }
+  expect rule_broken_by_adding(arriving) == rule
+}
+
+test "memory and groups stay as they were added" {
+  rule = "memory and groups stay as they were added"
+  by = each("ann", "olga", "")
+  expect broken_rule(small_fleet(), state => edit_db(edit state, db => db.groups = []), by) == rule
+  expect broken_rule(small_fleet(), state => edit_db(edit state, db => db.groups = ["x"]), by)
+    == rule
+
+  shrunk = broken_rule(small_fleet(), by: by, change: state => {
+    edit_db(edit state, db => db.memory_mib = 3)
+    set_used(edit state, "a", 3)
+  })
+
+  expect shrunk == rule
+  expect broken_rule(small_fleet(), state => state.hosts.put("b", Host { memory_mib: 17 }), by)
+    == rule
+}
+
+test "a settlement can't drop a machine's groups" {
+  broken = broken_rule(fleet_with_move(), state => {
+    settle_on(edit state, "b", :completed)
+    edit_db(edit state, db => db.groups = [])
+  })
+
+  expect broken == "memory and groups stay as they were added"
+}
+
+// ## Marks, and what only an operator edits
+
+test "nothing new is sent to a marked host" {
+  rule = "nothing new is sent to a marked host"
+  expect rule_broken_by_adding(Machine { memory_mib: 1, groups: [], host: "old" }) == rule
+
+  arriving = Machine { memory_mib: 1, groups: [], host: "b", move: move_to("old") }
+  expect rule_broken_by_adding(arriving) == rule
+}
+
+fn mark_b(edit state: State) {
+  state.marks += 1
+  host = state.hosts.get("b") else panic("it's in the fleet")
+  state.hosts.put("b", Host { ..host, marked_at: Moment.epoch(), mark_number: state.marks })
+}
+
+test "only an operator adds, removes, marks or unmarks" {
+  (by, kind) = (each("olga", "ann", ""), each(0..6))
+  broken = broken_rule(small_fleet(), by: by, change: state => match kind {
+    0 => state.hosts.insert("c", Host { memory_mib: 1 })
+    1 => state.hosts.remove("b")
+    2 => mark_b(edit state)
+    3 => state.hosts.put("old", Host { memory_mib: 16 })
+    4 => {
+      state.machines.insert("web", Machine { memory_mib: 2, groups: [], host: "b" })
+      set_used(edit state, "b", 2)
+    }
+    else => {
+      state.machines.remove("db-1")
+      set_used(edit state, "a", 0)
+    }
+  })
+
+  if by == "olga" {
+    expect broken is none
+  } else {
+    expect broken == "only an operator adds, removes, marks or unmarks"
+  }
+}
+
+test "a new mark goes last, and a marked host keeps its turn" {
+  var before = small_fleet()
+  before.marks = 5
+  kind = each(0..6)
+  broken = broken_rule(before, by: "olga", change: state => {
+    mark_b(edit state)
+    match kind {
+      0 => {}
+      1 => expect state.hosts.update("b", host => { host.mark_number = 5 })
+      2 => state.marks = 5
+      3 => expect state.hosts.update("old", host => { host.mark_number = 6 })
+      4 => expect state.hosts.update("old", host => { host.marked_at = some(Moment.epoch() + 1s) })
+      else => {
+        state.hosts.remove("b")
+        state.marks = 4
+      }
+    }
+  })
+
+  rule = "a new mark goes last, and a marked host keeps its turn"
+  expect broken == if kind == 0 { none } else { some(rule) }
+}
+
+test "marks that an older build saved go by time and then by name, ahead of any new one" {
+  var state = small_fleet()
+  for (name, time) in [("z", 1s), ("y", 2s), ("x", 2s)] {
+    state.hosts.insert(name, Host { memory_mib: 1, marked_at: Moment.epoch() + time })
+  }
+
+  mark_b(edit state)
+  expect state.hosts.all_by(it => it.marked).keys() == ["old", "z", "x", "y", "b"]
+}
+
+// ## Outcomes
 
 test "a move ends only when it's settled, on the right host" {
   rule = "a move ends only when it's settled, on the right host"
@@ -146,106 +252,48 @@ test "nobody settles a move behind its agent's back" {
   }
 }
 
-fn edit_db(edit state: State, change: fn(edit Machine)) {
-  expect state.machines.update("db-1", change)
-}
-
-test "memory and groups stay as they were added" {
-  rule = "memory and groups stay as they were added"
-  by = each("ann", "olga", "")
-  expect broken_rule(small_fleet(), state => edit_db(edit state, db => db.groups = []), by) == rule
-  expect broken_rule(small_fleet(), state => edit_db(edit state, db => db.groups = ["x"]), by)
-    == rule
-
-  shrunk = broken_rule(small_fleet(), by: by, change: state => {
-    edit_db(edit state, db => db.memory_mib = 3)
-    set_used(edit state, "a", 3)
-  })
-
-  expect shrunk == rule
-  expect broken_rule(small_fleet(), state => state.hosts.put("b", Host { memory_mib: 17 }), by)
-    == rule
-}
-
-test "a settlement can't drop a machine's groups" {
-  broken = broken_rule(fleet_with_move(), state => {
-    settle_on(edit state, "b", :completed)
-    edit_db(edit state, db => db.groups = [])
-  })
-
-  expect broken == "memory and groups stay as they were added"
-}
-
-fn mark_b(edit state: State) {
-  state.marks += 1
-  host = state.hosts.get("b") else panic("it's in the fleet")
-  state.hosts.put("b", Host { ..host, marked_at: Moment.epoch(), mark_number: state.marks })
-}
-
-test "a new mark goes last, and a marked host keeps its turn" {
-  var before = small_fleet()
-  before.marks = 5
-  kind = each(0..6)
-  broken = broken_rule(before, by: "olga", change: state => {
-    mark_b(edit state)
-    match kind {
-      0 => {}
-      1 => expect state.hosts.update("b", host => { host.mark_number = 5 })
-      2 => state.marks = 5
-      3 => expect state.hosts.update("old", host => { host.mark_number = 6 })
-      4 => expect state.hosts.update("old", host => { host.marked_at = some(Moment.epoch() + 1s) })
-      else => {
-        state.hosts.remove("b")
-        state.marks = 4
-      }
-    }
-  })
-
-  rule = "a new mark goes last, and a marked host keeps its turn"
-  expect broken == if kind == 0 { none } else { some(rule) }
-}
-
-test "marks that an older build saved go by time and then by name, ahead of any new one" {
-  var state = small_fleet()
-  for (name, time) in [("z", 1s), ("y", 2s), ("x", 2s)] {
-    state.hosts.insert(name, Host { memory_mib: 1, marked_at: Moment.epoch() + time })
+test "the first outcome stands for 30 days" {
+  rule = "the first outcome stands for 30 days"
+  var done = fleet_with_move()
+  settle_on(edit done, "a", :failed)
+  for by in ["ann", "olga", ""] {
+    expect broken_rule(done, state => record(edit state, :completed), by) == rule
+    expect broken_rule(done, state => record(edit state, :completed), by, at: 720h) == rule
+    expect broken_rule(done, state => record(edit state, :failed, "bo"), by) == rule
+    expect broken_rule(done, state => state.settled.remove("1"), by, at: 720h - 1ms) == rule
   }
 
-  mark_b(edit state)
-  expect state.hosts.all_by(it => it.marked).keys() == ["old", "z", "x", "y", "b"]
+  expect broken_rule(done, state => state.settled.remove("1"), "", at: 720h) is none
 }
 
-test "only an operator adds, removes, marks or unmarks" {
-  (by, kind) = (each("olga", "ann", ""), each(0..6))
-  broken = broken_rule(small_fleet(), by: by, change: state => match kind {
-    0 => state.hosts.insert("c", Host { memory_mib: 1 })
-    1 => state.hosts.remove("b")
-    2 => mark_b(edit state)
-    3 => state.hosts.put("old", Host { memory_mib: 16 })
-    4 => {
-      state.machines.insert("web", Machine { memory_mib: 2, groups: [], host: "b" })
-      set_used(edit state, "b", 2)
+test "an outcome is recorded only as its move ends" {
+  rule = "an outcome is recorded only as its move ends"
+  moving = fleet_with_move()
+  expect broken_rule(moving, state => record(edit state, :failed)) == rule
+  expect broken_rule(small_fleet(), state => record(edit state, :failed)) == rule
+  expect broken_rule(moving, state => settle_on(edit state, "a", :failed, "olga")) == rule
+  expect broken_rule(moving, state => settle_on(edit state, "a", :failed), at: 1h) == rule
+
+  misrecorded = broken_rule(moving, state => {
+    settle_on(edit state, "a", :failed)
+    var settled = state.settled.get("1") else panic("it has just been settled")
+    match each(0..4) {
+      0 => settled.machine = "other"
+      1 => settled.from = "b"
+      2 => settled.move.agent = "bo"
+      else => state.settled.insert("2", settled)
     }
-    else => {
-      state.machines.remove("db-1")
-      set_used(edit state, "a", 0)
-    }
+
+    state.settled.put("1", settled)
   })
 
-  if by == "olga" {
-    expect broken is none
-  } else {
-    expect broken == "only an operator adds, removes, marks or unmarks"
-  }
+  expect misrecorded == rule
 }
 
-// ## A move's life
+// ## Cancels
 
-// Returns the rule that's broken if db-1's move is replaced.
-fn rule_broken_by_move(was: Move?, now: Move, by: Str, at: Duration = 0s) -> Text? {
-  var before = small_fleet()
-  place_db(edit before, "a", was)
-  broken_rule(before, state => place_db(edit state, "a", now), by, at)
+fn canceled_by(name: Str) -> Move {
+  Move { ..move_to("b"), is_canceled: true, canceled_by: name }
 }
 
 // A false cancel breaks the rule on cancels, which is the one that's named, and that on reports
@@ -255,6 +303,85 @@ fn expect_false_cancel(was: Move, now: Move, by: Str, at: Duration = 0s) {
     == "a move is only canceled by an operator or a stall"
   expect not is_reported_by_its_agent(was, now, tx_for(by, at))
 }
+
+test "a cancel is final" {
+  canceled = Move { ..move_to("b"), is_canceled: true }
+  for by in ["ann", "olga", ""] {
+    expect rule_broken_by_move(canceled, move_to("b"), by) == "a cancel is final"
+  }
+
+  expect rule_broken_by_move(canceled, Move { ..canceled, remaining_mib: 1, lowest_mib: 1 }, "ann")
+    is none
+}
+
+test "nobody changes who canceled a move, or takes over a stall's cancel" {
+  stalled = Move { ..move_to("b"), is_canceled: true }
+  (was, now) = each(
+    (canceled_by("pat"), canceled_by("olga")),
+    (canceled_by("pat"), stalled),
+    (stalled, canceled_by("olga")),
+  )
+
+  expect rule_broken_by_move(was, now, each("ann", "olga", "")) == "a cancel is final"
+}
+
+test "a move is only canceled by an operator or a stall" {
+  rule = "a move is only canceled by an operator or a stall"
+  fresh = move_to("b")
+  expect rule_broken_by_move(fresh, canceled_by("olga"), "olga") is none
+  expect rule_broken_by_move(fresh, canceled_by("pat"), "olga") == rule
+  for by in ["ann", "bo", ""] {
+    for name in [by, "olga"] {
+      expect rule_broken_by_move(fresh, canceled_by(name), by) == rule
+    }
+  }
+
+  // Nor can a move start with an operator's name on it, which would spare its machine a try.
+  expect rule_broken_by_move(none, Move { ..fresh, canceled_by: "olga" }, "ann")
+    == "a move starts afresh, with the agent who claims it"
+}
+
+test "an operator's cancel changes nothing else about the move" {
+  canceled = canceled_by("olga")
+  (was, now) = each(
+    (Move { ..move_to("b"), is_silent: true }, canceled),
+    (move_to("b"), Move { ..canceled, heard_at: Moment.epoch() - 1h }),
+  )
+
+  expect rule_broken_by_move(was, now, "olga") == "only its agent's reports change a move"
+  expect_false_cancel(move_to("b"), Move { ..canceled, is_canceled: false }, "olga")
+}
+
+test "a change to a limit or a mark cancels no move, even in the operator's name" {
+  kind = each(0..4)
+  broken = broken_rule(fleet_with_move(), by: "olga", change: state => {
+    place_db(edit state, "a", canceled_by("olga"))
+    match kind {
+      0 => state.limits.total = 0
+      1 => set_own_limit(edit state, "b", 0)
+      2 => mark_b(edit state)
+      else => state.hosts.put("old", Host { memory_mib: 16 })
+    }
+  })
+
+  expect broken == "a change to a limit or a mark cancels no move"
+}
+
+test "a move that an operator canceled costs no try, and gives none back when it fails" {
+  rule = "a move that an operator canceled costs no try"
+  (by, tries_left) = (each("ann", "olga"), each(1, 2, 3))
+  var before = small_fleet()
+  place_db(edit before, "a", Move { ..canceled_by("pat"), is_silent: true })
+  edit_db(edit before, db => db.tries_left = 2)
+  broken = broken_rule(before, by: by, change: state => {
+    settle_on(edit state, "a", :failed, by)
+    edit_db(edit state, db => db.tries_left = tries_left)
+  })
+
+  expect broken == if tries_left == 2 { none } else { some(rule) }
+}
+
+// ## Claims, reports and silence
 
 test "a move starts afresh, with the agent who claims it" {
   rule = "a move starts afresh, with the agent who claims it"
@@ -307,96 +434,30 @@ test "only its agent's reports change a move" {
   expect rule_broken_by_move(gained, Move { ..stalled, is_canceled: true }, "ann", at: 150s) is none
 }
 
-test "a cancel is final" {
-  canceled = Move { ..move_to("b"), is_canceled: true }
-  for by in ["ann", "olga", ""] {
-    expect rule_broken_by_move(canceled, move_to("b"), by) == "a cancel is final"
-  }
+// ## Tries
 
-  expect rule_broken_by_move(canceled, Move { ..canceled, remaining_mib: 1, lowest_mib: 1 }, "ann")
-    is none
-}
-
-fn canceled_by(name: Str) -> Move {
-  Move { ..move_to("b"), is_canceled: true, canceled_by: name }
-}
-
-test "nobody changes who canceled a move, or takes over a stall's cancel" {
-  stalled = Move { ..move_to("b"), is_canceled: true }
-  (was, now) = each(
-    (canceled_by("pat"), canceled_by("olga")),
-    (canceled_by("pat"), stalled),
-    (stalled, canceled_by("olga")),
-  )
-
-  expect rule_broken_by_move(was, now, each("ann", "olga", "")) == "a cancel is final"
-}
-
-test "a move is only canceled by an operator or a stall" {
-  rule = "a move is only canceled by an operator or a stall"
-  fresh = move_to("b")
-  expect rule_broken_by_move(fresh, canceled_by("olga"), "olga") is none
-  expect rule_broken_by_move(fresh, canceled_by("pat"), "olga") == rule
-  for by in ["ann", "bo", ""] {
-    for name in [by, "olga"] {
-      expect rule_broken_by_move(fresh, canceled_by(name), by) == rule
-    }
-  }
-
-  // Nor can a move start with an operator's name on it, which would spare its machine a try.
-  expect rule_broken_by_move(none, Move { ..fresh, canceled_by: "olga" }, "ann")
-    == "a move starts afresh, with the agent who claims it"
-}
-
-test "an operator's cancel changes nothing else about the move" {
-  canceled = canceled_by("olga")
-  (was, now) = each(
-    (Move { ..move_to("b"), is_silent: true }, canceled),
-    (move_to("b"), Move { ..canceled, heard_at: Moment.epoch() - 1h }),
-  )
-
-  expect rule_broken_by_move(was, now, "olga") == "only its agent's reports change a move"
-  expect_false_cancel(move_to("b"), Move { ..canceled, is_canceled: false }, "olga")
-}
-
-// ## Outcomes
-
-test "the first outcome stands for 30 days" {
-  rule = "the first outcome stands for 30 days"
-  var done = fleet_with_move()
-  settle_on(edit done, "a", :failed)
-  for by in ["ann", "olga", ""] {
-    expect broken_rule(done, state => record(edit state, :completed), by) == rule
-    expect broken_rule(done, state => record(edit state, :completed), by, at: 720h) == rule
-    expect broken_rule(done, state => record(edit state, :failed, "bo"), by) == rule
-    expect broken_rule(done, state => state.settled.remove("1"), by, at: 720h - 1ms) == rule
-  }
-
-  expect broken_rule(done, state => state.settled.remove("1"), "", at: 720h) is none
-}
-
-test "an outcome is recorded only as its move ends" {
-  rule = "an outcome is recorded only as its move ends"
-  moving = fleet_with_move()
-  expect broken_rule(moving, state => record(edit state, :failed)) == rule
-  expect broken_rule(small_fleet(), state => record(edit state, :failed)) == rule
-  expect broken_rule(moving, state => settle_on(edit state, "a", :failed, "olga")) == rule
-  expect broken_rule(moving, state => settle_on(edit state, "a", :failed), at: 1h) == rule
-
-  misrecorded = broken_rule(moving, state => {
-    settle_on(edit state, "a", :failed)
-    var settled = state.settled.get("1") else panic("it has just been settled")
-    match each(0..4) {
-      0 => settled.machine = "other"
-      1 => settled.from = "b"
-      2 => settled.move.agent = "bo"
-      else => state.settled.insert("2", settled)
-    }
-
-    state.settled.put("1", settled)
+test "a limit can't cancel a move, and only a failed move uses up a try" {
+  rule = "only a failed move uses up a try"
+  canceled = broken_rule(fleet_with_move(), by: "olga", change: state => {
+    state.limits.total = 0
+    place_db(edit state, "a", Move { ..move_to("b"), is_canceled: true })
   })
 
-  expect misrecorded == rule
+  expect canceled == "a move is only canceled by an operator or a stall"
+  expect_false_cancel(move_to("b"), Move { ..move_to("b"), is_canceled: true }, "olga")
+  for by in ["olga", "ann", ""] {
+    for before in [small_fleet(), fleet_with_move()] {
+      expect broken_rule(before, state => edit_db(edit state, db => db.tries_left = 2), by) == rule
+    }
+  }
+
+  (outcome, tries_left) = (each(Outcome.failed, Outcome.completed), each(1, 2))
+  broken = broken_rule(fleet_with_move(), state => {
+    settle_on(edit state, if outcome is :failed { "a" } else { "b" }, outcome)
+    edit_db(edit state, db => db.tries_left = tries_left)
+  })
+
+  expect broken == if outcome is :failed and tries_left == 2 { none } else { some(rule) }
 }
 
 // ## Disputes
@@ -598,57 +659,4 @@ test "only an operator changes a limit" {
   })
 
   expect broken == if by == "olga" { none } else { some("only an operator changes a limit") }
-}
-
-test "a change to a limit or a mark cancels no move, even in the operator's name" {
-  kind = each(0..4)
-  broken = broken_rule(fleet_with_move(), by: "olga", change: state => {
-    place_db(edit state, "a", canceled_by("olga"))
-    match kind {
-      0 => state.limits.total = 0
-      1 => set_own_limit(edit state, "b", 0)
-      2 => mark_b(edit state)
-      else => state.hosts.put("old", Host { memory_mib: 16 })
-    }
-  })
-
-  expect broken == "a change to a limit or a mark cancels no move"
-}
-
-test "a limit can't cancel a move, and only a failed move uses up a try" {
-  rule = "only a failed move uses up a try"
-  canceled = broken_rule(fleet_with_move(), by: "olga", change: state => {
-    state.limits.total = 0
-    place_db(edit state, "a", Move { ..move_to("b"), is_canceled: true })
-  })
-
-  expect canceled == "a move is only canceled by an operator or a stall"
-  expect_false_cancel(move_to("b"), Move { ..move_to("b"), is_canceled: true }, "olga")
-  for by in ["olga", "ann", ""] {
-    for before in [small_fleet(), fleet_with_move()] {
-      expect broken_rule(before, state => edit_db(edit state, db => db.tries_left = 2), by) == rule
-    }
-  }
-
-  (outcome, tries_left) = (each(Outcome.failed, Outcome.completed), each(1, 2))
-  broken = broken_rule(fleet_with_move(), state => {
-    settle_on(edit state, if outcome is :failed { "a" } else { "b" }, outcome)
-    edit_db(edit state, db => db.tries_left = tries_left)
-  })
-
-  expect broken == if outcome is :failed and tries_left == 2 { none } else { some(rule) }
-}
-
-test "a move that an operator canceled costs no try, and gives none back when it fails" {
-  rule = "a move that an operator canceled costs no try"
-  (by, tries_left) = (each("ann", "olga"), each(1, 2, 3))
-  var before = small_fleet()
-  place_db(edit before, "a", Move { ..canceled_by("pat"), is_silent: true })
-  edit_db(edit before, db => db.tries_left = 2)
-  broken = broken_rule(before, by: by, change: state => {
-    settle_on(edit state, "a", :failed, by)
-    edit_db(edit state, db => db.tries_left = tries_left)
-  })
-
-  expect broken == if tries_left == 2 { none } else { some(rule) }
 }
