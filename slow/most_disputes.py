@@ -5,15 +5,16 @@ Run it in an empty folder, with the built program's path in PROGRAM and a free p
 """
 import os
 import sys
-import time
 
 sys.path.append(os.path.join(os.path.dirname(__file__), "../test"))
-from service import MACHINES, Client, call_all, count_statuses, start, timed
+from service import (
+    MACHINES, Client, add_hosts, add_machines, call_all, count_statuses, mark, plan, read_pages, serving, timed,
+)
 
 MOVES = MACHINES - 1
 
 
-def claim_all():
+def claim_every_move():
     agent, ids = Client("agent"), []
     while len(ids) < MOVES:
         if move := agent.call("POST", "/claims"):
@@ -26,29 +27,20 @@ def outcomes(ids, outcome, status):
 
 
 def count_disputes():
-    client, count, cursor = Client(), 0, ""
-    while cursor is not None:
-        page = client.call("GET", f"/disputes?limit=200&from={cursor}")
-        count += len(page["disputes"])
-        cursor = page.get("next")
-    return count
+    return sum(1 for _ in read_pages("/disputes", "disputes"))
 
 
 def plan_around_them():
-    operator = Client()
-    operator.call("POST", "/machines", {"name": "last", "memory_mib": 1, "host": "b"})
-    operator.call("PUT", "/hosts/b/emptying")
-    while (machine := operator.call("GET", "/machines/last"))["status"] == "planning":
-        time.sleep(0.05)
-    return machine["steps"]
+    add_machines([("last", 1, "b")])
+    plan(["b"], only="last")
+    return Client().call("GET", "/machines/last")["steps"]
 
 
-server = start()
-try:
-    call_all([("POST", "/hosts", {"name": name, "memory_mib": MACHINES}) for name in ["old", "a"]])
-    call_all([("POST", "/machines", {"name": f"m{m}", "memory_mib": 1, "host": "old"}) for m in range(MOVES)])
-    Client().call("PUT", "/hosts/old/emptying")
-    ids = claim_all()
+with serving():
+    add_hosts({"old": MACHINES, "a": MACHINES})
+    add_machines([(f"m{m}", 1, "old") for m in range(MOVES)])
+    mark(["old"])
+    ids = claim_every_move()
     call_all(outcomes(ids[:2], "failed", 200), "agent")
     claims = [("POST", "/claims", None, [409])] * 1_000
     timed("refuse 1,000 claims", lambda: call_all(claims, "agent"))
@@ -56,15 +48,10 @@ try:
     contradictions = outcomes(ids[:2], "completed", 409) + outcomes(ids[2:], "failed", 409)
     timed("dispute them", lambda: call_all(contradictions, "agent"))
 
-    server.kill()
-    server.wait()
-    server = start()
+with serving():
     assert timed("list them after a crash", count_disputes) == MOVES
     assert timed("show the marked host", count_statuses) == {"disputed": 2}
-    call_all([("POST", "/hosts", {"name": name, "memory_mib": 2 * MACHINES}) for name in ["b", "c"]])
+    add_hosts({"b": 2 * MACHINES, "c": 2 * MACHINES})
     assert timed("plan around them", plan_around_them) == [{"machine": "last", "to": "c"}]
     timed("end them", lambda: call_all([("DELETE", f"/disputes/{id}") for id in ids]))
     assert count_disputes() == 0
-finally:
-    server.kill()
-    server.wait()

@@ -10,11 +10,10 @@ import sys
 import time
 
 sys.path.append(os.path.join(os.path.dirname(__file__), "../test"))
-from service import HOSTS, MACHINES, Client, call_all, count_statuses, start, timed
-
-
-def long(name):
-    return name.rjust(100, "x")
+from service import (
+    HOSTS, MACHINES, Client, add_hosts, add_machines, call_all, count_statuses, long, plan, time_claims, timed,
+    try_fleets,
+)
 
 
 def host(h):
@@ -25,45 +24,28 @@ def machine(m):
     return long(f"m{m:05}")
 
 
-def add_hosts(sizes):
-    call_all([("POST", "/hosts", {"name": host(h), "memory_mib": size}) for h, size in enumerate(sizes)])
-
-
-def add_machines(describe):
-    """`describe` gives a machine's host, memory and groups."""
-    calls = []
+def fill(sizes, describe):
+    """Adds hosts of these sizes, and every machine. `describe` gives a machine's host, memory and groups."""
+    add_hosts({host(h): size for h, size in enumerate(sizes)})
+    machines = []
     for m in range(MACHINES):
         h, size, groups = describe(m)
-        body = {"name": machine(m), "memory_mib": size, "host": host(h), "groups": [long(g) for g in groups]}
-        calls.append(("POST", "/machines", body))
-    call_all(calls)
+        machines.append((machine(m), size, host(h), [long(g) for g in groups]))
+    add_machines(machines)
 
 
 def set_limit(hosts, max_moves):
     call_all([("PUT", f"/hosts/{host(h)}/limit", {"max_moves": max_moves}) for h in hosts])
 
 
-def plan(hosts, last):
-    """Marks the hosts in order, and waits for the machine that's planned last."""
-    operator, deadline = Client(), time.monotonic() + 900
-    for h in hosts:
-        operator.call("PUT", f"/hosts/{host(h)}/emptying")
-    while (status := operator.call("GET", f"/machines/{last}")["status"]) == "planning":
-        assert time.monotonic() < deadline
-        time.sleep(1)
-    assert status == "queued", status
+def expect_queued(what, hosts, last):
+    """Showing so many machines is slow, so it only watches the one that's planned last."""
+    assert timed(what, lambda: plan(map(host, hosts), within=900, only=machine(last))) == {"queued": 1}
     time.sleep(5)
 
 
 def claim(status, times=30):
-    agent, took = Client("agent"), []
-    for _ in range(times):
-        began = time.monotonic()
-        agent.call("POST", "/claims", expect=[status])
-        took.append(time.monotonic() - began)
-        time.sleep(0.1)
-    assert max(took) < 1, max(took)
-    return f"claims took {min(took):.3f} to {max(took):.3f} s"
+    return f"the slowest claim took {time_claims(times, expect=[status]):.3f} s"
 
 
 def look():
@@ -76,10 +58,9 @@ def look():
 def nearly_all_leave():
     """Each marked host has 25 machines, and there's room for just those."""
     marked = range(4_000)
-    add_hosts([25] * 4_000 + [100] * 1_000)
-    add_machines(lambda m: (m % 4_000, 1, [f"g{m}"]))
+    fill([25] * 4_000 + [100] * 1_000, lambda m: (m % 4_000, 1, [f"g{m}"]))
     Client().call("PUT", "/limits", {"per_host": 0})
-    timed("  plan in a pause", lambda: plan(marked, machine(MACHINES - 1)))
+    expect_queued("  plan in a pause", marked, last=MACHINES - 1)
     print("  paused:", claim(204))
     look()
     set_limit([HOSTS - 1], 1)
@@ -90,10 +71,9 @@ def nearly_all_leave():
 
 
 def all_on_one_host(groups=1):
-    add_hosts([1 << 30] * 2)
-    add_machines(lambda m: (0, 1, [f"g{m}-{g}" for g in range(groups)]))
+    fill([1 << 30] * 2, lambda m: (0, 1, [f"g{m}-{g}" for g in range(groups)]))
     set_limit([0], 10)
-    timed("  plan", lambda: plan([0], machine(MACHINES - 1)))
+    expect_queued("  plan", [0], last=MACHINES - 1)
     print("  below the limit:", claim(201, times=10))
     print("  at the limit:", claim(204))
     look()
@@ -109,23 +89,13 @@ def eight_groups():
 
 def each_needs_a_shift():
     """Each of 2,000 machines needs a whole host, from which a small one has to be shifted."""
-    add_hosts([1 << 30] + [100] * 2_000 + [99] * (HOSTS - 2_001))
-    add_machines(lambda m: (0, 100, []) if m < 2_000 else (m - 1_999 if m < 4_000 else 2_001 + m % 2_999, 1, []))
+    sizes = [1 << 30] + [100] * 2_000 + [99] * (HOSTS - 2_001)
+    fill(sizes, lambda m: (0, 100, []) if m < 2_000 else (m - 1_999 if m < 4_000 else 2_001 + m % 2_999, 1, []))
     Client().call("PUT", "/limits", {"per_host": 0})
-    timed("  plan in a pause", lambda: plan([0], machine(1_999)))
+    expect_queued("  plan in a pause", [0], last=1_999)
     set_limit([HOSTS - 1], 1)
     print("  one host isn't jammed:", claim(204))
     look()
 
 
-for fleet in [nearly_all_leave, all_on_one_host, eight_groups, each_needs_a_shift]:
-    if sys.argv[1:] and fleet.__name__ not in sys.argv[1:]:
-        continue
-    os.environ["DATA"] = fleet.__name__
-    print(fleet.__name__, flush=True)
-    server = start()
-    try:
-        fleet()
-    finally:
-        server.kill()
-        server.wait()
+try_fleets([nearly_all_leave, all_on_one_host, eight_groups, each_needs_a_shift])

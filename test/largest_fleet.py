@@ -3,21 +3,23 @@
 import random
 import time
 
-from service import GIB, HOSTS, MACHINES, Client, call_all, count_statuses, start, timed
+from service import (
+    GIB, HOSTS, MACHINES, Client, add_hosts, add_machines, claim_all, count_statuses, plan, serving, time_claims, timed,
+)
 
 
 def fill_fleet():
     """Each host has 20 machines, and at most 8 GiB free."""
     rng = random.Random(1)
-    hosts, machines = [], []
+    hosts, machines = {}, []
     for h in range(HOSTS):
         sizes = rng.choices([1, 2, 4, 8, 16, 32, 64], k=MACHINES // HOSTS)
-        hosts.append({"name": f"h{h}", "memory_mib": (sum(sizes) + rng.randrange(9)) * GIB})
+        hosts[f"h{h}"] = (sum(sizes) + rng.randrange(9)) * GIB
         for m, size in enumerate(sizes):
             groups = [f"g{m}-{h % 500}"] if m % 2 else []
-            machines.append({"name": f"m{h}-{m}", "memory_mib": size * GIB, "host": f"h{h}", "groups": groups})
-    call_all([("POST", "/hosts", host) for host in hosts])
-    call_all([("POST", "/machines", machine) for machine in machines])
+            machines.append((f"m{h}-{m}", size * GIB, f"h{h}", groups))
+    add_hosts(hosts)
+    add_machines(machines)
 
     client = Client()
     refusal = client.call("POST", "/hosts", {"name": "extra", "memory_mib": 1}, expect=[409])
@@ -26,19 +28,12 @@ def fill_fleet():
     assert refusal["error"] == "too_many_machines"
 
 
-def mark_and_plan(hosts):
-    call_all([("PUT", f"/hosts/h{h}/emptying") for h in hosts])
-    while (counts := count_statuses())["planning"]:
-        time.sleep(0.5)
-    return counts
-
-
 def carry_out_moves():
     """Keeps claiming and completing moves until the marked hosts are empty."""
     agent, done = Client("agent"), 0
     while counts := count_statuses():
         assert counts["queued"] or counts["planning"], counts
-        moves = list(iter(lambda: agent.call("POST", "/claims"), None))
+        moves = claim_all(agent)
         for move in moves:
             agent.call("POST", f"/moves/{move['id']}/progress", {"remaining_mib": 0})
             agent.call("POST", f"/moves/{move['id']}/outcome", {"outcome": "completed"})
@@ -48,23 +43,17 @@ def carry_out_moves():
 
 def claim_in_a_pause():
     """One host isn't jammed, so the planner keeps looking for a way for every queued machine."""
-    operator, agent, longest = Client(), Client("agent"), 0
+    operator = Client()
     operator.call("PUT", "/limits", {"per_host": 0})
     operator.call("PUT", f"/hosts/h{HOSTS - 1}/limit", {"max_moves": 1})
-    for _ in range(20):
-        began = time.monotonic()
-        agent.call("POST", "/claims", expect=[204])
-        longest = max(longest, time.monotonic() - began)
-        time.sleep(0.1)
-    assert longest < 1, longest
-    return f"the slowest took {longest:.2f} s"
+    return f"the slowest took {time_claims(20, expect=[204]):.2f} s"
 
 
 def cancel_moves():
     """Each cancel calls for a round of planning, which the next may have to wait for."""
     operator, agent, longest = Client(), Client("agent"), 0
     operator.call("PUT", "/limits", {"total": 50})
-    moves = list(iter(lambda: agent.call("POST", "/claims"), None))
+    moves = claim_all(agent)
     assert len(moves) == 50
     for move in moves:
         began = time.monotonic()
@@ -77,19 +66,15 @@ def cancel_moves():
     return f"the slowest took {longest:.2f} s"
 
 
-server = start()
-try:
+names = [f"h{h}" for h in range(HOSTS)]
+with serving():
     timed("fill the fleet", fill_fleet)
-    assert timed("plan 10 hosts", lambda: mark_and_plan(range(10))) == {"queued": 200}
-    server.kill()
-    server.wait()
-    server = start()
+    assert timed("plan 10 hosts", lambda: plan(names[:10], at_once=True)) == {"queued": 200}
+
+with serving():
     assert timed("empty them after a crash", carry_out_moves) > 200, "some moves need shifts"
-    counts = timed("plan more hosts than there's room for", lambda: mark_and_plan(range(10, 200)))
+    counts = timed("plan more hosts than there's room for", lambda: plan(names[10:200], at_once=True))
     assert counts["queued"] and counts["not_enough_memory"]
     timed("claim in a pause", claim_in_a_pause)
     assert count_statuses()["queued"] >= counts["queued"]
     timed("cancel moves", cancel_moves)
-finally:
-    server.kill()
-    server.wait()
