@@ -32,9 +32,11 @@ fn next_ready_step(state: State) -> (Int, Step)? {
   for row in state.plans.all() {
     invariant if best is some(found) { can_take(state, found.step) }
 
-    if row.key() > last_place { break }
-    if goes_only_to_busy_hosts(state, edit lineup, row.value()) { continue }
-    better = line_up(state, edit lineup, row.key(), row.value(), best) else continue
+    place = row.key()
+    if place > last_place { break }
+    plan = row.value()
+    if goes_only_to_busy_hosts(state, edit lineup, plan) { continue }
+    better = line_up(state, edit lineup, place, plan, best) else continue
     if best is none { last_place = last_place_before(state, better.turn) }
     best = better
   }
